@@ -1,0 +1,129 @@
+// The conditions on a pick, such as "it lands outside the top four, and last year's didn't".
+//
+// A condition is about where the pick's original team lands, in the pick's own draft and in the
+// ones before it. Any position is possible in any draft, whatever happened in the others. So a
+// condition is a box with one side for each draft, and two can both come true just if they overlap.
+import arrays
+
+pub const max_teams = 30
+
+// How many drafts ahead a pick can be traded, counting the coming one.
+pub const horizon = 5
+
+// A place in the draft order, in which 1 chooses first.
+pub type Position = Int where 1 <= it <= max_teams
+
+// Which draft, as a number of seasons before the pick's own.
+pub type Lead = Int where 0 <= it < horizon
+
+// One way that things can turn out: where the team lands in each draft, by Lead.
+pub type Outcome = [Position; horizon]
+
+pub data Span { first: Position, last: Position } where first <= last
+
+pub fn Span.has(self, position: Position) -> Bool { @first <= position <= @last }
+
+pub data Condition { spans: [Span; horizon] }  // by Lead
+
+// What a condition means. The claims here and in picks.stet are all in these terms.
+pub spec fn Condition.holds(self, outcome: Outcome) -> Bool {
+  every lead in 0..horizon { @spans[lead].first <= outcome[lead] <= @spans[lead].last }
+}
+
+// No condition at all, in a league of this many teams.
+pub fn unconditional(team_count: Position) -> Condition {
+  claim every outcome: Outcome {
+    result.holds(outcome) == every lead in 0..horizon { outcome[lead] <= team_count }
+  }
+
+  Condition { spans: [Span { first: 1, last: team_count }; horizon] }
+}
+
+pub fn Condition.with_span(self, lead: Lead, span: Span) -> Condition {
+  var spans = @spans
+  spans[lead] = span
+  Condition { spans }
+}
+
+// Whether both could come true.
+pub fn Condition.overlaps(self, other: Condition) -> Bool {
+  claim if result {
+    @holds(@first_shared(other)) and other.holds(@first_shared(other))
+  } else {
+    every outcome: Outcome { not (@holds(outcome) and other.holds(outcome)) }
+  }
+
+  for lead in 0..horizon {
+    if @spans[lead].last < other.spans[lead].first { return false }
+    if other.spans[lead].last < @spans[lead].first { return false }
+  }
+
+  true
+}
+
+// If two conditions overlap, this is an outcome in which both come true.
+pub spec fn Condition.first_shared(self, other: Condition) -> Outcome {
+  arrays.filled_by(lead => max(@spans[lead].first, other.spans[lead].first))
+}
+
+// "This, unless that", as conditions of which at most one comes true.
+pub fn Condition.without(self, other: Condition) -> List<Condition> {
+  claim every outcome: Outcome {
+    result.count(piece => piece.holds(outcome)) == Int(@holds(outcome) and not other.holds(outcome))
+  }
+
+  if not @overlaps(other) { return [self] }
+
+  // One side at a time, slice off what sticks out of `other`.
+  var pieces = List<Condition>(), rest = self
+  for lead in 0..horizon {
+    invariant every side in 0..horizon {
+      if side < lead {
+        other.spans[side].first <= rest.spans[side].first
+          and rest.spans[side].last <= other.spans[side].last
+      } else {
+        rest.spans[side] == @spans[side]
+      }
+    }
+    invariant every outcome: Outcome {
+      pieces.count(piece => piece.holds(outcome)) + Int(rest.holds(outcome)) == Int(@holds(outcome))
+    }
+    invariant every outcome: Outcome {
+      if @holds(outcome) and other.holds(outcome) { rest.holds(outcome) }
+    }
+
+    (span, hole) = (rest.spans[lead], other.spans[lead])
+    if span.first < hole.first {
+      pieces.push(rest.with_span(lead, Span { first: span.first, last: hole.first - 1 }))
+    }
+
+    if hole.last < span.last {
+      pieces.push(rest.with_span(lead, Span { first: hole.last + 1, last: span.last }))
+    }
+
+    inside = Span { first: max(span.first, hole.first), last: min(span.last, hole.last) }
+    rest = rest.with_span(lead, inside)
+  }
+
+  pieces
+}
+
+// "This or that" as one condition, if the two are side by side and make a box.
+pub fn Condition.joined(self, other: Condition) -> Condition? {
+  claim if result is some(both) {
+    every outcome: Outcome {
+      Int(both.holds(outcome)) == Int(@holds(outcome)) + Int(other.holds(outcome))
+    }
+  }
+
+  for lead in 0..horizon {
+    (mine, theirs) = (@spans[lead], other.spans[lead])
+    touches = mine.last + 1 == theirs.first or theirs.last + 1 == mine.first
+    if touches and @with_span(lead, theirs) == other {
+      both = Span { first: min(mine.first, theirs.first), last: max(mine.last, theirs.last) }
+      return @with_span(lead, both)
+    }
+  }
+
+  none
+}
