@@ -85,9 +85,11 @@ pub fn Condition.without(self, other: Condition) -> List<Condition> {
         rest.spans[side] == @spans[side]
       }
     }
+
     invariant every outcome: Outcome {
       pieces.count(piece => piece.holds(outcome)) + Int(rest.holds(outcome)) == Int(@holds(outcome))
     }
+
     invariant every outcome: Outcome {
       if @holds(outcome) and other.holds(outcome) { rest.holds(outcome) }
     }

@@ -1,0 +1,193 @@
+// Who owns a draft pick, in each way that the drafts can turn out.
+//
+// A pick is cut into shares, each with a condition and an owner. In any outcome exactly one share
+// comes true, so a pick can't be promised twice and can't end up with nobody.
+import server/store
+import ./conditions { Condition, Lead, Outcome, Position, Span, horizon, max_teams, unconditional }
+
+pub type TeamId = Int where 1 <= it <= max_teams
+
+pub data Share { owner: TeamId, when: Condition }
+
+pub type Pick { pub readonly team_count: Position, pub readonly shares: List<Share> }
+  claim every method {
+    if (old self).is_whole() { @is_whole() }
+  }
+
+pub Pick is store.Row
+pub Pick is Equal
+
+spec fn come_true(shares: [Share], outcome: Outcome) -> Int {
+  shares.count(share => share.when.holds(outcome))
+}
+
+spec fn has_share(shares: [Share], team: TeamId, outcome: Outcome) -> Bool {
+  any share in shares { share.owner == team and share.when.holds(outcome) }
+}
+
+pub spec fn Pick.can_happen(self, outcome: Outcome) -> Bool {
+  every lead in 0..horizon { outcome[lead] <= @team_count }
+}
+
+// Whatever happens, the pick has exactly one owner.
+pub spec fn Pick.is_whole(self) -> Bool {
+  every outcome: Outcome {
+    if @can_happen(outcome) { come_true(@shares, outcome) == 1 }
+  }
+}
+
+pub spec fn Pick.goes_to(self, team: TeamId, outcome: Outcome) -> Bool {
+  has_share(@shares, team, outcome)
+}
+
+pub fn Pick.new(owner: TeamId, team_count: Position) -> Pick {
+  claim result.is_whole() and result.team_count == team_count
+  claim every outcome: Outcome {
+    if result.can_happen(outcome) { result.goes_to(owner, outcome) }
+  }
+
+  Pick { team_count, shares: [Share { owner, when: unconditional(team_count) }] }
+}
+
+// Another team's share that could come true along with `when`. If there's none, the pick is this
+// team's to promise under that condition.
+pub fn Pick.rival_share(self, team: TeamId, when: Condition) -> Share? {
+  claim if result is some(rival) {
+    rival.owner != team
+      and when.holds(rival.when.first_shared(when))
+      and @goes_to(rival.owner, rival.when.first_shared(when))
+  } else {
+    every outcome: Outcome, other: TeamId {
+      if when.holds(outcome) and @goes_to(other, outcome) { other == team }
+    }
+  }
+
+  for share in @shares {
+    if share.owner != team and share.when.overlaps(when) { return share }
+  }
+
+  none
+}
+
+// The pick goes to `to` if `when` comes true, and otherwise to whoever it would have gone to.
+pub fn Pick.promise(edit self, from: TeamId, to: TeamId, when: Condition) {
+  proved require @rival_share(from, when) is none
+  claim @team_count == old @team_count
+  claim every outcome: Outcome, team: TeamId {
+    @goes_to(team, outcome)
+      == if when.holds(outcome) { team == to } else { (old self).goes_to(team, outcome) }
+  }
+
+  var shares = List<Share>()
+  for at, share in @shares {
+    invariant every outcome: Outcome {
+      come_true(shares, outcome)
+        == if when.holds(outcome) { 0 } else { come_true(@shares[..at], outcome) }
+    }
+
+    invariant every outcome: Outcome, team: TeamId {
+      has_share(shares, team, outcome)
+        == (not when.holds(outcome) and has_share(@shares[..at], team, outcome))
+    }
+
+    add_pieces(edit shares, share.owner, share.when.without(when))
+  }
+
+  add_share(edit shares, Share { owner: to, when })
+  @shares = shares
+}
+
+// Records that the team landed at `position` in one draft. Shares that needed something else are
+// void, and the rest no longer depend on that draft.
+pub fn Pick.settle(edit self, lead: Lead, position: Position) {
+  require position <= @team_count
+  claim @team_count == old @team_count
+  claim every outcome: Outcome, team: TeamId {
+    if @can_happen(outcome) {
+      @goes_to(team, outcome) == (old self).goes_to(team, given(outcome, lead, position))
+    }
+  }
+
+  anywhere = Span { first: 1, last: @team_count }
+  var shares = List<Share>()
+  for at, share in @shares {
+    invariant every outcome: Outcome {
+      if @can_happen(outcome) {
+        come_true(shares, outcome) == come_true(@shares[..at], given(outcome, lead, position))
+      }
+    }
+
+    invariant every outcome: Outcome, team: TeamId {
+      if @can_happen(outcome) {
+        has_share(shares, team, outcome)
+          == has_share(@shares[..at], team, given(outcome, lead, position))
+      }
+    }
+
+    if share.when.spans[lead].has(position) {
+      add_share(edit shares, Share { ..share, when: share.when.with_span(lead, anywhere) })
+    }
+  }
+
+  @shares = shares
+}
+
+pub spec fn given(outcome: Outcome, lead: Lead, position: Position) -> Outcome {
+  var known = outcome
+  known[lead] = position
+  known
+}
+
+// Who makes the pick if it lands at `position`, once the earlier drafts have been settled.
+pub fn Pick.owner_at(self, position: Position) -> TeamId {
+  claim @goes_to(result, [position; horizon])
+  claim if @is_whole() and position <= @team_count {
+    every team: TeamId {
+      if @goes_to(team, [position; horizon]) { team == result }
+    }
+  }
+
+  share = @shares.first_where(share => share.when.spans.all(span => span.has(position)))
+    else panic("a whole pick has an owner at every position")
+  share.owner
+}
+
+fn add_pieces(edit shares: List<Share>, owner: TeamId, pieces: [Condition]) {
+  claim every outcome: Outcome {
+    come_true(shares, outcome)
+      == come_true(old shares, outcome) + pieces.count(piece => piece.holds(outcome))
+  }
+
+  claim every outcome: Outcome, team: TeamId {
+    has_share(shares, team, outcome)
+      == (has_share(old shares, team, outcome)
+        or (team == owner and pieces.count(piece => piece.holds(outcome)) > 0))
+  }
+
+  for piece in pieces { add_share(edit shares, Share { owner, when: piece }) }
+}
+
+// Joins the share to its owner's neighboring ones, so that a pick that's traded back reads as one.
+fn add_share(edit shares: List<Share>, new: Share) {
+  claim every outcome: Outcome {
+    come_true(shares, outcome) == come_true(old shares, outcome) + Int(new.when.holds(outcome))
+  }
+
+  claim every outcome: Outcome, team: TeamId {
+    has_share(shares, team, outcome)
+      == (has_share(old shares, team, outcome) or (team == new.owner and new.when.holds(outcome)))
+  }
+
+  var when = new.when, at = 0
+  while at < shares.size {
+    if shares[at].owner == new.owner and when.joined(shares[at].when) is some(both) {
+      _ = shares.remove(at)
+      when = both
+      at = 0
+    } else {
+      at += 1
+    }
+  }
+
+  shares.push(Share { owner: new.owner, when })
+}
