@@ -1,0 +1,52 @@
+import random
+
+// Each is paid this many millions. They have ids from 101, and the first is the best.
+fn paid(millions: [Int]) -> List<Player> {
+  List.filled_by(millions.size, at => Player {
+    id: 101 + at,
+    name: "A Player",
+    age: 28,
+    rating: 90 - at,
+    potential: 90 - at,
+    salary: millions[at] * 1_000_000,
+    seasons_left: 2,
+  })
+}
+
+const tight = Rules { hard_cap: 20_000_000, soft_cap: 0, min_players: 5, max_players: 8 }
+
+test "a roster may be right at a limit, but not past it" {
+  expect tight.breach_by(paid([16, 1, 1, 1, 1])) is none
+  expect tight.breach_by(paid([1; 8])) is none
+  expect tight.breach_by(paid([17, 1, 1, 1, 1])) == :over_hard_cap
+  expect tight.breach_by(paid([1; 4])) == :too_few_players
+  expect tight.breach_by(paid([1; 9])) == :too_many_players
+}
+
+test "rosters are refused if any one breaks the rules" {
+  expect Rosters(tight, Map.of_pairs([(1, paid([1; 5])), (2, paid([5; 5]))])) fails RulesBroken {
+    team: 2,
+    breach: :over_hard_cap,
+  }
+}
+
+test "rules that no roster could meet can't be read" {
+  expect json.try_decode<Rules>(`{"hard_cap":10000000,"soft_cap":0}`) is not none
+  expect json.try_decode<Rules>(`{"hard_cap":9999999,"soft_cap":0}`) is none
+  expect json.try_decode<Rules>(`{"min_players":16}`) is none
+  expect json.try_decode<Rules>(`{"soft_cap":140000001}`) is none
+}
+
+fn ids_after_camp(invited: [Player]) -> List<Int> {
+  var rng = random.new(1), newcomers = Newcomers {}
+  tight.hold_camp(invited, edit newcomers, edit rng).map(player => player.id)
+}
+
+test "camp keeps the best players, and leaves two places open" {
+  expect ids_after_camp(paid([1; 9]).reversed()) == [101, 102, 103, 104, 105, 106]
+}
+
+test "camp drops a star that the team can't pay, and fills up with journeymen" {
+  expect ids_after_camp(paid([17, 16, 2, 1])) == [102, 104, 1, 2, 3]
+  expect ids_after_camp([]) == [1, 2, 3, 4, 5]
+}
