@@ -1,8 +1,70 @@
-// A league as it's saved.
+// A league as it stands between two seasons. It's saved as one row, so it changes all at once.
+import json { Json }
+import random { Rng }
+import ./conditions { Position, horizon, max_teams }
+import ./names
+import ./picks { Pick, TeamId }
+import ./players { Newcomers, Player }
+import ./salary { Rosters, Rules }
+
+pub const rounds = 2
 
 pub type Name = Text where not it.is_blank() and it.char_count() <= 60
+pub type TeamCount = Int where 2 <= it <= max_teams
+pub type Round = Int where 1 <= it <= rounds
+
+// `team` is the pick's original team, whose season decides where it lands.
+pub data PickId is Json { team: TeamId, season: Int, round: Round }
+
+pub data Team { name: Text }
 
 pub data League {
   name: Name,
-  commissioner: Text,  // a member's id
+  commissioner: Text,        // a member's id
+  teams: Map<TeamId, Team>,  // numbered from 1
+  season: Int,               // The next to be played. Its draft follows its games.
+  rosters: Rosters,
+  picks: Map<PickId, Pick>,  // for this season and the rest of the horizon
+  newcomers: Newcomers,
 }
+
+// Every team starts with players near these ratings, as far as the rules allow.
+const starting_ratings = [84, 79, 75, 72, 70, 68, 66, 64, 62, 60, 58, 56, 54, 52, 52, 50, 50, 50]
+
+pub fn League.new(
+  name: Name,
+  commissioner: Str,
+  team_count: TeamCount,
+  rules: Rules,
+  edit rng: Rng,
+) -> League {
+  claim every _, pick in result.picks { pick.is_whole() }
+
+  var teams = Map<TeamId, Team>(), by_team = Map<TeamId, List<Player>>(), newcomers = Newcomers {}
+  for at, team_name in names.teams(edit rng, team_count) {
+    teams[at + 1] = Team { name: team_name }
+    invited = starting_ratings.map(rating => newcomers.veteran(edit rng, rating))
+    by_team[at + 1] = rules.hold_camp(invited, edit newcomers, edit rng)
+  }
+
+  var picks = Map<PickId, Pick>()
+  for season in 1..=horizon { issue_picks(edit picks, season, team_count) }
+
+  rosters = Rosters(rules, by_team) catch _ { panic("camp keeps to the rules") }
+  League { name, commissioner, teams, season: 1, rosters, picks, newcomers }
+}
+
+// Gives each team its own picks in one season's draft.
+pub fn issue_picks(edit picks: Map<PickId, Pick>, season: Int, team_count: Position) {
+  claim if every _, pick in old picks { pick.is_whole() } {
+    every _, pick in picks { pick.is_whole() }
+  }
+
+  for round in 1..=rounds {
+    for team in 1..=team_count {
+      picks[PickId { team, season, round }] = Pick(team, team_count)
+    }
+  }
+}
+
+pub fn League.team_count(self) -> TeamCount { @teams.size }

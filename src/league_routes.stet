@@ -4,19 +4,40 @@ import json { Json }
 import server/http { Created, Reply, Request, Response, SignedIn }
 import server/verbs { Verbs }
 import ./access
-import ./league { League, Name }
+import ./dice
+import ./holdings { Holding }
+import ./league { League, Name, TeamCount }
+import ./picks { TeamId }
+import ./players { Player }
+import ./salary { Rules }
 import ./state { database, max_leagues_per_commissioner }
 
 pub fn add_routes(edit router: http.Router<Text>) {
   router.write("POST /leagues", create)
   router.read("GET /leagues/:league_id", show)
+  router.read("GET /leagues/:league_id/teams/:team", show_team)
 }
 
-data LeagueView is Json { id: Text, name: Text }
+data TeamSummary is Json { team: TeamId, name: Text, players: Int, payroll: Int }
 
-fn view(id: Str, league: League) -> LeagueView { LeagueView { id, name: league.name } }
+data LeagueView is Json {
+  id: Text,
+  name: Text,
+  season: Int,
+  rules: Rules,
+  teams: List<TeamSummary>,
+}
 
-data NewLeague is Json { name: Name }
+fn view(id: Str, league: League) -> LeagueView {
+  teams = league.teams.map((team, details) => {
+    roster = league.rosters.of(team)
+    TeamSummary { team, name: details.name, players: roster.size, payroll: salary.payroll(roster) }
+  })
+
+  LeagueView { id, name: league.name, season: league.season, rules: league.rosters.rules, teams }
+}
+
+data NewLeague is Json { name: Name, teams: TeamCount, rules: Rules = Rules {} }
 
 fn create(caller: SignedIn<Text>, request: Request, new: NewLeague) -> Response {
   database.write(request, caller, (state, tx) => {
@@ -28,7 +49,8 @@ fn create(caller: SignedIn<Text>, request: Request, new: NewLeague) -> Response 
     }
 
     id = tx.new_id()
-    league = League { name: new.name, commissioner: tx.user_id }
+    var rng = dice.fresh()
+    league = League(new.name, tx.user_id, new.teams, new.rules, edit rng)
     state.leagues.insert(id, league)
     Created(view(id, league)).respond()
   })
@@ -36,4 +58,29 @@ fn create(caller: SignedIn<Text>, request: Request, new: NewLeague) -> Response 
 
 fn show(caller: SignedIn<Text>, request: Request, league_id: Str) -> LeagueView {
   database.read(request, state => view(league_id, access.seat(state, caller.id, league_id).league))
+}
+
+data TeamView is Json {
+  team: TeamId,
+  name: Text,
+  payroll: Int,
+  players: List<Player>,
+  owns: List<Holding>,
+  owes: List<Holding>,
+}
+
+fn show_team(caller: SignedIn<Text>, request: Request, league_id: Str, team: TeamId) -> TeamView {
+  database.read(request, state => {
+    league = access.seat(state, caller.id, league_id).league
+    details = error.found(league.teams.get(team))
+    roster = league.rosters.of(team)
+    TeamView {
+      team,
+      name: details.name,
+      payroll: salary.payroll(roster),
+      players: roster.sorted_by(player => -player.rating),
+      owns: holdings.owned_by(league, team),
+      owes: holdings.owed_by(league, team),
+    }
+  })
 }

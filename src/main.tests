@@ -17,7 +17,7 @@ fn log_in(name: Str) -> TestClient {
 test "a league survives a crash, and outsiders can't see it" with scenarios {
   with_server(() => {
     (cam, eve) = (sign_up("cam"), sign_up("eve"))
-    id = cam.post("/leagues", `{"name":"Night Shift"}`).text_at("id")
+    id = cam.post("/leagues", `{"name":"Night Shift","teams":4}`).text_at("id")
     kill()
     start([])
     expect cam.get("/leagues/{id}").text_at("name") == "Night Shift"
@@ -25,11 +25,27 @@ test "a league survives a crash, and outsiders can't see it" with scenarios {
   })
 }
 
+test "a new team has players, owns ten picks and owes none" with scenarios {
+  with_server(() => {
+    cam = sign_up("cam")
+    id = cam.post("/leagues", `{"name":"Night Shift","teams":4}`).text_at("id")
+    team = cam.get("/leagues/{id}/teams/4")
+    expect team.int_at("players.size") == 13 and team.int_at("payroll") <= 140_000_000
+    expect team.int_at("owns.size") == 10 and team.int_at("owes.size") == 0
+    expect team.json_at("owns.0.pick") == `{"team":4,"season":1,"round":1}`
+    expect cam.get("/leagues/{id}/teams/5").status() == 404
+    expect cam.post("/leagues", `{"name":"Solo","teams":1}`).status() == 400
+  })
+}
+
 test "a member runs at most 20 leagues" with scenarios {
   with_server(() => {
     cam = sign_up("cam")
-    for _ in 0..20 { expect cam.post("/leagues", `{"name":"L"}`).status() == 201 }
-    expect cam.post("/leagues", `{"name":"L"}`).text_at("error") == "too_many_leagues"
+    for _ in 0..20 {
+      expect cam.post("/leagues", `{"name":"L","teams":2}`).status() == 201
+    }
+
+    expect cam.post("/leagues", `{"name":"L","teams":2}`).text_at("error") == "too_many_leagues"
   })
 }
 

@@ -7,7 +7,7 @@ import web
 
 data Login is Json { name: Text, password: Text }
 data Joined is Json { token: Text }
-data NewLeague is Json { name: Text }
+data NewLeague is Json { name: Text, teams: Int }
 data League is Json { id: Text, name: Text }
 
 // Starts the server, and waits until it says that it's ready.
@@ -25,7 +25,8 @@ fn main() {
   login = Login { name: "ann", password: "a long password" }
   token = api.post_json<Joined>("/join", json.encode(login)).token
   api.auth = web.bearer_from_secret(copy token, url)
-  league = api.post_json<League>("/leagues", json.encode(NewLeague { name: "Night Shift" }))
+  league =
+    api.post_json<League>("/leagues", json.encode(NewLeague { name: "Night Shift", teams: 30 }))
 
   // The league is really on the disk.
   _ = exec.stop(server, :kill, 0s)

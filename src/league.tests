@@ -1,0 +1,15 @@
+import random
+
+test "a new league has full rosters, and each team has its own picks for five drafts" (seed: Int) {
+  var rng = random.new(seed)
+  league = League("Test", "cam", 4, Rules {}, edit rng)
+  everyone = league.rosters.by_team.values().flat_map(roster => roster.map(player => player.id))
+  expect everyone.size == 4 * 13 and Set.of(everyone).size == everyone.size
+  expect league.picks.size == 4 * 2 * 5
+  expect league.picks.all((id, pick) => pick == Pick(id.team, 4) and 1 <= id.season <= 5)
+}
+
+test "a league can be founded under any rules" (rules: Rules, seed: Int) {
+  var rng = random.new(seed)
+  expect League("Test", "cam", 2, rules, edit rng).rosters.rules == rules
+}
