@@ -1,14 +1,28 @@
 // Who may see and do what. Every route under /leagues/:league_id begins by asking for a Seat.
 import error
 import ./league { League }
+import ./picks { TeamId }
 import ./state { State }
 
-// A member's place in one league, with that league as it is now.
-pub check Seat { pub league: League, member_id: Text }
+// A member's place in one league, with that league as it is now. The commissioner may manage a team
+// too.
+pub check Seat { pub league: League, pub team: TeamId?, is_commissioner: Bool }
 
 // A league that the member has no part in gets 404, as if it didn't exist.
 pub fn seat(state: State, member_id: Str, league_id: Str) -> Seat {
   league = error.found(state.leagues.get(league_id))
-  if league.commissioner != member_id { fail error.not_found() }
-  Seat { league, member_id }
+  (team, is_commissioner) = (league.team_of(member_id), league.commissioner == member_id)
+  if team is none and not is_commissioner { fail error.not_found() }
+  Seat { league, team, is_commissioner }
+}
+
+pub fn Seat.require_commissioner(self) {
+  if not @is_commissioner {
+    fail error.forbidden("only the commissioner may do that", code: "not_commissioner")
+  }
+}
+
+// A manager may resign, and the commissioner may dismiss anyone.
+pub fn Seat.require_may_vacate(self, team: TeamId) {
+  if @team != team { @require_commissioner() }
 }

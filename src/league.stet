@@ -16,7 +16,14 @@ pub type Round = Int where 1 <= it <= rounds
 // `team` is the pick's original team, whose season decides where it lands.
 pub data PickId is Json { team: TeamId, season: Int, round: Round }
 
-pub data Team { name: Text }
+// A team with no manager plays and drafts, but can't trade. An invitation is a hash of its code.
+pub type Desk = vacant | invited(Text) | managed(Text)
+
+pub data Team { name: Text, desk: Desk = :vacant }
+
+pub fn Team.manager(self) -> Text? {
+  if @desk is :managed(member_id) { member_id } else { none }
+}
 
 pub data League {
   name: Name,
@@ -68,3 +75,27 @@ pub fn issue_picks(edit picks: Map<PickId, Pick>, season: Int, team_count: Posit
 }
 
 pub fn League.team_count(self) -> TeamCount { @teams.size }
+
+// A member manages at most one team in a league.
+pub fn League.team_of(self, member_id: Str) -> TeamId? {
+  for id, team in @teams {
+    if team.manager() == member_id { return id }
+  }
+
+  none
+}
+
+pub fn League.manager_of(self, team: TeamId) -> Text? { @teams.get(team)?.manager() }
+
+pub fn League.set_desk(edit self, team: TeamId, take desk: Desk) {
+  edit details = @teams.get(team) else panic("the caller has found the team")
+  details.desk = desk
+}
+
+// The new commissioner is the only one whose invitations count.
+pub fn League.hand_over(edit self, take heir: Text) {
+  @commissioner = heir
+  for _, edit team in @teams {
+    if team.desk is :invited(_) { team.desk = :vacant }
+  }
+}

@@ -2,6 +2,7 @@
 import error
 import json { Json }
 import server/http { Created, Reply, Request, Response, SignedIn }
+import server/members { Members }
 import server/verbs { Verbs }
 import ./access
 import ./dice
@@ -14,27 +15,44 @@ import ./state { database, max_leagues_per_commissioner }
 
 pub fn add_routes(edit router: http.Router<Text>) {
   router.write("POST /leagues", create)
+  router.read("GET /leagues", list)
   router.read("GET /leagues/:league_id", show)
   router.read("GET /leagues/:league_id/teams/:team", show_team)
 }
 
-data TeamSummary is Json { team: TeamId, name: Text, players: Int, payroll: Int }
+data TeamSummary is Json { team: TeamId, name: Text, manager: Text?, players: Int, payroll: Int }
 
 data LeagueView is Json {
   id: Text,
   name: Text,
+  commissioner: Text?,
+  your_team: TeamId?,
   season: Int,
   rules: Rules,
   teams: List<TeamSummary>,
 }
 
-fn view(id: Str, league: League) -> LeagueView {
+fn view(id: Str, league: League, viewer_id: Str, people: Members) -> LeagueView {
   teams = league.teams.map((team, details) => {
     roster = league.rosters.of(team)
-    TeamSummary { team, name: details.name, players: roster.size, payroll: salary.payroll(roster) }
+    TeamSummary {
+      team,
+      name: details.name,
+      manager: if details.manager() is some(manager) { people.get(manager)?.name } else { none },
+      players: roster.size,
+      payroll: salary.payroll(roster),
+    }
   })
 
-  LeagueView { id, name: league.name, season: league.season, rules: league.rosters.rules, teams }
+  LeagueView {
+    id,
+    name: league.name,
+    commissioner: people.get(league.commissioner)?.name,
+    your_team: league.team_of(viewer_id),
+    season: league.season,
+    rules: league.rosters.rules,
+    teams,
+  }
 }
 
 data NewLeague is Json { name: Name, teams: TeamCount, rules: Rules = Rules {} }
@@ -52,12 +70,30 @@ fn create(caller: SignedIn<Text>, request: Request, new: NewLeague) -> Response 
     var rng = dice.fresh()
     league = League(new.name, tx.user_id, new.teams, new.rules, edit rng)
     state.leagues.insert(id, league)
-    Created(view(id, league)).respond()
+    Created(view(id, league, tx.user_id, tx.members)).respond()
   })
 }
 
 fn show(caller: SignedIn<Text>, request: Request, league_id: Str) -> LeagueView {
-  database.read(request, state => view(league_id, access.seat(state, caller.id, league_id).league))
+  people = database.members()
+  database.read(request, state => {
+    view(league_id, access.seat(state, caller.id, league_id).league, caller.id, people)
+  })
+}
+
+data Cursor is http.Query { from: Text = "" }
+data Listed is Json { id: Text, name: Text, your_team: TeamId? }
+data Leagues is Json { leagues: List<Listed>, next: Text? }
+
+fn list(caller: SignedIn<Text>, request: Request, cursor: Cursor) -> Leagues {
+  database.read(request, state => {
+    mine = state.leagues.all_with_key(it => it.member, caller.id)
+    page = mine.page(cursor.from, 50, (id, league) => {
+      Listed { id, name: league.name, your_team: league.team_of(caller.id) }
+    })
+
+    Leagues { leagues: page.items, next: page.next }
+  })
 }
 
 data TeamView is Json {

@@ -11,11 +11,13 @@ import server/members
 import server/saved_state
 import ./accounts
 import ./league_routes
+import ./manager_routes
 import ./state { database }
 
 fn add_routes(edit router: http.Router<Text>) {
   accounts.add_routes(edit router)
   league_routes.add_routes(edit router)
+  manager_routes.add_routes(edit router)
   router.health("/healthz", () => true)
 }
 

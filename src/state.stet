@@ -2,13 +2,28 @@
 import server/saved_state { Tx }
 import server/store
 import ./league { League }
+import ./picks { TeamId }
 
 pub const max_leagues_per_commissioner = 20
 
-pub data LeagueIndexes { commissioner: store.Index<Text> }
+pub data LeagueIndexes {
+  commissioner: store.Index<Text>,
+  member: store.Index<Text>,
+  invitation: store.Index<Text>,
+}
 
 pub LeagueIndexes is store.Indexes<Text, League> {
-  fn add_keys(edit self, _id: Text, league: League) { @commissioner.add(league.commissioner) }
+  fn add_keys(edit self, _id: Text, league: League) {
+    @commissioner.add(league.commissioner)
+    @member.add(league.commissioner)
+    for _, team in league.teams {
+      match team.desk {
+        :managed(manager) => if manager != league.commissioner { @member.add(manager) }
+        :invited(hash) => @invitation.add_unique(hash)
+        :vacant => {}
+      }
+    }
+  }
 }
 
 pub type State {
@@ -19,10 +34,31 @@ pub State is store.Tables
 
 pub const database = saved_state.Database<State>.new()
 
-// Called as a member whose account has been deleted.
+pub fn State.league(self, id: Str) -> League {
+  @leagues.get(id) else panic("the caller has found the league")
+}
+
+// Leaves a team without a manager or an invitation.
+pub fn State.vacate(edit self, league_id: Str, team: TeamId) {
+  _ = @leagues.update(league_id, league => league.set_desk(team, :vacant))
+}
+
+// Called as a member whose account has been deleted. Their teams play on. A league that they ran
+// passes to the manager of its lowest-numbered team, and is closed if there's none.
 pub fn State.remove_member(edit self, edit tx: Tx, _member_id: Str) {
   State { leagues: _ } = self  // A new table won't compile until it's listed here.
-  for id in @leagues.all_with_key(it => it.commissioner, tx.user_id).keys() { @leagues.remove(id) }
+  for id in @leagues.all_with_key(it => it.member, tx.user_id).keys() {
+    if @league(id).team_of(tx.user_id) is some(team) { @vacate(id, team) }
+
+    var league = @league(id)
+    if league.commissioner != tx.user_id { continue }
+    if league.teams.filter_map((_, team) => team.manager()).first() is some(heir) {
+      league.hand_over(heir)
+      @leagues.put(id, league)
+    } else {
+      @leagues.remove(id)
+    }
+  }
 }
 
 pub State is saved_state.Stored {
@@ -32,10 +68,25 @@ pub State is saved_state.Stored {
   fn rules(before: State, after: State, edit tx: Tx) {
     State { leagues } = after  // A new table won't compile until it's listed here.
 
-    only_commissioner = leagues.all_changes(before.leagues, (_, was, now) => {
+    is_by_commissioner = leagues.all_changes(before.leagues, (_, was, now) => {
       (was?.commissioner else now?.commissioner) == tx.user_id
+        or (was is some(earlier)
+          and now is some(later)
+          and keeps_office(earlier, later, tx.user_id))
     })
 
-    tx.guard_rule("only its commissioner changes a league", only_commissioner)
+    tx.guard_rule("only its commissioner runs a league", is_by_commissioner)
   }
+}
+
+// Whether a change leaves alone all that's the commissioner's to decide. Anyone may take up an
+// invitation or resign.
+fn keeps_office(was: League, now: League, user_id: Str) -> Bool {
+  keeps_desks = was.teams.all((id, team) => match (team.desk, now.teams.get(id)?.desk) {
+    (:invited(_), some(:managed(manager))) | (:managed(manager), some(:vacant)) =>
+      manager == user_id
+    (earlier, later) => later == earlier
+  })
+
+  keeps_desks and now.commissioner == was.commissioner and now.rosters.rules == was.rosters.rules
 }

@@ -12,7 +12,23 @@ fn is_allowed(user_id: Str, make_edit: fn(edit State)) -> Bool {
   tx.broken_rule is none
 }
 
-test "only its commissioner changes a league" {
-  expect is_allowed("cam", state => state.leagues.remove("L"))
-  expect not is_allowed("bo", state => state.leagues.remove("L"))
+fn State.change_league(edit self, change: fn(edit League)) { _ = @leagues.update("L", change) }
+
+test "only its commissioner runs a league" {
+  user = each("cam", "ann", "eve", "")
+  expect is_allowed(user, state => state.leagues.remove("L")) == (user == "cam")
+  expect is_allowed(user, state => state.change_league(it => it.commissioner = "bo"))
+    == (user == "cam")
+  expect is_allowed(user, state => state.change_league(it => it.set_desk(4, :invited("x"))))
+    == (user == "cam")
+  expect is_allowed(user, state => state.vacate("L", 2)) == (user == "cam")
+}
+
+test "a manager may resign, but not choose a successor" {
+  expect is_allowed("ann", state => state.vacate("L", 1))
+  expect not is_allowed("ann", state => state.change_league(it => it.set_desk(1, :managed("eve"))))
+}
+
+test "nobody takes a team uninvited" {
+  expect not is_allowed("eve", state => state.change_league(it => it.set_desk(4, :managed("eve"))))
 }
