@@ -1,17 +1,5 @@
 import random
-
-// Each is paid this many millions. They have ids from 101, and the first is the best.
-fn paid(millions: [Int]) -> List<Player> {
-  List.filled_by(millions.size, at => Player {
-    id: 101 + at,
-    name: "A Player",
-    age: 28,
-    rating: 90 - at,
-    potential: 90 - at,
-    salary: millions[at] * 1_000_000,
-    seasons_left: 2,
-  })
-}
+import ./helpers { paid }
 
 const tight = Rules { hard_cap: 20_000_000, soft_cap: 0, min_players: 5, max_players: 8 }
 

@@ -1,0 +1,139 @@
+// The players' half of a trade.
+import json { Json }
+import ./picks { TeamId }
+import ./players { Player, PlayerId }
+import ./salary { Rosters, Rules, RulesBroken, payroll }
+
+pub data PlayerMove is Json { player: PlayerId, from: TeamId, to: TeamId }
+
+pub type BadPlayerMove = not_on_roster(PlayerMove) | moved_twice(PlayerId)
+
+// Each move names one of its sender's players, and no two name the same one.
+pub spec fn are_available(before: Rosters, moves: [PlayerMove]) -> Bool {
+  every at, move in moves {
+    before.of(move.from).any(player => player.id == move.player)
+      and moves[..at].all(earlier => earlier.player != move.player)
+  }
+}
+
+// Where a player is once the moves are made.
+pub spec fn ends_on(before: Rosters, moves: [PlayerMove], player: Player, team: TeamId) -> Bool {
+  stays = before.of(team).has(player)
+    and not moves.any(move => move.player == player.id and move.from == team)
+  arrives = moves.any(move => {
+    move.player == player.id and move.to == team and before.of(move.from).has(player)
+  })
+
+  stays or arrives
+}
+
+// A roster has everyone who should end on it, and nobody else.
+pub spec fn are_moved(before: Rosters, moves: [PlayerMove], team: TeamId, after: [Player]) -> Bool {
+  every player: Player { after.has(player) == ends_on(before, moves, player, team) }
+}
+
+// The rule for teams over the soft cap, in terms of the payrolls before and after.
+pub spec fn salaries_match(
+  before: Rosters,
+  moves: [PlayerMove],
+  team: TeamId,
+  after: [Player],
+) -> Bool {
+  was = before.of(team).sum(player => player.salary)
+  now = after.sum(player => player.salary)
+  sent = before.of(team)
+    .sum(player => if moves.any(move => move.player == player.id and move.from == team) {
+      player.salary
+    } else {
+      0
+    })
+
+  now <= before.rules.soft_cap or (now - was + sent) * 100 <= sent * before.rules.match_percent
+}
+
+// Makes all of the moves at once, so only the rosters at the end have to be within the rules.
+pub fn rosters_after(before: Rosters, moves: [PlayerMove]) -> Rosters {
+  claim if succeeds {
+    are_available(before, moves) and result.rules == before.rules
+  }
+
+  claim if succeeds {
+    every team: TeamId { result.by_team.has(team) == before.by_team.has(team) }
+  }
+
+  claim if succeeds {
+    every team, roster in result.by_team { are_moved(before, moves, team, roster) }
+  }
+
+  claim if succeeds {
+    every team, roster in result.by_team { salaries_match(before, moves, team, roster) }
+  }
+
+  check_available(before, moves)
+  after = Rosters(before.rules, all_rosters_after(before, moves))
+  for team, roster in after.by_team {
+    if not is_matched(before, moves, team, roster) {
+      fail RulesBroken { team, breach: :salaries_unmatched }
+    }
+  }
+
+  after
+}
+
+fn check_available(before: Rosters, moves: [PlayerMove]) {
+  claim succeeds == are_available(before, moves)
+
+  for at, move in moves {
+    if not before.of(move.from).any(player => player.id == move.player) {
+      fail BadPlayerMove.not_on_roster(move)
+    }
+
+    if moves[..at].any(earlier => earlier.player == move.player) {
+      fail BadPlayerMove.moved_twice(move.player)
+    }
+  }
+}
+
+fn all_rosters_after(before: Rosters, moves: [PlayerMove]) -> Map<TeamId, List<Player>> {
+  claim every team: TeamId { result.has(team) == before.by_team.has(team) }
+  claim every team, roster in result { are_moved(before, moves, team, roster) }
+
+  var by_team = Map<TeamId, List<Player>>()
+  for team, _ in before.by_team { by_team[team] = roster_after(before, moves, team) }
+  by_team
+}
+
+fn is_sent(player: Player, team: TeamId, moves: [PlayerMove]) -> Bool {
+  moves.any(move => move.player == player.id and move.from == team)
+}
+
+fn roster_after(before: Rosters, moves: [PlayerMove], team: TeamId) -> List<Player> {
+  claim are_moved(before, moves, team, result)
+
+  before.of(team).filter(player => not is_sent(player, team, moves)) + arrivals(before, moves, team)
+}
+
+fn arrivals(before: Rosters, moves: [PlayerMove], team: TeamId) -> List<Player> {
+  claim every player: Player {
+    result.has(player) == any move in moves {
+      move.player == player.id and move.to == team and before.of(move.from).has(player)
+    }
+  }
+
+  var arriving = List<Player>()
+  for move in moves {
+    if move.to == team {
+      arriving += before.of(move.from).filter(player => player.id == move.player)
+    }
+  }
+
+  arriving
+}
+
+fn is_matched(before: Rosters, moves: [PlayerMove], team: TeamId, after: [Player]) -> Bool {
+  claim result == salaries_match(before, moves, team, after)
+
+  sent = payroll(before.of(team).filter(player => is_sent(player, team, moves)))
+  received = payroll(after) - (payroll(before.of(team)) - sent)
+  payroll(after) <= before.rules.soft_cap or received * 100 <= sent * before.rules.match_percent
+}
