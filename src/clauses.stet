@@ -1,9 +1,41 @@
 // Conditions as managers read and write them, with seasons by number.
 import json { Json }
-import ./conditions { Condition, Position, horizon, max_teams }
+import ./conditions { Condition, Lead, Outcome, Position, Span, horizon, max_teams, unconditional }
 
 // The pick's original team lands from `first` to `last` in this season's draft.
 pub data Clause is Json { season: Int, first: Position = 1, last: Position = max_teams }
+
+pub spec fn all_hold(clauses: [Clause], pick_season: Int, outcome: Outcome) -> Bool {
+  every clause in clauses {
+    0 <= pick_season - clause.season < horizon
+      and clause.first <= outcome[pick_season - clause.season] <= clause.last
+  }
+}
+
+// The condition that all of the clauses come true, or none if they can't.
+pub fn to_condition(clauses: [Clause], pick_season: Int, team_count: Position) -> Condition? {
+  claim every outcome: Outcome {
+    (result is some(when) and when.holds(outcome))
+      == (unconditional(team_count).holds(outcome) and all_hold(clauses, pick_season, outcome))
+  }
+
+  var when = unconditional(team_count)
+  for at, clause in clauses {
+    invariant every outcome: Outcome {
+      when.holds(outcome)
+        == (unconditional(team_count).holds(outcome)
+          and all_hold(clauses[..at], pick_season, outcome))
+    }
+
+    lead = try Lead.of(pick_season - clause.season)
+    (first, last) =
+      (max(when.spans[lead].first, clause.first), min(when.spans[lead].last, clause.last))
+    if first > last { return none }
+    when = when.with_span(lead, Span { first, last })
+  }
+
+  when
+}
 
 // The clauses of a condition on a pick in `pick_season`, earliest first. All have to come true.
 pub fn of_condition(when: Condition, pick_season: Int, team_count: Position) -> List<Clause> {

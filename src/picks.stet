@@ -40,6 +40,13 @@ pub spec fn Pick.goes_to(self, team: TeamId, outcome: Outcome) -> Bool {
   has_share(@shares, team, outcome)
 }
 
+// Wherever `when` comes true, no other team has a right to the pick.
+pub spec fn Pick.is_only_for(self, team: TeamId, when: Condition) -> Bool {
+  every outcome: Outcome, other: TeamId {
+    if when.holds(outcome) and @goes_to(other, outcome) { other == team }
+  }
+}
+
 pub fn Pick.new(owner: TeamId, team_count: Position) -> Pick {
   claim result.is_whole() and result.team_count == team_count
   claim every outcome: Outcome {
@@ -52,14 +59,11 @@ pub fn Pick.new(owner: TeamId, team_count: Position) -> Pick {
 // Another team's share that could come true along with `when`. If there's none, the pick is this
 // team's to promise under that condition.
 pub fn Pick.rival_share(self, team: TeamId, when: Condition) -> Share? {
+  claim (result is none) == @is_only_for(team, when)
   claim if result is some(rival) {
     rival.owner != team
       and when.holds(rival.when.first_shared(when))
       and @goes_to(rival.owner, rival.when.first_shared(when))
-  } else {
-    every outcome: Outcome, other: TeamId {
-      if when.holds(outcome) and @goes_to(other, outcome) { other == team }
-    }
   }
 
   for share in @shares {
@@ -71,7 +75,7 @@ pub fn Pick.rival_share(self, team: TeamId, when: Condition) -> Share? {
 
 // The pick goes to `to` if `when` comes true, and otherwise to whoever it would have gone to.
 pub fn Pick.promise(edit self, from: TeamId, to: TeamId, when: Condition) {
-  proved require @rival_share(from, when) is none
+  proved require @is_only_for(from, when)
   claim @team_count == old @team_count
   claim every outcome: Outcome, team: TeamId {
     @goes_to(team, outcome)

@@ -1,0 +1,145 @@
+// The picks' half of a trade.
+import json { Json }
+import ./clauses { Clause }
+import ./conditions { Condition, Outcome, horizon }
+import ./league { PickId }
+import ./picks { Pick, TeamId }
+
+// A generous limit on storage.
+pub const max_shares = 100
+
+pub type Clauses = List<Clause> where it.size <= horizon
+
+// The pick goes from one team to the other if all of `when` comes true.
+pub data PickMove is Json { pick: PickId, from: TeamId, to: TeamId, when: Clauses = [] }
+
+// A move, once its clauses have been understood.
+pub data Promise { pick: PickId, from: TeamId, to: TeamId, when: Condition }
+
+pub type BadPickMove =
+  | no_such_pick(PickId)
+  | season_out_of_reach(PickId)
+  | never_true(PickId)
+  | not_theirs(pick: PickId, from: TeamId, owner: TeamId)
+  | promised_twice(PickId)
+  | too_many_shares(PickId)
+
+pub fn PickMove.as_promise(self, picks: Map<PickId, Pick>, season: Int) -> Promise {
+  claim if succeeds {
+    result.pick == @pick and result.from == @from and result.to == @to
+  }
+
+  claim if succeeds {
+    picks.get(@pick) is some(pick)
+      and (every outcome: Outcome {
+        result.when.holds(outcome)
+          == (pick.can_happen(outcome) and clauses.all_hold(@when, @pick.season, outcome))
+      })
+  }
+
+  pick = picks.get(@pick) else fail BadPickMove.no_such_pick(@pick)
+  if not @when.all(clause => season <= clause.season <= @pick.season) {
+    fail BadPickMove.season_out_of_reach(@pick)
+  }
+
+  when = clauses.to_condition(@when, @pick.season, pick.team_count)
+    else fail BadPickMove.never_true(@pick)
+  Promise { pick: @pick, from: @from, to: @to, when }
+}
+
+// Wherever the promise comes true, nobody but its maker had a right to the pick.
+pub spec fn is_backed(promise: Promise, picks: Map<PickId, Pick>) -> Bool {
+  picks.get(promise.pick) is some(pick) and pick.is_only_for(promise.from, promise.when)
+}
+
+pub spec fn applies(promise: Promise, id: PickId, outcome: Outcome) -> Bool {
+  promise.pick == id and promise.when.holds(outcome)
+}
+
+pub spec fn are_exclusive(promises: [Promise]) -> Bool {
+  every later in 0..promises.size, earlier in 0..later, outcome: Outcome {
+    not (promises[later].when.holds(outcome)
+      and applies(promises[earlier], promises[later].pick, outcome))
+  }
+}
+
+// `after` goes where one of the promises says, or if none applies, where `before` did.
+pub spec fn are_kept(promises: [Promise], id: PickId, before: Pick, after: Pick) -> Bool {
+  every outcome: Outcome, team: TeamId {
+    after.goes_to(team, outcome)
+      == if promises.any(promise => applies(promise, id, outcome)) {
+        promises.any(promise => applies(promise, id, outcome) and promise.to == team)
+      } else {
+        before.goes_to(team, outcome)
+      }
+  }
+}
+
+// Makes all of the promises at once, so a team can't pass on what it gets in the same trade.
+pub fn picks_after(before: Map<PickId, Pick>, promises: [Promise]) -> Map<PickId, Pick> {
+  claim if succeeds {
+    are_exclusive(promises) and promises.all(promise => is_backed(promise, before))
+  }
+
+  claim if succeeds {
+    every id: PickId { result.has(id) == before.has(id) }
+  }
+
+  claim if succeeds {
+    every id, pick in result {
+      before.get(id) is some(was)
+        and are_kept(promises, id, was, pick)
+        and (not was.is_whole() or pick.is_whole())
+    }
+  }
+
+  for promise in promises { check_backed(promise, before) }
+  check_exclusive(promises)
+
+  var after = Map<PickId, Pick>()
+  for id, pick in before { after[id] = pick_after(id, pick, promises) }
+  after
+}
+
+fn check_exclusive(promises: [Promise]) {
+  claim if succeeds { are_exclusive(promises) }
+
+  for at, promise in promises {
+    for earlier in promises[..at] {
+      if earlier.pick == promise.pick and earlier.when.overlaps(promise.when) {
+        fail BadPickMove.promised_twice(promise.pick)
+      }
+    }
+  }
+}
+
+fn check_backed(promise: Promise, picks: Map<PickId, Pick>) {
+  claim succeeds == is_backed(promise, picks)
+
+  pick = picks.get(promise.pick) else fail BadPickMove.no_such_pick(promise.pick)
+  if pick.rival_share(promise.from, promise.when) is some(rival) {
+    fail BadPickMove.not_theirs(pick: promise.pick, from: promise.from, owner: rival.owner)
+  }
+}
+
+fn pick_after(id: PickId, before: Pick, promises: [Promise]) -> Pick {
+  proved require are_exclusive(promises)
+  proved require every promise in promises {
+    if promise.pick == id { before.is_only_for(promise.from, promise.when) }
+  }
+
+  claim if succeeds { are_kept(promises, id, before, result) }
+  claim if succeeds and before.is_whole() { result.is_whole() }
+
+  var pick = before
+  for at, promise in promises {
+    invariant are_kept(promises[..at], id, before, pick)
+    invariant if before.is_whole() { pick.is_whole() }
+
+    if promise.pick != id { continue }
+    pick.promise(promise.from, promise.to, promise.when)
+    if pick.shares.size > max_shares { fail BadPickMove.too_many_shares(id) }
+  }
+
+  pick
+}

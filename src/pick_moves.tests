@@ -1,0 +1,59 @@
+import ./helpers { sample_league }
+
+// Team 1's first-round pick in season 3 goes to `to`.
+fn give(to: TeamId, when: List<Clause> = [], from: TeamId = 1) -> PickMove {
+  PickMove { pick: PickId { team: 1, season: 3, round: 1 }, from, to, when }
+}
+
+fn make(picks: Map<PickId, Pick>, moves: [PickMove]) -> Map<PickId, Pick> {
+  picks_after(picks, moves.map(move => move.as_promise(picks, 1)))
+}
+
+const top_four = Clause { season: 3, last: 4 }
+const the_rest = Clause { season: 3, first: 5 }
+
+test "one trade can split a pick, if the conditions can't both come true" {
+  picks = sample_league(8).picks
+  pick = make(picks, [give(2, [top_four]), give(3, [the_rest])]).get(give(2).pick)
+  expect pick?.owner_at(4) == 2 and pick?.owner_at(5) == 3
+
+  expect make(picks, [
+    give(2, [top_four]),
+    give(3, [Clause { season: 3, first: 4 }]),
+  ]) fails BadPickMove.promised_twice(_)
+  expect make(picks, [
+    give(2, [top_four]),
+    give(3, [Clause { season: 2, first: 5 }]),
+  ]) fails BadPickMove.promised_twice(_)
+}
+
+test "a team can't promise what an earlier trade took, or what this one brings" {
+  picks = sample_league(8).picks
+  expect make(make(picks, [give(2, [the_rest])]), [give(3)]) fails BadPickMove.not_theirs(_, 1, 2)
+  expect make(picks, [give(2), give(3, from: 2)]) fails BadPickMove.not_theirs(_, 2, 1)
+}
+
+test "a condition is about drafts to come, up to the pick's own, and has to be possible" {
+  picks = sample_league(8).picks
+  expect make(picks, [
+    give(2, [Clause { season: each(0, 4, Int.min_value()), last: 4 }]),
+  ]) fails BadPickMove.season_out_of_reach(_)
+  expect make(picks, [give(2, [top_four, the_rest])]) fails BadPickMove.never_true(_)
+  expect make(picks, [give(2, [Clause { season: 3, first: 9 }])]) fails BadPickMove.never_true(_)
+
+  too_far = PickId { team: 1, season: 6, round: 1 }
+  expect make(picks, [PickMove { ..give(2), pick: too_far }]) fails BadPickMove.no_such_pick(_)
+}
+
+test "a pick can't be cut into more than 100 shares" {
+  squares = List.filled_by(64, n => {
+    give(2 + (n / 8 + n % 8) % 2, [1, 2].map(season => {
+      position = 2 + 2 * if season == 1 { n / 8 } else { n % 8 }
+      Clause { season, first: position, last: position }
+    }))
+  })
+
+  picks = sample_league(30).picks
+  expect make(picks, squares[..30]).size == picks.size
+  expect make(picks, squares) fails BadPickMove.too_many_shares(_)
+}
