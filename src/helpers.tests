@@ -1,8 +1,12 @@
 // What several modules' tests start from.
 import random
-import ./league { League, TeamCount }
+import ./clauses { Clause }
+import ./league { League, PickId, TeamCount }
+import ./pick_moves { PickMove }
+import ./player_moves { PlayerMove }
 import ./players { Player }
 import ./salary { Rules }
+import ./trades { Deal }
 
 // A new league, run by Cam, in which Ann, Bo and Di manage teams 1, 2 and 3.
 pub fn sample_league(team_count: TeamCount = 4, rules: Rules = Rules {}) -> League {
@@ -26,4 +30,18 @@ pub fn paid(millions: [Int], first_id: Int = 101) -> List<Player> {
     salary: millions[at] * 1_000_000,
     seasons_left: 2,
   })
+}
+
+pub const roomy = Rules { hard_cap: 900_000_000, soft_cap: 900_000_000 }
+
+// Teams 1, 2 and 3 each send a player to the next, and team 1 sends team 3 its coming first-round
+// pick, unless that lands first.
+pub fn ring(league: League) -> Deal {
+  players = [1, 2, 3].map(from => {
+    PlayerMove { player: league.rosters.of(from)[0].id, from, to: from % 3 + 1 }
+  })
+
+  pick = PickId { team: 1, season: league.season, round: 1 }
+  when = Clause { season: league.season, first: 2 }
+  Deal { players, picks: [PickMove { pick, from: 1, to: 3, when: [when] }] }
 }

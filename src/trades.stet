@@ -1,0 +1,145 @@
+// A trade among two or more teams: its terms, who has agreed to them, and carrying them out.
+import json { Json }
+import ./conditions { max_teams }
+import ./league { League }
+import ./pick_moves { PickMove, Promise }
+import ./picks { TeamId }
+import ./player_moves { PlayerMove }
+
+pub type PlayerMoves = List<PlayerMove> where it.size <= 100
+pub type PickMoves = List<PickMove> where it.size <= 100
+
+pub data Deal is Json { players: PlayerMoves = [], picks: PickMoves = [] }
+
+pub type BadDeal = nothing_moves | no_such_team(TeamId) | to_itself(TeamId)
+
+pub spec fn Deal.involves(self, team: TeamId) -> Bool {
+  @players.any(move => move.from == team or move.to == team)
+    or @picks.any(move => move.from == team or move.to == team)
+}
+
+fn Deal.routes(self) -> List<(TeamId, TeamId)> {
+  @players.map(move => (move.from, move.to)) + @picks.map(move => (move.from, move.to))
+}
+
+// Every team that sends or receives anything, in order.
+pub fn Deal.teams(self) -> List<TeamId> {
+  claim every team: TeamId { result.has(team) == @involves(team) }
+
+  var teams = List<TeamId>()
+  for team in 1..=max_teams {
+    if @players.any(move => move.from == team or move.to == team)
+        or @picks.any(move => move.from == team or move.to == team) {
+      teams.push(team)
+    }
+  }
+
+  teams
+}
+
+pub fn Deal.promises(self, league: League) -> List<Promise> {
+  claim if succeeds {
+    result.size == @picks.size
+      and (every at, move in @picks { result[at] == move.as_promise(league.picks, league.season) })
+  }
+
+  @picks.map(move => move.as_promise(league.picks, league.season))
+}
+
+// The league once the deal is done. This fails unless every part of it can be.
+pub fn Deal.applied_to(self, league: League) -> League {
+  claim if succeeds {
+    (player_moves.rosters_after(league.rosters, @players) succeeds)
+      and (@promises(league) succeeds)
+      and (pick_moves.picks_after(league.picks, @promises(league)) succeeds)
+  }
+
+  claim if succeeds {
+    identical(result.rosters, player_moves.rosters_after(league.rosters, @players))
+      and identical(result.picks, pick_moves.picks_after(league.picks, @promises(league)))
+      and identical(result, League { ..league, rosters: result.rosters, picks: result.picks })
+  }
+
+  if @routes().is_empty() { fail BadDeal.nothing_moves }
+  for (from, to) in @routes() {
+    if not league.teams.has(from) { fail BadDeal.no_such_team(from) }
+    if not league.teams.has(to) { fail BadDeal.no_such_team(to) }
+    if from == to { fail BadDeal.to_itself(from) }
+  }
+
+  League {
+    ..league,
+    rosters: player_moves.rosters_after(league.rosters, @players),
+    picks: pick_moves.picks_after(league.picks, @promises(league)),
+  }
+}
+
+pub type Status = open | completed | called_off
+
+// An open offer reserves nothing, so its deal is checked again at each acceptance.
+pub data Trade {
+  season: Int,
+  deal: Deal,
+  proposed_by: TeamId,
+  accepted_by: List<TeamId>,
+  status: Status = :open,
+  called_off_by: TeamId? = none,
+}
+
+pub type BadAnswer = not_a_party | closed(Status)
+
+// Proposing a trade is accepting it.
+pub fn propose(league: League, deal: Deal, by: TeamId) -> Trade {
+  claim if succeeds {
+    result.deal == deal and result.accepted_by == [by] and result.status == :open
+  }
+
+  _ = deal.applied_to(league)
+  if not deal.teams().has(by) { fail BadAnswer.not_a_party }
+  Trade { season: league.season, deal, proposed_by: by, accepted_by: [by] }
+}
+
+// The last team's acceptance makes the trade.
+pub fn Trade.accept(edit self, team: TeamId, edit league: League) {
+  claim if fails { identical(self, old self) and identical(league, old league) }
+  claim if succeeds { old @status == :open and @deal == old @deal }
+  claim if succeeds {
+    every other: TeamId {
+      @accepted_by.has(other) == (other == team or (old @accepted_by).has(other))
+    }
+  }
+
+  claim if succeeds {
+    (@status == :completed)
+      == every party: TeamId { not @deal.involves(party) or @accepted_by.has(party) }
+  }
+
+  claim if succeeds { @deal.applied_to(old league) succeeds }
+  claim if succeeds {
+    identical(league, if @status == :completed { @deal.applied_to(old league) } else { old league })
+  }
+
+  @check_may_answer(team)
+  after = @deal.applied_to(league)
+  @accepted_by.push_unique(team)
+  if @waiting_for().is_empty() {
+    @status = :completed
+    league = after
+  }
+}
+
+// Any of its teams can call off an open trade, even one that has accepted.
+pub fn Trade.call_off(edit self, team: TeamId) {
+  @check_may_answer(team)
+  @status = :called_off
+  @called_off_by = team
+}
+
+pub fn Trade.waiting_for(self) -> List<TeamId> {
+  @deal.teams().filter(team => not @accepted_by.has(team))
+}
+
+fn Trade.check_may_answer(self, team: TeamId) {
+  if not @deal.teams().has(team) { fail BadAnswer.not_a_party }
+  if @status is not :open { fail BadAnswer.closed(@status) }
+}
