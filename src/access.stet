@@ -3,17 +3,18 @@ import error
 import ./league { League }
 import ./picks { TeamId }
 import ./state { State }
+import ./trades { Trade }
 
 // A member's place in one league, with that league as it is now. The commissioner may manage a team
 // too.
-pub check Seat { pub league: League, pub team: TeamId?, is_commissioner: Bool }
+pub check Seat { league_id: Text, pub league: League, pub team: TeamId?, is_commissioner: Bool }
 
 // A league that the member has no part in gets 404, as if it didn't exist.
 pub fn seat(state: State, member_id: Str, league_id: Str) -> Seat {
   league = error.found(state.leagues.get(league_id))
   (team, is_commissioner) = (league.team_of(member_id), league.commissioner == member_id)
   if team is none and not is_commissioner { fail error.not_found() }
-  Seat { league, team, is_commissioner }
+  Seat { league_id, league, team, is_commissioner }
 }
 
 pub fn Seat.require_commissioner(self) {
@@ -25,4 +26,19 @@ pub fn Seat.require_commissioner(self) {
 // A manager may resign, and the commissioner may dismiss anyone.
 pub fn Seat.require_may_vacate(self, team: TeamId) {
   if @team != team { @require_commissioner() }
+}
+
+pub fn Seat.own_team(self) -> TeamId {
+  @team else fail error.forbidden("you don't manage a team in this league", code: "not_a_manager")
+}
+
+// An offer is its own teams' business, even to the commissioner, until it's completed.
+pub fn Seat.may_see(self, trade: Trade) -> Bool {
+  trade.status is :completed or (@team is some(team) and trade.deal.teams().has(team))
+}
+
+pub fn Seat.trade(self, state: State, trade_id: Str) -> Trade {
+  trade = error.found(state.trades.get((@league_id, trade_id)))
+  if not @may_see(trade) { fail error.not_found() }
+  trade
 }

@@ -13,11 +13,13 @@ import ./accounts
 import ./league_routes
 import ./manager_routes
 import ./state { database }
+import ./trade_routes
 
 fn add_routes(edit router: http.Router<Text>) {
   accounts.add_routes(edit router)
   league_routes.add_routes(edit router)
   manager_routes.add_routes(edit router)
+  trade_routes.add_routes(edit router)
   router.health("/healthz", () => true)
 }
 
@@ -31,7 +33,7 @@ fn main() {
   host = settings.host("HOST") else "127.0.0.1"
   port = settings.port("PORT") else 8080
 
-  http_config = http.Config { max_body: 65_536, logged_params: ["league_id"] }
+  http_config = http.Config { max_body: 65_536, logged_params: ["league_id", "trade_id"] }
 
   // Check the settings first, since opening the data may upgrade it, and that can't be undone.
   http_config.validate(host)

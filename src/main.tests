@@ -1,5 +1,6 @@
 // These tests run the real server on a simulated network, disk and clock.
 import json
+import tasks
 import server/access_test { Customer }
 import server/request_search
 import server/scenarios {
@@ -128,9 +129,157 @@ test "a league outlives its commissioner's account, until nobody is left" with s
   })
 }
 
+// The team's worst player, who is paid little.
+fn Office.benchwarmer(self, team: Int) -> Int {
+  roster = @cam.get("{@path}/teams/{team}")
+  roster.int_at("players.{roster.int_at("players.size") - 1}.id")
+}
+
+// Teams 1, 2 and 3 each send a player to the next, and team 1 sends team 3 its first-round pick in
+// season 2, unless that lands first.
+fn Office.ring(self) -> Text {
+  players = [1, 2, 3].map(from => {
+    json.object()
+      .put("player", @benchwarmer(from))
+      .put("from", from)
+      .put("to", from % 3 + 1)
+      .finish()
+  })
+
+  pick = `{"pick":{"team":1,"season":2,"round":1},"from":1,"to":3,"when":[{"season":2,"first":2}]}`
+  `{"players":[` + players.join(",") + `],"picks":[` + pick + "]}"
+}
+
+// Team 1 gives away its first-round pick in season 2.
+fn gift(to: Int) -> Text {
+  `{"picks":[{"pick":{"team":1,"season":2,"round":1},"from":1,"to":` + "{to}}]}"
+}
+
+// Ann proposes the deal. Returns the trade's path.
+fn Office.offer(self, deal: Str) -> Text {
+  "{@path}/trades/{@ann.post("{@path}/trades", deal).text_at("id")}"
+}
+
+// Every team's players and picks, as the commissioner sees them.
+fn Office.books(self) -> List<Text> {
+  [1, 2, 3, 4].map(team => @cam.get("{@path}/teams/{team}").body)
+}
+
+test "a three-team trade happens at the last acceptance, and shows in what each owns and owes"
+    with scenarios {
+  with_server(() => {
+    office = open_office()
+    Office { path, cam, ann, bo, di } = office
+    (before, player) = (office.books(), office.benchwarmer(1))
+    trade = office.offer(office.ring())
+    expect bo.post("{trade}/accept", "").json_at("waiting_for") == "[3]"
+    expect office.books() == before
+
+    expect di.post("{trade}/accept", "").text_at("status") == "completed"
+    expect bo.get("{path}/teams/2").contains(`"id":` + "{player},")
+    (giver, taker) = (ann.get("{path}/teams/1"), di.get("{path}/teams/3"))
+    expect giver.int_at("owes.size") == 1 and giver.int_at("owes.0.owner") == 3
+    expect giver.json_at("owes.0.when") == `[{"season":2,"first":2,"last":4}]`
+    expect giver.json_at("owns.2.when") == `[{"season":2,"first":1,"last":1}]`
+    expect taker.int_at("owns.size") == 11 and taker.json_at("owns.2") == giver.json_at("owes.0")
+
+    expect di.post("{trade}/accept", "").text_at("error") == "trade_closed"
+    expect ann.post("{path}/trades", gift(2)).text_at("message")
+      == "team 1 can't promise team 1's round 1 pick in season 2, since under those conditions it may be team 3's"
+    expect cam.get("{path}/trades?status=completed").int_at("trades.size") == 1
+  })
+}
+
+test "an offer is private to its teams, and any of them can call it off" with scenarios {
+  with_server(() => {
+    office = open_office()
+    Office { path, cam, ann, bo, di } = office
+    trade = office.offer(gift(2))
+    for other in [cam, di] {
+      expect other.get(trade).status() == 404 and other.post("{trade}/accept", "").status() == 404
+      expect other.get("{path}/trades").int_at("trades.size") == 0
+      expect other.post("{path}/trades", gift(2)).status() == 403
+    }
+
+    expect ann.post("{trade}/call-off", "").int_at("called_off_by") == 1
+    expect bo.post("{trade}/accept", "").text_at("error") == "trade_closed"
+    expect ann.post("{path}/trades", gift(4)).text_at("error") == "no_manager"
+  })
+}
+
+test "a manager in another league can't reach a trade by either league's path" with scenarios {
+  with_server(() => {
+    (office, other) = (open_office(), open_office("other"))
+    trade = office.offer(gift(2))
+    expect office.bo.post("{trade}/accept", "").status() == 200
+    expect other.bo.get(trade).status() == 404
+    expect other.bo.get(trade.replace(office.path, other.path)).status() == 404
+    expect other.bo.get("{other.path}/trades").int_at("trades.size") == 0
+  })
+}
+
+test "a team's open trades end when its manager leaves" with scenarios {
+  with_server(() => {
+    office = open_office()
+    trade = office.offer(gift(2))
+    expect office.cam.delete("{office.path}/teams/1/manager").status() == 204
+    expect office.bo.post("{trade}/accept", "").text_at("error") == "trade_closed"
+  })
+}
+
+test "a team makes at most 200 offers a season" with scenarios {
+  with_server(() => {
+    Office { path, ann, .. } = open_office()
+    for _ in 0..200 { expect ann.post("{path}/trades", gift(2)).status() == 201 }
+    expect ann.post("{path}/trades", gift(2)).text_at("error") == "too_many_offers"
+  })
+}
+
+test "when two teams accept the same pick at once, only one gets it" with scenarios {
+  with_server(() => {
+    office = open_office()
+    offers = [(office.bo, office.offer(gift(2))), (office.di, office.offer(gift(3)))]
+    statuses = simulate(only: [], () => {
+      tasks.map_index(2, at => offers[at].0.post("{offers[at].1}/accept", "").status())
+    })
+
+    expect statuses.sorted() == [200, 409]
+    winner = if statuses[0] == 200 { 2 } else { 3 }
+    expect office.ann.get("{office.path}/teams/1").int_at("owes.0.owner") == winner
+  })
+}
+
+test "whatever fails, a trade happens for all its teams or for none" with scenarios {
+  with_server(() => {
+    office = open_office()
+    before = office.books()
+    trade = office.offer(office.ring())
+    parties = [office.bo, office.di]
+    replies = simulate(() => tasks.map_index(2, at => parties[at].post("{trade}/accept", "")))
+
+    is_done = office.ann.get(trade).text_at("status") == "completed"
+    if replies.all(reply => reply.end is :status(200)) { expect is_done }
+    after = office.books()
+    for at in 0..3 { expect (after[at] != before[at]) == is_done }
+  })
+}
+
 // A customer is one league. The next two tests find every route by themselves.
 fn set_up_customer(name: Str) -> Customer {
-  Office { path, cam, ann, bo, di } = open_office(name)
+  office = open_office(name)
+  Office { path, cam, ann, bo, di } = office
+  for season in 3..=4 {
+    _ = office.offer(
+      `{"picks":[{"from":1,"to":2,"pick":{"team":1,"round":2,"season":` + "{season}}}]}"
+    )
+  }
+
+  three_way = office.offer(
+    `{"picks":[{"pick":{"team":1,"season":1,"round":1},"from":1,"to":2,"when":[{"season":1,"first":2}]},`
+      + `{"pick":{"team":2,"season":2,"round":1},"from":2,"to":3}]}`
+  )
+  for party in [bo, di] { expect party.post("{three_way}/accept", "").status() == 200 }
+
   spare = log_in("{name}ann")
   Customer {
     people: [cam, ann, bo],

@@ -3,6 +3,7 @@ import server/saved_state { Tx }
 import server/store
 import ./league { League }
 import ./picks { TeamId }
+import ./trades { Trade }
 
 pub const max_leagues_per_commissioner = 20
 
@@ -26,8 +27,22 @@ pub LeagueIndexes is store.Indexes<Text, League> {
   }
 }
 
+pub data TradeIndexes {
+  proposer: store.Index<(Text, Int, Int)>,  // by league, season and team
+  unfinished: store.Index<Text>,            // Those that are open or were called off, by league.
+}
+
+pub TradeIndexes is store.Indexes<(Text, Text), Trade> {
+  fn add_keys(edit self, key: (Text, Text), trade: Trade) {
+    @proposer.add((key.0, trade.season, trade.proposed_by))
+    if trade.status is not :completed { @unfinished.add(key.0) }
+  }
+}
+
+// Every key begins with a league's id.
 pub type State {
   pub leagues: store.Table<Text, League, store.InMemory, LeagueIndexes> = store.Table(),
+  pub trades: store.Table<(Text, Text), Trade, store.InMemory, TradeIndexes> = store.Table(),
 }
 
 pub State is store.Tables
@@ -38,15 +53,21 @@ pub fn State.league(self, id: Str) -> League {
   @leagues.get(id) else panic("the caller has found the league")
 }
 
-// Leaves a team without a manager or an invitation.
+// Leaves a team without a manager or an invitation. The next manager isn't bound by what this one
+// accepted, so the team's open trades are called off.
 pub fn State.vacate(edit self, league_id: Str, team: TeamId) {
   _ = @leagues.update(league_id, league => league.set_desk(team, :vacant))
+  for key in @trades.all_with_key(it => it.unfinished, league_id).keys() {
+    _ = @trades.update(key, trade => if trade.status is :open and trade.deal.teams().has(team) {
+      trade.call_off(team) catch _ { panic("it's open, and the team is part of it") }
+    })
+  }
 }
 
 // Called as a member whose account has been deleted. Their teams play on. A league that they ran
 // passes to the manager of its lowest-numbered team, and is closed if there's none.
 pub fn State.remove_member(edit self, edit tx: Tx, _member_id: Str) {
-  State { leagues: _ } = self  // A new table won't compile until it's listed here.
+  State { leagues: _, trades: _ } = self  // A new table won't compile until it's listed here.
   for id in @leagues.all_with_key(it => it.member, tx.user_id).keys() {
     if @league(id).team_of(tx.user_id) is some(team) { @vacate(id, team) }
 
@@ -57,6 +78,7 @@ pub fn State.remove_member(edit self, edit tx: Tx, _member_id: Str) {
       @leagues.put(id, league)
     } else {
       @leagues.remove(id)
+      _ = @trades.remove_range(:under(id))
     }
   }
 }
@@ -66,7 +88,7 @@ pub State is saved_state.Stored {
 
   // The routes refuse all of these themselves. This is for the day that one has a bug.
   fn rules(before: State, after: State, edit tx: Tx) {
-    State { leagues } = after  // A new table won't compile until it's listed here.
+    State { leagues, trades: _ } = after  // A new table won't compile until it's listed here.
 
     is_by_commissioner = leagues.all_changes(before.leagues, (_, was, now) => {
       (was?.commissioner else now?.commissioner) == tx.user_id

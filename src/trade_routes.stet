@@ -1,0 +1,112 @@
+// Proposing trades, and answering them.
+import error
+import json { Json }
+import server/http { Created, Reply, Request, Response, SignedIn }
+import server/verbs { Verbs }
+import ./access
+import ./picks { TeamId }
+import ./refusals { explained }
+import ./state { database }
+import ./trades { Deal, PickMoves, PlayerMoves, Status, Trade }
+
+const max_offers_per_season = 200  // from one team
+
+pub fn add_routes(edit router: http.Router<Text>) {
+  router.write("POST /leagues/:league_id/trades", propose)
+  router.read("GET /leagues/:league_id/trades", list)
+  router.read("GET /leagues/:league_id/trades/:trade_id", show)
+  router.write("POST /leagues/:league_id/trades/:trade_id/accept", accept)
+  router.write("POST /leagues/:league_id/trades/:trade_id/call-off", call_off)
+}
+
+data TradeView is Json {
+  id: Text,
+  season: Int,
+  status: Status,
+  proposed_by: TeamId,
+  accepted_by: List<TeamId>,
+  waiting_for: List<TeamId>,
+  called_off_by: TeamId?,
+  players: PlayerMoves,
+  picks: PickMoves,
+}
+
+fn view(id: Str, trade: Trade) -> TradeView {
+  TradeView {
+    id,
+    season: trade.season,
+    status: trade.status,
+    proposed_by: trade.proposed_by,
+    accepted_by: trade.accepted_by,
+    waiting_for: if trade.status is :open { trade.waiting_for() } else { [] },
+    called_off_by: trade.called_off_by,
+    players: trade.deal.players,
+    picks: trade.deal.picks,
+  }
+}
+
+fn propose(caller: SignedIn<Text>, request: Request, league_id: Str, deal: Deal) -> Response {
+  database.write(request, caller, (state, tx) => {
+    seat = access.seat(state, tx.user_id, league_id)
+    (league, team) = (seat.league, seat.own_team())
+    trade = explained(() => trades.propose(league, deal, team))
+    if deal.teams().first_where(party => league.manager_of(party) is none) is some(party) {
+      fail error.conflict("team {party} has no manager to accept", code: "no_manager")
+    }
+
+    offers = state.trades.count_by(it => it.proposer, (league_id, league.season, team))
+    if offers >= max_offers_per_season {
+      fail error.conflict("you've made {offers} offers this season", code: "too_many_offers")
+    }
+
+    id = tx.new_id()
+    state.trades.insert((league_id, id), trade)
+    Created(view(id, trade)).respond()
+  })
+}
+
+data Wanted is http.Query { status: Status? = none, from: Text = "" }
+data Trades is Json { trades: List<TradeView>, next: Text? }
+
+// The newest come first.
+fn list(caller: SignedIn<Text>, request: Request, league_id: Str, wanted: Wanted) -> Trades {
+  database.read(request, state => {
+    seat = access.seat(state, caller.id, league_id)
+    rows = state.trades.all().under(league_id).reversed()
+    page = rows.page(wanted.from, 50, ((_, id), trade) => {
+      is_wanted = wanted.status is none or wanted.status == trade.status
+      if is_wanted and seat.may_see(trade) { view(id, trade) } else { none }
+    })
+
+    Trades { trades: page.items, next: page.next }
+  })
+}
+
+fn show(caller: SignedIn<Text>, request: Request, league_id: Str, trade_id: Str) -> TradeView {
+  database.read(request, state => {
+    view(trade_id, access.seat(state, caller.id, league_id).trade(state, trade_id))
+  })
+}
+
+fn accept(caller: SignedIn<Text>, request: Request, league_id: Str, trade_id: Str) -> Response {
+  database.write(request, caller, (state, tx) => {
+    seat = access.seat(state, tx.user_id, league_id)
+    var trade = seat.trade(state, trade_id), league = seat.league
+    team = seat.own_team()
+    explained(() => trade.accept(team, edit league))
+    if trade.status is :completed { state.leagues.put(league_id, league) }
+    state.trades.put((league_id, trade_id), trade)
+    http.json_of(200, view(trade_id, trade))
+  })
+}
+
+fn call_off(caller: SignedIn<Text>, request: Request, league_id: Str, trade_id: Str) -> Response {
+  database.write(request, caller, (state, tx) => {
+    seat = access.seat(state, tx.user_id, league_id)
+    var trade = seat.trade(state, trade_id)
+    team = seat.own_team()
+    explained(() => trade.call_off(team))
+    state.trades.put((league_id, trade_id), trade)
+    http.json_of(200, view(trade_id, trade))
+  })
+}
