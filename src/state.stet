@@ -1,6 +1,7 @@
-// The stored data, and the rules that every change to it has to follow.
+// The stored data. guards.stet has the rules that every change to it has to follow.
 import server/saved_state { Tx }
 import server/store
+import ./guards
 import ./league { League }
 import ./picks { TeamId }
 import ./trades { Trade }
@@ -86,29 +87,5 @@ pub fn State.remove_member(edit self, edit tx: Tx, _member_id: Str) {
 pub State is saved_state.Stored {
   keeps_members = true
 
-  // The routes refuse all of these themselves. This is for the day that one has a bug.
-  fn rules(before: State, after: State, edit tx: Tx) {
-    State { leagues, trades: _ } = after  // A new table won't compile until it's listed here.
-
-    is_by_commissioner = leagues.all_changes(before.leagues, (_, was, now) => {
-      (was?.commissioner else now?.commissioner) == tx.user_id
-        or (was is some(earlier)
-          and now is some(later)
-          and keeps_office(earlier, later, tx.user_id))
-    })
-
-    tx.guard_rule("only its commissioner runs a league", is_by_commissioner)
-  }
-}
-
-// Whether a change leaves alone all that's the commissioner's to decide. Anyone may take up an
-// invitation or resign.
-fn keeps_office(was: League, now: League, user_id: Str) -> Bool {
-  keeps_desks = was.teams.all((id, team) => match (team.desk, now.teams.get(id)?.desk) {
-    (:invited(_), some(:managed(manager))) | (:managed(manager), some(:vacant)) =>
-      manager == user_id
-    (earlier, later) => later == earlier
-  })
-
-  keeps_desks and now.commissioner == was.commissioner and now.rosters.rules == was.rosters.rules
+  fn rules(before: State, after: State, edit tx: Tx) { guards.check_change(before, after, edit tx) }
 }

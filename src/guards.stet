@@ -1,0 +1,67 @@
+// The rules that are checked on every change, whichever route or job made it. If one is broken,
+// nothing is saved. The routes refuse all of these themselves, so this is for the day one has a
+// bug.
+import server/saved_state { Tx }
+import ./league { League }
+import ./state { State }
+import ./trades { Trade }
+
+pub fn check_change(before: State, after: State, edit tx: Tx) {
+  State { leagues, trades: _ } = after  // A new table won't compile until it's listed here.
+  user_id = tx.user_id
+
+  is_by_commissioner = leagues.all_changes(before.leagues, (_, was, now) => {
+    (was?.commissioner else now?.commissioner) == user_id
+      or (was is some(earlier) and now is some(later) and keeps_office(earlier, later, user_id))
+  })
+
+  tx.guard_rule("only its commissioner runs a league", is_by_commissioner)
+
+  is_agreed = after.trades.all_changes(before.trades, ((league_id, _), was, now) => {
+    trade = now else return was?.status != :completed or not leagues.has(league_id)
+    league = before.leagues.get(league_id) else return false
+    has_consent(league, was, trade, user_id)
+  })
+
+  tx.guard_rule("only a team's manager agrees to its trades, whose terms are fixed", is_agreed)
+
+  is_traded = leagues.all_changes(before.leagues, (league_id, was, now) => {
+    earlier = was else return true
+    later = now else return true
+    keeps_assets(earlier, later) or completes_a_trade(before, after, league_id)
+  })
+
+  tx.guard_rule("players and picks change hands only in a trade", is_traded)
+}
+
+// Whether a change leaves alone all that's the commissioner's to decide. Anyone may take up an
+// invitation or resign.
+fn keeps_office(was: League, now: League, user_id: Str) -> Bool {
+  keeps_desks = was.teams.all((id, team) => match (team.desk, now.teams.get(id)?.desk) {
+    (:invited(_), some(:managed(manager))) | (:managed(manager), some(:vacant)) =>
+      manager == user_id
+    (earlier, later) => later == earlier
+  })
+
+  keeps_desks and now.commissioner == was.commissioner and now.rosters.rules == was.rosters.rules
+}
+
+fn has_consent(league: League, was: Trade?, now: Trade, user_id: Str) -> Bool {
+  if was is some(earlier) and (earlier.status is not :open or earlier.deal != now.deal) {
+    return false
+  }
+
+  already = was?.accepted_by else []
+  now.accepted_by.all(team => already.has(team) or league.manager_of(team) == user_id)
+    and (now.status is not :completed or now.deal.teams().all(team => now.accepted_by.has(team)))
+}
+
+fn keeps_assets(was: League, now: League) -> Bool {
+  now.rosters.by_team == was.rosters.by_team and now.picks == was.picks
+}
+
+fn completes_a_trade(before: State, after: State, league_id: Str) -> Bool {
+  not after.trades.all_changes(before.trades, ((id, _), _, now) => {
+    id != league_id or now?.status != :completed
+  })
+}

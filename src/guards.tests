@@ -1,0 +1,73 @@
+// These tests break each rule on purpose. The routes never do, so nothing else would notice if a
+// rule were weakened or removed.
+import server/saved_state
+import ./helpers { ring, roomy, sample_league }
+import ./trades { Deal }
+
+// Whether the rules let `user_id` make this edit to a State that has Cam's league, "L". In it, Ann
+// and Bo have accepted the trade "open", which waits for Di, and the trade "done" is completed.
+fn is_allowed(user_id: Str, make_edit: fn(edit State)) -> Bool {
+  league = sample_league(4, roomy)
+  open = Trade { season: 1, deal: ring(league), proposed_by: 1, accepted_by: [1, 2] }
+  var before = State {}
+  before.leagues.put("L", league)
+  before.trades.put(("L", "open"), open)
+  before.trades.put(("L", "done"), Trade { ..open, accepted_by: [1, 2, 3], status: :completed })
+
+  var after = copy before, tx = saved_state.fake_tx(user_id, Moment.epoch())
+  make_edit(edit after)
+  saved_state.run_rules(before, after, edit tx)
+  tx.broken_rule is none
+}
+
+fn State.change_league(edit self, change: fn(edit League)) { _ = @leagues.update("L", change) }
+
+test "only its commissioner runs a league" {
+  user = each("cam", "ann", "eve", "")
+  expect is_allowed(user, state => state.leagues.remove("L")) == (user == "cam")
+  expect is_allowed(user, state => state.change_league(it => it.commissioner = "bo"))
+    == (user == "cam")
+  expect is_allowed(user, state => state.change_league(it => it.set_desk(4, :invited("x"))))
+    == (user == "cam")
+  expect is_allowed(user, state => state.vacate("L", 2)) == (user == "cam")
+}
+
+test "a manager may resign, but not choose a successor" {
+  expect is_allowed("ann", state => state.vacate("L", 1))
+  expect not is_allowed("ann", state => state.change_league(it => it.set_desk(1, :managed("eve"))))
+}
+
+test "nobody takes a team uninvited" {
+  expect not is_allowed("eve", state => state.change_league(it => it.set_desk(4, :managed("eve"))))
+}
+
+fn State.change_trade(edit self, id: Str, change: fn(edit Trade)) {
+  _ = @trades.update(("L", id), change)
+}
+
+// Di's team accepts, and the trade is made.
+fn State.complete_trade(edit self) {
+  var league = @league("L")
+  _ = @trades.update(("L", "open"), trade => trade.accept(3, edit league))
+  @leagues.put("L", league)
+}
+
+test "only a team's manager accepts for it, and a trade needs every team" {
+  user = each("di", "ann", "cam", "")
+  expect is_allowed(user, state => state.complete_trade() catch _ { panic("it's a fair trade") })
+    == (user == "di")
+  expect not is_allowed(user, state => state.change_trade("open", it => it.status = :completed))
+}
+
+test "a trade's terms are fixed, and so is a completed trade" {
+  expect not is_allowed("ann", state => state.change_trade("open", it => it.deal = Deal {}))
+  expect not is_allowed("ann", state => state.change_trade("done", it => it.status = :open))
+  expect not is_allowed("cam", state => state.trades.remove(("L", "done")))
+}
+
+test "not even the commissioner moves players or picks without a trade" {
+  league = sample_league(4, roomy)
+  traded = ring(league).applied_to(league)
+  expect not is_allowed("cam", state => state.change_league(it => it.rosters = traded.rosters))
+  expect not is_allowed("cam", state => state.change_league(it => it.picks = traded.picks))
+}
