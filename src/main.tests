@@ -190,6 +190,22 @@ test "a three-team trade happens at the last acceptance, and shows in what each 
   })
 }
 
+// Team 1 owes team 2 its first-round pick in season 1, or if that lands in the top two, in
+// season 2.
+const rolling_pick = `{"protected_picks":[{"from":1,"to":2,"terms":[{"season":1,"round":1,"keep_top":2},{"season":2,"round":1}]}]}`
+
+test "a protected pick is owed as one share for each of its terms" with scenarios {
+  with_server(() => {
+    office = open_office()
+    expect office.bo.post("{office.offer(rolling_pick)}/accept", "").int_at("picks.size") == 2
+    team = office.ann.get("{office.path}/teams/1")
+    name = team.text_at("name")
+    expect team.text_at("owes.0.in_words") == "if the {name} land 3 to 4 in season 1"
+    expect team.text_at("owes.1.in_words") == "if the {name} land 1 to 2 in season 1"
+    expect team.int_at("owes.1.pick.season") == 2
+  })
+}
+
 test "an offer is private to its teams, and any of them can call it off" with scenarios {
   with_server(() => {
     office = open_office()

@@ -5,9 +5,10 @@ import server/http { Created, Reply, Request, Response, SignedIn }
 import server/verbs { Verbs }
 import ./access
 import ./picks { TeamId }
+import ./protections { ProtectedPick }
 import ./refusals { explained }
 import ./state { database }
-import ./trades { Deal, PickMoves, PlayerMoves, Status, Trade }
+import ./trades { Deal, PickMoves, PlayerMoves, Status, Trade, max_moves }
 
 const max_offers_per_season = 200  // from one team
 
@@ -45,10 +46,29 @@ fn view(id: Str, trade: Trade) -> TradeView {
   }
 }
 
-fn propose(caller: SignedIn<Text>, request: Request, league_id: Str, deal: Deal) -> Response {
+data Proposal is Json {
+  players: PlayerMoves = [],
+  picks: PickMoves = [],
+  protected_picks: List<ProtectedPick> = [],
+}
+
+fn Proposal.deal(self) -> Deal {
+  moves = @picks + explained(() => @protected_picks.flat_map(it => it.moves()))
+  picks = PickMoves.of(moves)
+    else fail error.bad_request("a trade moves at most {max_moves} picks", code: "too_many_picks")
+  Deal { players: @players, picks }
+}
+
+fn propose(
+  caller: SignedIn<Text>,
+  request: Request,
+  league_id: Str,
+  proposal: Proposal,
+) -> Response {
   database.write(request, caller, (state, tx) => {
     seat = access.seat(state, tx.user_id, league_id)
     (league, team) = (seat.league, seat.own_team())
+    deal = proposal.deal()
     trade = explained(() => trades.propose(league, deal, team))
     if deal.teams().first_where(party => league.manager_of(party) is none) is some(party) {
       fail error.conflict("team {party} has no manager to accept", code: "no_manager")

@@ -6,8 +6,10 @@ import ./pick_moves { PickMove, Promise }
 import ./picks { TeamId }
 import ./player_moves { PlayerMove }
 
-pub type PlayerMoves = List<PlayerMove> where it.size <= 100
-pub type PickMoves = List<PickMove> where it.size <= 100
+pub const max_moves = 100  // of each kind
+
+pub type PlayerMoves = List<PlayerMove> where it.size <= max_moves
+pub type PickMoves = List<PickMove> where it.size <= max_moves
 
 pub data Deal is Json { players: PlayerMoves = [], picks: PickMoves = [] }
 
