@@ -32,6 +32,7 @@ pub data League {
   season: Int,               // The next to be played. Its draft follows its games.
   rosters: Rosters,
   picks: Map<PickId, Pick>,  // for this season and the rest of the horizon
+  prospects: List<Player>,   // for this season's draft
   newcomers: Newcomers,
 }
 
@@ -45,27 +46,48 @@ pub fn League.new(
   rules: Rules,
   edit rng: Rng,
 ) -> League {
-  claim every _, pick in result.picks { pick.is_whole() }
+  claim result.has_whole_picks()
 
   var teams = Map<TeamId, Team>(), by_team = Map<TeamId, List<Player>>(), newcomers = Newcomers {}
   for at, team_name in names.teams(edit rng, team_count) {
+    invariant teams.size == at and (every id, _ in teams { id <= at })
+
     teams[at + 1] = Team { name: team_name }
     invited = starting_ratings.map(rating => newcomers.veteran(edit rng, rating))
     by_team[at + 1] = rules.hold_camp(invited, edit newcomers, edit rng)
   }
 
   var picks = Map<PickId, Pick>()
-  for season in 1..=horizon { issue_picks(edit picks, season, team_count) }
+  for ahead in 0..horizon {
+    invariant all_whole(picks, team_count)
+
+    issue_picks(edit picks, 1 + ahead, team_count)
+  }
 
   rosters = Rosters(rules, by_team) catch _ { panic("camp keeps to the rules") }
-  League { name, commissioner, teams, season: 1, rosters, picks, newcomers }
+  prospects = invent_prospects(edit newcomers, team_count, edit rng)
+  League { name, commissioner, teams, season: 1, rosters, picks, prospects, newcomers }
 }
+
+// There are a few to spare, so that even the last slot has a choice.
+pub fn invent_prospects(
+  edit newcomers: Newcomers,
+  team_count: TeamCount,
+  edit rng: Rng,
+) -> List<Player> {
+  List.filled_by(team_count * rounds + 4, _ => newcomers.prospect(edit rng))
+}
+
+pub spec fn all_whole(picks: Map<PickId, Pick>, team_count: Int) -> Bool {
+  every _, pick in picks { pick.is_whole() and pick.team_count == team_count }
+}
+
+// Wherever each team lands, each of the league's picks has exactly one owner.
+pub spec fn League.has_whole_picks(self) -> Bool { all_whole(@picks, @teams.size) }
 
 // Gives each team its own picks in one season's draft.
 pub fn issue_picks(edit picks: Map<PickId, Pick>, season: Int, team_count: Position) {
-  claim if every _, pick in old picks { pick.is_whole() } {
-    every _, pick in picks { pick.is_whole() }
-  }
+  claim if all_whole(old picks, team_count) { all_whole(picks, team_count) }
 
   for round in 1..=rounds {
     for team in 1..=team_count {

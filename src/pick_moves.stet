@@ -88,6 +88,7 @@ pub fn picks_after(before: Map<PickId, Pick>, promises: [Promise]) -> Map<PickId
   claim if succeeds {
     every id, pick in result {
       before.get(id) is some(was)
+        and pick.team_count == was.team_count
         and are_kept(promises, id, was, pick)
         and (not was.is_whole() or pick.is_whole())
     }
@@ -129,6 +130,7 @@ fn pick_after(id: PickId, before: Pick, promises: [Promise]) -> Pick {
   }
 
   claim if succeeds { are_kept(promises, id, before, result) }
+  claim if succeeds { result.team_count == before.team_count }
   claim if succeeds and before.is_whole() { result.is_whole() }
 
   var pick = before

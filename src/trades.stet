@@ -50,6 +50,7 @@ pub fn Deal.promises(self, league: League) -> List<Promise> {
 
 // The league once the deal is done. This fails unless every part of it can be.
 pub fn Deal.applied_to(self, league: League) -> League {
+  claim if succeeds and league.has_whole_picks() { result.has_whole_picks() }
   claim if succeeds {
     (player_moves.rosters_after(league.rosters, @players) succeeds)
       and (@promises(league) succeeds)

@@ -1,0 +1,68 @@
+import random
+import ./helpers { roomy, sample_league }
+import ./league { TeamCount }
+import ./protections { ProtectedPick, Term }
+import ./salary { Rules }
+import ./trades { Deal }
+
+fn everyone(league: League) -> List<Int> {
+  league.rosters.by_team.values().flat_map(roster => roster.map(player => player.id))
+}
+
+test "a season accounts for every player and every slot" (
+  team_count: TeamCount,
+  rules: Rules,
+  seed: Int,
+) {
+  var league = sample_league(team_count, rules), rng = random.new(seed)
+  before = copy league
+  report = play(edit league, Map(), edit rng)
+
+  rookies = report.draft.map(it => it.player.id)
+  signed = everyone(league).filter(id => id >= before.newcomers.next_id)
+  gone = report.departures.map(it => it.player.id)
+  expect (everyone(before) + rookies + signed).sorted() == (everyone(league) + gone).sorted()
+  expect Set.of(everyone(league) + gone).size == everyone(league).size + gone.size
+
+  due = before.picks.keys().filter(id => id.season == 1)
+  expect report.draft.size == due.size
+    and Set.of(report.draft.map(it => it.slot.pick)) == Set.of(due)
+  expect league.picks.size == before.picks.size and league.picks.all((id, _) => 2 <= id.season <= 6)
+}
+
+test "a protected pick comes due once, seasons after it was promised" (seed: Int) {
+  terms = [
+    Term { season: 2, round: 1, keep_top: 4 },
+    Term { season: 3, round: 1, keep_top: 4 },
+    Term { season: 5, round: 1 },
+  ]
+  deal = Deal { picks: ProtectedPick { from: 1, to: 2, terms }.moves() }
+  var league = deal.applied_to(sample_league(8, roomy)), rng = random.new(seed), is_owed = true
+  for season in 1..=6 {
+    report = play(edit league, Map(), edit rng)
+    selection = report.draft.first_where(it => it.slot.pick.team == 1) else panic("it has a slot")
+    is_at_stake = is_owed and season is 2 | 3
+    is_due = (is_at_stake and selection.slot.position > 4) or (is_owed and season == 5)
+    expect selection.slot.owner == if is_due { 2 } else { 1 }
+    expect report.draft.count(it => it.slot.owner != it.slot.pick.team) == Int(is_due)
+    expect league.rosters.of(selection.slot.owner).has(selection.player)
+      or report.departures.any(
+        it => it.player == selection.player and it.team == selection.slot.owner
+      )
+
+    this_year = report.settled.filter(it => it.promise.pick.season == season).map(it => it.was_met)
+    expect this_year == if is_at_stake { [is_due] } else { [] }
+    if is_due { is_owed = false }
+    expect holdings.owed_by(league, 1).is_empty() == not is_owed
+  }
+}
+
+test "after fifty seasons, the league still has stars, youth and different champions" {
+  var league = sample_league(30), rng = random.new(1), champions = Set<TeamId>()
+  for _ in 0..50 { champions.add(play(edit league, Map(), edit rng).champion) }
+
+  players = league.rosters.by_team.values().flat_map(roster => roster)
+  expect champions.size >= 12
+  expect 10 <= players.count(player => player.rating >= 82) <= 60
+  expect 24 <= players.sum(player => player.age) / players.size <= 28
+}
