@@ -7,7 +7,8 @@ import ./state { State }
 import ./trades { Trade }
 
 pub fn check_change(before: State, after: State, edit tx: Tx) {
-  State { leagues, trades: _ } = after  // A new table won't compile until it's listed here.
+  // A new table won't compile until it's listed here.
+  State { leagues, trades: _, seasons: _ } = after
   user_id = tx.user_id
 
   is_by_commissioner = leagues.all_changes(before.leagues, (_, was, now) => {
@@ -28,10 +29,30 @@ pub fn check_change(before: State, after: State, edit tx: Tx) {
   is_traded = leagues.all_changes(before.leagues, (league_id, was, now) => {
     earlier = was else return true
     later = now else return true
-    keeps_assets(earlier, later) or completes_a_trade(before, after, league_id)
+    keeps_assets(earlier, later)
+      or later.season != earlier.season
+      or completes_a_trade(before, after, league_id)
   })
 
-  tx.guard_rule("players and picks change hands only in a trade", is_traded)
+  tx.guard_rule("players and picks change hands only in a trade or a season", is_traded)
+
+  time = tx.now
+  is_on_schedule = leagues.all_changes(before.leagues, (league_id, was, now) => {
+    earlier = was else return true
+    later = now else return true
+    if later.season == earlier.season { return later.plays_at == earlier.plays_at }
+    later.season == earlier.season + 1
+      and earlier.plays_at <= time < later.plays_at
+      and after.seasons.has((league_id, earlier.season))
+  })
+
+  tx.guard_rule("a season is played once, when it's due", is_on_schedule)
+
+  keeps_results = after.seasons.all_changes(before.seasons, ((league_id, _), was, _) => {
+    was is none or not leagues.has(league_id)
+  })
+
+  tx.guard_rule("a season's results never change", keeps_results)
 }
 
 // Whether a change leaves alone all that's the commissioner's to decide. Anyone may take up an

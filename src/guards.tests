@@ -1,23 +1,36 @@
 // These tests break each rule on purpose. The routes never do, so nothing else would notice if a
 // rule were weakened or removed.
+import random
 import server/saved_state
 import ./helpers { ring, roomy, sample_league }
+import ./seasons
 import ./trades { Deal }
+
+const due = Moment.epoch() + 168h
 
 // Whether the rules let `user_id` make this edit to a State that has Cam's league, "L". In it, Ann
 // and Bo have accepted the trade "open", which waits for Di, and the trade "done" is completed.
-fn is_allowed(user_id: Str, make_edit: fn(edit State)) -> Bool {
-  league = sample_league(4, roomy)
-  open = Trade { season: 1, deal: ring(league), proposed_by: 1, accepted_by: [1, 2] }
+// Season 1 has been played, and season 2 is due at `due`.
+fn is_allowed(user_id: Str, make_edit: fn(edit State), now: Moment = due) -> Bool {
   var before = State {}
-  before.leagues.put("L", league)
+  before.leagues.put("L", sample_league(4, roomy))
+  before.play_season(due)
+
+  open = Trade { season: 2, deal: ring(before.league("L")), proposed_by: 1, accepted_by: [1, 2] }
   before.trades.put(("L", "open"), open)
   before.trades.put(("L", "done"), Trade { ..open, accepted_by: [1, 2, 3], status: :completed })
 
-  var after = copy before, tx = saved_state.fake_tx(user_id, Moment.epoch())
+  var after = copy before, tx = saved_state.fake_tx(user_id, now)
   make_edit(edit after)
   saved_state.run_rules(before, after, edit tx)
   tx.broken_rule is none
+}
+
+fn State.play_season(edit self, next: Moment) {
+  var league = @league("L"), rng = random.new(1)
+  report = seasons.play(edit league, Map(), edit rng)
+  @leagues.put("L", League { ..league, plays_at: next })
+  @seasons.put(("L", report.season), report)
 }
 
 fn State.change_league(edit self, change: fn(edit League)) { _ = @leagues.update("L", change) }
@@ -66,8 +79,18 @@ test "a trade's terms are fixed, and so is a completed trade" {
 }
 
 test "not even the commissioner moves players or picks without a trade" {
-  league = sample_league(4, roomy)
-  traded = ring(league).applied_to(league)
-  expect not is_allowed("cam", state => state.change_league(it => it.rosters = traded.rosters))
-  expect not is_allowed("cam", state => state.change_league(it => it.picks = traded.picks))
+  keeps_players = each(true, false)
+  expect not is_allowed("cam", state => state.change_league(league => {
+    traded = ring(league).applied_to(league) catch _ { panic("it's a fair trade") }
+    if keeps_players { league.picks = traded.picks } else { league.rosters = traded.rosters }
+  }))
+}
+
+test "a season is played once, when it's due, and its results stay" {
+  expect is_allowed("", state => state.play_season(due + 1h))
+  expect not is_allowed("", state => state.play_season(due + 1h), now: due - 1ms)
+  expect not is_allowed("", state => state.play_season(due))
+  expect not is_allowed("", state => for _ in 0..2 { state.play_season(due + 1h) })
+  expect not is_allowed("cam", state => state.change_league(it => it.plays_at += 1h))
+  expect not is_allowed("cam", state => state.seasons.remove(("L", 1)))
 }

@@ -30,6 +30,7 @@ pub data League {
   commissioner: Text,        // a member's id
   teams: Map<TeamId, Team>,  // numbered from 1
   season: Int,               // The next to be played. Its draft follows its games.
+  plays_at: Moment,
   rosters: Rosters,
   picks: Map<PickId, Pick>,  // for this season and the rest of the horizon
   prospects: List<Player>,   // for this season's draft
@@ -44,6 +45,7 @@ pub fn League.new(
   commissioner: Str,
   team_count: TeamCount,
   rules: Rules,
+  plays_at: Moment,
   edit rng: Rng,
 ) -> League {
   claim result.has_whole_picks()
@@ -66,7 +68,7 @@ pub fn League.new(
 
   rosters = Rosters(rules, by_team) catch _ { panic("camp keeps to the rules") }
   prospects = invent_prospects(edit newcomers, team_count, edit rng)
-  League { name, commissioner, teams, season: 1, rosters, picks, prospects, newcomers }
+  League { name, commissioner, teams, season: 1, plays_at, rosters, picks, prospects, newcomers }
 }
 
 // There are a few to spare, so that even the last slot has a choice.

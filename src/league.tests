@@ -2,7 +2,7 @@ import random
 
 test "a new league has full rosters, and each team has its own picks for five drafts" (seed: Int) {
   var rng = random.new(seed)
-  league = League("Test", "cam", 4, Rules {}, edit rng)
+  league = League("Test", "cam", 4, Rules {}, Moment.epoch(), edit rng)
   everyone = league.rosters.by_team.values().flat_map(roster => roster.map(player => player.id))
   expect everyone.size == 4 * 13 and Set.of(everyone).size == everyone.size
   expect league.picks.size == 4 * 2 * 5
@@ -11,5 +11,5 @@ test "a new league has full rosters, and each team has its own picks for five dr
 
 test "a league can be founded under any rules" (rules: Rules, seed: Int) {
   var rng = random.new(seed)
-  expect League("Test", "cam", 2, rules, edit rng).rosters.rules == rules
+  expect League("Test", "cam", 2, rules, Moment.epoch(), edit rng).rosters.rules == rules
 }

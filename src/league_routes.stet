@@ -1,10 +1,12 @@
 // Founding a league and looking at it.
 import error
 import json { Json }
+import settings
 import server/http { Created, Reply, Request, Response, SignedIn }
 import server/members { Members }
 import server/verbs { Verbs }
 import ./access
+import ./calendar { Calendar }
 import ./dice
 import ./holdings { Holding }
 import ./league { League, Name, TeamCount }
@@ -28,6 +30,7 @@ data LeagueView is Json {
   commissioner: Text?,
   your_team: TeamId?,
   season: Int,
+  plays_at: Moment,
   rules: Rules,
   teams: List<TeamSummary>,
 }
@@ -50,6 +53,7 @@ fn view(id: Str, league: League, viewer_id: Str, people: Members) -> LeagueView 
     commissioner: people.get(league.commissioner)?.name,
     your_team: league.team_of(viewer_id),
     season: league.season,
+    plays_at: league.plays_at,
     rules: league.rosters.rules,
     teams,
   }
@@ -68,7 +72,8 @@ fn create(caller: SignedIn<Text>, request: Request, new: NewLeague) -> Response 
 
     id = tx.new_id()
     var rng = dice.fresh()
-    league = League(new.name, tx.user_id, new.teams, new.rules, edit rng)
+    plays_at = tx.now + settings.Given<Calendar>.get().season_length
+    league = League(new.name, tx.user_id, new.teams, new.rules, plays_at, edit rng)
     state.leagues.insert(id, league)
     Created(view(id, league, tx.user_id, tx.members)).respond()
   })

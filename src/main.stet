@@ -10,8 +10,10 @@ import server/http
 import server/members
 import server/saved_state
 import ./accounts
+import ./calendar
 import ./league_routes
 import ./manager_routes
+import ./season_routes
 import ./state { database }
 import ./trade_routes
 
@@ -20,6 +22,7 @@ fn add_routes(edit router: http.Router<Text>) {
   league_routes.add_routes(edit router)
   manager_routes.add_routes(edit router)
   trade_routes.add_routes(edit router)
+  season_routes.add_routes(edit router)
   router.health("/healthz", () => true)
 }
 
@@ -32,12 +35,13 @@ fn main() {
   system.private_file_modes()  // so that this machine's other users can't read what it saves
   host = settings.host("HOST") else "127.0.0.1"
   port = settings.port("PORT") else 8080
+  schedule = calendar.from_settings()
 
   http_config = http.Config { max_body: 65_536, logged_params: ["league_id", "trade_id"] }
 
   // Check the settings first, since opening the data may upgrade it, and that can't be undone.
   http_config.validate(host)
-  with saved_state.Store = database.open() {
+  with saved_state.Store = database.open(), settings.Given = settings.give(schedule) {
     cores.each(config.core_count(port), _ => {
       http.serve(
         host,

@@ -4,8 +4,10 @@ import tasks
 import server/access_test { Customer }
 import server/request_search
 import server/scenarios {
-  Reply, TestClient, anonymous, as_user, day, kill, start, stored_rows, wait,
+  Reply, TestClient, anonymous, as_user, becomes_true, day, kill, move_clock, start, stored_rows,
+  wait,
 }
+import ./seasons { Report }
 
 fn with_server(scenario: fn()) { scenarios.run(main, scenario) }
 
@@ -280,6 +282,93 @@ test "whatever fails, a trade happens for all its teams or for none" with scenar
   })
 }
 
+const week = day * 7
+
+// Lets the date pass, and gives the server time to notice.
+fn skip(time: Duration) {
+  move_clock(time)
+  wait(5s)
+}
+
+fn Office.season(self) -> Int { @cam.get(@path).int_at("season") }
+
+test "a season is played each week, and a promised pick conveys once" with scenarios {
+  with_server(() => {
+    office = open_office()
+    Office { path, ann, bo, .. } = office
+    expect bo.post("{office.offer(rolling_pick)}/accept", "").status() == 200
+    skip(week - 1m)
+    expect office.season() == 1 and ann.get("{path}/seasons/1").status() == 404
+
+    var conveyed = List<Int>()
+    for season in 1..=2 {
+      skip(if season == 1 { 1m } else { week })
+      expect office.season() == season + 1
+      report = json.decode<Report>(bo.get("{path}/seasons/{season}").body)
+      slot = report.draft.first_where(it => it.slot.pick.team == 1)?.slot else panic("it's drafted")
+      if season == 1 { expect (slot.owner == 2) == (slot.position > 2) }
+      if slot.owner == 2 { conveyed.push(season) }
+    }
+
+    expect conveyed.size == 1 and ann.get("{path}/teams/1").int_at("owes.size") == 0
+  })
+}
+
+test "a season's report is only for those in the league" with scenarios {
+  with_server(() => {
+    (office, other) = (open_office(), open_office("other"))
+    skip(week)
+    expect office.cam.delete("{office.path}/teams/3/manager").status() == 204
+    readers = [office.cam, office.ann, office.di, other.cam, anonymous()]
+    expect readers.map(it => it.get("{office.path}/seasons/1").status())
+      == [200, 200, 404, 404, 401]
+  })
+}
+
+test "offers lapse when the season is played, and completed trades stay on record" with scenarios {
+  with_server(() => {
+    office = open_office()
+    (made, lapsed) = (office.offer(rolling_pick), office.offer(gift(3)))
+    expect office.bo.post("{made}/accept", "").status() == 200
+    skip(week)
+    expect office.di.post("{lapsed}/accept", "").status() == 404
+    expect office.di.get(made).text_at("status") == "completed"
+  })
+}
+
+test "after three weeks down, the server plays one season and keeps its weekday" with scenarios {
+  with_server(() => {
+    office = open_office()
+    kill()
+    move_clock(week * 3 + day)
+    start([])
+    skip(day * 5)
+    expect office.season() == 2
+    skip(day)
+    expect office.season() == 3
+  })
+}
+
+test "whatever fails, a season is played once, and a late trade is in it or lapses" with scenarios {
+  with_server(() => {
+    office = open_office()
+    trade = office.offer(gift(2))
+    simulate(() => {
+      move_clock(week)
+      wait(1s)
+      _ = office.bo.post("{trade}/accept", "")
+      wait(2s)
+    })
+
+    expect becomes_true(2m, () => office.season() == 2)
+    wait(5s)
+    expect office.season() == 2
+      and office.ann.get("{office.path}/seasons/1").int_at("draft.size") == 8
+    is_made = office.ann.get(trade).status() == 200
+    expect office.ann.get("{office.path}/teams/1").int_at("owes.size") == Int(is_made)
+  })
+}
+
 // A customer is one league. The next two tests find every route by themselves.
 fn set_up_customer(name: Str) -> Customer {
   office = open_office(name)
@@ -314,6 +403,8 @@ test "each route keeps leagues apart" with scenarios {
     // The test has the leaver found leagues of their own, which they rightly go on seeing. The test
     // of resigning checks that the league they left is gone from their list.
     :outlives_removal("GET /leagues"),
+    // Playing a season for one customer would end the other's offers, so a scene tests this route.
+    :untested("GET /leagues/:league_id/seasons/:season"),
   ])
 }
 

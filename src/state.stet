@@ -4,6 +4,7 @@ import server/store
 import ./guards
 import ./league { League }
 import ./picks { TeamId }
+import ./seasons { Report }
 import ./trades { Trade }
 
 pub const max_leagues_per_commissioner = 20
@@ -12,10 +13,12 @@ pub data LeagueIndexes {
   commissioner: store.Index<Text>,
   member: store.Index<Text>,
   invitation: store.Index<Text>,
+  plays_at: store.Due,
 }
 
 pub LeagueIndexes is store.Indexes<Text, League> {
   fn add_keys(edit self, _id: Text, league: League) {
+    @plays_at.add(league.plays_at)
     @commissioner.add(league.commissioner)
     @member.add(league.commissioner)
     for _, team in league.teams {
@@ -44,6 +47,7 @@ pub TradeIndexes is store.Indexes<(Text, Text), Trade> {
 pub type State {
   pub leagues: store.Table<Text, League, store.InMemory, LeagueIndexes> = store.Table(),
   pub trades: store.Table<(Text, Text), Trade, store.InMemory, TradeIndexes> = store.Table(),
+  pub seasons: store.Table<(Text, Int), Report> = store.Table(),
 }
 
 pub State is store.Tables
@@ -68,7 +72,8 @@ pub fn State.vacate(edit self, league_id: Str, team: TeamId) {
 // Called as a member whose account has been deleted. Their teams play on. A league that they ran
 // passes to the manager of its lowest-numbered team, and is closed if there's none.
 pub fn State.remove_member(edit self, edit tx: Tx, _member_id: Str) {
-  State { leagues: _, trades: _ } = self  // A new table won't compile until it's listed here.
+  // A new table won't compile until it's listed here.
+  State { leagues: _, trades: _, seasons: _ } = self
   for id in @leagues.all_with_key(it => it.member, tx.user_id).keys() {
     if @league(id).team_of(tx.user_id) is some(team) { @vacate(id, team) }
 
@@ -80,6 +85,7 @@ pub fn State.remove_member(edit self, edit tx: Tx, _member_id: Str) {
     } else {
       @leagues.remove(id)
       _ = @trades.remove_range(:under(id))
+      _ = @seasons.remove_range(:under(id))
     }
   }
 }

@@ -1,0 +1,41 @@
+// Playing each league's season when it's due, and showing what happened.
+import error
+import settings
+import server/http { Request, SignedIn }
+import server/jobs
+import server/saved_state { Tx }
+import server/verbs { Verbs }
+import ./access
+import ./calendar { Calendar }
+import ./dice
+import ./seasons { Report }
+import ./state { State, database }
+
+pub fn add_routes(edit router: http.Router<Text>) {
+  router.background(() => {
+    jobs.when_due(database, state => state.leagues.times(it => it.plays_at), play_season)
+  })
+
+  router.read("GET /leagues/:league_id/seasons/:season", show)
+}
+
+// The whole season is one change, so it happens once, and a trade comes either before it or after.
+fn play_season(edit state: State, edit tx: Tx, league_id: Str) {
+  var league = state.league(league_id), rng = dice.fresh()
+  report = seasons.play(edit league, Map(), edit rng)
+  league.plays_at = settings.Given<Calendar>.get().next_after(league.plays_at, tx.now)
+  state.leagues.put(league_id, league)
+  state.seasons.insert((league_id, report.season), report)
+
+  // Offers lapse, since their players have aged and their conditions may have been settled.
+  for key in state.trades.all_with_key(it => it.unfinished, league_id).keys() {
+    state.trades.remove(key)
+  }
+}
+
+fn show(caller: SignedIn<Text>, request: Request, league_id: Str, season: Int) -> Report {
+  database.read(request, state => {
+    _ = access.seat(state, caller.id, league_id)
+    error.found(state.seasons.get((league_id, season)))
+  })
+}
