@@ -4,7 +4,7 @@ import random { Rng }
 import ./conditions { Position, horizon, max_teams }
 import ./league { PickId, Round, rounds }
 import ./picks { Pick, TeamId }
-import ./players { Player, PlayerId, Salary, min_salary }
+import ./players { Player, PlayerId, by_worth, min_salary }
 
 const lottery_draws = 4
 
@@ -64,7 +64,7 @@ pub fn choose(slots: [Slot], prospects: [Player], boards: Map<TeamId, Board>) ->
   claim result.size == slots.size
     and (every at, selection in result { selection.slot == slots[at] })
 
-  var left = prospects.sorted_by(player => -player.worth()), selections = List<Selection>()
+  var left = by_worth(prospects), selections = List<Selection>()
   for slot in slots {
     board = boards.get(slot.owner) else []
     wanted = board.filter_map(id => left.find_where(player => player.id == id)).first()

@@ -8,7 +8,7 @@ import ./trades { Trade }
 
 pub fn check_change(before: State, after: State, edit tx: Tx) {
   // A new table won't compile until it's listed here.
-  State { leagues, trades: _, seasons: _ } = after
+  State { leagues, trades: _, boards: _, seasons: _ } = after
   user_id = tx.user_id
 
   is_by_commissioner = leagues.all_changes(before.leagues, (_, was, now) => {
@@ -35,6 +35,12 @@ pub fn check_change(before: State, after: State, edit tx: Tx) {
   })
 
   tx.guard_rule("players and picks change hands only in a trade or a season", is_traded)
+
+  is_own_board = after.boards.all_changes(before.boards, ((league_id, team), _, now) => {
+    now is none or leagues.get(league_id)?.manager_of(team) == user_id
+  })
+
+  tx.guard_rule("only a team's manager ranks its prospects", is_own_board)
 
   time = tx.now
   is_on_schedule = leagues.all_changes(before.leagues, (league_id, was, now) => {

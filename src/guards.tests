@@ -94,3 +94,8 @@ test "a season is played once, when it's due, and its results stay" {
   expect not is_allowed("cam", state => state.change_league(it => it.plays_at += 1h))
   expect not is_allowed("cam", state => state.seasons.remove(("L", 1)))
 }
+
+test "only a team's manager ranks its prospects" {
+  user = each("ann", "bo", "cam", "")
+  expect is_allowed(user, state => state.boards.put(("L", 1), [99])) == (user == "ann")
+}

@@ -11,6 +11,7 @@ import server/members
 import server/saved_state
 import ./accounts
 import ./calendar
+import ./draft_routes
 import ./league_routes
 import ./manager_routes
 import ./season_routes
@@ -22,6 +23,7 @@ fn add_routes(edit router: http.Router<Text>) {
   league_routes.add_routes(edit router)
   manager_routes.add_routes(edit router)
   trade_routes.add_routes(edit router)
+  draft_routes.add_routes(edit router)
   season_routes.add_routes(edit router)
   router.health("/healthz", () => true)
 }

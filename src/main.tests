@@ -314,6 +314,45 @@ test "a season is played each week, and a promised pick conveys once" with scena
   })
 }
 
+// A board of the prospects at these places in the public list.
+fn Office.board(self, places: [Int]) -> Text {
+  listed = @cam.get("{@path}/prospects")
+  json.object().put("prospects", places.map(at => listed.int_at("prospects.{at}.id"))).finish()
+}
+
+test "a manager's board decides their pick, and lasts for one draft" with scenarios {
+  with_server(() => {
+    office = open_office()
+    Office { path, cam, ann, .. } = office
+    board = office.board([11])  // Nobody else would take the last of twelve.
+    expect ann.put("{path}/board", office.board([11, 11])).text_at("error") == "listed_twice"
+    expect cam.put("{path}/board", board).status() == 403
+    expect ann.put("{path}/board", board).status() == 200
+    wanted = ann.get("{path}/board").int_at("prospects.0")
+
+    skip(week)
+    report = json.decode<Report>(ann.get("{path}/seasons/1").body)
+    expect report.draft.first_where(it => it.slot.owner == 1)?.player.id == wanted
+    expect ann.get("{path}/board").int_at("prospects.size") == 0
+    expect ann.put("{path}/board", board).text_at("error") == "not_a_prospect"
+  })
+}
+
+test "nobody else sees or sets a board, not even the team's next manager" with scenarios {
+  with_server(() => {
+    (office, eve) = (open_office(), sign_up("eve"))
+    Office { path, cam, ann, bo, .. } = office
+    expect ann.put("{path}/board", office.board([3, 1])).status() == 200
+    expect bo.get("{path}/board").int_at("prospects.size") == 0
+    expect cam.get("{path}/board").status() == 403
+    expect open_office("other").ann.put("{path}/board", office.board([0])).status() == 404
+
+    expect ann.delete("{path}/teams/1/manager").status() == 204
+    expect redeem(eve, office.invite(cam, 1)).status() == 200
+    expect eve.get("{path}/board").int_at("prospects.size") == 0
+  })
+}
+
 test "a season's report is only for those in the league" with scenarios {
   with_server(() => {
     (office, other) = (open_office(), open_office("other"))
@@ -385,6 +424,7 @@ fn set_up_customer(name: Str) -> Customer {
   )
   for party in [bo, di] { expect party.post("{three_way}/accept", "").status() == 200 }
 
+  expect ann.put("{path}/board", office.board([1, 0])).status() == 200
   spare = log_in("{name}ann")
   Customer {
     people: [cam, ann, bo],
@@ -400,6 +440,9 @@ test "each route keeps leagues apart" with scenarios {
   set_time_limit(5m)
   access_test.run(with_server, set_up_customer, [
     :shared_input("POST /invitations/accept", "code"),
+    // Each league counts its players from 1, so another league's id may be one of this one's too.
+    // The test takes that for a leak, so a scene checks that outsiders can't use this route.
+    :shared("PUT /leagues/:league_id/board"),
     // The test has the leaver found leagues of their own, which they rightly go on seeing. The test
     // of resigning checks that the league they left is gone from their list.
     :outlives_removal("GET /leagues"),

@@ -31,9 +31,11 @@ pub fn market_salary(rating: Rating) -> Salary {
 }
 
 // How much a team wants a player when it has to choose, counting half of the growth to come.
-pub fn Player.worth(self) -> Int {
+fn Player.worth(self) -> Int {
   if @age < peak_age { @rating + max(@potential - @rating, 0) / 2 } else { @rating }
 }
+
+pub fn by_worth(players: [Player]) -> List<Player> { players.sorted_by(player => -player.worth()) }
 
 fn on_scale(rating: Int) -> Rating { rating.clamp(min_rating, max_rating) }
 

@@ -84,7 +84,7 @@ pub fn Rules.hold_camp(
 
   places = max(@min_players, @max_players - open_places)
   var roster = List<Player>()
-  for player in invited.sorted_by(player => -player.worth()) {
+  for player in players.by_worth(invited) {
     invariant roster.size <= places and @leaves_room_to_fill(roster)
 
     still_needed = max(@min_players - roster.size - 1, 0)

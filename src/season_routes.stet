@@ -8,6 +8,8 @@ import server/verbs { Verbs }
 import ./access
 import ./calendar { Calendar }
 import ./dice
+import ./draft { Board }
+import ./picks { TeamId }
 import ./seasons { Report }
 import ./state { State, database }
 
@@ -22,7 +24,10 @@ pub fn add_routes(edit router: http.Router<Text>) {
 // The whole season is one change, so it happens once, and a trade comes either before it or after.
 fn play_season(edit state: State, edit tx: Tx, league_id: Str) {
   var league = state.league(league_id), rng = dice.fresh()
-  report = seasons.play(edit league, Map(), edit rng)
+  var boards = Map<TeamId, Board>()
+  for ((_, team), board) in state.boards.remove_range(:under(league_id)) { boards[team] = board }
+
+  report = seasons.play(edit league, boards, edit rng)
   league.plays_at = settings.Given<Calendar>.get().next_after(league.plays_at, tx.now)
   state.leagues.put(league_id, league)
   state.seasons.insert((league_id, report.season), report)

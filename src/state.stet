@@ -1,6 +1,7 @@
 // The stored data. guards.stet has the rules that every change to it has to follow.
 import server/saved_state { Tx }
 import server/store
+import ./draft { Board }
 import ./guards
 import ./league { League }
 import ./picks { TeamId }
@@ -47,6 +48,7 @@ pub TradeIndexes is store.Indexes<(Text, Text), Trade> {
 pub type State {
   pub leagues: store.Table<Text, League, store.InMemory, LeagueIndexes> = store.Table(),
   pub trades: store.Table<(Text, Text), Trade, store.InMemory, TradeIndexes> = store.Table(),
+  pub boards: store.Table<(Text, TeamId), Board> = store.Table(),  // for the coming draft
   pub seasons: store.Table<(Text, Int), Report> = store.Table(),
 }
 
@@ -62,6 +64,7 @@ pub fn State.league(self, id: Str) -> League {
 // accepted, so the team's open trades are called off.
 pub fn State.vacate(edit self, league_id: Str, team: TeamId) {
   _ = @leagues.update(league_id, league => league.set_desk(team, :vacant))
+  @boards.remove((league_id, team))
   for key in @trades.all_with_key(it => it.unfinished, league_id).keys() {
     _ = @trades.update(key, trade => if trade.status is :open and trade.deal.teams().has(team) {
       trade.call_off(team) catch _ { panic("it's open, and the team is part of it") }
@@ -73,7 +76,7 @@ pub fn State.vacate(edit self, league_id: Str, team: TeamId) {
 // passes to the manager of its lowest-numbered team, and is closed if there's none.
 pub fn State.remove_member(edit self, edit tx: Tx, _member_id: Str) {
   // A new table won't compile until it's listed here.
-  State { leagues: _, trades: _, seasons: _ } = self
+  State { leagues: _, trades: _, boards: _, seasons: _ } = self
   for id in @leagues.all_with_key(it => it.member, tx.user_id).keys() {
     if @league(id).team_of(tx.user_id) is some(team) { @vacate(id, team) }
 
@@ -85,6 +88,7 @@ pub fn State.remove_member(edit self, edit tx: Tx, _member_id: Str) {
     } else {
       @leagues.remove(id)
       _ = @trades.remove_range(:under(id))
+      _ = @boards.remove_range(:under(id))
       _ = @seasons.remove_range(:under(id))
     }
   }
