@@ -70,7 +70,13 @@ fn keeps_office(was: League, now: League, user_id: Str) -> Bool {
     (earlier, later) => later == earlier
   })
 
-  keeps_desks and now.commissioner == was.commissioner and now.rosters.rules == was.rosters.rules
+  keeps_rules = if now.season == was.season {
+    now.rosters.rules == was.rosters.rules and now.next_rules == was.next_rules
+  } else {
+    now.rosters.rules == (was.next_rules else was.rosters.rules) and now.next_rules is none
+  }
+
+  keeps_desks and keeps_rules and now.commissioner == was.commissioner
 }
 
 fn has_consent(league: League, was: Trade?, now: Trade, user_id: Str) -> Bool {

@@ -3,6 +3,7 @@
 import random
 import server/saved_state
 import ./helpers { ring, roomy, sample_league }
+import ./salary { Rosters, Rules }
 import ./seasons
 import ./trades { Deal }
 
@@ -43,6 +44,15 @@ test "only its commissioner runs a league" {
   expect is_allowed(user, state => state.change_league(it => it.set_desk(4, :invited("x"))))
     == (user == "cam")
   expect is_allowed(user, state => state.vacate("L", 2)) == (user == "cam")
+}
+
+test "only its commissioner sets a league's rules" {
+  (user, rules) = (each("cam", "ann", ""), Rules { ..roomy, max_players: 20 })
+  expect is_allowed(user, state => state.change_league(it => it.next_rules = rules))
+    == (user == "cam")
+  expect is_allowed(user, state => state.change_league(league => {
+    league.rosters = Rosters(rules, league.rosters.by_team) catch _ { panic("they're looser") }
+  })) == (user == "cam")
 }
 
 test "a manager may resign, but not choose a successor" {

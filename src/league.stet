@@ -32,8 +32,9 @@ pub data League {
   season: Int,               // The next to be played. Its draft follows its games.
   plays_at: Moment,
   rosters: Rosters,
-  picks: Map<PickId, Pick>,  // for this season and the rest of the horizon
-  prospects: List<Player>,   // for this season's draft
+  next_rules: Rules? = none,  // These take over once this season has been played.
+  picks: Map<PickId, Pick>,   // for this season and the rest of the horizon
+  prospects: List<Player>,    // for this season's draft
   newcomers: Newcomers,
 }
 

@@ -32,6 +32,7 @@ data LeagueView is Json {
   season: Int,
   plays_at: Moment,
   rules: Rules,
+  next_rules: Rules?,
   teams: List<TeamSummary>,
 }
 
@@ -55,6 +56,7 @@ fn view(id: Str, league: League, viewer_id: Str, people: Members) -> LeagueView 
     season: league.season,
     plays_at: league.plays_at,
     rules: league.rosters.rules,
+    next_rules: league.next_rules,
     teams,
   }
 }

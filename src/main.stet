@@ -14,6 +14,7 @@ import ./calendar
 import ./draft_routes
 import ./league_routes
 import ./manager_routes
+import ./rules_routes
 import ./season_routes
 import ./state { database }
 import ./trade_routes
@@ -22,6 +23,7 @@ fn add_routes(edit router: http.Router<Text>) {
   accounts.add_routes(edit router)
   league_routes.add_routes(edit router)
   manager_routes.add_routes(edit router)
+  rules_routes.add_routes(edit router)
   trade_routes.add_routes(edit router)
   draft_routes.add_routes(edit router)
   season_routes.add_routes(edit router)

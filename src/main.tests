@@ -314,6 +314,40 @@ test "a season is played each week, and a promised pick conveys once" with scena
   })
 }
 
+test "rules that a roster would break can only start next season" with scenarios {
+  with_server(() => {
+    office = open_office()
+    Office { path, cam, ann, .. } = office
+    tight = `{"hard_cap":40000000,"soft_cap":30000000}`
+    for rules in ["rules", "next-rules"] { expect ann.put("{path}/{rules}", tight).status() == 403 }
+    expect cam.put("{path}/rules", tight).text_at("error") == "over_hard_cap"
+    expect cam.put("{path}/next-rules", `{"min_players":16}`).status() == 400
+    expect cam.put("{path}/next-rules", tight).status() == 200
+    expect ann.get(path).int_at("rules.hard_cap") == 300_000_000
+    expect ann.get(path).int_at("next_rules.hard_cap") == 40_000_000
+
+    skip(week)
+    league = ann.get(path)
+    expect league.int_at("rules.hard_cap") == 40_000_000 and not league.contains("next_rules")
+    for at in 0..4 {
+      expect league.int_at("teams.{at}.payroll") <= 40_000_000
+      expect league.int_at("teams.{at}.players") >= 10
+    }
+  })
+}
+
+test "a trade has to meet the rules as they are at its last acceptance" with scenarios {
+  with_server(() => {
+    office = open_office()
+    Office { path, cam, bo, .. } = office
+    trade = office.offer(`{"players":[{"from":1,"to":2,"player":` + "{office.benchwarmer(1)}}]}")
+    rules = `{"hard_cap":300000000,"soft_cap":300000000,"max_players":13}`
+    expect cam.put("{path}/rules", rules).status() == 200
+    expect bo.post("{trade}/accept", "").text_at("message") == "team 2 would have too many players"
+    expect bo.get(trade).json_at("waiting_for") == "[2]"
+  })
+}
+
 // A board of the prospects at these places in the public list.
 fn Office.board(self, places: [Int]) -> Text {
   listed = @cam.get("{@path}/prospects")
@@ -425,10 +459,18 @@ fn set_up_customer(name: Str) -> Customer {
   for party in [bo, di] { expect party.post("{three_way}/accept", "").status() == 200 }
 
   expect ann.put("{path}/board", office.board([1, 0])).status() == 200
+  for rules in ["rules", "next-rules"] {
+    expect cam.put("{path}/{rules}", `{"hard_cap":400000000,"soft_cap":200000000}`).status() == 200
+  }
+
   spare = log_in("{name}ann")
   Customer {
     people: [cam, ann, bo],
-    refused: [(bo, "POST /leagues/:league_id/teams/:team/invitation")],
+    refused: [
+      (bo, "POST /leagues/:league_id/teams/:team/invitation"),
+      (bo, "PUT /leagues/:league_id/rules"),
+      (bo, "PUT /leagues/:league_id/next-rules"),
+    ],
     leavers: [
       (spare, spare.new_request("POST", "/logout", "")),
       (di, cam.new_request("DELETE", "{path}/teams/3/manager", "")),
@@ -443,6 +485,13 @@ test "each route keeps leagues apart" with scenarios {
     // Each league counts its players from 1, so another league's id may be one of this one's too.
     // The test takes that for a leak, so a scene checks that outsiders can't use this route.
     :shared("PUT /leagues/:league_id/board"),
+    // Every league has a team 2, a season 1 and so on, so these aren't any one customer's.
+    :shared_input("POST /leagues/:league_id/trades", "from"),
+    :shared_input("POST /leagues/:league_id/trades", "to"),
+    :shared_input("POST /leagues/:league_id/trades", "team"),
+    :shared_input("POST /leagues/:league_id/trades", "season"),
+    :shared_input("POST /leagues/:league_id/trades", "round"),
+    :shared_input("POST /leagues/:league_id/trades", "keep_top"),
     // The test has the leaver found leagues of their own, which they rightly go on seeing. The test
     // of resigning checks that the league they left is gone from their list.
     :outlives_removal("GET /leagues"),

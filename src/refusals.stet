@@ -77,7 +77,7 @@ fn of_pick_move(problem: BadPickMove) -> Error {
   }
 }
 
-pub fn of_broken_rules(problem: RulesBroken) -> Error {
+fn of_broken_rules(problem: RulesBroken) -> Error {
   team = problem.team
   match problem.breach {
     :too_few_players =>

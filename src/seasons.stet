@@ -49,6 +49,7 @@ pub fn play(edit league: League, boards: Map<TeamId, Board>, edit rng: Rng) -> R
   league.picks = picks_left(league.picks, season, order)
   issue_picks(edit league.picks, season + horizon, team_count)
   league.prospects = invent_prospects(edit league.newcomers, team_count, edit rng)
+  league.next_rules = none
   league.season += 1
 
   champion = playoffs[playoffs.size - 1].winner
@@ -104,7 +105,7 @@ fn settlements(league: League, order: [TeamId]) -> List<Settlement> {
   settled
 }
 
-// Ages everyone, adds the rookies, and cuts each roster to fit the rules.
+// Ages everyone, adds the rookies, and cuts each roster to fit next season's rules.
 fn renew_rosters(edit league: League, selections: [Selection], edit rng: Rng) -> List<Departure> {
   claim identical(league, League {
     ..old league,
@@ -112,7 +113,7 @@ fn renew_rosters(edit league: League, selections: [Selection], edit rng: Rng) ->
     newcomers: league.newcomers,
   })
 
-  rules = league.rosters.rules
+  rules = league.next_rules else league.rosters.rules
   var by_team = Map<TeamId, List<Player>>(), departures = List<Departure>()
   for team, roster in league.rosters.by_team {
     var invited = selections.filter(it => it.slot.owner == team).map(it => it.player)
