@@ -8,7 +8,7 @@ import ./trades { Trade }
 
 pub fn check_change(before: State, after: State, edit tx: Tx) {
   // A new table won't compile until it's listed here.
-  State { leagues, trades: _, boards: _, seasons: _ } = after
+  State { leagues, trades: _, boards: _, seasons: _, closed: _ } = after
   user_id = tx.user_id
 
   is_by_commissioner = leagues.all_changes(before.leagues, (_, was, now) => {

@@ -1,8 +1,9 @@
-// Founding a league and looking at it.
+// Founding a league, looking at it and closing it.
 import error
 import json { Json }
 import settings
 import server/http { Created, Reply, Request, Response, SignedIn }
+import server/jobs
 import server/members { Members }
 import server/verbs { Verbs }
 import ./access
@@ -13,13 +14,17 @@ import ./league { League, Name, TeamCount }
 import ./picks { TeamId }
 import ./players { Player }
 import ./salary { Rules }
-import ./state { database, max_leagues_per_commissioner }
+import ./state { State, database, max_leagues_per_commissioner }
 
 pub fn add_routes(edit router: http.Router<Text>) {
   router.write("POST /leagues", create)
   router.read("GET /leagues", list)
   router.read("GET /leagues/:league_id", show)
   router.read("GET /leagues/:league_id/teams/:team", show_team)
+  router.write("DELETE /leagues/:league_id", close)
+  router.background(() => {
+    jobs.when_due(database, state => state.closed.times(it => it.sweep_at), State.sweep)
+  })
 }
 
 data TeamSummary is Json { team: TeamId, name: Text, manager: Text?, players: Int, payroll: Int }
@@ -125,5 +130,13 @@ fn show_team(caller: SignedIn<Text>, request: Request, league_id: Str, team: Tea
       owns: holdings.owned_by(league, team),
       owes: holdings.owed_by(league, team),
     }
+  })
+}
+
+fn close(caller: SignedIn<Text>, request: Request, league_id: Str) -> Response {
+  database.write(request, caller, (state, tx) => {
+    access.seat(state, tx.user_id, league_id).require_commissioner()
+    state.close(league_id, tx.now)
+    http.empty(204)
   })
 }

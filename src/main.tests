@@ -442,6 +442,23 @@ test "whatever fails, a season is played once, and a late trade is in it or laps
   })
 }
 
+test "the commissioner can close a league, and nothing of it is kept" with scenarios {
+  with_server(() => {
+    office = open_office()
+    Office { path, cam, ann, bo, .. } = office
+    expect bo.post("{office.offer(rolling_pick)}/accept", "").status() == 200
+    skip(week)
+    expect ann.put("{path}/board", office.board([0])).status() == 200
+
+    expect ann.delete(path).status() == 403 and cam.delete(path).status() == 204
+    expect ann.get("{path}/seasons/1").status() == 404
+    wait(5s)
+    for table in ["leagues", "trades", "boards", "seasons", "closed"] {
+      expect stored_rows(table).is_empty()
+    }
+  })
+}
+
 // A customer is one league. The next two tests find every route by themselves.
 fn set_up_customer(name: Str) -> Customer {
   office = open_office(name)
@@ -467,6 +484,7 @@ fn set_up_customer(name: Str) -> Customer {
   Customer {
     people: [cam, ann, bo],
     refused: [
+      (bo, "DELETE /leagues/:league_id"),
       (bo, "POST /leagues/:league_id/teams/:team/invitation"),
       (bo, "PUT /leagues/:league_id/rules"),
       (bo, "PUT /leagues/:league_id/next-rules"),

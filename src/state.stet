@@ -44,12 +44,19 @@ pub TradeIndexes is store.Indexes<(Text, Text), Trade> {
   }
 }
 
+pub data ClosedIndexes { sweep_at: store.Due }
+
+pub ClosedIndexes is store.Indexes<Text, Moment> {
+  fn add_keys(edit self, _league_id: Text, sweep_at: Moment) { @sweep_at.add(sweep_at) }
+}
+
 // Every key begins with a league's id.
 pub type State {
   pub leagues: store.Table<Text, League, store.InMemory, LeagueIndexes> = store.Table(),
   pub trades: store.Table<(Text, Text), Trade, store.InMemory, TradeIndexes> = store.Table(),
   pub boards: store.Table<(Text, TeamId), Board> = store.Table(),  // for the coming draft
   pub seasons: store.Table<(Text, Int), Report> = store.Table(),
+  pub closed: store.Table<Text, Moment, store.InMemory, ClosedIndexes> = store.Table(),
 }
 
 pub State is store.Tables
@@ -72,11 +79,31 @@ pub fn State.vacate(edit self, league_id: Str, team: TeamId) {
   }
 }
 
+// Nobody can reach the league after this. Its history may be long, so `sweep` removes that later.
+pub fn State.close(edit self, league_id: Str, now: Moment) {
+  @leagues.remove(league_id)
+  _ = @boards.remove_range(:under(league_id))
+  @closed.insert(league_id, now)
+}
+
+const rows_per_sweep = 1_000
+
+// Removes some of a closed league's history, and is due again until there's none left.
+pub fn State.sweep(edit self, edit tx: Tx, league_id: Str) {
+  _ = @trades.remove_range(:under(league_id), rows_per_sweep)
+  _ = @seasons.remove_range(:under(league_id), rows_per_sweep)
+  if @trades.count_under(league_id) + @seasons.count_under(league_id) == 0 {
+    @closed.remove(league_id)
+  } else {
+    @closed.put(league_id, tx.now + 1ms)
+  }
+}
+
 // Called as a member whose account has been deleted. Their teams play on. A league that they ran
 // passes to the manager of its lowest-numbered team, and is closed if there's none.
 pub fn State.remove_member(edit self, edit tx: Tx, _member_id: Str) {
   // A new table won't compile until it's listed here.
-  State { leagues: _, trades: _, boards: _, seasons: _ } = self
+  State { leagues: _, trades: _, boards: _, seasons: _, closed: _ } = self
   for id in @leagues.all_with_key(it => it.member, tx.user_id).keys() {
     if @league(id).team_of(tx.user_id) is some(team) { @vacate(id, team) }
 
@@ -86,10 +113,7 @@ pub fn State.remove_member(edit self, edit tx: Tx, _member_id: Str) {
       league.hand_over(heir)
       @leagues.put(id, league)
     } else {
-      @leagues.remove(id)
-      _ = @trades.remove_range(:under(id))
-      _ = @boards.remove_range(:under(id))
-      _ = @seasons.remove_range(:under(id))
+      @close(id, tx.now)
     }
   }
 }
