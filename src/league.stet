@@ -91,6 +91,9 @@ pub spec fn League.has_whole_picks(self) -> Bool { all_whole(@picks, @teams.size
 // Gives each team its own picks in one season's draft.
 pub fn issue_picks(edit picks: Map<PickId, Pick>, season: Int, team_count: Position) {
   claim if all_whole(old picks, team_count) { all_whole(picks, team_count) }
+  claim every id, was in old picks {
+    id.season == season or (picks.get(id) is some(pick) and identical(pick, was))
+  }
 
   for round in 1..=rounds {
     for team in 1..=team_count {

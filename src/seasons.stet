@@ -1,7 +1,7 @@
 // Takes a league through one season: games, lottery, draft, conditions, aging and camp.
 import json { Json }
 import random { Rng }
-import ./conditions { Outcome, Position, horizon }
+import ./conditions { Outcome, Position, horizon, max_teams }
 import ./draft { Board, Selection, Slot }
 import ./games { Series, Standing }
 import ./holdings { Holding }
@@ -34,6 +34,17 @@ pub fn play(edit league: League, boards: Map<TeamId, Board>, edit rng: Rng) -> R
       and (every selection in result.draft { selection.slot.has_one_owner(old league.picks) })
   }
 
+  // A pick in a later draft is settled by where its team landed in this one.
+  claim every id, was in old league.picks {
+    if 0 < id.season - result.season < horizon {
+      league.picks.get(id) is some(pick)
+        and (any selection in result.draft {
+          selection.slot.pick.team == id.team
+            and is_settled(was, pick, id.season - result.season, selection.slot.position)
+        })
+    }
+  }
+
   (season, team_count) = (league.season, league.team_count())
   standings = games.play_season(league.rosters, edit rng)
   playoffs = games.play_playoffs(standings, edit rng)
@@ -43,6 +54,10 @@ pub fn play(edit league: League, boards: Map<TeamId, Board>, edit rng: Rng) -> R
 
   slots = draft.slots(league.picks, season, 1, order) + draft.slots(league.picks, season, 2, order)
   selections = draft.choose(slots, league.prospects, boards)
+  prove every at, team in order {
+    selections[at].slot.pick.team == team and selections[at].slot.position == at + 1
+  }
+
   settled = settlements(league, order)
   departures = renew_rosters(edit league, selections, edit rng)
 
@@ -64,10 +79,13 @@ fn position_of(team: TeamId, order: [TeamId]) -> Position {
 
 // The picks in later drafts, now that this one's order is known.
 fn picks_left(picks: Map<PickId, Pick>, season: Int, order: [TeamId]) -> Map<PickId, Pick> {
+  require order.size <= max_teams
   claim every id: PickId { result.has(id) == (picks.has(id) and id.season != season) }
   claim every id, pick in result {
     picks.get(id) is some(was)
-      and is_settled(was, pick, id.season - season, position_of(id.team, order))
+      and (any at, team in order {
+        team == id.team and is_settled(was, pick, id.season - season, at + 1)
+      })
   }
 
   claim if all_whole(picks, order.size) { all_whole(result, order.size) }

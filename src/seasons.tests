@@ -1,6 +1,8 @@
 import random
+import ./clauses { Clause }
 import ./helpers { roomy, sample_league }
 import ./league { TeamCount }
+import ./pick_moves { PickMove }
 import ./protections { ProtectedPick, Term }
 import ./salary { Rules }
 import ./trades { Deal }
@@ -65,4 +67,80 @@ test "after fifty seasons, the league still has stars, youth and different champ
   expect champions.size >= 12
   expect 10 <= players.count(player => player.rating >= 82) <= 60
   expect 24 <= players.sum(player => player.age) / players.size <= 28
+}
+
+// The model keeps no shares. It's a list of every promise that was made, which it reads through
+// again for each way that the drafts could go. Its league has three teams.
+type Small = Int where 1 <= it <= 3
+type Ahead = Int where 0 <= it <= 2
+data Wish { ahead: Ahead, first: Small, last: Small }
+data Attempt { team: Small, ahead: Ahead, from: Small, to: Small, wishes: [Wish?; 2] }
+type Step = promise(Attempt) | two_promises(Attempt, Attempt) | next_season
+
+fn Attempt.in_season(self, season: Int) -> PickMove {
+  when = @wishes.filter_map(wish => wish).map(wish => {
+    Clause { season: season + wish.ahead, first: wish.first, last: wish.last }
+  })
+
+  pick = PickId { team: @team, season: season + @ahead, round: 1 }
+  PickMove { pick, from: @from, to: @to, when }
+}
+
+// `landed` is where the pick's original team lands in each season, from season 1.
+fn comes_true(move: PickMove, landed: [Int]) -> Bool {
+  move.when.all(clause => clause.first <= landed[clause.season - 1] <= clause.last)
+}
+
+fn model_owner(made: [PickMove], pick: PickId, landed: [Int]) -> Int {
+  made.last_where(move => move.pick == pick and comes_true(move, landed))?.to else pick.team
+}
+
+fn model_allows(made: [PickMove], moves: [PickMove], history: [List<Int>]) -> Bool {
+  moves.all(move => {
+    futures = List
+      .filled_by(27, n => history[move.pick.team - 1] + [n % 3 + 1, n / 3 % 3 + 1, n / 9 + 1])
+      .filter(landed => comes_true(move, landed))
+    move.from != move.to
+      and move.when.all(clause => clause.season <= move.pick.season)
+      and not futures.is_empty()
+      and futures.all(landed => {
+        model_owner(made, move.pick, landed) == move.from
+          and moves.count(other => other.pick == move.pick and comes_true(other, landed)) == 1
+      })
+  })
+}
+
+test "trades are allowed, and slots owned, just as a plain list of promises says" (
+  steps: List<Step>,
+  seed: Int,
+) {
+  var league = sample_league(3), rng = random.new(seed)
+  var made = List<PickMove>(), history = List.filled(3, List<Int>())
+  for step in steps.first_items(60) + [Step.next_season; 3] {
+    attempts: List<Attempt> = match step {
+      :promise(one) => [one]
+      :two_promises(one, other) => [one, other]
+      :next_season => []
+    }
+
+    if attempts.is_empty() {
+      slots = play(edit league, Map(), edit rng).draft.map(selection => selection.slot)
+      for slot in slots[..3] { history[slot.pick.team - 1].push(slot.position) }
+      for slot in slots {
+        expect slot.owner == model_owner(made, slot.pick, history[slot.pick.team - 1])
+      }
+
+      continue
+    }
+
+    moves = attempts.map(attempt => attempt.in_season(league.season))
+    is_allowed = model_allows(made, moves, history)
+    league = Deal { picks: moves }.applied_to(league) catch _ {
+      expect not is_allowed
+      continue
+    }
+
+    expect is_allowed
+    made += moves
+  }
 }

@@ -118,8 +118,24 @@ pub fn State.remove_member(edit self, edit tx: Tx, _member_id: Str) {
   }
 }
 
+// In every saved league, each pick has exactly one owner whatever happens.
+spec fn State.has_whole_picks(self) -> Bool {
+  every id: Text {
+    if @leagues.row(id) is some(league) { league.has_whole_picks() }
+  }
+}
+
+pub proof fn new_state_has_whole_picks() { claim State {}.has_whole_picks() }
+
 pub State is saved_state.Stored {
   keeps_members = true
 
-  fn rules(before: State, after: State, edit tx: Tx) { guards.check_change(before, after, edit tx) }
+  fn rules(before: State, after: State, edit tx: Tx) {
+    guards.check_change(before, after, edit tx)
+
+    // This is proved of every route and job. `skips_proof` is for the tests that break a rule.
+    if not tx.skips_proof {
+      proved require if before.has_whole_picks() { after.has_whole_picks() }
+    }
+  }
 }
