@@ -57,7 +57,7 @@ pub fn League.new(
 
     teams[at + 1] = Team { name: team_name }
     invited = starting_ratings.map(rating => newcomers.veteran(edit rng, rating))
-    by_team[at + 1] = rules.hold_camp(invited, edit newcomers, edit rng)
+    by_team[at + 1] = rules.hold_camp(players.by_worth(invited), edit newcomers, edit rng)
   }
 
   var picks = Map<PickId, Pick>()

@@ -8,6 +8,7 @@ pub const min_rating = 30
 pub const max_rating = 99
 const peak_age = 27
 const oldest_age = 40
+const journeyman_rating = 44  // A veteran who is worse than any journeyman retires.
 
 pub type PlayerId = Int  // Counted up within a league.
 pub type Rating = Int where min_rating <= it <= max_rating
@@ -76,7 +77,7 @@ pub fn Newcomers.prospect(edit self, edit rng: Rng) -> Player {
 pub fn Newcomers.journeyman(edit self, edit rng: Rng) -> Player {
   claim result.salary == min_salary
 
-  rating = rng.between(44, 52)
+  rating = rng.between(journeyman_rating, 52)
   @invent(edit rng, rng.between(peak_age, 32), rating, rating)
 }
 
@@ -91,6 +92,8 @@ pub fn Player.aged(self, edit rng: Rng) -> Player? {
 
   trend = if age <= peak_age { (@potential - @rating) / 3 } else { -((age - peak_age) / 2) }
   rating = on_scale(@rating + trend + rng.between(-3, 3))
+  if age > peak_age and rating < journeyman_rating { return none }
+
   older = Player { ..self, age, rating, seasons_left: @seasons_left - 1 }
   if older.seasons_left > 0 { return older }
   Player { ..older, salary: market_salary(rating), seasons_left: rng.between(2, 4) }

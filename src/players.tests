@@ -29,3 +29,8 @@ test "the largest league's teams all have different names" {
   var rng = random.new(1)
   expect Set.of(names.teams(edit rng, 30)).size == 30
 }
+
+test "a veteran who has faded retires early" (seed: Int) {
+  var rng = random.new(seed), newcomers = Newcomers {}
+  expect Player { ..newcomers.journeyman(edit rng), rating: 40 }.aged(edit rng) is none
+}

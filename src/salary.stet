@@ -72,8 +72,8 @@ pub fn Rosters.of(self, team: TeamId) -> [Player] {
 // Camp leaves this many places open, so that a team can take back more players than it sends.
 const open_places = 2
 
-// Makes a roster from everyone that a team has before a season. It keeps the players that are worth
-// most, as far as the rules allow, and signs journeymen if that leaves too few.
+// Makes a roster from everyone that a team has before a season. It keeps each of `invited` in turn,
+// if the rules leave room, and signs journeymen if that leaves too few.
 pub fn Rules.hold_camp(
   self,
   invited: [Player],
@@ -84,7 +84,7 @@ pub fn Rules.hold_camp(
 
   places = max(@min_players, @max_players - open_places)
   var roster = List<Player>()
-  for player in players.by_worth(invited) {
+  for player in invited {
     invariant roster.size <= places and @leaves_room_to_fill(roster)
 
     still_needed = max(@min_players - roster.size - 1, 0)

@@ -30,8 +30,8 @@ fn ids_after_camp(invited: [Player]) -> List<Int> {
   tight.hold_camp(invited, edit newcomers, edit rng).map(player => player.id)
 }
 
-test "camp keeps the best players, and leaves two places open" {
-  expect ids_after_camp(paid([1; 9]).reversed()) == [101, 102, 103, 104, 105, 106]
+test "camp keeps the first players, and leaves two places open" {
+  expect ids_after_camp(paid([1; 9])) == [101, 102, 103, 104, 105, 106]
 }
 
 test "camp drops a star that the team can't pay, and fills up with journeymen" {

@@ -134,14 +134,18 @@ fn renew_rosters(edit league: League, selections: [Selection], edit rng: Rng) ->
   rules = league.next_rules else league.rosters.rules
   var by_team = Map<TeamId, List<Player>>(), departures = List<Departure>()
   for team, roster in league.rosters.by_team {
-    var invited = selections.filter(it => it.slot.owner == team).map(it => it.player)
+    drafted = selections.filter(it => it.slot.owner == team)
+    var others = drafted.filter(it => it.slot.pick.round > 1).map(it => it.player)
     for player in roster {
       match player.aged(edit rng) {
-        some(older) => invited.push(older)
+        some(older) => others.push(older)
         none => departures.push(Departure { team, reason: :retired, player })
       }
     }
 
+    // First-round rookies come first, so that a pick that was traded for isn't cut on arrival.
+    first_round = drafted.filter(it => it.slot.pick.round == 1).map(it => it.player)
+    invited = first_round + players.by_worth(others)
     kept = rules.hold_camp(invited, edit league.newcomers, edit rng)
     for player in invited {
       if not kept.has(player) {

@@ -61,7 +61,11 @@ test "a protected pick comes due once, seasons after it was promised" (seed: Int
 
 test "after fifty seasons, the league still has stars, youth and different champions" {
   var league = sample_league(30), rng = random.new(1), champions = Set<TeamId>()
-  for _ in 0..50 { champions.add(play(edit league, Map(), edit rng).champion) }
+  for _ in 0..50 {
+    report = play(edit league, Map(), edit rng)
+    champions.add(report.champion)
+    expect report.draft[..30].all(it => league.rosters.of(it.slot.owner).has(it.player))
+  }
 
   players = league.rosters.by_team.values().flat_map(roster => roster)
   expect champions.size >= 12
