@@ -34,7 +34,7 @@ pub fn Seat.own_team(self) -> TeamId {
 
 // An offer is its own teams' business, even to the commissioner, until it's completed.
 pub fn Seat.may_see(self, trade: Trade) -> Bool {
-  trade.status is :completed or (@team is some(team) and trade.deal.teams().has(team))
+  trade.status is :completed or (@team is some(team) and trade.deal.has_team(team))
 }
 
 pub fn Seat.trade(self, state: State, trade_id: Str) -> Trade {

@@ -245,10 +245,10 @@ test "a team's open trades end when its manager leaves" with scenarios {
   })
 }
 
-test "a team makes at most 200 offers a season" with scenarios {
+test "a team makes at most 100 offers a season" with scenarios {
   with_server(() => {
     Office { path, ann, .. } = open_office()
-    for _ in 0..200 { expect ann.post("{path}/trades", gift(2)).status() == 201 }
+    for _ in 0..100 { expect ann.post("{path}/trades", gift(2)).status() == 201 }
     expect ann.post("{path}/trades", gift(2)).text_at("error") == "too_many_offers"
   })
 }

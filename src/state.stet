@@ -73,7 +73,7 @@ pub fn State.vacate(edit self, league_id: Str, team: TeamId) {
   _ = @leagues.update(league_id, league => league.set_desk(team, :vacant))
   @boards.remove((league_id, team))
   for key in @trades.all_with_key(it => it.unfinished, league_id).keys() {
-    _ = @trades.update(key, trade => if trade.status is :open and trade.deal.teams().has(team) {
+    _ = @trades.update(key, trade => if trade.status is :open and trade.deal.has_team(team) {
       trade.call_off(team) catch _ { panic("it's open, and the team is part of it") }
     })
   }

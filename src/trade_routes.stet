@@ -10,7 +10,9 @@ import ./refusals { explained }
 import ./state { database }
 import ./trades { Deal, PickMoves, PlayerMoves, Status, Trade, max_moves }
 
-const max_offers_per_season = 200  // from one team
+// From one team. A season, or a manager who leaves, ends a league's offers in one change, which has
+// to stay short.
+const max_offers_per_season = 100
 
 pub fn add_routes(edit router: http.Router<Text>) {
   router.write("POST /leagues/:league_id/trades", propose)

@@ -24,16 +24,20 @@ fn Deal.routes(self) -> List<(TeamId, TeamId)> {
   @players.map(move => (move.from, move.to)) + @picks.map(move => (move.from, move.to))
 }
 
-// Every team that sends or receives anything, in order.
+// Whether the team sends or receives anything.
+pub fn Deal.has_team(self, team: TeamId) -> Bool {
+  claim result == @involves(team)
+
+  @players.any(move => move.from == team or move.to == team)
+    or @picks.any(move => move.from == team or move.to == team)
+}
+
 pub fn Deal.teams(self) -> List<TeamId> {
   claim every team: TeamId { result.has(team) == @involves(team) }
 
   var teams = List<TeamId>()
   for team in 1..=max_teams {
-    if @players.any(move => move.from == team or move.to == team)
-        or @picks.any(move => move.from == team or move.to == team) {
-      teams.push(team)
-    }
+    if @has_team(team) { teams.push(team) }
   }
 
   teams
@@ -98,7 +102,7 @@ pub fn propose(league: League, deal: Deal, by: TeamId) -> Trade {
   }
 
   _ = deal.applied_to(league)
-  if not deal.teams().has(by) { fail BadAnswer.not_a_party }
+  if not deal.has_team(by) { fail BadAnswer.not_a_party }
   Trade { season: league.season, deal, proposed_by: by, accepted_by: [by] }
 }
 
@@ -143,6 +147,6 @@ pub fn Trade.waiting_for(self) -> List<TeamId> {
 }
 
 fn Trade.check_may_answer(self, team: TeamId) {
-  if not @deal.teams().has(team) { fail BadAnswer.not_a_party }
+  if not @deal.has_team(team) { fail BadAnswer.not_a_party }
   if @status is not :open { fail BadAnswer.closed(@status) }
 }
