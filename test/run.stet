@@ -1,37 +1,126 @@
-// Checks the built server, with real sockets and files.
+// Runs the largest league on the built server: a trade among all 30 teams with as many picks as one
+// may have, a crash, and then some short seasons.
 import exec
 import json { Json }
 import settings
+import tasks
 import unix
 import web
 
+const team_count = 30
+
 data Login is Json { name: Text, password: Text }
 data Joined is Json { token: Text }
-data NewLeague is Json { name: Text, teams: Int }
-data League is Json { id: Text, name: Text }
+data NewLeague is Json { name: Text, teams: Int, rules: Caps }
+data Caps is Json { hard_cap: Int, soft_cap: Int }
+data League is Json { id: Text, season: Int }
+data Invitation is Json { code: Text }
+data Seated is Json { team: Int }
+data Player is Json { id: Int }
+data PickId is Json { team: Int, season: Int, round: Int }
+data Holding is Json { pick: PickId }
+data Team is Json { players: List<Player>, owes: List<Holding> }
+data Clause is Json { season: Int, first: Int }
+data PlayerMove is Json { player: Int, from: Int, to: Int }
+data PickMove is Json { pick: PickId, from: Int, to: Int, when: List<Clause> }
+data Deal is Json { players: List<PlayerMove> = [], picks: List<PickMove> = [] }
+data Trade is Json { id: Text, status: Text }
+data Selection is Json { player: Player }
+data Report is Json { draft: List<Selection> }
 
 // Starts the server, and waits until it says that it's ready.
-fn start() -> exec.Child {
+fn start(season_length: Str) -> exec.Child {
   program = settings.program("PROGRAM") else panic("PROGRAM isn't set")
-  options = exec.Start { output: :pipe, error: :inherit, overrides: exec.any_environment() }
+  options = exec.Start {
+    output: :pipe,
+    error: :inherit,
+    env: [exec.Variable { name: "SEASON_LENGTH", value: season_length }],
+    overrides: exec.any_environment(),
+  }
+
   :started(server) = exec.start(program, options) else panic("the server didn't start")
   if Exec.stream(server, :output)?.next() is none { panic("the server didn't start") }
   server
 }
 
-fn main() {
+fn sign_up(name: Str) -> web.Client {
   url = settings.url("URL") else panic("URL isn't set")
-  var api = web.Client { site: web.site(url) }, server = start()
-  login = Login { name: "ann", password: "a long password" }
+  var api = web.Client { site: web.site(url) }
+  login = Login { name, password: "a long password" }
   token = api.post_json<Joined>("/join", json.encode(login)).token
   api.auth = web.bearer_from_secret(copy token, url)
-  league =
-    api.post_json<League>("/leagues", json.encode(NewLeague { name: "Night Shift", teams: 30 }))
+  api
+}
 
-  // The league is really on the disk.
+fn found_league(commissioner: web.Client) -> Text {
+  rules = Caps { hard_cap: 900_000_000, soft_cap: 900_000_000 }
+  new = NewLeague { name: "Night Shift", teams: team_count, rules }
+  commissioner.post_json<League>("/leagues", json.encode(new)).id
+}
+
+// Each team sends the next its three best players, and 100 protected picks go the same way.
+fn largest_deal(teams: [Team]) -> Deal {
+  var deal = Deal {}
+  for at, team in teams {
+    for player in team.players[..3] {
+      deal.players.push(PlayerMove {
+        player: player.id,
+        from: at + 1,
+        to: (at + 1) % team_count + 1,
+      })
+    }
+  }
+
+  for n in 0..100 {
+    pick = PickId { team: n % team_count + 1, season: n / team_count + 2, round: 1 }
+    when = List.filled_by(pick.season, at => Clause { season: at + 1, first: 5 })
+    deal.picks.push(PickMove { pick, from: pick.team, to: pick.team % team_count + 1, when })
+  }
+
+  deal
+}
+
+fn read_teams(api: web.Client, league: Str) -> List<Team> {
+  List.filled_by(team_count, at => api.get_json<Team>("/leagues/{league}/teams/{at + 1}"))
+}
+
+fn main() {
+  var server = start("7d")
+  managers = List.filled_by(team_count, at => sign_up("manager{at + 1}"))
+  api = managers[0]
+  league = found_league(api)
+  for at, manager in managers {
+    invitation = api.post_json<Invitation>("/leagues/{league}/teams/{at + 1}/invitation", "null")
+    _ = manager.post_json<Seated>("/invitations/accept", json.encode(invitation))
+  }
+
+  deal = largest_deal(read_teams(api, league))
+  var trade = api.post_json<Trade>("/leagues/{league}/trades", json.encode(deal))
+  for manager in managers[1..] {
+    if trade.status != "open" { panic("the trade was made before everyone had accepted") }
+    trade = manager.post_json<Trade>("/leagues/{league}/trades/{trade.id}/accept", "null")
+  }
+
+  // All of the trade is really on the disk.
   _ = exec.stop(server, :kill, 0s)
-  server = start()
-  if api.get_json<League>("/leagues/{league.id}") != league { panic("the league is lost") }
+  server = start("1s")
+  teams = read_teams(api, league)
+  if not deal.players.all(move => teams[move.to - 1].players.has(Player { id: move.player })) {
+    panic("a player didn't move")
+  }
+
+  if teams.sum(team => team.owes.size) != 100 { panic("a pick didn't move") }
+
+  quick = found_league(api)
+  deadline = Clock.monotonic() + 60s
+  while api.get_json<League>("/leagues/{quick}").season < 3 {
+    if Clock.monotonic() > deadline { panic("two seasons weren't played in a minute") }
+    _ = tasks.sleep(200ms)
+  }
+
+  if api.get_json<Report>("/leagues/{quick}/seasons/2").draft.size != 2 * team_count {
+    panic("the draft didn't fill every slot")
+  }
 
   // On Windows, :term is a kill.
   stopped = exec.stop(server, :term, 10s)
