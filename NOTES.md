@@ -21,3 +21,43 @@ SPEC.md is a brief, so these were decided here. The owner may want other answers
 5. Every draft slot ends with exactly one owner, who is the one that it was promised to.
 6. A week's season is played once, and its results never change.
 7. Outsiders see nothing of my league, and rivals see neither my draft board nor my offers to others.
+
+## Other rules
+**Leagues**
+- A league's teams are fixed when it's founded. One with no manager plays and drafts, but can't trade.
+- A member manages at most one team in a league, and the commissioner may be one of them.
+- A new invitation replaces the team's last one.
+- When a manager leaves, the team keeps what it owns and owes. Its board is erased, and its open
+  trades are called off.
+- When a commissioner deletes their account, the manager of the lowest-numbered team takes over, and
+  unused invitations end. With no manager left, the league is closed.
+- A member can't found a league while they run 20.
+- Setting the rules now also cancels any that were waiting for next season.
+
+**Trades**
+- The picks of the next five drafts can be traded, and each draft has two rounds.
+- All of a trade's moves happen at once, so a team can't pass on what it gets in the same trade.
+- A trade is checked when it's proposed and at each acceptance. One that no longer works is refused,
+  and stays open.
+- A trade needs no return, so a gift is allowed if its receiver accepts.
+- Offers that aren't completed are removed when the season is played.
+- A team makes at most 100 offers a season. A trade moves at most 100 players and 100 picks, each with
+  at most five clauses, and a pick is cut into at most 100 shares.
+
+**Seasons**
+- The first is played a week after the league is founded. If the server was down, it plays one
+  overdue season and skips the rest.
+- Strength is a weighted average of a team's ten best players. No game is more than 90% certain.
+- Each team plays at least 82 games, and ties in the standings are drawn by lot.
+- The playoffs take 2 teams of up to 5, 4 of up to 11, 8 of up to 23, and otherwise 16.
+- Teams that miss the playoffs draw for the top four places, with more tickets for a worse record.
+  The rest go from worst to best. Both rounds use that order.
+- An owner with nobody left on its board takes the best prospect, by rating and potential.
+- A first-round rookie signs for four seasons, at $8M for the first slot and $200,000 less for each
+  one after. A second-round rookie signs for two, at the minimum of $1M.
+- Players grow until 27, then fade, and retire by 40. A contract that ends is renewed at the market
+  rate for the player's rating.
+- After the draft, each roster is cut to fit the rules, with two places open if `min_players` allows.
+  First-round rookies are kept first, and then the best players that the team can pay. Journeymen
+  fill a short roster.
+- There's no free agency, and managers can't release players. Whoever is cut leaves the league.
