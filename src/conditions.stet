@@ -3,7 +3,6 @@
 // A condition is about where the pick's original team lands, in the pick's own draft and in the
 // ones before it. Any position is possible in any draft, whatever happened in the others. So a
 // condition is a box with one side for each draft, and two can both come true just if they overlap.
-import arrays
 
 pub const max_teams = 30
 
@@ -63,7 +62,12 @@ pub fn Condition.overlaps(self, other: Condition) -> Bool {
 
 // If two conditions overlap, this is an outcome in which both come true.
 pub spec fn Condition.first_shared(self, other: Condition) -> Outcome {
-  arrays.filled_by(lead => max(@spans[lead].first, other.spans[lead].first))
+  var outcome: Outcome = [1; horizon]
+  for lead in 0..horizon {
+    outcome[lead] = max(@spans[lead].first, other.spans[lead].first)
+  }
+
+  outcome
 }
 
 // "This, unless that", as conditions of which at most one comes true.
