@@ -94,6 +94,8 @@ pub fn Condition.without(self, other: Condition) -> List<Condition> {
       pieces.count(piece => piece.holds(outcome)) + Int(rest.holds(outcome)) == Int(@holds(outcome))
     }
 
+    // Nothing that's inside `other` is sliced off, so the `rest` that's dropped is just the
+    // overlap.
     invariant every outcome: Outcome {
       if @holds(outcome) and other.holds(outcome) { rest.holds(outcome) }
     }

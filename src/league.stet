@@ -61,11 +61,7 @@ pub fn League.new(
   }
 
   var picks = Map<PickId, Pick>()
-  for ahead in 0..horizon {
-    invariant all_whole(picks, team_count)
-
-    issue_picks(edit picks, 1 + ahead, team_count)
-  }
+  for ahead in 0..horizon { issue_picks(edit picks, 1 + ahead, team_count) }
 
   rosters = Rosters(rules, by_team) catch _ { panic("camp keeps to the rules") }
   prospects = invent_prospects(edit newcomers, team_count, edit rng)

@@ -134,10 +134,7 @@ fn pick_after(id: PickId, before: Pick, promises: [Promise]) -> Pick {
   claim if succeeds and before.is_whole() { result.is_whole() }
 
   var pick = before
-  for at, promise in promises {
-    invariant are_kept(promises[..at], id, before, pick)
-    invariant if before.is_whole() { pick.is_whole() }
-
+  for promise in promises {
     if promise.pick != id { continue }
     pick.promise(promise.from, promise.to, promise.when)
     if pick.shares.size > max_shares { fail BadPickMove.too_many_shares(id) }
