@@ -25,6 +25,8 @@ SPEC.md is a brief, so these were decided here. The owner may want other answers
 ## Other rules
 **Leagues**
 - A league's teams are fixed when it's founded. One with no manager plays and drafts, but can't trade.
+- Each team is dealt players of about the same strength. One with costly contracts may start with
+  fewer, to stay under the cap.
 - A member manages at most one team in a league, and the commissioner may be one of them.
 - A new invitation replaces the team's last one.
 - When a manager leaves, the team keeps what it owns and owes. Its board is erased, and its open

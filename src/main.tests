@@ -66,9 +66,12 @@ test "a league survives a crash, and outsiders can't see it" with scenarios {
 test "a new team has players, owns ten picks and owes none" with scenarios {
   with_server(() => {
     cam = sign_up("cam")
-    id = cam.post("/leagues", `{"name":"Night Shift","teams":4}`).text_at("id")
+    league = `{"name":"Night Shift","teams":4,"rules":{"hard_cap":300000000}}`
+    id = cam.post("/leagues", league).text_at("id")
     team = cam.get("/leagues/{id}/teams/4")
-    expect team.int_at("players.size") == 13 and team.int_at("payroll") <= 140_000_000
+    expect team.int_at("players.size") == 13
+    expect team.int_at("payroll")
+      == List.filled_by(13, at => team.int_at("players.{at}.salary")).sum()
     expect team.int_at("owns.size") == 10 and team.int_at("owes.size") == 0
     expect team.json_at("owns.0.pick") == `{"team":4,"season":1,"round":1}`
     expect cam.get("/leagues/{id}/teams/5").status() == 404
