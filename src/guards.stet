@@ -4,7 +4,7 @@
 import server/saved_state { Tx }
 import ./league { League }
 import ./state { State }
-import ./trades { Trade }
+import ./trades { Deal, Trade }
 
 pub fn check_change(before: State, after: State, edit tx: Tx) {
   // A new table won't compile until it's listed here.
@@ -35,6 +35,16 @@ pub fn check_change(before: State, after: State, edit tx: Tx) {
   })
 
   tx.guard_rule("players and picks change hands only in a trade or a season", is_traded)
+
+  is_carried_out = after.trades.all_changes(before.trades, (key, _, now) => {
+    trade = now else return true
+    if trade.status is not :completed { return true }
+    earlier = before.leagues.get(key.0) else return false
+    later = leagues.get(key.0) else return false
+    follows_deal(earlier, later, trade.deal) and completes_no_other(before, after, key)
+  })
+
+  tx.guard_rule("a completed trade moves just what it says", is_carried_out)
 
   is_own_board = after.boards.all_changes(before.boards, ((league_id, team), _, now) => {
     now is none or leagues.get(league_id)?.manager_of(team) == user_id
@@ -96,5 +106,18 @@ fn keeps_assets(was: League, now: League) -> Bool {
 fn completes_a_trade(before: State, after: State, league_id: Str) -> Bool {
   not after.trades.all_changes(before.trades, ((id, _), _, now) => {
     id != league_id or now?.status != :completed
+  })
+}
+
+// What `applied_to` does is proved. This is about whether that's what was saved.
+fn follows_deal(was: League, now: League, deal: Deal) -> Bool {
+  expected = deal.applied_to(was) catch _ { return false }
+  keeps_assets(expected, now) and now.season == was.season
+}
+
+// Two offers may have the same terms, and one set of moves can't count for both.
+fn completes_no_other(before: State, after: State, key: (Text, Text)) -> Bool {
+  after.trades.all_changes(before.trades, (other, _, now) => {
+    other == key or other.0 != key.0 or now?.status != :completed
   })
 }

@@ -3,6 +3,8 @@
 import random
 import server/saved_state
 import ./helpers { ring, roomy, sample_league }
+import ./league { PickId }
+import ./pick_moves { PickMove }
 import ./salary { Rosters, Rules }
 import ./seasons
 import ./trades { Deal }
@@ -10,15 +12,15 @@ import ./trades { Deal }
 const due = Moment.epoch() + 168h
 
 // Whether the rules let `user_id` make this edit to a State that has Cam's league, "L". In it, Ann
-// and Bo have accepted the trade "open", which waits for Di, and the trade "done" is completed.
-// Season 1 has been played, and season 2 is due at `due`.
+// and Bo have accepted the trade "open" and its double, "twin", which both wait for Di. The trade
+// "done" is completed. Season 1 has been played, and season 2 is due at `due`.
 fn is_allowed(user_id: Str, make_edit: fn(edit State), now: Moment = due) -> Bool {
   var before = State {}
   before.leagues.put("L", sample_league(4, roomy))
   before.play_season(due)
 
   open = Trade { season: 2, deal: ring(before.league("L")), proposed_by: 1, accepted_by: [1, 2] }
-  before.trades.put(("L", "open"), open)
+  for id in ["open", "twin"] { before.trades.put(("L", id), open) }
   before.trades.put(("L", "done"), Trade { ..open, accepted_by: [1, 2, 3], status: :completed })
 
   var after = copy before, tx = saved_state.fake_tx(user_id, now)
@@ -94,6 +96,48 @@ test "not even the commissioner moves players or picks without a trade" {
     traded = ring(league).applied_to(league) catch _ { panic("it's a fair trade") }
     if keeps_players { league.picks = traded.picks } else { league.rosters = traded.rosters }
   }))
+}
+
+// Di's team accepts, and the trade is saved as completed, whatever has moved.
+fn State.mark_completed(edit self, id: Str) {
+  @change_trade(id, trade => {
+    trade.accepted_by.push(3)
+    trade.status = :completed
+  })
+}
+
+// Whether Di may complete the trade while making the moves that `alter` leaves in its deal.
+fn may_complete_as(alter: fn(edit Deal)) -> Bool {
+  is_allowed("di", state => {
+    var deal = ring(state.league("L"))
+    alter(edit deal)
+    state.leagues.put("L", deal.applied_to(state.league("L")) catch _ { panic("it's fair") })
+    state.mark_completed("open")
+  })
+}
+
+test "a completed trade moves all that it says, and nothing else" {
+  expect may_complete_as(_ => {})
+  expect not may_complete_as(deal => deal.players.truncate(2))
+  expect not may_complete_as(deal => deal.players[0].to = 4)
+  expect not may_complete_as(deal => deal.picks.clear())
+  expect not may_complete_as(deal => deal.picks[0].when.clear())
+  expect not may_complete_as(deal => {
+    deal.picks.push(PickMove { pick: PickId { team: 4, season: 3, round: 1 }, from: 4, to: 3 })
+  })
+}
+
+test "a trade isn't saved as completed without moves of its own" {
+  expect not is_allowed("di", state => state.mark_completed("open"))
+  expect not is_allowed("di", state => {
+    state.complete_trade() catch _ { panic("it's a fair trade") }
+    state.mark_completed("twin")
+  })
+
+  expect not is_allowed("di", state => {
+    state.mark_completed("open")
+    state.play_season(due + 1h)
+  })
 }
 
 test "a season is played once, when it's due, and its results stay" {
