@@ -72,6 +72,7 @@ pub spec fn Condition.first_shared(self, other: Condition) -> Outcome {
 
 // "This, unless that", as conditions of which at most one comes true.
 pub fn Condition.without(self, other: Condition) -> List<Condition> {
+  claim result.size <= 2 * horizon
   claim every outcome: Outcome {
     result.count(piece => piece.holds(outcome)) == Int(@holds(outcome) and not other.holds(outcome))
   }
@@ -81,6 +82,7 @@ pub fn Condition.without(self, other: Condition) -> List<Condition> {
   // One side at a time, slice off what sticks out of `other`.
   var pieces = List<Condition>(), rest = self
   for lead in 0..horizon {
+    invariant pieces.size <= 2 * lead
     invariant every side in 0..horizon {
       if side < lead {
         other.spans[side].first <= rest.spans[side].first

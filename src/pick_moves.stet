@@ -24,7 +24,19 @@ pub type BadPickMove =
   | promised_twice(PickId)
   | too_many_shares(PickId)
 
+pub spec fn PickMove.applies(self, outcome: Outcome) -> Bool {
+  clauses.all_hold(@when, @pick.season, outcome)
+}
+
+// The pick can be traded, and the clauses are about drafts to come and could all come true.
+pub spec fn PickMove.makes_sense(self, picks: Map<PickId, Pick>, season: Int) -> Bool {
+  picks.get(@pick) is some(pick)
+    and (every clause in @when { season <= clause.season <= @pick.season })
+    and (any outcome: Outcome { pick.can_happen(outcome) and @applies(outcome) })
+}
+
 pub fn PickMove.as_promise(self, picks: Map<PickId, Pick>, season: Int) -> Promise {
+  claim succeeds == @makes_sense(picks, season)
   claim if succeeds {
     result.pick == @pick and result.from == @from and result.to == @to
   }
@@ -44,6 +56,7 @@ pub fn PickMove.as_promise(self, picks: Map<PickId, Pick>, season: Int) -> Promi
 
   when = clauses.to_condition(@when, @pick.season, pick.team_count)
     else fail BadPickMove.never_true(@pick)
+  prove when.holds(when.first_shared(when))
   Promise { pick: @pick, from: @from, to: @to, when }
 }
 
@@ -75,8 +88,24 @@ pub spec fn are_kept(promises: [Promise], id: PickId, before: Pick, after: Pick)
   }
 }
 
+// A promise cuts each share into ten at most, and adds one. So a pick that's in nine shares or
+// fewer has room for any one promise.
+pub spec fn has_room(promises: [Promise], id: PickId, pick: Pick) -> Bool {
+  every at, promise in promises {
+    if promise.pick == id {
+      pick.shares.size <= 9 and (every earlier in 0..at { promises[earlier].pick != id })
+    }
+  }
+}
+
 // Makes all of the promises at once, so a team can't pass on what it gets in the same trade.
 pub fn picks_after(before: Map<PickId, Pick>, promises: [Promise]) -> Map<PickId, Pick> {
+  claim if are_exclusive(promises) and promises.all(promise => is_backed(promise, before)) {
+    succeeds
+      or (fails BadPickMove.too_many_shares(_)
+        and (any id, pick in before { not has_room(promises, id, pick) }))
+  }
+
   claim if succeeds {
     are_exclusive(promises) and promises.all(promise => is_backed(promise, before))
   }
@@ -103,7 +132,7 @@ pub fn picks_after(before: Map<PickId, Pick>, promises: [Promise]) -> Map<PickId
 }
 
 fn check_exclusive(promises: [Promise]) {
-  claim if succeeds { are_exclusive(promises) }
+  claim succeeds == are_exclusive(promises)
 
   for at, promise in promises {
     for earlier in promises[..at] {
@@ -129,12 +158,15 @@ fn pick_after(id: PickId, before: Pick, promises: [Promise]) -> Pick {
     if promise.pick == id { before.is_only_for(promise.from, promise.when) }
   }
 
+  claim succeeds or (fails BadPickMove.too_many_shares(_) and not has_room(promises, id, before))
   claim if succeeds { are_kept(promises, id, before, result) }
   claim if succeeds { result.team_count == before.team_count }
   claim if succeeds and before.is_whole() { result.is_whole() }
 
   var pick = before
-  for promise in promises {
+  for at, promise in promises {
+    invariant if promises[..at].all(made => made.pick != id) { identical(pick, before) }
+
     if promise.pick != id { continue }
     pick.promise(promise.from, promise.to, promise.when)
     if pick.shares.size > max_shares { fail BadPickMove.too_many_shares(id) }

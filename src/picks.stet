@@ -76,6 +76,7 @@ pub fn Pick.rival_share(self, team: TeamId, when: Condition) -> Share? {
 // The pick goes to `to` if `when` comes true, and otherwise to whoever it would have gone to.
 pub fn Pick.promise(edit self, from: TeamId, to: TeamId, when: Condition) {
   proved require @is_only_for(from, when)
+  claim @shares.size <= 10 * old @shares.size + 1
   claim @team_count == old @team_count
   claim every outcome: Outcome, team: TeamId {
     @goes_to(team, outcome)
@@ -84,6 +85,7 @@ pub fn Pick.promise(edit self, from: TeamId, to: TeamId, when: Condition) {
 
   var shares = List<Share>()
   for at, share in @shares {
+    invariant shares.size <= 10 * at
     invariant every outcome: Outcome {
       come_true(shares, outcome)
         == if when.holds(outcome) { 0 } else { come_true(@shares[..at], outcome) }
@@ -157,6 +159,7 @@ pub fn Pick.owner_at(self, position: Position) -> TeamId {
 }
 
 fn add_pieces(edit shares: List<Share>, owner: TeamId, pieces: [Condition]) {
+  claim shares.size <= old shares.size + pieces.size
   claim every outcome: Outcome {
     come_true(shares, outcome)
       == come_true(old shares, outcome) + pieces.count(piece => piece.holds(outcome))
@@ -173,6 +176,7 @@ fn add_pieces(edit shares: List<Share>, owner: TeamId, pieces: [Condition]) {
 
 // Joins the share to its owner's neighboring ones, so that a pick that's traded back reads as one.
 fn add_share(edit shares: List<Share>, new: Share) {
+  claim shares.size <= old shares.size + 1
   claim every outcome: Outcome {
     come_true(shares, outcome) == come_true(old shares, outcome) + Int(new.when.holds(outcome))
   }

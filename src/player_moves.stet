@@ -51,8 +51,33 @@ pub spec fn salaries_match(
   now <= before.rules.soft_cap or (now - was + sent) * 100 <= sent * before.rules.match_percent
 }
 
+// The players that a team keeps, and then those that it's sent.
+pub spec fn would_have(before: Rosters, moves: [PlayerMove], team: TeamId) -> [Player] {
+  before.of(team)
+      .filter(player => not moves.any(move => move.player == player.id and move.from == team))
+    + sent_to(before, moves, team)
+}
+
+pub spec fn sent_to(before: Rosters, moves: [PlayerMove], team: TeamId) -> [Player] {
+  moves.flat_map(move => if move.to == team {
+    before.of(move.from).filter(player => player.id == move.player)
+  } else {
+    []
+  })
+}
+
+// The players are there to be sent, and every team would end within the salary rules.
+pub spec fn are_fair(before: Rosters, moves: [PlayerMove]) -> Bool {
+  are_available(before, moves)
+    and (every team, _ in before.by_team {
+      before.rules.allow(would_have(before, moves, team))
+        and salaries_match(before, moves, team, would_have(before, moves, team))
+    })
+}
+
 // Makes all of the moves at once, so only the rosters at the end have to be within the rules.
 pub fn rosters_after(before: Rosters, moves: [PlayerMove]) -> Rosters {
+  claim succeeds == are_fair(before, moves)
   claim if succeeds {
     are_available(before, moves) and result.rules == before.rules
   }
@@ -97,6 +122,7 @@ fn check_available(before: Rosters, moves: [PlayerMove]) {
 fn all_rosters_after(before: Rosters, moves: [PlayerMove]) -> Map<TeamId, List<Player>> {
   claim every team: TeamId { result.has(team) == before.by_team.has(team) }
   claim every team, roster in result { are_moved(before, moves, team, roster) }
+  claim every team, roster in result { roster == would_have(before, moves, team) }
 
   var by_team = Map<TeamId, List<Player>>()
   for team, _ in before.by_team { by_team[team] = roster_after(before, moves, team) }
@@ -109,11 +135,13 @@ fn is_sent(player: Player, team: TeamId, moves: [PlayerMove]) -> Bool {
 
 fn roster_after(before: Rosters, moves: [PlayerMove], team: TeamId) -> List<Player> {
   claim are_moved(before, moves, team, result)
+  claim result == would_have(before, moves, team)
 
   before.of(team).filter(player => not is_sent(player, team, moves)) + arrivals(before, moves, team)
 }
 
 fn arrivals(before: Rosters, moves: [PlayerMove], team: TeamId) -> List<Player> {
+  claim result == sent_to(before, moves, team)
   claim every player: Player {
     result.has(player) == any move in moves {
       move.player == player.id and move.to == team and before.of(move.from).has(player)

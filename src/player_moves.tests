@@ -62,3 +62,36 @@ test "a team that ends over the soft cap takes back at most 125% of what it send
   at_the_cap = rosters(Rules { ..loose, soft_cap: 31_000_000 })
   expect payroll(rosters_after(at_the_cap, [send(100, 3), send(300, 1)]).of(1)) == 31_000_000
 }
+
+type Side = Int where 1 <= it <= 3
+type Spot = Int where 0 <= it <= 5
+type Millions = Int where 31 <= it <= 60
+data Wish { from: Side, spot: Spot, to: Side }
+
+// The claims say nothing of a call that panics, so this also makes the trades.
+test "players move just if plain arithmetic allows it" (wishes: [Wish?; 4], hard_cap: Millions) {
+  before = rosters(Rules { ..loose, hard_cap: hard_cap * 1_000_000, soft_cap: 29_000_000 })
+  moves = wishes.filter_map(wish => wish).map(wish => send(wish.from * 100 + wish.spot, wish.to))
+  pay = Map.of(before.by_team.values().flat_map(it => it), it => (it.id, it.salary / 1_000_000))
+  is_allowed = moves.all(move => pay.has(move.player))
+    and Set.of(moves.map(move => move.player)).size == moves.size
+    and [1, 2, 3].all(team => {
+      sent = moves.filter(move => move.from == team).filter_map(move => pay.get(move.player))
+      taken = moves.filter(move => move.to == team).filter_map(move => pay.get(move.player))
+      size = before.of(team).size - sent.size + taken.size
+      total = payroll(before.of(team)) / 1_000_000 - sent.sum() + taken.sum()
+      5 <= size <= 7 and total <= hard_cap and (total <= 29 or taken.sum() * 4 <= sent.sum() * 5)
+    })
+
+  after = rosters_after(before, moves) catch _ {
+    expect not is_allowed
+    return
+  }
+
+  expect is_allowed
+  for id, _ in pay {
+    home = moves.first_where(move => move.player == id)?.to else id / 100
+    expect [1, 2, 3].map(team => after.of(team).count(player => player.id == id))
+      == [1, 2, 3].map(team => Int(team == home))
+  }
+}

@@ -1,8 +1,8 @@
 // A trade among two or more teams: its terms, who has agreed to them, and carrying them out.
 import json { Json }
-import ./conditions { max_teams }
+import ./conditions { Outcome, max_teams }
 import ./league { League }
-import ./pick_moves { PickMove, Promise }
+import ./pick_moves { BadPickMove, PickMove, Promise }
 import ./picks { TeamId }
 import ./player_moves { PlayerMove }
 
@@ -44,6 +44,7 @@ pub fn Deal.teams(self) -> List<TeamId> {
 }
 
 pub fn Deal.promises(self, league: League) -> List<Promise> {
+  claim succeeds == every move in @picks { move.makes_sense(league.picks, league.season) }
   claim if succeeds {
     result.size == @picks.size
       and (every at, move in @picks { result[at] == move.as_promise(league.picks, league.season) })
@@ -52,8 +53,51 @@ pub fn Deal.promises(self, league: League) -> List<Promise> {
   @picks.map(move => move.as_promise(league.picks, league.season))
 }
 
+pub spec fn is_route(league: League, from: TeamId, to: TeamId) -> Bool {
+  from != to and league.teams.has(from) and league.teams.has(to)
+}
+
+// The deal breaks none of the league's rules.
+pub spec fn Deal.is_fair(self, league: League) -> Bool {
+  @players.size + @picks.size > 0
+    and (every move in @players { is_route(league, move.from, move.to) })
+    and (every move in @picks { is_route(league, move.from, move.to) })
+    and player_moves.are_fair(league.rosters, @players)
+    and (every move in @picks { move.makes_sense(league.picks, league.season) })
+    and @has_picks_to_give(league)
+}
+
+// In each outcome where a move applies, the pick is its sender's, and no earlier move applies.
+pub spec fn Deal.has_picks_to_give(self, league: League) -> Bool {
+  every at, move in @picks {
+    league.picks.get(move.pick) is some(pick)
+      and (every outcome: Outcome {
+        if pick.can_happen(outcome) and move.applies(outcome) {
+          (every team: TeamId { team == move.from or not pick.goes_to(team, outcome) })
+            and (every other in 0..at {
+              @picks[other].pick != move.pick or not @picks[other].applies(outcome)
+            })
+        }
+      })
+  }
+}
+
+// No pick is near the limit on its shares.
+pub spec fn Deal.has_room(self, league: League) -> Bool {
+  every at, move in @picks {
+    league.picks.get(move.pick) is some(pick)
+      and pick.shares.size <= 9
+      and (every other in 0..at { @picks[other].pick != move.pick })
+  }
+}
+
 // The league once the deal is done. This fails unless every part of it can be.
 pub fn Deal.applied_to(self, league: League) -> League {
+  claim if succeeds { @is_fair(league) }
+  claim if @is_fair(league) {
+    succeeds or (fails BadPickMove.too_many_shares(_) and not @has_room(league))
+  }
+
   claim if succeeds and league.has_whole_picks() { result.has_whole_picks() }
   claim if succeeds {
     (player_moves.rosters_after(league.rosters, @players) succeeds)
@@ -97,6 +141,7 @@ pub type BadAnswer = not_a_party | closed(Status)
 
 // Proposing a trade is accepting it.
 pub fn propose(league: League, deal: Deal, by: TeamId) -> Trade {
+  claim succeeds == (deal.involves(by) and (deal.applied_to(league) succeeds))
   claim if succeeds {
     result.deal == deal and result.accepted_by == [by] and result.status == :open
   }
@@ -108,6 +153,8 @@ pub fn propose(league: League, deal: Deal, by: TeamId) -> Trade {
 
 // The last team's acceptance makes the trade.
 pub fn Trade.accept(edit self, team: TeamId, edit league: League) {
+  claim succeeds
+    == (old @status == :open and @deal.involves(team) and (@deal.applied_to(old league) succeeds))
   claim if fails { identical(self, old self) and identical(league, old league) }
   claim if succeeds { old @status == :open and @deal == old @deal }
   claim if succeeds {
@@ -121,7 +168,6 @@ pub fn Trade.accept(edit self, team: TeamId, edit league: League) {
       == every party: TeamId { not @deal.involves(party) or @accepted_by.has(party) }
   }
 
-  claim if succeeds { @deal.applied_to(old league) succeeds }
   claim if succeeds {
     identical(league, if @status == :completed { @deal.applied_to(old league) } else { old league })
   }
