@@ -21,6 +21,7 @@ SPEC.md is a brief, so these were decided here. The owner may want other answers
 5. Every draft slot ends with exactly one owner, who is the one that it was promised to.
 6. A week's season is played once, and its results never change.
 7. Outsiders see nothing of my league, and rivals see neither my draft board nor my offers to others.
+8. I see every pick that my team owns or owes, each with its true conditions.
 
 ## Other rules
 **Leagues**

@@ -39,6 +39,12 @@ pub fn to_condition(clauses: [Clause], pick_season: Int, team_count: Position) -
 
 // The clauses of a condition on a pick in `pick_season`, earliest first. All have to come true.
 pub fn of_condition(when: Condition, pick_season: Int, team_count: Position) -> List<Clause> {
+  claim every outcome: Outcome {
+    if unconditional(team_count).holds(outcome) {
+      all_hold(result, pick_season, outcome) == when.holds(outcome)
+    }
+  }
+
   var clauses = List<Clause>()
   for lead in reverse 0..horizon {
     span = when.spans[lead]

@@ -1,14 +1,27 @@
 // What a team owns and owes in picks.
 import json { Json }
 import ./clauses { Clause }
+import ./conditions { Outcome }
 import ./league { League, PickId }
 import ./picks { Share, TeamId }
 
 // `pick` and `when` can be copied into a trade as they are.
 pub data Holding is Json { pick: PickId, owner: TeamId, when: List<Clause>, in_words: Text }
 
+// How many of the entries say that this pick goes to this team, if the drafts turn out so.
+pub spec fn times_listed(entries: [Holding], id: PickId, team: TeamId, outcome: Outcome) -> Int {
+  entries.count(entry => {
+    entry.pick == id and entry.owner == team and clauses.all_hold(entry.when, id.season, outcome)
+  })
+}
+
 pub fn holding(league: League, pick: PickId, share: Share) -> Holding {
   claim result.pick == pick and result.owner == share.owner
+  claim every outcome: Outcome {
+    if league.can_happen(outcome) {
+      clauses.all_hold(result.when, pick.season, outcome) == share.when.holds(outcome)
+    }
+  }
 
   when = clauses.of_condition(share.when, pick.season, league.team_count())
   origin = league.teams.get(pick.team) else panic("every pick is some team's")
@@ -17,19 +30,73 @@ pub fn holding(league: League, pick: PickId, share: Share) -> Holding {
 
 // Every share that's the team's, of its own picks and of others'.
 pub fn owned_by(league: League, team: TeamId) -> List<Holding> {
-  select(league, (_, share) => share.owner == team)
+  claim every entry in result { entry.owner == team and league.picks.has(entry.pick) }
+
+  // However the drafts turn out, a pick that the team gets is listed once, and no other is.
+  claim if league.has_whole_picks() {
+    every id, pick in league.picks, outcome: Outcome {
+      if league.can_happen(outcome) {
+        times_listed(result, id, team, outcome) == Int(pick.goes_to(team, outcome))
+      }
+    }
+  }
+
+  select(league, (_, owner) => owner == team)
 }
 
 // Every share of the team's own picks that's another's, however it got there.
 pub fn owed_by(league: League, team: TeamId) -> List<Holding> {
-  select(league, (pick, share) => pick.team == team and share.owner != team)
+  claim every entry in result {
+    entry.pick.team == team and entry.owner != team and league.picks.has(entry.pick)
+  }
+
+  // However the drafts turn out, a pick that the team loses is listed once, with who gets it.
+  claim if league.has_whole_picks() {
+    every id, pick in league.picks, other: TeamId, outcome: Outcome {
+      if id.team == team and other != team and league.can_happen(outcome) {
+        times_listed(result, id, other, outcome) == Int(pick.goes_to(other, outcome))
+      }
+    }
+  }
+
+  select(league, (pick, owner) => pick.team == team and owner != team)
 }
 
-fn select(league: League, is_wanted: fn(PickId, Share) -> Bool) -> List<Holding> {
+spec fn times_due(shares: [Share], team: TeamId, outcome: Outcome) -> Int {
+  shares.count(share => share.owner == team and share.when.holds(outcome))
+}
+
+fn select(league: League, is_wanted: fn(PickId, TeamId) -> Bool) -> List<Holding> {
+  claim every entry in result {
+    is_wanted(entry.pick, entry.owner) and league.picks.has(entry.pick)
+  }
+
+  claim every id, pick in league.picks, team: TeamId, outcome: Outcome {
+    if is_wanted(id, team) and league.can_happen(outcome) {
+      times_listed(result, id, team, outcome) == times_due(pick.shares, team, outcome)
+    }
+  }
+
   var found = List<Holding>()
   for id, pick in league.picks {
-    for share in pick.shares {
-      if is_wanted(id, share) { found.push(holding(league, id, share)) }
+    invariant every other, its in league.picks, team: TeamId, outcome: Outcome {
+      if is_wanted(other, team) and league.can_happen(outcome) {
+        times_listed(found, other, team, outcome)
+          == if _rest.has(other) { 0 } else { times_due(its.shares, team, outcome) }
+      }
+    }
+
+    spec earlier = found
+    for at, share in pick.shares {
+      invariant every other: PickId, team: TeamId, outcome: Outcome {
+        if is_wanted(other, team) and league.can_happen(outcome) {
+          times_listed(found, other, team, outcome)
+            == times_listed(earlier, other, team, outcome)
+              + if other == id { times_due(pick.shares[..at], team, outcome) } else { 0 }
+        }
+      }
+
+      if is_wanted(id, share.owner) { found.push(holding(league, id, share)) }
     }
   }
 

@@ -1,7 +1,7 @@
 // A league as it stands between two seasons. It's saved as one row, so it changes all at once.
 import json { Json }
 import random { Rng }
-import ./conditions { Position, horizon, max_teams }
+import ./conditions { Outcome, Position, horizon, max_teams }
 import ./names
 import ./picks { Pick, TeamId }
 import ./players { Newcomers, Player }
@@ -79,6 +79,10 @@ pub fn invent_prospects(
 
 pub spec fn all_whole(picks: Map<PickId, Pick>, team_count: Int) -> Bool {
   every _, pick in picks { pick.is_whole() and pick.team_count == team_count }
+}
+
+pub spec fn League.can_happen(self, outcome: Outcome) -> Bool {
+  every lead in 0..horizon { outcome[lead] <= @teams.size }
 }
 
 // Wherever each team lands, each of the league's picks has exactly one owner.

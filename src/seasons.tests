@@ -99,11 +99,14 @@ fn model_owner(made: [PickMove], pick: PickId, landed: [Int]) -> Int {
   made.last_where(move => move.pick == pick and comes_true(move, landed))?.to else pick.team
 }
 
+// Each way that the next three drafts could go for a team.
+fn futures_after(landed: [Int]) -> List<List<Int>> {
+  List.filled_by(27, n => landed + [n % 3 + 1, n / 3 % 3 + 1, n / 9 + 1])
+}
+
 fn model_allows(made: [PickMove], moves: [PickMove], history: [List<Int>]) -> Bool {
   moves.all(move => {
-    futures = List
-      .filled_by(27, n => history[move.pick.team - 1] + [n % 3 + 1, n / 3 % 3 + 1, n / 9 + 1])
-      .filter(landed => comes_true(move, landed))
+    futures = futures_after(history[move.pick.team - 1]).filter(landed => comes_true(move, landed))
     move.from != move.to
       and move.when.all(clause => clause.season <= move.pick.season)
       and not futures.is_empty()
@@ -114,7 +117,34 @@ fn model_allows(made: [PickMove], moves: [PickMove], history: [List<Int>]) -> Bo
   })
 }
 
-test "trades are allowed, and slots owned, just as a plain list of promises says" (
+// The owners that a list of what's owned or owed gives for a pick.
+fn listed_owners(entries: [Holding], pick: PickId, landed: [Int]) -> List<Int> {
+  entries
+    .filter(
+      it => it.pick == pick and comes_true(PickMove { pick, from: 1, to: 1, when: it.when }, landed)
+    )
+    .map(it => it.owner)
+}
+
+fn expect_books_to_agree(league: League, made: [PickMove], history: [List<Int>]) {
+  for team in 1..=3 {
+    (owns, owes) = (holdings.owned_by(league, team), holdings.owed_by(league, team))
+    for pick in league.picks.keys().filter(id => id.round == 1 and id.season <= league.season + 2) {
+      for landed in futures_after(history[pick.team - 1]) {
+        owner = model_owner(made, pick, landed)
+        expect listed_owners(owns, pick, landed) == if owner == team { [team] } else { [] }
+        expect listed_owners(owes, pick, landed)
+          == if pick.team == team and owner != team { [owner] } else { [] }
+      }
+    }
+
+    // A manager can pass on all that's listed, just as it's written.
+    picks = owns.map(it => PickMove { pick: it.pick, from: team, to: team % 3 + 1, when: it.when })
+    expect holdings.owned_by(Deal { picks }.applied_to(league), team).is_empty()
+  }
+}
+
+test "trades are allowed, and picks listed and owned, just as a plain list of promises says" (
   steps: List<Step>,
   seed: Int,
 ) {
@@ -128,6 +158,7 @@ test "trades are allowed, and slots owned, just as a plain list of promises says
     }
 
     if attempts.is_empty() {
+      expect_books_to_agree(league, made, history)
       slots = play(edit league, Map(), edit rng).draft.map(selection => selection.slot)
       for slot in slots[..3] { history[slot.pick.team - 1].push(slot.position) }
       for slot in slots {
