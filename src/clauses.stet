@@ -14,6 +14,12 @@ pub spec fn all_hold(clauses: [Clause], pick_season: Int, outcome: Outcome) -> B
 
 // The condition that all of the clauses come true, or none if they can't.
 pub fn to_condition(clauses: [Clause], pick_season: Int, team_count: Position) -> Condition? {
+  claim if result is some(when) {
+    every lead: Lead {
+      when.ignores(lead, team_count) or clauses.any(clause => clause.season == pick_season - lead)
+    }
+  }
+
   claim every outcome: Outcome {
     (result is some(when) and when.holds(outcome))
       == (unconditional(team_count).holds(outcome) and all_hold(clauses, pick_season, outcome))
@@ -21,6 +27,10 @@ pub fn to_condition(clauses: [Clause], pick_season: Int, team_count: Position) -
 
   var when = unconditional(team_count)
   for at, clause in clauses {
+    invariant every lead: Lead {
+      when.ignores(lead, team_count) or clauses[..at].any(it => it.season == pick_season - lead)
+    }
+
     invariant every outcome: Outcome {
       when.holds(outcome)
         == (unconditional(team_count).holds(outcome)

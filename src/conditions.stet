@@ -29,8 +29,14 @@ pub spec fn Condition.holds(self, outcome: Outcome) -> Bool {
   every lead in 0..horizon { @spans[lead].first <= outcome[lead] <= @spans[lead].last }
 }
 
+// It doesn't matter where the team lands in that draft.
+pub spec fn Condition.ignores(self, lead: Lead, team_count: Position) -> Bool {
+  @spans[lead].first == 1 and @spans[lead].last == team_count
+}
+
 // No condition at all, in a league of this many teams.
 pub fn unconditional(team_count: Position) -> Condition {
+  claim every lead: Lead { result.ignores(lead, team_count) }
   claim every outcome: Outcome {
     result.holds(outcome) == every lead in 0..horizon { outcome[lead] <= team_count }
   }
@@ -73,6 +79,10 @@ pub spec fn Condition.first_shared(self, other: Condition) -> Outcome {
 // "This, unless that", as conditions of which at most one comes true.
 pub fn Condition.without(self, other: Condition) -> List<Condition> {
   claim result.size <= 2 * horizon
+  claim every piece in result, lead: Lead {
+    if @spans[lead] == other.spans[lead] { piece.spans[lead] == @spans[lead] }
+  }
+
   claim every outcome: Outcome {
     result.count(piece => piece.holds(outcome)) == Int(@holds(outcome) and not other.holds(outcome))
   }
@@ -83,6 +93,12 @@ pub fn Condition.without(self, other: Condition) -> List<Condition> {
   var pieces = List<Condition>(), rest = self
   for lead in 0..horizon {
     invariant pieces.size <= 2 * lead
+    invariant every side: Lead {
+      if @spans[side] == other.spans[side] {
+        rest.spans[side] == @spans[side] and pieces.all(piece => piece.spans[side] == @spans[side])
+      }
+    }
+
     invariant every side in 0..horizon {
       if side < lead {
         other.spans[side].first <= rest.spans[side].first
@@ -120,6 +136,12 @@ pub fn Condition.without(self, other: Condition) -> List<Condition> {
 
 // "This or that" as one condition, if the two are side by side and make a box.
 pub fn Condition.joined(self, other: Condition) -> Condition? {
+  claim if result is some(both) {
+    every lead: Lead {
+      if @spans[lead] == other.spans[lead] { both.spans[lead] == @spans[lead] }
+    }
+  }
+
   claim if result is some(both) {
     every outcome: Outcome {
       Int(both.holds(outcome)) == Int(@holds(outcome)) + Int(other.holds(outcome))

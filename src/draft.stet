@@ -1,8 +1,8 @@
 // Draws the draft order, and has each slot's owner choose a newcomer.
 import json { Json }
 import random { Rng }
-import ./conditions { Position, horizon, max_teams }
-import ./league { PickId, Round, rounds }
+import ./conditions { Lead, Outcome, Position, horizon, max_teams }
+import ./league { PickId, Round, all_settled, all_whole, rounds }
 import ./picks { Pick, TeamId }
 import ./players { Player, PlayerId, by_worth, min_salary }
 
@@ -31,10 +31,15 @@ pub type Board = List<PlayerId>
 
 pub data Slot is Json { pick: PickId, position: Position, owner: TeamId }
 
-// The slot goes to its owner, and no other team has a right to it.
+// The slot goes to its owner and no other team has a right to it, whatever is supposed about the
+// earlier drafts.
 pub spec fn Slot.has_one_owner(self, picks: Map<PickId, Pick>) -> Bool {
   picks.get(@pick) is some(pick)
-    and (every team: TeamId { pick.goes_to(team, [@position; horizon]) == (team == @owner) })
+    and (every outcome: Outcome, team: TeamId {
+      if pick.can_happen(outcome) and outcome[0] == @position {
+        pick.goes_to(team, outcome) == (team == @owner)
+      }
+    })
 }
 
 // One round's slots, in order.
@@ -45,7 +50,12 @@ pub fn slots(picks: Map<PickId, Pick>, season: Int, round: Round, order: [TeamId
     slot.position == at + 1 and slot.pick == PickId { team: order[at], season, round }
   }
 
-  claim if every _, pick in picks { pick.is_whole() and pick.team_count == order.size } {
+  claim every id: PickId {
+    result.count(slot => slot.pick == id)
+      == if id.season == season and id.round == round { order.count_of(id.team) } else { 0 }
+  }
+
+  claim if all_whole(picks, order.size) and all_settled(picks, season) {
     every slot in result { slot.has_one_owner(picks) }
   }
 
@@ -56,6 +66,30 @@ pub fn slots(picks: Map<PickId, Pick>, season: Int, round: Round, order: [TeamId
   })
 }
 
+// Both rounds use the same order.
+pub fn all_slots(picks: Map<PickId, Pick>, season: Int, order: [TeamId]) -> List<Slot> {
+  require order.size <= max_teams
+  claim result.size == rounds * order.size
+  claim every at, team in order {
+    (first, second) = (result[at], result[order.size + at])
+    first.position == at + 1
+      and second.position == at + 1
+      and first.pick == PickId { team, season, round: 1 }
+      and second.pick == PickId { team, season, round: 2 }
+  }
+
+  claim every id: PickId {
+    result.count(slot => slot.pick == id)
+      == if id.season == season { order.count_of(id.team) } else { 0 }
+  }
+
+  claim if all_whole(picks, order.size) and all_settled(picks, season) {
+    every slot in result { slot.has_one_owner(picks) }
+  }
+
+  slots(picks, season, 1, order) + slots(picks, season, 2, order)
+}
+
 pub data Selection is Json { slot: Slot, player: Player }
 
 // Each slot's owner takes the first prospect left on its board, or else the one who's worth most.
@@ -63,6 +97,9 @@ pub fn choose(slots: [Slot], prospects: [Player], boards: Map<TeamId, Board>) ->
   require slots.size <= prospects.size
   claim result.size == slots.size
     and (every at, selection in result { selection.slot == slots[at] })
+  claim every id: PickId {
+    result.count(selection => selection.slot.pick == id) == slots.count(slot => slot.pick == id)
+  }
 
   var left = by_worth(prospects), selections = List<Selection>()
   for slot in slots {

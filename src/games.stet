@@ -35,15 +35,30 @@ fn Standing.beats(self, other: Standing, edit rng: Rng) -> Bool {
   rng.below(1_000) < win_chance_per_thousand(@strength, other.strength)
 }
 
+pub spec fn times_in(table: [Standing], team: TeamId) -> Int {
+  table.count(standing => standing.team == team)
+}
+
 // Every pair of teams meets equally often. The best record comes first, and ties are drawn by lot.
 pub fn play_season(rosters: Rosters, edit rng: Rng) -> List<Standing> {
   require rosters.by_team.size >= 2
+  claim every team: TeamId { times_in(result, team) == Int(rosters.by_team.has(team)) }
 
   var table = rosters.by_team.map((team, roster) => Standing { team, strength: strength(roster) })
+  spec teams = rosters.by_team.keys()
+  prove table.map(standing => standing.team) == teams
+  prove every team: TeamId { teams.count_of(team) == Int(rosters.by_team.has(team)) }
+  prove every team: TeamId { times_in(table, team) == Int(rosters.by_team.has(team)) }
   meetings = least_games.ceil_div(table.size - 1)
   for home in 0..table.size {
+    invariant every team: TeamId { times_in(table, team) == Int(rosters.by_team.has(team)) }
+
     for away in 0..home {
+      invariant every team: TeamId { times_in(table, team) == Int(rosters.by_team.has(team)) }
+
       for _ in 0..meetings {
+        invariant every team: TeamId { times_in(table, team) == Int(rosters.by_team.has(team)) }
+
         (winner, loser) = if table[home].beats(table[away], edit rng) {
           (home, away)
         } else {

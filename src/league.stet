@@ -1,7 +1,7 @@
 // A league as it stands between two seasons. It's saved as one row, so it changes all at once.
 import json { Json }
 import random { Rng }
-import ./conditions { Outcome, Position, horizon, max_teams }
+import ./conditions { Lead, Outcome, Position, horizon, max_teams }
 import ./names
 import ./picks { Pick, TeamId }
 import ./players { Newcomers, Player }
@@ -49,11 +49,15 @@ pub fn League.new(
   plays_at: Moment,
   edit rng: Rng,
 ) -> League {
-  claim result.has_whole_picks()
+  claim result.is_sound()
+  claim every id, pick in result.picks { is_new(pick, id.team, team_count) }
 
   var teams = Map<TeamId, Team>(), by_team = Map<TeamId, List<Player>>(), newcomers = Newcomers {}
   for at, team_name in names.teams(edit rng, team_count) {
-    invariant teams.size == at and (every id, _ in teams { id <= at })
+    invariant teams.size == at
+    invariant every id: TeamId {
+      teams.has(id) == (id <= at) and by_team.has(id) == (id <= at)
+    }
 
     teams[at + 1] = Team { name: team_name }
     invited = starting_ratings.map(rating => newcomers.veteran(edit rng, rating))
@@ -61,7 +65,12 @@ pub fn League.new(
   }
 
   var picks = Map<PickId, Pick>()
-  for ahead in 0..horizon { issue_picks(edit picks, 1 + ahead, team_count) }
+  for ahead in 0..horizon {
+    invariant every id, pick in picks { is_new(pick, id.team, team_count) }
+    invariant covers(picks, team_count, 1, 1 + ahead)
+
+    issue_picks(edit picks, 1 + ahead, team_count)
+  }
 
   rosters = Rosters(rules, by_team) catch _ { panic("camp keeps to the rules") }
   prospects = invent_prospects(edit newcomers, team_count, edit rng)
@@ -88,6 +97,43 @@ pub spec fn League.can_happen(self, outcome: Outcome) -> Bool {
 // Wherever each team lands, each of the league's picks has exactly one owner.
 pub spec fn League.has_whole_picks(self) -> Bool { all_whole(@picks, @teams.size) }
 
+// There's a pick for each team and round in the drafts from `first` up to `end`, and no other.
+pub spec fn covers(picks: Map<PickId, Pick>, team_count: Int, first: Int, end: Int) -> Bool {
+  every id: PickId {
+    picks.has(id) == (id.team <= team_count and first <= id.season < end)
+  }
+}
+
+// No share of any pick depends on a draft before this season's.
+pub spec fn all_settled(picks: Map<PickId, Pick>, season: Int) -> Bool {
+  every id, pick in picks, lead: Lead {
+    if id.season - lead < season { pick.ignores(lead) }
+  }
+}
+
+// The teams are numbered from 1, and each has a roster.
+pub spec fn League.has_all_teams(self) -> Bool {
+  every team: TeamId {
+    @teams.has(team) == (team <= @teams.size) and @rosters.by_team.has(team) == @teams.has(team)
+  }
+}
+
+// This is true of a new league, and state.stet proves that every change keeps it so.
+pub spec fn League.is_sound(self) -> Bool {
+  @has_all_teams()
+    and @has_whole_picks()
+    and covers(@picks, @teams.size, @season, @season + horizon)
+    and all_settled(@picks, @season)
+}
+
+// The pick is its own team's, whatever happens.
+pub spec fn is_new(pick: Pick, team: TeamId, team_count: Position) -> Bool {
+  pick.is_whole()
+    and pick.team_count == team_count
+    and (every lead: Lead { pick.ignores(lead) })
+    and (every outcome: Outcome { not pick.can_happen(outcome) or pick.goes_to(team, outcome) })
+}
+
 // Gives each team its own picks in one season's draft.
 pub fn issue_picks(edit picks: Map<PickId, Pick>, season: Int, team_count: Position) {
   claim if all_whole(old picks, team_count) { all_whole(picks, team_count) }
@@ -95,8 +141,33 @@ pub fn issue_picks(edit picks: Map<PickId, Pick>, season: Int, team_count: Posit
     id.season == season or (picks.get(id) is some(pick) and identical(pick, was))
   }
 
-  for round in 1..=rounds {
-    for team in 1..=team_count {
+  claim every id: PickId {
+    if id.season == season and id.team <= team_count {
+      picks.get(id) is some(pick) and is_new(pick, id.team, team_count)
+    } else {
+      identical(picks.get(id), (old picks).get(id))
+    }
+  }
+
+  for round in 1..rounds + 1 {
+    invariant every id: PickId {
+      if id.season == season and id.team <= team_count and id.round < round {
+        picks.get(id) is some(pick) and is_new(pick, id.team, team_count)
+      } else {
+        identical(picks.get(id), (old picks).get(id))
+      }
+    }
+
+    spec earlier = picks
+    for team in 1..team_count + 1 {
+      invariant every id: PickId {
+        if id.season == season and id.team < team and id.round == round {
+          picks.get(id) is some(pick) and is_new(pick, id.team, team_count)
+        } else {
+          identical(picks.get(id), earlier.get(id))
+        }
+      }
+
       picks[PickId { team, season, round }] = Pick(team, team_count)
     }
   }
@@ -116,12 +187,16 @@ pub fn League.team_of(self, member_id: Str) -> TeamId? {
 pub fn League.manager_of(self, team: TeamId) -> Text? { @teams.get(team)?.manager() }
 
 pub fn League.set_desk(edit self, team: TeamId, take desk: Desk) {
+  claim if (old self).is_sound() { @is_sound() }
+
   edit details = @teams.get(team) else panic("the caller has found the team")
   details.desk = desk
 }
 
 // The new commissioner is the only one whose invitations count.
 pub fn League.hand_over(edit self, take heir: Text) {
+  claim if (old self).is_sound() { @is_sound() }
+
   @commissioner = heir
   for _, edit team in @teams {
     if team.desk is :invited(_) { team.desk = :vacant }

@@ -1,7 +1,7 @@
 // The picks' half of a trade.
 import json { Json }
 import ./clauses { Clause }
-import ./conditions { Condition, Outcome, horizon }
+import ./conditions { Condition, Lead, Outcome, horizon }
 import ./league { PickId }
 import ./picks { Pick, TeamId }
 
@@ -49,6 +49,14 @@ pub fn PickMove.as_promise(self, picks: Map<PickId, Pick>, season: Int) -> Promi
       })
   }
 
+  // It doesn't depend on a draft that has been held.
+  claim if succeeds {
+    picks.get(@pick) is some(pick)
+      and (every lead: Lead {
+        if @pick.season - lead < season { result.when.ignores(lead, pick.team_count) }
+      })
+  }
+
   pick = picks.get(@pick) else fail BadPickMove.no_such_pick(@pick)
   if not @when.all(clause => season <= clause.season <= @pick.season) {
     fail BadPickMove.season_out_of_reach(@pick)
@@ -88,6 +96,16 @@ pub spec fn are_kept(promises: [Promise], id: PickId, before: Pick, after: Pick)
   }
 }
 
+// A draft that neither the pick nor its promises depended on still doesn't matter.
+pub spec fn adds_no_draft(promises: [Promise], id: PickId, before: Pick, after: Pick) -> Bool {
+  every lead: Lead {
+    if before.ignores(lead)
+        and promises.all(it => it.pick != id or it.when.ignores(lead, before.team_count)) {
+      after.ignores(lead)
+    }
+  }
+}
+
 // A promise cuts each share into ten at most, and adds one. So a pick that's in nine shares or
 // fewer has room for any one promise.
 pub spec fn has_room(promises: [Promise], id: PickId, pick: Pick) -> Bool {
@@ -119,6 +137,7 @@ pub fn picks_after(before: Map<PickId, Pick>, promises: [Promise]) -> Map<PickId
       before.get(id) is some(was)
         and pick.team_count == was.team_count
         and are_kept(promises, id, was, pick)
+        and adds_no_draft(promises, id, was, pick)
         and (not was.is_whole() or pick.is_whole())
     }
   }
@@ -160,11 +179,13 @@ fn pick_after(id: PickId, before: Pick, promises: [Promise]) -> Pick {
 
   claim succeeds or (fails BadPickMove.too_many_shares(_) and not has_room(promises, id, before))
   claim if succeeds { are_kept(promises, id, before, result) }
+  claim if succeeds { adds_no_draft(promises, id, before, result) }
   claim if succeeds { result.team_count == before.team_count }
   claim if succeeds and before.is_whole() { result.is_whole() }
 
   var pick = before
   for at, promise in promises {
+    invariant adds_no_draft(promises, id, before, pick)
     invariant if promises[..at].all(made => made.pick != id) { identical(pick, before) }
 
     if promise.pick != id { continue }

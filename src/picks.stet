@@ -47,7 +47,15 @@ pub spec fn Pick.is_only_for(self, team: TeamId, when: Condition) -> Bool {
   }
 }
 
+spec fn all_ignore(shares: [Share], lead: Lead, team_count: Position) -> Bool {
+  every share in shares { share.when.ignores(lead, team_count) }
+}
+
+// No share depends on where the team lands in that draft.
+pub spec fn Pick.ignores(self, lead: Lead) -> Bool { all_ignore(@shares, lead, @team_count) }
+
 pub fn Pick.new(owner: TeamId, team_count: Position) -> Pick {
+  claim every lead: Lead { result.ignores(lead) }
   claim result.is_whole() and result.team_count == team_count
   claim every outcome: Outcome {
     if result.can_happen(outcome) { result.goes_to(owner, outcome) }
@@ -77,6 +85,10 @@ pub fn Pick.rival_share(self, team: TeamId, when: Condition) -> Share? {
 pub fn Pick.promise(edit self, from: TeamId, to: TeamId, when: Condition) {
   proved require @is_only_for(from, when)
   claim @shares.size <= 10 * old @shares.size + 1
+  claim every lead: Lead {
+    if (old self).ignores(lead) and when.ignores(lead, @team_count) { @ignores(lead) }
+  }
+
   claim @team_count == old @team_count
   claim every outcome: Outcome, team: TeamId {
     @goes_to(team, outcome)
@@ -86,6 +98,12 @@ pub fn Pick.promise(edit self, from: TeamId, to: TeamId, when: Condition) {
   var shares = List<Share>()
   for at, share in @shares {
     invariant shares.size <= 10 * at
+    invariant every lead: Lead {
+      if @ignores(lead) and when.ignores(lead, @team_count) {
+        all_ignore(shares, lead, @team_count)
+      }
+    }
+
     invariant every outcome: Outcome {
       come_true(shares, outcome)
         == if when.holds(outcome) { 0 } else { come_true(@shares[..at], outcome) }
@@ -107,6 +125,10 @@ pub fn Pick.promise(edit self, from: TeamId, to: TeamId, when: Condition) {
 // void, and the rest no longer depend on that draft.
 pub fn Pick.settle(edit self, lead: Lead, position: Position) {
   require position <= @team_count
+  claim every other: Lead {
+    if other == lead or (old self).ignores(other) { @ignores(other) }
+  }
+
   claim @team_count == old @team_count
   claim every outcome: Outcome, team: TeamId {
     if @can_happen(outcome) {
@@ -117,6 +139,10 @@ pub fn Pick.settle(edit self, lead: Lead, position: Position) {
   anywhere = Span { first: 1, last: @team_count }
   var shares = List<Share>()
   for at, share in @shares {
+    invariant every other: Lead {
+      if other == lead or @ignores(other) { all_ignore(shares, other, @team_count) }
+    }
+
     invariant every outcome: Outcome {
       if @can_happen(outcome) {
         come_true(shares, outcome) == come_true(@shares[..at], given(outcome, lead, position))
@@ -153,6 +179,15 @@ pub fn Pick.owner_at(self, position: Position) -> TeamId {
     }
   }
 
+  // With nothing left to settle, the outcome that it's read at is as good as any other.
+  claim if @is_whole() and (every lead in 1..horizon { @ignores(lead) }) {
+    every outcome: Outcome, team: TeamId {
+      if @can_happen(outcome) and outcome[0] == position {
+        @goes_to(team, outcome) == (team == result)
+      }
+    }
+  }
+
   share = @shares.first_where(share => share.when.spans.all(span => span.has(position)))
     else panic("a whole pick has an owner at every position")
   share.owner
@@ -160,6 +195,13 @@ pub fn Pick.owner_at(self, position: Position) -> TeamId {
 
 fn add_pieces(edit shares: List<Share>, owner: TeamId, pieces: [Condition]) {
   claim shares.size <= old shares.size + pieces.size
+  claim every lead: Lead, team_count: Position {
+    if all_ignore(old shares, lead, team_count)
+        and pieces.all(piece => piece.ignores(lead, team_count)) {
+      all_ignore(shares, lead, team_count)
+    }
+  }
+
   claim every outcome: Outcome {
     come_true(shares, outcome)
       == come_true(old shares, outcome) + pieces.count(piece => piece.holds(outcome))
@@ -177,6 +219,12 @@ fn add_pieces(edit shares: List<Share>, owner: TeamId, pieces: [Condition]) {
 // Joins the share to its owner's neighboring ones, so that a pick that's traded back reads as one.
 fn add_share(edit shares: List<Share>, new: Share) {
   claim shares.size <= old shares.size + 1
+  claim every lead: Lead, team_count: Position {
+    if all_ignore(old shares, lead, team_count) and new.when.ignores(lead, team_count) {
+      all_ignore(shares, lead, team_count)
+    }
+  }
+
   claim every outcome: Outcome {
     come_true(shares, outcome) == come_true(old shares, outcome) + Int(new.when.holds(outcome))
   }
@@ -188,6 +236,12 @@ fn add_share(edit shares: List<Share>, new: Share) {
 
   var when = new.when, at = 0
   while at < shares.size {
+    invariant every lead: Lead, team_count: Position {
+      if all_ignore(old shares, lead, team_count) and new.when.ignores(lead, team_count) {
+        all_ignore(shares, lead, team_count) and when.ignores(lead, team_count)
+      }
+    }
+
     if shares[at].owner == new.owner and when.joined(shares[at].when) is some(both) {
       _ = shares.remove(at)
       when = both

@@ -5,7 +5,9 @@ import ./conditions { Outcome, Position, horizon, max_teams }
 import ./draft { Board, Selection, Slot }
 import ./games { Series, Standing }
 import ./holdings { Holding }
-import ./league { League, PickId, all_whole, invent_prospects, issue_picks, rounds }
+import ./league {
+  League, PickId, all_settled, all_whole, covers, invent_prospects, is_new, issue_picks, rounds,
+}
 import ./picks { Pick, TeamId, given }
 import ./players { Player }
 import ./salary { Rosters }
@@ -28,10 +30,27 @@ pub data Report is Json {
 
 pub fn play(edit league: League, boards: Map<TeamId, Board>, edit rng: Rng) -> Report {
   claim league.season == old league.season + 1 and result.season == old league.season
-  claim if (old league).has_whole_picks() {
-    league.has_whole_picks()
-      and result.draft.size == rounds * league.teams.size
-      and (every selection in result.draft { selection.slot.has_one_owner(old league.picks) })
+  claim if (old league).is_sound() { league.is_sound() }
+  claim if (old league).is_sound() {
+    every selection in result.draft { selection.slot.has_one_owner(old league.picks) }
+  }
+
+  // The draft has each of this season's picks exactly once, and no other.
+  claim if (old league).is_sound() {
+    every id: PickId {
+      result.draft.count(selection => selection.slot.pick == id)
+        == Int(id.season == result.season and id.team <= league.teams.size)
+    }
+  }
+
+  // Each round goes through the positions in order, and a team lands in the same one in both.
+  claim result.draft.size == rounds * league.teams.size
+  claim every at in 0..league.teams.size {
+    (first, second) = (result.draft[at].slot, result.draft[league.teams.size + at].slot)
+    first.position == at + 1
+      and second.position == at + 1
+      and first.pick.round == 1
+      and second.pick == PickId { ..first.pick, round: 2 }
   }
 
   // A pick in a later draft is settled by where its team landed in this one.
@@ -45,15 +64,20 @@ pub fn play(edit league: League, boards: Map<TeamId, Board>, edit rng: Rng) -> R
     }
   }
 
+  // The draft that comes into reach has no promises on it.
+  claim if (old league).is_sound() {
+    every id, pick in league.picks {
+      if id.season == result.season + horizon { is_new(pick, id.team, league.teams.size) }
+    }
+  }
+
   (season, team_count) = (league.season, league.team_count())
   standings = games.play_season(league.rosters, edit rng)
   playoffs = games.play_playoffs(standings, edit rng)
-  worst_first = standings.map(standing => standing.team).reversed()
-  order = draft.draw_order(worst_first, team_count - games.playoff_places(team_count), edit rng)
+  order = draft_order(standings, edit rng)
   if order.size != team_count { panic("every team has a roster") }
 
-  slots = draft.slots(league.picks, season, 1, order) + draft.slots(league.picks, season, 2, order)
-  selections = draft.choose(slots, league.prospects, boards)
+  selections = draft.choose(draft.all_slots(league.picks, season, order), league.prospects, boards)
   prove every at, team in order {
     selections[at].slot.pick.team == team and selections[at].slot.position == at + 1
   }
@@ -61,8 +85,7 @@ pub fn play(edit league: League, boards: Map<TeamId, Board>, edit rng: Rng) -> R
   settled = settlements(league, order)
   departures = renew_rosters(edit league, selections, edit rng)
 
-  league.picks = picks_left(league.picks, season, order)
-  issue_picks(edit league.picks, season + horizon, team_count)
+  league.picks = next_picks(league.picks, season, order)
   league.prospects = invent_prospects(edit league.newcomers, team_count, edit rng)
   league.next_rules = none
   league.season += 1
@@ -71,10 +94,44 @@ pub fn play(edit league: League, boards: Map<TeamId, Board>, edit rng: Rng) -> R
   Report { season, champion, standings, playoffs, draft: selections, settled, departures }
 }
 
+fn draft_order(standings: [Standing], edit rng: Rng) -> List<TeamId> {
+  claim every team: TeamId { result.count_of(team) == games.times_in(standings, team) }
+
+  worst_first = standings.map(standing => standing.team).reversed()
+  draft.draw_order(worst_first, standings.size - games.playoff_places(standings.size), edit rng)
+}
+
 fn position_of(team: TeamId, order: [TeamId]) -> Position {
   claim result <= order.size and order[result - 1] == team
 
   (order.find(team) else panic("every team is in the draft order")) + 1
+}
+
+// The picks that can be traded next season, which include a new draft's.
+fn next_picks(picks: Map<PickId, Pick>, season: Int, order: [TeamId]) -> Map<PickId, Pick> {
+  require order.size <= max_teams
+  claim if all_whole(picks, order.size) { all_whole(result, order.size) }
+  claim if all_settled(picks, season) { all_settled(result, season + 1) }
+  claim if covers(picks, order.size, season, season + horizon) {
+    covers(result, order.size, season + 1, season + 1 + horizon)
+  }
+
+  claim every id, was in picks {
+    if 0 < id.season - season < horizon {
+      result.get(id) is some(pick)
+        and (any at, team in order {
+          team == id.team and is_settled(was, pick, id.season - season, at + 1)
+        })
+    }
+  }
+
+  claim every id, pick in result {
+    if id.season == season + horizon and id.team <= order.size { is_new(pick, id.team, order.size) }
+  }
+
+  var next = picks_left(picks, season, order)
+  issue_picks(edit next, season + horizon, order.size)
+  next
 }
 
 // The picks in later drafts, now that this one's order is known.
@@ -89,6 +146,7 @@ fn picks_left(picks: Map<PickId, Pick>, season: Int, order: [TeamId]) -> Map<Pic
   }
 
   claim if all_whole(picks, order.size) { all_whole(result, order.size) }
+  claim if all_settled(picks, season) { all_settled(result, season + 1) }
 
   var left = Map<PickId, Pick>()
   for id, pick in picks {
@@ -130,6 +188,10 @@ fn renew_rosters(edit league: League, selections: [Selection], edit rng: Rng) ->
     rosters: league.rosters,
     newcomers: league.newcomers,
   })
+
+  claim every team: TeamId {
+    league.rosters.by_team.has(team) == (old league).rosters.by_team.has(team)
+  }
 
   rules = league.next_rules else league.rosters.rules
   var by_team = Map<TeamId, List<Player>>(), departures = List<Departure>()

@@ -118,14 +118,13 @@ pub fn State.remove_member(edit self, edit tx: Tx, _member_id: Str) {
   }
 }
 
-// In every saved league, each pick has exactly one owner whatever happens.
-spec fn State.has_whole_picks(self) -> Bool {
+spec fn State.is_sound(self) -> Bool {
   every id: Text {
-    if @leagues.row(id) is some(league) { league.has_whole_picks() }
+    if @leagues.row(id) is some(league) { league.is_sound() }
   }
 }
 
-pub proof fn new_state_has_whole_picks() { claim State {}.has_whole_picks() }
+pub proof fn new_state_is_sound() { claim State {}.is_sound() }
 
 pub State is saved_state.Stored {
   keeps_members = true
@@ -135,7 +134,7 @@ pub State is saved_state.Stored {
 
     // This is proved of every route and job. `skips_proof` is for the tests that break a rule.
     if not tx.skips_proof {
-      proved require if before.has_whole_picks() { after.has_whole_picks() }
+      proved require if before.is_sound() { after.is_sound() }
     }
   }
 }

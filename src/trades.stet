@@ -99,6 +99,7 @@ pub fn Deal.applied_to(self, league: League) -> League {
   }
 
   claim if succeeds and league.has_whole_picks() { result.has_whole_picks() }
+  claim if succeeds and league.is_sound() { result.is_sound() }
   claim if succeeds {
     (player_moves.rosters_after(league.rosters, @players) succeeds)
       and (@promises(league) succeeds)
