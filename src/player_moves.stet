@@ -1,8 +1,8 @@
 // The players' half of a trade.
 import json { Json }
 import ./picks { TeamId }
-import ./players { Player, PlayerId }
-import ./salary { Rosters, Rules, RulesBroken, payroll }
+import ./players { Player, PlayerId, copies }
+import ./salary { Rosters, Rules, RulesBroken, are_distinct, payroll }
 
 pub data PlayerMove is Json { player: PlayerId, from: TeamId, to: TeamId }
 
@@ -30,6 +30,20 @@ pub spec fn ends_on(before: Rosters, moves: [PlayerMove], player: Player, team: 
 // A roster has everyone who should end on it, and nobody else.
 pub spec fn are_moved(before: Rosters, moves: [PlayerMove], team: TeamId, after: [Player]) -> Bool {
   every player: Player { after.has(player) == ends_on(before, moves, player, team) }
+}
+
+// A player who's moved is on the receiver's roster once, and on no other. The rest stay as they
+// were.
+pub spec fn are_counted(
+  before: Rosters,
+  moves: [PlayerMove],
+  team: TeamId,
+  after: [Player],
+) -> Bool {
+  (every move in moves { copies(after, move.player) == Int(move.to == team) })
+    and (every id: PlayerId {
+      moves.any(move => move.player == id) or copies(after, id) == copies(before.of(team), id)
+    })
 }
 
 // The rule for teams over the soft cap, in terms of the payrolls before and after.
@@ -94,6 +108,11 @@ pub fn rosters_after(before: Rosters, moves: [PlayerMove]) -> Rosters {
     every team, roster in result.by_team { salaries_match(before, moves, team, roster) }
   }
 
+  claim if succeeds and are_distinct(before.by_team) {
+    are_distinct(result.by_team)
+      and (every team, roster in result.by_team { are_counted(before, moves, team, roster) })
+  }
+
   check_available(before, moves)
   after = Rosters(before.rules, all_rosters_after(before, moves))
   for team, roster in after.by_team {
@@ -123,6 +142,9 @@ fn all_rosters_after(before: Rosters, moves: [PlayerMove]) -> Map<TeamId, List<P
   claim every team: TeamId { result.has(team) == before.by_team.has(team) }
   claim every team, roster in result { are_moved(before, moves, team, roster) }
   claim every team, roster in result { roster == would_have(before, moves, team) }
+  claim if are_distinct(before.by_team) and are_available(before, moves) {
+    every team, roster in result { are_counted(before, moves, team, roster) }
+  }
 
   var by_team = Map<TeamId, List<Player>>()
   for team, _ in before.by_team { by_team[team] = roster_after(before, moves, team) }
@@ -136,8 +158,31 @@ fn is_sent(player: Player, team: TeamId, moves: [PlayerMove]) -> Bool {
 fn roster_after(before: Rosters, moves: [PlayerMove], team: TeamId) -> List<Player> {
   claim are_moved(before, moves, team, result)
   claim result == would_have(before, moves, team)
+  claim if are_distinct(before.by_team) and are_available(before, moves) {
+    are_counted(before, moves, team, result)
+  }
 
-  before.of(team).filter(player => not is_sent(player, team, moves)) + arrivals(before, moves, team)
+  kept = before.of(team).filter(player => not is_sent(player, team, moves))
+  arriving = arrivals(before, moves, team)
+  prove every id: PlayerId {
+    copies(kept, id)
+      == if moves.any(move => move.player == id and move.from == team) {
+        0
+      } else {
+        copies(before.of(team), id)
+      }
+  }
+
+  prove if are_distinct(before.by_team) and are_available(before, moves) {
+    moves.all_distinct(move => move.player)
+      and (every move in moves {
+        copies(before.of(move.from), move.player) == 1
+          and copies(kept, move.player) == 0
+          and copies(arriving, move.player) == Int(move.to == team)
+      })
+  }
+
+  kept + arriving
 }
 
 fn arrivals(before: Rosters, moves: [PlayerMove], team: TeamId) -> List<Player> {
@@ -148,8 +193,29 @@ fn arrivals(before: Rosters, moves: [PlayerMove], team: TeamId) -> List<Player> 
     }
   }
 
+  claim every id: PlayerId {
+    moves.any(move => move.player == id and move.to == team) or copies(result, id) == 0
+  }
+
+  claim if moves.all_distinct(move => move.player) {
+    every move in moves {
+      move.to != team or copies(result, move.player) == copies(before.of(move.from), move.player)
+    }
+  }
+
   var arriving = List<Player>()
-  for move in moves {
+  for at, move in moves {
+    invariant every id: PlayerId {
+      moves[..at].any(made => made.player == id and made.to == team) or copies(arriving, id) == 0
+    }
+
+    invariant if moves.all_distinct(move => move.player) {
+      every made in moves[..at] {
+        made.to != team
+          or copies(arriving, made.player) == copies(before.of(made.from), made.player)
+      }
+    }
+
     if move.to == team {
       arriving += before.of(move.from).filter(player => player.id == move.player)
     }

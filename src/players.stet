@@ -25,6 +25,11 @@ pub data Player is Json {
   seasons_left: Int,  // on the contract, counting this one
 }
 
+// How many times a player is in the list.
+pub spec fn copies(players: [Player], id: PlayerId) -> Int {
+  players.count(player => player.id == id)
+}
+
 // What a new contract costs. Stars cost far more than their share of the ratings.
 pub fn market_salary(rating: Rating) -> Salary {
   above_bench = max(rating - 55, 0)

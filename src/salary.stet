@@ -3,7 +3,7 @@ import json { Json }
 import random { Rng }
 import server/store
 import ./picks { TeamId }
-import ./players { Newcomers, Player, min_salary }
+import ./players { Newcomers, Player, PlayerId, copies, min_salary }
 
 pub type Dollars = Int where 0 <= it <= 2_000_000_000
 pub type RosterSize = Int where 5 <= it <= 20
@@ -51,6 +51,16 @@ pub type Rosters { pub readonly rules: Rules, pub readonly by_team: Map<TeamId, 
 
 pub Rosters is store.Row
 pub Rosters is Equal
+
+// Nobody is on two rosters, or on one twice.
+pub spec fn are_distinct(by_team: Map<TeamId, List<Player>>) -> Bool {
+  every team, roster in by_team, id: PlayerId {
+    copies(roster, id) <= 1
+      and (every other, its in by_team {
+        other == team or copies(roster, id) + copies(its, id) <= 1
+      })
+  }
+}
 
 pub fn Rosters.new(rules: Rules, take by_team: Map<TeamId, List<Player>>) -> Rosters {
   claim succeeds == every _, roster in old by_team { rules.allow(roster) }
