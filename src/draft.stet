@@ -4,7 +4,7 @@ import random { Rng }
 import ./conditions { Lead, Outcome, Position, horizon, max_teams }
 import ./league { PickId, Round, all_settled, all_whole, rounds }
 import ./picks { Pick, TeamId }
-import ./players { Player, PlayerId, by_worth, min_salary }
+import ./players { Player, PlayerId, by_worth, copies, min_salary }
 
 const lottery_draws = 4
 
@@ -92,6 +92,10 @@ pub fn all_slots(picks: Map<PickId, Pick>, season: Int, order: [TeamId]) -> List
 
 pub data Selection is Json { slot: Slot, player: Player }
 
+pub spec fn times_chosen(selections: [Selection], id: PlayerId) -> Int {
+  selections.count(selection => selection.player.id == id)
+}
+
 // Each slot's owner takes the first prospect left on its board, or else the one who's worth most.
 pub fn choose(slots: [Slot], prospects: [Player], boards: Map<TeamId, Board>) -> List<Selection> {
   require slots.size <= prospects.size
@@ -101,8 +105,14 @@ pub fn choose(slots: [Slot], prospects: [Player], boards: Map<TeamId, Board>) ->
     result.count(selection => selection.slot.pick == id) == slots.count(slot => slot.pick == id)
   }
 
+  claim every id: PlayerId { times_chosen(result, id) <= copies(prospects, id) }
+
   var left = by_worth(prospects), selections = List<Selection>()
   for slot in slots {
+    invariant every id: PlayerId {
+      times_chosen(selections, id) + copies(left, id) == copies(prospects, id)
+    }
+
     board = boards.get(slot.owner) else []
     wanted = board.filter_map(id => left.find_where(player => player.id == id)).first()
     prospect = left.remove(wanted else 0)

@@ -4,8 +4,8 @@ import random { Rng }
 import ./conditions { Lead, Outcome, Position, horizon, max_teams }
 import ./names
 import ./picks { Pick, TeamId }
-import ./players { Newcomers, Player }
-import ./salary { Rosters, Rules }
+import ./players { Newcomers, Player, PlayerId, copies }
+import ./salary { Rosters, Rules, are_distinct }
 
 pub const rounds = 2
 
@@ -59,9 +59,10 @@ pub fn League.new(
       teams.has(id) == (id <= at) and by_team.has(id) == (id <= at)
     }
 
+    invariant are_distinct(by_team) and are_known(by_team, newcomers)
+
     teams[at + 1] = Team { name: team_name }
-    invited = starting_ratings.map(rating => newcomers.veteran(edit rng, rating))
-    by_team[at + 1] = rules.hold_camp(players.by_worth(invited), edit newcomers, edit rng)
+    by_team[at + 1] = starting_roster(rules, edit newcomers, edit rng)
   }
 
   var picks = Map<PickId, Pick>()
@@ -77,13 +78,35 @@ pub fn League.new(
   League { name, commissioner, teams, season: 1, plays_at, rosters, picks, prospects, newcomers }
 }
 
+fn starting_roster(rules: Rules, edit newcomers: Newcomers, edit rng: Rng) -> List<Player> {
+  claim rules.allow(result) and newcomers.gave_all(old newcomers, result)
+
+  var invited = List<Player>()
+  for rating in starting_ratings {
+    invariant newcomers.gave_all(old newcomers, invited)
+
+    invited.push(newcomers.veteran(edit rng, rating))
+  }
+
+  rules.hold_camp(players.by_worth(invited), edit newcomers, edit rng)
+}
+
 // There are a few to spare, so that even the last slot has a choice.
 pub fn invent_prospects(
   edit newcomers: Newcomers,
   team_count: TeamCount,
   edit rng: Rng,
 ) -> List<Player> {
-  List.filled_by(team_count * rounds + 4, _ => newcomers.prospect(edit rng))
+  claim newcomers.gave_all(old newcomers, result)
+
+  var prospects = List<Player>()
+  for _ in 0..team_count * rounds + 4 {
+    invariant newcomers.gave_all(old newcomers, prospects)
+
+    prospects.push(newcomers.prospect(edit rng))
+  }
+
+  prospects
 }
 
 pub spec fn all_whole(picks: Map<PickId, Pick>, team_count: Int) -> Bool {
@@ -118,9 +141,25 @@ pub spec fn League.has_all_teams(self) -> Bool {
   }
 }
 
+// No newcomer will be given the id of anyone on a roster.
+pub spec fn are_known(by_team: Map<TeamId, List<Player>>, newcomers: Newcomers) -> Bool {
+  every _, roster in by_team, id: PlayerId { id < newcomers.next_id or copies(roster, id) == 0 }
+}
+
+// A player is in one place at most: on one roster once, or among the prospects once.
+pub spec fn League.has_distinct_players(self) -> Bool {
+  are_distinct(@rosters.by_team)
+    and are_known(@rosters.by_team, @newcomers)
+    and (every id: PlayerId { copies(@prospects, id) <= Int(id < @newcomers.next_id) })
+    and (every _, roster in @rosters.by_team, id: PlayerId {
+      copies(roster, id) + copies(@prospects, id) <= 1
+    })
+}
+
 // This is true of a new league, and state.stet proves that every change keeps it so.
 pub spec fn League.is_sound(self) -> Bool {
   @has_all_teams()
+    and @has_distinct_players()
     and @has_whole_picks()
     and covers(@picks, @teams.size, @season, @season + horizon)
     and all_settled(@picks, @season)

@@ -11,17 +11,17 @@ pub type BadPlayerMove = not_on_roster(PlayerMove) | moved_twice(PlayerId)
 // Each move names one of its sender's players, and no two name the same one.
 pub spec fn are_available(before: Rosters, moves: [PlayerMove]) -> Bool {
   every at, move in moves {
-    before.of(move.from).any(player => player.id == move.player)
+    before.on(move.from).any(player => player.id == move.player)
       and moves[..at].all(earlier => earlier.player != move.player)
   }
 }
 
 // Where a player is once the moves are made.
 pub spec fn ends_on(before: Rosters, moves: [PlayerMove], player: Player, team: TeamId) -> Bool {
-  stays = before.of(team).has(player)
+  stays = before.on(team).has(player)
     and not moves.any(move => move.player == player.id and move.from == team)
   arrives = moves.any(move => {
-    move.player == player.id and move.to == team and before.of(move.from).has(player)
+    move.player == player.id and move.to == team and before.on(move.from).has(player)
   })
 
   stays or arrives
@@ -42,7 +42,7 @@ pub spec fn are_counted(
 ) -> Bool {
   (every move in moves { copies(after, move.player) == Int(move.to == team) })
     and (every id: PlayerId {
-      moves.any(move => move.player == id) or copies(after, id) == copies(before.of(team), id)
+      moves.any(move => move.player == id) or copies(after, id) == copies(before.on(team), id)
     })
 }
 
@@ -53,9 +53,9 @@ pub spec fn salaries_match(
   team: TeamId,
   after: [Player],
 ) -> Bool {
-  was = before.of(team).sum(player => player.salary)
+  was = before.on(team).sum(player => player.salary)
   now = after.sum(player => player.salary)
-  sent = before.of(team)
+  sent = before.on(team)
     .sum(player => if moves.any(move => move.player == player.id and move.from == team) {
       player.salary
     } else {
@@ -67,14 +67,14 @@ pub spec fn salaries_match(
 
 // The players that a team keeps, and then those that it's sent.
 pub spec fn would_have(before: Rosters, moves: [PlayerMove], team: TeamId) -> [Player] {
-  before.of(team)
+  before.on(team)
       .filter(player => not moves.any(move => move.player == player.id and move.from == team))
     + sent_to(before, moves, team)
 }
 
 pub spec fn sent_to(before: Rosters, moves: [PlayerMove], team: TeamId) -> [Player] {
   moves.flat_map(move => if move.to == team {
-    before.of(move.from).filter(player => player.id == move.player)
+    before.on(move.from).filter(player => player.id == move.player)
   } else {
     []
   })
@@ -113,7 +113,18 @@ pub fn rosters_after(before: Rosters, moves: [PlayerMove]) -> Rosters {
       and (every team, roster in result.by_team { are_counted(before, moves, team, roster) })
   }
 
+  // Nobody joins the league in a trade.
+  claim if succeeds and are_distinct(before.by_team) {
+    every _, roster in result.by_team, id: PlayerId {
+      copies(roster, id) == 0 or (any _, was in before.by_team { copies(was, id) > 0 })
+    }
+  }
+
   check_available(before, moves)
+  prove every move in moves {
+    before.by_team.get(move.from) is some(was) and copies(was, move.player) > 0
+  }
+
   after = Rosters(before.rules, all_rosters_after(before, moves))
   for team, roster in after.by_team {
     if not is_matched(before, moves, team, roster) {
@@ -169,14 +180,14 @@ fn roster_after(before: Rosters, moves: [PlayerMove], team: TeamId) -> List<Play
       == if moves.any(move => move.player == id and move.from == team) {
         0
       } else {
-        copies(before.of(team), id)
+        copies(before.on(team), id)
       }
   }
 
   prove if are_distinct(before.by_team) and are_available(before, moves) {
     moves.all_distinct(move => move.player)
       and (every move in moves {
-        copies(before.of(move.from), move.player) == 1
+        copies(before.on(move.from), move.player) == 1
           and copies(kept, move.player) == 0
           and copies(arriving, move.player) == Int(move.to == team)
       })
@@ -189,7 +200,7 @@ fn arrivals(before: Rosters, moves: [PlayerMove], team: TeamId) -> List<Player> 
   claim result == sent_to(before, moves, team)
   claim every player: Player {
     result.has(player) == any move in moves {
-      move.player == player.id and move.to == team and before.of(move.from).has(player)
+      move.player == player.id and move.to == team and before.on(move.from).has(player)
     }
   }
 
@@ -199,7 +210,7 @@ fn arrivals(before: Rosters, moves: [PlayerMove], team: TeamId) -> List<Player> 
 
   claim if moves.all_distinct(move => move.player) {
     every move in moves {
-      move.to != team or copies(result, move.player) == copies(before.of(move.from), move.player)
+      move.to != team or copies(result, move.player) == copies(before.on(move.from), move.player)
     }
   }
 
@@ -212,7 +223,7 @@ fn arrivals(before: Rosters, moves: [PlayerMove], team: TeamId) -> List<Player> 
     invariant if moves.all_distinct(move => move.player) {
       every made in moves[..at] {
         made.to != team
-          or copies(arriving, made.player) == copies(before.of(made.from), made.player)
+          or copies(arriving, made.player) == copies(before.on(made.from), made.player)
       }
     }
 

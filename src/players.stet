@@ -41,12 +41,28 @@ fn Player.worth(self) -> Int {
   if @age < peak_age { @rating + max(@potential - @rating, 0) / 2 } else { @rating }
 }
 
-pub fn by_worth(players: [Player]) -> List<Player> { players.sorted_by(player => -player.worth()) }
+pub fn by_worth(players: [Player]) -> List<Player> {
+  claim result.size == players.size
+  claim every id: PlayerId { copies(result, id) == copies(players, id) }
+
+  players.sorted_by(player => -player.worth())
+}
 
 fn on_scale(rating: Int) -> Rating { rating.clamp(min_rating, max_rating) }
 
 // Hands out a league's players, each with the next id.
 pub data Newcomers { next_id: PlayerId = 1 }
+
+// Whether the id was handed out between `earlier` and now.
+pub spec fn Newcomers.gave(self, earlier: Newcomers, id: PlayerId) -> Bool {
+  earlier.next_id <= id < @next_id
+}
+
+// The players are all new since `earlier`, and none is there twice.
+pub spec fn Newcomers.gave_all(self, earlier: Newcomers, players: [Player]) -> Bool {
+  earlier.next_id <= @next_id
+    and (every id: PlayerId { copies(players, id) <= Int(@gave(earlier, id)) })
+}
 
 fn Newcomers.invent(edit self, edit rng: Rng, age: Int, rating: Int, potential: Int) -> Player {
   @next_id += 1
@@ -63,6 +79,8 @@ fn Newcomers.invent(edit self, edit rng: Rng, age: Int, rating: Int, potential: 
 
 // A player for a new league, partway through a contract that may be a bargain or a burden.
 pub fn Newcomers.veteran(edit self, edit rng: Rng, near_rating: Int) -> Player {
+  claim result.id == old @next_id and @next_id == old @next_id + 1
+
   age = rng.between(21, 33)
   rating = near_rating + rng.between(-4, 4)
   potential = rating + max(peak_age - age, 0) * rng.between(0, 2)
@@ -73,6 +91,8 @@ pub fn Newcomers.veteran(edit self, edit rng: Rng, near_rating: Int) -> Player {
 
 // Most prospects will be bench players, and a few will be stars.
 pub fn Newcomers.prospect(edit self, edit rng: Rng) -> Player {
+  claim result.id == old @next_id and @next_id == old @next_id + 1
+
   talent = rng.between(0, 100)
   potential = 56 + talent * talent * talent / 28_000 + rng.between(0, 6)
   @invent(edit rng, rng.between(19, 22), (potential + 45) / 2 + rng.between(-4, 4), potential)
@@ -80,6 +100,7 @@ pub fn Newcomers.prospect(edit self, edit rng: Rng) -> Player {
 
 // Fills a short roster for one season.
 pub fn Newcomers.journeyman(edit self, edit rng: Rng) -> Player {
+  claim result.id == old @next_id and @next_id == old @next_id + 1
   claim result.salary == min_salary
 
   rating = rng.between(journeyman_rating, 52)

@@ -75,7 +75,12 @@ pub fn Rosters.new(rules: Rules, take by_team: Map<TeamId, List<Player>>) -> Ros
   Rosters { rules, by_team }
 }
 
+// What `of` gives, for claims, which can't use code that may panic.
+pub spec fn Rosters.on(self, team: TeamId) -> [Player] { @by_team.get(team) else [] }
+
 pub fn Rosters.of(self, team: TeamId) -> [Player] {
+  claim @by_team.has(team) and result == @on(team)
+
   @by_team.get(team) else panic("every team has a roster")
 }
 
@@ -91,10 +96,15 @@ pub fn Rules.hold_camp(
   edit rng: Rng,
 ) -> List<Player> {
   claim @allow(result)
+  claim newcomers.next_id >= old newcomers.next_id
+  claim every id: PlayerId {
+    copies(result, id) <= copies(invited, id) + Int(newcomers.gave(old newcomers, id))
+  }
 
   places = max(@min_players, @max_players - open_places)
   var roster = List<Player>()
-  for player in invited {
+  for at, player in invited {
+    invariant every id: PlayerId { copies(roster, id) <= copies(invited[..at], id) }
     invariant roster.size <= places and @leaves_room_to_fill(roster)
 
     still_needed = max(@min_players - roster.size - 1, 0)
@@ -103,6 +113,11 @@ pub fn Rules.hold_camp(
   }
 
   while roster.size < @min_players {
+    invariant newcomers.next_id >= old newcomers.next_id
+    invariant every id: PlayerId {
+      copies(roster, id) <= copies(invited, id) + Int(newcomers.gave(old newcomers, id))
+    }
+
     invariant roster.size <= places and @leaves_room_to_fill(roster)
 
     roster.push(newcomers.journeyman(edit rng))

@@ -2,15 +2,16 @@
 import json { Json }
 import random { Rng }
 import ./conditions { Outcome, Position, horizon, max_teams }
-import ./draft { Board, Selection, Slot }
+import ./draft { Board, Selection, Slot, times_chosen }
 import ./games { Series, Standing }
 import ./holdings { Holding }
 import ./league {
-  League, PickId, all_settled, all_whole, covers, invent_prospects, is_new, issue_picks, rounds,
+  League, PickId, all_settled, all_whole, are_known, covers, invent_prospects, is_new, issue_picks,
+  rounds,
 }
 import ./picks { Pick, TeamId, given }
-import ./players { Player }
-import ./salary { Rosters }
+import ./players { Player, PlayerId, copies }
+import ./salary { Rosters, are_distinct }
 
 // A promise that depended on this season's draft, as it stood before.
 pub data Settlement is Json { promise: Holding, was_met: Bool }
@@ -40,6 +41,13 @@ pub fn play(edit league: League, boards: Map<TeamId, Board>, edit rng: Rng) -> R
     every id: PickId {
       result.draft.count(selection => selection.slot.pick == id)
         == Int(id.season == result.season and id.team <= league.teams.size)
+    }
+  }
+
+  // No prospect is chosen twice, and nobody else is chosen.
+  claim if (old league).is_sound() {
+    every id: PlayerId {
+      times_chosen(result.draft, id) <= min(copies(old league.prospects, id), 1)
     }
   }
 
@@ -193,21 +201,32 @@ fn renew_rosters(edit league: League, selections: [Selection], edit rng: Rng) ->
     league.rosters.by_team.has(team) == (old league).rosters.by_team.has(team)
   }
 
+  claim league.newcomers.next_id >= old league.newcomers.next_id
+  claim if (old league).has_distinct_players() and are_prospects(selections, old league.prospects) {
+    are_distinct(league.rosters.by_team) and are_known(league.rosters.by_team, league.newcomers)
+  }
+
   rules = league.next_rules else league.rosters.rules
   var by_team = Map<TeamId, List<Player>>(), departures = List<Departure>()
+  spec is_valid = league.has_distinct_players() and are_prospects(selections, league.prospects)
+  spec start = league.newcomers
   for team, roster in league.rosters.by_team {
-    drafted = selections.filter(it => it.slot.owner == team)
-    var others = drafted.filter(it => it.slot.pick.round > 1).map(it => it.player)
-    for player in roster {
-      match player.aged(edit rng) {
-        some(older) => others.push(older)
-        none => departures.push(Departure { team, reason: :retired, player })
-      }
+    invariant league.newcomers.next_id >= start.next_id
+    invariant every other: TeamId {
+      by_team.has(other) == (league.rosters.by_team.has(other) and not _rest.has(other))
     }
 
-    // First-round rookies come first, so that a pick that was traded for isn't cut on arrival.
-    first_round = drafted.filter(it => it.slot.pick.round == 1).map(it => it.player)
-    invited = first_round + players.by_worth(others)
+    invariant every other, kept in by_team, id: PlayerId {
+      league.rosters.by_team.get(other) is some(was)
+        and copies(kept, id)
+          <= copies(was, id)
+            + times_drafted(selections, other, id)
+            + Int(league.newcomers.gave(start, id))
+    }
+
+    invariant if is_valid { are_distinct(by_team) }
+
+    invited = invitations(team, roster, selections, edit departures, edit rng)
     kept = rules.hold_camp(invited, edit league.newcomers, edit rng)
     for player in invited {
       if not kept.has(player) {
@@ -220,4 +239,57 @@ fn renew_rosters(edit league: League, selections: [Selection], edit rng: Rng) ->
 
   league.rosters = Rosters(rules, by_team) catch _ { panic("camp keeps to the rules") }
   departures
+}
+
+spec fn are_prospects(selections: [Selection], prospects: [Player]) -> Bool {
+  every id: PlayerId { times_chosen(selections, id) <= copies(prospects, id) }
+}
+
+spec fn times_drafted(selections: [Selection], team: TeamId, id: PlayerId) -> Int {
+  selections.count(it => it.slot.owner == team and it.player.id == id)
+}
+
+proof fn drafted_by_one(selections: [Selection], team: TeamId, other: TeamId, id: PlayerId) {
+  about times_drafted(selections, team, id), times_drafted(selections, other, id)
+  claim times_drafted(selections, team, id) <= times_chosen(selections, id)
+  claim team == other
+    or times_drafted(selections, team, id) + times_drafted(selections, other, id)
+      <= times_chosen(selections, id)
+}
+
+// Who comes to a team's camp, in the order that they're kept: its rookies, and those of its players
+// who don't retire, a year older.
+fn invitations(
+  team: TeamId,
+  roster: [Player],
+  selections: [Selection],
+  edit departures: List<Departure>,
+  edit rng: Rng,
+) -> List<Player> {
+  claim every id: PlayerId {
+    times_drafted(selections, team, id) <= copies(result, id)
+      and copies(result, id) <= copies(roster, id) + times_drafted(selections, team, id)
+  }
+
+  drafted = selections.filter(it => it.slot.owner == team)
+  var others = drafted.filter(it => it.slot.pick.round > 1).map(it => it.player)
+  spec second_round = others
+  for at, player in roster {
+    invariant every id: PlayerId {
+      0 <= copies(others, id) - copies(second_round, id) <= copies(roster[..at], id)
+    }
+
+    match player.aged(edit rng) {
+      some(older) => others.push(older)
+      none => departures.push(Departure { team, reason: :retired, player })
+    }
+  }
+
+  // First-round rookies come first, so that a pick that was traded for isn't cut on arrival.
+  first_round = drafted.filter(it => it.slot.pick.round == 1).map(it => it.player)
+  prove every id: PlayerId {
+    copies(first_round, id) + copies(second_round, id) == times_drafted(selections, team, id)
+  }
+
+  first_round + players.by_worth(others)
 }

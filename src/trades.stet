@@ -1,9 +1,9 @@
 // A trade among two or more teams: its terms, who has agreed to them, and carrying them out.
 import json { Json }
 import ./conditions { Outcome, max_teams }
-import ./league { League }
+import ./league { League, PickId, all_settled }
 import ./pick_moves { BadPickMove, PickMove, Promise }
-import ./picks { TeamId }
+import ./picks { Pick, TeamId }
 import ./player_moves { PlayerMove }
 
 pub const max_moves = 100  // of each kind
@@ -57,20 +57,26 @@ pub spec fn is_route(league: League, from: TeamId, to: TeamId) -> Bool {
   from != to and league.teams.has(from) and league.teams.has(to)
 }
 
-// The deal breaks none of the league's rules.
-pub spec fn Deal.is_fair(self, league: League) -> Bool {
+// Something moves, and each move is from one of the league's teams to another.
+pub spec fn Deal.has_routes(self, league: League) -> Bool {
   @players.size + @picks.size > 0
     and (every move in @players { is_route(league, move.from, move.to) })
     and (every move in @picks { is_route(league, move.from, move.to) })
+}
+
+// The deal breaks none of the league's rules.
+pub spec fn Deal.is_fair(self, league: League) -> Bool {
+  @has_routes(league)
     and player_moves.are_fair(league.rosters, @players)
-    and (every move in @picks { move.makes_sense(league.picks, league.season) })
     and @has_picks_to_give(league)
 }
 
-// In each outcome where a move applies, the pick is its sender's, and no earlier move applies.
+// Each move makes sense. Wherever it applies, the pick is its sender's, and no earlier move
+// applies.
 pub spec fn Deal.has_picks_to_give(self, league: League) -> Bool {
   every at, move in @picks {
-    league.picks.get(move.pick) is some(pick)
+    move.makes_sense(league.picks, league.season)
+      and league.picks.get(move.pick) is some(pick)
       and (every outcome: Outcome {
         if pick.can_happen(outcome) and move.applies(outcome) {
           (every team: TeamId { team == move.from or not pick.goes_to(team, outcome) })
@@ -112,18 +118,53 @@ pub fn Deal.applied_to(self, league: League) -> League {
       and identical(result, League { ..league, rosters: result.rosters, picks: result.picks })
   }
 
+  @check_routes(league)
+  League {
+    ..league,
+    rosters: player_moves.rosters_after(league.rosters, @players),
+    picks: @picks_after(league),
+  }
+}
+
+fn Deal.check_routes(self, league: League) {
+  claim succeeds == @has_routes(league)
+
   if @routes().is_empty() { fail BadDeal.nothing_moves }
   for (from, to) in @routes() {
     if not league.teams.has(from) { fail BadDeal.no_such_team(from) }
     if not league.teams.has(to) { fail BadDeal.no_such_team(to) }
     if from == to { fail BadDeal.to_itself(from) }
   }
+}
 
-  League {
-    ..league,
-    rosters: player_moves.rosters_after(league.rosters, @players),
-    picks: pick_moves.picks_after(league.picks, @promises(league)),
+fn Deal.picks_after(self, league: League) -> Map<PickId, Pick> {
+  claim if succeeds { @has_picks_to_give(league) }
+  claim if @has_picks_to_give(league) {
+    succeeds or (fails BadPickMove.too_many_shares(_) and not @has_room(league))
   }
+
+  claim if succeeds and all_settled(league.picks, league.season) {
+    all_settled(result, league.season)
+  }
+
+  promises = @promises(league)
+  prove every at, move in @picks {
+    promises[at].pick == move.pick
+      and promises[at].from == move.from
+      and league.picks.get(move.pick) is some(pick)
+      and (every outcome: Outcome {
+        promises[at].when.holds(outcome) == (pick.can_happen(outcome) and move.applies(outcome))
+      })
+  }
+
+  prove @has_picks_to_give(league)
+    == (pick_moves.are_exclusive(promises)
+      and promises.all(promise => pick_moves.is_backed(promise, league.picks)))
+  prove if @has_room(league) {
+    every id, pick in league.picks { pick_moves.has_room(promises, id, pick) }
+  }
+
+  pick_moves.picks_after(league.picks, promises)
 }
 
 pub type Status = open | completed | called_off
