@@ -7,6 +7,7 @@ import server/scenarios {
   Reply, TestClient, anonymous, as_user, becomes_true, day, kill, move_clock, start, stored_rows,
   wait,
 }
+import server/two_worlds
 import ./seasons { Report }
 
 fn with_server(scenario: fn()) { scenarios.run(main, scenario) }
@@ -225,6 +226,21 @@ test "an offer is private to its teams, and any of them can call it off" with sc
     expect ann.post("{trade}/call-off", "").int_at("called_off_by") == 1
     expect bo.post("{trade}/accept", "").text_at("error") == "trade_closed"
     expect ann.post("{path}/trades", gift(4)).text_at("error") == "no_manager"
+  })
+}
+
+test "a hidden offer doesn't show in how a rival's trades are paged" with scenarios {
+  with_server(() => {
+    Office { path, ann, di, .. } = open_office()
+    for at in 0..50 {
+      if at % 25 == 0 { expect ann.post("{path}/trades", gift(2)).status() == 201 }
+      expect di.post("{path}/trades", gift(3)).status() == 201
+    }
+
+    // Di's own offers just fill a page, so only Ann's could cut it short or add another.
+    page = di.get("{path}/trades")
+    expect page.int_at("trades.size") == 50 and not page.contains(`"next"`)
+    expect ann.get("{path}/trades").contains(`"next"`)
   })
 }
 
@@ -459,6 +475,48 @@ test "the commissioner can close a league, and nothing of it is kept" with scena
     for table in ["leagues", "trades", "boards", "seasons", "closed"] {
       expect stored_rows(table).is_empty()
     }
+  })
+}
+
+// The next two are played with their secrets and without them. Then the others try every route, and
+// have to be sent the same bytes in both.
+test "a rival or the commissioner can't tell that there's an offer or a board" with scenarios {
+  set_time_limit(120s)
+  two_worlds.run(with_server, worlds => {
+    office = open_office()
+    Office { path, cam, ann, bo, di } = office
+    board = office.board([3, 1])
+    _ = worlds.secretly(owner: ann, outsiders: [di, cam], () => {
+      expect ann.put("{path}/board", board).status() == 200
+      expect bo.post("{office.offer(gift(2))}/call-off", "").status() == 200
+      ann.post("{path}/trades", gift(2))
+    })
+
+    // Di wants the same pick and the same prospects.
+    expect di.post("{path}/trades", gift(3)).status() == 201
+    expect di.put("{path}/board", board).status() == 200
+    expect cam.post("{path}/trades", gift(2)).status() == 403
+  })
+}
+
+test "a former manager can't tell what goes on in the league, or that there's another"
+    with scenarios {
+  set_time_limit(120s)
+  two_worlds.run(with_server, worlds => {
+    office = open_office()
+    Office { path, cam, ann, bo, di } = office
+    board = office.board([3, 1])
+    expect cam.delete("{path}/teams/3/manager").status() == 204
+    _ = worlds.secretly(owner: ann, outsiders: [di], () => {
+      expect ann.put("{path}/board", board).status() == 200
+      expect cam.put("{path}/next-rules", `{"max_players":20}`).status() == 200
+      expect bo.post("{office.offer(gift(2))}/accept", "").status() == 200
+      ann.post("/leagues", `{"name":"Day Shift","teams":2}`)
+    })
+
+    expect di.post("{path}/trades", gift(3)).status() == 404
+    expect di.put("{path}/board", board).status() == 404
+    expect di.put("{path}/rules", "\{}").status() == 404
   })
 }
 
