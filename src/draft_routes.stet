@@ -5,8 +5,9 @@ import server/http { Request, Response, SignedIn }
 import server/verbs { Verbs }
 import ./access
 import ./draft { Board }
+import ./league { League }
 import ./players { Player }
-import ./state { database }
+import ./state { State, database }
 
 pub fn add_routes(edit router: http.Router<Text>) {
   router.read("GET /leagues/:league_id/prospects", list_prospects)
@@ -15,29 +16,36 @@ pub fn add_routes(edit router: http.Router<Text>) {
 }
 
 // A prospect has no contract yet, since that depends on the slot.
-data Prospect is Json { id: Int, name: Text, age: Int, rating: Int, potential: Int }
-data Prospects is Json { season: Int, prospects: List<Prospect> }
+pub data Prospect is Json { id: Int, name: Text, age: Int, rating: Int, potential: Int }
+pub data Prospects is Json { season: Int, prospects: List<Prospect> }
 
-// They're in the order that a team with no board would take them.
 fn list_prospects(caller: SignedIn<Text>, request: Request, league_id: Str) -> Prospects {
-  database.read(request, state => {
-    league = access.seat(state, caller.id, league_id).league
-    prospects = players.by_worth(league.prospects).map(player => {
-      Player { id, name, age, rating, potential, .. } = player
-      Prospect { id, name, age, rating, potential }
-    })
-
-    Prospects { season: league.season, prospects }
-  })
+  database.read(request, state => prospects_for(state, caller.id, league_id))
 }
 
-data Ranking is Json { prospects: Board }
+pub fn prospects_for(state: State, viewer_id: Str, league_id: Str) -> Prospects {
+  prospects_in(access.seat(state, viewer_id, league_id).league)
+}
+
+// They're in the order that a team with no board would take them.
+fn prospects_in(league: League) -> Prospects {
+  prospects = players.by_worth(league.prospects).map(player => {
+    Player { id, name, age, rating, potential, .. } = player
+    Prospect { id, name, age, rating, potential }
+  })
+
+  Prospects { season: league.season, prospects }
+}
+
+pub data Ranking is Json { prospects: Board }
 
 fn show_board(caller: SignedIn<Text>, request: Request, league_id: Str) -> Ranking {
-  database.read(request, state => {
-    team = access.seat(state, caller.id, league_id).own_team()
-    Ranking { prospects: state.boards.get((league_id, team)) else [] }
-  })
+  database.read(request, state => board_for(state, caller.id, league_id))
+}
+
+pub fn board_for(state: State, viewer_id: Str, league_id: Str) -> Ranking {
+  team = access.seat(state, viewer_id, league_id).own_team()
+  Ranking { prospects: state.boards.get((league_id, team)) else [] }
 }
 
 fn set_board(

@@ -214,8 +214,18 @@ pub fn issue_picks(edit picks: Map<PickId, Pick>, season: Int, team_count: Posit
 
 pub fn League.team_count(self) -> TeamCount { @teams.size }
 
+pub spec fn League.is_managed_by(self, team: TeamId, member_id: Str) -> Bool {
+  @teams.get(team) is some(details) and details.desk is :managed(manager) and manager == member_id
+}
+
 // A member manages at most one team in a league.
 pub fn League.team_of(self, member_id: Str) -> TeamId? {
+  claim if result is some(team) {
+    @is_managed_by(team, member_id)
+  } else {
+    every team: TeamId { not @is_managed_by(team, member_id) }
+  }
+
   for id, team in @teams {
     if team.manager() == member_id { return id }
   }

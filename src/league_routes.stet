@@ -27,9 +27,15 @@ pub fn add_routes(edit router: http.Router<Text>) {
   })
 }
 
-data TeamSummary is Json { team: TeamId, name: Text, manager: Text?, players: Int, payroll: Int }
+pub data TeamSummary is Json {
+  team: TeamId,
+  name: Text,
+  manager: Text?,
+  players: Int,
+  payroll: Int,
+}
 
-data LeagueView is Json {
+pub data LeagueView is Json {
   id: Text,
   name: Text,
   commissioner: Text?,
@@ -88,9 +94,11 @@ fn create(caller: SignedIn<Text>, request: Request, new: NewLeague) -> Response 
 
 fn show(caller: SignedIn<Text>, request: Request, league_id: Str) -> LeagueView {
   people = database.members()
-  database.read(request, state => {
-    view(league_id, access.seat(state, caller.id, league_id).league, caller.id, people)
-  })
+  database.read(request, state => league_for(state, caller.id, league_id, people))
+}
+
+pub fn league_for(state: State, viewer_id: Str, league_id: Str, people: Members) -> LeagueView {
+  view(league_id, access.seat(state, viewer_id, league_id).league, viewer_id, people)
 }
 
 data Cursor is http.Query { from: Text = "" }
@@ -108,7 +116,7 @@ fn list(caller: SignedIn<Text>, request: Request, cursor: Cursor) -> Leagues {
   })
 }
 
-data TeamView is Json {
+pub data TeamView is Json {
   team: TeamId,
   name: Text,
   payroll: Int,
@@ -118,19 +126,29 @@ data TeamView is Json {
 }
 
 fn show_team(caller: SignedIn<Text>, request: Request, league_id: Str, team: TeamId) -> TeamView {
-  database.read(request, state => {
-    league = access.seat(state, caller.id, league_id).league
-    details = error.found(league.teams.get(team))
-    roster = league.rosters.of(team)
-    TeamView {
-      team,
-      name: details.name,
-      payroll: salary.payroll(roster),
-      players: roster.sorted_by(player => -player.rating),
-      owns: holdings.owned_by(league, team),
-      owes: holdings.owed_by(league, team),
-    }
-  })
+  database.read(request, state => team_for(state, caller.id, league_id, team))
+}
+
+pub fn team_for(state: State, viewer_id: Str, league_id: Str, team: TeamId) -> TeamView {
+  team_view(access.seat(state, viewer_id, league_id).league, team)
+}
+
+fn team_view(league: League, team: TeamId) -> TeamView {
+  claim succeeds == league.teams.has(team)
+  claim if succeeds {
+    result.owns == holdings.owned_by(league, team) and result.owes == holdings.owed_by(league, team)
+  }
+
+  details = error.found(league.teams.get(team))
+  roster = league.rosters.of(team)
+  TeamView {
+    team,
+    name: details.name,
+    payroll: salary.payroll(roster),
+    players: roster.sorted_by(player => -player.rating),
+    owns: holdings.owned_by(league, team),
+    owes: holdings.owed_by(league, team),
+  }
 }
 
 fn close(caller: SignedIn<Text>, request: Request, league_id: Str) -> Response {

@@ -14,6 +14,7 @@ import ./calendar
 import ./draft_routes
 import ./league_routes
 import ./manager_routes
+import ./privacy
 import ./rules_routes
 import ./season_routes
 import ./state { database }

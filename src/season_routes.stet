@@ -39,8 +39,10 @@ fn play_season(edit state: State, edit tx: Tx, league_id: Str) {
 }
 
 fn show(caller: SignedIn<Text>, request: Request, league_id: Str, season: Int) -> Report {
-  database.read(request, state => {
-    _ = access.seat(state, caller.id, league_id)
-    error.found(state.seasons.get((league_id, season)))
-  })
+  database.read(request, state => report_for(state, caller.id, league_id, season))
+}
+
+pub fn report_for(state: State, viewer_id: Str, league_id: Str, season: Int) -> Report {
+  _ = access.seat(state, viewer_id, league_id)
+  error.found(state.seasons.get((league_id, season)))
 }

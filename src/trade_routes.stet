@@ -3,11 +3,11 @@ import error
 import json { Json }
 import server/http { Created, Reply, Request, Response, SignedIn }
 import server/verbs { Verbs }
-import ./access
+import ./access { Seat }
 import ./picks { TeamId }
 import ./protections { ProtectedPick }
 import ./refusals { explained }
-import ./state { database }
+import ./state { State, database }
 import ./trades { Deal, PickMoves, PlayerMoves, Status, Trade, max_moves }
 
 // From one team. A season, or a manager who leaves, ends a league's offers in one change, which has
@@ -22,7 +22,7 @@ pub fn add_routes(edit router: http.Router<Text>) {
   router.write("POST /leagues/:league_id/trades/:trade_id/call-off", call_off)
 }
 
-data TradeView is Json {
+pub data TradeView is Json {
   id: Text,
   season: Int,
   status: Status,
@@ -87,27 +87,49 @@ fn propose(
   })
 }
 
-data Wanted is http.Query { status: Status? = none, from: Text = "" }
-data Trades is Json { trades: List<TradeView>, next: Text? }
+pub data Wanted is http.Query { status: Status? = none, from: Text = "" }
+pub data Trades is Json { trades: List<TradeView>, next: Text? }
+
+fn list(caller: SignedIn<Text>, request: Request, league_id: Str, wanted: Wanted) -> Trades {
+  database.read(request, state => trades_for(state, caller.id, league_id, wanted))
+}
 
 // The newest come first.
-fn list(caller: SignedIn<Text>, request: Request, league_id: Str, wanted: Wanted) -> Trades {
-  database.read(request, state => {
-    seat = access.seat(state, caller.id, league_id)
-    rows = state.trades.all().under(league_id).reversed()
-    page = rows.page(wanted.from, 50, ((_, id), trade) => {
-      is_wanted = wanted.status is none or wanted.status == trade.status
-      if is_wanted and seat.may_see(trade) { view(id, trade) } else { none }
-    })
+pub fn trades_for(state: State, viewer_id: Str, league_id: Str, wanted: Wanted) -> Trades {
+  // An offer is listed only for the manager of a team that's in it.
+  claim if succeeds {
+    state.leagues.row(league_id) is some(league)
+      and (every it in result.trades {
+        it.status is :completed
+          or (any team: TeamId {
+            league.is_managed_by(team, viewer_id)
+              and Deal { players: it.players, picks: it.picks }.involves(team)
+          })
+      })
+  }
 
-    Trades { trades: page.items, next: page.next }
-  })
+  seat = access.seat(state, viewer_id, league_id)
+  rows = state.trades.all().under(league_id).reversed()
+  page = rows.page(wanted.from, 50, ((_, id), trade) => listed(seat, wanted, id, trade))
+  Trades { trades: page.items, next: page.next }
+}
+
+fn listed(seat: Seat, wanted: Wanted, id: Str, trade: Trade) -> TradeView? {
+  claim if result is some(it) {
+    it.status is :completed
+      or (seat.team is some(team) and Deal { players: it.players, picks: it.picks }.involves(team))
+  }
+
+  is_wanted = wanted.status is none or wanted.status == trade.status
+  if is_wanted and seat.may_see(trade) { view(id, trade) } else { none }
 }
 
 fn show(caller: SignedIn<Text>, request: Request, league_id: Str, trade_id: Str) -> TradeView {
-  database.read(request, state => {
-    view(trade_id, access.seat(state, caller.id, league_id).trade(state, trade_id))
-  })
+  database.read(request, state => trade_for(state, caller.id, league_id, trade_id))
+}
+
+pub fn trade_for(state: State, viewer_id: Str, league_id: Str, trade_id: Str) -> TradeView {
+  view(trade_id, access.seat(state, viewer_id, league_id).trade(state, trade_id))
 }
 
 fn accept(caller: SignedIn<Text>, request: Request, league_id: Str, trade_id: Str) -> Response {

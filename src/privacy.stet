@@ -1,0 +1,129 @@
+// Proves what the GET routes under /leagues/:league_id keep from their caller. Nothing calls this
+// code. It doesn't use access.stet to say who's allowed, or a mistake there would be here too.
+import error
+import server/members { Members }
+import ./draft { Board }
+import ./draft_routes { Prospects, Ranking }
+import ./league_routes { LeagueView, TeamView }
+import ./picks { TeamId }
+import ./season_routes
+import ./seasons { Report }
+import ./state { State }
+import ./trade_routes { TradeView, Trades, Wanted }
+import ./trades { Trade }
+
+// Each of those routes, with its inputs. Add a case for each new one.
+pub type Page =
+  | league
+  | team(TeamId)
+  | prospects
+  | board
+  | report(Int)
+  | trade(Text)
+  | trades(Wanted)
+
+pub data Get { viewer_id: Text, league_id: Text, page: Page, people: Members }
+
+type Reply =
+  | league(LeagueView)
+  | team(TeamView)
+  | prospects(Prospects)
+  | board(Ranking)
+  | report(Report)
+  | trade(TradeView)
+  | trades(Trades)
+  | refused(error.Error)
+
+fn reply_to(get: Get, state: State) -> Reply {
+  (viewer, id) = (get.viewer_id[..], get.league_id[..])
+  {
+    match get.page {
+      :league => Reply.league(league_routes.league_for(state, viewer, id, get.people))
+      :team(team) => :team(league_routes.team_for(state, viewer, id, team))
+      :prospects => :prospects(draft_routes.prospects_for(state, viewer, id))
+      :board => :board(draft_routes.board_for(state, viewer, id))
+      :report(season) => :report(season_routes.report_for(state, viewer, id, season))
+      :trade(trade_id) => :trade(trade_routes.trade_for(state, viewer, id, trade_id))
+      :trades(wanted) => :trades(trade_routes.trades_for(state, viewer, id, wanted))
+    }
+  } catch refusal {
+    :refused(refusal)
+  }
+}
+
+spec fn manages(state: State, member_id: Str, league_id: Str, team: TeamId) -> Bool {
+  state.leagues.row(league_id) is some(league) and league.is_managed_by(team, member_id)
+}
+
+spec fn is_outsider(state: State, member_id: Str, league_id: Str) -> Bool {
+  state.leagues.row(league_id)?.commissioner != member_id
+    and (every team: TeamId { not manages(state, member_id, league_id, team) })
+}
+
+// Whatever a league holds, and whether or not it exists, an outsider gets the same plain 404.
+pub fn outsider_sees_nothing(state: State, get: Get) -> ProofOnly<Bool> fails nothing {
+  claim result
+
+  reply = reply_to(get, state)
+  not_found = Reply.refused(error.not_found())
+  proof_only(not is_outsider(state, get.viewer_id, get.league_id) or identical(reply, not_found))
+}
+
+// Setting, changing or erasing a board makes no difference to anyone but that team's manager.
+pub fn board_changes_no_reply(
+  edit state: State,
+  get: Get,
+  league_id: Str,
+  team: TeamId,
+  board: Board?,
+) -> ProofOnly<Bool> fails nothing {
+  claim result
+
+  before = reply_to(get, state)
+  if board is some(ranked) {
+    state.boards.put((league_id, team), ranked)
+  } else {
+    state.boards.remove((league_id, team))
+  }
+
+  after = reply_to(get, state)
+  proof_only(manages(state, get.viewer_id, league_id, team) or identical(before, after))
+}
+
+spec fn is_hidden(state: State, member_id: Str, league_id: Str, offer: Trade?) -> Bool {
+  trade = offer else return true
+  trade.status is not :completed
+    and (every team: TeamId {
+      not (trade.deal.involves(team) and manages(state, member_id, league_id, team))
+    })
+}
+
+// Making, answering or removing an offer makes no difference to anyone outside it. A proof can't
+// compare two walks of a table, so the list of trades is left to `trades_for`'s claim and to tests.
+pub fn offer_changes_no_reply(
+  edit state: State,
+  get: Get,
+  league_id: Str,
+  trade_id: Str,
+  offer: Trade?,
+) -> ProofOnly<Bool> fails nothing {
+  claim result
+
+  if get.page is :trades(_) { return proof_only(true) }
+
+  spec is_secret = is_hidden(
+    state,
+    get.viewer_id,
+    league_id,
+    state.trades.row((league_id, trade_id)),
+  ) and is_hidden(state, get.viewer_id, league_id, offer)
+  before = reply_to(get, state)
+  if offer is some(trade) {
+    state.trades.put((league_id, trade_id), trade)
+  } else {
+    state.trades.remove((league_id, trade_id))
+  }
+
+  after = reply_to(get, state)
+  proof_only(not is_secret or identical(before, after))
+}
