@@ -3,6 +3,7 @@
 // bug.
 import server/saved_state { Tx }
 import ./league { League }
+import ./seasons { Report }
 import ./state { State }
 import ./trades { Deal, Trade }
 
@@ -69,6 +70,19 @@ pub fn check_change(before: State, after: State, edit tx: Tx) {
   })
 
   tx.guard_rule("a season's results never change", keeps_results)
+
+  is_drafted_fairly = after.seasons.all_changes(before.seasons, ((league_id, season), _, now) => {
+    report = now else return true
+    earlier = before.leagues.get(league_id) else return false
+    season == earlier.season
+      and leagues.get(league_id)?.season == season + 1
+      and gives_each_pick(earlier, report)
+  })
+
+  tx.guard_rule(
+    "a report is of the season just played, and each slot is its owner's",
+    is_drafted_fairly,
+  )
 }
 
 // Whether a change leaves alone all that's the commissioner's to decide. Anyone may take up an
@@ -120,4 +134,16 @@ fn completes_no_other(before: State, after: State, key: (Text, Text)) -> Bool {
   after.trades.all_changes(before.trades, (other, _, now) => {
     other == key or other.0 != key.0 or now?.status != :completed
   })
+}
+
+// The draft has each pick that was due, once, and for whoever owned it at that position.
+fn gives_each_pick(league: League, report: Report) -> Bool {
+  slots = report.draft.map(selection => selection.slot)
+  due = league.picks.keys().filter(id => id.season == league.season)
+  slots.size == due.size
+    and due.all(id => slots.any(slot => slot.pick == id))
+    and slots.all(slot => {
+      slot.position <= league.teams.size
+        and league.picks.get(slot.pick)?.owner_at(slot.position) == slot.owner
+    })
 }
