@@ -1,6 +1,6 @@
 // The rules that are checked on every change, whichever route or job made it. If one is broken,
 // nothing is saved. The routes refuse all of these themselves, so this is for the day one has a
-// bug.
+// bug. Where a `proved require` follows a rule, no route or job can break it.
 import server/saved_state { Tx }
 import ./league { League }
 import ./seasons { Report }
@@ -25,7 +25,9 @@ pub fn check_change(before: State, after: State, edit tx: Tx) {
     has_consent(league, was, trade, user_id)
   })
 
-  tx.guard_rule("only a team's manager agrees to its trades, whose terms are fixed", is_agreed)
+  kept_agreed =
+    tx.keeps_rule("only a team's manager agrees to its trades, whose terms are fixed", is_agreed)
+  proved require kept_agreed
 
   is_traded = leagues.all_changes(before.leagues, (league_id, was, now) => {
     earlier = was else return true
@@ -35,7 +37,9 @@ pub fn check_change(before: State, after: State, edit tx: Tx) {
       or completes_a_trade(before, after, league_id)
   })
 
-  tx.guard_rule("players and picks change hands only in a trade or a season", is_traded)
+  kept_traded =
+    tx.keeps_rule("players and picks change hands only in a trade or a season", is_traded)
+  proved require kept_traded
 
   is_carried_out = after.trades.all_changes(before.trades, (key, _, now) => {
     trade = now else return true
@@ -45,7 +49,8 @@ pub fn check_change(before: State, after: State, edit tx: Tx) {
     follows_deal(earlier, later, trade.deal) and completes_no_other(before, after, key)
   })
 
-  tx.guard_rule("a completed trade moves just what it says", is_carried_out)
+  kept_carried_out = tx.keeps_rule("a completed trade moves just what it says", is_carried_out)
+  proved require kept_carried_out
 
   is_own_board = after.boards.all_changes(before.boards, ((league_id, team), _, now) => {
     now is none or leagues.get(league_id)?.manager_of(team) == user_id
@@ -69,7 +74,8 @@ pub fn check_change(before: State, after: State, edit tx: Tx) {
     was is none or not leagues.has(league_id)
   })
 
-  tx.guard_rule("a season's results never change", keeps_results)
+  kept_results = tx.keeps_rule("a season's results never change", keeps_results)
+  proved require kept_results
 
   is_drafted_fairly = after.seasons.all_changes(before.seasons, ((league_id, season), _, now) => {
     report = now else return true

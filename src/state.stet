@@ -90,6 +90,8 @@ const rows_per_sweep = 1_000
 
 // Removes some of a closed league's history, and is due again until there's none left.
 pub fn State.sweep(edit self, edit tx: Tx, league_id: Str) {
+  if @leagues.has(league_id) { panic("a closed league's id is never used again") }
+
   _ = @trades.remove_range(:under(league_id), rows_per_sweep)
   _ = @seasons.remove_range(:under(league_id), rows_per_sweep)
   if @trades.count_under(league_id) + @seasons.count_under(league_id) == 0 {
