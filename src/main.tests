@@ -536,6 +536,11 @@ fn set_up_customer(name: Str) -> Customer {
   )
   for party in [bo, di] { expect party.post("{three_way}/accept", "").status() == 200 }
 
+  _ = office.offer(
+    `{"protected_picks":[{"from":1,"to":2,"terms":[{"season":4,"round":1,"keep_top":2},{"season":5,"round":1}]},`
+      + `{"from":2,"to":1,"terms":[{"season":5,"round":2}]}]}`
+  )
+
   expect ann.put("{path}/board", office.board([1, 0])).status() == 200
   for rules in ["rules", "next-rules"] {
     expect cam.put("{path}/{rules}", `{"hard_cap":400000000,"soft_cap":200000000}`).status() == 200
