@@ -3,6 +3,9 @@
 ## Open questions
 SPEC.md is a brief, so these were decided here. The owner may want other answers.
 
+- **Is an offer private to a team, or to its manager?** To the team. Its next manager sees this
+  season's offers to and from it, though they're called off. So a commissioner could read a team's
+  offers by dismissing its manager and taking it over. Erasing them, as a board is, would stop that.
 - **Does "every roster" include teams outside a trade?** Taken as yes: every roster is within the
   salary rules at all times. So new rules that a roster would break can only start next season.
 - **What may a condition depend on?** Where the pick's original team lands, in that pick's draft or
@@ -14,14 +17,17 @@ SPEC.md is a brief, so these were decided here. The owner may want other answers
   beforehand.
 
 ## What must always hold
-1. A trade happens for all its teams or for none.
+1. A trade happens for all its teams or for none, and moves just what it says.
 2. Nothing of mine is traded unless my team's manager agreed to that very trade.
 3. Every roster is within the salary rules, after a trade and at any other time.
 4. No pick is promised twice under conditions that could both come true.
-5. Every draft slot ends with exactly one owner, who is the one that it was promised to.
+5. Every draft slot ends with exactly one owner, who is the one that it was promised to. A draft has
+   each of its picks once, and a protected pick conveys once at most.
 6. A week's season is played once, and its results never change.
 7. Outsiders see nothing of my league, and rivals see neither my draft board nor my offers to others.
 8. I see every pick that my team owns or owes, each with its true conditions.
+9. A player is on one roster at most, and on it once.
+10. A trade that breaks none of the league's rules or limits is allowed.
 
 ## Other rules
 **Leagues**

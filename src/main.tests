@@ -264,6 +264,17 @@ test "a team's open trades end when its manager leaves" with scenarios {
   })
 }
 
+test "a team's next manager sees its offers, and its last one no longer does" with scenarios {
+  with_server(() => {
+    (office, eve) = (open_office(), sign_up("eve"))
+    trade = office.offer(gift(2))
+    expect office.cam.delete("{office.path}/teams/1/manager").status() == 204
+    expect redeem(eve, office.invite(office.cam, 1)).status() == 200
+    expect eve.get(trade).text_at("status") == "called_off"
+    expect office.ann.get(trade).status() == 404
+  })
+}
+
 test "a team makes at most 100 offers a season" with scenarios {
   with_server(() => {
     Office { path, ann, .. } = open_office()
