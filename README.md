@@ -91,31 +91,60 @@ These are the salary rules, with the value that each takes if it's left out:
 
 ## What's proved, checked and tested
 
-**Proved,** for every input:
-- Every roster is within the hard cap and the roster sizes, at all times. A trade that goes through
-  also meets the matching rule for each team.
+**Proved of everything that's saved,** whichever route or job saves it:
+- Every roster is within the hard cap and the roster sizes.
+- A player is on one roster at most, and on it once. No prospect is on a roster.
+- A league has each team's picks for the next five drafts. Each has exactly one owner, however the
+  drafts turn out, and no longer depends on a draft that has been held.
+- Only a team's manager accepts for it, a trade is completed only once all its teams have, and its
+  terms never change.
+- Outside a season, players and picks change hands only in a completed trade. A trade that's saved
+  as completed is saved with all of its moves, and no others.
+- A season's report never changes while its league is open.
+
+**Proved of the game,** for every input:
+- A trade goes through only if it's fair. That is, its teams have what they send, every roster ends
+  within the rules, including salary matching, and no pick is promised twice under conditions that
+  could both come true.
+- A fair trade can be proposed and accepted by any of its teams, unless it would cut a pick into too
+  many shares. That can't happen if it names each pick once, and each is in nine shares or fewer.
 - Accepting a trade changes no roster or pick until every team in it has accepted. Then each player
   and pick goes where the trade says, and nothing else changes. A refused acceptance changes nothing.
-- A team can promise a pick only in outcomes where it's the pick's owner, and one trade can't promise
-  a pick twice under conditions that could both come true.
-- Every saved pick has exactly one owner, however the drafts turn out. That covers every route and
-  job, and trusts the store to keep what it's given.
-- Each draft slot goes to its pick's one owner for the position where it landed. Later picks keep
-  the owners that they were promised to, given where their team landed.
+- A `protected_picks` entry stands for moves that convey the first pick that isn't kept, and only
+  that one.
+- A draft has each of its season's picks exactly once. Each slot goes to its pick's one owner for
+  the position where it landed, and no prospect is chosen twice. Later picks keep the owners that
+  they were promised to, given where their team landed, and a new pick is its own team's.
+- However the drafts turn out, `owns` lists each pick that the team would get, and `owes` each of
+  its own that it would lose and to whom. Each is listed once, by its `when`, and no other is.
 - The lottery only reorders the teams.
 
+**Proved of the GET routes under a league,** refusals included:
+- An outsider gets the same 404 from each, whether or not the league exists.
+- A draft board makes no difference to any reply, except to its team's manager.
+- An offer that isn't completed makes no difference to anyone but its teams' managers. For the list
+  of trades, it's only proved that the offer isn't on it.
+
+**Where the proofs stop:**
+- They trust the store to keep what it's given, and say nothing of a call that panics. A change that
+  panics saves nothing.
+- Those on secrets trust each handler to pass on the real caller, cover the routes that are listed
+  in src/privacy.stet, and say nothing of timing.
+
 **Checked on every change,** so that a bug would save nothing:
-- Only a team's manager accepts for it or ranks its prospects, and a trade's terms never change.
-- Players and picks change hands only along with a completed trade or a season.
+- Only a team's manager ranks its prospects.
 - Only the commissioner sets the rules or invites a manager.
-- A season is played once, no earlier than it's due, and its report never changes.
+- A season is played once, no earlier than it's due. Its saved report has each of the draft's picks
+  once, with its owner.
 
 **Only tested:**
-- That a fair trade is allowed. Trades of picks are compared with a plain model over several seasons.
-- That `protected_picks` expands to the right conditions, and that `owns`, `owes` and `settled` show
-  them rightly.
-- That a draft lists each pick once, that no prospect is chosen twice, and that a rookie joins the
-  slot's owner. Also games, lottery odds, draft boards, aging and who is cut.
-- Who may see what.
-- That the routes save what was proved above, and that a trade or a season is saved whole through
-  races, crashes and disk faults.
+- That the routes turn a request into the trade that it asks for, and let a fair one through. They
+  also refuse a trade that's over a limit, or has a team with no manager.
+- That the weekly job saves the season that was played, and that a manager's open trades end when
+  they leave.
+- That writes, `GET /leagues` and the paging of trades give no secret away. Every route's replies to
+  a rival, the commissioner and a former manager are compared with and without the secrets.
+- That `in_words` and `settled` show conditions rightly.
+- That a rookie joins the slot's owner, and that a season loses track of nobody. Also games, lottery
+  odds, draft boards, aging and who is cut.
+- That a trade or a season is saved whole through races, crashes and disk faults.
