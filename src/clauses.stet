@@ -27,10 +27,6 @@ pub fn to_condition(clauses: [Clause], pick_season: Int, team_count: Position) -
 
   var when = unconditional(team_count)
   for at, clause in clauses {
-    invariant every lead: Lead {
-      when.ignores(lead, team_count) or clauses[..at].any(it => it.season == pick_season - lead)
-    }
-
     invariant every outcome: Outcome {
       when.holds(outcome)
         == (unconditional(team_count).holds(outcome)

@@ -82,11 +82,7 @@ fn starting_roster(rules: Rules, edit newcomers: Newcomers, edit rng: Rng) -> Li
   claim rules.allow(result) and newcomers.gave_all(old newcomers, result)
 
   var invited = List<Player>()
-  for rating in starting_ratings {
-    invariant newcomers.gave_all(old newcomers, invited)
-
-    invited.push(newcomers.veteran(edit rng, rating))
-  }
+  for rating in starting_ratings { invited.push(newcomers.veteran(edit rng, rating)) }
 
   rules.hold_camp(players.by_worth(invited), edit newcomers, edit rng)
 }
@@ -100,11 +96,7 @@ pub fn invent_prospects(
   claim newcomers.gave_all(old newcomers, result)
 
   var prospects = List<Player>()
-  for _ in 0..team_count * rounds + 4 {
-    invariant newcomers.gave_all(old newcomers, prospects)
-
-    prospects.push(newcomers.prospect(edit rng))
-  }
+  for _ in 0..team_count * rounds + 4 { prospects.push(newcomers.prospect(edit rng)) }
 
   prospects
 }

@@ -185,7 +185,6 @@ fn pick_after(id: PickId, before: Pick, promises: [Promise]) -> Pick {
 
   var pick = before
   for at, promise in promises {
-    invariant adds_no_draft(promises, id, before, pick)
     invariant if promises[..at].all(made => made.pick != id) { identical(pick, before) }
 
     if promise.pick != id { continue }

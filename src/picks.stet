@@ -97,6 +97,7 @@ pub fn Pick.promise(edit self, from: TeamId, to: TeamId, when: Condition) {
 
   var shares = List<Share>()
   for at, share in @shares {
+    // What's left of a share is at most two slices for each of the five drafts.
     invariant shares.size <= 10 * at
     invariant every lead: Lead {
       if @ignores(lead) and when.ignores(lead, @team_count) {
@@ -139,10 +140,6 @@ pub fn Pick.settle(edit self, lead: Lead, position: Position) {
   anywhere = Span { first: 1, last: @team_count }
   var shares = List<Share>()
   for at, share in @shares {
-    invariant every other: Lead {
-      if other == lead or @ignores(other) { all_ignore(shares, other, @team_count) }
-    }
-
     invariant every outcome: Outcome {
       if @can_happen(outcome) {
         come_true(shares, outcome) == come_true(@shares[..at], given(outcome, lead, position))
@@ -236,12 +233,6 @@ fn add_share(edit shares: List<Share>, new: Share) {
 
   var when = new.when, at = 0
   while at < shares.size {
-    invariant every lead: Lead, team_count: Position {
-      if all_ignore(old shares, lead, team_count) and new.when.ignores(lead, team_count) {
-        all_ignore(shares, lead, team_count) and when.ignores(lead, team_count)
-      }
-    }
-
     if shares[at].owner == new.owner and when.joined(shares[at].when) is some(both) {
       _ = shares.remove(at)
       when = both

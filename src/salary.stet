@@ -113,11 +113,6 @@ pub fn Rules.hold_camp(
   }
 
   while roster.size < @min_players {
-    invariant newcomers.next_id >= old newcomers.next_id
-    invariant every id: PlayerId {
-      copies(roster, id) <= copies(invited, id) + Int(newcomers.gave(old newcomers, id))
-    }
-
     invariant roster.size <= places and @leaves_room_to_fill(roster)
 
     roster.push(newcomers.journeyman(edit rng))

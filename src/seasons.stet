@@ -86,9 +86,6 @@ pub fn play(edit league: League, boards: Map<TeamId, Board>, edit rng: Rng) -> R
   if order.size != team_count { panic("every team has a roster") }
 
   selections = draft.choose(draft.all_slots(league.picks, season, order), league.prospects, boards)
-  prove every at, team in order {
-    selections[at].slot.pick.team == team and selections[at].slot.position == at + 1
-  }
 
   settled = settlements(league, order)
   departures = renew_rosters(edit league, selections, edit rng)

@@ -157,13 +157,6 @@ fn Deal.picks_after(self, league: League) -> Map<PickId, Pick> {
       })
   }
 
-  prove @has_picks_to_give(league)
-    == (pick_moves.are_exclusive(promises)
-      and promises.all(promise => pick_moves.is_backed(promise, league.picks)))
-  prove if @has_room(league) {
-    every id, pick in league.picks { pick_moves.has_room(promises, id, pick) }
-  }
-
   pick_moves.picks_after(league.picks, promises)
 }
 
