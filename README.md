@@ -128,6 +128,8 @@ These are the salary rules, with the value that each takes if it's left out:
 **Where the proofs stop:**
 - They trust the store to keep what it's given, and say nothing of a call that panics. A change that
   panics saves nothing.
+- Those on saved players and picks show that an empty store starts out right and that every change
+  keeps it so. They don't test data as it's loaded.
 - Those on secrets trust each handler to pass on the real caller, cover the routes that are listed
   in src/privacy.stet, and say nothing of timing.
 
@@ -142,7 +144,7 @@ These are the salary rules, with the value that each takes if it's left out:
   also refuse a trade that's over a limit, or has a team with no manager.
 - That the weekly job saves the season that was played, and that a manager's open trades end when
   they leave.
-- That writes, `GET /leagues` and the paging of trades give no secret away. Every route's replies to
+- That writes, `GET /leagues` and the paging of trades give no secret away. The replies that go to
   a rival, the commissioner and a former manager are compared with and without the secrets.
 - That `in_words` and `settled` show conditions rightly.
 - That a rookie joins the slot's owner, and that a season loses track of nobody. Also games, lottery
