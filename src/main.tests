@@ -4,8 +4,8 @@ import tasks
 import server/access_test { Customer }
 import server/request_search
 import server/scenarios {
-  Reply, TestClient, anonymous, as_user, becomes_true, day, kill, move_clock, start, stored_rows,
-  wait,
+  Reply, TestClient, anonymous, as_user, becomes_true, count_writes_containing, day, kill,
+  move_clock, start, stored_rows, wait,
 }
 import server/two_worlds
 import ./seasons { Report }
@@ -261,6 +261,17 @@ test "a team's open trades end when its manager leaves" with scenarios {
     trade = office.offer(gift(2))
     expect office.cam.delete("{office.path}/teams/1/manager").status() == 204
     expect office.bo.post("{trade}/accept", "").text_at("error") == "trade_closed"
+  })
+}
+
+test "emptying a desk doesn't write other teams' offers to the disk again" with scenarios {
+  with_server(() => {
+    Office { path, cam, ann, .. } = open_office()
+    id = ann.post("{path}/trades", gift(2)).text_at("id")
+    writes = count_writes_containing(id)
+    expect writes > 0
+    expect cam.delete("{path}/teams/4/manager").status() == 204
+    expect count_writes_containing(id) == writes
   })
 }
 
