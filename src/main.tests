@@ -275,6 +275,38 @@ test "emptying a desk doesn't write other teams' offers to the disk again" with 
   })
 }
 
+// There may be thousands of trades, so a small request that saved them all would stall the server.
+test "a write saves no trade but those that it changes" with scenarios {
+  with_server(() => {
+    office = open_office()
+    Office { path, cam, ann, bo, di } = office
+    (open, called_off) = (office.offer(gift(2)), office.offer(gift(3)))
+    completed = office.offer(`{"picks":[{"pick":{"team":1,"season":1,"round":2},"from":1,"to":2}]}`)
+    expect di.post("{called_off}/call-off", "").status() == 200
+    expect bo.post("{completed}/accept", "").status() == 200
+    another = office.offer(gift(3))
+    request = each(
+      cam.new_request("POST", "{path}/teams/4/invitation", ""),
+      cam.new_request("DELETE", "{path}/teams/4/manager", ""),
+      cam.new_request("PUT", "{path}/rules", `{"hard_cap":400000000}`),
+      cam.new_request("PUT", "{path}/next-rules", `{"hard_cap":400000000}`),
+      cam.new_request("DELETE", "/me", ""),
+      di.new_request("PUT", "{path}/board", office.board([0])),
+      di.new_request("POST", "{path}/trades", gift(3)),
+      di.new_request("POST", "{another}/accept", ""),
+      di.new_request("POST", "{another}/call-off", ""),
+      di.new_request("DELETE", "{path}/teams/3/manager", ""),
+      di.new_request("DELETE", "/me", ""),
+    )
+
+    ids = [open, called_off, completed].map(trade => trade.trim_prefix("{path}/trades/"))
+    writes = ids.map(id => count_writes_containing(id))
+    expect 200 <= request.send().status() <= 204
+    wait(5s)  // for a deleted account's clean-up. After a minute the store rewrites its whole log.
+    expect ids.map(id => count_writes_containing(id)) == writes
+  })
+}
+
 test "a team's next manager sees its offers, and its last one no longer does" with scenarios {
   with_server(() => {
     (office, eve) = (open_office(), sign_up("eve"))
