@@ -135,6 +135,49 @@ test "a league outlives its commissioner's account, until nobody is left" with s
   })
 }
 
+// The server, with a limit on the size of a change that a few leagues can reach.
+fn serve_with_small_changes() {
+  (options, schedule) =
+    (saved_state.Options { max_change_bytes: 100_000 }, calendar.from_settings())
+  with saved_state.Store = database.open(options), settings.Given = settings.give(schedule) {
+    http.serve(
+      "127.0.0.1",
+      scenarios.port,
+      http.Config {},
+      sign_in,
+      http.coded_errors,
+      add_routes,
+      store: database.upkeep(),
+    )
+  }
+}
+
+fn small_main() -> u8 {
+  serve_with_small_changes() catch _ { return 1 }
+  0
+}
+
+test "a member can leave more leagues than one change could save" with scenarios {
+  scenarios.run(small_main, () => {
+    (cam, ann) = (sign_up("cam"), sign_up("ann"))
+    paths = List.filled_by(10, _ => {
+      path = "/leagues/{cam.post("/leagues", `{"name":"L","teams":30}`).text_at("id")}"
+      for at, manager in [cam, ann] {
+        expect redeem(manager, cam.post("{path}/teams/{at + 1}/invitation", "")).status() == 200
+      }
+
+      path
+    })
+
+    expect cam.delete("/me").status() == 204
+    wait(1m)
+    for path in paths {
+      expect ann.post("{path}/teams/1/invitation", "").status() == 201
+      expect ann.get(path).text_at("commissioner") == "ann"
+    }
+  })
+}
+
 // The team's worst player, who is paid little.
 fn Office.benchwarmer(self, team: Int) -> Int {
   roster = @cam.get("{@path}/teams/{team}")
