@@ -12,6 +12,15 @@ pub fn check_change(before: State, after: State, edit tx: Tx) {
   State { leagues, trades: _, boards: _, seasons: _, closed: _ } = after
   user_id = tx.user_id
 
+  // A league's size is limited, but a member may be in any number, and the store refuses a change
+  // that's too large.
+  is_in_one_league = leagues.all_changes(before.leagues, (league_id, _, _) => {
+    stays_within(before, after, league_id)
+  })
+
+  kept_in_one_league = tx.keeps_rule("a change to a league edits no other", is_in_one_league)
+  proved require kept_in_one_league
+
   is_by_commissioner = leagues.all_changes(before.leagues, (_, was, now) => {
     (was?.commissioner else now?.commissioner) == user_id
       or (was is some(earlier) and now is some(later) and keeps_office(earlier, later, user_id))
@@ -89,6 +98,15 @@ pub fn check_change(before: State, after: State, edit tx: Tx) {
     "a report is of the season just played, and each slot is its owner's",
     is_drafted_fairly,
   )
+}
+
+fn stays_within(before: State, after: State, league_id: Str) -> Bool {
+  State { leagues, trades, boards, seasons, closed } = after
+  leagues.all_changes(before.leagues, (id, _, _) => id == league_id)
+    and trades.all_changes(before.trades, ((id, _), _, _) => id == league_id)
+    and boards.all_changes(before.boards, ((id, _), _, _) => id == league_id)
+    and seasons.all_changes(before.seasons, ((id, _), _, _) => id == league_id)
+    and closed.all_changes(before.closed, (id, _, _) => id == league_id)
 }
 
 // Whether a change leaves alone all that's the commissioner's to decide. Anyone may take up an

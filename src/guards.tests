@@ -38,6 +38,19 @@ fn State.play_season(edit self, next: Moment) {
 
 fn State.change_league(edit self, change: fn(edit League)) { _ = @leagues.update("L", change) }
 
+test "a change to a league edits no other" {
+  (leaves_l, founds_m) = (each(true, false), each(true, false))
+  expect is_allowed("cam", state => {
+    if leaves_l { state.vacate("L", 1) }
+    if founds_m { state.leagues.put("M", sample_league()) }
+  }) == not (leaves_l and founds_m)
+
+  expect not is_allowed("cam", state => {
+    state.leagues.put("M", sample_league())
+    state.trades.remove(("L", "open"))
+  })
+}
+
 test "only its commissioner runs a league" {
   user = each("cam", "ann", "eve", "")
   expect is_allowed(user, state => state.leagues.remove("L")) == (user == "cam")
