@@ -108,23 +108,25 @@ pub fn State.sweep(edit self, edit tx: Tx, league_id: Str) {
   }
 }
 
-// Called as a member whose account has been deleted. Their teams play on. A league that they ran
-// passes to the manager of its lowest-numbered team, and is closed if there's none.
-pub fn State.remove_member(edit self, edit tx: Tx, _member_id: Str) {
+// Takes a member whose account has been deleted out of one of their leagues, or returns false if
+// there's none left. Their team plays on. A league that they ran passes to the manager of its
+// lowest-numbered team, and is closed if there's none.
+pub fn State.remove_member(edit self, edit tx: Tx, _member_id: Str) -> Bool {
   // A new table won't compile until it's listed here.
   State { leagues: _, trades: _, boards: _, seasons: _, closed: _ } = self
-  for id in @leagues.all_with_key(it => it.member, tx.user_id).keys() {
-    if @league(id).team_of(tx.user_id) is some(team) { @vacate(id, team) }
+  [id] = @leagues.all_with_key(it => it.member, tx.user_id).limit(1).keys() else return false
+  if @league(id).team_of(tx.user_id) is some(team) { @vacate(id, team) }
 
-    var league = @league(id)
-    if league.commissioner != tx.user_id { continue }
-    if league.teams.filter_map((_, team) => team.manager()).first() is some(heir) {
-      league.hand_over(heir)
-      @leagues.put(id, league)
-    } else {
-      @close(id, tx.now)
-    }
+  var league = @league(id)
+  if league.commissioner != tx.user_id { return true }
+  if league.teams.filter_map((_, team) => team.manager()).first() is some(heir) {
+    league.hand_over(heir)
+    @leagues.put(id, league)
+  } else {
+    @close(id, tx.now)
   }
+
+  true
 }
 
 spec fn State.is_sound(self) -> Bool {
