@@ -33,7 +33,12 @@ fn play_season(edit state: State, edit tx: Tx, league_id: Str) {
   state.seasons.insert((league_id, report.season), report)
 
   // Offers lapse, since their players have aged and their conditions may have been settled.
+  spec earlier = state.trades
   for key in state.trades.all_with_key(it => it.unfinished, league_id).keys() {
+    invariant every other: (Text, Text) {
+      other.0 == league_id or identical(state.trades.row(other), earlier.row(other))
+    }
+
     state.trades.remove(key)
   }
 }

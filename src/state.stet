@@ -72,18 +72,18 @@ pub fn State.league(self, id: Str) -> League {
 pub fn State.vacate(edit self, league_id: Str, team: TeamId) {
   _ = @leagues.update(league_id, league => league.set_desk(team, :vacant))
   @boards.remove((league_id, team))
-  for key in @open_trades(league_id, team) {
+  spec earlier = @trades
+  for key in @trades.all_with_key(it => it.unfinished, league_id).keys() {
+    invariant every other: (Text, Text) {
+      other.0 == league_id or identical(@trades.row(other), earlier.row(other))
+    }
+
+    // `update` saves a row even if it's unchanged, so other trades are only read.
+    if @trades.read(key, it => it.status is :open and it.deal.has_team(team)) != true { continue }
     _ = @trades.update(key, trade => {
       trade.call_off(team) catch _ { panic("it's open, and the team is part of it") }
     })
   }
-}
-
-fn State.open_trades(self, league_id: Str, team: TeamId) -> List<(Text, Text)> {
-  @trades.all_with_key(it => it.unfinished, league_id).filter_map(row => {
-    trade = row.value()
-    if trade.status is :open and trade.deal.has_team(team) { row.key() } else { none }
-  })
 }
 
 // Nobody can reach the league after this. Its history may be long, so `sweep` removes that later.
