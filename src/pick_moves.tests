@@ -57,3 +57,24 @@ test "a pick can't be cut into more than 100 shares" {
   expect make(picks, squares[..30]).size == picks.size
   expect make(picks, squares) fails BadPickMove.too_many_shares(_)
 }
+
+// The pick goes over if the team lands at just these places in seasons 1 and 2. Squares don't
+// touch.
+fn square(n: Int, from: TeamId, to: TeamId) -> PickMove {
+  (first, second) = (2 + 2 * (n / 14), 2 + 2 * (n % 14))
+  give(
+    to,
+    [Clause { season: 1, first, last: first }, Clause { season: 2, first: second, last: second }],
+    from,
+  )
+}
+
+fn share_count(picks: Map<PickId, Pick>) -> Int? { picks.get(give(2).pick)?.shares.size }
+
+test "a pick that's near the limit can swap one share for another, whichever is listed first" {
+  crowded = make(sample_league(30).picks, List.filled_by(35, n => square(n, 1, 2)))
+  expect share_count(crowded) == 99
+
+  (cut, taken_back) = (square(37, 1, 2), square(0, 2, 1))
+  expect share_count(make(crowded, each([taken_back, cut], [cut, taken_back]))) == 99
+}
