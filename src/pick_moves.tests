@@ -78,3 +78,22 @@ test "a pick that's near the limit can swap one share for another, whichever is 
   (cut, taken_back) = (square(37, 1, 2), square(0, 2, 1))
   expect share_count(make(crowded, each([taken_back, cut], [cut, taken_back]))) == 99
 }
+
+type Square = Int where 0 <= it < 50
+
+test "a trade is refused for its shares just if it would leave too many" (squares: List<Square>) {
+  crowded = make(sample_league(30).picks, List.filled_by(35, n => square(n, 1, 2)))
+
+  // Each of these squares changes hands, one way or the other.
+  moves = Set.of(squares).map(n => if n < 35 { square(n, 2, 1) } else { square(n, 1, 2) })
+  var unlimited = copy crowded.get(give(2).pick) else panic("it's within the horizon")
+  for move in moves {
+    unlimited.promise(move.from, move.to, move.as_promise(crowded, 1).when)
+  }
+
+  if unlimited.shares.size <= 100 {
+    expect make(crowded, moves).get(give(2).pick) == unlimited
+  } else {
+    expect make(crowded, moves) fails BadPickMove.too_many_shares(_)
+  }
+}
