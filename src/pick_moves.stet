@@ -8,6 +8,10 @@ import ./picks { Pick, TeamId }
 // A generous limit on storage.
 pub const max_shares = 100
 
+// A trade's later moves may join what its earlier ones cut, so there's more room partway through.
+// It needs a limit too, since each move can multiply the shares, and other writers wait.
+const max_shares_partway = 2 * max_shares
+
 pub type Clauses = List<Clause> where it.size <= horizon
 
 // The pick goes from one team to the other if all of `when` comes true.
@@ -183,14 +187,17 @@ fn pick_after(id: PickId, before: Pick, promises: [Promise]) -> Pick {
   claim if succeeds { result.team_count == before.team_count }
   claim if succeeds and before.is_whole() { result.is_whole() }
 
+  if promises.all(promise => promise.pick != id) { return before }
+
   var pick = before
   for at, promise in promises {
     invariant if promises[..at].all(made => made.pick != id) { identical(pick, before) }
 
     if promise.pick != id { continue }
     pick.promise(promise.from, promise.to, promise.when)
-    if pick.shares.size > max_shares { fail BadPickMove.too_many_shares(id) }
+    if pick.shares.size > max_shares_partway { fail BadPickMove.too_many_shares(id) }
   }
 
+  if pick.shares.size > max_shares { fail BadPickMove.too_many_shares(id) }
   pick
 }

@@ -97,3 +97,18 @@ test "a trade is refused for its shares just if it would leave too many" (square
     expect make(crowded, moves) fails BadPickMove.too_many_shares(_)
   }
 }
+
+test "a trade that multiplies a pick's shares is stopped early" {
+  // No two slices overlap, but those in one draft cross those in the other three.
+  pick = PickId { team: 1, season: 5, round: 1 }
+  slices = List.filled_by(56, n => {
+    (season, place) = (5 - n / 14, 2 + 2 * (n % 14))
+    when = [
+      Clause { season, first: place, last: place },
+      Clause { season: 1, first: 2 * season, last: 2 * season },
+    ]
+    PickMove { pick, from: 1, to: 2, when }
+  })
+
+  expect make(sample_league(30).picks, slices) fails BadPickMove.too_many_shares(_)
+}
