@@ -6,6 +6,16 @@ SPEC.md is a brief, so these were decided here. The owner may want other answers
 - **Is an offer private to a team, or to its manager?** To the team. Its next manager sees this
   season's offers to and from it, though they're called off. So a commissioner could read a team's
   offers by dismissing its manager and taking it over. Erasing them, as a board is, would stop that.
+- **May a commissioner take over a team?** Yes, at once, by dismissing its manager and accepting the
+  invitation. They can then give its players and picks to a friend, or to their own second account.
+  A waiting period, or the manager's consent to being replaced, would stop that.
+- **Who may sign up, and how much may they store?** Anyone, and the only limits are 20 leagues each
+  and 100 offers for a team in a season. Two accounts can hold about 60 MB of offers in each league,
+  and when memory is full, everyone's writes that add data get 507. Completed trades and reports
+  stay until the league closes. A public server needs closed sign-up or a quota for each member.
+- **Are 100 shares of a pick enough?** Taken as yes. The count depends a little on the order in
+  which the pick was cut. Its owners have the 100 between them, so one who uses them up leaves the
+  others unable to split their shares, though they can still trade them whole.
 - **Does "every roster" include teams outside a trade?** Taken as yes: every roster is within the
   salary rules at all times. So new rules that a roster would break can only start next season.
 - **What may a condition depend on?** Where the pick's original team lands, in that pick's draft or
@@ -25,9 +35,11 @@ SPEC.md is a brief, so these were decided here. The owner may want other answers
    each of its picks once, and a protected pick conveys once at most.
 6. A week's season is played once, and its results never change.
 7. Outsiders see nothing of my league, and rivals see neither my draft board nor my offers to others.
+   The first open question is the one exception.
 8. I see every pick that my team owns or owes, each with its true conditions.
 9. A player is on one roster at most, and on it once.
 10. A trade that breaks none of the league's rules or limits is allowed.
+11. A change to a league edits no other, so none grows with the number of leagues.
 
 ## Other rules
 **Leagues**
@@ -51,7 +63,9 @@ SPEC.md is a brief, so these were decided here. The owner may want other answers
 - A trade needs no return, so a gift is allowed if its receiver accepts.
 - Offers that aren't completed are removed when the season is played.
 - A team makes at most 100 offers a season. A trade moves at most 100 players and 100 picks, each with
-  at most five clauses, and a pick is cut into at most 100 shares.
+  at most five clauses.
+- A trade leaves a pick in at most 100 shares. Partway through its moves, taken in order, the pick
+  may be in 200.
 
 **Seasons**
 - The first is played a week after the league is founded. If the server was down, it plays one
@@ -61,6 +75,8 @@ SPEC.md is a brief, so these were decided here. The owner may want other answers
 - The playoffs take 2 teams of up to 5, 4 of up to 11, 8 of up to 23, and otherwise 16.
 - Teams that miss the playoffs draw for the top four places, with more tickets for a worse record.
   The rest go from worst to best. Both rounds use that order.
+- In a report's `settled`, `was_met` is about that season's clause alone. A promise with clauses
+  about later drafts still depends on them.
 - An owner with nobody left on its board takes the best prospect, by rating and potential.
 - A first-round rookie signs for four seasons, at $8M for the first slot and $200,000 less for each
   one after. A second-round rookie signs for two, at the minimum of $1M.

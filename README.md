@@ -101,13 +101,14 @@ These are the salary rules, with the value that each takes if it's left out:
 - Outside a season, players and picks change hands only in a completed trade. A trade that's saved
   as completed is saved with all of its moves, and no others.
 - A season's report never changes while its league is open.
+- A change to a league's managers, rules, players or picks touches no other league.
 
 **Proved of the game,** for every input:
 - A trade goes through only if it's fair. That is, its teams have what they send, every roster ends
   within the rules, including salary matching, and no pick is promised twice under conditions that
   could both come true.
-- A fair trade can be proposed and accepted by any of its teams, unless it would cut a pick into too
-  many shares. That can't happen if it names each pick once, and each is in nine shares or fewer.
+- A fair trade can be proposed and accepted by any of its teams, if it names each pick once and each
+  is in nine shares or fewer. Any other fair trade can be refused only as `too_many_shares`.
 - Accepting a trade changes no roster or pick until every team in it has accepted. Then each player
   and pick goes where the trade says, and nothing else changes. A refused acceptance changes nothing.
 - A `protected_picks` entry stands for moves that convey the first pick that isn't kept, and only
@@ -122,8 +123,9 @@ These are the salary rules, with the value that each takes if it's left out:
 **Proved of the GET routes under a league,** refusals included:
 - An outsider gets the same 404 from each, whether or not the league exists.
 - A draft board makes no difference to any reply, except to its team's manager.
-- An offer that isn't completed makes no difference to anyone but its teams' managers. For the list
-  of trades, it's only proved that the offer isn't on it.
+- An offer that isn't completed makes no difference to anyone but its teams' managers, who include
+  anyone that takes one of those teams over. For the list of trades, it's only proved that the offer
+  isn't on it.
 
 **Where the proofs stop:**
 - They trust the store to keep what it's given, and say nothing of a call that panics. A change that
@@ -142,6 +144,8 @@ These are the salary rules, with the value that each takes if it's left out:
 **Only tested:**
 - That the routes turn a request into the trade that it asks for, and let a fair one through. They
   also refuse a trade that's over a limit, or has a team with no manager.
+- That a pick has 100 shares at most, and that `too_many_shares` is given only over the limit.
+- That a deleted member leaves every league, and that a write saves no trade that it doesn't change.
 - That the weekly job saves the season that was played, and that a manager's open trades end when
   they leave.
 - That writes, `GET /leagues` and the paging of trades give no secret away. The replies that go to

@@ -108,9 +108,9 @@ pub fn State.sweep(edit self, edit tx: Tx, league_id: Str) {
   }
 }
 
-// Takes a member whose account has been deleted out of one of their leagues, or returns false if
-// there's none left. Their team plays on. A league that they ran passes to the manager of its
-// lowest-numbered team, and is closed if there's none.
+// Called as a member whose account has been deleted. It takes them out of one of their leagues, or
+// returns false if there's none left. Their team plays on. A league that they ran passes to the
+// manager of its lowest-numbered team, and is closed if there's none.
 pub fn State.remove_member(edit self, edit tx: Tx, _member_id: Str) -> Bool {
   // A new table won't compile until it's listed here.
   State { leagues: _, trades: _, boards: _, seasons: _, closed: _ } = self
