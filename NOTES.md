@@ -1,30 +1,7 @@
 # Notes
 
 ## Open questions
-SPEC.md is a brief, so these were decided here. The owner may want other answers.
-
-- **Is an offer private to a team, or to its manager?** To the team. Its next manager sees this
-  season's offers to and from it, though they're called off. So a commissioner could read a team's
-  offers by dismissing its manager and taking it over. Erasing them, as a board is, would stop that.
-- **May a commissioner take over a team?** Yes, at once, by dismissing its manager and accepting the
-  invitation. They can then give its players and picks to a friend, or to their own second account.
-  A waiting period, or the manager's consent to being replaced, would stop that.
-- **Who may sign up, and how much may they store?** Anyone, and the only limits are 20 leagues each
-  and 100 offers for a team in a season. Two accounts can hold about 60 MB of offers in each league,
-  and when memory is full, everyone's writes that add data get 507. Completed trades and reports
-  stay until the league closes. A public server needs closed sign-up or a quota for each member.
-- **Are 100 shares of a pick enough?** Taken as yes. The count depends a little on the order in
-  which the pick was cut. Its owners have the 100 between them, so one who uses them up leaves the
-  others unable to split their shares, though they can still trade them whole.
-- **Does "every roster" include teams outside a trade?** Taken as yes: every roster is within the
-  salary rules at all times. So new rules that a roster would break can only start next season.
-- **What may a condition depend on?** Where the pick's original team lands, in that pick's draft or
-  in earlier ones. That covers protections that roll over. Swaps ("the better of our two picks")
-  aren't offered.
-- **Is an offer a promise?** No. The same player or pick may be in several open offers, and the
-  first that all its teams accept takes it.
-- **How does a manager choose a newcomer, when the draft runs unattended?** By a ranked list, left
-  beforehand.
+None.
 
 ## What must always hold
 1. A trade happens for all its teams or for none, and moves just what it says.
@@ -35,14 +12,22 @@ SPEC.md is a brief, so these were decided here. The owner may want other answers
    each of its picks once, and a protected pick conveys once at most.
 6. A week's season is played once, and its results never change.
 7. Outsiders see nothing of my league, and rivals see neither my draft board nor my offers to others.
-   The first open question is the one exception.
 8. I see every pick that my team owns or owes, each with its true conditions.
 9. A player is on one roster at most, and on it once.
 10. A trade that breaks none of the league's rules or limits is allowed.
 11. A change to a league edits no other, so none grows with the number of leagues.
+12. An offer that isn't completed is seen only by those who managed its teams when it was made.
+    There's no exception.
+13. On a server with a join code, nobody gets an account without that code.
 
 ## Other rules
+**Accounts**
+- With `JOIN_CODE` set, a missing or wrong `join_code` gets 403 `bad_join_code`, whether or not the
+  name is taken. The code is never in a reply, a log or the saved data.
+- There's no quota on what a member stores. Completed trades and reports stay until the league closes.
+
 **Leagues**
+- The commissioner is trusted, and may replace a manager at once, even with themselves.
 - A league's teams are fixed when it's founded. One with no manager plays and drafts, but can't trade.
 - Each team is dealt players of about the same strength. One with costly contracts may start with
   fewer, to stay under the cap.
@@ -53,17 +38,26 @@ SPEC.md is a brief, so these were decided here. The owner may want other answers
 - When a commissioner deletes their account, the manager of the lowest-numbered team takes over, and
   unused invitations end. With no manager left, the league is closed.
 - A member can't found a league while they run 20.
+- Every roster is within the salary rules at all times, so new rules that one would break can only
+  start next season.
 - Setting the rules now also cancels any that were waiting for next season.
 
 **Trades**
 - The picks of the next five drafts can be traded, and each draft has two rounds.
+- Conditions are on where the pick's original team lands, in that pick's draft or in earlier ones.
+  Swaps ("the better of our two picks") aren't offered.
+- An offer reserves nothing. The same player or pick may be in several open offers, and the first
+  that all its teams accept takes it.
 - All of a trade's moves happen at once, so a team can't pass on what it gets in the same trade.
 - A trade is checked when it's proposed and at each acceptance. One that no longer works is refused,
   and stays open.
 - A trade needs no return, so a gift is allowed if its receiver accepts.
 - Offers that aren't completed are removed when the season is played.
-- A team makes at most 100 offers a season. A trade moves at most 100 players and 100 picks, each with
-  at most five clauses.
+- To a team's later managers, its earlier offers that weren't completed are like trades that never
+  existed. A manager who leaves and comes back, to any team, is a later manager. Those of the offer's
+  other teams, while they stay, see it as called off.
+- A team makes at most 100 offers a season, and a change of manager doesn't reset the count.
+- A trade moves at most 100 players and 100 picks, each with at most five clauses.
 - A trade leaves a pick in at most 100 shares. Partway through its moves, taken in order, the pick
   may be in 200.
 
@@ -77,6 +71,8 @@ SPEC.md is a brief, so these were decided here. The owner may want other answers
   The rest go from worst to best. Both rounds use that order.
 - In a report's `settled`, `was_met` is about that season's clause alone. A promise with clauses
   about later drafts still depends on them.
+- The draft runs unattended, so managers draft by a ranked list, their board, which they leave
+  beforehand.
 - An owner with nobody left on its board takes the best prospect, by rating and potential.
 - A first-round rookie signs for four seasons, at $8M for the first slot and $200,000 less for each
   one after. A second-round rookie signs for two, at the minimum of $1M.
