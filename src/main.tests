@@ -1,4 +1,5 @@
 // These tests run the real server on a simulated network, disk and clock.
+import arrays
 import json
 import tasks
 import server/access_test { Customer }
@@ -9,6 +10,8 @@ import server/scenarios {
 }
 import server/two_worlds
 import ./seasons { Report }
+import ./trade_routes { Trades }
+import ./trades { Status }
 
 fn with_server(scenario: fn()) { scenarios.run(main, scenario) }
 
@@ -350,13 +353,13 @@ test "a write saves no trade but those that it changes" with scenarios {
   })
 }
 
-test "a team's next manager sees its offers, and its last one no longer does" with scenarios {
+test "neither a team's next manager nor its last one sees its offers" with scenarios {
   with_server(() => {
     (office, eve) = (open_office(), sign_up("eve"))
     trade = office.offer(gift(2))
     expect office.cam.delete("{office.path}/teams/1/manager").status() == 204
     expect redeem(eve, office.invite(office.cam, 1)).status() == 200
-    expect eve.get(trade).text_at("status") == "called_off"
+    expect eve.get(trade).status() == 404
     expect office.ann.get(trade).status() == 404
   })
 }
@@ -572,6 +575,176 @@ test "the commissioner can close a league, and nothing of it is kept" with scena
     for table in ["leagues", "trades", "boards", "seasons", "closed"] {
       expect stored_rows(table).is_empty()
     }
+  })
+}
+
+// Ann runs a league of five teams, and has none. Bo, Cy and Di manage teams 2, 3 and 4, and Eve is
+// outside it.
+data Club {
+  path: Text,
+  ann: TestClient,
+  bo: TestClient,
+  cy: TestClient,
+  di: TestClient,
+  eve: TestClient,
+}
+
+fn open_club() -> Club {
+  [ann, bo, cy, di, eve] = arrays.map(["ann", "bo", "cy", "di", "eve"], name => sign_up(name))
+  path = "/leagues/{ann.post("/leagues", `{"name":"Club","teams":5}`).text_at("id")}"
+  club = Club { path, ann, bo, cy, di, eve }
+  for at, manager in [club.bo, club.cy, club.di] { club.appoint(manager, at + 2) }
+  club
+}
+
+fn Club.appoint(self, member: TestClient, team: Int) {
+  expect redeem(member, @ann.post("{@path}/teams/{team}/invitation", "")).status() == 200
+}
+
+fn Club.vacate(self, by: TestClient, team: Int) {
+  expect by.delete("{@path}/teams/{team}/manager").status() == 204
+}
+
+// Each of these teams but the last sends the next its first-round pick in that season.
+fn relay(teams: [Int], season: Int = 2) -> Text {
+  moves = List.filled_by(teams.size - 1, at => {
+    pick = json.object().put("team", teams[at]).put("season", season).put("round", 1)
+    json.object().object("pick", pick).put("from", teams[at]).put("to", teams[at + 1]).finish()
+  })
+
+  `{"picks":[` + moves.join(",") + "]}"
+}
+
+// Returns the trade's id.
+fn Club.offer(self, by: TestClient, deal: Str) -> Text {
+  by.post("{@path}/trades", deal).text_at("id")
+}
+
+fn Club.answer(self, by: TestClient, id: Str, verb: Str) -> Reply {
+  by.post("{@path}/trades/{id}/{verb}", "")
+}
+
+// The status of each trade on the viewer's list, by id.
+fn Club.listed(self, viewer: TestClient, query: Str = "") -> Map<Text, Status> {
+  page = json.decode<Trades>(viewer.get("{@path}/trades{query}").body)
+  Map.of(page.trades, it => (it.id, it.status))
+}
+
+// Reading the trade, accepting it and calling it off get the same 404 as for an unknown id.
+fn Club.expect_hidden(self, viewer: TestClient, id: Str) {
+  for (method, suffix) in [("GET", ""), ("POST", "/accept"), ("POST", "/call-off")] {
+    reply = viewer.call(method, "{@path}/trades/{id}{suffix}", "")
+    expect reply.status() == 404
+    expect reply.body == viewer.call(method, "{@path}/trades/unknown{suffix}", "").body
+  }
+}
+
+test "a commissioner who takes a team over sees only its completed trades" with scenarios {
+  with_server(() => {
+    club = open_club()
+    Club { ann, bo, cy, .. } = club
+    (a, b) = (club.offer(bo, relay([2, 3])), club.offer(cy, relay([3, 2])))
+    c = club.offer(cy, relay([3, 2], 3))
+    expect club.answer(bo, c, "call-off").status() == 200
+    d = club.offer(bo, relay([2, 3], 3))
+    expect club.answer(cy, d, "accept").status() == 200
+    club.vacate(ann, 2)
+    club.appoint(ann, 2)
+    if each(false, true) {
+      kill()
+      start([])
+    }
+
+    expect club.listed(ann).keys() == [d] and club.listed(ann, "?status=called_off").is_empty()
+    for id in [a, b, c] {
+      club.expect_hidden(ann, id)
+      expect club.listed(cy).get(id) == :called_off
+    }
+
+    expect club.listed(cy).size == 4 and club.listed(cy).get(d) == :completed
+  })
+}
+
+test "a deleted manager's successor sees a trade only when it's offered anew" with scenarios {
+  with_server(() => {
+    club = open_club()
+    Club { path, bo, cy, di, eve, .. } = club
+    deal = relay([2, 3, 4])
+    first = club.offer(bo, deal)
+    terms = club.answer(cy, first, "accept").json_at("picks")
+    expect bo.delete("/me").status() == 204
+    wait(1m)
+    club.appoint(eve, 2)
+    club.expect_hidden(eve, first)
+    for stayer in [cy, di] {
+      seen = stayer.get("{path}/trades/{first}")
+      expect seen.text_at("status") == "called_off" and seen.json_at("picks") == terms
+    }
+
+    second = club.offer(cy, deal)
+    expect club.listed(eve).keys() == [second]
+    expect club.answer(eve, second, "accept").text_at("status") == "open"
+    expect club.answer(di, second, "accept").text_at("status") == "completed"
+  })
+}
+
+test "a manager who comes back, to any team, no longer sees their offers" with scenarios {
+  with_server(() => {
+    club = open_club()
+    Club { ann, bo, cy, di, eve, .. } = club
+    id = club.offer(cy, relay([3, 2]))
+    club.vacate(bo, 2)
+    club.appoint(bo, 2)
+    expect club.listed(bo).is_empty() and club.listed(cy).has(id)
+
+    club.vacate(cy, 3)
+    club.appoint(cy, 5)
+    club.appoint(eve, 3)
+    for viewer in [ann, bo, cy, di, eve] { club.expect_hidden(viewer, id) }
+  })
+}
+
+test "an offer stays open while other teams' desks change" with scenarios {
+  with_server(() => {
+    club = open_club()
+    Club { path, ann, cy, di, .. } = club
+    id = club.offer(cy, relay([3, 4]))
+    expect ann.post("{path}/teams/5/invitation", "").status() == 201
+    for team in [2, 5] { club.vacate(ann, team) }
+    for party in [cy, di] { expect club.listed(party).get(id) == :open }
+    expect club.answer(di, id, "accept").text_at("status") == "completed"
+  })
+}
+
+test "a team's offers count against its next manager until the season is played" with scenarios {
+  with_server(() => {
+    club = open_club()
+    Club { path, bo, eve, .. } = club
+    for _ in 0..100 { _ = club.offer(bo, relay([2, 3])) }
+    club.vacate(bo, 2)
+    club.appoint(eve, 2)
+    expect club.listed(eve).is_empty()
+    refusal = eve.post("{path}/trades", relay([2, 3]))
+    expect refusal.status() == 409 and refusal.text_at("error") == "too_many_offers"
+
+    skip(week)
+    id = club.offer(eve, relay([2, 3]))
+    expect club.listed(eve).keys() == [id]
+  })
+}
+
+test "a manager who comes back can't read an offer by repeating their answer to it" with scenarios {
+  with_server(() => {
+    club = open_club()
+    (id, verb) = (club.offer(club.cy, relay([3, 2, 4])), each("accept", "call-off"))
+    retrier = club.bo.with_header("idempotency-key", "bo-answers-cy")
+    first = club.answer(retrier, id, verb)
+    expect first.status() == 200 and club.answer(retrier, id, verb).body == first.body
+
+    club.vacate(club.bo, 2)
+    club.appoint(club.bo, 2)
+    repeat = club.answer(retrier, id, verb)
+    expect repeat.status() == 404 and repeat.body == club.answer(club.bo, "unknown", verb).body
   })
 }
 
