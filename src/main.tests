@@ -748,8 +748,91 @@ test "a manager who comes back can't read an offer by repeating their answer to 
   })
 }
 
-// The next two are played with their secrets and without them. Then the others try every route, and
-// have to be sent the same bytes in both.
+type ClubTeam = Int where 2 <= it <= 4
+type Candidate = Int where 0 <= it <= 2  // Which of the three people who have no team.
+type Fate = left_open | called_off | completed
+type Exit = resigns | is_dismissed | deletes_account
+
+// A team makes an offer to the next one or two, and then a team's manager is replaced.
+data Episode {
+  proposer: ClubTeam,
+  is_three_way: Bool,
+  fate: Fate,
+  vacated: ClubTeam,
+  exit: Exit,
+  successor: Candidate,
+  restarts: Bool,
+}
+
+type Story = List<Episode> where it.size <= 5  // Each has a season's picks to trade.
+
+test "however managers come and go, an offer is seen just by those who've stayed since it was made" (
+  story: Story,
+) with scenarios {
+  set_time_limit(120s)
+  with_server(() => {
+    club = open_club()
+
+    // The first three manage teams 2, 3 and 4.
+    var people: List<TestClient> = [club.bo, club.cy, club.di, club.ann, club.eve]
+    var audiences = Map<Text, Set<Text>>(), completed = Set<Text>()
+    for at, episode in story {
+      seats = List.filled_by(2 + Int(episode.is_three_way), n => (episode.proposer - 2 + n) % 3)
+      parties = seats.map(seat => people[seat])
+      id = club.offer(parties[0], relay(seats.map(seat => seat + 2), at + 1))
+      if episode.fate is :completed {
+        for party in parties[1..] { expect club.answer(party, id, "accept").status() == 200 }
+        completed.add(id)
+      } else {
+        audiences[id] = Set.of(parties.map(party => party.name))
+      }
+
+      if episode.fate is :called_off {
+        expect club.answer(parties[1], id, "call-off").status() == 200
+      }
+
+      seat = episode.vacated - 2
+      leaver = people[seat]
+
+      // Ann keeps her account, since she has to invite the successor.
+      if episode.exit is :deletes_account and leaver.name != "ann" {
+        expect leaver.delete("/me").status() == 204
+        wait(5s)
+        people[seat] = sign_up("newcomer{at}")
+      } else {
+        club.vacate(if episode.exit is :resigns { leaver } else { club.ann }, episode.vacated)
+      }
+
+      for _, edit audience in audiences { audience.retain(name => name != leaver.name) }
+      people.swap(seat, [seat, 3, 4][episode.successor])
+      club.appoint(people[seat], episode.vacated)
+      if episode.restarts {
+        kill()
+        start([])
+      }
+
+      for place, viewer in people {
+        var visible = copy completed
+        for offer, audience in audiences {
+          if audience.has(viewer.name) {
+            visible.add(offer)
+          } else {
+            club.expect_hidden(viewer, offer)
+          }
+        }
+
+        if place >= 3 and viewer.name != "ann" { continue }  // An outsider has no list.
+        expect Set.of(club.listed(viewer).keys()) == visible
+        for trade in visible {
+          expect viewer.get("{club.path}/trades/{trade}").status() == 200
+        }
+      }
+    }
+  })
+}
+
+// The next three are played with their secrets and without them. Then the others try every route,
+// and have to be sent the same bytes in both.
 test "a rival or the commissioner can't tell that there's an offer or a board" with scenarios {
   set_time_limit(120s)
   two_worlds.run(with_server, worlds => {
@@ -766,6 +849,24 @@ test "a rival or the commissioner can't tell that there's an offer or a board" w
     expect di.post("{path}/trades", gift(3)).status() == 201
     expect di.put("{path}/board", board).status() == 200
     expect cam.post("{path}/trades", gift(2)).status() == 403
+  })
+}
+
+test "a team's next manager can't tell that it was made offers" with scenarios {
+  set_time_limit(120s)
+  two_worlds.run(with_server, worlds => {
+    office = open_office()
+    Office { path, cam, ann, bo, .. } = office
+    board = office.board([3, 1])
+    _ = worlds.secretly(owner: ann, outsiders: [cam], () => {
+      expect bo.post("{office.offer(gift(2))}/call-off", "").status() == 200
+      ann.post("{path}/trades", gift(2))
+    })
+
+    expect cam.delete("{path}/teams/2/manager").status() == 204
+    expect redeem(cam, office.invite(cam, 2)).status() == 200
+    expect cam.post("{path}/trades", gift(2)).status() == 201
+    expect cam.put("{path}/board", board).status() == 200
   })
 }
 
