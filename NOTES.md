@@ -56,6 +56,10 @@ None.
 - To a team's later managers, its earlier offers that weren't completed are like trades that never
   existed. A manager who leaves and comes back, to any team, is a later manager. Those of the offer's
   other teams, while they stay, see it as called off.
+- If a team's manager came before the server recorded the order of appointments, they may see its
+  earlier offers until that season is played.
+- Repeating an acceptance or a call-off under its `idempotency-key` gets the first reply only while
+  the caller can still read the trade, and 404 after that.
 - A team makes at most 100 offers a season, and a change of manager doesn't reset the count.
 - A trade moves at most 100 players and 100 picks, each with at most five clauses.
 - A trade leaves a pick in at most 100 shares. Partway through its moves, taken in order, the pick

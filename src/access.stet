@@ -32,9 +32,13 @@ pub fn Seat.own_team(self) -> TeamId {
   @team else fail error.forbidden("you don't manage a team in this league", code: "not_a_manager")
 }
 
-// An offer is its own teams' business, even to the commissioner, until it's completed.
+// Until it's completed, an offer belongs to the managers that its teams had when it was made. It's
+// hidden from the commissioner too, and from one of them who has since left and come back.
 pub fn Seat.may_see(self, trade: Trade) -> Bool {
-  trade.status is :completed or (@team is some(team) and trade.deal.has_team(team))
+  if trade.status is :completed { return true }
+  team = @team else return false
+  details = @league.teams.get(team) else panic("a seat's team is in its league")
+  trade.deal.has_team(team) and details.appointment <= trade.last_appointment
 }
 
 pub fn Seat.trade(self, state: State, trade_id: Str) -> Trade {

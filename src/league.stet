@@ -19,7 +19,9 @@ pub data PickId is Json { team: TeamId, season: Int, round: Round }
 // A team with no manager plays and drafts, but can't trade. An invitation is a hash of its code.
 pub type Desk = vacant | invited(Text) | managed(Text)
 
-pub data Team { name: Text, desk: Desk = :vacant }
+// A league numbers its appointments of managers, so that it can tell who came after an offer was
+// made. `appointment` is the team's latest.
+pub data Team { name: Text, desk: Desk = :vacant, appointment: Int = 0 }
 
 pub fn Team.manager(self) -> Text? {
   if @desk is :managed(member_id) { member_id } else { none }
@@ -36,6 +38,7 @@ pub data League {
   picks: Map<PickId, Pick>,   // for this season and the rest of the horizon
   prospects: List<Player>,    // for this season's draft
   newcomers: Newcomers,
+  last_appointment: Int = 0,
 }
 
 // Every team starts with players near these ratings, as far as the rules allow.
@@ -232,6 +235,10 @@ pub fn League.set_desk(edit self, team: TeamId, take desk: Desk) {
 
   edit details = @teams.get(team) else panic("the caller has found the team")
   details.desk = desk
+  if details.desk is :managed(_) {
+    @last_appointment += 1
+    details.appointment = @last_appointment
+  }
 }
 
 // The new commissioner is the only one whose invitations count.

@@ -4,6 +4,7 @@ import error
 import server/members { Members }
 import ./draft { Board }
 import ./draft_routes { Prospects, Ranking }
+import ./league { League }
 import ./league_routes { LeagueView, TeamView }
 import ./picks { TeamId }
 import ./season_routes
@@ -90,12 +91,20 @@ pub fn board_changes_no_reply(
   proof_only(manages(state, get.viewer_id, league_id, team) or identical(before, after))
 }
 
-spec fn is_hidden(state: State, member_id: Str, league_id: Str, offer: Trade?) -> Bool {
+// The member has managed one of the offer's teams since before it was made.
+spec fn is_party(league: League, member_id: Str, offer: Trade) -> Bool {
+  any team: TeamId {
+    offer.deal.involves(team)
+      and league.is_managed_by(team, member_id)
+      and league.teams.get(team) is some(details)
+      and details.appointment <= offer.last_appointment
+  }
+}
+
+pub spec fn is_hidden(state: State, member_id: Str, league_id: Str, offer: Trade?) -> Bool {
   trade = offer else return true
-  trade.status is not :completed
-    and (every team: TeamId {
-      not (trade.deal.involves(team) and manages(state, member_id, league_id, team))
-    })
+  league = state.leagues.row(league_id) else return true
+  trade.status is not :completed and not is_party(league, member_id, trade)
 }
 
 // Making, answering or removing an offer makes no difference to anyone outside it. A proof can't

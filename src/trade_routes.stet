@@ -5,6 +5,7 @@ import server/http { Created, Reply, Request, Response, SignedIn }
 import server/verbs { Verbs }
 import ./access { Seat }
 import ./picks { TeamId }
+import ./privacy
 import ./protections { ProtectedPick }
 import ./refusals { explained }
 import ./state { State, database }
@@ -78,7 +79,7 @@ fn propose(
 
     offers = state.trades.count_by(it => it.proposer, (league_id, league.season, team))
     if offers >= max_offers_per_season {
-      fail error.conflict("you've made {offers} offers this season", code: "too_many_offers")
+      fail error.conflict("your team has made {offers} offers this season", code: "too_many_offers")
     }
 
     id = tx.new_id()
@@ -96,16 +97,13 @@ fn list(caller: SignedIn<Text>, request: Request, league_id: Str, wanted: Wanted
 
 // The newest come first.
 pub fn trades_for(state: State, viewer_id: Str, league_id: Str, wanted: Wanted) -> Trades {
-  // An offer is listed only for the manager of a team that's in it.
+  // Each entry shows one of the league's trades, which isn't hidden from the viewer.
   claim if succeeds {
-    state.leagues.row(league_id) is some(league)
-      and (every it in result.trades {
-        it.status is :completed
-          or (any team: TeamId {
-            league.is_managed_by(team, viewer_id)
-              and Deal { players: it.players, picks: it.picks }.involves(team)
-          })
-      })
+    every it in result.trades {
+      state.trades.row((league_id, it.id)) is some(trade)
+        and it == view(it.id, trade)
+        and not privacy.is_hidden(state, viewer_id, league_id, trade)
+    }
   }
 
   seat = access.seat(state, viewer_id, league_id)
@@ -116,8 +114,7 @@ pub fn trades_for(state: State, viewer_id: Str, league_id: Str, wanted: Wanted) 
 
 fn listed(seat: Seat, wanted: Wanted, id: Str, trade: Trade) -> TradeView? {
   claim if result is some(it) {
-    it.status is :completed
-      or (seat.team is some(team) and Deal { players: it.players, picks: it.picks }.involves(team))
+    it.id == id and it == view(id, trade) and seat.may_see(trade)
   }
 
   is_wanted = wanted.status is none or wanted.status == trade.status
@@ -133,7 +130,7 @@ pub fn trade_for(state: State, viewer_id: Str, league_id: Str, trade_id: Str) ->
 }
 
 fn accept(caller: SignedIn<Text>, request: Request, league_id: Str, trade_id: Str) -> Response {
-  database.write(request, caller, (state, tx) => {
+  response = database.write(request, caller, (state, tx) => {
     seat = access.seat(state, tx.user_id, league_id)
     var trade = seat.trade(state, trade_id), league = seat.league
     team = seat.own_team()
@@ -142,10 +139,13 @@ fn accept(caller: SignedIn<Text>, request: Request, league_id: Str, trade_id: St
     state.trades.put((league_id, trade_id), trade)
     http.json_of(200, view(trade_id, trade))
   })
+
+  if response.is_repeat { require_visible(caller.id, league_id, trade_id) }
+  response
 }
 
 fn call_off(caller: SignedIn<Text>, request: Request, league_id: Str, trade_id: Str) -> Response {
-  database.write(request, caller, (state, tx) => {
+  response = database.write(request, caller, (state, tx) => {
     seat = access.seat(state, tx.user_id, league_id)
     var trade = seat.trade(state, trade_id)
     team = seat.own_team()
@@ -153,4 +153,13 @@ fn call_off(caller: SignedIn<Text>, request: Request, league_id: Str, trade_id: 
     state.trades.put((league_id, trade_id), trade)
     http.json_of(200, view(trade_id, trade))
   })
+
+  if response.is_repeat { require_visible(caller.id, league_id, trade_id) }
+  response
+}
+
+// A request that repeats an idempotency key skips its change, and gets the stored response. That
+// has the trade's terms, which the caller may have lost the right to see.
+fn require_visible(viewer_id: Str, league_id: Str, trade_id: Str) {
+  _ = trade_for(database.state(), viewer_id, league_id, trade_id)
 }

@@ -170,6 +170,7 @@ pub data Trade {
   accepted_by: List<TeamId>,
   status: Status = :open,
   called_off_by: TeamId? = none,
+  last_appointment: Int = 0,  // the league's, when the offer was made
 }
 
 pub type BadAnswer = not_a_party | closed(Status)
@@ -183,7 +184,13 @@ pub fn propose(league: League, deal: Deal, by: TeamId) -> Trade {
 
   _ = deal.applied_to(league)
   if not deal.has_team(by) { fail BadAnswer.not_a_party }
-  Trade { season: league.season, deal, proposed_by: by, accepted_by: [by] }
+  Trade {
+    season: league.season,
+    deal,
+    proposed_by: by,
+    accepted_by: [by],
+    last_appointment: league.last_appointment,
+  }
 }
 
 // The last team's acceptance makes the trade.
