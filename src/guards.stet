@@ -38,6 +38,25 @@ pub fn check_change(before: State, after: State, edit tx: Tx) {
     tx.keeps_rule("only a team's manager agrees to its trades, whose terms are fixed", is_agreed)
   proved require kept_agreed
 
+  // With the next rule, this keeps an offer from managers who come after it's made.
+  is_numbered = leagues.all_changes(before.leagues, (_, was, now) => {
+    earlier = was else return true
+    later = now else return true
+    numbers_appointments(earlier, later)
+  })
+
+  kept_numbered = tx.keeps_rule("appointments are numbered in order", is_numbered)
+  proved require kept_numbered
+
+  is_dated = after.trades.all_changes(before.trades, ((league_id, _), was, now) => {
+    trade = now else return true
+    league = before.leagues.get(league_id) else return false
+    trade.last_appointment == (was?.last_appointment else league.last_appointment)
+  })
+
+  kept_dated = tx.keeps_rule("an offer records the last appointment before it", is_dated)
+  proved require kept_dated
+
   is_traded = leagues.all_changes(before.leagues, (league_id, was, now) => {
     earlier = was else return true
     later = now else return true
@@ -125,6 +144,18 @@ fn keeps_office(was: League, now: League, user_id: Str) -> Bool {
   }
 
   keeps_desks and keeps_rules and now.commissioner == was.commissioner
+}
+
+// A new manager gets a number that's higher than any so far, and keeps it.
+fn numbers_appointments(was: League, now: League) -> Bool {
+  was.last_appointment <= now.last_appointment and now.teams.all((id, team) => {
+    earlier = was.teams.get(id) else return false
+    if team.desk is :managed(_) and team.desk != earlier.desk {
+      was.last_appointment < team.appointment <= now.last_appointment
+    } else {
+      team.appointment == earlier.appointment
+    }
+  })
 }
 
 fn has_consent(league: League, was: Trade?, now: Trade, user_id: Str) -> Bool {

@@ -19,7 +19,14 @@ fn is_allowed(user_id: Str, make_edit: fn(edit State), now: Moment = due) -> Boo
   before.leagues.put("L", sample_league(4, roomy))
   before.play_season(due)
 
-  open = Trade { season: 2, deal: ring(before.league("L")), proposed_by: 1, accepted_by: [1, 2] }
+  open = Trade {
+    season: 2,
+    deal: ring(before.league("L")),
+    proposed_by: 1,
+    accepted_by: [1, 2],
+    last_appointment: 3,
+  }
+
   for id in ["open", "twin"] { before.trades.put(("L", id), open) }
   before.trades.put(("L", "done"), Trade { ..open, accepted_by: [1, 2, 3], status: :completed })
 
@@ -77,6 +84,37 @@ test "a manager may resign, but not choose a successor" {
 
 test "nobody takes a team uninvited" {
   expect not is_allowed("eve", state => state.change_league(it => it.set_desk(4, :managed("eve"))))
+}
+
+// Whether Cam may take team 4, and save the league as `alter` then leaves it.
+fn may_appoint(alter: fn(edit League)) -> Bool {
+  is_allowed("cam", state => state.change_league(league => {
+    league.set_desk(4, :managed("cam"))
+    alter(edit league)
+  }))
+}
+
+fn League.renumber(edit self, team: Int, appointment: Int) {
+  edit details = @teams.get(team) else panic("the league has four teams")
+  details.appointment = appointment
+}
+
+test "a new manager's appointment is later than every other, and no other is renumbered" {
+  number = each(0..6)
+  expect may_appoint(league => league.renumber(4, number)) == (number == 4)
+  expect may_appoint(league => league.renumber(2, number)) == (number == 2)
+  expect not is_allowed("cam", state => state.change_league(it => it.last_appointment -= 1))
+}
+
+test "an offer records the last appointment before it, for good" {
+  number = each(2, 3, 4)
+  expect is_allowed("ann", state => state.change_trade("open", it => it.last_appointment = number))
+    == (number == 3)
+  expect is_allowed("ann", state => {
+    league = state.league("L")
+    offer = trades.propose(league, ring(league), 1) catch _ { panic("it's a fair trade") }
+    state.trades.put(("L", "new"), Trade { ..offer, last_appointment: number })
+  }) == (number == 3)
 }
 
 fn State.change_trade(edit self, id: Str, change: fn(edit Trade)) {

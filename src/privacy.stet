@@ -107,6 +107,31 @@ pub spec fn is_hidden(state: State, member_id: Str, league_id: Str, offer: Trade
   trade.status is not :completed and not is_party(league, member_id, trade)
 }
 
+// The member has no part in the offer, and being appointed from now on wouldn't give them one.
+spec fn is_shut_out(league: League, member_id: Str, offer: Trade) -> Bool {
+  not is_party(league, member_id, offer) and offer.last_appointment <= league.last_appointment
+}
+
+// A new offer shuts out all who don't manage one of its teams, and whoever is shut out stays so.
+// state.stet proves this of every change.
+pub spec fn lets_nobody_in(before: State, after: State) -> Bool {
+  every key: (Text, Text), member_id: Text {
+    if after.trades.row(key) is some(offer)
+        and before.leagues.row(key.0) is some(earlier)
+        and after.leagues.row(key.0) is some(later) {
+      was_out = if before.trades.row(key) is some(was) {
+        is_shut_out(earlier, member_id, was)
+      } else {
+        every team: TeamId {
+          not (offer.deal.involves(team) and earlier.is_managed_by(team, member_id))
+        }
+      }
+
+      not was_out or is_shut_out(later, member_id, offer)
+    }
+  }
+}
+
 // Making, answering or removing an offer makes no difference to anyone outside it. A proof can't
 // compare two walks of a table, so the list of trades is left to `trades_for`'s claim and to tests.
 pub fn offer_changes_no_reply(

@@ -5,6 +5,7 @@ import ./draft { Board }
 import ./guards
 import ./league { League }
 import ./picks { TeamId }
+import ./privacy
 import ./seasons { Report }
 import ./trades { Trade }
 
@@ -146,6 +147,7 @@ pub State is saved_state.Stored {
     // This is proved of every route and job. `skips_proof` is for the tests that break a rule.
     if not tx.skips_proof {
       proved require if before.is_sound() { after.is_sound() }
+      proved require privacy.lets_nobody_in(before, after)
     }
   }
 }
