@@ -24,6 +24,8 @@ None.
 **Accounts**
 - With `JOIN_CODE` set, a missing or wrong `join_code` gets 403 `bad_join_code`, whether or not the
   name is taken. The code is never in a reply, a log or the saved data.
+- A `join_code` that isn't text, or is in a body that can't be read, counts as missing.
+- A `JOIN_CODE` that's set but empty is too short, so the server doesn't start.
 - There's no quota on what a member stores. Completed trades and reports stay until the league closes.
 
 **Leagues**

@@ -13,6 +13,14 @@ holds the draft and ages the players. NOTES.md has the league's smaller rules.
 It listens on 127.0.0.1:8080 and keeps its data in data/. `HOST`, `PORT` and `DATA` change those.
 To watch a league without waiting a week, set `SEASON_LENGTH`, as in `SEASON_LENGTH=2m`.
 
+**Set `JOIN_CODE` on any server that strangers can reach.** Without it, anyone can sign up and fill
+the server's memory. With it, `POST /join` also needs that code. It has to have at least 16
+characters, and should be random, since wrong guesses aren't slowed down. Logging in doesn't need it,
+so changing it shuts no member out.
+
+**Join only a league whose commissioner you trust.** They may replace a manager at once, even with
+themselves. That lets them trade that team's players and picks, in trades that the whole league sees.
+
 ## A first trade
 
 Ann founds a league, takes team 1 and invites Bo to team 2.
@@ -62,7 +70,8 @@ Send the token from `/join` or `/login` as a bearer token. A refusal has an `err
 
 | Route | Who | What |
 |-|-|-|
-| `POST /join`, `POST /login` | anyone | Takes `name` and `password` |
+| `POST /join` | anyone | Takes `name`, `password` and, if the server has one, `join_code`, as a form or JSON |
+| `POST /login` | anyone | Takes `name` and `password` |
 | `POST /logout`, `DELETE /me` | a member | Ends the session, or the account |
 | `POST /leagues` | a member | Founds one, from `name`, `teams` (2 to 30) and optional `rules` |
 | `GET /leagues` | a member | Their leagues. Pass a page's `next` as `?from=` |

@@ -1,8 +1,11 @@
 // Signing up, logging in and leaving.
+import error
+import settings
 import server/account
 import server/http { Anyone, NoLimit, Request, Response, SignedIn }
 import server/members
 import server/verbs { Verbs }
+import ./join_code { Door }
 import ./state { database, State }
 
 pub fn add_routes(edit router: http.Router<Text>) {
@@ -23,6 +26,13 @@ pub fn add_routes(edit router: http.Router<Text>) {
 // server/members limits these two itself. Give any other route that lets anyone write a rate limit
 // (`stet doc http.Limit`).
 fn join(_: Anyone<NoLimit>, request: Request) -> Response {
+  // This comes first, so that a stranger can't learn which names are taken. A code that can't be
+  // read counts as missing.
+  code = account.text_if_sent(request, "join_code") catch _ { none }
+  if not settings.Given<Door>.get().admits(code) {
+    fail error.forbidden("the join code is missing or wrong", code: "bad_join_code")
+  }
+
   members.sign_up_by_name(request, database)
 }
 

@@ -12,6 +12,7 @@ import server/saved_state
 import ./accounts
 import ./calendar
 import ./draft_routes
+import ./join_code
 import ./league_routes
 import ./manager_routes
 import ./privacy
@@ -41,12 +42,15 @@ fn main() {
   host = settings.host("HOST") else "127.0.0.1"
   port = settings.port("PORT") else 8080
   schedule = calendar.from_settings()
+  door = join_code.from_settings()
 
   http_config = http.Config { max_body: 65_536, logged_params: ["league_id", "trade_id"] }
 
   // Check the settings first, since opening the data may upgrade it, and that can't be undone.
   http_config.validate(host)
-  with saved_state.Store = database.open(), settings.Given = settings.give(schedule) {
+  with saved_state.Store = database.open(),
+      settings.Given = settings.give(schedule),
+      settings.Given = settings.give(door) {
     cores.each(config.core_count(port), _ => {
       http.serve(
         host,

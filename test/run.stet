@@ -84,7 +84,22 @@ fn read_teams(api: web.Client, league: Str) -> List<Team> {
   List.filled_by(team_count, at => api.get_json<Team>("/leagues/{league}/teams/{at + 1}"))
 }
 
+// A scene can't test this, since it takes an empty variable for one that isn't set.
+fn check_empty_join_code() {
+  program = settings.program("PROGRAM") else panic("PROGRAM isn't set")
+  options = exec.Start {
+    env: [exec.Variable { name: "JOIN_CODE", value: "" }],
+    overrides: exec.any_environment(),
+  }
+
+  if exec.run(program, options, timeout: 30s).status is not :exited(2) {
+    panic("an empty JOIN_CODE wasn't refused")
+  }
+}
+
 fn main() {
+  check_empty_join_code()
+
   var server = start("7d")
   managers = List.filled_by(team_count, at => sign_up("manager{at + 1}"))
   api = managers[0]
