@@ -26,14 +26,18 @@ pub fn add_routes(edit router: http.Router<Text>) {
 // server/members limits these two itself. Give any other route that lets anyone write a rate limit
 // (`stet doc http.Limit`).
 fn join(_: Anyone<NoLimit>, request: Request) -> Response {
-  // This comes first, so that a stranger can't learn which names are taken. A code that can't be
-  // read counts as missing.
+  require_join_code(request)  // This comes first, so a stranger can't learn which names are taken.
+  members.sign_up_by_name(request, database)
+}
+
+fn require_join_code(request: Request) {
+  claim if succeeds { Door.admits returned true }
+
+  // A code that can't be read counts as missing.
   code = account.text_if_sent(request, "join_code") catch _ { none }
   if not settings.Given<Door>.get().admits(code) {
     fail error.forbidden("the join code is missing or wrong", code: "bad_join_code")
   }
-
-  members.sign_up_by_name(request, database)
 }
 
 fn log_in(_: Anyone<NoLimit>, request: Request) -> Response {

@@ -21,6 +21,10 @@ import ./season_routes
 import ./state { database }
 import ./trade_routes
 
+// Nobody signs up unless the door has admitted the code in their own request. package.stet rules
+// out server/members' other ways to make an account.
+claim before members.sign_up_by_name(request, _) { accounts.require_join_code(request) returned _ }
+
 fn add_routes(edit router: http.Router<Text>) {
   accounts.add_routes(edit router)
   league_routes.add_routes(edit router)
