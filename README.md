@@ -107,6 +107,8 @@ These are the salary rules, with the value that each takes if it's left out:
   drafts turn out, and no longer depends on a draft that has been held.
 - Only a team's manager accepts for it, a trade is completed only once all its teams have, and its
   terms never change.
+- An offer starts out belonging to nobody but its teams' managers, and never gains anyone. That rules
+  out a team's later managers, and one who leaves and comes back.
 - Outside a season, players and picks change hands only in a completed trade. A trade that's saved
   as completed is saved with all of its moves, and no others.
 - A season's report never changes while its league is open.
@@ -132,15 +134,21 @@ These are the salary rules, with the value that each takes if it's left out:
 **Proved of the GET routes under a league,** refusals included:
 - An outsider gets the same 404 from each, whether or not the league exists.
 - A draft board makes no difference to any reply, except to its team's manager.
-- An offer that isn't completed makes no difference to anyone but its teams' managers, who include
-  anyone that takes one of those teams over. For the list of trades, it's only proved that the offer
+- An offer that isn't completed makes no difference to anyone but those that it belongs to, who have
+  managed one of its teams since it was made. For the list of trades, it's only proved that the offer
   isn't on it.
+
+**Proved of sign-up:** every sign-up has passed the join code's check, which accepts just the exact
+code, or anything if the server has none. package.stet rules out server/members' other ways to make
+an account.
 
 **Where the proofs stop:**
 - They trust the store to keep what it's given, and say nothing of a call that panics. A change that
   panics saves nothing.
 - Those on saved players and picks show that an empty store starts out right and that every change
   keeps it so. They don't test data as it's loaded.
+- In data from before appointments were recorded, a sitting manager is taken to have been there for
+  all of their team's offers.
 - Those on secrets trust each handler to pass on the real caller, cover the routes that are listed
   in src/privacy.stet, and say nothing of timing.
 
@@ -158,7 +166,11 @@ These are the salary rules, with the value that each takes if it's left out:
 - That the weekly job saves the season that was played, and that a manager's open trades end when
   they leave.
 - That writes, `GET /leagues` and the paging of trades give no secret away. The replies that go to
-  a rival, the commissioner and a former manager are compared with and without the secrets.
+  a rival, the commissioner, a former manager and a successor are compared with and without the
+  secrets.
+- That managers who stay go on seeing their offers.
+- That the join code is read rightly from the setting and the request, that a refusal doesn't show
+  whether a name is taken, and that the code is in no reply, log or file.
 - That `in_words` and `settled` show conditions rightly.
 - That a rookie joins the slot's owner, and that a season loses track of nobody. Also games, lottery
   odds, draft boards, aging and who is cut.
