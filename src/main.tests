@@ -1,5 +1,4 @@
 // These tests run the real server on a simulated network, disk and clock.
-import arrays
 import json
 import tasks
 import server/access_test { Customer }
@@ -592,9 +591,17 @@ data Club {
 }
 
 fn open_club() -> Club {
-  [ann, bo, cy, di, eve] = arrays.map(["ann", "bo", "cy", "di", "eve"], name => sign_up(name))
+  ann = sign_up("ann")
   path = "/leagues/{ann.post("/leagues", `{"name":"Club","teams":5}`).text_at("id")}"
-  club = Club { path, ann, bo, cy, di, eve }
+  club = Club {
+    path,
+    ann,
+    bo: sign_up("bo"),
+    cy: sign_up("cy"),
+    di: sign_up("di"),
+    eve: sign_up("eve"),
+  }
+
   for at, manager in [club.bo, club.cy, club.di] { club.appoint(manager, at + 2) }
   club
 }
