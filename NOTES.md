@@ -6,19 +6,22 @@ None.
 ## What must always hold
 1. A trade happens for all its teams or for none, and moves just what it says.
 2. Nothing of mine is traded unless my team's manager agreed to that very trade.
-3. Every roster is within the salary rules, after a trade and at any other time.
+3. Every roster, with its dead money, is within the salary rules, after a trade and at any other time.
 4. No pick is promised twice under conditions that could both come true.
 5. Every draft slot ends with exactly one owner, who is the one that it was promised to. A draft has
    each of its picks once, and a protected pick conveys once at most.
 6. A week's season is played once, and its results never change.
 7. Outsiders see nothing of my league, and rivals see neither my draft board nor my offers to others.
 8. I see every pick that my team owns or owes, each with its true conditions.
-9. A player is on one roster at most, and on it once.
+9. A player is in one place at most, and there once: a roster, the pool or the prospects.
 10. A trade that breaks none of the league's rules or limits is allowed.
 11. A change to a league edits no other, so none grows with the number of leagues.
 12. An offer that isn't completed is seen only by those who managed its teams when it was made.
     There's no exception.
 13. On a server with a join code, nobody gets an account without that code.
+14. My team releases a player, camp's cuts aside, or signs a free agent only as its manager asked,
+    and on just those terms.
+15. Nobody else, even the commissioner or my successor, learns anything of my bids but the signings.
 
 ## Other rules
 **Accounts**
@@ -35,8 +38,8 @@ None.
   fewer, to stay under the cap.
 - A member manages at most one team in a league, and the commissioner may be one of them.
 - A new invitation replaces the team's last one.
-- When a manager leaves, the team keeps what it owns and owes. Its board is erased, and its open
-  trades are called off.
+- When a manager leaves, the team keeps what it owns and owes. Its board and its bids are erased, and
+  its open trades are called off.
 - When a commissioner deletes their account, the manager of the lowest-numbered team takes over, and
   unused invitations end. With no manager left, the league is closed.
 - A member can't found a league while they run 20.
@@ -87,4 +90,35 @@ None.
 - After the draft, each roster is cut to fit the rules, with two places open if `min_players` allows.
   First-round rookies are kept first, and then the best players that the team can pay. Journeymen
   fill a short roster.
-- There's no free agency, and managers can't release players. Whoever is cut leaves the league.
+
+**Releases and dead money**
+- A released player joins the pool at once. Offers that name him stay open, but can't be accepted.
+- Half his salary, rounded down, stays on the payroll as dead money for each season that his contract
+  had left, counting this one, wherever he goes. A cut at camp leaves none.
+- Dead money counts toward both caps, in trades, signings, camp and changes of rules. It can't be
+  traded, and isn't salary sent out.
+- If next season's hard cap can't cover a team's remaining dead money and `min_players` minimum
+  salaries, camp forgives all of that team's dead money.
+- A team may trade for a player that it's still paying. If it releases him again, it has two entries.
+
+**Free agents**
+- The pool starts empty. Released players, those cut at camp and undrafted prospects join it.
+- A free agent asks half of what a renewal would pay him, and at least $1,000,000.
+- One who goes unsigned in an auction ages that season, and may retire. Unsigned in two running, he
+  leaves the league. Neither is in `departures`. If he signs and is let go again, the count restarts.
+- An undrafted prospect doesn't age in the season of his draft, just as a rookie doesn't.
+- A list has at most 20 bids, each for 1 to 4 seasons and $1,000,000 to $60,000,000. Each is for a
+  different free agent, at his asking price or more, and not for one that the team is still paying.
+- A list that's wrong in several ways gets the first of 404, 403, 400 and 409. Of the 409s, it gets
+  its first bad bid's, in the order `not_a_free_agent`, `below_asking`, `still_paying`.
+- A bid reserves nothing, and the team needn't have room for it yet. Bids are erased when the season
+  is played.
+- The auction comes before the games, under that season's rules. Free agents come up by highest
+  rating and then lowest id, and each signs for the best bid that its team can honor at that moment.
+- A team can honor a bid that leaves it within `max_players` and the hard cap. If it would be left
+  over the soft cap, the salary must also be exactly $1,000,000.
+- The highest salary is best. Ties go to more seasons, then the lower payroll at that moment, then
+  the lower team number.
+- A signed player is like any other. His seasons count this one, and he may be cut at its camp.
+- Repeating a release or a list of bids under its `idempotency-key` gets the first reply only while
+  the caller manages a team in the league.
