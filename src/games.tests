@@ -34,7 +34,7 @@ test "every team plays as many games, and the playoffs leave one champion" (
 }
 
 test "a team that's four points better wins about 70% of its games" {
-  rosters = Rosters(Rules {}, Map.of_pairs([(1, all_rated(66)), (2, all_rated(70))]))
+  rosters = Rosters(Rules {}, Map.of_pairs([(1, all_rated(66)), (2, all_rated(70))]), Map())
   var rng = random.new(1), wins = 0
   for _ in 0..100 {
     wins += play_season(rosters, edit rng).sum(it => if it.team == 2 { it.wins } else { 0 })

@@ -169,7 +169,9 @@ fn has_consent(league: League, was: Trade?, now: Trade, user_id: Str) -> Bool {
 }
 
 fn keeps_assets(was: League, now: League) -> Bool {
-  now.rosters.by_team == was.rosters.by_team and now.picks == was.picks
+  now.rosters.by_team == was.rosters.by_team
+    and now.rosters.dead_money == was.rosters.dead_money
+    and now.picks == was.picks
 }
 
 fn completes_a_trade(before: State, after: State, league_id: Str) -> Bool {

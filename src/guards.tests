@@ -2,7 +2,7 @@
 // rule were weakened or removed.
 import random
 import server/saved_state
-import ./helpers { ring, roomy, sample_league }
+import ./helpers { owed, ring, roomy, sample_league }
 import ./league { PickId }
 import ./pick_moves { PickMove }
 import ./salary { Rosters, Rules }
@@ -73,7 +73,9 @@ test "only its commissioner sets a league's rules" {
   expect is_allowed(user, state => state.change_league(it => it.next_rules = rules))
     == (user == "cam")
   expect is_allowed(user, state => state.change_league(league => {
-    league.rosters = Rosters(rules, league.rosters.by_team) catch _ { panic("they're looser") }
+    league.rosters = Rosters(rules, league.rosters.by_team, league.rosters.dead_money) catch _ {
+      panic("they're looser")
+    }
   })) == (user == "cam")
 }
 
@@ -146,6 +148,16 @@ test "not even the commissioner moves players or picks without a trade" {
   expect not is_allowed("cam", state => state.change_league(league => {
     traded = ring(league).applied_to(league) catch _ { panic("it's a fair trade") }
     if keeps_players { league.picks = traded.picks } else { league.rosters = traded.rosters }
+  }))
+}
+
+test "not even the commissioner gives a team dead money" {
+  expect not is_allowed("cam", state => state.change_league(league => {
+    league.rosters = Rosters(roomy, league.rosters.by_team, Map.of_pairs([
+      (1, [owed(1)]),
+    ])) catch _ {
+      panic("there's room")
+    }
   }))
 }
 

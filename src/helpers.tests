@@ -5,7 +5,7 @@ import ./league { League, PickId, TeamCount }
 import ./pick_moves { PickMove }
 import ./player_moves { PlayerMove }
 import ./players { Player }
-import ./salary { Rules }
+import ./salary { DeadMoney, Rules }
 import ./trades { Deal }
 
 // A new league, run by Cam, in which Ann, Bo and Di manage teams 1, 2 and 3.
@@ -30,6 +30,11 @@ pub fn paid(millions: [Int], first_id: Int = 101) -> List<Player> {
     salary: millions[at] * 1_000_000,
     seasons_left: 2,
   })
+}
+
+// Dead money of this many millions a season.
+pub fn owed(millions: Int, seasons_left: Int = 2) -> DeadMoney {
+  DeadMoney { player: 999, amount: millions * 1_000_000, seasons_left }
 }
 
 pub const roomy = Rules { hard_cap: 900_000_000, soft_cap: 900_000_000 }

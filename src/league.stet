@@ -76,18 +76,18 @@ pub fn League.new(
     issue_picks(edit picks, 1 + ahead, team_count)
   }
 
-  rosters = Rosters(rules, by_team) catch _ { panic("camp keeps to the rules") }
+  rosters = Rosters(rules, by_team, Map()) catch _ { panic("camp keeps to the rules") }
   prospects = invent_prospects(edit newcomers, team_count, edit rng)
   League { name, commissioner, teams, season: 1, plays_at, rosters, picks, prospects, newcomers }
 }
 
 fn starting_roster(rules: Rules, edit newcomers: Newcomers, edit rng: Rng) -> List<Player> {
-  claim rules.allow(result) and newcomers.gave_all(old newcomers, result)
+  claim rules.allow(result, []) and newcomers.gave_all(old newcomers, result)
 
   var invited = List<Player>()
   for rating in starting_ratings { invited.push(newcomers.veteran(edit rng, rating)) }
 
-  rules.hold_camp(players.by_worth(invited), edit newcomers, edit rng)
+  rules.hold_camp(players.by_worth(invited), [], edit newcomers, edit rng)
 }
 
 // There are a few to spare, so that even the last slot has a choice.

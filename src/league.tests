@@ -15,7 +15,7 @@ test "a team whose first players are costly starts with fewer, to stay under the
   rosters = League("Test", "cam", 4, Rules {}, Moment.epoch(), edit rng).rosters
   short = rosters.by_team.values().filter(roster => roster.size < 13)
   expect short.map(roster => roster.size) == [11]
-  expect 139_000_000 < salary.payroll(short[0]) <= 140_000_000
+  expect 139_000_000 < salary.salaries(short[0]) <= 140_000_000
 }
 
 test "a league can be founded under any rules" (rules: Rules, seed: Int) {

@@ -13,7 +13,7 @@ import ./holdings { Holding }
 import ./league { League, Name, TeamCount }
 import ./picks { TeamId }
 import ./players { Player }
-import ./salary { Rules }
+import ./salary { DeadMoney, Rules }
 import ./state { State, database, max_leagues_per_commissioner }
 
 pub fn add_routes(edit router: http.Router<Text>) {
@@ -49,13 +49,12 @@ pub data LeagueView is Json {
 
 fn view(id: Str, league: League, viewer_id: Str, people: Members) -> LeagueView {
   teams = league.teams.map((team, details) => {
-    roster = league.rosters.of(team)
     TeamSummary {
       team,
       name: details.name,
       manager: if details.manager() is some(manager) { people.get(manager)?.name } else { none },
-      players: roster.size,
-      payroll: salary.payroll(roster),
+      players: league.rosters.of(team).size,
+      payroll: league.rosters.payroll_of(team),
     }
   })
 
@@ -121,6 +120,7 @@ pub data TeamView is Json {
   name: Text,
   payroll: Int,
   players: List<Player>,
+  dead_money: List<DeadMoney>,
   owns: List<Holding>,
   owes: List<Holding>,
 }
@@ -140,12 +140,12 @@ fn team_view(league: League, team: TeamId) -> TeamView {
   }
 
   details = error.found(league.teams.get(team))
-  roster = league.rosters.of(team)
   TeamView {
     team,
     name: details.name,
-    payroll: salary.payroll(roster),
-    players: roster.sorted_by(player => -player.rating),
+    payroll: league.rosters.payroll_of(team),
+    players: league.rosters.of(team).sorted_by(player => -player.rating),
+    dead_money: league.rosters.dead_money_of(team),
     owns: holdings.owned_by(league, team),
     owes: holdings.owed_by(league, team),
   }

@@ -75,6 +75,7 @@ test "a new team has players, owns ten picks and owes none" with scenarios {
     expect team.int_at("players.size") == 13
     expect team.int_at("payroll")
       == List.filled_by(13, at => team.int_at("players.{at}.salary")).sum()
+    expect team.json_at("dead_money") == "[]"
     expect team.int_at("owns.size") == 10 and team.int_at("owes.size") == 0
     expect team.json_at("owns.0.pick") == `{"team":4,"season":1,"round":1}`
     expect cam.get("/leagues/{id}/teams/5").status() == 404

@@ -2,7 +2,7 @@
 import json { Json }
 import ./picks { TeamId }
 import ./players { Player, PlayerId, copies }
-import ./salary { Rosters, Rules, RulesBroken, are_distinct, payroll }
+import ./salary { Rosters, Rules, RulesBroken, are_distinct, cost, payroll, salaries }
 
 pub data PlayerMove is Json { player: PlayerId, from: TeamId, to: TeamId }
 
@@ -53,8 +53,8 @@ pub spec fn salaries_match(
   team: TeamId,
   after: [Player],
 ) -> Bool {
-  was = before.on(team).sum(player => player.salary)
-  now = after.sum(player => player.salary)
+  was = cost(before.on(team), before.dead_money.get(team) else [])
+  now = cost(after, before.dead_money.get(team) else [])
   sent = before.on(team)
     .sum(player => if moves.any(move => move.player == player.id and move.from == team) {
       player.salary
@@ -84,7 +84,7 @@ pub spec fn sent_to(before: Rosters, moves: [PlayerMove], team: TeamId) -> [Play
 pub spec fn are_fair(before: Rosters, moves: [PlayerMove]) -> Bool {
   are_available(before, moves)
     and (every team, _ in before.by_team {
-      before.rules.allow(would_have(before, moves, team))
+      before.rules.allow(would_have(before, moves, team), before.dead_money.get(team) else [])
         and salaries_match(before, moves, team, would_have(before, moves, team))
     })
 }
@@ -93,7 +93,9 @@ pub spec fn are_fair(before: Rosters, moves: [PlayerMove]) -> Bool {
 pub fn rosters_after(before: Rosters, moves: [PlayerMove]) -> Rosters {
   claim succeeds == are_fair(before, moves)
   claim if succeeds {
-    are_available(before, moves) and result.rules == before.rules
+    are_available(before, moves)
+      and result.rules == before.rules
+      and identical(result.dead_money, before.dead_money)
   }
 
   claim if succeeds {
@@ -125,7 +127,7 @@ pub fn rosters_after(before: Rosters, moves: [PlayerMove]) -> Rosters {
     before.by_team.get(move.from) is some(was) and copies(was, move.player) > 0
   }
 
-  after = Rosters(before.rules, all_rosters_after(before, moves))
+  after = Rosters(before.rules, all_rosters_after(before, moves), before.dead_money)
   for team, roster in after.by_team {
     if not is_matched(before, moves, team, roster) {
       fail RulesBroken { team, breach: :salaries_unmatched }
@@ -238,7 +240,8 @@ fn arrivals(before: Rosters, moves: [PlayerMove], team: TeamId) -> List<Player> 
 fn is_matched(before: Rosters, moves: [PlayerMove], team: TeamId, after: [Player]) -> Bool {
   claim result == salaries_match(before, moves, team, after)
 
-  sent = payroll(before.of(team).filter(player => is_sent(player, team, moves)))
-  received = payroll(after) - (payroll(before.of(team)) - sent)
-  payroll(after) <= before.rules.soft_cap or received * 100 <= sent * before.rules.match_percent
+  sent = salaries(before.of(team).filter(player => is_sent(player, team, moves)))
+  received = salaries(after) - (salaries(before.of(team)) - sent)
+  payroll(after, before.dead_money_of(team)) <= before.rules.soft_cap
+    or received * 100 <= sent * before.rules.match_percent
 }

@@ -1,12 +1,16 @@
-import ./helpers { paid }
+import ./helpers { owed, paid }
 
 // Three teams. Team 1's players are 100 to 105, and so on, and each team's first is paid most.
-fn rosters(rules: Rules) -> Rosters {
-  Rosters(rules, Map.of_pairs([
-    (1, paid([20, 1, 1, 1, 1, 1], first_id: 100)),
-    (2, paid([25, 1, 1, 1, 1, 1], first_id: 200)),
-    (3, paid([26, 1, 1, 1, 1], first_id: 300)),
-  ]))
+fn rosters(rules: Rules, dead_money: salary.DeadMoneyByTeam = Map()) -> Rosters {
+  Rosters(
+    rules,
+    Map.of_pairs([
+      (1, paid([20, 1, 1, 1, 1, 1], first_id: 100)),
+      (2, paid([25, 1, 1, 1, 1, 1], first_id: 200)),
+      (3, paid([26, 1, 1, 1, 1], first_id: 300)),
+    ]),
+    dead_money,
+  )
 }
 
 const loose = Rules { hard_cap: 50_000_000, soft_cap: 50_000_000, min_players: 5, max_players: 7 }
@@ -52,7 +56,7 @@ test "every team has to end within the rules" {
 
 test "a team that ends over the soft cap takes back at most 125% of what it sends" {
   matched = rosters(Rules { ..loose, soft_cap: 29_000_000 })
-  expect payroll(rosters_after(matched, [send(100, 2), send(200, 1)]).of(1)) == 30_000_000
+  expect rosters_after(matched, [send(100, 2), send(200, 1)]).payroll_of(1) == 30_000_000
   expect rosters_after(matched, [send(100, 3), send(300, 1)]) fails RulesBroken {
     team: 1,
     breach: :salaries_unmatched,
@@ -60,17 +64,33 @@ test "a team that ends over the soft cap takes back at most 125% of what it send
 
   // Ending right at the soft cap isn't over it.
   at_the_cap = rosters(Rules { ..loose, soft_cap: 31_000_000 })
-  expect payroll(rosters_after(at_the_cap, [send(100, 3), send(300, 1)]).of(1)) == 31_000_000
+  expect rosters_after(at_the_cap, [send(100, 3), send(300, 1)]).payroll_of(1) == 31_000_000
+}
+
+test "dead money counts toward the soft cap, isn't salary sent out, and stays with its team" {
+  before = rosters(Rules { ..loose, soft_cap: 31_000_000 }, Map.of_pairs([(1, [owed(10)])]))
+  expect rosters_after(before, [send(100, 3), send(300, 1)]) fails RulesBroken {
+    team: 1,
+    breach: :salaries_unmatched,
+  }
+
+  expect rosters_after(before, [send(100, 2), send(200, 1)]).dead_money == before.dead_money
 }
 
 type Side = Int where 1 <= it <= 3
 type Spot = Int where 0 <= it <= 5
 type Millions = Int where 31 <= it <= 60
+type DeadMillions = Int where 0 <= it <= 6
 data Wish { from: Side, spot: Spot, to: Side }
 
 // The claims say nothing of a call that panics, so this also makes the trades.
-test "players move just if plain arithmetic allows it" (wishes: [Wish?; 4], hard_cap: Millions) {
-  before = rosters(Rules { ..loose, hard_cap: hard_cap * 1_000_000, soft_cap: 29_000_000 })
+test "players move just if plain arithmetic allows it" (
+  wishes: [Wish?; 4],
+  hard_cap: Millions,
+  dead: DeadMillions,
+) {
+  rules = Rules { ..loose, hard_cap: hard_cap * 1_000_000, soft_cap: 29_000_000 }
+  before = rosters(rules, Map.of_pairs([(1, [owed(dead)])]))
   moves = wishes.filter_map(wish => wish).map(wish => send(wish.from * 100 + wish.spot, wish.to))
   pay = Map.of(before.by_team.values().flat_map(it => it), it => (it.id, it.salary / 1_000_000))
   is_allowed = moves.all(move => pay.has(move.player))
@@ -79,7 +99,7 @@ test "players move just if plain arithmetic allows it" (wishes: [Wish?; 4], hard
       sent = moves.filter(move => move.from == team).filter_map(move => pay.get(move.player))
       taken = moves.filter(move => move.to == team).filter_map(move => pay.get(move.player))
       size = before.of(team).size - sent.size + taken.size
-      total = payroll(before.of(team)) / 1_000_000 - sent.sum() + taken.sum()
+      total = [25 + dead, 30, 30][team - 1] - sent.sum() + taken.sum()
       5 <= size <= 7 and total <= hard_cap and (total <= 29 or taken.sum() * 4 <= sent.sum() * 5)
     })
 

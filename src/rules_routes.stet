@@ -17,7 +17,8 @@ fn set_rules(caller: SignedIn<Text>, request: Request, league_id: Str, rules: Ru
   database.write(request, caller, (state, tx) => {
     seat = access.seat(state, tx.user_id, league_id)
     seat.require_commissioner()
-    rosters = explained(() => Rosters(rules, seat.league.rosters.by_team))
+    current = seat.league.rosters
+    rosters = explained(() => Rosters(rules, current.by_team, current.dead_money))
     state.leagues.put(league_id, League { ..seat.league, rosters, next_rules: none })
     http.json_of(200, rules)
   })

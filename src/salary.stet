@@ -27,26 +27,53 @@ pub Rules is Json
 pub type Breach = too_few_players | too_many_players | over_hard_cap | salaries_unmatched
 pub data RulesBroken { team: TeamId, breach: Breach }
 
-pub fn payroll(roster: [Player]) -> Int { roster.sum(player => player.salary) }
-
-pub spec fn Rules.allow(self, roster: [Player]) -> Bool {
-  @min_players <= roster.size <= @max_players and roster.sum(player => player.salary) <= @hard_cap
+// What a team goes on paying, each season, for a player that it released.
+pub data DeadMoney is Json {
+  player: PlayerId,
+  amount: Dollars,
+  seasons_left: Int,  // counting this one
 }
 
-fn Rules.breach_by(self, roster: [Player]) -> Breach? {
-  claim (result is none) == @allow(roster)
+pub fn salaries(players: [Player]) -> Int { players.sum(player => player.salary) }
+
+pub fn payroll(roster: [Player], dead: [DeadMoney]) -> Int {
+  claim result == cost(roster, dead)
+
+  salaries(roster) + dead.sum(entry => entry.amount)
+}
+
+// A payroll, for claims.
+pub spec fn cost(roster: [Player], dead: [DeadMoney]) -> Int {
+  roster.sum(player => player.salary) + dead.sum(entry => entry.amount)
+}
+
+pub spec fn Rules.allow(self, roster: [Player], dead: [DeadMoney]) -> Bool {
+  @min_players <= roster.size <= @max_players and cost(roster, dead) <= @hard_cap
+}
+
+fn Rules.breach_by(self, roster: [Player], dead: [DeadMoney]) -> Breach? {
+  claim (result is none) == @allow(roster, dead)
 
   if roster.size < @min_players { return :too_few_players }
   if roster.size > @max_players { return :too_many_players }
-  if payroll(roster) > @hard_cap { return :over_hard_cap }
+  if payroll(roster, dead) > @hard_cap { return :over_hard_cap }
   none
 }
 
-// A league's players, by team. Every roster is within the rules.
-pub type Rosters { pub readonly rules: Rules, pub readonly by_team: Map<TeamId, List<Player>> }
-  claim every _, roster in @by_team {
+// Each team's entries, oldest first. A team that has none may be left out.
+pub type DeadMoneyByTeam = Map<TeamId, List<DeadMoney>>
+
+// A league's players, by team. Every roster, with its dead money, is within the rules.
+pub type Rosters {
+  pub readonly rules: Rules,
+  pub readonly by_team: Map<TeamId, List<Player>>,
+  pub readonly dead_money: DeadMoneyByTeam = Map(),
+}
+  claim every team, roster in @by_team {
     @rules.min_players <= roster.size <= @rules.max_players
-      and roster.sum(player => player.salary) <= @rules.hard_cap
+      and roster.sum(player => player.salary)
+          + (@dead_money.get(team) else []).sum(entry => entry.amount)
+        <= @rules.hard_cap
   }
 
 pub Rosters is store.Row
@@ -62,17 +89,26 @@ pub spec fn are_distinct(by_team: Map<TeamId, List<Player>>) -> Bool {
   }
 }
 
-pub fn Rosters.new(rules: Rules, take by_team: Map<TeamId, List<Player>>) -> Rosters {
-  claim succeeds == every _, roster in old by_team { rules.allow(roster) }
+pub fn Rosters.new(
+  rules: Rules,
+  take by_team: Map<TeamId, List<Player>>,
+  dead_money: DeadMoneyByTeam,
+) -> Rosters {
+  claim succeeds
+    == every team, roster in old by_team { rules.allow(roster, dead_money.get(team) else []) }
   claim if succeeds {
-    result.rules == rules and identical(result.by_team, old by_team)
+    result.rules == rules
+      and identical(result.by_team, old by_team)
+      and identical(result.dead_money, dead_money)
   }
 
   for team, roster in by_team {
-    if rules.breach_by(roster) is some(breach) { fail RulesBroken { team, breach } }
+    if rules.breach_by(roster, dead_money.get(team) else []) is some(breach) {
+      fail RulesBroken { team, breach }
+    }
   }
 
-  Rosters { rules, by_team }
+  Rosters { rules, by_team, dead_money }
 }
 
 // What `of` gives, for claims, which can't use code that may panic.
@@ -84,6 +120,21 @@ pub fn Rosters.of(self, team: TeamId) -> [Player] {
   @by_team.get(team) else panic("every team has a roster")
 }
 
+pub fn Rosters.dead_money_of(self, team: TeamId) -> [DeadMoney] { @dead_money.get(team) else [] }
+
+pub fn Rosters.payroll_of(self, team: TeamId) -> Int { payroll(@of(team), @dead_money_of(team)) }
+
+// The dead money that a team takes into a season with these rules. If that would leave too little
+// to fill a roster, all of it is forgiven.
+pub fn Rules.carry_over(self, dead: [DeadMoney]) -> List<DeadMoney> {
+  claim @leaves_room_to_fill([], result)
+
+  left = dead
+    .filter(entry => entry.seasons_left > 1)
+    .map(entry => DeadMoney { ..entry, seasons_left: entry.seasons_left - 1 })
+  if payroll([], left) + @min_players * min_salary <= @hard_cap { left } else { [] }
+}
+
 // Camp leaves this many places open, so that a team can take back more players than it sends.
 const open_places = 2
 
@@ -92,10 +143,12 @@ const open_places = 2
 pub fn Rules.hold_camp(
   self,
   invited: [Player],
+  dead: [DeadMoney],
   edit newcomers: Newcomers,
   edit rng: Rng,
 ) -> List<Player> {
-  claim @allow(result)
+  proved require @leaves_room_to_fill([], dead)
+  claim @allow(result, dead)
   claim newcomers.next_id >= old newcomers.next_id
   claim every id: PlayerId {
     copies(result, id) <= copies(invited, id) + Int(newcomers.gave(old newcomers, id))
@@ -105,15 +158,15 @@ pub fn Rules.hold_camp(
   var roster = List<Player>()
   for at, player in invited {
     invariant every id: PlayerId { copies(roster, id) <= copies(invited[..at], id) }
-    invariant roster.size <= places and @leaves_room_to_fill(roster)
+    invariant roster.size <= places and @leaves_room_to_fill(roster, dead)
 
     still_needed = max(@min_players - roster.size - 1, 0)
-    is_affordable = payroll(roster) + player.salary + still_needed * min_salary <= @hard_cap
+    is_affordable = payroll(roster, dead) + player.salary + still_needed * min_salary <= @hard_cap
     if roster.size < places and is_affordable { roster.push(player) }
   }
 
   while roster.size < @min_players {
-    invariant roster.size <= places and @leaves_room_to_fill(roster)
+    invariant roster.size <= places and @leaves_room_to_fill(roster, dead)
 
     roster.push(newcomers.journeyman(edit rng))
   }
@@ -121,6 +174,6 @@ pub fn Rules.hold_camp(
   roster
 }
 
-spec fn Rules.leaves_room_to_fill(self, roster: [Player]) -> Bool {
-  roster.sum(player => player.salary) + max(@min_players - roster.size, 0) * min_salary <= @hard_cap
+pub spec fn Rules.leaves_room_to_fill(self, roster: [Player], dead: [DeadMoney]) -> Bool {
+  cost(roster, dead) + max(@min_players - roster.size, 0) * min_salary <= @hard_cap
 }

@@ -11,7 +11,7 @@ import ./league {
 }
 import ./picks { Pick, TeamId, given }
 import ./players { Player, PlayerId, copies }
-import ./salary { Rosters, are_distinct }
+import ./salary { DeadMoneyByTeam, Rosters, are_distinct }
 
 // A promise that depended on this season's draft, as it stood before.
 pub data Settlement is Json { promise: Holding, was_met: Bool }
@@ -205,6 +205,7 @@ fn renew_rosters(edit league: League, selections: [Selection], edit rng: Rng) ->
 
   rules = league.next_rules else league.rosters.rules
   var by_team = Map<TeamId, List<Player>>(), departures = List<Departure>()
+  var dead_money = DeadMoneyByTeam()
   spec is_valid = league.has_distinct_players() and are_prospects(selections, league.prospects)
   spec start = league.newcomers
   for team, roster in league.rosters.by_team {
@@ -224,7 +225,8 @@ fn renew_rosters(edit league: League, selections: [Selection], edit rng: Rng) ->
     invariant if is_valid { are_distinct(by_team) }
 
     invited = invitations(team, roster, selections, edit departures, edit rng)
-    kept = rules.hold_camp(invited, edit league.newcomers, edit rng)
+    dead = rules.carry_over(league.rosters.dead_money_of(team))
+    kept = rules.hold_camp(invited, dead, edit league.newcomers, edit rng)
     for player in invited {
       if not kept.has(player) {
         departures.push(Departure { team, reason: :released, player })
@@ -232,9 +234,10 @@ fn renew_rosters(edit league: League, selections: [Selection], edit rng: Rng) ->
     }
 
     by_team[team] = kept
+    dead_money[team] = dead
   }
 
-  league.rosters = Rosters(rules, by_team) catch _ { panic("camp keeps to the rules") }
+  league.rosters = Rosters(rules, by_team, dead_money) catch _ { panic("camp keeps to the rules") }
   departures
 }
 
