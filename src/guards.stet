@@ -171,6 +171,7 @@ fn has_consent(league: League, was: Trade?, now: Trade, user_id: Str) -> Bool {
 fn keeps_assets(was: League, now: League) -> Bool {
   now.rosters.by_team == was.rosters.by_team
     and now.rosters.dead_money == was.rosters.dead_money
+    and now.pool == was.pool
     and now.picks == was.picks
 }
 

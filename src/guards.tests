@@ -151,7 +151,8 @@ test "not even the commissioner moves players or picks without a trade" {
   }))
 }
 
-test "not even the commissioner gives a team dead money" {
+test "not even the commissioner gives a team dead money, or changes the pool" {
+  expect not is_allowed("cam", state => state.change_league(league => league.pool.fresh.clear()))
   expect not is_allowed("cam", state => state.change_league(league => {
     league.rosters = Rosters(roomy, league.rosters.by_team, Map.of_pairs([
       (1, [owed(1)]),

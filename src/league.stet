@@ -5,6 +5,7 @@ import ./conditions { Lead, Outcome, Position, horizon, max_teams }
 import ./names
 import ./picks { Pick, TeamId }
 import ./players { Newcomers, Player, PlayerId, copies }
+import ./pool { Pool }
 import ./salary { Rosters, Rules, are_distinct }
 
 pub const rounds = 2
@@ -39,6 +40,7 @@ pub data League {
   prospects: List<Player>,    // for this season's draft
   newcomers: Newcomers,
   last_appointment: Int = 0,
+  pool: Pool = Pool {},
 }
 
 // Every team starts with players near these ratings, as far as the rules allow.
@@ -141,13 +143,16 @@ pub spec fn are_known(by_team: Map<TeamId, List<Player>>, newcomers: Newcomers) 
   every _, roster in by_team, id: PlayerId { id < newcomers.next_id or copies(roster, id) == 0 }
 }
 
-// A player is in one place at most: on one roster once, or among the prospects once.
+// A player is in one place at most: on one roster, in the pool or among the prospects, and there
+// once.
 pub spec fn League.has_distinct_players(self) -> Bool {
   are_distinct(@rosters.by_team)
     and are_known(@rosters.by_team, @newcomers)
-    and (every id: PlayerId { copies(@prospects, id) <= Int(id < @newcomers.next_id) })
+    and (every id: PlayerId {
+      copies(@prospects, id) + @pool.times(id) <= Int(id < @newcomers.next_id)
+    })
     and (every _, roster in @rosters.by_team, id: PlayerId {
-      copies(roster, id) + copies(@prospects, id) <= 1
+      copies(roster, id) + copies(@prospects, id) + @pool.times(id) <= 1
     })
 }
 

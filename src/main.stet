@@ -12,6 +12,7 @@ import server/saved_state
 import ./accounts
 import ./calendar
 import ./draft_routes
+import ./free_agent_routes
 import ./join_code
 import ./league_routes
 import ./manager_routes
@@ -32,6 +33,7 @@ fn add_routes(edit router: http.Router<Text>) {
   rules_routes.add_routes(edit router)
   trade_routes.add_routes(edit router)
   draft_routes.add_routes(edit router)
+  free_agent_routes.add_routes(edit router)
   season_routes.add_routes(edit router)
   router.health("/healthz", () => true)
 }

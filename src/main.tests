@@ -8,6 +8,7 @@ import server/scenarios {
   count_writes_containing, day, kill, move_clock, run_command, start, stored_rows, wait,
 }
 import server/two_worlds
+import ./free_agent_routes { FreeAgent, FreeAgents }
 import ./seasons { Report }
 import ./trade_routes { Trades }
 import ./trades { Status }
@@ -516,6 +517,25 @@ test "a season's report is only for those in the league" with scenarios {
     readers = [office.cam, office.ann, office.di, other.cam, anonymous()]
     expect readers.map(it => it.get("{office.path}/seasons/1").status())
       == [200, 200, 404, 404, 401]
+  })
+}
+
+fn free_agents(viewer: TestClient, path: Str) -> List<FreeAgent> {
+  json.decode<FreeAgents>(viewer.get("{path}/free-agents").body).free_agents
+}
+
+test "the pool starts empty, and takes in those who are cut or undrafted" with scenarios {
+  with_server(() => {
+    Office { path, cam, ann, .. } = open_office()
+    expect ann.get("{path}/free-agents").body == `{"free_agents":[]}`
+    expect sign_up("eve").get("{path}/free-agents").status() == 404
+
+    skip(week)
+    report = json.decode<Report>(ann.get("{path}/seasons/1").body)
+    cut = report.departures.filter(it => it.reason is :released).map(it => it.player.id)
+    listed = free_agents(cam, path)
+    expect listed.size == cut.size + 4 and Set.of(listed.map(it => it.id)).has_all(Set.of(cut))
+    expect listed.map(it => (-it.rating, it.id)).is_sorted()
   })
 }
 

@@ -30,6 +30,15 @@ pub spec fn copies(players: [Player], id: PlayerId) -> Int {
   players.count(player => player.id == id)
 }
 
+// The players who aren't among `others`.
+pub fn without(players: [Player], others: [Player]) -> List<Player> {
+  claim every id: PlayerId {
+    copies(result, id) == if copies(others, id) == 0 { copies(players, id) } else { 0 }
+  }
+
+  players.filter(player => not others.any(other => other.id == player.id))
+}
+
 // What a new contract costs. Stars cost far more than their share of the ratings.
 pub fn market_salary(rating: Rating) -> Salary {
   above_bench = max(rating - 55, 0)

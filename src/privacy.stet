@@ -4,6 +4,7 @@ import error
 import server/members { Members }
 import ./draft { Board }
 import ./draft_routes { Prospects, Ranking }
+import ./free_agent_routes { FreeAgents }
 import ./league { League }
 import ./league_routes { LeagueView, TeamView }
 import ./picks { TeamId }
@@ -19,6 +20,7 @@ pub type Page =
   | team(TeamId)
   | prospects
   | board
+  | free_agents
   | report(Int)
   | trade(Text)
   | trades(Wanted)
@@ -30,6 +32,7 @@ type Reply =
   | team(TeamView)
   | prospects(Prospects)
   | board(Ranking)
+  | free_agents(FreeAgents)
   | report(Report)
   | trade(TradeView)
   | trades(Trades)
@@ -43,6 +46,7 @@ fn reply_to(get: Get, state: State) -> Reply {
       :team(team) => :team(league_routes.team_for(state, viewer, id, team))
       :prospects => :prospects(draft_routes.prospects_for(state, viewer, id))
       :board => :board(draft_routes.board_for(state, viewer, id))
+      :free_agents => :free_agents(free_agent_routes.free_agents_for(state, viewer, id))
       :report(season) => :report(season_routes.report_for(state, viewer, id, season))
       :trade(trade_id) => :trade(trade_routes.trade_for(state, viewer, id, trade_id))
       :trades(wanted) => :trades(trade_routes.trades_for(state, viewer, id, wanted))

@@ -88,8 +88,10 @@ pub fn play(edit league: League, boards: Map<TeamId, Board>, edit rng: Rng) -> R
   selections = draft.choose(draft.all_slots(league.picks, season, order), league.prospects, boards)
 
   settled = settlements(league, order)
-  departures = renew_rosters(edit league, selections, edit rng)
+  (departures, cut) = renew_rosters(edit league, selections, edit rng)
+  undrafted = players.without(league.prospects, selections.map(selection => selection.player))
 
+  league.pool = league.pool.next_season(cut + undrafted, edit rng)
   league.picks = next_picks(league.picks, season, order)
   league.prospects = invent_prospects(edit league.newcomers, team_count, edit rng)
   league.next_rules = none
@@ -186,8 +188,13 @@ fn settlements(league: League, order: [TeamId]) -> List<Settlement> {
   settled
 }
 
-// Ages everyone, adds the rookies, and cuts each roster to fit next season's rules.
-fn renew_rosters(edit league: League, selections: [Selection], edit rng: Rng) -> List<Departure> {
+// Ages everyone, adds the rookies, and cuts each roster to fit next season's rules. Returns all
+// who left a roster, and those of them who were cut.
+fn renew_rosters(
+  edit league: League,
+  selections: [Selection],
+  edit rng: Rng,
+) -> (List<Departure>, List<Player>) {
   claim identical(league, League {
     ..old league,
     rosters: league.rosters,
@@ -205,7 +212,7 @@ fn renew_rosters(edit league: League, selections: [Selection], edit rng: Rng) ->
 
   rules = league.next_rules else league.rosters.rules
   var by_team = Map<TeamId, List<Player>>(), departures = List<Departure>()
-  var dead_money = DeadMoneyByTeam()
+  var dead_money = DeadMoneyByTeam(), cut = List<Player>()
   spec is_valid = league.has_distinct_players() and are_prospects(selections, league.prospects)
   spec start = league.newcomers
   for team, roster in league.rosters.by_team {
@@ -227,18 +234,15 @@ fn renew_rosters(edit league: League, selections: [Selection], edit rng: Rng) ->
     invited = invitations(team, roster, selections, edit departures, edit rng)
     dead = rules.carry_over(league.rosters.dead_money_of(team))
     kept = rules.hold_camp(invited, dead, edit league.newcomers, edit rng)
-    for player in invited {
-      if not kept.has(player) {
-        departures.push(Departure { team, reason: :released, player })
-      }
-    }
-
+    left_out = players.without(invited, kept)
+    departures += left_out.map(player => Departure { team, reason: :released, player })
+    cut += left_out
     by_team[team] = kept
     dead_money[team] = dead
   }
 
   league.rosters = Rosters(rules, by_team, dead_money) catch _ { panic("camp keeps to the rules") }
-  departures
+  (departures, cut)
 }
 
 spec fn are_prospects(selections: [Selection], prospects: [Player]) -> Bool {

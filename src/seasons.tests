@@ -26,6 +26,10 @@ test "a season accounts for every player and every slot" (
   expect (everyone(before) + rookies + signed).sorted() == (everyone(league) + gone).sorted()
   expect Set.of(everyone(league) + gone).size == everyone(league).size + gone.size
 
+  cut = report.departures.filter(it => it.reason is :released).map(it => it.player)
+  undrafted = before.prospects.filter(player => not rookies.has(player.id))
+  expect league.pool.in_order() == (cut + undrafted).sorted_by(it => (-it.rating, it.id))
+
   due = before.picks.keys().filter(id => id.season == 1)
   expect report.draft.size == due.size
     and Set.of(report.draft.map(it => it.slot.pick)) == Set.of(due)

@@ -1,0 +1,36 @@
+// The free agents, who are in the league but on no roster.
+import random { Rng }
+import ./players { Player, PlayerId, Salary, copies, market_salary, min_salary }
+
+// A free agent's `salary` and `seasons_left` mean nothing until he signs.
+pub data Pool {
+  fresh: List<Player> = [],        // They've come since the last auction.
+  passed_over: List<Player> = [],  // They went unsigned in it, and the next is their last.
+}
+
+// How many times a player is in the pool.
+pub spec fn Pool.times(self, id: PlayerId) -> Int { copies(@fresh, id) + copies(@passed_over, id) }
+
+pub fn asking(player: Player) -> Salary { max(market_salary(player.rating) / 2, min_salary) }
+
+// By highest rating, and then lowest id.
+pub fn Pool.in_order(self) -> List<Player> {
+  claim every id: PlayerId { copies(result, id) == @times(id) }
+
+  (@fresh + @passed_over).sorted_by(player => (-player.rating, player.id))
+}
+
+// The pool a season on, if all who are in it went unsigned.
+pub fn Pool.next_season(self, arrivals: [Player], edit rng: Rng) -> Pool {
+  claim result.fresh == arrivals
+  claim every id: PlayerId { copies(result.passed_over, id) <= copies(@fresh, id) }
+
+  var passed_over = List<Player>()
+  for at, player in @fresh {
+    invariant every id: PlayerId { copies(passed_over, id) <= copies(@fresh[..at], id) }
+
+    if player.aged(edit rng) is some(older) { passed_over.push(older) }
+  }
+
+  Pool { fresh: arrivals, passed_over }
+}
