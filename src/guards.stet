@@ -3,6 +3,7 @@
 // bug. Where a `proved require` follows a rule, no route or job can break it.
 import server/saved_state { Tx }
 import ./league { League }
+import ./releases
 import ./seasons { Report }
 import ./state { State }
 import ./trades { Deal, Trade }
@@ -63,10 +64,13 @@ pub fn check_change(before: State, after: State, edit tx: Tx) {
     keeps_assets(earlier, later)
       or later.season != earlier.season
       or completes_a_trade(before, after, league_id)
+      or is_own_release(earlier, later, user_id)
   })
 
-  kept_traded =
-    tx.keeps_rule("players and picks change hands only in a trade or a season", is_traded)
+  kept_traded = tx.keeps_rule(
+    "players and picks move only in a trade, a season or a manager's release",
+    is_traded,
+  )
   proved require kept_traded
 
   is_carried_out = after.trades.all_changes(before.trades, (key, _, now) => {
@@ -185,6 +189,14 @@ fn completes_a_trade(before: State, after: State, league_id: Str) -> Bool {
 fn follows_deal(was: League, now: League, deal: Deal) -> Bool {
   expected = deal.applied_to(was) catch _ { return false }
   keeps_assets(expected, now) and now.season == was.season
+}
+
+// The user's own team has released the newest free agent, and nothing else has moved.
+fn is_own_release(was: League, now: League, user_id: Str) -> Bool {
+  team = was.team_of(user_id) else return false
+  player = now.pool.fresh.last() else return false
+  expected = releases.release(was, team, player.id) catch _ { return false }
+  keeps_assets(expected, now)
 }
 
 // Two offers may have the same terms, and one set of moves can't count for both.

@@ -162,6 +162,30 @@ test "not even the commissioner gives a team dead money, or changes the pool" {
   }))
 }
 
+fn League.release_first(edit self, team: Int) {
+  self = releases.release(self, team, @rosters.of(team)[0].id) catch _ { panic("it has enough") }
+}
+
+test "only a team's manager releases its players" {
+  user = each("ann", "bo", "cam", "")
+  expect is_allowed(user, state => state.change_league(it => it.release_first(1)))
+    == (user == "ann")
+}
+
+test "a release is of one player, and leaves his dead money" {
+  expect not is_allowed("ann", state => state.change_league(league => {
+    for _ in 0..2 { league.release_first(1) }
+  }))
+
+  expect not is_allowed("ann", state => state.change_league(league => {
+    dead_money = league.rosters.dead_money
+    league.release_first(1)
+    league.rosters = Rosters(roomy, league.rosters.by_team, dead_money) catch _ {
+      panic("it's less")
+    }
+  }))
+}
+
 // Di's team accepts, and the trade is saved as completed, whatever has moved.
 fn State.mark_completed(edit self, id: Str) {
   @change_trade(id, trade => {

@@ -133,7 +133,7 @@ pub fn team_for(state: State, viewer_id: Str, league_id: Str, team: TeamId) -> T
   team_view(access.seat(state, viewer_id, league_id).league, team)
 }
 
-fn team_view(league: League, team: TeamId) -> TeamView {
+pub fn team_view(league: League, team: TeamId) -> TeamView {
   claim succeeds == league.teams.has(team)
   claim if succeeds {
     result.owns == holdings.owned_by(league, team) and result.owes == holdings.owed_by(league, team)

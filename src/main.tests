@@ -1,5 +1,6 @@
 // These tests run the real server on a simulated network, disk and clock.
 import json
+import random
 import tasks
 import server/access_test { Customer }
 import server/request_search
@@ -8,7 +9,12 @@ import server/scenarios {
   count_writes_containing, day, kill, move_clock, run_command, start, stored_rows, wait,
 }
 import server/two_worlds
+import server/verbs { Verbs }
 import ./free_agent_routes { FreeAgent, FreeAgents }
+import ./league { League }
+import ./league_routes { TeamView }
+import ./players { Player }
+import ./salary { Rosters, Rules }
 import ./seasons { Report }
 import ./trade_routes { Trades }
 import ./trades { Status }
@@ -139,10 +145,9 @@ test "a league outlives its commissioner's account, until nobody is left" with s
   })
 }
 
-// The server, with a limit on the size of a change that a few leagues can reach.
-fn serve_with_small_changes() {
-  (options, schedule) =
-    (saved_state.Options { max_change_bytes: 100_000 }, calendar.from_settings())
+// The server, with other options for its store, and one more route that sets up a known league.
+fn serve_for_tests(options: saved_state.Options) {
+  schedule = calendar.from_settings()
   with saved_state.Store = database.open(options),
       settings.Given = settings.give(schedule),
       settings.Given = settings.give(join_code.from_settings()) {
@@ -152,14 +157,20 @@ fn serve_with_small_changes() {
       http.Config {},
       sign_in,
       http.coded_errors,
-      add_routes,
+      add_routes_for_tests,
       store: database.upkeep(),
     )
   }
 }
 
+fn add_routes_for_tests(edit router: http.Router<Text>) {
+  add_routes(edit router)
+  router.write("POST /known-leagues", found_known_league)
+}
+
+// This has a limit on the size of a change that a few leagues can reach.
 fn small_main() -> u8 {
-  serve_with_small_changes() catch _ { return 1 }
+  serve_for_tests(saved_state.Options { max_change_bytes: 100_000 }) catch _ { return 1 }
   0
 }
 
@@ -341,6 +352,7 @@ test "a write saves no trade but those that it changes" with scenarios {
       cam.new_request("PUT", "{path}/next-rules", `{"hard_cap":400000000}`),
       cam.new_request("DELETE", "/me", ""),
       di.new_request("PUT", "{path}/board", office.board([0])),
+      di.new_request("POST", "{path}/players/{office.benchwarmer(3)}/release", ""),
       di.new_request("POST", "{path}/trades", gift(3)),
       di.new_request("POST", "{another}/accept", ""),
       di.new_request("POST", "{another}/call-off", ""),
@@ -861,6 +873,202 @@ test "however managers come and go, an offer is seen just by those who've stayed
   })
 }
 
+// In a known league, these are team 1's first four players. Each team's ids follow the last's.
+const rated_80 = 1
+const rated_75 = 2
+const rated_70 = 3
+const rated_60 = 4
+
+// All 13 are 25, with three seasons left. The last earns $1,000,000, and team 3 is the cheapest.
+fn known_roster(team: Int) -> List<Player> {
+  ratings = [80, 75, 70, 60, 58, 58, 57, 57, 56, 56, 55, 55, 55]
+  millions = [if team == 3 { 19 } else { 20 }, 12, 8, 2, 2, 2, 2, 2, 2, 2, 2, 2, 1]
+  List.filled_by(13, at => Player {
+    id: (team - 1) * 13 + at + 1,
+    name: "A Player",
+    age: 25,
+    rating: ratings[at],
+    potential: ratings[at],
+    salary: millions[at] * 1_000_000,
+    seasons_left: 3,
+  })
+}
+
+fn found_known_league(caller: http.SignedIn<Text>, request: http.Request) -> http.Response {
+  database.write(request, caller, (state, tx) => {
+    rules = Rules { hard_cap: 400_000_000, soft_cap: 400_000_000 }
+    var rng = random.new(1)
+    league = League("Known", tx.user_id, 4, rules, tx.now + week, edit rng)
+    by_team = Map.of(league.teams.keys(), team => (team, known_roster(team)))
+    rosters = Rosters(rules, by_team, Map()) catch _ { panic("they're within the rules") }
+    id = tx.new_id()
+    state.leagues.insert(id, League { ..league, rosters })
+    http.text(201, id)
+  })
+}
+
+fn main_with_known_leagues() -> u8 {
+  serve_for_tests(saved_state.Options {}) catch _ { return 1 }
+  0
+}
+
+// Here the club's league is a known one of four teams, and Bo, Cy and Di manage the first three.
+fn with_known_club(scenario: fn(Club)) {
+  scenarios.run(main_with_known_leagues, () => {
+    ann = sign_up("ann")
+    club = Club {
+      path: "/leagues/{ann.post("/known-leagues", "").body}",
+      ann,
+      bo: sign_up("bo"),
+      cy: sign_up("cy"),
+      di: sign_up("di"),
+      eve: sign_up("eve"),
+    }
+
+    for at, manager in [club.bo, club.cy, club.di] { club.appoint(manager, at + 1) }
+    scenario(club)
+  })
+}
+
+fn Club.release(self, by: TestClient, player: Int) -> Reply {
+  by.post("{@path}/players/{player}/release", "")
+}
+
+fn Club.bo_releases(self, players: [Int]) {
+  for player in players { expect @release(@bo, player).status() == 200 }
+}
+
+fn Club.team(self, team: Int) -> Reply { @ann.get("{@path}/teams/{team}") }
+
+fn Club.roster(self, team: Int) -> List<Player> { json.decode<TeamView>(@team(team).body).players }
+
+fn Club.pool(self) -> List<Int> { free_agents(@ann, @path).map(it => it.id) }
+
+// Lets a week pass, and returns that season's report.
+fn Club.play(self) -> Report {
+  season = @ann.get(@path).int_at("season")
+  skip(week)
+  json.decode<Report>(@ann.get("{@path}/seasons/{season}").body)
+}
+
+fn Club.set_caps(self, route: Str, hard: Int, soft: Int) -> Reply {
+  @ann.put("{@path}/{route}", json.object().put("hard_cap", hard).put("soft_cap", soft).finish())
+}
+
+fn refusal_in(reply: Reply) -> Text { "{reply.status()} {reply.text_at("error")}" }
+
+fn player_gift(player: Int, from: Int, to: Int) -> Text {
+  move = json.object().put("player", player).put("from", from).put("to", to).finish()
+  `{"players":[` + move + "]}"
+}
+
+test "a released player is in the pool, and half his salary stays until his contract would end"
+    with scenarios {
+  with_known_club(club => {
+    Club { path, ann, bo, eve, .. } = club
+    payroll = club.team(1).int_at("payroll")
+    page = club.release(bo, rated_75)
+    expect page.status() == 200 and page.body == club.team(1).body
+    expect page.int_at("payroll") == payroll - 6_000_000
+    expect ann.get(path).int_at("teams.0.payroll") == payroll - 6_000_000
+    expect page.json_at("dead_money") == `[{"player":2,"amount":6000000,"seasons_left":3}]`
+    expect bo.get("{path}/free-agents").json_at("free_agents")
+      == `[{"id":2,"name":"A Player","age":25,"rating":75,"potential":75,"asking":6500000}]`
+
+    for player in [rated_75, club.roster(2)[0].id] {
+      expect refusal_in(club.release(bo, player)) == "409 not_on_roster"
+    }
+
+    expect refusal_in(club.release(ann, rated_80)) == "403 not_a_manager"
+    expect club.release(eve, rated_80).status() == 404
+    expect eve.get("{path}/free-agents").status() == 404
+
+    for seasons_left in [2, 1] {
+      skip(week)
+      expect club.team(1).int_at("dead_money.0.seasons_left") == seasons_left
+    }
+
+    skip(week)
+    expect club.team(1).json_at("dead_money") == "[]"
+  })
+}
+
+test "releases stop at the smallest roster, and an offer of a released player stays open"
+    with scenarios {
+  with_known_club(club => {
+    id = club.offer(club.bo, player_gift(rated_75, 1, 2))
+    club.bo_releases([rated_75, rated_80, rated_70])
+    expect refusal_in(club.release(club.bo, rated_60)) == "409 too_few_players"
+    expect refusal_in(club.answer(club.cy, id, "accept")) == "409 not_on_roster"
+    expect club.listed(club.cy).get(id) == :open
+  })
+}
+
+test "dead money counts toward both caps, until camp has to forgive it" with scenarios {
+  with_known_club(club => {
+    club.bo_releases([rated_75])
+    payroll = club.team(1).int_at("payroll")
+    expect club.set_caps("rules", payroll - 1, 0).text_at("message")
+      == "team 1 would be over the hard cap"
+    expect club.set_caps("rules", 400_000_000, payroll).status() == 200
+    cheapest = club.roster(2).first_where(it => it.salary == 1_000_000) else panic("there's one")
+    expect refusal_in(club.cy.post("{club.path}/trades", player_gift(cheapest.id, 2, 1)))
+      == "409 salaries_unmatched"
+
+    expect club.set_caps("next-rules", 10_000_000, 10_000_000).status() == 200
+    skip(week)
+    expect club.team(1).json_at("dead_money") == "[]"
+    expect club.roster(1).map(player => player.salary) == List.filled(10, 1_000_000)
+  })
+}
+
+test "a free agent leaves the league after two auctions unsigned, and isn't a departure"
+    with scenarios {
+  with_known_club(club => {
+    club.bo_releases([rated_75])
+    listed = club.ann.get("{club.path}/prospects")
+    prospects = List.filled_by(12, at => listed.int_at("prospects.{at}.id"))
+    first = club.play()
+    undrafted = prospects.filter(id => not first.draft.any(it => it.player.id == id))
+    cut = first.departures.filter(it => it.reason is :released).map(it => it.player.id)
+    expect undrafted.size == 4 and club.pool().sorted() == (undrafted + cut + [rated_75]).sorted()
+    expect free_agents(club.bo, club.path).first_where(it => it.id == rated_75)?.age == 26
+
+    second = club.play()
+    expect not club.pool().has(rated_75) and undrafted.all(id => club.pool().has(id))
+    third = club.play()
+    expect not undrafted.any(id => club.pool().has(id))
+    for departure in first.departures + second.departures + third.departures {
+      expect departure.player.id != rated_75 and not undrafted.has(departure.player.id)
+    }
+  })
+}
+
+test "a player who's released and traded at once goes to one place" with scenarios {
+  with_known_club(club => {
+    id = club.offer(club.bo, player_gift(rated_75, 1, 2))
+    statuses = simulate(only: [], () => tasks.map_index(2, at => {
+      if at == 0 { return club.release(club.bo, rated_75).status() }
+      club.answer(club.cy, id, "accept").status()
+    }))
+
+    is_released = statuses[0] == 200
+    expect statuses.sorted() == [200, 409] and club.pool().has(rated_75) == is_released
+    expect club.roster(2).any(player => player.id == rated_75) == not is_released
+    expect club.team(1).int_at("dead_money.size") == Int(is_released)
+  })
+}
+
+test "a manager who has left can't read their team's page by repeating a release" with scenarios {
+  with_known_club(club => {
+    retrier = club.bo.with_header("idempotency-key", "bo-releases-a-player")
+    first = club.release(retrier, rated_75)
+    expect first.status() == 200 and club.release(retrier, rated_75).body == first.body
+    club.vacate(club.bo, 1)
+    expect club.release(retrier, rated_75).status() == 404
+  })
+}
+
 // The next three are played with their secrets and without them. Then the others try every route,
 // and have to be sent the same bytes in both.
 test "a rival or the commissioner can't tell that there's an offer or a board" with scenarios {
@@ -943,6 +1151,9 @@ fn set_up_customer(name: Str) -> Customer {
   )
 
   expect ann.put("{path}/board", office.board([1, 0])).status() == 200
+
+  // Every league has a player 1. The test would take a number that only one used for its secret.
+  expect ann.post("{path}/players/1/release", "").status() == 200
   for rules in ["rules", "next-rules"] {
     expect cam.put("{path}/{rules}", `{"hard_cap":400000000,"soft_cap":200000000}`).status() == 200
   }

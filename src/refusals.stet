@@ -1,16 +1,19 @@
-// Why a trade or a rule is refused, in words for the caller. 400 means that it could never work,
-// and 409 that it doesn't as the league stands.
+// Why a trade, a release or a rule is refused, in words for the caller. 400 means that it could
+// never work, and 409 that it doesn't as the league stands.
 import error { Error, Sentence }
 import ./conditions { horizon }
 import ./league { PickId }
 import ./pick_moves { BadPickMove, max_shares }
+import ./picks { TeamId }
 import ./player_moves { BadPlayerMove }
+import ./players { PlayerId }
+import ./releases { NotOnRoster }
 import ./salary { RulesBroken }
 import ./trades { BadAnswer, BadDeal }
 
 // Runs `action`, and turns the game's failures into replies.
 pub fn explained<T: Owned>(
-  action: fn() -> T fails BadDeal | BadAnswer | BadPlayerMove | BadPickMove | RulesBroken,
+  action: fn() -> T fails BadDeal | BadAnswer | BadPlayerMove | BadPickMove | NotOnRoster | RulesBroken,
 ) -> T {
   action() catch e {
     fail match e {
@@ -18,6 +21,7 @@ pub fn explained<T: Owned>(
       BadAnswer(it) => of_answer(it)
       BadPlayerMove(it) => of_player_move(it)
       BadPickMove(it) => of_pick_move(it)
+      NotOnRoster(it) => not_on_roster(it.player, it.team)
       RulesBroken(it) => of_broken_rules(it)
     }
   }
@@ -38,10 +42,13 @@ fn of_answer(problem: BadAnswer) -> Error {
   }
 }
 
+fn not_on_roster(player: PlayerId, team: TeamId) -> Error {
+  error.conflict("player {player} isn't on team {team}", code: "not_on_roster")
+}
+
 fn of_player_move(problem: BadPlayerMove) -> Error {
   match problem {
-    :not_on_roster(move) =>
-      error.conflict("player {move.player} isn't on team {move.from}", code: "not_on_roster")
+    :not_on_roster(move) => not_on_roster(move.player, move.from)
     :moved_twice(player) => error.bad_request("player {player} moves twice", code: "moved_twice")
   }
 }
