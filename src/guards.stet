@@ -10,7 +10,7 @@ import ./trades { Deal, Trade }
 
 pub fn check_change(before: State, after: State, edit tx: Tx) {
   // A new table won't compile until it's listed here.
-  State { leagues, trades: _, boards: _, seasons: _, closed: _ } = after
+  State { leagues, trades: _, boards: _, bids: _, seasons: _, closed: _ } = after
   user_id = tx.user_id
 
   // A league's size is limited, but a member may be in any number, and the store refuses a change
@@ -90,6 +90,26 @@ pub fn check_change(before: State, after: State, edit tx: Tx) {
 
   tx.guard_rule("only a team's manager ranks its prospects", is_own_board)
 
+  is_own_bid = after.bids.all_changes(before.bids, ((league_id, team), _, now) => {
+    now is none or leagues.get(league_id)?.manager_of(team) == user_id
+  })
+
+  kept_own_bid = tx.keeps_rule("only a team's manager bids for it", is_own_bid)
+  proved require kept_own_bid
+
+  ends_bids = leagues.all_changes(before.leagues, (league_id, was, now) => {
+    earlier = was else return true
+    earlier.teams.all((team, details) => {
+      details.manager() is none
+        or (now?.season == earlier.season and now?.manager_of(team) == details.manager())
+        or not after.bids.has((league_id, team))
+    })
+  })
+
+  kept_ends_bids =
+    tx.keeps_rule("bids end with their season, or when their manager leaves", ends_bids)
+  proved require kept_ends_bids
+
   time = tx.now
   is_on_schedule = leagues.all_changes(before.leagues, (league_id, was, now) => {
     earlier = was else return true
@@ -124,10 +144,11 @@ pub fn check_change(before: State, after: State, edit tx: Tx) {
 }
 
 fn stays_within(before: State, after: State, league_id: Str) -> Bool {
-  State { leagues, trades, boards, seasons, closed } = after
+  State { leagues, trades, boards, bids, seasons, closed } = after
   leagues.all_changes(before.leagues, (id, _, _) => id == league_id)
     and trades.all_changes(before.trades, ((id, _), _, _) => id == league_id)
     and boards.all_changes(before.boards, ((id, _), _, _) => id == league_id)
+    and bids.all_changes(before.bids, ((id, _), _, _) => id == league_id)
     and seasons.all_changes(before.seasons, ((id, _), _, _) => id == league_id)
     and closed.all_changes(before.closed, (id, _, _) => id == league_id)
 }

@@ -2,6 +2,7 @@
 // rule were weakened or removed.
 import random
 import server/saved_state
+import ./bidding { Bid }
 import ./helpers { owed, ring, roomy, sample_league }
 import ./league { PickId }
 import ./pick_moves { PickMove }
@@ -13,7 +14,7 @@ const due = Moment.epoch() + 168h
 
 // Whether the rules let `user_id` make this edit to a State that has Cam's league, "L". In it, Ann
 // and Bo have accepted the trade "open" and its double, "twin", which both wait for Di. The trade
-// "done" is completed. Season 1 has been played, and season 2 is due at `due`.
+// "done" is completed. Season 1 has been played, and season 2 is due at `due`. Bo has a bid in.
 fn is_allowed(user_id: Str, make_edit: fn(edit State), now: Moment = due) -> Bool {
   var before = State {}
   before.leagues.put("L", sample_league(4, roomy))
@@ -30,13 +31,21 @@ fn is_allowed(user_id: Str, make_edit: fn(edit State), now: Moment = due) -> Boo
   for id in ["open", "twin"] { before.trades.put(("L", id), open) }
   before.trades.put(("L", "done"), Trade { ..open, accepted_by: [1, 2, 3], status: :completed })
 
+  before.bids.put(("L", 2), [bid_in(before.league("L"))])
+
   var after = copy before, tx = saved_state.fake_tx(user_id, now)
   make_edit(edit after)
   saved_state.run_rules(before, after, edit tx)
   tx.broken_rule is none
 }
 
+// A bid for the best free agent.
+fn bid_in(league: League) -> Bid {
+  Bid { player: league.pool.in_order()[0].id, salary: 50_000_000, seasons: 2 }
+}
+
 fn State.play_season(edit self, next: Moment) {
+  _ = @bids.remove_range(:under("L"))
   var league = @league("L"), rng = random.new(1)
   report = seasons.play(edit league, Map(), edit rng)
   @leagues.put("L", League { ..league, plays_at: next })
@@ -60,7 +69,7 @@ test "a change to a league edits no other" {
 
 test "only its commissioner runs a league" {
   user = each("cam", "ann", "eve", "")
-  expect is_allowed(user, state => state.leagues.remove("L")) == (user == "cam")
+  expect is_allowed(user, state => state.close("L", due)) == (user == "cam")
   expect is_allowed(user, state => state.change_league(it => it.commissioner = "bo"))
     == (user == "cam")
   expect is_allowed(user, state => state.change_league(it => it.set_desk(4, :invited("x"))))
@@ -269,4 +278,21 @@ test "no report is saved before its season is played" {
 test "only a team's manager ranks its prospects" {
   user = each("ann", "bo", "cam", "")
   expect is_allowed(user, state => state.boards.put(("L", 1), [99])) == (user == "ann")
+}
+
+test "only a team's manager bids for it" {
+  user = each("ann", "bo", "cam", "")
+  expect is_allowed(user, state => state.bids.put(("L", 1), [bid_in(state.league("L"))]))
+    == (user == "ann")
+}
+
+test "bids outlast neither their manager, their league nor their season" {
+  expect not is_allowed("cam", state => state.change_league(it => it.set_desk(2, :vacant)))
+  expect not is_allowed("cam", state => state.change_league(it => it.set_desk(2, :managed("cam"))))
+  expect not is_allowed("cam", state => state.leagues.remove("L"))
+  expect not is_allowed("", state => {
+    bids = copy state.bids
+    state.play_season(due + 1h)
+    state.bids = bids
+  })
 }

@@ -353,6 +353,7 @@ test "a write saves no trade but those that it changes" with scenarios {
       cam.new_request("DELETE", "/me", ""),
       di.new_request("PUT", "{path}/board", office.board([0])),
       di.new_request("POST", "{path}/players/{office.benchwarmer(3)}/release", ""),
+      di.new_request("PUT", "{path}/bids", no_bids),
       di.new_request("POST", "{path}/trades", gift(3)),
       di.new_request("POST", "{another}/accept", ""),
       di.new_request("POST", "{another}/call-off", ""),
@@ -602,11 +603,14 @@ test "the commissioner can close a league, and nothing of it is kept" with scena
     expect bo.post("{office.offer(rolling_pick)}/accept", "").status() == 200
     skip(week)
     expect ann.put("{path}/board", office.board([0])).status() == 200
+    expect ann.put("{path}/bids", bid_list([(free_agents(ann, path)[0].id, 60_000_000, 1)]))
+        .status()
+      == 200
 
     expect ann.delete(path).status() == 403 and cam.delete(path).status() == 204
     expect ann.get("{path}/seasons/1").status() == 404
     wait(5s)
-    for table in ["leagues", "trades", "boards", "seasons", "closed"] {
+    for table in ["leagues", "trades", "boards", "bids", "seasons", "closed"] {
       expect stored_rows(table).is_empty()
     }
   })
@@ -1069,34 +1073,107 @@ test "a manager who has left can't read their team's page by repeating a release
   })
 }
 
+const no_bids = `{"bids":[]}`
+
+// Each is a player, a salary and a number of seasons.
+fn bid_list(bids: [(Int, Int, Int)]) -> Text {
+  entries = bids.map(((player, salary, seasons)) => {
+    json.object().put("player", player).put("salary", salary).put("seasons", seasons).finish()
+  })
+
+  `{"bids":[` + entries.join(",") + "]}"
+}
+
+fn Club.bid(self, by: TestClient, bids: [(Int, Int, Int)]) -> Reply {
+  by.put("{@path}/bids", bid_list(bids))
+}
+
+fn Club.bids_of(self, manager: TestClient) -> Text { manager.get("{@path}/bids").body }
+
+test "a list of bids is kept as it was sent, and one that's refused changes nothing"
+    with scenarios {
+  with_known_club(club => {
+    Club { path, ann, bo, cy, eve, .. } = club
+    club.bo_releases([rated_75, rated_60])
+    expect refusal_in(club.bid(bo, [(rated_75, 7_000_000, 1)])) == "409 still_paying"
+    expect club.bids_of(cy) == no_bids
+    standing = [(rated_60, 60_000_000, 4), (rated_75, 6_500_000, 1)]
+    expect club.bid(cy, standing).body == bid_list(standing)
+
+    prospect = cy.get("{path}/prospects").int_at("prospects.0.id")
+    good = (rated_60, 1_000_000, 1)
+    low = (rated_75, 6_499_999, 1)
+    expect refusal_in(club.bid(cy, [good, low])) == "409 below_asking"
+    for player in [prospect, rated_80, -1] {
+      expect refusal_in(club.bid(cy, [good, (player, 60_000_000, 1)])) == "409 not_a_free_agent"
+    }
+
+    expect refusal_in(club.bid(cy, [low, good, good])) == "400 listed_twice"
+    for (salary, seasons) in [(7_000_000, 5), (7_000_000, 0), (999_999, 1), (60_000_001, 1)] {
+      bids = [(rated_75, salary, seasons)]
+      expect [cy, ann, eve].map(it => club.bid(it, bids).status()) == [400, 403, 404]
+    }
+
+    expect club.bid(cy, List.filled_by(20, at => (at, 1_000_000, 1))).status() == 409
+    expect club.bid(cy, List.filled_by(21, at => (at, 1_000_000, 1))).status() == 400
+    expect refusal_in(club.bid(ann, [good])) == "403 not_a_manager"
+    expect refusal_in(ann.get("{path}/bids")) == "403 not_a_manager"
+    expect club.bid(eve, [good]).status() == 404 and eve.get("{path}/bids").status() == 404
+    expect club.bids_of(cy) == bid_list(standing)
+
+    expect club.bid(cy, [good]).status() == 200 and club.bids_of(cy) == bid_list([good])
+    skip(week)
+    expect club.bids_of(cy) == no_bids
+  })
+}
+
+test "a manager who has left gets 404 for a list of bids that they repeat" with scenarios {
+  with_known_club(club => {
+    club.bo_releases([rated_75])
+    (retrier, bids) =
+      (club.cy.with_header("idempotency-key", "cy-bids-for-a-player"), [(rated_75, 7_000_000, 1)])
+    for _ in 0..2 { expect club.bid(retrier, bids).body == bid_list(bids) }
+    club.vacate(club.cy, 2)
+    expect club.bid(retrier, bids).status() == 404
+  })
+}
+
 // The next three are played with their secrets and without them. Then the others try every route,
 // and have to be sent the same bytes in both.
-test "a rival or the commissioner can't tell that there's an offer or a board" with scenarios {
+test "a rival or the commissioner can't tell that there's an offer, a board or a bid"
+    with scenarios {
   set_time_limit(120s)
   two_worlds.run(with_server, worlds => {
     office = open_office()
     Office { path, cam, ann, bo, di } = office
     board = office.board([3, 1])
+    player = office.benchwarmer(2)
+    expect bo.post("{path}/players/{player}/release", "").status() == 200
     _ = worlds.secretly(owner: ann, outsiders: [di, cam], () => {
+      expect ann.put("{path}/bids", bid_list([(player, 9_000_000, 2)])).status() == 200
       expect ann.put("{path}/board", board).status() == 200
       expect bo.post("{office.offer(gift(2))}/call-off", "").status() == 200
       ann.post("{path}/trades", gift(2))
     })
 
-    // Di wants the same pick and the same prospects.
+    // Di wants the same pick, the same prospects and the same free agent.
+    expect di.put("{path}/bids", bid_list([(player, 8_000_000, 2)])).status() == 200
     expect di.post("{path}/trades", gift(3)).status() == 201
     expect di.put("{path}/board", board).status() == 200
     expect cam.post("{path}/trades", gift(2)).status() == 403
   })
 }
 
-test "a team's next manager can't tell that it was made offers" with scenarios {
+test "a team's next manager can't tell that it was made offers, or had bids in" with scenarios {
   set_time_limit(120s)
   two_worlds.run(with_server, worlds => {
     office = open_office()
     Office { path, cam, ann, bo, .. } = office
     board = office.board([3, 1])
+    player = office.benchwarmer(1)
+    expect ann.post("{path}/players/{player}/release", "").status() == 200
     _ = worlds.secretly(owner: ann, outsiders: [cam], () => {
+      expect bo.put("{path}/bids", bid_list([(player, 9_000_000, 2)])).status() == 200
       expect bo.post("{office.offer(gift(2))}/call-off", "").status() == 200
       ann.post("{path}/trades", gift(2))
     })
@@ -1105,6 +1182,7 @@ test "a team's next manager can't tell that it was made offers" with scenarios {
     expect redeem(cam, office.invite(cam, 2)).status() == 200
     expect cam.post("{path}/trades", gift(2)).status() == 201
     expect cam.put("{path}/board", board).status() == 200
+    expect cam.put("{path}/bids", bid_list([(player, 8_000_000, 2)])).status() == 200
   })
 }
 
@@ -1125,6 +1203,7 @@ test "a former manager can't tell what goes on in the league, or that there's an
 
     expect di.post("{path}/trades", gift(3)).status() == 404
     expect di.put("{path}/board", board).status() == 404
+    expect di.put("{path}/bids", bid_list([(1, 60_000_000, 2)])).status() == 404
     expect di.put("{path}/rules", "\{}").status() == 404
   })
 }
@@ -1139,6 +1218,7 @@ fn set_up_customer(name: Str) -> Customer {
     )
   }
 
+  expect bo.post("{office.offer(gift(2))}/call-off", "").status() == 200
   three_way = office.offer(
     `{"picks":[{"pick":{"team":1,"season":1,"round":1},"from":1,"to":2,"when":[{"season":1,"first":2}]},`
       + `{"pick":{"team":2,"season":2,"round":1},"from":2,"to":3}]}`
@@ -1154,6 +1234,7 @@ fn set_up_customer(name: Str) -> Customer {
 
   // Every league has a player 1. The test would take a number that only one used for its secret.
   expect ann.post("{path}/players/1/release", "").status() == 200
+  expect bo.put("{path}/bids", bid_list([(1, 60_000_000, 2)])).status() == 200
   for rules in ["rules", "next-rules"] {
     expect cam.put("{path}/{rules}", `{"hard_cap":400000000,"soft_cap":200000000}`).status() == 200
   }

@@ -13,6 +13,11 @@ pub spec fn Pool.times(self, id: PlayerId) -> Int { copies(@fresh, id) + copies(
 
 pub fn asking(player: Player) -> Salary { max(market_salary(player.rating) / 2, min_salary) }
 
+pub fn Pool.find(self, id: PlayerId) -> Player? {
+  @fresh.first_where(player => player.id == id)
+    else @passed_over.first_where(player => player.id == id)
+}
+
 // By highest rating, and then lowest id.
 pub fn Pool.in_order(self) -> List<Player> {
   claim every id: PlayerId { copies(result, id) == @times(id) }

@@ -2,9 +2,10 @@
 // code. It doesn't use access.stet to say who's allowed, or a mistake there would be here too.
 import error
 import server/members { Members }
+import ./bidding { Bids }
 import ./draft { Board }
 import ./draft_routes { Prospects, Ranking }
-import ./free_agent_routes { FreeAgents }
+import ./free_agent_routes { BidList, FreeAgents }
 import ./league { League }
 import ./league_routes { LeagueView, TeamView }
 import ./picks { TeamId }
@@ -21,6 +22,7 @@ pub type Page =
   | prospects
   | board
   | free_agents
+  | bids
   | report(Int)
   | trade(Text)
   | trades(Wanted)
@@ -33,6 +35,7 @@ type Reply =
   | prospects(Prospects)
   | board(Ranking)
   | free_agents(FreeAgents)
+  | bids(BidList)
   | report(Report)
   | trade(TradeView)
   | trades(Trades)
@@ -47,6 +50,7 @@ fn reply_to(get: Get, state: State) -> Reply {
       :prospects => :prospects(draft_routes.prospects_for(state, viewer, id))
       :board => :board(draft_routes.board_for(state, viewer, id))
       :free_agents => :free_agents(free_agent_routes.free_agents_for(state, viewer, id))
+      :bids => :bids(free_agent_routes.bids_for(state, viewer, id))
       :report(season) => :report(season_routes.report_for(state, viewer, id, season))
       :trade(trade_id) => :trade(trade_routes.trade_for(state, viewer, id, trade_id))
       :trades(wanted) => :trades(trade_routes.trades_for(state, viewer, id, wanted))
@@ -89,6 +93,27 @@ pub fn board_changes_no_reply(
     state.boards.put((league_id, team), ranked)
   } else {
     state.boards.remove((league_id, team))
+  }
+
+  after = reply_to(get, state)
+  proof_only(manages(state, get.viewer_id, league_id, team) or identical(before, after))
+}
+
+// The same goes for a team's bids.
+pub fn bids_change_no_reply(
+  edit state: State,
+  get: Get,
+  league_id: Str,
+  team: TeamId,
+  bids: Bids?,
+) -> ProofOnly<Bool> fails nothing {
+  claim result
+
+  before = reply_to(get, state)
+  if bids is some(listed) {
+    state.bids.put((league_id, team), listed)
+  } else {
+    state.bids.remove((league_id, team))
   }
 
   after = reply_to(get, state)

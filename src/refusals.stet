@@ -1,6 +1,7 @@
-// Why a trade, a release or a rule is refused, in words for the caller. 400 means that it could
-// never work, and 409 that it doesn't as the league stands.
+// Why a trade, a release, a bid or a rule is refused, in words for the caller. 400 means that it
+// could never work, and 409 that it doesn't as the league stands.
 import error { Error, Sentence }
+import ./bidding { BadBid }
 import ./conditions { horizon }
 import ./league { PickId }
 import ./pick_moves { BadPickMove, max_shares }
@@ -13,7 +14,7 @@ import ./trades { BadAnswer, BadDeal }
 
 // Runs `action`, and turns the game's failures into replies.
 pub fn explained<T: Owned>(
-  action: fn() -> T fails BadDeal | BadAnswer | BadPlayerMove | BadPickMove | NotOnRoster | RulesBroken,
+  action: fn() -> T fails BadDeal | BadAnswer | BadPlayerMove | BadPickMove | NotOnRoster | BadBid | RulesBroken,
 ) -> T {
   action() catch e {
     fail match e {
@@ -22,6 +23,7 @@ pub fn explained<T: Owned>(
       BadPlayerMove(it) => of_player_move(it)
       BadPickMove(it) => of_pick_move(it)
       NotOnRoster(it) => not_on_roster(it.player, it.team)
+      BadBid(it) => of_bid(it)
       RulesBroken(it) => of_broken_rules(it)
     }
   }
@@ -81,6 +83,19 @@ fn of_pick_move(problem: BadPickMove) -> Error {
       "{named(pick)} would be cut into more than {max_shares} shares",
       code: "too_many_shares",
     )
+  }
+}
+
+fn of_bid(problem: BadBid) -> Error {
+  match problem {
+    :listed_twice(player) =>
+      error.bad_request("player {player} is listed twice", code: "listed_twice")
+    :not_a_free_agent(player) =>
+      error.conflict("player {player} isn't a free agent", code: "not_a_free_agent")
+    :below_asking(player) =>
+      error.conflict("player {player} is asking for more", code: "below_asking")
+    :still_paying(player) =>
+      error.conflict("your team is still paying player {player}", code: "still_paying")
   }
 }
 

@@ -26,6 +26,7 @@ fn play_season(edit state: State, edit tx: Tx, league_id: Str) {
   var league = state.league(league_id), rng = dice.fresh()
   var boards = Map<TeamId, Board>()
   for ((_, team), board) in state.boards.remove_range(:under(league_id)) { boards[team] = board }
+  _ = state.bids.remove_range(:under(league_id))
 
   report = seasons.play(edit league, boards, edit rng)
   league.plays_at = settings.Given<Calendar>.get().next_after(league.plays_at, tx.now)

@@ -1,6 +1,7 @@
 // The stored data. guards.stet has the rules that every change to it has to follow.
 import server/saved_state { Tx }
 import server/store
+import ./bidding { Bids }
 import ./draft { Board }
 import ./guards
 import ./league { League }
@@ -56,6 +57,7 @@ pub type State {
   pub leagues: store.Table<Text, League, store.InMemory, LeagueIndexes> = store.Table(),
   pub trades: store.Table<(Text, Text), Trade, store.InMemory, TradeIndexes> = store.Table(),
   pub boards: store.Table<(Text, TeamId), Board> = store.Table(),  // for the coming draft
+  pub bids: store.Table<(Text, TeamId), Bids> = store.Table(),     // for the coming auction
   pub seasons: store.Table<(Text, Int), Report> = store.Table(),
   pub closed: store.Table<Text, Moment, store.InMemory, ClosedIndexes> = store.Table(),
 }
@@ -69,10 +71,11 @@ pub fn State.league(self, id: Str) -> League {
 }
 
 // Leaves a team without a manager or an invitation. The next manager isn't bound by what this one
-// accepted, so the team's open trades are called off.
+// accepted or bid, so the team's open trades are called off and its bids erased.
 pub fn State.vacate(edit self, league_id: Str, team: TeamId) {
   _ = @leagues.update(league_id, league => league.set_desk(team, :vacant))
   @boards.remove((league_id, team))
+  @bids.remove((league_id, team))
   spec earlier = @trades
   for key in @trades.all_with_key(it => it.unfinished, league_id).keys() {
     invariant every other: (Text, Text) {
@@ -91,6 +94,7 @@ pub fn State.vacate(edit self, league_id: Str, team: TeamId) {
 pub fn State.close(edit self, league_id: Str, now: Moment) {
   @leagues.remove(league_id)
   _ = @boards.remove_range(:under(league_id))
+  _ = @bids.remove_range(:under(league_id))
   @closed.insert(league_id, now)
 }
 
@@ -114,7 +118,7 @@ pub fn State.sweep(edit self, edit tx: Tx, league_id: Str) {
 // manager of its lowest-numbered team, and is closed if there's none.
 pub fn State.remove_member(edit self, edit tx: Tx, _member_id: Str) -> Bool {
   // A new table won't compile until it's listed here.
-  State { leagues: _, trades: _, boards: _, seasons: _, closed: _ } = self
+  State { leagues: _, trades: _, boards: _, bids: _, seasons: _, closed: _ } = self
   [id] = @leagues.all_with_key(it => it.member, tx.user_id).limit(1).keys() else return false
   if @league(id).team_of(tx.user_id) is some(team) { @vacate(id, team) }
 
