@@ -47,7 +47,7 @@ fn bid_in(league: League) -> Bid {
 fn State.play_season(edit self, next: Moment) {
   _ = @bids.remove_range(:under("L"))
   var league = @league("L"), rng = random.new(1)
-  report = seasons.play(edit league, Map(), edit rng)
+  report = seasons.play(edit league, Map(), Map(), edit rng)
   @leagues.put("L", League { ..league, plays_at: next })
   @seasons.put(("L", report.season), report)
 }
@@ -271,7 +271,7 @@ test "no report is saved before its season is played" {
   season = each(2, 3)
   expect not is_allowed("", state => {
     var league = state.league("L"), rng = random.new(1)
-    state.seasons.put(("L", season), seasons.play(edit league, Map(), edit rng))
+    state.seasons.put(("L", season), seasons.play(edit league, Map(), Map(), edit rng))
   })
 }
 

@@ -10,7 +10,9 @@ import server/scenarios {
 }
 import server/two_worlds
 import server/verbs { Verbs }
+import ./auction { Signing }
 import ./free_agent_routes { FreeAgent, FreeAgents }
+import ./games
 import ./league { League }
 import ./league_routes { TeamView }
 import ./players { Player }
@@ -1135,6 +1137,129 @@ test "a manager who has left gets 404 for a list of bids that they repeat" with 
     for _ in 0..2 { expect club.bid(retrier, bids).body == bid_list(bids) }
     club.vacate(club.cy, 2)
     expect club.bid(retrier, bids).status() == 404
+  })
+}
+
+// Each signing's player and team.
+fn signed_in(report: Report) -> List<(Int, Int)> {
+  report.signings.map(it => (it.player.id, it.team))
+}
+
+test "bids survive a restart, and the longer of two equal ones signs a player for the season"
+    with scenarios {
+  with_known_club(club => {
+    Club { cy, di, .. } = club
+    club.bo_releases([rated_75])
+    expect refusal_in(club.bid(club.bo, [(rated_75, 7_000_000, 1)])) == "409 still_paying"
+    expect club.bid(cy, [(rated_75, 7_000_000, 1)]).status() == 200
+    expect club.bid(di, [(rated_75, 7_000_000, 3)]).status() == 200
+    roster = club.roster(3)
+    kill()
+    start([])
+
+    report = club.play()
+    player = Player { ..known_roster(1)[1], salary: 7_000_000, seasons_left: 3 }
+    expect report.signings == [Signing { team: 3, player }]
+    strength = report.standings.first_where(it => it.team == 3)?.strength
+    expect strength == games.strength(roster + [player]) and strength != games.strength(roster)
+    expect club.roster(3)
+      .any(it => it.id == rated_75 and it.salary == 7_000_000 and it.seasons_left == 2)
+    expect club.team(1).int_at("dead_money.0.amount") == 6_000_000
+    expect club.bids_of(cy) == no_bids and club.bids_of(di) == no_bids
+  })
+}
+
+test "free agents come up in the pool's order, and each signing takes up a place" with scenarios {
+  with_known_club(club => {
+    club.bo_releases([rated_60, rated_80, rated_70])
+    expect free_agents(club.cy, club.path).map(it => it.asking) == [9_875_000, 3_875_000, 1_000_000]
+    expect club.bid(club.cy, [rated_60, rated_70, rated_80].map(id => (id, 20_000_000, 1))).status()
+      == 200
+    expect club.bid(club.di, [(rated_60, 1_000_000, 1)]).status() == 200
+    expect signed_in(club.play()) == [(rated_80, 2), (rated_70, 2), (rated_60, 3)]
+  })
+}
+
+test "over the soft cap only the minimum signs, and a tie goes to the lower payroll"
+    with scenarios {
+  with_known_club(club => {
+    club.bo_releases([rated_60])
+    expect club.set_caps("rules", 400_000_000, 0).status() == 200
+    expect club.set_caps("next-rules", 400_000_000, 400_000_000).status() == 200  // These wait.
+    expect club.bid(club.cy, [(rated_60, each(5_000_000, 1_000_000), 2)]).status() == 200
+    expect club.bid(club.di, [(rated_60, 1_000_000, 2)]).status() == 200
+    expect club.team(3).int_at("payroll") < club.team(2).int_at("payroll")
+    expect signed_in(club.play()) == [(rated_60, 3)]
+  })
+}
+
+// What Ann, Bo and Di get from each of the league's pages.
+fn Club.others_pages(self) -> List<Text> {
+  pages = ["", "/teams/1", "/teams/2", "/free-agents", "/bids", "/trades", "/prospects", "/board"]
+  [@ann, @bo, @di].flat_map(viewer => pages.map(page => viewer.get("{@path}{page}").body))
+}
+
+test "nobody else sees a bid, and it goes when its manager does" with scenarios {
+  with_known_club(club => {
+    Club { ann, cy, eve, .. } = club
+    club.bo_releases([rated_75])
+    before = club.others_pages()
+    expect club.bid(cy, [(rated_75, 7_000_000, 1)]).status() == 200
+    expect club.others_pages() == before
+
+    match each(Exit.all) {
+      :resigns => club.vacate(cy, 2)
+      :is_dismissed => club.vacate(ann, 2)
+      :deletes_account => {
+        expect cy.delete("/me").status() == 204
+        wait(5s)
+      }
+    }
+
+    club.appoint(eve, 2)
+    expect club.bids_of(eve) == no_bids
+    skip(week)
+    expect eve.get("{club.path}/seasons/1").json_at("signings") == "[]"
+  })
+}
+
+test "a deleted account's bids don't count, even if the season comes before its clean-up"
+    with scenarios {
+  with_known_club(club => {
+    club.bo_releases([rated_75])
+    expect club.bid(club.cy, [(rated_75, 7_000_000, 1)]).status() == 200
+    simulate(only: [], () => {
+      expect club.cy.delete("/me").status() == 204
+      kill()
+      move_clock(week)
+      start([])
+      wait(5s)
+    })
+
+    expect club.ann.get("{club.path}/seasons/1").json_at("signings") == "[]"
+  })
+}
+
+test "whatever fails, a free agent signs once, and a late bid is in the auction or refused"
+    with scenarios {
+  with_known_club(club => {
+    club.bo_releases([rated_75])
+    expect club.bid(club.cy, [(rated_75, 30_000_000, 2)]).status() == 200
+    late = simulate(() => {
+      move_clock(week)
+      reply = club.bid(club.di, [(rated_75, 40_000_000, 2)])
+      wait(2s)
+      reply
+    })
+
+    expect becomes_true(2m, () => club.ann.get(club.path).int_at("season") == 2)
+    [signing] = json.decode<Report>(club.ann.get("{club.path}/seasons/1").body).signings
+      else panic("he signs once")
+    if late.end is :status(200) { expect signing.team == 3 }
+    if late.end is :status(409) { expect signing.team == 2 }
+    expect [1, 2, 3, 4].filter(team => club.roster(team).any(it => it.id == rated_75))
+      == [signing.team]
+    expect not club.pool().has(rated_75) and club.bids_of(club.di) == no_bids
   })
 }
 

@@ -18,6 +18,15 @@ pub fn Pool.find(self, id: PlayerId) -> Player? {
     else @passed_over.first_where(player => player.id == id)
 }
 
+pub fn Pool.remove(edit self, id: PlayerId) {
+  claim every other: PlayerId {
+    @times(other) == if other == id { 0 } else { (old self).times(other) }
+  }
+
+  @fresh.retain(player => player.id != id)
+  @passed_over.retain(player => player.id != id)
+}
+
 // By highest rating, and then lowest id.
 pub fn Pool.in_order(self) -> List<Player> {
   claim every id: PlayerId { copies(result, id) == @times(id) }

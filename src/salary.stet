@@ -124,6 +124,13 @@ pub fn Rosters.dead_money_of(self, team: TeamId) -> [DeadMoney] { @dead_money.ge
 
 pub fn Rosters.payroll_of(self, team: TeamId) -> Int { payroll(@of(team), @dead_money_of(team)) }
 
+pub fn Rosters.sign(edit self, team: TeamId, take player: Player) {
+  proved require @rules.allow(@on(team) + [player], @dead_money.get(team) else [])
+
+  edit roster = @by_team.get(team) else panic("every team has a roster")
+  roster.push(player)
+}
+
 // The dead money that a team takes into a season with these rules. If that would leave too little
 // to fill a roster, all of it is forgiven.
 pub fn Rules.carry_over(self, dead: [DeadMoney]) -> List<DeadMoney> {

@@ -6,6 +6,7 @@ import server/jobs
 import server/saved_state { Tx }
 import server/verbs { Verbs }
 import ./access
+import ./bidding { Bids }
 import ./calendar { Calendar }
 import ./dice
 import ./draft { Board }
@@ -24,11 +25,16 @@ pub fn add_routes(edit router: http.Router<Text>) {
 // The whole season is one change, so it happens once, and a trade comes either before it or after.
 fn play_season(edit state: State, edit tx: Tx, league_id: Str) {
   var league = state.league(league_id), rng = dice.fresh()
-  var boards = Map<TeamId, Board>()
+  var boards = Map<TeamId, Board>(), bids = Map<TeamId, Bids>()
   for ((_, team), board) in state.boards.remove_range(:under(league_id)) { boards[team] = board }
-  _ = state.bids.remove_range(:under(league_id))
+  for ((_, team), listed) in state.bids.remove_range(:under(league_id)) {
+    // A manager who has deleted their account has left, though its clean-up may not have run yet.
+    if league.manager_of(team) is some(manager) and tx.members.get(manager) is not none {
+      bids[team] = listed
+    }
+  }
 
-  report = seasons.play(edit league, boards, edit rng)
+  report = seasons.play(edit league, boards, bids, edit rng)
   league.plays_at = settings.Given<Calendar>.get().next_after(league.plays_at, tx.now)
   state.leagues.put(league_id, league)
   state.seasons.insert((league_id, report.season), report)

@@ -1,6 +1,8 @@
-// Takes a league through one season: games, lottery, draft, conditions, aging and camp.
+// Takes a league through one season: auction, games, lottery, draft, conditions, aging and camp.
 import json { Json }
 import random { Rng }
+import ./auction { Signing }
+import ./bidding { Bids }
 import ./conditions { Outcome, Position, horizon, max_teams }
 import ./draft { Board, Selection, Slot, times_chosen }
 import ./games { Series, Standing }
@@ -27,9 +29,15 @@ pub data Report is Json {
   draft: List<Selection>,
   settled: List<Settlement>,
   departures: List<Departure>,
+  signings: List<Signing> = [],
 }
 
-pub fn play(edit league: League, boards: Map<TeamId, Board>, edit rng: Rng) -> Report {
+pub fn play(
+  edit league: League,
+  boards: Map<TeamId, Board>,
+  bids: Map<TeamId, Bids>,
+  edit rng: Rng,
+) -> Report {
   claim league.season == old league.season + 1 and result.season == old league.season
   claim if (old league).is_sound() { league.is_sound() }
   claim if (old league).is_sound() {
@@ -80,6 +88,7 @@ pub fn play(edit league: League, boards: Map<TeamId, Board>, edit rng: Rng) -> R
   }
 
   (season, team_count) = (league.season, league.team_count())
+  signings = auction.hold(edit league, bids)
   standings = games.play_season(league.rosters, edit rng)
   playoffs = games.play_playoffs(standings, edit rng)
   order = draft_order(standings, edit rng)
@@ -98,7 +107,7 @@ pub fn play(edit league: League, boards: Map<TeamId, Board>, edit rng: Rng) -> R
   league.season += 1
 
   champion = playoffs[playoffs.size - 1].winner
-  Report { season, champion, standings, playoffs, draft: selections, settled, departures }
+  Report { season, champion, standings, playoffs, draft: selections, settled, departures, signings }
 }
 
 fn draft_order(standings: [Standing], edit rng: Rng) -> List<TeamId> {

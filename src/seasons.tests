@@ -1,8 +1,11 @@
 import random
+import ./bidding { Bid }
 import ./clauses { Clause }
 import ./helpers { roomy, sample_league }
 import ./league { TeamCount }
 import ./pick_moves { PickMove }
+import ./pool
+import ./releases
 import ./protections { ProtectedPick, Term }
 import ./salary { Rules }
 import ./trades { Deal }
@@ -18,7 +21,7 @@ test "a season accounts for every player and every slot" (
 ) {
   var league = sample_league(team_count, rules), rng = random.new(seed)
   before = copy league
-  report = play(edit league, Map(), edit rng)
+  report = play(edit league, Map(), Map(), edit rng)
 
   rookies = report.draft.map(it => it.player.id)
   signed = everyone(league).filter(id => id >= before.newcomers.next_id)
@@ -36,6 +39,60 @@ test "a season accounts for every player and every slot" (
   expect league.picks.size == before.picks.size and league.picks.all((id, _) => 2 <= id.season <= 6)
 }
 
+test "through releases, auctions and changes of rules, nobody is in two places or lost early" (
+  first_rules: Rules,
+  later_rules: [Rules?; 4],
+  seed: Int,
+) {
+  var league = sample_league(3, first_rules), rng = random.new(seed), unsigned = Set<Int>()
+  for next_rules in later_rules {
+    league.next_rules = next_rules
+    var bids = Map<TeamId, Bids>()
+    for team in 1..=3 {
+      roster = copy league.rosters.of(team)
+      for player in roster[league.rosters.rules.min_players..] {
+        if rng.below(2) == 0 { league = releases.release(league, team, player.id) }
+      }
+
+      wanted = league.pool.in_order().filter(_ => rng.below(3) == 0)
+      bids[team] = wanted.first_items(20).map(player => Bid {
+        player: player.id,
+        salary: pool.asking(player),
+        seasons: rng.between(1, 4),
+      })
+    }
+
+    waiting = league.pool.in_order()
+    report = play(edit league, Map(), bids, edit rng)
+    in_pool = league.pool.in_order().map(player => player.id)
+    placed = everyone(league) + in_pool + league.prospects.map(player => player.id)
+    expect Set.of(placed).size == placed.size
+
+    var passed_over = Set<Int>()
+    for player in waiting {
+      departure = report.departures.first_where(it => it.player.id == player.id)
+      if report.signings.first_where(it => it.player.id == player.id) is some(signing) {
+        stays =
+          league.rosters.of(signing.team).any(it => it.id == player.id and it.age == player.age + 1)
+        expect stays != (departure?.team == signing.team)
+        expect in_pool.has(player.id) == (departure?.reason == :released)
+        continue
+      }
+
+      expect departure is none and not everyone(league).has(player.id)
+      if unsigned.has(player.id) {
+        expect not in_pool.has(player.id)
+      } else if player.age < 30 and player.rating >= 55 {
+        expect in_pool.has(player.id)
+      }
+
+      passed_over.add(player.id)
+    }
+
+    unsigned = passed_over
+  }
+}
+
 test "a protected pick comes due once, seasons after it was promised" (seed: Int) {
   terms = [
     Term { season: 2, round: 1, keep_top: 4 },
@@ -45,7 +102,7 @@ test "a protected pick comes due once, seasons after it was promised" (seed: Int
   deal = Deal { picks: ProtectedPick { from: 1, to: 2, terms }.moves() }
   var league = deal.applied_to(sample_league(8, roomy)), rng = random.new(seed), is_owed = true
   for season in 1..=6 {
-    report = play(edit league, Map(), edit rng)
+    report = play(edit league, Map(), Map(), edit rng)
     selection = report.draft.first_where(it => it.slot.pick.team == 1) else panic("it has a slot")
     is_at_stake = is_owed and season is 2 | 3
     is_due = (is_at_stake and selection.slot.position > 4) or (is_owed and season == 5)
@@ -66,7 +123,7 @@ test "a protected pick comes due once, seasons after it was promised" (seed: Int
 test "after fifty seasons, the league still has stars, youth and different champions" {
   var league = sample_league(30), rng = random.new(1), champions = Set<TeamId>()
   for _ in 0..50 {
-    report = play(edit league, Map(), edit rng)
+    report = play(edit league, Map(), Map(), edit rng)
     champions.add(report.champion)
     expect report.draft[..30].all(it => league.rosters.of(it.slot.owner).has(it.player))
   }
@@ -163,7 +220,7 @@ test "trades are allowed, and picks listed and owned, just as a plain list of pr
 
     if attempts.is_empty() {
       expect_books_to_agree(league, made, history)
-      slots = play(edit league, Map(), edit rng).draft.map(selection => selection.slot)
+      slots = play(edit league, Map(), Map(), edit rng).draft.map(selection => selection.slot)
       for slot in slots[..3] { history[slot.pick.team - 1].push(slot.position) }
       for slot in slots {
         expect slot.owner == model_owner(made, slot.pick, history[slot.pick.team - 1])
