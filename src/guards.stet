@@ -2,6 +2,8 @@
 // nothing is saved. The routes refuse all of these themselves, so this is for the day one has a
 // bug. Where a `proved require` follows a rule, no route or job can break it.
 import server/saved_state { Tx }
+import ./auction { Signing }
+import ./bidding { Bids }
 import ./league { League }
 import ./releases
 import ./seasons { Report }
@@ -141,6 +143,26 @@ pub fn check_change(before: State, after: State, edit tx: Tx) {
     "a report is of the season just played, and each slot is its owner's",
     is_drafted_fairly,
   )
+
+  is_signed_as_bid = after.seasons.all_changes(before.seasons, ((league_id, _), _, now) => {
+    report = now else return true
+    report.signings.all(
+      it => before.bids.get((league_id, it.team)) is some(bids) and was_bid(it, bids)
+    )
+  })
+
+  kept_signed_as_bid =
+    tx.keeps_rule("a signing is on the terms that its team bid", is_signed_as_bid)
+  proved require kept_signed_as_bid
+
+  is_reported = after.seasons.all_changes(before.seasons, ((league_id, _), _, now) => {
+    report = now else return true
+    earlier = before.leagues.get(league_id) else return false
+    later = leagues.get(league_id) else return false
+    reports_each_signing(earlier, later, report)
+  })
+
+  tx.guard_rule("a free agent joins a team only by a signing", is_reported)
 }
 
 fn stays_within(before: State, after: State, league_id: Str) -> Bool {
@@ -237,4 +259,22 @@ fn gives_each_pick(league: League, report: Report) -> Bool {
       slot.position <= league.teams.size
         and league.picks.get(slot.pick)?.owner_at(slot.position) == slot.owner
     })
+}
+
+fn was_bid(signing: Signing, bids: Bids) -> Bool {
+  player = signing.player
+  bids.any(
+    bid => bid.player == player.id
+      and bid.salary == player.salary
+      and bid.seasons == player.seasons_left
+  )
+}
+
+// Whoever played for a team this season is either still on its roster or one of its departures.
+fn reports_each_signing(was: League, now: League, report: Report) -> Bool {
+  stayed = now.rosters.by_team.map((team, roster) => roster.map(player => (team, player.id)))
+  left = report.departures.map(it => (it.team, it.player.id))
+  (stayed.flat_map(it => it) + left).all(((team, id)) => {
+    was.pool.find(id) is none or report.signings.any(it => it.team == team and it.player.id == id)
+  })
 }

@@ -2,10 +2,12 @@
 // rule were weakened or removed.
 import random
 import server/saved_state
-import ./bidding { Bid }
+import ./auction
+import ./bidding { Bid, Bids }
 import ./helpers { owed, ring, roomy, sample_league }
 import ./league { PickId }
 import ./pick_moves { PickMove }
+import ./picks { TeamId }
 import ./salary { Rosters, Rules }
 import ./seasons { Report }
 import ./trades { Deal }
@@ -45,9 +47,9 @@ fn bid_in(league: League) -> Bid {
 }
 
 fn State.play_season(edit self, next: Moment) {
-  _ = @bids.remove_range(:under("L"))
-  var league = @league("L"), rng = random.new(1)
-  report = seasons.play(edit league, Map(), Map(), edit rng)
+  var league = @league("L"), rng = random.new(1), bids = Map<TeamId, Bids>()
+  for ((_, team), listed) in @bids.remove_range(:under("L")) { bids[team] = listed }
+  report = seasons.play(edit league, Map(), bids, edit rng)
   @leagues.put("L", League { ..league, plays_at: next })
   @seasons.put(("L", report.season), report)
 }
@@ -265,6 +267,25 @@ test "a saved draft has each pick once, for its owner" {
   expect not may_report(report => report.draft[0].slot.position = 5)
   expect not may_report(report => report.draft.truncate(7))
   expect not may_report(report => report.draft.push(report.draft[0]))
+}
+
+test "a saved signing is one that its team bid for, on just those terms" {
+  expect not may_report(report => report.signings[0].player.salary += 1)
+  expect not may_report(report => report.signings[0].player.seasons_left += 1)
+  expect not may_report(report => report.signings.push(auction.Signing {
+    ..report.signings[0],
+    team: 1,
+  }))
+
+  expect not is_allowed("ann", state => {
+    state.bids.put(("L", 1), [bid_in(state.league("L"))])
+    state.bids.remove(("L", 2))
+    state.play_season(due + 1h)
+  })
+}
+
+test "a free agent who joins a team is in the report's signings" {
+  expect not may_report(report => report.signings.clear())
 }
 
 test "no report is saved before its season is played" {
