@@ -1,5 +1,6 @@
 import ./helpers { owed, paid, sample_league }
 import ./pool { Pool }
+import ./releases
 import ./salary { Rules }
 
 // The numbers are small, so that ties and limits come up often. Money is in millions.
@@ -93,4 +94,32 @@ test "free agents sign just as a plain auctioneer would have them" (
 
   expect (league.pool.in_order() + signings.map(it => it.player)).map(it => it.id).sorted()
     == [0, 1, 2, 3]
+}
+
+test "in the largest league, every open place is filled from full lists of bids" {
+  var league = sample_league(30, Rules {
+    hard_cap: 2_000_000_000,
+    soft_cap: 2_000_000_000,
+    min_players: 5,
+    max_players: 20,
+  })
+
+  for team in 1..=30 {
+    while league.rosters.of(team).size > 5 {
+      league = releases.release(league, team, league.rosters.of(team)[0].id)
+    }
+  }
+
+  league.pool.passed_over = List.filled_by(1_000, at => Player { ..paid([1])[0], id: 10_000 + at })
+  bids = Map.of(league.teams.keys(), team => {
+    listed: Bids = List.filled_by(20, at => Bid {
+      player: 10_000 + team * 20 + at,
+      salary: 60_000_000,
+      seasons: 4,
+    })
+
+    (team, listed)
+  })
+
+  expect hold(edit league, bids).size == 30 * 15
 }

@@ -1,5 +1,5 @@
 // Runs the largest league on the built server: a trade among all 30 teams with as many picks as one
-// may have, a crash, and then some short seasons.
+// may have, a crash, releases and full lists of bids, and then some short seasons.
 import exec
 import json { Json }
 import settings
@@ -25,6 +25,9 @@ data PlayerMove is Json { player: Int, from: Int, to: Int }
 data PickMove is Json { pick: PickId, from: Int, to: Int, when: List<Clause> }
 data Deal is Json { players: List<PlayerMove> = [], picks: List<PickMove> = [] }
 data Trade is Json { id: Text, status: Text }
+data FreeAgents is Json { free_agents: List<Player> }
+data Bid is Json { player: Int, salary: Int, seasons: Int }
+data BidList is Json { bids: List<Bid> }
 data Selection is Json { player: Player }
 data Report is Json { draft: List<Selection> }
 
@@ -84,6 +87,26 @@ fn read_teams(api: web.Client, league: Str) -> List<Team> {
   List.filled_by(team_count, at => api.get_json<Team>("/leagues/{league}/teams/{at + 1}"))
 }
 
+// Each team releases three players, and bids for 20 that the others released.
+fn check_free_agency(managers: [web.Client], league: Str, teams: [Team]) {
+  for at, manager in managers {
+    for player in teams[at].players[..3] {
+      _ = manager.post_json<Team>("/leagues/{league}/players/{player.id}/release", "null")
+    }
+  }
+
+  pool = managers[0].get_json<FreeAgents>("/leagues/{league}/free-agents").free_agents
+  if pool.size != 3 * team_count { panic("a released player isn't in the pool") }
+
+  for at, manager in managers {
+    wanted = pool.filter(player => not teams[at].players.has(player))
+    bids = wanted[..20].map(player => Bid { player: player.id, salary: 60_000_000, seasons: 4 })
+    body = json.encode(BidList { bids })
+    _ = manager.request("/leagues/{league}/bids", web.Request { method: "PUT", body: :json(body) })
+    if manager.get_json<BidList>("/leagues/{league}/bids").bids != bids { panic("a bid was lost") }
+  }
+}
+
 // A scene can't test this, since it takes an empty variable for one that isn't set.
 fn check_empty_join_code() {
   program = settings.program("PROGRAM") else panic("PROGRAM isn't set")
@@ -125,6 +148,8 @@ fn main() {
   }
 
   if teams.sum(team => team.owes.size) != 100 { panic("a pick didn't move") }
+
+  check_free_agency(managers, league, teams)
 
   quick = found_league(api)
   deadline = Clock.monotonic() + 60s
