@@ -2,7 +2,7 @@
 import json { Json }
 import ./league { League }
 import ./picks { TeamId }
-import ./players { PlayerId, Salary }
+import ./players { PlayerId, Salary, market_salary }
 import ./pool { asking }
 
 const max_bids = 20
@@ -21,6 +21,14 @@ pub type BadBid =
 // A list that passes stays good until the auction, since nobody leaves the pool or ages before
 // then.
 pub fn check_bids(league: League, team: TeamId, bids: Bids) {
+  claim succeeds
+    == (bids.all_distinct(bid => bid.player)
+      and (every bid in bids {
+        league.pool.find(bid.player) is some(player)
+          and bid.salary >= market_salary(player.rating) / 2
+          and (every entry in league.rosters.dead_on(team) { entry.player != bid.player })
+      }))
+
   for at, bid in bids {
     if bids[..at].any(earlier => earlier.player == bid.player) {
       fail BadBid.listed_twice(bid.player)

@@ -156,6 +156,27 @@ pub spec fn League.has_distinct_players(self) -> Bool {
     })
 }
 
+// Players have moved between one team's roster and the pool, and nowhere else.
+pub spec fn League.moves_by_pool(self, before: League, team: TeamId) -> Bool {
+  @prospects == before.prospects
+    and @newcomers == before.newcomers
+    and before.rosters.by_team.has(team)
+    and (every other: TeamId {
+      @rosters.by_team.has(other) == before.rosters.by_team.has(other)
+        and (other == team or @rosters.on(other) == before.rosters.on(other))
+    })
+    and (every id: PlayerId {
+      copies(@rosters.on(team), id) + @pool.times(id)
+        == copies(before.rosters.on(team), id) + before.pool.times(id)
+    })
+}
+
+pub proof fn stays_distinct(before: League, after: League, team: TeamId) {
+  claim if before.has_distinct_players() and after.moves_by_pool(before, team) {
+    after.has_distinct_players()
+  }
+}
+
 // This is true of a new league, and state.stet proves that every change keeps it so.
 pub spec fn League.is_sound(self) -> Bool {
   @has_all_teams()

@@ -53,8 +53,8 @@ pub spec fn salaries_match(
   team: TeamId,
   after: [Player],
 ) -> Bool {
-  was = cost(before.on(team), before.dead_money.get(team) else [])
-  now = cost(after, before.dead_money.get(team) else [])
+  was = cost(before.on(team), before.dead_on(team))
+  now = cost(after, before.dead_on(team))
   sent = before.on(team)
     .sum(player => if moves.any(move => move.player == player.id and move.from == team) {
       player.salary
@@ -84,7 +84,7 @@ pub spec fn sent_to(before: Rosters, moves: [PlayerMove], team: TeamId) -> [Play
 pub spec fn are_fair(before: Rosters, moves: [PlayerMove]) -> Bool {
   are_available(before, moves)
     and (every team, _ in before.by_team {
-      before.rules.allow(would_have(before, moves, team), before.dead_money.get(team) else [])
+      before.rules.allow(would_have(before, moves, team), before.dead_on(team))
         and salaries_match(before, moves, team, would_have(before, moves, team))
     })
 }

@@ -14,6 +14,9 @@ pub spec fn Pool.times(self, id: PlayerId) -> Int { copies(@fresh, id) + copies(
 pub fn asking(player: Player) -> Salary { max(market_salary(player.rating) / 2, min_salary) }
 
 pub fn Pool.find(self, id: PlayerId) -> Player? {
+  claim (result is not none) == (@times(id) > 0)
+  claim if result is some(player) { player.id == id and (@fresh + @passed_over).has(player) }
+
   @fresh.first_where(player => player.id == id)
     else @passed_over.first_where(player => player.id == id)
 }
@@ -30,6 +33,10 @@ pub fn Pool.remove(edit self, id: PlayerId) {
 // By highest rating, and then lowest id.
 pub fn Pool.in_order(self) -> List<Player> {
   claim every id: PlayerId { copies(result, id) == @times(id) }
+  claim every at in 1..result.size {
+    (earlier, later) = (result[at - 1], result[at])
+    earlier.rating > later.rating or (earlier.rating == later.rating and earlier.id <= later.id)
+  }
 
   (@fresh + @passed_over).sorted_by(player => (-player.rating, player.id))
 }

@@ -120,12 +120,21 @@ pub fn Rosters.of(self, team: TeamId) -> [Player] {
   @by_team.get(team) else panic("every team has a roster")
 }
 
+// What `dead_money_of` gives, for claims.
+pub spec fn Rosters.dead_on(self, team: TeamId) -> [DeadMoney] { @dead_money.get(team) else [] }
+
 pub fn Rosters.dead_money_of(self, team: TeamId) -> [DeadMoney] { @dead_money.get(team) else [] }
 
 pub fn Rosters.payroll_of(self, team: TeamId) -> Int { payroll(@of(team), @dead_money_of(team)) }
 
 pub fn Rosters.sign(edit self, team: TeamId, take player: Player) {
-  proved require @rules.allow(@on(team) + [player], @dead_money.get(team) else [])
+  proved require @rules.allow(@on(team) + [player], @dead_on(team))
+  claim @rules == old @rules and identical(@dead_money, old @dead_money)
+  claim every other: TeamId {
+    @by_team.has(other) == (old @by_team).has(other)
+      and @on(other)
+        == if other == team { (old self).on(team) + [old player] } else { (old self).on(other) }
+  }
 
   edit roster = @by_team.get(team) else panic("every team has a roster")
   roster.push(player)
@@ -135,6 +144,9 @@ pub fn Rosters.sign(edit self, team: TeamId, take player: Player) {
 // to fill a roster, all of it is forgiven.
 pub fn Rules.carry_over(self, dead: [DeadMoney]) -> List<DeadMoney> {
   claim @leaves_room_to_fill([], result)
+
+  // Camp never adds to what a team owes.
+  claim cost([], result) <= cost([], dead)
 
   left = dead
     .filter(entry => entry.seasons_left > 1)

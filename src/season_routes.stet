@@ -3,6 +3,7 @@ import error
 import settings
 import server/http { Request, SignedIn }
 import server/jobs
+import server/members { Members }
 import server/saved_state { Tx }
 import server/verbs { Verbs }
 import ./access
@@ -25,14 +26,10 @@ pub fn add_routes(edit router: http.Router<Text>) {
 // The whole season is one change, so it happens once, and a trade comes either before it or after.
 fn play_season(edit state: State, edit tx: Tx, league_id: Str) {
   var league = state.league(league_id), rng = dice.fresh()
-  var boards = Map<TeamId, Board>(), bids = Map<TeamId, Bids>()
+  var boards = Map<TeamId, Board>()
   for ((_, team), board) in state.boards.remove_range(:under(league_id)) { boards[team] = board }
-  for ((_, team), listed) in state.bids.remove_range(:under(league_id)) {
-    // A manager who has deleted their account has left, though its clean-up may not have run yet.
-    if league.manager_of(team) is some(manager) and tx.members.get(manager) is not none {
-      bids[team] = listed
-    }
-  }
+  bids = standing_bids(state, league_id, tx.members)
+  _ = state.bids.remove_range(:under(league_id))
 
   report = seasons.play(edit league, boards, bids, edit rng)
   league.plays_at = settings.Given<Calendar>.get().next_after(league.plays_at, tx.now)
@@ -48,6 +45,20 @@ fn play_season(edit state: State, edit tx: Tx, league_id: Str) {
 
     state.trades.remove(key)
   }
+}
+
+// A manager who has deleted their account has left, though its clean-up may not have run yet.
+fn standing_bids(state: State, league_id: Str, people: Members) -> Map<TeamId, Bids> {
+  claim every team, listed in result { state.bids.row((league_id, team)) == listed }
+
+  var bids = Map<TeamId, Bids>()
+  for team, details in state.league(league_id).teams {
+    manager = details.manager() else continue
+    if people.get(manager) is none { continue }
+    bids[team] = state.bids.get((league_id, team)) else continue
+  }
+
+  bids
 }
 
 fn show(caller: SignedIn<Text>, request: Request, league_id: Str, season: Int) -> Report {

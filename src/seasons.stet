@@ -44,6 +44,8 @@ pub fn play(
     every selection in result.draft { selection.slot.has_one_owner(old league.picks) }
   }
 
+  claim every signing in result.signings { signing.is_as_bid(bids) }
+
   // The draft has each of this season's picks exactly once, and no other.
   claim if (old league).is_sound() {
     every id: PickId {
@@ -219,6 +221,24 @@ fn renew_rosters(
     are_distinct(league.rosters.by_team) and are_known(league.rosters.by_team, league.newcomers)
   }
 
+  // Nobody is both cut and kept, or cut twice.
+  claim if (old league).has_distinct_players() and are_prospects(selections, old league.prospects) {
+    (every id: PlayerId { copies(result.1, id) <= Int(id < league.newcomers.next_id) })
+      and (every _, roster in league.rosters.by_team, id: PlayerId {
+        copies(roster, id) + copies(result.1, id) <= 1
+      })
+  }
+
+  // Nobody comes to camp from the pool, or from the prospects who weren't drafted.
+  claim if (old league).has_distinct_players() and are_prospects(selections, old league.prospects) {
+    every id: PlayerId {
+      if is_unsigned(old league, selections, id) {
+        copies(result.1, id) == 0
+          and (every _, roster in league.rosters.by_team { copies(roster, id) == 0 })
+      }
+    }
+  }
+
   rules = league.next_rules else league.rosters.rules
   var by_team = Map<TeamId, List<Player>>(), departures = List<Departure>()
   var dead_money = DeadMoneyByTeam(), cut = List<Player>()
@@ -239,6 +259,18 @@ fn renew_rosters(
     }
 
     invariant if is_valid { are_distinct(by_team) }
+    invariant every other, kept in by_team { rules.allow(kept, dead_money.get(other) else []) }
+    invariant every id: PlayerId {
+      copies(cut, id) == 0
+        or (any other, _ in by_team {
+          copies(league.rosters.on(other), id) + times_drafted(selections, other, id) > 0
+        })
+    }
+
+    invariant if is_valid {
+      (every id: PlayerId { copies(cut, id) <= 1 })
+        and (every _, kept in by_team, id: PlayerId { copies(kept, id) + copies(cut, id) <= 1 })
+    }
 
     invited = invitations(team, roster, selections, edit departures, edit rng)
     dead = rules.carry_over(league.rosters.dead_money_of(team))
@@ -256,6 +288,11 @@ fn renew_rosters(
 
 spec fn are_prospects(selections: [Selection], prospects: [Player]) -> Bool {
   every id: PlayerId { times_chosen(selections, id) <= copies(prospects, id) }
+}
+
+spec fn is_unsigned(league: League, selections: [Selection], id: PlayerId) -> Bool {
+  league.pool.times(id) > 0
+    or (copies(league.prospects, id) > 0 and times_chosen(selections, id) == 0)
 }
 
 spec fn times_drafted(selections: [Selection], team: TeamId, id: PlayerId) -> Int {
