@@ -2,8 +2,9 @@
 
 An HTTP service for an invented basketball league in which the managers do all the dealing. They
 trade players and conditional draft picks, among any number of teams and under a commissioner's
-salary rules. Each week the service plays a season, draws the draft order, settles the conditions,
-holds the draft and ages the players. NOTES.md has the league's smaller rules.
+salary rules. They also release players, and make sealed bids for free agents. Each week the service
+opens the bids, plays a season, draws the draft order, settles the conditions, holds the draft and
+ages the players. NOTES.md has the league's smaller rules.
 
 ## Running it
 
@@ -19,7 +20,8 @@ characters, and should be random, since wrong guesses aren't slowed down. Loggin
 so changing it shuts no member out.
 
 **Join only a league whose commissioner you trust.** They may replace a manager at once, even with
-themselves. That lets them trade that team's players and picks, in trades that the whole league sees.
+themselves. That lets them trade that team's players and picks, in trades that the whole league sees,
+or release its players.
 
 ## A first trade
 
@@ -63,6 +65,22 @@ A pick moves only if its original team lands from `first` to `last` in every dra
 Either end may be left out. To pass on a pick that you were promised, copy its `pick` and `when` from
 your team's `owns`, and narrow them if you like.
 
+## Free agency
+
+Bo releases his best player. Half of that salary stays on his payroll, as `dead_money`, until the
+contract would have ended. Ann bids for him, and learns who got him from the season's `signings`.
+
+```sh
+star=$(api $bo $league/teams/2 | python3 -c "import json, sys; print(json.load(sys.stdin)['players'][0]['id'])")
+api $bo $league/players/$star/release '{}' | field dead_money
+api $ann $league/free-agents
+curl -s -X PUT "127.0.0.1:${PORT:-8080}$league/bids" -H "Authorization: Bearer $ann" \
+  --json '{"bids": [{"player": '$star', "salary": 40000000, "seasons": 2}]}'
+```
+
+A bid is taken even if the team has no room for it yet, and loses if it still has none at the
+auction. A team that a signing would leave over the soft cap can only pay $1,000,000.
+
 ## Routes
 
 Send the token from `/join` or `/login` as a bearer token. A refusal has an `error` code and a
@@ -77,13 +95,16 @@ Send the token from `/join` or `/login` as a bearer token. A refusal has an `err
 | `GET /leagues` | a member | Their leagues. Pass a page's `next` as `?from=` |
 | `POST /invitations/accept` | a member | Takes a team, by its invitation's `code` |
 | `GET …` | the league | Teams, payrolls, rules, and when the season is played |
-| `GET …/teams/:team` | the league | Its players and contracts, and the picks that it `owns` and `owes` |
+| `GET …/teams/:team` | the league | Its players, contracts and `dead_money`, and the picks that it `owns` and `owes` |
 | `GET …/prospects` | the league | The newcomers in the coming draft |
-| `GET …/seasons/:season` | the league | Standings, playoffs, draft, settled conditions and departures |
+| `GET …/seasons/:season` | the league | Signings, standings, playoffs, draft, settled conditions and departures |
 | `GET …/trades`, `GET …/trades/:id` | the league | Completed trades, and the caller's offers. Takes `?status=` (`open`, `completed` or `called_off`) and `?from=` |
 | `POST …/trades` | a manager | Proposes a trade, which counts as accepting it |
 | `POST …/trades/:id/accept`, `POST …/trades/:id/call-off` | its teams | The last acceptance makes the trade |
 | `GET …/board`, `PUT …/board` | a manager | Their ranking for the draft, as `{"prospects": [ids]}` |
+| `GET …/free-agents` | the league | The pool, best first, with what each is `asking` |
+| `POST …/players/:id/release` | a manager | Moves one of their players to the pool, and replies with the team's page |
+| `GET …/bids`, `PUT …/bids` | a manager | Their sealed bids, as `{"bids": [{"player": 12, "salary": 5000000, "seasons": 2}]}` |
 | `POST …/teams/:team/invitation` | commissioner | Makes a code that works once |
 | `DELETE …/teams/:team/manager` | commissioner, or that manager | Leaves the team with no manager or invitation |
 | `PUT …/rules`, `PUT …/next-rules` | commissioner | Sets the salary rules now, or from next season |
@@ -93,31 +114,35 @@ These are the salary rules, with the value that each takes if it's left out:
 
 | Rule | Default | Meaning |
 |-|-|-|
-| `hard_cap` | 140000000 | No payroll is ever over this many dollars |
-| `soft_cap` | 110000000 | A team that a trade leaves over this has to match salaries |
+| `hard_cap` | 140000000 | No payroll, which includes dead money, is ever over this many dollars |
+| `soft_cap` | 110000000 | A team that a trade leaves over this has to match salaries, and one that a signing would can only pay the minimum |
 | `match_percent` | 125 | Such a team takes in at most this share of the salary that it sends out |
 | `min_players`, `max_players` | 10, 15 | A roster's size, which can be set from 5 to 20 |
 
 ## What's proved, checked and tested
 
 **Proved of everything that's saved,** whichever route or job saves it:
-- Every roster is within the hard cap and the roster sizes.
-- A player is on one roster at most, and on it once. No prospect is on a roster.
+- Every roster, with its dead money, is within the hard cap and the roster sizes.
+- A player is in one place at most, and there once: a roster, the pool or the prospects.
 - A league has each team's picks for the next five drafts. Each has exactly one owner, however the
   drafts turn out, and no longer depends on a draft that has been held.
 - Only a team's manager accepts for it, a trade is completed only once all its teams have, and its
   terms never change.
 - An offer starts out belonging to nobody but its teams' managers, and never gains anyone. That rules
   out a team's later managers, and one who leaves and comes back.
-- Outside a season, players and picks change hands only in a completed trade. A trade that's saved
-  as completed is saved with all of its moves, and no others.
+- Outside a season, players, picks and dead money change only in a completed trade, or when a team's
+  own manager releases one player. A trade that's saved as completed is saved with all of its moves,
+  and no others.
+- Only a team's manager bids for it. The bids are erased when that manager's desk is emptied, the
+  season is played or the league is closed.
+- Each signing in a report is on just the terms of a bid that its team had in.
 - A season's report never changes while its league is open.
 - A change to a league's managers, rules, players or picks touches no other league.
 
 **Proved of the game,** for every input:
 - A trade goes through only if it's fair. That is, its teams have what they send, every roster ends
   within the rules, including salary matching, and no pick is promised twice under conditions that
-  could both come true.
+  could both come true. Dead money counts toward both caps, isn't salary sent out, and doesn't move.
 - A fair trade can be proposed and accepted by any of its teams, if it names each pick once and each
   is in nine shares or fewer. Any other fair trade can be refused only as `too_many_shares`.
 - Accepting a trade changes no roster or pick until every team in it has accepted. Then each player
@@ -130,10 +155,18 @@ These are the salary rules, with the value that each takes if it's left out:
 - However the drafts turn out, `owns` lists each pick that the team would get, and `owes` each of
   its own that it would lose and to whom. Each is listed once, by its `when`, and no other is.
 - The lottery only reorders the teams.
+- A release goes through just if the team has the player, and more than `min_players`. It moves him
+  to the pool, adds half his salary to the team's dead money for the seasons that he had left, and
+  changes nothing else.
+- A list of bids passes just if each is for a different free agent, at his asking price or more, and
+  the team isn't still paying him.
+- The bid that's chosen for a free agent is the best that its team can honor, ties included, and one
+  is chosen if any can be honored. The auction adds its signings to their teams' rosters, and changes
+  them in no other way.
 
 **Proved of the GET routes under a league,** refusals included:
 - An outsider gets the same 404 from each, whether or not the league exists.
-- A draft board makes no difference to any reply, except to its team's manager.
+- A draft board or a list of bids makes no difference to any reply, except to its team's manager.
 - An offer that isn't completed makes no difference to anyone but those that it belongs to, who have
   managed one of its teams since it was made. For the list of trades, it's only proved that the offer
   isn't on it.
@@ -157,6 +190,7 @@ an account.
 - Only the commissioner sets the rules or invites a manager.
 - A season is played once, no earlier than it's due. Its saved report has each of the draft's picks
   once, with its owner.
+- A free agent who joins a team in a season is in that report's `signings`, with that team.
 
 **Only tested:**
 - That the routes turn a request into the trade that it asks for, and let a fair one through. They
@@ -168,6 +202,12 @@ an account.
 - That writes, `GET /leagues` and the paging of trades give no secret away. The replies that go to
   a rival, the commissioner, a former manager and a successor are compared with and without the
   secrets.
+- That a release or a list of bids is the one that the request asked for, and that a deleted
+  account's bids don't count while it waits to be cleaned up.
+- That the auction gets every standing bid, takes each free agent in turn, and comes before the
+  games. Its signings are compared with a plain model's.
+- That dead money runs down each season and is forgiven only when it has to be, and who joins the
+  pool, ages in it and leaves it after a season.
 - That managers who stay go on seeing their offers.
 - That the join code is read rightly from the setting and the request, that a refusal doesn't show
   whether a name is taken, and that the code is in no reply, log or file.
