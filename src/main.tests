@@ -1245,8 +1245,10 @@ test "whatever fails, a free agent signs once, and a late bid is in the auction 
   with_known_club(club => {
     club.bo_releases([rated_75])
     expect club.bid(club.cy, [(rated_75, 30_000_000, 2)]).status() == 200
+    delay = each(0s, 5s)  // The server takes a moment to notice the date.
     late = simulate(() => {
       move_clock(week)
+      wait(delay)
       reply = club.bid(club.di, [(rated_75, 40_000_000, 2)])
       wait(2s)
       reply
