@@ -1,7 +1,9 @@
 # Notes
 
 ## Open questions
-None.
+- Should a team's later manager see how its earlier bids fared? The ticket "Show how each bid fared"
+  shows a manager "the list that their team had", but rule 15 keeps my bids from my successor. The
+  rule is kept, so a manager gets `{"bids": []}` for a season in which someone else bid for the team.
 
 ## What must always hold
 1. A trade happens for all its teams or for none, and moves just what it says.
@@ -22,6 +24,8 @@ None.
 14. My team releases a player, camp's cuts aside, or signs a free agent only as its manager asked,
     and on just those terms.
 15. Nobody else, even the commissioner or my successor, learns anything of my bids but the signings.
+16. My bid shows `signed` just if that season's `signings` gives that player to my team.
+17. Any other outcome is the true reason that it lost.
 
 ## Other rules
 **Accounts**
@@ -38,8 +42,8 @@ None.
   fewer, to stay under the cap.
 - A member manages at most one team in a league, and the commissioner may be one of them.
 - A new invitation replaces the team's last one.
-- When a manager leaves, the team keeps what it owns and owes. Its board and its bids are erased, and
-  its open trades are called off.
+- When a manager leaves, the team keeps what it owns and owes. Its board and its bids for the coming
+  auction are erased, and its open trades are called off.
 - When a commissioner deletes their account, the manager of the lowest-numbered team takes over, and
   unused invitations end. With no manager left, the league is closed.
 - A member can't found a league while they run 20.
@@ -111,8 +115,8 @@ None.
   different free agent, at his asking price or more, and not for one that the team is still paying.
 - A list that's wrong in several ways gets the first of 404, 403, 400 and 409. Of the 409s, it gets
   its first bad bid's, in the order `not_a_free_agent`, `below_asking`, `still_paying`.
-- A bid reserves nothing, and the team needn't have room for it yet. Bids are erased when the season
-  is played.
+- A bid reserves nothing, and the team needn't have room for it yet. The list for the coming auction
+  starts empty each season.
 - The auction comes before the games, under that season's rules. Free agents come up by highest
   rating and then lowest id, and each signs for the best bid that its team can honor at that moment.
 - A team can honor a bid that leaves it within `max_players` and the hard cap. If it would be left
@@ -122,3 +126,13 @@ None.
 - A signed player is like any other. His seasons count this one, and he may be cut at its camp.
 - Repeating a release or a list of bids under its `idempotency-key` gets the first reply only while
   the caller manages a team in the league.
+
+**How bids fared**
+- A bid's outcome is the first of these that was true when its player came up, counting earlier
+  signings: `signed`, `too_many_players`, `over_hard_cap`, `over_soft_cap` and `outbid`.
+- A played season's list is shown, in the order that it was sent, only to the member who sent it, and
+  only while they manage that team. One who leaves and comes back to it sees their own lists again.
+- With no bids to show, the list is empty, as it is for seasons played before outcomes were kept.
+- An outsider gets 404 and a commissioner with no team 403, whatever the season. A manager gets 404
+  for one that hasn't been played.
+- The lists are kept until the league closes, or their sender's account is deleted.
