@@ -1,12 +1,20 @@
 // Opens the sealed bids, and signs each free agent for the best that its team can honor.
 import json { Json }
-import ./bidding { Bid, Bids }
+import ./bidding { Bid, Bids, Seasons }
 import ./league { League, stays_distinct }
 import ./picks { TeamId }
-import ./players { Player, PlayerId, copies, min_salary }
+import ./players { Player, PlayerId, Salary, copies, min_salary }
 import ./salary { Rosters, cost }
 
 pub data Signing is Json { team: TeamId, player: Player }
+
+// How a bid fared. It's the first of these that was true when its player came up.
+pub type Outcome = signed | too_many_players | over_hard_cap | over_soft_cap | outbid
+
+pub data OpenedBid is Json { player: PlayerId, salary: Salary, seasons: Seasons, outcome: Outcome }
+
+// Each team's bids, in the order that they were sent.
+pub type OpenedBids = Map<TeamId, List<OpenedBid>>
 
 // A bid that's in the running, with its team's payroll at that moment.
 data Contender { team: TeamId, bid: Bid, payroll: Int }
@@ -26,20 +34,20 @@ spec fn signed_by(signings: [Signing], team: TeamId) -> [Player] {
 }
 
 // Free agents come up one at a time, so a signing counts against its team's later bids.
-pub fn hold(edit league: League, bids: Map<TeamId, Bids>) -> List<Signing> {
+pub fn hold(edit league: League, bids: Map<TeamId, Bids>) -> (List<Signing>, OpenedBids) {
   claim identical(league, League { ..old league, rosters: league.rosters, pool: league.pool })
   claim league.rosters.rules == old league.rosters.rules
     and identical(league.rosters.dead_money, old league.rosters.dead_money)
   claim if (old league).has_distinct_players() { league.has_distinct_players() }
-  claim every signing in result { signing.is_as_bid(bids) }
+  claim every signing in result.0 { signing.is_as_bid(bids) }
 
   // A team gains its signings, and nothing else happens to its roster.
   claim every team: TeamId {
     league.rosters.by_team.has(team) == (old league).rosters.by_team.has(team)
-      and league.rosters.on(team) == (old league).rosters.on(team) + signed_by(result, team)
+      and league.rosters.on(team) == (old league).rosters.on(team) + signed_by(result.0, team)
   }
 
-  var signings = List<Signing>()
+  var signings = List<Signing>(), outcomes = Map<(TeamId, Bid), Outcome>()
   spec start = league
   queue = league.pool.in_order()
   for at, free_agent in queue {
@@ -57,13 +65,47 @@ pub fn hold(edit league: League, bids: Map<TeamId, Bids>) -> List<Signing> {
         and (every id: PlayerId { copies(queue[at..], id) <= league.pool.times(id) })
     }
 
-    Contender { team, bid, .. } = best_bid(league.rosters, bids, free_agent.id) else continue
+    best = best_bid(league.rosters, bids, free_agent.id)
+    note_outcomes(edit outcomes, league.rosters, bids, free_agent.id, best?.team)
+    Contender { team, bid, .. } = best else continue
     player = Player { ..free_agent, salary: bid.salary, seasons_left: bid.seasons }
     sign(edit league, team, player)
     signings.push(Signing { team, player })
   }
 
-  signings
+  (signings, with_outcomes(bids, outcomes))
+}
+
+// Notes how each bid for one free agent fared, by the rosters as they are before he signs.
+fn note_outcomes(
+  edit outcomes: Map<(TeamId, Bid), Outcome>,
+  rosters: Rosters,
+  bids: Map<TeamId, Bids>,
+  id: PlayerId,
+  winner: TeamId?,
+) {
+  for team, listed in bids {
+    for bid in listed {
+      if bid.player != id { continue }
+      outcomes[(team, bid)] = if winner == team {
+        :signed
+      } else {
+        obstacle(rosters, team, bid) else :outbid
+      }
+    }
+  }
+}
+
+fn with_outcomes(bids: Map<TeamId, Bids>, outcomes: Map<(TeamId, Bid), Outcome>) -> OpenedBids {
+  var opened = OpenedBids()
+  for team, listed in bids {
+    opened[team] = listed.map(bid => {
+      outcome = outcomes.get((team, bid)) else panic("nobody leaves the pool before the auction")
+      OpenedBid { player: bid.player, salary: bid.salary, seasons: bid.seasons, outcome }
+    })
+  }
+
+  opened
 }
 
 fn sign(edit league: League, team: TeamId, player: Player) {
@@ -130,18 +172,20 @@ fn best_bid(rosters: Rosters, bids: Map<TeamId, Bids>, id: PlayerId) -> Contende
         or contenders.any(it => it.team == other and it.bid == bid)
     }
 
-    honored = listed.filter(bid => bid.player == id and can_honor(rosters, team, bid))
+    honored = listed.filter(bid => bid.player == id and obstacle(rosters, team, bid) is none)
     contenders += honored.map(bid => Contender { team, bid, payroll: rosters.payroll_of(team) })
   }
 
   contenders.min_by(it => (-it.bid.salary, -it.bid.seasons, it.payroll, it.team))
 }
 
-fn can_honor(rosters: Rosters, team: TeamId, bid: Bid) -> Bool {
-  claim result == has_room(rosters, team, bid)
+// The first thing that keeps a team from honoring a bid, or none if it can.
+fn obstacle(rosters: Rosters, team: TeamId, bid: Bid) -> Outcome? {
+  claim (result is none) == has_room(rosters, team, bid)
 
   payroll = rosters.payroll_of(team) + bid.salary
-  rosters.of(team).size < rosters.rules.max_players
-    and payroll <= rosters.rules.hard_cap
-    and (payroll <= rosters.rules.soft_cap or bid.salary == min_salary)
+  if rosters.of(team).size >= rosters.rules.max_players { return :too_many_players }
+  if payroll > rosters.rules.hard_cap { return :over_hard_cap }
+  if payroll > rosters.rules.soft_cap and bid.salary != min_salary { return :over_soft_cap }
+  none
 }

@@ -20,20 +20,36 @@ fn Side.bids(self) -> Bids {
   bids
 }
 
+// Why a team's wish would lose, as the team stands.
+fn reason_to_lose(wish: Wish, size: Int, payroll: Int, soft_cap: Int, hard_cap: Int) -> Outcome {
+  match (size == 7, payroll + wish.millions > hard_cap, payroll + wish.millions > soft_cap) {
+    (true, _, _) => :too_many_players
+    (_, true, _) => :over_hard_cap
+    (_, _, true) if wish.millions != 1 => :over_soft_cap
+    else => :outbid
+  }
+}
+
 // The ticket's auction, as an auctioneer would call it: down from the best terms, until a team that
-// offered them can pay. Returns each signing's player, team, millions and seasons.
+// offered them can pay. Returns each signing's player, team, millions and seasons, and each
+// bid's outcome, by team and player.
 fn model(
   sides: [Side],
   ratings: [Few],
   soft_cap: Int,
   hard_cap: Int,
-) -> List<(Int, Int, Int, Int)> {
+) -> (List<(Int, Int, Int, Int)>, Map<(Int, Int), Outcome>) {
   var sizes = sides.map(side => 5 + side.extra_players)
   var payrolls = sides.map(side => 5 + side.extra_players + side.dead)
-  var signed = List<(Int, Int, Int, Int)>()
+  var signed = List<(Int, Int, Int, Int)>(), outcomes = Map<(Int, Int), Outcome>()
   for rating in reverse 0..3 {
     for id in 0..ratings.size {
       if ratings[id] != rating { continue }
+      for at, side in sides {
+        wish = side.wishes[id] else continue
+        outcomes[(at + 1, id)] = reason_to_lose(wish, sizes[at], payrolls[at], soft_cap, hard_cap)
+      }
+
       for (millions, seasons) in [(3, 2), (3, 1), (2, 2), (2, 1), (1, 2), (1, 1)] {
         var winner: Int? = none
         for at, side in sides {
@@ -48,15 +64,16 @@ fn model(
         sizes[team] += 1
         payrolls[team] += millions
         signed.push((id, team + 1, millions, seasons))
+        outcomes[(team + 1, id)] = :signed
         break
       }
     }
   }
 
-  signed
+  (signed, outcomes)
 }
 
-test "free agents sign just as a plain auctioneer would have them" (
+test "free agents sign, and bids fare, just as a plain auctioneer would have them" (
   sides: [Side; 3],
   ratings: [Few; 4],
   over_nine: Few,
@@ -83,10 +100,17 @@ test "free agents sign just as a plain auctioneer would have them" (
     pool: Pool { fresh: agents[2..], passed_over: agents[..2] },
   }
 
-  signings = hold(edit league, Map.of(teams, team => (team, sides[team - 1].bids())))
+  (signings, opened) = hold(edit league, Map.of(teams, team => (team, sides[team - 1].bids())))
+  (signed, outcomes) = model(sides, ratings, soft_cap, hard_cap)
   expect signings.map(
     it => (it.player.id, Int(it.team), it.player.salary / 1_000_000, it.player.seasons_left)
-  ) == model(sides, ratings, soft_cap, hard_cap)
+  ) == signed
+  for team in teams {
+    expect opened.get(team)?.map(it => (it.player, it.salary, it.seasons, some(it.outcome)))
+      == sides[team - 1].bids()
+        .map(it => (it.player, it.salary, it.seasons, outcomes.get((team, it.player))))
+  }
+
   for team, before in by_team {
     expect league.rosters.of(team)
       == before + signings.filter(it => it.team == team).map(it => it.player)
@@ -121,5 +145,10 @@ test "in the largest league, every open place is filled from full lists of bids"
     (team, listed)
   })
 
-  expect hold(edit league, bids).size == 30 * 15
+  (signings, opened) = hold(edit league, bids)
+  expect signings.size == 30 * 15 and opened.size == 30
+  for _, listed in opened {
+    expect listed.map(it => it.outcome)
+      == List.filled(15, Outcome.signed) + List.filled(5, Outcome.too_many_players)
+  }
 }

@@ -90,7 +90,7 @@ pub fn play(
   }
 
   (season, team_count) = (league.season, league.team_count())
-  signings = auction.hold(edit league, bids)
+  (signings, _) = auction.hold(edit league, bids)
   standings = games.play_season(league.rosters, edit rng)
   playoffs = games.play_playoffs(standings, edit rng)
   order = draft_order(standings, edit rng)
