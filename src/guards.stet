@@ -12,7 +12,7 @@ import ./trades { Deal, Trade }
 
 pub fn check_change(before: State, after: State, edit tx: Tx) {
   // A new table won't compile until it's listed here.
-  State { leagues, trades: _, boards: _, bids: _, seasons: _, closed: _ } = after
+  State { leagues, trades: _, boards: _, bids: _, past_bids: _, seasons: _, closed: _ } = after
   user_id = tx.user_id
 
   // A league's size is limited, but a member may be in any number, and the store refuses a change
@@ -166,11 +166,12 @@ pub fn check_change(before: State, after: State, edit tx: Tx) {
 }
 
 fn stays_within(before: State, after: State, league_id: Str) -> Bool {
-  State { leagues, trades, boards, bids, seasons, closed } = after
+  State { leagues, trades, boards, bids, past_bids, seasons, closed } = after
   leagues.all_changes(before.leagues, (id, _, _) => id == league_id)
     and trades.all_changes(before.trades, ((id, _), _, _) => id == league_id)
     and boards.all_changes(before.boards, ((id, _), _, _) => id == league_id)
     and bids.all_changes(before.bids, ((id, _), _, _) => id == league_id)
+    and past_bids.all_changes(before.past_bids, ((id, _, _, _), _, _) => id == league_id)
     and seasons.all_changes(before.seasons, ((id, _), _, _) => id == league_id)
     and closed.all_changes(before.closed, (id, _, _) => id == league_id)
 }

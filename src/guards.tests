@@ -49,7 +49,7 @@ fn bid_in(league: League) -> Bid {
 fn State.play_season(edit self, next: Moment) {
   var league = @league("L"), rng = random.new(1), bids = Map<TeamId, Bids>()
   for ((_, team), listed) in @bids.remove_range(:under("L")) { bids[team] = listed }
-  report = seasons.play(edit league, Map(), bids, edit rng)
+  (report, _) = seasons.play(edit league, Map(), bids, edit rng)
   @leagues.put("L", League { ..league, plays_at: next })
   @seasons.put(("L", report.season), report)
 }
@@ -292,7 +292,7 @@ test "no report is saved before its season is played" {
   season = each(2, 3)
   expect not is_allowed("", state => {
     var league = state.league("L"), rng = random.new(1)
-    state.seasons.put(("L", season), seasons.play(edit league, Map(), Map(), edit rng))
+    state.seasons.put(("L", season), seasons.play(edit league, Map(), Map(), edit rng).0)
   })
 }
 

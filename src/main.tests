@@ -10,13 +10,15 @@ import server/scenarios {
 }
 import server/two_worlds
 import server/verbs { Verbs }
-import ./auction { Signing }
+import ./auction { Outcome, Signing }
+import ./draft_routes { Prospects }
 import ./free_agent_routes { FreeAgent, FreeAgents }
 import ./games
 import ./league { League }
 import ./league_routes { TeamView }
 import ./players { Player }
 import ./salary { Rosters, Rules }
+import ./season_routes { PastBids }
 import ./seasons { Report }
 import ./trade_routes { Trades }
 import ./trades { Status }
@@ -1265,6 +1267,134 @@ test "whatever fails, a free agent signs once, and a late bid is in the auction 
   })
 }
 
+fn Club.past_bids(self, by: TestClient, season: Int = 1) -> Reply {
+  by.get("{@path}/seasons/{season}/bids")
+}
+
+// The player and outcome of each bid that the manager is shown.
+fn Club.outcomes(self, manager: TestClient, season: Int = 1) -> List<(Int, Outcome)> {
+  json.decode<PastBids>(@past_bids(manager, season).body).bids.map(it => (it.player, it.outcome))
+}
+
+// A known club in which Bo has released three players, who ask $9,875,000, $3,875,000 and
+// $1,000,000.
+fn with_free_agents(scenario: fn(Club)) {
+  with_known_club(club => {
+    club.bo_releases([rated_80, rated_70, rated_60])
+    scenario(club)
+  })
+}
+
+// Each is a player and a salary in millions.
+fn Club.place_bids(self, by: TestClient, bids: [(Int, Int)], seasons: Int = 2) {
+  expect @bid(by, bids.map(((player, millions)) => (player, millions * 1_000_000, seasons)))
+      .status()
+    == 200
+}
+
+test "a manager sees each bid in the order that it was sent, with its outcome" with scenarios {
+  with_free_agents(club => {
+    club.place_bids(club.cy, [(rated_60, 20), (rated_70, 20), (rated_80, 20)])
+    club.place_bids(club.di, [(rated_60, 1)])
+    skip(week)
+    expect club.past_bids(club.cy).body
+      == `{"bids":[{"player":4,"salary":20000000,"seasons":2,"outcome":"too_many_players"},`
+        + `{"player":3,"salary":20000000,"seasons":2,"outcome":"signed"},`
+        + `{"player":1,"salary":20000000,"seasons":2,"outcome":"signed"}]}`
+    expect club.outcomes(club.di) == [(rated_60, :signed)]
+    expect club.past_bids(club.bo).body == no_bids
+  })
+}
+
+test "a bid that loses a tie is outbid, and outcomes survive a restart" with scenarios {
+  with_free_agents(club => {
+    Club { cy, di, .. } = club
+    club.place_bids(cy, [(rated_80, 10)], seasons: 1)
+    club.place_bids(di, [(rated_80, 10)], seasons: 3)
+    skip(week)
+    expect club.outcomes(cy) == [(rated_80, :outbid)] and club.outcomes(di) == [(rated_80, :signed)]
+
+    replies = [cy, di].map(it => club.past_bids(it).body)
+    kill()
+    start([])
+    expect [cy, di].map(it => club.past_bids(it).body) == replies
+  })
+}
+
+test "a bid is over the soft cap whether its player goes for less or to nobody" with scenarios {
+  with_free_agents(club => {
+    expect club.set_caps("rules", 400_000_000, 0).status() == 200
+    expect club.set_caps("next-rules", 400_000_000, 400_000_000).status() == 200  // These wait.
+    club.place_bids(club.cy, [(rated_70, 4), (rated_60, 5)])
+    club.place_bids(club.di, [(rated_60, 1)])
+    expect signed_in(club.play()) == [(rated_60, 3)]
+    expect club.outcomes(club.cy) == [(rated_70, :over_soft_cap), (rated_60, :over_soft_cap)]
+    expect club.outcomes(club.di) == [(rated_60, :signed)]
+  })
+}
+
+test "a full roster is given as the reason before the hard cap, and that before the soft cap"
+    with scenarios {
+  with_free_agents(club => {
+    (max_players, outcome) = each((15, Outcome.over_hard_cap), (13, Outcome.too_many_players))
+    cap = [1, 2, 3, 4].map(team => club.team(team).int_at("payroll")).max()
+      else panic("there are four")
+    rules = json.object().put("hard_cap", cap).put("soft_cap", cap).put("max_players", max_players)
+    expect club.ann.put("{club.path}/rules", rules.finish()).status() == 200
+    club.place_bids(club.cy, [(rated_80, 60)])
+    skip(week)
+    expect club.outcomes(club.cy) == [(rated_80, outcome)]
+  })
+}
+
+test "an outcome counts the team's earlier signings, and not its bids that lost" with scenarios {
+  with_free_agents(club => {
+    soft_cap = club.team(2).int_at("payroll") + 12_000_000
+    expect club.set_caps("rules", 400_000_000, soft_cap).status() == 200
+    club.place_bids(club.cy, [(rated_80, 10), (rated_70, 4)])
+    has_rival = each(false, true)
+    if has_rival { club.place_bids(club.di, [(rated_80, 11)]) }
+    skip(week)
+    if has_rival {
+      expect club.outcomes(club.cy) == [(rated_80, :outbid), (rated_70, :signed)]
+    } else {
+      expect club.outcomes(club.cy) == [(rated_80, :signed), (rated_70, :over_soft_cap)]
+    }
+  })
+}
+
+test "each season shows the list that stood at its auction, and goes on showing it" with scenarios {
+  with_free_agents(club => {
+    Club { path, cy, .. } = club
+    prospects = json.decode<Prospects>(cy.get("{path}/prospects").body).prospects.map(it => it.id)
+    club.place_bids(cy, [(rated_80, 10)])
+    club.place_bids(cy, [(rated_70, 4)])
+    skip(week)
+    expect club.outcomes(cy) == [(rated_70, :signed)] and club.bids_of(cy) == no_bids
+    first = club.past_bids(cy).body
+
+    undrafted =
+      free_agents(cy, path).first_where(it => prospects.has(it.id)) else panic("four are left")
+    expect club.bid(cy, [(undrafted.id, undrafted.asking, 2)]).status() == 200
+    skip(week)
+    expect club.outcomes(cy, 2) == [(undrafted.id, :signed)] and club.past_bids(cy).body == first
+  })
+}
+
+test "outcomes are only for a manager, and only of a season that's been played" with scenarios {
+  with_free_agents(club => {
+    Club { ann, cy, eve, .. } = club
+    club.place_bids(cy, [(rated_80, 10)])
+    expect club.past_bids(cy).status() == 404
+    skip(week)
+    expect [0, 1, 2].map(season => club.past_bids(cy, season).status()) == [404, 200, 404]
+    for season in 0..=2 {
+      expect refusal_in(club.past_bids(ann, season)) == "403 not_a_manager"
+      expect club.past_bids(eve, season).status() == 404
+    }
+  })
+}
+
 // The next three are played with their secrets and without them. Then the others try every route,
 // and have to be sent the same bytes in both.
 test "a rival or the commissioner can't tell that there's an offer, a board or a bid"
@@ -1399,8 +1529,9 @@ test "each route keeps leagues apart" with scenarios {
     // The test has the leaver found leagues of their own, which they rightly go on seeing. The test
     // of resigning checks that the league they left is gone from their list.
     :outlives_removal("GET /leagues"),
-    // Playing a season for one customer would end the other's offers, so a scene tests this route.
+    // Playing a season for one customer would end the other's offers, so scenes test these routes.
     :untested("GET /leagues/:league_id/seasons/:season"),
+    :untested("GET /leagues/:league_id/seasons/:season/bids"),
   ])
 }
 

@@ -9,7 +9,7 @@ import ./free_agent_routes { BidList, FreeAgents }
 import ./league { League }
 import ./league_routes { LeagueView, TeamView }
 import ./picks { TeamId }
-import ./season_routes
+import ./season_routes { PastBids }
 import ./seasons { Report }
 import ./state { State }
 import ./trade_routes { TradeView, Trades, Wanted }
@@ -24,6 +24,7 @@ pub type Page =
   | free_agents
   | bids
   | report(Int)
+  | past_bids(Int)
   | trade(Text)
   | trades(Wanted)
 
@@ -37,6 +38,7 @@ type Reply =
   | free_agents(FreeAgents)
   | bids(BidList)
   | report(Report)
+  | past_bids(PastBids)
   | trade(TradeView)
   | trades(Trades)
   | refused(error.Error)
@@ -52,6 +54,7 @@ fn reply_to(get: Get, state: State) -> Reply {
       :free_agents => :free_agents(free_agent_routes.free_agents_for(state, viewer, id))
       :bids => :bids(free_agent_routes.bids_for(state, viewer, id))
       :report(season) => :report(season_routes.report_for(state, viewer, id, season))
+      :past_bids(season) => :past_bids(season_routes.past_bids_for(state, viewer, id, season))
       :trade(trade_id) => :trade(trade_routes.trade_for(state, viewer, id, trade_id))
       :trades(wanted) => :trades(trade_routes.trades_for(state, viewer, id, wanted))
     }

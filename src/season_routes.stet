@@ -1,5 +1,6 @@
 // Playing each league's season when it's due, and showing what happened.
 import error
+import json { Json }
 import settings
 import server/http { Request, SignedIn }
 import server/jobs
@@ -7,6 +8,7 @@ import server/members { Members }
 import server/saved_state { Tx }
 import server/verbs { Verbs }
 import ./access
+import ./auction { OpenedBid }
 import ./bidding { Bids }
 import ./calendar { Calendar }
 import ./dice
@@ -21,6 +23,7 @@ pub fn add_routes(edit router: http.Router<Text>) {
   })
 
   router.read("GET /leagues/:league_id/seasons/:season", show)
+  router.read("GET /leagues/:league_id/seasons/:season/bids", show_past_bids)
 }
 
 // The whole season is one change, so it happens once, and a trade comes either before it or after.
@@ -31,10 +34,14 @@ fn play_season(edit state: State, edit tx: Tx, league_id: Str) {
   bids = standing_bids(state, league_id, tx.members)
   _ = state.bids.remove_range(:under(league_id))
 
-  report = seasons.play(edit league, boards, bids, edit rng)
+  (report, opened) = seasons.play(edit league, boards, bids, edit rng)
   league.plays_at = settings.Given<Calendar>.get().next_after(league.plays_at, tx.now)
   state.leagues.put(league_id, league)
   state.seasons.insert((league_id, report.season), report)
+  for team, listed in opened {
+    manager = league.manager_of(team) else panic("only a manager's bids stand")
+    state.past_bids.insert((league_id, manager, team, report.season), listed)
+  }
 
   // Offers lapse, since their players have aged and their conditions may have been settled.
   spec earlier = state.trades
@@ -68,4 +75,21 @@ fn show(caller: SignedIn<Text>, request: Request, league_id: Str, season: Int) -
 pub fn report_for(state: State, viewer_id: Str, league_id: Str, season: Int) -> Report {
   _ = access.seat(state, viewer_id, league_id)
   error.found(state.seasons.get((league_id, season)))
+}
+
+pub data PastBids is Json { bids: List<OpenedBid> }
+
+fn show_past_bids(
+  caller: SignedIn<Text>,
+  request: Request,
+  league_id: Str,
+  season: Int,
+) -> PastBids {
+  database.read(request, state => past_bids_for(state, caller.id, league_id, season))
+}
+
+pub fn past_bids_for(state: State, viewer_id: Str, league_id: Str, season: Int) -> PastBids {
+  team = access.seat(state, viewer_id, league_id).own_team()
+  if not state.seasons.has((league_id, season)) { fail error.not_found() }
+  PastBids { bids: state.past_bids.get((league_id, viewer_id, team, season)) else [] }
 }

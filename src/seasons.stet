@@ -1,7 +1,7 @@
 // Takes a league through one season: auction, games, lottery, draft, conditions, aging and camp.
 import json { Json }
 import random { Rng }
-import ./auction { Signing }
+import ./auction { OpenedBids, Signing }
 import ./bidding { Bids }
 import ./conditions { Outcome, Position, horizon, max_teams }
 import ./draft { Board, Selection, Slot, times_chosen }
@@ -32,39 +32,40 @@ pub data Report is Json {
   signings: List<Signing> = [],
 }
 
+// Returns the report, which the whole league may see, and the bids' outcomes, which it may not.
 pub fn play(
   edit league: League,
   boards: Map<TeamId, Board>,
   bids: Map<TeamId, Bids>,
   edit rng: Rng,
-) -> Report {
-  claim league.season == old league.season + 1 and result.season == old league.season
+) -> (Report, OpenedBids) {
+  claim league.season == old league.season + 1 and result.0.season == old league.season
   claim if (old league).is_sound() { league.is_sound() }
   claim if (old league).is_sound() {
-    every selection in result.draft { selection.slot.has_one_owner(old league.picks) }
+    every selection in result.0.draft { selection.slot.has_one_owner(old league.picks) }
   }
 
-  claim every signing in result.signings { signing.is_as_bid(bids) }
+  claim every signing in result.0.signings { signing.is_as_bid(bids) }
 
   // The draft has each of this season's picks exactly once, and no other.
   claim if (old league).is_sound() {
     every id: PickId {
-      result.draft.count(selection => selection.slot.pick == id)
-        == Int(id.season == result.season and id.team <= league.teams.size)
+      result.0.draft.count(selection => selection.slot.pick == id)
+        == Int(id.season == result.0.season and id.team <= league.teams.size)
     }
   }
 
   // No prospect is chosen twice, and nobody else is chosen.
   claim if (old league).is_sound() {
     every id: PlayerId {
-      times_chosen(result.draft, id) <= min(copies(old league.prospects, id), 1)
+      times_chosen(result.0.draft, id) <= min(copies(old league.prospects, id), 1)
     }
   }
 
   // Each round goes through the positions in order, and a team lands in the same one in both.
-  claim result.draft.size == rounds * league.teams.size
+  claim result.0.draft.size == rounds * league.teams.size
   claim every at in 0..league.teams.size {
-    (first, second) = (result.draft[at].slot, result.draft[league.teams.size + at].slot)
+    (first, second) = (result.0.draft[at].slot, result.0.draft[league.teams.size + at].slot)
     first.position == at + 1
       and second.position == at + 1
       and first.pick.round == 1
@@ -73,11 +74,11 @@ pub fn play(
 
   // A pick in a later draft is settled by where its team landed in this one.
   claim every id, was in old league.picks {
-    if 0 < id.season - result.season < horizon {
+    if 0 < id.season - result.0.season < horizon {
       league.picks.get(id) is some(pick)
-        and (any selection in result.draft {
+        and (any selection in result.0.draft {
           selection.slot.pick.team == id.team
-            and is_settled(was, pick, id.season - result.season, selection.slot.position)
+            and is_settled(was, pick, id.season - result.0.season, selection.slot.position)
         })
     }
   }
@@ -85,12 +86,12 @@ pub fn play(
   // The draft that comes into reach has no promises on it.
   claim if (old league).is_sound() {
     every id, pick in league.picks {
-      if id.season == result.season + horizon { is_new(pick, id.team, league.teams.size) }
+      if id.season == result.0.season + horizon { is_new(pick, id.team, league.teams.size) }
     }
   }
 
   (season, team_count) = (league.season, league.team_count())
-  (signings, _) = auction.hold(edit league, bids)
+  (signings, opened) = auction.hold(edit league, bids)
   standings = games.play_season(league.rosters, edit rng)
   playoffs = games.play_playoffs(standings, edit rng)
   order = draft_order(standings, edit rng)
@@ -109,7 +110,18 @@ pub fn play(
   league.season += 1
 
   champion = playoffs[playoffs.size - 1].winner
-  Report { season, champion, standings, playoffs, draft: selections, settled, departures, signings }
+  report = Report {
+    season,
+    champion,
+    standings,
+    playoffs,
+    draft: selections,
+    settled,
+    departures,
+    signings,
+  }
+
+  (report, opened)
 }
 
 fn draft_order(standings: [Standing], edit rng: Rng) -> List<TeamId> {

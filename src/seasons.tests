@@ -21,7 +21,7 @@ test "a season accounts for every player and every slot" (
 ) {
   var league = sample_league(team_count, rules), rng = random.new(seed)
   before = copy league
-  report = play(edit league, Map(), Map(), edit rng)
+  (report, _) = play(edit league, Map(), Map(), edit rng)
 
   rookies = report.draft.map(it => it.player.id)
   signed = everyone(league).filter(id => id >= before.newcomers.next_id)
@@ -63,7 +63,7 @@ test "through releases, auctions and changes of rules, nobody is in two places o
     }
 
     waiting = league.pool.in_order()
-    report = play(edit league, Map(), bids, edit rng)
+    (report, _) = play(edit league, Map(), bids, edit rng)
     in_pool = league.pool.in_order().map(player => player.id)
     placed = everyone(league) + in_pool + league.prospects.map(player => player.id)
     expect Set.of(placed).size == placed.size
@@ -102,7 +102,7 @@ test "a protected pick comes due once, seasons after it was promised" (seed: Int
   deal = Deal { picks: ProtectedPick { from: 1, to: 2, terms }.moves() }
   var league = deal.applied_to(sample_league(8, roomy)), rng = random.new(seed), is_owed = true
   for season in 1..=6 {
-    report = play(edit league, Map(), Map(), edit rng)
+    (report, _) = play(edit league, Map(), Map(), edit rng)
     selection = report.draft.first_where(it => it.slot.pick.team == 1) else panic("it has a slot")
     is_at_stake = is_owed and season is 2 | 3
     is_due = (is_at_stake and selection.slot.position > 4) or (is_owed and season == 5)
@@ -123,7 +123,7 @@ test "a protected pick comes due once, seasons after it was promised" (seed: Int
 test "after fifty seasons, the league still has stars, youth and different champions" {
   var league = sample_league(30), rng = random.new(1), champions = Set<TeamId>()
   for _ in 0..50 {
-    report = play(edit league, Map(), Map(), edit rng)
+    (report, _) = play(edit league, Map(), Map(), edit rng)
     champions.add(report.champion)
     expect report.draft[..30].all(it => league.rosters.of(it.slot.owner).has(it.player))
   }
@@ -220,7 +220,7 @@ test "trades are allowed, and picks listed and owned, just as a plain list of pr
 
     if attempts.is_empty() {
       expect_books_to_agree(league, made, history)
-      slots = play(edit league, Map(), Map(), edit rng).draft.map(selection => selection.slot)
+      slots = play(edit league, Map(), Map(), edit rng).0.draft.map(selection => selection.slot)
       for slot in slots[..3] { history[slot.pick.team - 1].push(slot.position) }
       for slot in slots {
         expect slot.owner == model_owner(made, slot.pick, history[slot.pick.team - 1])

@@ -1,6 +1,7 @@
 // The stored data. guards.stet has the rules that every change to it has to follow.
 import server/saved_state { Tx }
 import server/store
+import ./auction { OpenedBid }
 import ./bidding { Bids }
 import ./draft { Board }
 import ./guards
@@ -52,12 +53,17 @@ pub ClosedIndexes is store.Indexes<Text, Moment> {
   fn add_keys(edit self, _league_id: Text, sweep_at: Moment) { @sweep_at.add(sweep_at) }
 }
 
+// A league, the member who sent a list of bids, the team that it was for, and the season. The
+// member is part of the key so that the team's later managers can't find the list.
+pub type PastBidsKey = (Text, Text, TeamId, Int)
+
 // Every key begins with a league's id.
 pub type State {
   pub leagues: store.Table<Text, League, store.InMemory, LeagueIndexes> = store.Table(),
   pub trades: store.Table<(Text, Text), Trade, store.InMemory, TradeIndexes> = store.Table(),
   pub boards: store.Table<(Text, TeamId), Board> = store.Table(),  // for the coming draft
   pub bids: store.Table<(Text, TeamId), Bids> = store.Table(),     // for the coming auction
+  pub past_bids: store.Table<PastBidsKey, List<OpenedBid>> = store.Table(),
   pub seasons: store.Table<(Text, Int), Report> = store.Table(),
   pub closed: store.Table<Text, Moment, store.InMemory, ClosedIndexes> = store.Table(),
 }
@@ -118,7 +124,7 @@ pub fn State.sweep(edit self, edit tx: Tx, league_id: Str) {
 // manager of its lowest-numbered team, and is closed if there's none.
 pub fn State.remove_member(edit self, edit tx: Tx, _member_id: Str) -> Bool {
   // A new table won't compile until it's listed here.
-  State { leagues: _, trades: _, boards: _, bids: _, seasons: _, closed: _ } = self
+  State { leagues: _, trades: _, boards: _, bids: _, past_bids: _, seasons: _, closed: _ } = self
   [id] = @leagues.all_with_key(it => it.member, tx.user_id).limit(1).keys() else return false
   if @league(id).team_of(tx.user_id) is some(team) { @vacate(id, team) }
 
