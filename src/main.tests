@@ -1222,6 +1222,7 @@ test "nobody else sees a bid, and it goes when its manager does" with scenarios 
     expect club.bids_of(eve) == no_bids
     skip(week)
     expect eve.get("{club.path}/seasons/1").json_at("signings") == "[]"
+    expect club.past_bids(eve).body == no_bids
   })
 }
 
@@ -1264,6 +1265,12 @@ test "whatever fails, a free agent signs once, and a late bid is in the auction 
     expect [1, 2, 3, 4].filter(team => club.roster(team).any(it => it.id == rated_75))
       == [signing.team]
     expect not club.pool().has(rated_75) and club.bids_of(club.di) == no_bids
+    if signing.team == 3 {
+      expect club.outcomes(club.cy) == [(rated_75, :outbid)]
+      expect club.outcomes(club.di) == [(rated_75, :signed)]
+    } else {
+      expect club.outcomes(club.cy) == [(rated_75, :signed)] and club.outcomes(club.di).is_empty()
+    }
   })
 }
 
@@ -1395,7 +1402,33 @@ test "outcomes are only for a manager, and only of a season that's been played" 
   })
 }
 
-// The next three are played with their secrets and without them. Then the others try every route,
+test "a team's later manager doesn't see how its bids fared, even if it's the commissioner"
+    with scenarios {
+  with_free_agents(club => {
+    Club { ann, cy, di, eve, .. } = club
+    club.place_bids(cy, [(rated_80, 10), (rated_70, 4)])
+    club.place_bids(di, [(rated_80, 11)])
+    skip(week)
+    for team in [2, 3] { club.vacate(ann, team) }
+    expect club.past_bids(cy).status() == 404
+
+    successor = [eve, ann, di][each(0..3)]
+    club.appoint(successor, 2)
+    expect club.past_bids(successor).body == no_bids
+  })
+}
+
+test "a manager who comes back to a team sees how their own bids fared" with scenarios {
+  with_free_agents(club => {
+    club.place_bids(club.cy, [(rated_80, 10)])
+    skip(week)
+    club.vacate(club.cy, 2)
+    club.appoint(club.cy, 2)
+    expect club.outcomes(club.cy) == [(rated_80, :signed)]
+  })
+}
+
+// The next four are played with their secrets and without them. Then the others try every route,
 // and have to be sent the same bytes in both.
 test "a rival or the commissioner can't tell that there's an offer, a board or a bid"
     with scenarios {
@@ -1440,6 +1473,27 @@ test "a team's next manager can't tell that it was made offers, or had bids in" 
     expect cam.post("{path}/trades", gift(2)).status() == 201
     expect cam.put("{path}/board", board).status() == 200
     expect cam.put("{path}/bids", bid_list([(player, 8_000_000, 2)])).status() == 200
+  })
+}
+
+test "a team's next manager can't tell that it had a bid that lost" with scenarios {
+  set_time_limit(120s)
+  two_worlds.run(with_server, worlds => {
+    office = open_office()
+    Office { path, cam, ann, bo, di } = office
+    player = office.benchwarmer(1)
+    expect ann.post("{path}/players/{player}/release", "").status() == 200
+    expect di.put("{path}/bids", bid_list([(player, 10_000_000, 2)])).status() == 200
+    _ = worlds.secretly(owner: bo, outsiders: [cam], () => {
+      bo.put("{path}/bids", bid_list([(player, 9_000_000, 2)]))
+    })
+
+    skip(week)
+    expect bo.get("{path}/seasons/1/bids").status() == 200
+    expect cam.delete("{path}/teams/2/manager").status() == 204
+    expect redeem(cam, office.invite(cam, 2)).status() == 200
+    expect cam.get("{path}/seasons/1/bids").body == no_bids
+    expect cam.post("{path}/trades", relay([2, 3])).status() == 201
   })
 }
 
