@@ -605,16 +605,19 @@ test "the commissioner can close a league, and nothing of it is kept" with scena
     office = open_office()
     Office { path, cam, ann, bo, .. } = office
     expect bo.post("{office.offer(rolling_pick)}/accept", "").status() == 200
-    skip(week)
-    expect ann.put("{path}/board", office.board([0])).status() == 200
-    expect ann.put("{path}/bids", bid_list([(free_agents(ann, path)[0].id, 60_000_000, 1)]))
-        .status()
-      == 200
+    for _ in 0..2 {
+      skip(week)
+      expect ann.put("{path}/board", office.board([0])).status() == 200
+      expect ann.put("{path}/bids", bid_list([(free_agents(ann, path)[0].id, 60_000_000, 1)]))
+          .status()
+        == 200
+    }
 
+    expect stored_rows("past_bids").size == 1
     expect ann.delete(path).status() == 403 and cam.delete(path).status() == 204
     expect ann.get("{path}/seasons/1").status() == 404
     wait(5s)
-    for table in ["leagues", "trades", "boards", "bids", "seasons", "closed"] {
+    for table in ["leagues", "trades", "boards", "bids", "past_bids", "seasons", "closed"] {
       expect stored_rows(table).is_empty()
     }
   })
@@ -1240,6 +1243,7 @@ test "a deleted account's bids don't count, even if the season comes before its 
     })
 
     expect club.ann.get("{club.path}/seasons/1").json_at("signings") == "[]"
+    expect stored_rows("past_bids").is_empty()
   })
 }
 
@@ -1425,6 +1429,23 @@ test "a manager who comes back to a team sees how their own bids fared" with sce
     club.vacate(club.cy, 2)
     club.appoint(club.cy, 2)
     expect club.outcomes(club.cy) == [(rated_80, :signed)]
+  })
+}
+
+test "a deleted account's past bids are erased, even in a league that it had left" with scenarios {
+  with_free_agents(club => {
+    Club { cy, di, .. } = club
+    club.place_bids(cy, [(rated_80, 10)])
+    club.place_bids(di, [(rated_80, 11)])
+    skip(week)
+    if each(false, true) { club.vacate(cy, 2) }
+    expect log_in("cy").delete("/me").status() == 204  // A week-old session needs the password.
+    wait(1m)
+    expect stored_rows("past_bids").size == 1 and club.outcomes(di) == [(rated_80, :signed)]
+
+    namesake = sign_up("cy")
+    club.appoint(namesake, 2)
+    expect club.past_bids(namesake).body == no_bids
   })
 }
 

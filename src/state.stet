@@ -57,13 +57,20 @@ pub ClosedIndexes is store.Indexes<Text, Moment> {
 // member is part of the key so that the team's later managers can't find the list.
 pub type PastBidsKey = (Text, Text, TeamId, Int)
 
+pub data PastBidsIndexes { sender: store.Index<Text> }
+
+pub PastBidsIndexes is store.Indexes<PastBidsKey, List<OpenedBid>> {
+  fn add_keys(edit self, key: PastBidsKey, _bids: List<OpenedBid>) { @sender.add(key.1) }
+}
+
 // Every key begins with a league's id.
 pub type State {
   pub leagues: store.Table<Text, League, store.InMemory, LeagueIndexes> = store.Table(),
   pub trades: store.Table<(Text, Text), Trade, store.InMemory, TradeIndexes> = store.Table(),
   pub boards: store.Table<(Text, TeamId), Board> = store.Table(),  // for the coming draft
   pub bids: store.Table<(Text, TeamId), Bids> = store.Table(),     // for the coming auction
-  pub past_bids: store.Table<PastBidsKey, List<OpenedBid>> = store.Table(),
+  pub past_bids: store.Table<PastBidsKey, List<OpenedBid>, store.InMemory, PastBidsIndexes> =
+    store.Table(),
   pub seasons: store.Table<(Text, Int), Report> = store.Table(),
   pub closed: store.Table<Text, Moment, store.InMemory, ClosedIndexes> = store.Table(),
 }
@@ -112,19 +119,27 @@ pub fn State.sweep(edit self, edit tx: Tx, league_id: Str) {
 
   _ = @trades.remove_range(:under(league_id), rows_per_sweep)
   _ = @seasons.remove_range(:under(league_id), rows_per_sweep)
-  if @trades.count_under(league_id) + @seasons.count_under(league_id) == 0 {
-    @closed.remove(league_id)
-  } else {
-    @closed.put(league_id, tx.now + 1ms)
-  }
+  _ = @past_bids.remove_range(:under(league_id), rows_per_sweep)
+  rows_left = @trades.count_under(league_id)
+    + @seasons.count_under(league_id)
+    + @past_bids.count_under(league_id)
+  if rows_left == 0 { @closed.remove(league_id) } else { @closed.put(league_id, tx.now + 1ms) }
 }
 
-// Called as a member whose account has been deleted. It takes them out of one of their leagues, or
-// returns false if there's none left. Their team plays on. A league that they ran passes to the
-// manager of its lowest-numbered team, and is closed if there's none.
+// Called as a member whose account has been deleted. It erases some of their past bids or takes
+// them out of one of their leagues, or returns false if there's nothing left. Their team plays on.
+// A league that they ran passes to the manager of its lowest-numbered team, and is closed if
+// there's none.
 pub fn State.remove_member(edit self, edit tx: Tx, _member_id: Str) -> Bool {
   // A new table won't compile until it's listed here.
   State { leagues: _, trades: _, boards: _, bids: _, past_bids: _, seasons: _, closed: _ } = self
+
+  // These may be in a league that the member has left.
+  if @past_bids.all_with_key(it => it.sender, tx.user_id).limit(1).keys() is [key] {
+    _ = @past_bids.remove_range(:under((key.0, tx.user_id)), rows_per_sweep)
+    return true
+  }
+
   [id] = @leagues.all_with_key(it => it.member, tx.user_id).limit(1).keys() else return false
   if @league(id).team_of(tx.user_id) is some(team) { @vacate(id, team) }
 
