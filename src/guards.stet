@@ -2,9 +2,11 @@
 // nothing is saved. The routes refuse all of these themselves, so this is for the day one has a
 // bug. Where a `proved require` follows a rule, no route or job can break it.
 import server/saved_state { Tx }
-import ./auction { Signing }
-import ./bidding { Bids }
+import ./auction { OpenedBid, Signing }
+import ./bidding { Bid, Bids }
 import ./league { League }
+import ./picks { TeamId }
+import ./players { PlayerId }
 import ./releases
 import ./seasons { Report }
 import ./state { State }
@@ -163,6 +165,51 @@ pub fn check_change(before: State, after: State, edit tx: Tx) {
   })
 
   tx.guard_rule("a free agent joins a team only by a signing", is_reported)
+
+  keeps_past_bids = after.past_bids.all_changes(
+    before.past_bids,
+    ((league_id, sender, _, _), was, now) => {
+      was is none or (now is none and (sender == user_id or not leagues.has(league_id)))
+    },
+  )
+
+  tx.guard_rule(
+    "past bids never change, and go only with their league or their sender",
+    keeps_past_bids,
+  )
+
+  is_as_sent = after.past_bids.all_changes(
+    before.past_bids,
+    ((league_id, sender, team, season), _, now) => {
+      opened = now else return true
+      earlier = before.leagues.get(league_id) else return false
+      sent = before.bids.get((league_id, team)) else return false
+      season == earlier.season and earlier.manager_of(team) == sender and is_same_list(opened, sent)
+    },
+  )
+
+  tx.guard_rule("past bids are the list that their sender had in that auction", is_as_sent)
+
+  matches_report = after.past_bids.all_changes(
+    before.past_bids,
+    ((league_id, _, team, season), _, now) => {
+      opened = now else return true
+      report = after.seasons.get((league_id, season)) else return false
+      opened.all(bid => (bid.outcome is :signed) == gives(report, bid.player, team))
+    },
+  )
+
+  tx.guard_rule("a bid shows `signed` just if the report has that signing", matches_report)
+
+  shows_signings = after.seasons.all_changes(before.seasons, ((league_id, season), _, now) => {
+    report = now else return true
+    report.signings.all(signing => {
+      manager = before.leagues.get(league_id)?.manager_of(signing.team) else return false
+      after.past_bids.has((league_id, manager, signing.team, season))
+    })
+  })
+
+  tx.guard_rule("a team that signs a player has its bids saved", shows_signings)
 }
 
 fn stays_within(before: State, after: State, league_id: Str) -> Bool {
@@ -271,11 +318,19 @@ fn was_bid(signing: Signing, bids: Bids) -> Bool {
   )
 }
 
+fn is_same_list(opened: [OpenedBid], sent: Bids) -> Bool {
+  opened.map(it => Bid { player: it.player, salary: it.salary, seasons: it.seasons }) == sent
+}
+
+fn gives(report: Report, player: PlayerId, team: TeamId) -> Bool {
+  report.signings.any(it => it.team == team and it.player.id == player)
+}
+
 // Whoever played for a team this season is either still on its roster or one of its departures.
 fn reports_each_signing(was: League, now: League, report: Report) -> Bool {
   stayed = now.rosters.by_team.map((team, roster) => roster.map(player => (team, player.id)))
   left = report.departures.map(it => (it.team, it.player.id))
   (stayed.flat_map(it => it) + left).all(((team, id)) => {
-    was.pool.find(id) is none or report.signings.any(it => it.team == team and it.player.id == id)
+    was.pool.find(id) is none or gives(report, id, team)
   })
 }

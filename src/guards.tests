@@ -2,7 +2,7 @@
 // rule were weakened or removed.
 import random
 import server/saved_state
-import ./auction
+import ./auction { OpenedBid }
 import ./bidding { Bid, Bids }
 import ./helpers { owed, ring, roomy, sample_league }
 import ./league { PickId }
@@ -14,12 +14,18 @@ import ./trades { Deal }
 
 const due = Moment.epoch() + 168h
 
-// Whether the rules let `user_id` make this edit to a State that has Cam's league, "L". In it, Ann
-// and Bo have accepted the trade "open" and its double, "twin", which both wait for Di. The trade
-// "done" is completed. Season 1 has been played, and season 2 is due at `due`. Bo has a bid in.
 fn is_allowed(user_id: Str, make_edit: fn(edit State), now: Moment = due) -> Bool {
+  first_broken(user_id, make_edit, now) is none
+}
+
+// The first rule that `user_id` breaks by making this edit to a State that has Cam's league, "L".
+// In it, Ann and Bo have accepted the trade "open" and its double, "twin", which both wait for Di.
+// The trade "done" is completed. Season 1 has been played, with a list of Ann's, and season 2 is
+// due at `due`. Bo and Di each have a bid in, and Bo's is the better.
+fn first_broken(user_id: Str, make_edit: fn(edit State), now: Moment = due) -> Text? {
   var before = State {}
   before.leagues.put("L", sample_league(4, roomy))
+  before.bids.put(("L", 1), [])
   before.play_season(due)
 
   open = Trade {
@@ -34,11 +40,13 @@ fn is_allowed(user_id: Str, make_edit: fn(edit State), now: Moment = due) -> Boo
   before.trades.put(("L", "done"), Trade { ..open, accepted_by: [1, 2, 3], status: :completed })
 
   before.bids.put(("L", 2), [bid_in(before.league("L"))])
+  before.bids.put(("L", 3), [Bid { ..bid_in(before.league("L")), seasons: 1 }])
 
   var after = copy before, tx = saved_state.fake_tx(user_id, now)
   make_edit(edit after)
   saved_state.run_rules(before, after, edit tx)
-  tx.broken_rule is none
+  broken = tx.broken_rule else return none
+  Text(broken.text())
 }
 
 // A bid for the best free agent.
@@ -49,9 +57,12 @@ fn bid_in(league: League) -> Bid {
 fn State.play_season(edit self, next: Moment) {
   var league = @league("L"), rng = random.new(1), bids = Map<TeamId, Bids>()
   for ((_, team), listed) in @bids.remove_range(:under("L")) { bids[team] = listed }
-  (report, _) = seasons.play(edit league, Map(), bids, edit rng)
+  (report, opened) = seasons.play(edit league, Map(), bids, edit rng)
   @leagues.put("L", League { ..league, plays_at: next })
   @seasons.put(("L", report.season), report)
+  for team, listed in opened {
+    @past_bids.put(("L", league.manager_of(team) else "", team, report.season), listed)
+  }
 }
 
 fn State.change_league(edit self, change: fn(edit League)) { _ = @leagues.update("L", change) }
@@ -246,15 +257,17 @@ test "a season is played once, when it's due, and its results stay" {
   expect not is_allowed("", state => for _ in 0..2 { state.play_season(due + 1h) })
   expect not is_allowed("cam", state => state.change_league(it => it.plays_at += 1h))
   expect not is_allowed("cam", state => state.seasons.remove(("L", 1)))
-  expect not is_allowed("", state => {
+  expect first_broken("", state => {
     state.play_season(due + 1h)
     state.seasons.remove(("L", 2))
-  })
+  }) == "a season is played once, when it's due"
 }
 
-// Whether season 2 may be played, and its report saved as `alter` leaves it.
-fn may_report(alter: fn(edit Report)) -> Bool {
-  is_allowed("", state => {
+fn may_report(alter: fn(edit Report)) -> Bool { broken_by_report(alter) is none }
+
+// The first rule that's broken if season 2 is played, and its report saved as `alter` leaves it.
+fn broken_by_report(alter: fn(edit Report)) -> Text? {
+  first_broken("", state => {
     state.play_season(due + 1h)
     _ = state.seasons.update(("L", 2), alter)
   })
@@ -272,20 +285,24 @@ test "a saved draft has each pick once, for its owner" {
 test "a saved signing is one that its team bid for, on just those terms" {
   expect not may_report(report => report.signings[0].player.salary += 1)
   expect not may_report(report => report.signings[0].player.seasons_left += 1)
-  expect not may_report(report => report.signings.push(auction.Signing {
+
+  // These break the rules on past bids too.
+  rule = "a signing is on the terms that its team bid"
+  expect broken_by_report(report => report.signings.push(auction.Signing {
     ..report.signings[0],
     team: 1,
-  }))
+  })) == rule
 
-  expect not is_allowed("ann", state => {
+  expect first_broken("ann", state => {
     state.bids.put(("L", 1), [bid_in(state.league("L"))])
     state.bids.remove(("L", 2))
     state.play_season(due + 1h)
-  })
+  }) == rule
 }
 
 test "a free agent who joins a team is in the report's signings" {
-  expect not may_report(report => report.signings.clear())
+  expect broken_by_report(report => report.signings.clear())
+    == "a free agent joins a team only by a signing"
 }
 
 test "no report is saved before its season is played" {
@@ -315,5 +332,48 @@ test "bids outlast neither their manager, their league nor their season" {
     bids = copy state.bids
     state.play_season(due + 1h)
     state.bids = bids
+  })
+}
+
+test "past bids never change, and go only with their league or their sender" {
+  user = each("ann", "cam", "")
+  anns = ("L", "ann", 1, 1)
+  expect is_allowed(user, state => state.past_bids.remove(anns)) == (user == "ann")
+  expect not is_allowed(user, state => state.past_bids.put(anns, [
+    OpenedBid { player: 1, salary: 1_000_000, seasons: 1, outcome: :outbid },
+  ]))
+
+  expect is_allowed("cam", state => {
+    state.close("L", due)
+    state.past_bids.remove(anns)
+  })
+}
+
+// Whether season 2 may be played, and a team's bids saved as `alter` leaves them.
+fn may_open(sender: Str, team: TeamId, alter: fn(edit List<OpenedBid>)) -> Bool {
+  is_allowed("", state => {
+    state.play_season(due + 1h)
+    expect state.past_bids.update(("L", sender, team, 2), alter)
+  })
+}
+
+test "past bids are the list that their sender had in that auction" {
+  expect may_open("di", 3, _ => {})
+  expect not may_open("di", 3, bids => bids[0].salary += 1)
+  expect not may_open("di", 3, bids => bids.clear())
+  for key in [("L", "cam", 3, 2), ("L", "di", 3, 1), ("L", "ann", 1, 2)] {
+    expect not is_allowed("", state => {
+      state.play_season(due + 1h)
+      state.past_bids.put(key, state.past_bids.get(("L", "di", 3, 2)) else panic("Di had a bid in"))
+    })
+  }
+}
+
+test "a bid shows `signed` just if the report has that signing" {
+  expect not may_open("bo", 2, bids => bids[0].outcome = :outbid)
+  expect not may_open("di", 3, bids => bids[0].outcome = :signed)
+  expect not is_allowed("", state => {
+    state.play_season(due + 1h)
+    state.past_bids.remove(("L", "bo", 2, 2))
   })
 }
