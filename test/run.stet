@@ -1,5 +1,5 @@
 // Runs the largest league on the built server: a trade among all 30 teams with as many picks as one
-// may have, a crash, releases and full lists of bids, and then some short seasons.
+// may have, a crash, releases, full lists of bids and their auction, and some short seasons.
 import exec
 import json { Json }
 import settings
@@ -28,8 +28,11 @@ data Trade is Json { id: Text, status: Text }
 data FreeAgents is Json { free_agents: List<Player> }
 data Bid is Json { player: Int, salary: Int, seasons: Int }
 data BidList is Json { bids: List<Bid> }
+data OpenedBid is Json { player: Int, outcome: Text }
+data PastBids is Json { bids: List<OpenedBid> }
 data Selection is Json { player: Player }
-data Report is Json { draft: List<Selection> }
+data Signing is Json { team: Int, player: Player }
+data Report is Json { draft: List<Selection>, signings: List<Signing> }
 
 // Starts the server, and waits until it says that it's ready.
 fn start(season_length: Str) -> exec.Child {
@@ -59,6 +62,26 @@ fn found_league(commissioner: web.Client) -> Text {
   rules = Caps { hard_cap: 900_000_000, soft_cap: 900_000_000 }
   new = NewLeague { name: "Night Shift", teams: team_count, rules }
   commissioner.post_json<League>("/leagues", json.encode(new)).id
+}
+
+// The first of them is the commissioner.
+fn found_with_managers(managers: [web.Client]) -> Text {
+  league = found_league(managers[0])
+  for at, manager in managers {
+    invitation =
+      managers[0].post_json<Invitation>("/leagues/{league}/teams/{at + 1}/invitation", "null")
+    _ = manager.post_json<Seated>("/invitations/accept", json.encode(invitation))
+  }
+
+  league
+}
+
+fn wait_for_season(api: web.Client, league: Str, season: Int) {
+  deadline = Clock.monotonic() + 60s
+  while api.get_json<League>("/leagues/{league}").season < season {
+    if Clock.monotonic() > deadline { panic("season {season} didn't come in a minute") }
+    _ = tasks.sleep(200ms)
+  }
 }
 
 // Each team sends the next its three best players, and 100 protected picks go the same way.
@@ -107,6 +130,20 @@ fn check_free_agency(managers: [web.Client], league: Str, teams: [Team]) {
   }
 }
 
+fn check_outcomes(managers: [web.Client], league: Str) {
+  signings = managers[0].get_json<Report>("/leagues/{league}/seasons/1").signings
+  if signings.size < 20 { panic("a free agent with bids went unsigned") }
+
+  for at, manager in managers {
+    bids = manager.get_json<PastBids>("/leagues/{league}/seasons/1/bids").bids
+    if bids.size != 20 { panic("a bid has no outcome") }
+    for bid in bids {
+      is_signed = signings.has(Signing { team: at + 1, player: Player { id: bid.player } })
+      if (bid.outcome == "signed") != is_signed { panic("an outcome isn't what the report says") }
+    }
+  }
+}
+
 // A scene can't test this, since it takes an empty variable for one that isn't set.
 fn check_empty_join_code() {
   program = settings.program("PROGRAM") else panic("PROGRAM isn't set")
@@ -126,12 +163,7 @@ fn main() {
   var server = start("7d")
   managers = List.filled_by(team_count, at => sign_up("manager{at + 1}"))
   api = managers[0]
-  league = found_league(api)
-  for at, manager in managers {
-    invitation = api.post_json<Invitation>("/leagues/{league}/teams/{at + 1}/invitation", "null")
-    _ = manager.post_json<Seated>("/invitations/accept", json.encode(invitation))
-  }
-
+  league = found_with_managers(managers)
   deal = largest_deal(read_teams(api, league))
   var trade = api.post_json<Trade>("/leagues/{league}/trades", json.encode(deal))
   for manager in managers[1..] {
@@ -141,7 +173,7 @@ fn main() {
 
   // All of the trade is really on the disk.
   _ = exec.stop(server, :kill, 0s)
-  server = start("1s")
+  server = start("15s")
   teams = read_teams(api, league)
   if not deal.players.all(move => teams[move.to - 1].players.has(Player { id: move.player })) {
     panic("a player didn't move")
@@ -151,16 +183,20 @@ fn main() {
 
   check_free_agency(managers, league, teams)
 
-  quick = found_league(api)
-  deadline = Clock.monotonic() + 60s
-  while api.get_json<League>("/leagues/{quick}").season < 3 {
-    if Clock.monotonic() > deadline { panic("two seasons weren't played in a minute") }
-    _ = tasks.sleep(200ms)
-  }
+  // That league's auction is a week away, but this one's is in 15 seconds.
+  auctioned = found_with_managers(managers)
+  check_free_agency(managers, auctioned, read_teams(api, auctioned))
+  _ = exec.stop(server, :kill, 0s)
+  server = start("1s")
 
+  quick = found_league(api)
+  wait_for_season(api, quick, 3)
   if api.get_json<Report>("/leagues/{quick}/seasons/2").draft.size != 2 * team_count {
     panic("the draft didn't fill every slot")
   }
+
+  wait_for_season(api, auctioned, 2)
+  check_outcomes(managers, auctioned)
 
   // On Windows, :term is a kill.
   stopped = exec.stop(server, :term, 10s)
