@@ -4,7 +4,8 @@ import ./bidding { Bid, Bids, Seasons }
 import ./league { League, stays_distinct }
 import ./picks { TeamId }
 import ./players { Player, PlayerId, Salary, copies, min_salary }
-import ./salary { Rosters, cost }
+import ./pool { Pool }
+import ./salary { DeadMoney, Rosters, Rules, cost }
 
 pub data Signing is Json { team: TeamId, player: Player }
 
@@ -15,6 +16,8 @@ pub data OpenedBid is Json { player: PlayerId, salary: Salary, seasons: Seasons,
 
 // Each team's bids, in the order that they were sent.
 pub type OpenedBids = Map<TeamId, List<OpenedBid>>
+
+type Outcomes = Map<(TeamId, Bid), Outcome>
 
 // A bid that's in the running, with its team's payroll at that moment.
 data Contender { team: TeamId, bid: Bid, payroll: Int }
@@ -33,6 +36,56 @@ spec fn signed_by(signings: [Signing], team: TeamId) -> [Player] {
   signings.filter(it => it.team == team).map(it => it.player)
 }
 
+// The opened list has the bids that were sent, in that order.
+pub spec fn is_as_sent(opened: [OpenedBid], sent: [Bid]) -> Bool {
+  opened.size == sent.size
+    and (every at, bid in sent {
+      opened[at].player == bid.player
+        and opened[at].salary == bid.salary
+        and opened[at].seasons == bid.seasons
+    })
+}
+
+// Why a bid loses, if it does, when its team has this roster.
+spec fn reason(rules: Rules, roster: [Player], dead: [DeadMoney], bid: Bid) -> Outcome {
+  after = cost(roster, dead) + bid.salary
+  if roster.size + 1 > rules.max_players { return :too_many_players }
+  if after > rules.hard_cap { return :over_hard_cap }
+  if after > rules.soft_cap and bid.salary != 1_000_000 { :over_soft_cap } else { :outbid }
+}
+
+spec fn comes_before(one: Player, other: Player) -> Bool {
+  one.id != other.id
+    and (one.rating > other.rating or (one.rating == other.rating and one.id < other.id))
+}
+
+// Whether this is how a team's bid for the free agent fared, in an auction that began with these
+// rosters and made these signings.
+pub spec fn is_true_outcome(
+  outcome: Outcome,
+  rosters: Rosters,
+  signings: [Signing],
+  team: TeamId,
+  bid: Bid,
+  agent: Player,
+) -> Bool {
+  if signings.any(it => it.team == team and it.player.id == agent.id) { return outcome is :signed }
+
+  earlier = signings.filter(it => comes_before(it.player, agent))
+  outcome == reason(
+    rosters.rules,
+    rosters.on(team) + signed_by(earlier, team),
+    rosters.dead_on(team),
+    bid,
+  )
+    and (if outcome is :outbid {
+      signings.any(
+        it => it.player.id == agent.id
+          and (it.player.salary, it.player.seasons_left) >= (bid.salary, bid.seasons)
+      )
+    })
+}
+
 // Free agents come up one at a time, so a signing counts against its team's later bids.
 pub fn hold(edit league: League, bids: Map<TeamId, Bids>) -> (List<Signing>, OpenedBids) {
   claim identical(league, League { ..old league, rosters: league.rosters, pool: league.pool })
@@ -47,9 +100,25 @@ pub fn hold(edit league: League, bids: Map<TeamId, Bids>) -> (List<Signing>, Ope
       and league.rosters.on(team) == (old league).rosters.on(team) + signed_by(result.0, team)
   }
 
-  var signings = List<Signing>(), outcomes = Map<(TeamId, Bid), Outcome>()
+  // Each list is opened as it was sent, and each bid's outcome is true.
+  claim every team: TeamId { result.1.has(team) == bids.has(team) }
+  claim every team, sent in bids {
+    result.1.get(team) is some(opened) and is_as_sent(opened, sent)
+  }
+
+  claim if (old league).has_distinct_players() {
+    every team, sent in bids, at, bid in sent, agent in (old league).pool.in_order() {
+      if bid.player == agent.id {
+        result.1.get(team) is some(opened)
+          and is_true_outcome(opened[at].outcome, old league.rosters, result.0, team, bid, agent)
+      }
+    }
+  }
+
+  var signings = List<Signing>(), outcomes = Outcomes()
   spec start = league
   queue = league.pool.in_order()
+  prove if start.has_distinct_players() { is_in_order(queue) } by { sorts_strictly(start.pool) }
   for at, free_agent in queue {
     invariant identical(league, League { ..start, rosters: league.rosters, pool: league.pool })
     invariant league.rosters.rules == start.rosters.rules
@@ -65,27 +134,196 @@ pub fn hold(edit league: League, bids: Map<TeamId, Bids>) -> (List<Signing>, Ope
         and (every id: PlayerId { copies(queue[at..], id) <= league.pool.times(id) })
     }
 
+    invariant if start.has_distinct_players() {
+      every signing in signings, later in at..queue.size {
+        comes_before(signing.player, queue[later])
+      }
+    }
+
+    invariant if start.has_distinct_players() {
+      every done in 0..at {
+        are_true(outcomes, start.rosters, signings, bids, queue[done])
+      }
+    }
+
+    spec (noted, earlier, rosters) = (outcomes, signings, league.rosters)
     best = best_bid(league.rosters, bids, free_agent.id)
     note_outcomes(edit outcomes, league.rosters, bids, free_agent.id, best?.team)
-    Contender { team, bid, .. } = best else continue
-    player = Player { ..free_agent, salary: bid.salary, seasons_left: bid.seasons }
-    sign(edit league, team, player)
-    signings.push(Signing { team, player })
+    if best is some(Contender { team, bid, .. }) {
+      player = Player { ..free_agent, salary: bid.salary, seasons_left: bid.seasons }
+      sign(edit league, team, player)
+      signings.push(Signing { team, player })
+    }
+
+    prove if start.has_distinct_players() {
+      are_true(outcomes, start.rosters, signings, bids, free_agent)
+    } by {
+      is_noted_truly(outcomes, start.rosters, rosters, earlier, signings, bids, free_agent, best)
+    }
+
+    prove if start.has_distinct_players() {
+      every done in 0..at {
+        are_true(outcomes, start.rosters, signings, bids, queue[done])
+      }
+    } by {
+      prove every done in 0..at {
+        are_true(outcomes, start.rosters, signings, bids, queue[done])
+      } by {
+        stays_true(noted, outcomes, start.rosters, earlier, signings, bids, queue[done], free_agent)
+      }
+    }
   }
 
   (signings, with_outcomes(bids, outcomes))
 }
 
+spec fn is_in_order(queue: [Player]) -> Bool {
+  every later in 0..queue.size, at in 0..later { comes_before(queue[at], queue[later]) }
+}
+
+proof fn sorts_strictly(pool: Pool) {
+  require every id: PlayerId { pool.times(id) <= 1 }
+  claim is_in_order(pool.in_order())
+
+  spec queue = pool.in_order()
+  prove every later in 0..queue.size, at in 0..later { queue[at].id != queue[later].id } by {
+    prove copies(queue[..later], queue[at].id) >= 1
+    prove copies(queue[later..], queue[later].id) >= 1
+    prove copies(queue, queue[at].id)
+      == copies(queue[..later], queue[at].id) + copies(queue[later..], queue[at].id)
+  }
+}
+
+// Each bid for the free agent has its true outcome.
+spec fn are_true(
+  outcomes: Outcomes,
+  rosters: Rosters,
+  signings: [Signing],
+  bids: Map<TeamId, Bids>,
+  agent: Player,
+) -> Bool {
+  every team, sent in bids, bid in sent {
+    if bid.player == agent.id {
+      outcomes.get((team, bid)) is some(outcome)
+        and is_true_outcome(outcome, rosters, signings, team, bid, agent)
+    }
+  }
+}
+
+// The rosters when a free agent comes up have just the signings of those who come before him.
+proof fn is_noted_truly(
+  outcomes: Outcomes,
+  start: Rosters,
+  now: Rosters,
+  earlier: [Signing],
+  signings: [Signing],
+  bids: Map<TeamId, Bids>,
+  agent: Player,
+  best: Contender?,
+) {
+  require every signing in earlier { comes_before(signing.player, agent) }
+  require now.rules == start.rules and identical(now.dead_money, start.dead_money)
+  require every team: TeamId { now.on(team) == start.on(team) + signed_by(earlier, team) }
+  require if best is some(it) {
+    signings
+      == earlier + [
+        Signing {
+          team: it.team,
+          player: Player { ..agent, salary: it.bid.salary, seasons_left: it.bid.seasons },
+        },
+      ]
+  } else {
+    signings == earlier
+  }
+
+  require every team, sent in bids, bid in sent {
+    if bid.player == agent.id {
+      outcomes.get((team, bid)) == outcome_of(now, team, bid, best?.team)
+        and (if has_room(now, team, bid) {
+          best is some(it) and not it.is_beaten_by(now, team, bid)
+        })
+    }
+  }
+
+  claim are_true(outcomes, start, signings, bids, agent)
+
+  prove signings.filter(it => comes_before(it.player, agent)) == earlier
+}
+
+// What happens to a later free agent makes no outcome false.
+proof fn stays_true(
+  noted: Outcomes,
+  outcomes: Outcomes,
+  start: Rosters,
+  earlier: [Signing],
+  signings: [Signing],
+  bids: Map<TeamId, Bids>,
+  agent: Player,
+  later: Player,
+) {
+  require are_true(noted, start, earlier, bids, agent) and comes_before(agent, later)
+  require every team: TeamId, bid: Bid {
+    bid.player == later.id or outcomes.get((team, bid)) == noted.get((team, bid))
+  }
+
+  require signings == earlier
+    or (signings.last() is some(last)
+      and signings == earlier + [last]
+      and last.player.id == later.id
+      and last.player.rating == later.rating)
+  claim are_true(outcomes, start, signings, bids, agent)
+
+  prove signings.filter(it => comes_before(it.player, agent))
+    == earlier.filter(it => comes_before(it.player, agent))
+}
+
+spec fn outcome_of(rosters: Rosters, team: TeamId, bid: Bid, winner: TeamId?) -> Outcome {
+  if winner == team {
+    :signed
+  } else {
+    reason(rosters.rules, rosters.on(team), rosters.dead_on(team), bid)
+  }
+}
+
 // Notes how each bid for one free agent fared, by the rosters as they are before he signs.
 fn note_outcomes(
-  edit outcomes: Map<(TeamId, Bid), Outcome>,
+  edit outcomes: Outcomes,
   rosters: Rosters,
   bids: Map<TeamId, Bids>,
   id: PlayerId,
   winner: TeamId?,
 ) {
+  claim every team, sent in bids, bid in sent {
+    if bid.player == id {
+      outcomes.get((team, bid)) == outcome_of(rosters, team, bid, winner)
+    }
+  }
+
+  claim every team: TeamId, bid: Bid {
+    bid.player == id or outcomes.get((team, bid)) == (old outcomes).get((team, bid))
+  }
+
   for team, listed in bids {
-    for bid in listed {
+    invariant every other, sent in bids, bid in sent {
+      _rest.has(other)
+        or bid.player != id
+        or outcomes.get((other, bid)) == outcome_of(rosters, other, bid, winner)
+    }
+
+    invariant every other: TeamId, bid: Bid {
+      bid.player == id or outcomes.get((other, bid)) == (old outcomes).get((other, bid))
+    }
+
+    spec before = outcomes
+    for at, bid in listed {
+      invariant every it in listed[..at] {
+        it.player != id or outcomes.get((team, it)) == outcome_of(rosters, team, it, winner)
+      }
+
+      invariant every other: TeamId, it: Bid {
+        (other == team and it.player == id) or outcomes.get((other, it)) == before.get((other, it))
+      }
+
       if bid.player != id { continue }
       outcomes[(team, bid)] = if winner == team {
         :signed
@@ -96,7 +334,14 @@ fn note_outcomes(
   }
 }
 
-fn with_outcomes(bids: Map<TeamId, Bids>, outcomes: Map<(TeamId, Bid), Outcome>) -> OpenedBids {
+fn with_outcomes(bids: Map<TeamId, Bids>, outcomes: Outcomes) -> OpenedBids {
+  claim every team: TeamId { result.has(team) == bids.has(team) }
+  claim every team, sent in bids {
+    result.get(team) is some(opened)
+      and is_as_sent(opened, sent)
+      and (every at, bid in sent { outcomes.get((team, bid)) == opened[at].outcome })
+  }
+
   var opened = OpenedBids()
   for team, listed in bids {
     opened[team] = listed.map(bid => {
@@ -182,6 +427,7 @@ fn best_bid(rosters: Rosters, bids: Map<TeamId, Bids>, id: PlayerId) -> Contende
 // The first thing that keeps a team from honoring a bid, or none if it can.
 fn obstacle(rosters: Rosters, team: TeamId, bid: Bid) -> Outcome? {
   claim (result is none) == has_room(rosters, team, bid)
+  claim (result else :outbid) == reason(rosters.rules, rosters.on(team), rosters.dead_on(team), bid)
 
   payroll = rosters.payroll_of(team) + bid.salary
   if rosters.of(team).size >= rosters.rules.max_players { return :too_many_players }

@@ -15,7 +15,7 @@ import ./dice
 import ./draft { Board }
 import ./picks { TeamId }
 import ./seasons { Report }
-import ./state { State, database }
+import ./state { PastBidsKey, State, database }
 
 pub fn add_routes(edit router: http.Router<Text>) {
   router.background(() => {
@@ -38,7 +38,12 @@ fn play_season(edit state: State, edit tx: Tx, league_id: Str) {
   league.plays_at = settings.Given<Calendar>.get().next_after(league.plays_at, tx.now)
   state.leagues.put(league_id, league)
   state.seasons.insert((league_id, report.season), report)
+  spec saved = state.past_bids
   for team, listed in opened {
+    invariant every other: PastBidsKey {
+      other.0 == league_id or identical(state.past_bids.row(other), saved.row(other))
+    }
+
     manager = league.manager_of(team) else panic("only a manager's bids stand")
     state.past_bids.insert((league_id, manager, team, report.season), listed)
   }
