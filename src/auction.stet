@@ -14,6 +14,8 @@ pub type Outcome = signed | too_many_players | over_hard_cap | over_soft_cap | o
 
 pub data OpenedBid is Json { player: PlayerId, salary: Salary, seasons: Seasons, outcome: Outcome }
 
+pub fn OpenedBid.bid(self) -> Bid { Bid { player: @player, salary: @salary, seasons: @seasons } }
+
 // Each team's bids, in the order that they were sent.
 pub type OpenedBids = Map<TeamId, List<OpenedBid>>
 
@@ -36,14 +38,9 @@ spec fn signed_by(signings: [Signing], team: TeamId) -> [Player] {
   signings.filter(it => it.team == team).map(it => it.player)
 }
 
-// The opened list has the bids that were sent, in that order.
-pub spec fn is_as_sent(opened: [OpenedBid], sent: [Bid]) -> Bool {
-  opened.size == sent.size
-    and (every at, bid in sent {
-      opened[at].player == bid.player
-        and opened[at].salary == bid.salary
-        and opened[at].seasons == bid.seasons
-    })
+// Each team's opened list has the bids that it sent, in that order.
+pub spec fn are_as_sent(opened: OpenedBids, bids: Map<TeamId, Bids>) -> Bool {
+  every team: TeamId { opened.get(team)?.map(it => it.bid()) == bids.get(team) }
 }
 
 // Why a bid loses, if it does, when its team has this roster.
@@ -61,7 +58,7 @@ spec fn comes_before(one: Player, other: Player) -> Bool {
 
 // Whether this is how a team's bid for the free agent fared, in an auction that began with these
 // rosters and made these signings.
-pub spec fn is_true_outcome(
+spec fn is_true_outcome(
   outcome: Outcome,
   rosters: Rosters,
   signings: [Signing],
@@ -86,6 +83,21 @@ pub spec fn is_true_outcome(
     })
 }
 
+// Each of a team's bids was for one of the league's free agents, and has its true outcome.
+pub spec fn tells_truth(
+  opened: [OpenedBid],
+  league: League,
+  signings: [Signing],
+  team: TeamId,
+) -> Bool {
+  every it in opened {
+    any agent in league.pool.fresh + league.pool.passed_over {
+      agent.id == it.player
+        and is_true_outcome(it.outcome, league.rosters, signings, team, it.bid(), agent)
+    }
+  }
+}
+
 // Free agents come up one at a time, so a signing counts against its team's later bids.
 pub fn hold(edit league: League, bids: Map<TeamId, Bids>) -> (List<Signing>, OpenedBids) {
   claim identical(league, League { ..old league, rosters: league.rosters, pool: league.pool })
@@ -101,18 +113,9 @@ pub fn hold(edit league: League, bids: Map<TeamId, Bids>) -> (List<Signing>, Ope
   }
 
   // Each list is opened as it was sent, and each bid's outcome is true.
-  claim every team: TeamId { result.1.has(team) == bids.has(team) }
-  claim every team, sent in bids {
-    result.1.get(team) is some(opened) and is_as_sent(opened, sent)
-  }
-
+  claim are_as_sent(result.1, bids)
   claim if (old league).has_distinct_players() {
-    every team, sent in bids, at, bid in sent, agent in (old league).pool.in_order() {
-      if bid.player == agent.id {
-        result.1.get(team) is some(opened)
-          and is_true_outcome(opened[at].outcome, old league.rosters, result.0, team, bid, agent)
-      }
-    }
+    every team, opened in result.1 { tells_truth(opened, old league, result.0, team) }
   }
 
   var signings = List<Signing>(), outcomes = Outcomes()
@@ -143,6 +146,12 @@ pub fn hold(edit league: League, bids: Map<TeamId, Bids>) -> (List<Signing>, Ope
     invariant if start.has_distinct_players() {
       every done in 0..at {
         are_true(outcomes, start.rosters, signings, bids, queue[done])
+      }
+    }
+
+    invariant every team: TeamId, bid: Bid {
+      if outcomes.has((team, bid)) {
+        any done in 0..at { queue[done].id == bid.player }
       }
     }
 
@@ -335,12 +344,8 @@ fn note_outcomes(
 }
 
 fn with_outcomes(bids: Map<TeamId, Bids>, outcomes: Outcomes) -> OpenedBids {
-  claim every team: TeamId { result.has(team) == bids.has(team) }
-  claim every team, sent in bids {
-    result.get(team) is some(opened)
-      and is_as_sent(opened, sent)
-      and (every at, bid in sent { outcomes.get((team, bid)) == opened[at].outcome })
-  }
+  claim are_as_sent(result, bids)
+  claim every team, opened in result, it in opened { outcomes.get((team, it.bid())) == it.outcome }
 
   var opened = OpenedBids()
   for team, listed in bids {

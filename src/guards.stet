@@ -2,8 +2,8 @@
 // nothing is saved. The routes refuse all of these themselves, so this is for the day one has a
 // bug. Where a `proved require` follows a rule, no route or job can break it.
 import server/saved_state { Tx }
-import ./auction { OpenedBid, Signing }
-import ./bidding { Bid, Bids }
+import ./auction { Signing }
+import ./bidding { Bids }
 import ./league { League }
 import ./picks { TeamId }
 import ./players { PlayerId }
@@ -173,10 +173,11 @@ pub fn check_change(before: State, after: State, edit tx: Tx) {
     },
   )
 
-  tx.guard_rule(
+  kept_past_bids = tx.keeps_rule(
     "past bids never change, and go only with their league or their sender",
     keeps_past_bids,
   )
+  proved require kept_past_bids
 
   is_as_sent = after.past_bids.all_changes(
     before.past_bids,
@@ -184,11 +185,15 @@ pub fn check_change(before: State, after: State, edit tx: Tx) {
       opened = now else return true
       earlier = before.leagues.get(league_id) else return false
       sent = before.bids.get((league_id, team)) else return false
-      season == earlier.season and earlier.manager_of(team) == sender and is_same_list(opened, sent)
+      season == earlier.season
+        and earlier.manager_of(team) == sender
+        and opened.map(it => it.bid()) == sent
     },
   )
 
-  tx.guard_rule("past bids are the list that their sender had in that auction", is_as_sent)
+  kept_as_sent =
+    tx.keeps_rule("past bids are the list that their sender had in that auction", is_as_sent)
+  proved require kept_as_sent
 
   matches_report = after.past_bids.all_changes(
     before.past_bids,
@@ -209,7 +214,9 @@ pub fn check_change(before: State, after: State, edit tx: Tx) {
     })
   })
 
-  tx.guard_rule("a team that signs a player has its bids saved", shows_signings)
+  kept_signings_shown =
+    tx.keeps_rule("a team that signs a player has its bids saved", shows_signings)
+  proved require kept_signings_shown
 }
 
 fn stays_within(before: State, after: State, league_id: Str) -> Bool {
@@ -316,10 +323,6 @@ fn was_bid(signing: Signing, bids: Bids) -> Bool {
       and bid.salary == player.salary
       and bid.seasons == player.seasons_left
   )
-}
-
-fn is_same_list(opened: [OpenedBid], sent: Bids) -> Bool {
-  opened.map(it => Bid { player: it.player, salary: it.salary, seasons: it.seasons }) == sent
 }
 
 fn gives(report: Report, player: PlayerId, team: TeamId) -> Bool {

@@ -33,6 +33,7 @@ pub fn Pool.remove(edit self, id: PlayerId) {
 // By highest rating, and then lowest id.
 pub fn Pool.in_order(self) -> List<Player> {
   claim every id: PlayerId { copies(result, id) == @times(id) }
+  claim every player in result { (@fresh + @passed_over).has(player) }
   claim every last in 0..result.size, first in 0..last {
     (earlier, later) = (result[first], result[last])
     earlier.rating > later.rating or (earlier.rating == later.rating and earlier.id <= later.id)

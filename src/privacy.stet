@@ -2,6 +2,7 @@
 // code. It doesn't use access.stet to say who's allowed, or a mistake there would be here too.
 import error
 import server/members { Members }
+import ./auction { OpenedBid }
 import ./bidding { Bids }
 import ./draft { Board }
 import ./draft_routes { Prospects, Ranking }
@@ -11,7 +12,7 @@ import ./league_routes { LeagueView, TeamView }
 import ./picks { TeamId }
 import ./season_routes { PastBids }
 import ./seasons { Report }
-import ./state { State }
+import ./state { PastBidsKey, State }
 import ./trade_routes { TradeView, Trades, Wanted }
 import ./trades { Trade }
 
@@ -121,6 +122,27 @@ pub fn bids_change_no_reply(
 
   after = reply_to(get, state)
   proof_only(manages(state, get.viewer_id, league_id, team) or identical(before, after))
+}
+
+// A played season's list makes no difference to anyone but its sender, even a later manager of the
+// team.
+pub fn past_bids_change_no_reply(
+  edit state: State,
+  get: Get,
+  key: PastBidsKey,
+  bids: List<OpenedBid>?,
+) -> ProofOnly<Bool> fails nothing {
+  claim result
+
+  before = reply_to(get, state)
+  if bids is some(opened) { state.past_bids.put(key, opened) } else { state.past_bids.remove(key) }
+
+  after = reply_to(get, state)
+  (league_id, sender, team, _) = key
+  proof_only(
+    (get.viewer_id == sender and manages(state, sender, league_id, team))
+      or identical(before, after)
+  )
 }
 
 // The member has managed one of the offer's teams since before it was made.

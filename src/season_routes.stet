@@ -40,9 +40,20 @@ fn play_season(edit state: State, edit tx: Tx, league_id: Str) {
   state.seasons.insert((league_id, report.season), report)
   spec saved = state.past_bids
   for team, listed in opened {
-    invariant every other: PastBidsKey {
-      other.0 == league_id or identical(state.past_bids.row(other), saved.row(other))
+    invariant every key: PastBidsKey {
+      (id, sender, its_team, season) = key
+      if id == league_id
+          and season == report.season
+          and league.manager_of(its_team) == sender
+          and opened.has(its_team)
+          and not _rest.has(its_team) {
+        saved.row(key) is none and state.past_bids.row(key) == opened.get(its_team)
+      } else {
+        identical(state.past_bids.row(key), saved.row(key))
+      }
     }
+
+    invariant every other, _ in opened { _rest.has(other) or league.manager_of(other) is not none }
 
     manager = league.manager_of(team) else panic("only a manager's bids stand")
     state.past_bids.insert((league_id, manager, team, report.season), listed)
@@ -94,6 +105,11 @@ fn show_past_bids(
 }
 
 pub fn past_bids_for(state: State, viewer_id: Str, league_id: Str, season: Int) -> PastBids {
+  claim if succeeds {
+    state.leagues.row(league_id)?.team_of(viewer_id) is some(team)
+      and result.bids == (state.past_bids.row((league_id, viewer_id, team, season)) else [])
+  }
+
   team = access.seat(state, viewer_id, league_id).own_team()
   if not state.seasons.has((league_id, season)) { fail error.not_found() }
   PastBids { bids: state.past_bids.get((league_id, viewer_id, team, season)) else [] }

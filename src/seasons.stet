@@ -1,7 +1,7 @@
 // Takes a league through one season: auction, games, lottery, draft, conditions, aging and camp.
 import json { Json }
 import random { Rng }
-import ./auction { OpenedBids, Signing }
+import ./auction { OpenedBids, Signing, are_as_sent, tells_truth }
 import ./bidding { Bids }
 import ./conditions { Outcome, Position, horizon, max_teams }
 import ./draft { Board, Selection, Slot, times_chosen }
@@ -46,6 +46,10 @@ pub fn play(
   }
 
   claim every signing in result.0.signings { signing.is_as_bid(bids) }
+  claim are_as_sent(result.1, bids)
+  claim if (old league).is_sound() {
+    every team, opened in result.1 { tells_truth(opened, old league, result.0.signings, team) }
+  }
 
   // The draft has each of this season's picks exactly once, and no other.
   claim if (old league).is_sound() {

@@ -1,7 +1,7 @@
 // The stored data. guards.stet has the rules that every change to it has to follow.
 import server/saved_state { Tx }
 import server/store
-import ./auction { OpenedBid }
+import ./auction { OpenedBid, tells_truth }
 import ./bidding { Bids }
 import ./draft { Board }
 import ./guards
@@ -163,6 +163,18 @@ spec fn State.is_sound(self) -> Bool {
 
 pub proof fn new_state_is_sound() { claim State {}.is_sound() }
 
+// A list that's saved has the true outcomes of the auction that's reported with it.
+spec fn saves_true_outcomes(before: State, after: State) -> Bool {
+  every key: PastBidsKey {
+    if before.past_bids.row(key) is none and after.past_bids.row(key) is some(opened) {
+      (league_id, _, team, season) = key
+      before.leagues.row(league_id) is some(league)
+        and after.seasons.row((league_id, season)) is some(report)
+        and tells_truth(opened, league, report.signings, team)
+    }
+  }
+}
+
 pub State is saved_state.Stored {
   keeps_members = true
 
@@ -172,6 +184,7 @@ pub State is saved_state.Stored {
     // This is proved of every route and job. `skips_proof` is for the tests that break a rule.
     if not tx.skips_proof {
       proved require if before.is_sound() { after.is_sound() }
+      proved require if before.is_sound() { saves_true_outcomes(before, after) }
       proved require privacy.lets_nobody_in(before, after)
     }
   }
