@@ -160,6 +160,9 @@ pub fn hold(edit league: League, bids: Map<TeamId, Bids>) -> (List<Signing>, Ope
     note_outcomes(edit outcomes, league.rosters, bids, free_agent.id, best?.team)
     if best is some(Contender { team, bid, .. }) {
       player = Player { ..free_agent, salary: bid.salary, seasons_left: bid.seasons }
+
+      // He's still in the pool, since nobody comes up twice.
+      prove if start.has_distinct_players() { league.pool.times(player.id) > 0 }
       sign(edit league, team, player)
       signings.push(Signing { team, player })
     }
@@ -197,9 +200,6 @@ proof fn sorts_strictly(pool: Pool) {
   spec queue = pool.in_order()
   prove every later in 0..queue.size, at in 0..later { queue[at].id != queue[later].id } by {
     prove copies(queue[..later], queue[at].id) >= 1
-    prove copies(queue[later..], queue[later].id) >= 1
-    prove copies(queue, queue[at].id)
-      == copies(queue[..later], queue[at].id) + copies(queue[later..], queue[at].id)
   }
 }
 
@@ -281,9 +281,6 @@ proof fn stays_true(
       and last.player.id == later.id
       and last.player.rating == later.rating)
   claim are_true(outcomes, start, signings, bids, agent)
-
-  prove signings.filter(it => comes_before(it.player, agent))
-    == earlier.filter(it => comes_before(it.player, agent))
 }
 
 spec fn outcome_of(rosters: Rosters, team: TeamId, bid: Bid, winner: TeamId?) -> Outcome {
