@@ -81,6 +81,21 @@ curl -s -X PUT "127.0.0.1:${PORT:-8080}$league/bids" -H "Authorization: Bearer $
 A bid is taken even if the team has no room for it yet, and loses if it still has none at the
 auction. A team that a signing would leave over the soft cap can only pay $1,000,000.
 
+Once the season is played, `api $ann $league/seasons/1/bids` shows Ann her list, in the order that she
+sent it. Each bid's `outcome` is the first of these that was true when its player came up, counting
+earlier signings:
+
+| Outcome | Meaning |
+|-|-|
+| `signed` | He signed for this bid |
+| `too_many_players` | The team already had `max_players` |
+| `over_hard_cap` | The bid would have left it over the hard cap |
+| `over_soft_cap` | The bid would have left it over the soft cap, and wasn't for exactly $1,000,000 |
+| `outbid` | The team could honor the bid, but another was better or won the tie |
+
+Bids stay sealed to everyone but their sender, so the team's later managers get `{"bids": []}` for
+that season.
+
 ## Routes
 
 Send the token from `/join` or `/login` as a bearer token. A refusal has an `error` code and a
@@ -105,6 +120,7 @@ Send the token from `/join` or `/login` as a bearer token. A refusal has an `err
 | `GET …/free-agents` | the league | The pool, best first, with what each is `asking` |
 | `POST …/players/:id/release` | a manager | Moves one of their players to the pool, and replies with the team's page |
 | `GET …/bids`, `PUT …/bids` | a manager | Their sealed bids, as `{"bids": [{"player": 12, "salary": 5000000, "seasons": 2}]}` |
+| `GET …/seasons/:season/bids` | a manager | The bids that they had in a played season's auction, each with its `outcome` |
 | `POST …/teams/:team/invitation` | commissioner | Makes a code that works once |
 | `DELETE …/teams/:team/manager` | commissioner, or that manager | Leaves the team with no manager or invitation |
 | `PUT …/rules`, `PUT …/next-rules` | commissioner | Sets the salary rules now, or from next season |
@@ -133,9 +149,16 @@ These are the salary rules, with the value that each takes if it's left out:
 - Outside a season, players, picks and dead money change only in a completed trade, or when a team's
   own manager releases one player. A trade that's saved as completed is saved with all of its moves,
   and no others.
-- Only a team's manager bids for it. The bids are erased when that manager's desk is emptied, the
-  season is played or the league is closed.
+- Only a team's manager bids for it. The list for the coming auction is erased when that manager's
+  desk is emptied, the season is played or the league is closed.
 - Each signing in a report is on just the terms of a bid that its team had in.
+- A list that's saved with outcomes is the one that its team had in that auction, in the same order,
+  and is saved under that team's manager. Every team that signed a player has one. It never changes,
+  and is removed only once its league is closed, or by its sender, as when they delete their account.
+- A saved bid shows `signed` just if that season's `signings` gives that player to its team. Any other
+  outcome is the first reason that applied, counting the signings of those who come before him in
+  the pool. `outbid` also means that another team signed him for more, or for as much and at least
+  as many seasons.
 - A season's report never changes while its league is open.
 - A change to a league's managers, rules, players or picks touches no other league.
 
@@ -166,7 +189,10 @@ These are the salary rules, with the value that each takes if it's left out:
 
 **Proved of the GET routes under a league,** refusals included:
 - An outsider gets the same 404 from each, whether or not the league exists.
-- A draft board or a list of bids makes no difference to any reply, except to its team's manager.
+- A draft board, or a list of bids for the coming auction, makes no difference to any reply, except
+  to its team's manager.
+- A played season's list makes no difference to any reply, except to its sender while they manage that
+  team. The list that they're shown is the one that was saved.
 - An offer that isn't completed makes no difference to anyone but those that it belongs to, who have
   managed one of its teams since it was made. For the list of trades, it's only proved that the offer
   isn't on it.
@@ -191,6 +217,8 @@ an account.
 - A season is played once, no earlier than it's due. Its saved report has each of the draft's picks
   once, with its owner.
 - A free agent who joins a team in a season is in that report's `signings`, with that team.
+- A bid that's saved as `signed` is in the report's `signings`, and no other is. The proof of this
+  doesn't cover data as it's loaded, so it's checked too.
 
 **Only tested:**
 - That the routes turn a request into the trade that it asks for, and let a fair one through. They
@@ -206,6 +234,10 @@ an account.
   account's bids don't count while it waits to be cleaned up.
 - That the auction gets every standing bid, takes each free agent in turn, and comes before the
   games. Its signings are compared with a plain model's.
+- That a team whose bids all lost has them saved too, and when a manager or the commissioner is
+  refused a season's outcomes.
+- That past bids are erased when their league closes or their sender's account is deleted, and not
+  when a manager leaves a team.
 - That dead money runs down each season and is forgiven only when it has to be, and who joins the
   pool, ages in it and leaves it after a season.
 - That managers who stay go on seeing their offers.
