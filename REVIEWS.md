@@ -1,0 +1,57 @@
+# Reviews
+
+## 2027-01-08, at c18564e
+Two small bugs, both in how a manager leaves. I found none in trades, picks, money or bids' outcomes.
+
+### Bugs
+**1. Just after an account is deleted, its invitations and offers still work.**
+- Input: Ann founds a league of four teams and takes team 2, and Cy takes team 3. Ann makes an
+  invitation to team 1, and offers Cy her first-round pick in season 1. She sends `DELETE /me`. As soon
+  as the 204 is back, either Eve accepts the invitation, or Cy accepts the offer.
+- Right answer: Eve gets 404 and Cy becomes commissioner, and Cy's acceptance gets 409 `trade_closed`.
+  NOTES.md says that a deleted commissioner's "unused invitations end", and that when a manager
+  leaves, the team's "open trades are called off". A deleted account's bids already stop at once.
+- What it did: Eve got 200 in 9 tries of 10, and then became the commissioner in Cy's place. Cy's
+  acceptance got 200 and completed the trade in 10 of 10. It takes a script: the window was about
+  8 ms, and after 50 ms, or a crash and a restart, Cy always got 409.
+
+**2. In a league near its limits, a manager can't resign or be dismissed.**
+- Input: a league of 30 teams, each with a manager. For each of its eight picks in seasons 2 to 5, each
+  team gives the next one 45 shares in one trade: one for each odd position in season 1, together with
+  position 1, 3 or 5 in the pick's own season. Teams 2 to 30 then use their other 92 offers to offer
+  team 1 their second-round pick in season 1. Team 1's manager sends `DELETE …/teams/1/manager`.
+- Right answer: 204, with the 2,668 offers called off. All of this is within NOTES.md's limits, a
+  manager may resign, and the commissioner "may replace a manager at once".
+- What it did: 422 `over_cpu` after a second, "nothing was saved, so ask for less at once". In another
+  such league, with 6,448 shares traded and 2,710 offers of 190 moves each, all 5 resignations and 13
+  of 15 dismissals got that 422. It depends on the machine's speed, and ordinary play is far from it:
+  the first league took 0.7 s with 1,450 offers, and 0.1 s with 2,900 offers and no pick cut.
+
+### For the owner to decide
+README.md or NOTES.md allows each of these, and I saw each happen.
+- **A winning bid can cost nothing after one season.** Cy bid $60,000,000 for four seasons for a weak
+  player, and beat Di's $5,000,000. That season's camp cut him, which leaves no dead money. Should a cut
+  of a player who was just signed leave some?
+- **Changing one salary rule resets the others.** After the hard cap was set to $300,000,000,
+  `PUT …/rules` with just `{"max_players": 16}` put it back to $140,000,000. Should it keep the rest?
+- **A later manager gets `{"bids": []}` for a season in which the team did bid,** as does their sender
+  after moving to another team. This is NOTES.md's open question.
+- **A repeated list of bids can get 200 and not be in.** A manager moved to another team, and sent the
+  same list under the same `idempotency-key`. The reply had the list, and `GET …/bids` was empty.
+- **Wrong join codes aren't slowed down.** One client made 3,000 guesses in half a second, so a code
+  that's a common phrase could be found.
+- **Already settled by the owner:** a commissioner can take over a team and release its best player.
+  The 100 shares count the giver's too, so 60 separate conditions on one pick were refused.
+
+### What I tried
+All of it was on the built server.
+- Six leagues of 2 to 6 teams, for 45 seasons each, against a separate model, with changes of rules and
+  kills between seasons. About 2,400 trades, 900 releases and thousands of refusals and bids agreed
+  with it, as did `owns`, dead money, signings, outcomes, boards, each slot's owner and `was_met`.
+- Strangers, odd names, extreme numbers, misspelled fields, odd protections, paging, join codes,
+  repeats under one key, and four acceptances at once for one pick.
+- Past bids as a successor, a returning manager and a new account with a deleted one's name. Also a
+  restart after three missed seasons, and README.md's examples.
+- 30 teams with 3,000 of the largest offers, and a season that settled 7,598 promises. The server
+  peaked at 94 MB.
+- I didn't try disk faults, or data from an older build.
