@@ -144,17 +144,17 @@ These are the salary rules, with the value that each takes if it's left out:
   drafts turn out, and no longer depends on a draft that has been held.
 - Only a team's manager accepts for it, a trade is completed only once all its teams have, and its
   terms never change.
-- An offer starts out belonging to nobody but its teams' managers, and never gains anyone. That rules
-  out a team's later managers, and one who leaves and comes back.
-- Outside a season, players, picks and dead money change only in a completed trade, or when a team's
-  own manager releases one player. A trade that's saved as completed is saved with all of its moves,
-  and no others.
-- Only a team's manager bids for it. The list for the coming auction is erased when that manager's
-  desk is emptied, the season is played or the league is closed.
+- An offer belongs only to the managers that its teams had when it was made. It never passes to a
+  later manager, or to one who leaves and comes back.
+- Between seasons, rosters, the pool, picks and dead money change only in a completed trade, or when
+  a team's own manager releases one player. A completed trade is saved with all of its moves, and no
+  others.
+- Only a team's manager bids for it. The list for the coming auction is erased when that manager
+  leaves the team, the season is played or the league is closed.
 - Each signing in a report is on just the terms of a bid that its team had in.
-- A list that's saved with outcomes is the one that its team had in that auction, in the same order,
-  and is saved under that team's manager. Every team that signed a player has one. It never changes,
-  and is removed only once its league is closed, or by its sender, as when they delete their account.
+- A played season's list of bids is the one that the team's manager had in that auction, in the same
+  order. Every team that signed a player has its list saved. The list never changes, and is removed
+  only once its league is closed, or by its sender, as when they delete their account.
 - A saved bid shows `signed` just if that season's `signings` gives that player to its team. Any other
   outcome is the first reason that applied, counting the signings of those who come before him in
   the pool. `outbid` also means that another team signed him for more, or for as much and at least
@@ -166,8 +166,9 @@ These are the salary rules, with the value that each takes if it's left out:
 - A trade goes through only if it's fair. That is, its teams have what they send, every roster ends
   within the rules, including salary matching, and no pick is promised twice under conditions that
   could both come true. Dead money counts toward both caps, isn't salary sent out, and doesn't move.
-- A fair trade can be proposed and accepted by any of its teams, if it names each pick once and each
-  is in nine shares or fewer. Any other fair trade can be refused only as `too_many_shares`.
+- Any of its teams can propose or accept a fair trade, unless it's refused as `too_many_shares`. (A
+  share is the part of a pick that one team owns under one set of conditions.) That can't happen if
+  the trade names each pick once, and each is in nine shares or fewer.
 - Accepting a trade changes no roster or pick until every team in it has accepted. Then each player
   and pick goes where the trade says, and nothing else changes. A refused acceptance changes nothing.
 - A `protected_picks` entry stands for moves that convey the first pick that isn't kept, and only
@@ -176,16 +177,19 @@ These are the salary rules, with the value that each takes if it's left out:
   the position where it landed, and no prospect is chosen twice. Later picks keep the owners that
   they were promised to, given where their team landed, and a new pick is its own team's.
 - However the drafts turn out, `owns` lists each pick that the team would get, and `owes` each of
-  its own that it would lose and to whom. Each is listed once, by its `when`, and no other is.
+  its own that it would lose and to whom. Exactly one entry's `when` comes true for each such pick,
+  and none for any other pick.
 - The lottery only reorders the teams.
 - A release goes through just if the team has the player, and more than `min_players`. It moves him
   to the pool, adds half his salary to the team's dead money for the seasons that he had left, and
   changes nothing else.
-- A list of bids passes just if each is for a different free agent, at his asking price or more, and
-  the team isn't still paying him.
-- The bid that's chosen for a free agent is the best that its team can honor, ties included, and one
-  is chosen if any can be honored. The auction adds its signings to their teams' rosters, and changes
+- A list of bids that's within the limits on size, salary and seasons passes just if each is for a
+  different free agent, at his asking price or more, and the team isn't still paying him.
+- A free agent signs if any team can honor its bid for him. No such bid offers more than he signs
+  for, or as much for more seasons. The auction adds its signings to their teams' rosters, and changes
   them in no other way.
+- The function that chooses the best bid breaks any remaining tie by the lower payroll, and then the
+  lower team number. That the auction breaks those ties as it says is only tested.
 
 **Proved of the GET routes under a league,** refusals included:
 - An outsider gets the same 404 from each, whether or not the league exists.
@@ -202,12 +206,14 @@ code, or anything if the server has none. package.stet rules out server/members'
 an account.
 
 **Where the proofs stop:**
-- They trust the store to keep what it's given, and say nothing of a call that panics. A change that
-  panics saves nothing.
-- Those on saved players and picks show that an empty store starts out right and that every change
-  keeps it so. They don't test data as it's loaded.
-- In data from before appointments were recorded, a sitting manager is taken to have been there for
-  all of their team's offers.
+- They trust the store to keep what it's given, and say nothing of a call that panics or runs out of
+  CPU time. A change that does either saves nothing.
+- Those on saved players, picks and outcomes show that an empty store starts out right and that every
+  change keeps it so. They don't test data as it's loaded.
+- A deleted account counts as a manager or commissioner until it's cleaned up, a moment later. Until
+  then its offers and invitations can still be accepted (see REVIEWS.md).
+- In data from before the server recorded the order in which managers came, a sitting manager is taken
+  to have been there for all of their team's offers.
 - Those on secrets trust each handler to pass on the real caller, cover the routes that are listed
   in src/privacy.stet, and say nothing of timing.
 
@@ -225,13 +231,14 @@ an account.
   also refuse a trade that's over a limit, or has a team with no manager.
 - That a pick has 100 shares at most, and that `too_many_shares` is given only over the limit.
 - That a deleted member leaves every league, and that a write saves no trade that it doesn't change.
-- That the weekly job saves the season that was played, and that a manager's open trades end when
-  they leave.
+- That the weekly job saves the season that was played.
+- That when a manager leaves, their open trades end and their draft board is erased.
 - That writes, `GET /leagues` and the paging of trades give no secret away. The replies that go to
   a rival, the commissioner, a former manager and a successor are compared with and without the
   secrets.
-- That a release or a list of bids is the one that the request asked for, and that a deleted
-  account's bids don't count while it waits to be cleaned up.
+- That a release or a list of bids is the one that the request asked for, and that a list is saved
+  only if it passes, and is then kept until the auction.
+- That a deleted account's bids don't count while it waits to be cleaned up.
 - That the auction gets every standing bid, takes each free agent in turn, and comes before the
   games. Its signings are compared with a plain model's.
 - That a team whose bids all lost has them saved too, and when a manager or the commissioner is
@@ -245,5 +252,5 @@ an account.
   whether a name is taken, and that the code is in no reply, log or file.
 - That `in_words` and `settled` show conditions rightly.
 - That a rookie joins the slot's owner, and that a season loses track of nobody. Also games, lottery
-  odds, draft boards, aging and who is cut.
+  odds, draft boards, asking prices, aging and who is cut.
 - That a trade or a season is saved whole through races, crashes and disk faults.
