@@ -23,8 +23,8 @@ Two small bugs, both in how a manager leaves. I found none in trades, picks, mon
 - Right answer: 204, with the 2,668 offers called off. All of this is within NOTES.md's limits, a
   manager may resign, and the commissioner "may replace a manager at once".
 - What it did: 422 `over_cpu` after a second, "nothing was saved, so ask for less at once". In another
-  such league, with 6,448 shares traded and 2,710 offers of 190 moves each, all 5 resignations and 13
-  of 15 dismissals got that 422. It depends on the machine's speed, and ordinary play is far from it:
+  such league, with 6,448 shares traded and 2,710 offers of 190 moves each, all 5 resignations and 12
+  of 14 dismissals got that 422. It depends on the machine's speed, and ordinary play is far from it:
   the first league took 0.7 s with 1,450 offers, and 0.1 s with 2,900 offers and no pick cut.
 
 ### For the owner to decide
