@@ -55,3 +55,54 @@ All of it was on the built server.
 - 30 teams with 3,000 of the largest offers, and a season that settled 7,598 promises. The server
   peaked at 94 MB.
 - I didn't try disk faults, or data from an older build.
+
+## 2027-01-08, a second look, at f615290
+I found no new bug. The code hasn't changed since the review above, so its two bugs are still open. I
+saw the second again, with 21,600 shares traded and about 2,800 offers. That manager could still leave
+by `DELETE /me`, though its clean-up held the store's other writes for over a second.
+
+### For the owner to decide
+README.md or NOTES.md allows each of these, or doesn't rule it out, and I saw each happen.
+- **After an outage, two seasons can be played almost together.** With 6-second seasons, the server
+  was down until just before the second was due. It played the overdue one, and the next half a second
+  later. So a server that's back a minute before the usual hour leaves a minute for that season's
+  trades, bids and boards. Should the next season wait for some least time?
+- **Under a low hard cap, teams don't start at "about the same strength".** In 20 new leagues of 30
+  teams with both caps at $50,000,000, the weakest team typically won 23 of its 87 games in season 1,
+  and the strongest 58. With the default caps it was 36 and 52. Should the deal be evened out?
+- **About half of second-round rookies are cut before they play.** In 20 seasons of 30 teams with the
+  default rules and no managers, camp cut 314 of 600 just after their draft. A second-round pick that
+  a team traded for gets no protection from that, as a first-round one does. Should it?
+- **A repeated proposal shows an old offer as open.** Bo proposed a trade under an `idempotency-key`,
+  was dismissed, came back and sent it again. He got 201 with the old offer and `"status": "open"`,
+  though it had been called off and his list of trades was empty. He got the same as an outsider. It
+  shows only what he sent, but a repeated acceptance or call-off gets 404 there. Should this too? A
+  repeated board or acceptance of an invitation also gets its old 200, and does nothing.
+- **A member can take a name that looks like another's.** `аnn`, with a Cyrillic `а`, joined beside
+  `ann`. A league shows its managers and commissioner only by name.
+- **The largest trades fit in a request only if they're compact.** 100 picks with five clauses each
+  got 201 when indented by two spaces, and 413 when indented by four. NOTES.md's limits on a trade
+  don't mention the 65,536 bytes.
+
+### What I tried
+All of it was on the built server.
+- **Older data,** from builds at 834f014, db81735, e55b01e and bdc151f, after a kill and after a clean
+  stop. Pages differed only by their new, empty lists. Open offers, invitations, boards, bids and
+  waiting rules carried on. Each old build then refused the newer data, and left it whole.
+- **Disk faults** at a three-team trade's last acceptance: a failed write, a failed sync and no space.
+  It happened for all or none, and once when it was repeated. A season that came due with no space was
+  played once there was some.
+- **The data folder** reached by a link, opened by two servers, and replaced while in use. A journal
+  that was emptied, removed or had a bit flipped was refused. So was one that lost changes after a clean
+  stop. One that I cut short after a kill opened without its last changes, and the log said so.
+- **60 restarts while busy,** 48 of them kills, with 12 clients retrying under their keys through 96
+  seasons. The 7,977 trades that were reported completed were just those saved, and each of 768 slots
+  went to the owner that they imply. Reports didn't change, and `signed` agreed with the signings.
+- **Full memory.** Founding a league got 507, but logins, answers to offers, a dismissal, a season and
+  a restart worked.
+- **2,400 seasons** in 16 leagues of 2 to 30 teams, some with extreme rules. Games, playoff pairings,
+  draft order, lottery odds and rookies' contracts were as NOTES.md says. Also one season with 384
+  signings and 10,800 promises to settle.
+- **Accounts:** logging out, wrong passwords, names that differ by case or accents, and a request whose
+  body arrives after its sender is deleted or dismissed.
+- I didn't try a clock that jumps, backups, or a proxy in front.
