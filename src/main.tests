@@ -15,7 +15,7 @@ import ./draft_routes { Prospects }
 import ./free_agent_routes { FreeAgent, FreeAgents }
 import ./games
 import ./league { League }
-import ./league_routes { TeamView }
+import ./league_routes { LeagueView, TeamView }
 import ./players { Player }
 import ./salary { Rosters, Rules }
 import ./season_routes { PastBids }
@@ -636,9 +636,13 @@ data Club {
 
 fn open_club() -> Club {
   ann = sign_up("ann")
-  path = "/leagues/{ann.post("/leagues", `{"name":"Club","teams":5}`).text_at("id")}"
+  staff_club(ann, ann.post("/leagues", `{"name":"Club","teams":5}`).text_at("id"), first_team: 2)
+}
+
+// Bo, Cy and Di take three teams in a row in Ann's league.
+fn staff_club(ann: TestClient, league_id: Str, first_team: Int = 1) -> Club {
   club = Club {
-    path,
+    path: "/leagues/{league_id}",
     ann,
     bo: sign_up("bo"),
     cy: sign_up("cy"),
@@ -646,7 +650,7 @@ fn open_club() -> Club {
     eve: sign_up("eve"),
   }
 
-  for at, manager in [club.bo, club.cy, club.di] { club.appoint(manager, at + 2) }
+  for at, manager in [club.bo, club.cy, club.di] { club.appoint(manager, first_team + at) }
   club
 }
 
@@ -927,17 +931,7 @@ fn main_with_known_leagues() -> u8 {
 fn with_known_club(scenario: fn(Club)) {
   scenarios.run(main_with_known_leagues, () => {
     ann = sign_up("ann")
-    club = Club {
-      path: "/leagues/{ann.post("/known-leagues", "").body}",
-      ann,
-      bo: sign_up("bo"),
-      cy: sign_up("cy"),
-      di: sign_up("di"),
-      eve: sign_up("eve"),
-    }
-
-    for at, manager in [club.bo, club.cy, club.di] { club.appoint(manager, at + 1) }
-    scenario(club)
+    scenario(staff_club(ann, ann.post("/known-leagues", "").body))
   })
 }
 
@@ -1446,6 +1440,79 @@ test "a deleted account's past bids are erased, even in a league that it had lef
     namesake = sign_up("cy")
     club.appoint(namesake, 2)
     expect club.past_bids(namesake).body == no_bids
+  })
+}
+
+const rich = Rules {
+  hard_cap: 300_000_000,
+  soft_cap: 250_000_000,
+  match_percent: 150,
+  min_players: 8,
+}
+
+// Here the club's league has four teams and the `rich` rules. Bo, Cy and Di manage the first three.
+fn with_rich_club(scenario: fn(Club)) {
+  with_server(() => {
+    ann = sign_up("ann")
+    league = json.object().put("name", "Rich").put("teams", 4).put("rules", rich).finish()
+    scenario(staff_club(ann, ann.post("/leagues", league).text_at("id")))
+  })
+}
+
+fn Club.page(self) -> LeagueView { json.decode<LeagueView>(@ann.get(@path).body) }
+
+// Ann changes some rules. Returns the five in the reply.
+fn Club.amend(self, route: Str, changes: Str) -> Rules {
+  reply = @ann.put("{@path}/{route}", changes)
+  rules = json.decode<Rules>(reply.body)
+  expect reply.status() == 200 and reply.body == json.encode(rules)
+  rules
+}
+
+test "a salary rule that's left out keeps its value, and a refusal changes none" with scenarios {
+  with_rich_club(club => {
+    Club { path, ann, bo, eve, .. } = club
+    var rules = Rules { ..rich, max_players: 16 }
+    expect club.amend("rules", `{"max_players":16}`) == rules and club.page().rules == rules
+    rules.soft_cap = 200_000_000
+    expect club.amend("rules", `{"soft_cap":200000000}`) == rules
+    expect club.amend("rules", `{}`) == rules
+
+    (fitting, too_high) = (`{"soft_cap":200000000}`, `{"soft_cap":301000000}`)
+    for body in [too_high, `{"hard_cap":199000000}`, `{"max_players":null}`, `{"max_player":16}`] {
+      for route in ["rules", "next-rules"] {
+        expect ann.put("{path}/{route}", body).status() == 400
+      }
+    }
+
+    expect refusal_in(ann.put("{path}/rules", `{"max_players":12}`)) == "409 too_many_players"
+    for route in ["rules", "next-rules"] {
+      for body in [fitting, too_high] {
+        expect eve.put("{path}/{route}", body).status() == 404
+        expect refusal_in(bo.put("{path}/{route}", body)) == "403 not_commissioner"
+      }
+    }
+
+    expect club.page().rules == rules and club.page().next_rules is none
+  })
+}
+
+test "waiting salary rules build on each other, and those set now start from the ones in force"
+    with scenarios {
+  with_rich_club(club => {
+    waiting = Rules { ..rich, hard_cap: 280_000_000, max_players: 16 }
+    _ = club.amend("next-rules", `{"max_players":16}`)
+    expect club.amend("next-rules", `{"hard_cap":280000000}`) == waiting
+    expect club.page().next_rules == waiting and club.page().rules == rich
+    if each(true, false) {
+      skip(week)
+      expect club.page().rules == waiting
+    } else {
+      _ = club.amend("rules", `{"match_percent":200}`)
+      expect club.page().rules == Rules { ..rich, match_percent: 200 }
+    }
+
+    expect club.page().next_rules is none
   })
 }
 
