@@ -1516,6 +1516,57 @@ test "waiting salary rules build on each other, and those set now start from the
   })
 }
 
+// Every roster in a rich club meets all of these values, though not every two caps fit together.
+table Rule      | choices: [Int; 3] {
+  hard_cap      | [200_000_000, 260_000_000, 400_000_000]
+  soft_cap      | [0, 110_000_000, 280_000_000]
+  match_percent | [100, 125, 1_000]
+  min_players   | [5, 10, 13]
+  max_players   | [13, 15, 20]
+}
+
+type Choice = Int where 0 <= it <= 2
+data Amendment { is_for_next_season: Bool, changes: Map<Rule, Choice> }
+type Amendments = List<Amendment> where it.size <= 12
+
+fn rules_on(page: Reply, field: Str) -> Map<Rule, Int>? {
+  if not page.body.contains(json.quote(field)) { return none }
+  Map.of(Rule.all, rule => (rule, page.int_at("{field}.{rule.name}")))
+}
+
+test "whichever salary rules are sent, just those change" (amendments: Amendments) with scenarios {
+  set_time_limit(120s)
+  with_rich_club(club => {
+    Club { path, ann, bo, eve, .. } = club
+    var in_force = rules_on(ann.get(path), "rules") else panic("a league has rules")
+    var waiting: Map<Rule, Int>? = none
+    for Amendment { is_for_next_season, changes } in amendments {
+      var wanted = if is_for_next_season { waiting else in_force } else { in_force }
+      var fields = json.object()
+      for rule, choice in changes {
+        wanted[rule] = rule.choices[choice]
+        fields = fields.put(rule.name, rule.choices[choice])
+      }
+
+      route = if is_for_next_season { "{path}/next-rules" } else { "{path}/rules" }
+      body = fields.finish()
+      fits =
+        wanted.get(:soft_cap) is some(soft) and wanted.get(:hard_cap) is some(hard) and soft <= hard
+      expect [eve, bo, ann].map(it => it.put(route, body).status())
+        == [404, 403, if fits { 200 } else { 400 }]
+      if fits and is_for_next_season {
+        waiting = wanted
+      } else if fits {
+        in_force = wanted
+        waiting = none
+      }
+
+      page = bo.get(path)
+      expect rules_on(page, "rules") == in_force and rules_on(page, "next_rules") == waiting
+    }
+  })
+}
+
 // The next four are played with their secrets and without them. Then the others try every route,
 // and have to be sent the same bytes in both.
 test "a rival or the commissioner can't tell that there's an offer, a board or a bid"
