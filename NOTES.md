@@ -26,6 +26,7 @@
 15. Nobody else, even the commissioner or my successor, learns anything of my bids but the signings.
 16. My bid shows `signed` just if that season's `signings` gives that player to my team.
 17. Any other outcome is the true reason that it lost.
+18. Setting some salary rules changes none that I left out.
 
 ## Other rules
 **Accounts**
@@ -49,7 +50,9 @@
 - A member can't found a league while they run 20.
 - Every roster is within the salary rules at all times, so new rules that one would break can only
   start next season.
-- Setting the rules now also cancels any that were waiting for next season.
+- Setting the rules now starts from those in force, and cancels any that were waiting. Setting next
+  season's starts from those that are waiting, or else from those in force.
+- Only the commissioner learns whether new rules fit together. Others get 404 or 403 first.
 
 **Trades**
 - The picks of the next five drafts can be traded, and each draft has two rounds.

@@ -123,10 +123,10 @@ Send the token from `/join` or `/login` as a bearer token. A refusal has an `err
 | `GET …/seasons/:season/bids` | a manager | The bids that they had in a played season's auction, each with its `outcome` |
 | `POST …/teams/:team/invitation` | commissioner | Makes a code that works once |
 | `DELETE …/teams/:team/manager` | commissioner, or that manager | Leaves the team with no manager or invitation |
-| `PUT …/rules`, `PUT …/next-rules` | commissioner | Sets the salary rules now, or from next season |
+| `PUT …/rules`, `PUT …/next-rules` | commissioner | Changes the salary rules that it names, now or from next season, and replies with all five |
 | `DELETE …` | commissioner | Closes the league and removes its data |
 
-These are the salary rules, with the value that each takes if it's left out:
+These are the salary rules, with the value that each takes if it's left out at the founding:
 
 | Rule | Default | Meaning |
 |-|-|-|

@@ -1,5 +1,5 @@
-// The commissioner's changes to the salary rules.
-import server/http { Request, Response, SignedIn }
+// The commissioner's changes to the salary rules. A rule that's left out keeps its value.
+import server/http { Patch, Request, Response, SignedIn }
 import server/verbs { Verbs }
 import ./access
 import ./league { League }
@@ -13,11 +13,17 @@ pub fn add_routes(edit router: http.Router<Text>) {
 }
 
 // They apply at once, so every roster has to meet them already. They replace any that were waiting.
-fn set_rules(caller: SignedIn<Text>, request: Request, league_id: Str, rules: Rules) -> Response {
+fn set_rules(
+  caller: SignedIn<Text>,
+  request: Request,
+  league_id: Str,
+  changes: Patch<Rules>,
+) -> Response {
   database.write(request, caller, (state, tx) => {
     seat = access.seat(state, tx.user_id, league_id)
     seat.require_commissioner()
     current = seat.league.rosters
+    rules = changes.applied_to(current.rules)
     rosters = explained(() => Rosters(rules, current.by_team, current.dead_money))
     state.leagues.put(league_id, League { ..seat.league, rosters, next_rules: none })
     http.json_of(200, rules)
@@ -29,11 +35,12 @@ fn set_next_rules(
   caller: SignedIn<Text>,
   request: Request,
   league_id: Str,
-  rules: Rules,
+  changes: Patch<Rules>,
 ) -> Response {
   database.write(request, caller, (state, tx) => {
     seat = access.seat(state, tx.user_id, league_id)
     seat.require_commissioner()
+    rules = changes.applied_to(seat.league.next_rules else seat.league.rosters.rules)
     state.leagues.put(league_id, League { ..seat.league, next_rules: rules })
     http.json_of(200, rules)
   })
