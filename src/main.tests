@@ -580,6 +580,38 @@ test "after three weeks down, the server plays one season and keeps its weekday"
   })
 }
 
+test "after an outage, one season is played and the next is half a week away or more"
+    with scenarios {
+  with_server(() => {
+    club = open_club()
+    founded = club.page().plays_at - week
+    (back_on, next_on) = each((13, 21), (8, 14), (22, 28), (27, 35))
+    skip(day)
+    kill()
+    move_clock(day * (back_on - 1))
+    start([])
+    wait(5s)
+    expect club.page().season == 2 and club.page().plays_at == founded + day * next_on
+
+    skip(day * (next_on - back_on) - 1h)
+    expect club.page().season == 2
+    skip(1h)
+    expect club.page().season == 3
+  })
+}
+
+test "with no outage, seasons are played a week apart" with scenarios {
+  with_server(() => {
+    club = open_club()
+    expect club.ann.get(club.path).is_time_near("plays_at", week)
+    first = club.page().plays_at
+    for played in 1..=3 {
+      skip(week)
+      expect club.page().season == played + 1 and club.page().plays_at == first + week * played
+    }
+  })
+}
+
 test "whatever fails, a season is played once, and a late trade is in it or lapses" with scenarios {
   with_server(() => {
     office = open_office()
