@@ -27,6 +27,7 @@
 16. My bid shows `signed` just if that season's `signings` gives that player to my team.
 17. Any other outcome is the true reason that it lost.
 18. Setting some salary rules changes none that I left out.
+19. After a season is played, I have at least half a season's length to deal before the next.
 
 ## Other rules
 **Accounts**
@@ -80,6 +81,8 @@
 **Seasons**
 - The first is played a week after the league is founded. If the server was down, it plays one
   overdue season and skips the rest.
+- The next season is due at the first of the league's usual times that's at least half a season's
+  length away.
 - Strength is a weighted average of a team's ten best players. No game is more than 90% certain.
 - Each team plays at least 82 games, and ties in the standings are drawn by lot.
 - The playoffs take 2 teams of up to 5, 4 of up to 11, 8 of up to 23, and otherwise 16.

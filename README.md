@@ -180,6 +180,8 @@ These are the salary rules, with the value that each takes if it's left out at t
   its own that it would lose and to whom. Exactly one entry's `when` comes true for each such pick,
   and none for any other pick.
 - The lottery only reorders the teams.
+- However late a season is played, up to the year 10000, the calendar gives the next one the first of
+  the league's usual times that's at least half a season's length away.
 - A release goes through just if the team has the player, and more than `min_players`. It moves him
   to the pool, adds half his salary to the team's dead money for the seasons that he had left, and
   changes nothing else.
@@ -231,7 +233,8 @@ an account.
   also refuse a trade that's over a limit, or has a team with no manager.
 - That a pick has 100 shares at most, and that `too_many_shares` is given only over the limit.
 - That a deleted member leaves every league, and that a write saves no trade that it doesn't change.
-- That the weekly job saves the season that was played.
+- That the weekly job saves the season that was played, and the calendar's time for the next.
+- That a change to the salary rules keeps those that it leaves out.
 - That when a manager leaves, their open trades end and their draft board is erased.
 - That writes, `GET /leagues` and the paging of trades give no secret away. The replies that go to
   a rival, the commissioner, a former manager and a successor are compared with and without the

@@ -17,8 +17,8 @@ pub fn from_settings() -> Calendar {
 // Moments have an end, so claims about a later one have to stop somewhere.
 const year_10000 = Moment.from_seconds(253_402_300_800)
 
-// The first of the league's usual times that's after `now`. Weeks that the server missed are
-// skipped, since nobody could deal in them.
+// The first of the league's usual times that's at least half a season after `now`. Weeks that the
+// server missed, or missed most of, are skipped, since nobody could deal in them.
 pub fn Calendar.next_after(self, due: Moment, now: Moment) -> Moment {
   require due <= now
   spec length = @season_length.micros()
@@ -27,5 +27,6 @@ pub fn Calendar.next_after(self, due: Moment, now: Moment) -> Moment {
   claim if now < year_10000 { length <= 2 * (result - now).micros() < 3 * length }
   claim if now < year_10000 { (result - due).micros() % length == 0 }
 
-  due + @season_length * ((now - due).ms() / @season_length.ms() + 1)
+  half_a_season = @season_length - @season_length / 2  // rounded up
+  due + (now - due + half_a_season).round_up(@season_length)
 }

@@ -594,9 +594,10 @@ test "after an outage, one season is played and the next is half a week away or 
     expect club.page().season == 2 and club.page().plays_at == founded + day * next_on
 
     skip(day * (next_on - back_on) - 1h)
-    expect club.page().season == 2
+    ann = log_in("ann")  // Her first session may have expired by now.
+    expect ann.get(club.path).int_at("season") == 2
     skip(1h)
-    expect club.page().season == 3
+    expect ann.get(club.path).int_at("season") == 3
   })
 }
 
