@@ -1600,6 +1600,58 @@ test "whichever salary rules are sent, just those change" (amendments: Amendment
   })
 }
 
+// Here the club's league has four teams and no managers. Everyone also has some older leagues,
+// which a deleted account's clean-up goes through first.
+fn with_slow_clean_up(scenario: fn(Club)) {
+  with_server(() => {
+    club = open_club()
+    league = `{"name":"L","teams":4}`
+    for member in [club.ann, club.bo, club.cy, club.di] {
+      for _ in 0..5 { expect member.post("/leagues", league).status() == 201 }
+    }
+
+    scenario(Club { ..club, path: "/leagues/{club.ann.post("/leagues", league).text_at("id")}" })
+  })
+}
+
+test "a deleted commissioner's invitation and offer end at once" with scenarios {
+  with_slow_clean_up(club => {
+    Club { path, ann, cy, eve, .. } = club
+    club.appoint(ann, 2)
+    club.appoint(cy, 3)
+    invitation = ann.post("{path}/teams/1/invitation", "")
+    id = club.offer(ann, relay([2, 3], 1))
+
+    expect ann.delete("/me").status() == 204
+    match each(0..3) {
+      0 => expect redeem(eve, invitation).status() == 404
+      1 => expect refusal_in(club.answer(cy, id, "accept")) == "409 trade_closed"
+      else => expect refusal_in(cy.post("{path}/trades", relay([3, 2]))) == "409 no_manager"
+    }
+
+    wait(5s)
+    page = json.decode<LeagueView>(cy.get(path).body)
+    expect page.commissioner == "cy" and page.teams[0].manager is none
+    expect cy.get("{path}/teams/2").int_at("owes.size") == 0
+  })
+}
+
+test "an offer that a deleted manager had accepted ends at once, and others stay open"
+    with scenarios {
+  with_slow_clean_up(club => {
+    Club { bo, cy, di, .. } = club
+    for at, manager in [bo, cy, di] { club.appoint(manager, at + 1) }
+    (three_way, other) = (club.offer(cy, relay([1, 2, 3])), club.offer(cy, relay([2, 3], 3)))
+    expect club.answer(bo, three_way, "accept").status() == 200
+    before = [1, 2, 3].map(team => club.team(team).body)
+
+    expect bo.delete("/me").status() == 204
+    expect refusal_in(club.answer(di, three_way, "accept")) == "409 trade_closed"
+    expect [1, 2, 3].map(team => club.team(team).body) == before
+    expect club.answer(di, other, "accept").text_at("status") == "completed"
+  })
+}
+
 // The next four are played with their secrets and without them. Then the others try every route,
 // and have to be sent the same bytes in both.
 test "a rival or the commissioner can't tell that there's an offer, a board or a bid"
