@@ -1,4 +1,5 @@
 // The stored data. guards.stet has the rules that every change to it has to follow.
+import server/members { Members }
 import server/saved_state { Tx }
 import server/store
 import ./auction { OpenedBid, tells_truth }
@@ -175,6 +176,34 @@ spec fn saves_true_outcomes(before: State, after: State) -> Bool {
   }
 }
 
+// A trade is proposed, accepted or completed only while each of its teams has the manager that it
+// had when the offer was made, and they still have an account.
+spec fn binds_no_leaver(before: State, after: State, people: Members) -> Bool {
+  every key: (Text, Text), team: TeamId {
+    if after.trades.row(key) is some(trade)
+        and not identical(before.trades.row(key), after.trades.row(key))
+        and trade.status is not :called_off
+        and trade.deal.involves(team) {
+      before.leagues.row(key.0) is some(league)
+        and league.teams.get(team) is some(details)
+        and details.appointment <= trade.last_appointment
+        and details.desk is :managed(manager)
+        and people.get(manager) is not none
+    }
+  }
+}
+
+// Nobody becomes a manager on the word of a commissioner who has deleted their account.
+spec fn appoints_for_no_leaver(before: State, after: State, people: Members) -> Bool {
+  every id: Text, team: TeamId, member_id: Text {
+    if before.leagues.row(id) is some(earlier)
+        and after.leagues.row(id) is some(later)
+        and later.is_managed_by(team, member_id) {
+      earlier.is_managed_by(team, member_id) or people.get(earlier.commissioner) is not none
+    }
+  }
+}
+
 pub State is saved_state.Stored {
   keeps_members = true
 
@@ -186,6 +215,8 @@ pub State is saved_state.Stored {
       proved require if before.is_sound() { after.is_sound() }
       proved require if before.is_sound() { saves_true_outcomes(before, after) }
       proved require privacy.lets_nobody_in(before, after)
+      proved require binds_no_leaver(before, after, tx.members)
+      proved require appoints_for_no_leaver(before, after, tx.members)
     }
   }
 }
