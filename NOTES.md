@@ -28,6 +28,7 @@
 17. Any other outcome is the true reason that it lost.
 18. Setting some salary rules changes none that I left out.
 19. After a season is played, I have at least half a season's length to deal before the next.
+20. A manager can always leave, and once they have, no offer that they were part of is completed.
 
 ## Other rules
 **Accounts**
@@ -35,6 +36,9 @@
   name is taken. The code is never in a reply, a log or the saved data.
 - A `join_code` that isn't text, or is in a body that can't be read, counts as missing.
 - A `JOIN_CODE` that's set but empty is too short, so the server doesn't start.
+- From the moment that an account is deleted, its unused invitations get 404, accepting an open offer
+  that includes its team gets 409 `trade_closed`, and proposing to that team gets 409 `no_manager`.
+  Pages may take a moment to show that it has left.
 - There's no quota on what a member stores. Completed trades and reports stay until the league closes.
 
 **Leagues**

@@ -146,6 +146,9 @@ These are the salary rules, with the value that each takes if it's left out at t
   terms never change.
 - An offer belongs only to the managers that its teams had when it was made. It never passes to a
   later manager, or to one who leaves and comes back.
+- A trade is proposed, accepted or completed only while all of those managers still have their teams
+  and their accounts.
+- Nobody becomes a manager while the league's commissioner is a deleted account.
 - Between seasons, rosters, the pool, picks and dead money change only in a completed trade, or when
   a team's own manager releases one player. A completed trade is saved with all of its moves, and no
   others.
@@ -212,8 +215,8 @@ an account.
   CPU time. A change that does either saves nothing.
 - Those on saved players, picks and outcomes show that an empty store starts out right and that every
   change keeps it so. They don't test data as it's loaded.
-- A deleted account counts as a manager or commissioner until it's cleaned up, a moment later. Until
-  then its offers and invitations can still be accepted (see REVIEWS.md).
+- Except where they mention accounts, a deleted one counts as a manager or commissioner until it's
+  cleaned up, a moment later.
 - In data from before the server recorded the order in which managers came, a sitting manager is taken
   to have been there for all of their team's offers.
 - Those on secrets trust each handler to pass on the real caller, cover the routes that are listed
@@ -230,9 +233,10 @@ an account.
 
 **Only tested:**
 - That the routes turn a request into the trade that it asks for, and let a fair one through. They
-  also refuse a trade that's over a limit, or has a team with no manager.
+  also refuse a trade that's over a limit.
 - That a pick has 100 shares at most, and that `too_many_shares` is given only over the limit.
-- That a deleted member leaves every league, and that a write saves no trade that it doesn't change.
+- That a deleted member leaves every league, and that their invitations don't pass to their heir.
+- That a write saves no trade that it doesn't change.
 - That the weekly job saves the season that was played, and the calendar's time for the next.
 - That a change to the salary rules keeps those that it leaves out.
 - That when a manager leaves, their open trades end and their draft board is erased.

@@ -1,5 +1,6 @@
 // Who may see and do what. Every route under /leagues/:league_id begins by asking for a Seat.
 import error
+import server/members { Members }
 import ./league { League }
 import ./picks { TeamId }
 import ./state { State }
@@ -45,4 +46,23 @@ pub fn Seat.trade(self, state: State, trade_id: Str) -> Trade {
   trade = error.found(state.trades.get((@league_id, trade_id)))
   if not @may_see(trade) { fail error.not_found() }
   trade
+}
+
+// A member who has deleted their account has left, though its clean-up may not have reached their
+// leagues yet. So whatever acts on their word has to ask one of these.
+pub fn has_commissioner(league: League, people: Members) -> Bool {
+  people.get(league.commissioner) is not none
+}
+
+pub fn has_manager(league: League, team: TeamId, people: Members) -> Bool {
+  league.manager_of(team) is some(manager) and people.get(manager) is not none
+}
+
+// Whether each of the offer's teams still has the manager that it had when the offer was made.
+pub fn have_all_stayed(league: League, offer: Trade, people: Members) -> Bool {
+  offer.deal.teams().all(team => {
+    has_manager(league, team, people)
+      and league.teams.get(team) is some(details)
+      and details.appointment <= offer.last_appointment
+  })
 }

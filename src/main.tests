@@ -1652,6 +1652,26 @@ test "an offer that a deleted manager had accepted ends at once, and others stay
   })
 }
 
+test "a trade that's accepted just as a manager leaves is either made or called off"
+    with scenarios {
+  with_server(() => {
+    club = open_club()
+    Club { path, ann, bo, cy, .. } = club
+    id = club.offer(bo, relay([2, 3]))
+    leaving = each(
+      bo.new_request("DELETE", "/me", ""),
+      ann.new_request("DELETE", "{path}/teams/2/manager", ""),
+    )
+
+    requests = [leaving, cy.new_request("POST", "{path}/trades/{id}/accept", "")]
+    statuses = simulate(only: [], () => tasks.map_index(2, at => requests[at].send().status()))
+    wait(5s)
+    is_made = club.team(2).int_at("owes.size") == 1
+    expect statuses == [204, if is_made { 200 } else { 409 }]
+    expect club.listed(cy).get(id) == if is_made { Status.completed } else { Status.called_off }
+  })
+}
+
 // The next four are played with their secrets and without them. Then the others try every route,
 // and have to be sent the same bytes in both.
 test "a rival or the commissioner can't tell that there's an offer, a board or a bid"

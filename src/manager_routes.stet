@@ -41,6 +41,7 @@ fn accept(caller: SignedIn<Text>, request: Request, invitation: Invitation) -> R
   hash = hash_of(invitation.code)
   database.write(request, caller, (state, tx) => {
     (league_id, league) = error.found(state.leagues.find(it => it.invitation, hash))
+    if not access.has_commissioner(league, tx.members) { fail error.not_found() }
     if league.team_of(tx.user_id) is some(theirs) {
       fail error.conflict("you already manage team {theirs}", code: "already_managing")
     }

@@ -70,14 +70,13 @@ fn play_season(edit state: State, edit tx: Tx, league_id: Str) {
   }
 }
 
-// A manager who has deleted their account has left, though its clean-up may not have run yet.
 fn standing_bids(state: State, league_id: Str, people: Members) -> Map<TeamId, Bids> {
   claim every team, listed in result { state.bids.row((league_id, team)) == listed }
 
+  league = state.league(league_id)
   var bids = Map<TeamId, Bids>()
-  for team, details in state.league(league_id).teams {
-    manager = details.manager() else continue
-    if people.get(manager) is none { continue }
+  for team, _ in league.teams {
+    if not access.has_manager(league, team, people) { continue }
     bids[team] = state.bids.get((league_id, team)) else continue
   }
 

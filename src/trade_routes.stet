@@ -9,7 +9,7 @@ import ./privacy
 import ./protections { ProtectedPick }
 import ./refusals { explained }
 import ./state { State, database }
-import ./trades { Deal, PickMoves, PlayerMoves, Status, Trade, max_moves }
+import ./trades { BadAnswer, Deal, PickMoves, PlayerMoves, Status, Trade, max_moves }
 
 // From one team. A season, or a manager who leaves, ends a league's offers in one change, which has
 // to stay short.
@@ -73,8 +73,10 @@ fn propose(
     (league, team) = (seat.league, seat.own_team())
     deal = proposal.deal()
     trade = explained(() => trades.propose(league, deal, team))
-    if deal.teams().first_where(party => league.manager_of(party) is none) is some(party) {
-      fail error.conflict("team {party} has no manager to accept", code: "no_manager")
+    for party in deal.teams() {
+      if not access.has_manager(league, party, tx.members) {
+        fail error.conflict("team {party} has no manager to accept", code: "no_manager")
+      }
     }
 
     offers = state.trades.count_by(it => it.proposer, (league_id, league.season, team))
@@ -134,7 +136,14 @@ fn accept(caller: SignedIn<Text>, request: Request, league_id: Str, trade_id: St
     seat = access.seat(state, tx.user_id, league_id)
     var trade = seat.trade(state, trade_id), league = seat.league
     team = seat.own_team()
-    explained(() => trade.accept(team, edit league))
+    explained(() => {
+      if trade.status is :open and not access.have_all_stayed(league, trade, tx.members) {
+        fail BadAnswer.closed(:called_off)
+      }
+
+      trade.accept(team, edit league)
+    })
+
     if trade.status is :completed { state.leagues.put(league_id, league) }
     state.trades.put((league_id, trade_id), trade)
     http.json_of(200, view(trade_id, trade))
