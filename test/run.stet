@@ -6,25 +6,11 @@ import settings
 import tasks
 import unix
 import web
+import ./client {
+  Clause, Deal, League, PickId, PickMove, Player, PlayerMove, Team, Trade, found_league,
+  found_with_managers, read_teams, sign_up, start, team_count,
+}
 
-const team_count = 30
-
-data Login is Json { name: Text, password: Text }
-data Joined is Json { token: Text }
-data NewLeague is Json { name: Text, teams: Int, rules: Caps }
-data Caps is Json { hard_cap: Int, soft_cap: Int }
-data League is Json { id: Text, season: Int }
-data Invitation is Json { code: Text }
-data Seated is Json { team: Int }
-data Player is Json { id: Int }
-data PickId is Json { team: Int, season: Int, round: Int }
-data Holding is Json { pick: PickId }
-data Team is Json { players: List<Player>, owes: List<Holding> }
-data Clause is Json { season: Int, first: Int }
-data PlayerMove is Json { player: Int, from: Int, to: Int }
-data PickMove is Json { pick: PickId, from: Int, to: Int, when: List<Clause> }
-data Deal is Json { players: List<PlayerMove> = [], picks: List<PickMove> = [] }
-data Trade is Json { id: Text, status: Text }
 data FreeAgents is Json { free_agents: List<Player> }
 data Bid is Json { player: Int, salary: Int, seasons: Int }
 data BidList is Json { bids: List<Bid> }
@@ -33,48 +19,6 @@ data PastBids is Json { bids: List<OpenedBid> }
 data Selection is Json { player: Player }
 data Signing is Json { team: Int, player: Player }
 data Report is Json { draft: List<Selection>, signings: List<Signing> }
-
-// Starts the server, and waits until it says that it's ready.
-fn start(season_length: Str) -> exec.Child {
-  program = settings.program("PROGRAM") else panic("PROGRAM isn't set")
-  options = exec.Start {
-    output: :pipe,
-    error: :inherit,
-    env: [exec.Variable { name: "SEASON_LENGTH", value: season_length }],
-    overrides: exec.any_environment(),
-  }
-
-  :started(server) = exec.start(program, options) else panic("the server didn't start")
-  if Exec.stream(server, :output)?.next() is none { panic("the server didn't start") }
-  server
-}
-
-fn sign_up(name: Str) -> web.Client {
-  url = settings.url("URL") else panic("URL isn't set")
-  var api = web.Client { site: web.site(url) }
-  login = Login { name, password: "a long password" }
-  token = api.post_json<Joined>("/join", json.encode(login)).token
-  api.auth = web.bearer_from_secret(copy token, url)
-  api
-}
-
-fn found_league(commissioner: web.Client) -> Text {
-  rules = Caps { hard_cap: 900_000_000, soft_cap: 900_000_000 }
-  new = NewLeague { name: "Night Shift", teams: team_count, rules }
-  commissioner.post_json<League>("/leagues", json.encode(new)).id
-}
-
-// The first of them is the commissioner.
-fn found_with_managers(managers: [web.Client]) -> Text {
-  league = found_league(managers[0])
-  for at, manager in managers {
-    invitation =
-      managers[0].post_json<Invitation>("/leagues/{league}/teams/{at + 1}/invitation", "null")
-    _ = manager.post_json<Seated>("/invitations/accept", json.encode(invitation))
-  }
-
-  league
-}
 
 fn wait_for_season(api: web.Client, league: Str, season: Int) {
   deadline = Clock.monotonic() + 60s
@@ -104,10 +48,6 @@ fn largest_deal(teams: [Team]) -> Deal {
   }
 
   deal
-}
-
-fn read_teams(api: web.Client, league: Str) -> List<Team> {
-  List.filled_by(team_count, at => api.get_json<Team>("/leagues/{league}/teams/{at + 1}"))
 }
 
 // Each team releases three players, and bids for 20 that the others released.
@@ -163,7 +103,7 @@ fn main() {
   var server = start("7d")
   managers = List.filled_by(team_count, at => sign_up("manager{at + 1}"))
   api = managers[0]
-  league = found_with_managers(managers)
+  league = found_with_managers(api, managers)
   deal = largest_deal(read_teams(api, league))
   var trade = api.post_json<Trade>("/leagues/{league}/trades", json.encode(deal))
   for manager in managers[1..] {
@@ -184,7 +124,7 @@ fn main() {
   check_free_agency(managers, league, teams)
 
   // That league's auction is a week away, but this one's is in 15 seconds.
-  auctioned = found_with_managers(managers)
+  auctioned = found_with_managers(api, managers)
   check_free_agency(managers, auctioned, read_teams(api, auctioned))
   _ = exec.stop(server, :kill, 0s)
   server = start("1s")
