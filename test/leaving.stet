@@ -4,7 +4,8 @@ import exec
 import json { Json }
 import web
 import ./client {
-  Clause, Deal, PickId, PickMove, Trade, found_with_managers, sign_up, start, team_count,
+  Clause, Deal, PickId, PickMove, PlayerMove, Team, Trade, found_with_managers, read_teams, sign_up,
+  start, team_count,
 }
 
 data Desk is Json { manager: Text? }
@@ -39,6 +40,19 @@ fn cut_picks(managers: [web.Client], league: Str, seasons: [Int]) {
   }
 }
 
+// Among all the teams, it moves 100 players, and 100 shares of picks with five clauses each.
+fn longest_deal(teams: [Team]) -> Deal {
+  var deal = Deal {}
+  for n in 0..100 {
+    (from, to, lap) = (n % team_count + 1, (n + 1) % team_count + 1, n / team_count)
+    when = List.filled_by(5, at => lands(at + 1, lap + 2))
+    deal.players.push(PlayerMove { player: teams[from - 1].players[lap].id, from, to })
+    deal.picks.push(PickMove { pick: PickId { team: from, season: 5, round: 1 }, from, to, when })
+  }
+
+  deal
+}
+
 fn count_trades(manager: web.Client, league: Str, status: Str) -> Int {
   var count = 0, from = ""
   loop {
@@ -70,11 +84,27 @@ fn check_short_offers(commissioner: web.Client, managers: [web.Client], by: web.
   }
 }
 
+// Every team proposes the longest deal, with all 94 of the offers that it has left.
+fn check_long_offers(commissioner: web.Client, managers: [web.Client]) {
+  league = found_with_managers(commissioner, managers)
+  deal = longest_deal(read_teams(commissioner, league))
+  cut_picks(managers, league, [2, 3, 4])
+  for manager in managers {
+    for _ in 0..94 { _ = propose(manager, league, deal) }
+  }
+
+  vacate_team_1(managers[0], commissioner, league)
+  if count_trades(managers[1], league, "called_off") != 94 * team_count {
+    panic("a long offer wasn't called off")
+  }
+}
+
 fn main() {
   server = start("7d")
   commissioner = sign_up("ann")
   managers = List.filled_by(team_count, at => sign_up("manager{at + 1}"))
   check_short_offers(commissioner, managers, by: managers[0])
   check_short_offers(commissioner, managers, by: commissioner)
+  check_long_offers(commissioner, managers)
   _ = exec.stop(server, :kill, 0s)
 }
