@@ -239,7 +239,9 @@ an account.
 - That a write saves no trade that it doesn't change.
 - That the weekly job saves the season that was played, and the calendar's time for the next.
 - That a change to the salary rules keeps those that it leaves out.
-- That when a manager leaves, their open trades end and their draft board is erased.
+- That a manager can leave, even a league that's at its limit on offers, and that their open trades
+  are then called off and their draft board erased. The longest 3,000 offers need about 130 MB of free
+  memory for that.
 - That writes, `GET /leagues` and the paging of trades give no secret away. The replies that go to
   a rival, the commissioner, a former manager and a successor are compared with and without the
   secrets.

@@ -1,6 +1,9 @@
 // The rules that are checked on every change, whichever route or job made it. If one is broken,
 // nothing is saved. The routes refuse all of these themselves, so this is for the day one has a
 // bug. Where a `proved require` follows a rule, no route or job can break it.
+//
+// `get` copies a row. A league may have thousands of shares, and one change may end thousands of
+// offers, so a rule that looks at the league for each offer has to use `read`.
 import server/saved_state { Tx }
 import ./auction { Signing }
 import ./bidding { Bids }
@@ -35,8 +38,7 @@ pub fn check_change(before: State, after: State, edit tx: Tx) {
 
   is_agreed = after.trades.all_changes(before.trades, ((league_id, _), was, now) => {
     trade = now else return was?.status != :completed or not leagues.has(league_id)
-    league = before.leagues.get(league_id) else return false
-    has_consent(league, was, trade, user_id)
+    before.leagues.read(league_id, league => has_consent(league, was, trade, user_id)) == true
   })
 
   kept_agreed =
@@ -55,8 +57,8 @@ pub fn check_change(before: State, after: State, edit tx: Tx) {
 
   is_dated = after.trades.all_changes(before.trades, ((league_id, _), was, now) => {
     trade = now else return true
-    league = before.leagues.get(league_id) else return false
-    trade.last_appointment == (was?.last_appointment else league.last_appointment)
+    latest = before.leagues.read(league_id, league => league.last_appointment) else return false
+    trade.last_appointment == (was?.last_appointment else latest)
   })
 
   kept_dated = tx.keeps_rule("an offer records the last appointment before it", is_dated)
@@ -208,8 +210,9 @@ pub fn check_change(before: State, after: State, edit tx: Tx) {
 
   shows_signings = after.seasons.all_changes(before.seasons, ((league_id, season), _, now) => {
     report = now else return true
+    earlier = before.leagues.get(league_id)
     report.signings.all(signing => {
-      manager = before.leagues.get(league_id)?.manager_of(signing.team) else return false
+      manager = earlier?.manager_of(signing.team) else return false
       after.past_bids.has((league_id, manager, signing.team, season))
     })
   })

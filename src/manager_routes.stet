@@ -12,7 +12,12 @@ import ./state { database }
 pub fn add_routes(edit router: http.Router<Text>) {
   router.write("POST /leagues/:league_id/teams/:team/invitation", invite)
   router.write("POST /invitations/accept", accept)
-  router.write("DELETE /leagues/:league_id/teams/:team/manager", vacate)
+
+  // Calling off all the offers that a league can hold takes about 0.3 s. It has to work on a slow
+  // machine too, since the caller can't ask for less.
+  router.with(http.Options { cpu: 5s }, group => {
+    group.write("DELETE /leagues/:league_id/teams/:team/manager", vacate)
+  })
 }
 
 data Invitation is Json { code: Text }
