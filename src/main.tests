@@ -5,7 +5,7 @@ import tasks
 import server/access_test { Customer }
 import server/request_search
 import server/scenarios {
-  BodyType, Reply, TestClient, anonymous, as_user, becomes_true, checkpoint,
+  BodyType, Call, Reply, TestClient, anonymous, as_user, becomes_true, checkpoint,
   count_writes_containing, day, kill, move_clock, run_command, start, stored_rows, wait,
 }
 import server/two_worlds
@@ -1669,6 +1669,86 @@ test "a trade that's accepted just as a manager leaves is either made or called 
     is_made = club.team(2).int_at("owes.size") == 1
     expect statuses == [204, if is_made { 200 } else { 409 }]
     expect club.listed(cy).get(id) == if is_made { Status.completed } else { Status.called_off }
+  })
+}
+
+fn keyed(client: TestClient, key: Str) -> TestClient {
+  client.with_header("idempotency-key", "the-key-for-{key}")
+}
+
+// A board with just the prospect at this place in the public list.
+fn Club.board_of_one(self, place: Int) -> Text {
+  prospect = @ann.get("{@path}/prospects").int_at("prospects.{place}.id")
+  json.object().put("prospects", [prospect]).finish()
+}
+
+// A request under an idempotency key, and its first reply.
+data Sent { request: Call, first: Reply }
+
+fn Sent.new(request: Call) -> Sent {
+  first = request.send()
+  expect 200 <= first.status() <= 201
+  Sent { request, first }
+}
+
+// Returns "same" if it gets its first reply, and otherwise the refusal.
+fn Sent.repeat(self) -> Text {
+  reply = @request.send()
+  if reply.status() == @first.status() and reply.body == @first.body { return "same" }
+  refusal_in(reply)
+}
+
+test "a manager who was dismissed isn't told by a repeat that what ended still stands"
+    with scenarios {
+  with_known_club(club => {
+    Club { path, ann, bo, cy, .. } = club
+    for team in [1, 3] { club.vacate(ann, team) }
+    player = club.roster(2)[0].id
+    expect club.release(cy, player).status() == 200
+    (bids, board) = (bid_list([(player, 20_000_000, 1)]), club.board_of_one(0))
+    invitation = ann.post("{path}/teams/1/invitation", "").body
+    sent = [
+      Sent(keyed(bo, "joining").new_request("POST", "/invitations/accept", invitation)),
+      Sent(keyed(bo, "an-offer").new_request("POST", "{path}/trades", gift(2))),
+      Sent(keyed(bo, "some-bids").new_request("PUT", "{path}/bids", bids)),
+      Sent(keyed(bo, "a-board").new_request("PUT", "{path}/board", board)),
+    ]
+
+    expect sent.all(it => it.repeat() == "same") and club.listed(cy).size == 1
+
+    (gone, stale) = ("404 not_found", "409 stale_repeat")
+    club.vacate(ann, 1)
+    expect sent.map(it => it.repeat()) == [gone, gone, gone, gone]
+    club.appoint(bo, 1)
+    expect sent.map(it => it.repeat()) == ["same", gone, stale, stale]
+    club.vacate(bo, 1)
+    club.appoint(bo, 3)
+    expect sent.map(it => it.repeat()) == [gone, gone, stale, stale]
+
+    expect club.bids_of(bo) == no_bids and bo.get("{path}/board").int_at("prospects.size") == 0
+    expect club.listed(cy).values() == [:called_off]
+    for (route, list) in [("bids", bids), ("board", board)] {
+      expect keyed(bo, "new-{route}").put("{path}/{route}", list).status() == 200
+      expect bo.get("{path}/{route}").body == list
+    }
+  })
+}
+
+test "a repeat of bids that were replaced or opened is stale" with scenarios {
+  with_known_club(club => {
+    Club { path, bo, cy, .. } = club
+    skip(week - 1h)  // Keys are remembered for a day.
+    player = club.roster(2)[0].id
+    expect club.release(cy, player).status() == 200
+    [first, second] = [1, 2].map(seasons => {
+      bids = bid_list([(player, 20_000_000, seasons)])
+      Sent(keyed(bo, "list-{seasons}").new_request("PUT", "{path}/bids", bids))
+    }) else panic("there are two")
+
+    expect first.repeat() == "409 stale_repeat" and second.repeat() == "same"
+    expect club.bids_of(bo) == bid_list([(player, 20_000_000, 2)])
+    skip(1h)
+    expect second.repeat() == "409 stale_repeat" and club.bids_of(bo) == no_bids
   })
 }
 
