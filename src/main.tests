@@ -1752,6 +1752,91 @@ test "a repeat of bids that were replaced or opened is stale" with scenarios {
   })
 }
 
+// A list's choice of 0 is the empty one.
+type Step =
+  | changes_seat(Bool)
+  | offers
+  | is_turned_down
+  | bids(Choice)
+  | ranks(Choice)
+  | waits_an_hour
+
+type Steps = List<Step> where it.size <= 10
+
+// What the pages say that a repeat should get.
+fn Club.due_to_repeat(self, member: TestClient, step: Step, first: Reply) -> Text {
+  if step is :bids(_) | :ranks(_) {
+    page = member.get(if step is :bids(_) { "{@path}/bids" } else { "{@path}/board" })
+    if page.status() != 200 { return refusal_in(page) }
+    return if page.body == first.body { "same" } else { "409 stale_repeat" }
+  }
+
+  is_still_so = if step is :offers {
+    member.get("{@path}/trades/{first.text_at("id")}").status() == 200
+  } else {
+    @page().teams[first.int_at("team") - 1].manager == member.name
+  }
+
+  if is_still_so { "same" } else { "404 not_found" }
+}
+
+test "whatever has happened since, a repeat changes nothing and agrees with the pages" (
+  steps: Steps,
+  is_commissioner: Bool,
+) with scenarios {
+  set_time_limit(120s)
+  with_known_club(club => {
+    Club { path, ann, cy, eve, .. } = club
+    member = if is_commissioner { ann } else { eve }
+    club.bo_releases([rated_75])
+    club.vacate(ann, 3)
+    skip(week - 1h)  // The season is played in the first hour that passes.
+
+    var team: Int? = none, sent = List<(Step, Sent)>()
+    opening: List<Step> = [:changes_seat(true), :offers, :bids(1), :ranks(1)]
+    for at, step in opening + steps {
+      sender = keyed(member, "step-{at}")
+      var request: Call? = none
+      match (step, team) {
+        (:waits_an_hour, _) => skip(1h)
+        (:is_turned_down, _) => for id, _ in club.listed(cy, "?status=open") {
+          expect club.answer(cy, id, "call-off").status() == 200
+        }
+        (:changes_seat(_), some(own)) => {
+          club.vacate(ann, own)
+          team = none
+        }
+        (:changes_seat(is_third), none) => {
+          own = if is_third { 3 } else { 4 }
+          code = ann.post("{path}/teams/{own}/invitation", "").body
+          request = sender.new_request("POST", "/invitations/accept", code)
+          team = own
+        }
+        (_, none) => {}
+        (:offers, some(own)) =>
+          request = sender.new_request("POST", "{path}/trades", relay([own, 2]))
+        (:bids(choice), _) => {
+          bids = if choice == 0 { no_bids } else { bid_list([(rated_75, 60_000_000, choice)]) }
+          request = sender.new_request("PUT", "{path}/bids", bids)
+        }
+        (:ranks(choice), _) => {
+          board = if choice == 0 { `{"prospects":[]}` } else { club.board_of_one(choice) }
+          request = sender.new_request("PUT", "{path}/board", board)
+        }
+      }
+
+      if request is some(call) { sent.push((step, Sent(call))) }
+      tables = ["leagues", "trades", "bids", "boards"]
+      rows = tables.map(table => stored_rows(table))
+      for (earlier, it) in sent {
+        expect it.repeat() == club.due_to_repeat(member, earlier, it.first)
+      }
+
+      expect tables.map(table => stored_rows(table)) == rows
+    }
+  })
+}
+
 // The next four are played with their secrets and without them. Then the others try every route,
 // and have to be sent the same bytes in both.
 test "a rival or the commissioner can't tell that there's an offer, a board or a bid"
