@@ -75,8 +75,6 @@
   other teams, while they stay, see it as called off.
 - If a team's manager came before the server recorded the order of appointments, they may see its
   earlier offers until that season is played.
-- Repeating an acceptance or a call-off under its `idempotency-key` gets the first reply only while
-  the caller can still read the trade, and 404 after that.
 - A team makes at most 100 offers a season, and a change of manager doesn't reset the count.
 - A trade moves at most 100 players and 100 picks, each with at most five clauses.
 - A trade leaves a pick in at most 100 shares. Partway through its moves, taken in order, the pick
@@ -134,8 +132,6 @@
 - The highest salary is best. Ties go to more seasons, then the lower payroll at that moment, then
   the lower team number.
 - A signed player is like any other. His seasons count this one, and he may be cut at its camp.
-- Repeating a release or a list of bids under its `idempotency-key` gets the first reply only while
-  the caller manages a team in the league.
 
 **How bids fared**
 - A bid's outcome is the first of these that was true when its player came up, counting earlier
@@ -146,3 +142,15 @@
 - An outsider gets 404 and a commissioner with no team 403, whatever the season. A manager gets 404
   for one that hasn't been played.
 - The lists are kept until the league closes, or their sender's account is deleted.
+
+**Repeats under an `idempotency-key`**
+- A key is remembered for a day, and a repeat in that time changes nothing.
+- A proposal, an acceptance or a call-off gets its first reply only while the caller can still read
+  the trade, and 404 after that.
+- Bids or a board get theirs only while the caller's `GET` shows that same list. Otherwise they get
+  that `GET`'s refusal, or else 409 `stale_repeat`.
+- An invitation's acceptance gets its first reply only while the caller manages that team, and
+  otherwise 404.
+- A release gets its first reply only while the caller manages a team in the league.
+- A repeat gets 409 `already_done` if its first reply wasn't kept. That's so for a new invitation, and
+  for a reply of over 2,000 bytes while the server's memory was half full.

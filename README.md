@@ -257,6 +257,8 @@ an account.
 - That dead money runs down each season and is forgiven only when it has to be, and who joins the
   pool, ages in it and leaves it after a season.
 - That managers who stay go on seeing their offers.
+- That a repeated proposal, list of bids, board or acceptance of an invitation gets its first reply
+  only when NOTES.md says.
 - That the join code is read rightly from the setting and the request, that a refusal doesn't show
   whether a name is taken, and that the code is in no reply, log or file.
 - That `in_words` and `settled` show conditions rightly.

@@ -33,6 +33,10 @@ pub fn Seat.own_team(self) -> TeamId {
   @team else fail error.forbidden("you don't manage a team in this league", code: "not_a_manager")
 }
 
+pub fn Seat.require_manages(self, team: TeamId) {
+  if @team != team { fail error.not_found() }
+}
+
 // Until it's completed, an offer belongs to the managers that its teams had when it was made. It's
 // hidden from the commissioner too, and from one of them who has since left and come back.
 pub fn Seat.may_see(self, trade: Trade) -> Bool {

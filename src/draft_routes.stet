@@ -7,6 +7,7 @@ import ./access
 import ./draft { Board }
 import ./league { League }
 import ./players { Player }
+import ./repeats
 import ./state { State, database }
 
 pub fn add_routes(edit router: http.Router<Text>) {
@@ -54,7 +55,7 @@ fn set_board(
   league_id: Str,
   ranking: Ranking,
 ) -> Response {
-  database.write(request, caller, (state, tx) => {
+  response = database.write(request, caller, (state, tx) => {
     seat = access.seat(state, tx.user_id, league_id)
     team = seat.own_team()
     for at, id in ranking.prospects {
@@ -70,4 +71,10 @@ fn set_board(
     state.boards.put((league_id, team), ranking.prospects)
     http.json_of(200, ranking)
   })
+
+  if response.is_repeat {
+    repeats.require_current(response, board_for(database.state(), caller.id, league_id))
+  }
+
+  response
 }

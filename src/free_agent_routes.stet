@@ -9,6 +9,7 @@ import ./players { Player, PlayerId }
 import ./pool
 import ./refusals { explained }
 import ./releases
+import ./repeats
 import ./state { State, database }
 
 pub fn add_routes(edit router: http.Router<Text>) {
@@ -55,6 +56,11 @@ fn release(caller: SignedIn<Text>, request: Request, league_id: Str, player: Pla
   response
 }
 
+// A request that repeats an idempotency key skips its change, and so the test of its caller there.
+fn require_manager(member_id: Str, league_id: Str) {
+  _ = access.seat(database.state(), member_id, league_id).own_team()
+}
+
 pub data BidList is Json { bids: Bids }
 
 fn show_bids(caller: SignedIn<Text>, request: Request, league_id: Str) -> BidList {
@@ -84,11 +90,10 @@ fn set_bids(
     http.json_of(200, sent)
   })
 
-  if response.is_repeat { require_manager(caller.id, league_id) }
-  response
-}
+  if response.is_repeat {
+    // allow(mass-assignment): the stored list is only compared.
+    repeats.require_current(response, bids_for(database.state(), caller.id, league_id))
+  }
 
-// A request that repeats an idempotency key skips its change, and so the test of its caller there.
-fn require_manager(member_id: Str, league_id: Str) {
-  _ = access.seat(database.state(), member_id, league_id).own_team()
+  response
 }

@@ -1837,6 +1837,23 @@ test "whatever has happened since, a repeat changes nothing and agrees with the 
   })
 }
 
+test "a request and its repeats that come at once all get the same reply" with scenarios {
+  with_free_agents(club => {
+    Club { path, ann, cy, eve, .. } = club
+    invitation = ann.post("{path}/teams/4/invitation", "").body
+    request = each(
+      keyed(eve, "joining").new_request("POST", "/invitations/accept", invitation),
+      keyed(cy, "an-offer").new_request("POST", "{path}/trades", gift(2)),
+      keyed(cy, "some-bids")
+        .new_request("PUT", "{path}/bids", bid_list([(rated_60, 1_000_000, 1)])),
+      keyed(cy, "a-board").new_request("PUT", "{path}/board", club.board_of_one(0)),
+    )
+
+    replies = simulate(only: [], () => tasks.map_index(3, _ => request.send()))
+    expect replies.all(reply => reply.status() <= 201 and reply.body == replies[0].body)
+  })
+}
+
 // The next four are played with their secrets and without them. Then the others try every route,
 // and have to be sent the same bytes in both.
 test "a rival or the commissioner can't tell that there's an offer, a board or a bid"

@@ -7,6 +7,7 @@ import server/http { Created, Reply, Request, Response, SignedIn }
 import server/verbs { Verbs }
 import ./access
 import ./picks { TeamId }
+import ./repeats
 import ./state { database }
 
 pub fn add_routes(edit router: http.Router<Text>) {
@@ -44,7 +45,7 @@ data Joined is Json { league_id: Text, team: TeamId }
 
 fn accept(caller: SignedIn<Text>, request: Request, invitation: Invitation) -> Response {
   hash = hash_of(invitation.code)
-  database.write(request, caller, (state, tx) => {
+  response = database.write(request, caller, (state, tx) => {
     (league_id, league) = error.found(state.leagues.find(it => it.invitation, hash))
     if not access.has_commissioner(league, tx.members) { fail error.not_found() }
     if league.team_of(tx.user_id) is some(theirs) {
@@ -56,6 +57,13 @@ fn accept(caller: SignedIn<Text>, request: Request, invitation: Invitation) -> R
     _ = state.leagues.update(league_id, it => it.set_desk(team, :managed(tx.user_id)))
     http.json_of(200, Joined { league_id, team })
   })
+
+  if response.is_repeat {
+    joined = repeats.first_reply<Joined>(response)
+    access.seat(database.state(), caller.id, joined.league_id).require_manages(joined.team)
+  }
+
+  response
 }
 
 // This also withdraws an invitation.

@@ -8,6 +8,7 @@ import ./picks { TeamId }
 import ./privacy
 import ./protections { ProtectedPick }
 import ./refusals { explained }
+import ./repeats
 import ./state { State, database }
 import ./trades { BadAnswer, Deal, PickMoves, PlayerMoves, Status, Trade, max_moves }
 
@@ -68,7 +69,7 @@ fn propose(
   league_id: Str,
   proposal: Proposal,
 ) -> Response {
-  database.write(request, caller, (state, tx) => {
+  response = database.write(request, caller, (state, tx) => {
     seat = access.seat(state, tx.user_id, league_id)
     (league, team) = (seat.league, seat.own_team())
     deal = proposal.deal()
@@ -88,6 +89,12 @@ fn propose(
     state.trades.insert((league_id, id), trade)
     Created(view(id, trade)).respond()
   })
+
+  if response.is_repeat {
+    require_visible(caller.id, league_id, repeats.first_reply<TradeView>(response).id)
+  }
+
+  response
 }
 
 pub data Wanted is http.Query { status: Status? = none, from: Text = "" }
