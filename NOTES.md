@@ -1,10 +1,5 @@
 # Notes
 
-## Open questions
-- Should a team's later manager see how its earlier bids fared? The ticket "Show how each bid fared"
-  shows a manager "the list that their team had", but rule 15 keeps my bids from my successor. The
-  rule is kept, so a manager gets `{"bids": []}` for a season in which someone else bid for the team.
-
 ## What must always hold
 1. A trade happens for all its teams or for none, and moves just what it says.
 2. Nothing of mine is traded unless my team's manager agreed to that very trade.
@@ -40,12 +35,13 @@
   that includes its team gets 409 `trade_closed`, and proposing to that team gets 409 `no_manager`.
   Pages may take a moment to show that it has left.
 - There's no quota on what a member stores. Completed trades and reports stay until the league closes.
+- A request's body has at most 65,536 bytes, and a longer one gets 413.
 
 **Leagues**
 - The commissioner is trusted, and may replace a manager at once, even with themselves.
 - A league's teams are fixed when it's founded. One with no manager plays and drafts, but can't trade.
 - Each team is dealt players of about the same strength. One with costly contracts may start with
-  fewer, to stay under the cap.
+  fewer, to stay under the cap, so a low hard cap makes starting teams uneven.
 - A member manages at most one team in a league, and the commissioner may be one of them.
 - A new invitation replaces the team's last one.
 - When a manager leaves, the team keeps what it owns and owes. Its board and its bids for the coming
@@ -138,6 +134,7 @@
   signings: `signed`, `too_many_players`, `over_hard_cap`, `over_soft_cap` and `outbid`.
 - A played season's list is shown, in the order that it was sent, only to the member who sent it, and
   only while they manage that team. One who leaves and comes back to it sees their own lists again.
+  A later manager gets `{"bids": []}`.
 - With no bids to show, the list is empty, as it is for seasons played before outcomes were kept.
 - An outsider gets 404 and a commissioner with no team 403, whatever the season. A manager gets 404
   for one that hasn't been played.

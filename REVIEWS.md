@@ -1,4 +1,6 @@
 # Reviews
+Both reviews are closed. The ticket "Five faults" had their two bugs fixed, along with the rules that
+reset, the rushed season and the stale repeats. The owner leaves their other points as built.
 
 ## 2027-01-08, at c18564e
 Two small bugs, both in how a manager leaves. I found none in trades, picks, money or bids' outcomes.
