@@ -270,6 +270,13 @@ pub fn League.set_desk(edit self, team: TeamId, take desk: Desk) {
 // The new commissioner is the only one whose invitations count.
 pub fn League.hand_over(edit self, take heir: Text) {
   claim if (old self).is_sound() { @is_sound() }
+  claim identical(self, League { ..old self, commissioner: old heir, teams: @teams })
+  claim every id: TeamId { @teams.has(id) == (old @teams).has(id) }
+  claim every id, team in @teams {
+    (old @teams).get(id) is some(was)
+      and team.appointment == was.appointment
+      and team.desk == if was.desk is :invited(_) { Desk.vacant } else { was.desk }
+  }
 
   @commissioner = heir
   for _, edit team in @teams {

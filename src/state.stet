@@ -186,7 +186,7 @@ spec fn binds_no_leaver(before: State, after: State, people: Members) -> Bool {
         and trade.deal.involves(team) {
       before.leagues.row(key.0) is some(league)
         and league.teams.get(team) is some(details)
-        and details.appointment <= trade.last_appointment
+        and (before.trades.row(key) is none or details.appointment <= trade.last_appointment)
         and details.desk is :managed(manager)
         and people.get(manager) is not none
     }
