@@ -1816,7 +1816,8 @@ test "whatever has happened since, a repeat changes nothing and agrees with the 
         (:offers, some(own)) =>
           request = sender.new_request("POST", "{path}/trades", relay([own, 2]))
         (:bids(choice), _) => {
-          bids = if choice == 0 { no_bids } else { bid_list([(rated_75, 60_000_000, choice)]) }
+          player = club.pool()[0]
+          bids = if choice == 0 { no_bids } else { bid_list([(player, 60_000_000, choice)]) }
           request = sender.new_request("PUT", "{path}/bids", bids)
         }
         (:ranks(choice), _) => {
