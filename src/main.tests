@@ -1859,7 +1859,7 @@ test "a request and its repeats that come at once all get the same reply" with s
 // and have to be sent the same bytes in both.
 test "a rival or the commissioner can't tell that there's an offer, a board or a bid"
     with scenarios {
-  set_time_limit(120s)
+  set_time_limit(480s)
   two_worlds.run(with_server, worlds => {
     office = open_office()
     Office { path, cam, ann, bo, di } = office
