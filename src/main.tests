@@ -18,21 +18,13 @@ import ./league { League }
 import ./league_routes { LeagueView, TeamView }
 import ./players { Player }
 import ./salary { Rosters, Rules }
+import ./scenes/club {
+  Club, found_league, gather_club, log_in, redeem, refusal_in, relay, sign_up, skip, week,
+  with_club, with_server,
+}
 import ./season_routes { PastBids }
 import ./seasons { Report }
-import ./trade_routes { Trades }
 import ./trades { Status }
-
-fn with_server(scenario: fn()) { scenarios.run(main, scenario) }
-
-fn sign_up(name: Str) -> TestClient {
-  as_user(name).with_login(anonymous().post("/join", "name={name}&password={name}+password", :form))
-}
-
-fn log_in(name: Str) -> TestClient {
-  as_user(name)
-    .with_login(anonymous().post("/login", "name={name}&password={name}+password", :form))
-}
 
 // Cam runs a league of four teams, in which Ann, Bo and Di manage the first three.
 data Office { path: Text, cam: TestClient, ann: TestClient, bo: TestClient, di: TestClient }
@@ -60,10 +52,6 @@ fn open_office(prefix: Str = "") -> Office {
 
 fn Office.invite(self, by: TestClient, team: Int) -> Reply {
   by.post("{@path}/teams/{team}/invitation", "")
-}
-
-fn redeem(client: TestClient, invitation: Reply) -> Reply {
-  client.post("/invitations/accept", invitation.body)
 }
 
 test "a league survives a crash, and outsiders can't see it" with scenarios {
@@ -421,14 +409,6 @@ test "whatever fails, a trade happens for all its teams or for none" with scenar
   })
 }
 
-const week = day * 7
-
-// Lets the date pass, and gives the server time to notice.
-fn skip(time: Duration) {
-  move_clock(time)
-  wait(5s)
-}
-
 fn Office.season(self) -> Int { @cam.get(@path).int_at("season") }
 
 test "a season is played each week, and a promised pick conveys once" with scenarios {
@@ -582,8 +562,7 @@ test "after three weeks down, the server plays one season and keeps its weekday"
 
 test "after an outage, one season is played and the next is half a week away or more"
     with scenarios {
-  with_server(() => {
-    club = open_club()
+  with_club(club => {
     founded = club.page().plays_at - week
     (back_on, next_on) = each((13, 21), (8, 14), (22, 28), (27, 35))
     skip(day)
@@ -602,8 +581,7 @@ test "after an outage, one season is played and the next is half a week away or 
 }
 
 test "with no outage, seasons are played a week apart" with scenarios {
-  with_server(() => {
-    club = open_club()
+  with_club(club => {
     expect club.ann.get(club.path).is_time_near("plays_at", week)
     first = club.page().plays_at
     for played in 1..=3 {
@@ -656,70 +634,6 @@ test "the commissioner can close a league, and nothing of it is kept" with scena
   })
 }
 
-// Ann runs a league of five teams, and has none. Bo, Cy and Di manage teams 2, 3 and 4, and Eve is
-// outside it.
-data Club {
-  path: Text,
-  ann: TestClient,
-  bo: TestClient,
-  cy: TestClient,
-  di: TestClient,
-  eve: TestClient,
-}
-
-fn open_club() -> Club {
-  ann = sign_up("ann")
-  staff_club(ann, ann.post("/leagues", `{"name":"Club","teams":5}`).text_at("id"), first_team: 2)
-}
-
-// Bo, Cy and Di take three teams in a row in Ann's league.
-fn staff_club(ann: TestClient, league_id: Str, first_team: Int = 1) -> Club {
-  club = Club {
-    path: "/leagues/{league_id}",
-    ann,
-    bo: sign_up("bo"),
-    cy: sign_up("cy"),
-    di: sign_up("di"),
-    eve: sign_up("eve"),
-  }
-
-  for at, manager in [club.bo, club.cy, club.di] { club.appoint(manager, first_team + at) }
-  club
-}
-
-fn Club.appoint(self, member: TestClient, team: Int) {
-  expect redeem(member, @ann.post("{@path}/teams/{team}/invitation", "")).status() == 200
-}
-
-fn Club.vacate(self, by: TestClient, team: Int) {
-  expect by.delete("{@path}/teams/{team}/manager").status() == 204
-}
-
-// Each of these teams but the last sends the next its first-round pick in that season.
-fn relay(teams: [Int], season: Int = 2) -> Text {
-  moves = List.filled_by(teams.size - 1, at => {
-    pick = json.object().put("team", teams[at]).put("season", season).put("round", 1)
-    json.object().object("pick", pick).put("from", teams[at]).put("to", teams[at + 1]).finish()
-  })
-
-  `{"picks":[` + moves.join(",") + "]}"
-}
-
-// Returns the trade's id.
-fn Club.offer(self, by: TestClient, deal: Str) -> Text {
-  by.post("{@path}/trades", deal).text_at("id")
-}
-
-fn Club.answer(self, by: TestClient, id: Str, verb: Str) -> Reply {
-  by.post("{@path}/trades/{id}/{verb}", "")
-}
-
-// The status of each trade on the viewer's list, by id.
-fn Club.listed(self, viewer: TestClient, query: Str = "") -> Map<Text, Status> {
-  page = json.decode<Trades>(viewer.get("{@path}/trades{query}").body)
-  Map.of(page.trades, it => (it.id, it.status))
-}
-
 // Reading the trade, accepting it and calling it off get the same 404 as for an unknown id.
 fn Club.expect_hidden(self, viewer: TestClient, id: Str) {
   for (method, suffix) in [("GET", ""), ("POST", "/accept"), ("POST", "/call-off")] {
@@ -730,16 +644,15 @@ fn Club.expect_hidden(self, viewer: TestClient, id: Str) {
 }
 
 test "a commissioner who takes a team over sees only its completed trades" with scenarios {
-  with_server(() => {
-    club = open_club()
+  with_club(club => {
     Club { ann, bo, cy, .. } = club
-    (a, b) = (club.offer(bo, relay([2, 3])), club.offer(cy, relay([3, 2])))
-    c = club.offer(cy, relay([3, 2], 3))
+    (a, b) = (club.offer(bo, relay([1, 2])), club.offer(cy, relay([2, 1])))
+    c = club.offer(cy, relay([2, 1], 3))
     expect club.answer(bo, c, "call-off").status() == 200
-    d = club.offer(bo, relay([2, 3], 3))
+    d = club.offer(bo, relay([1, 2], 3))
     expect club.answer(cy, d, "accept").status() == 200
-    club.vacate(ann, 2)
-    club.appoint(ann, 2)
+    club.vacate(ann, 1)
+    club.appoint(ann, 1)
     if each(false, true) {
       kill()
       start([])
@@ -756,15 +669,14 @@ test "a commissioner who takes a team over sees only its completed trades" with 
 }
 
 test "a deleted manager's successor sees a trade only when it's offered anew" with scenarios {
-  with_server(() => {
-    club = open_club()
+  with_club(club => {
     Club { path, bo, cy, di, eve, .. } = club
-    deal = relay([2, 3, 4])
+    deal = relay([1, 2, 3])
     first = club.offer(bo, deal)
     terms = club.answer(cy, first, "accept").json_at("picks")
     expect bo.delete("/me").status() == 204
     wait(1m)
-    club.appoint(eve, 2)
+    club.appoint(eve, 1)
     club.expect_hidden(eve, first)
     for stayer in [cy, di] {
       seen = stayer.get("{path}/trades/{first}")
@@ -779,66 +691,62 @@ test "a deleted manager's successor sees a trade only when it's offered anew" wi
 }
 
 test "a manager who comes back, to any team, no longer sees their offers" with scenarios {
-  with_server(() => {
-    club = open_club()
+  with_club(club => {
     Club { ann, bo, cy, di, eve, .. } = club
-    id = club.offer(cy, relay([3, 2]))
-    club.vacate(bo, 2)
-    club.appoint(bo, 2)
+    id = club.offer(cy, relay([2, 1]))
+    club.vacate(bo, 1)
+    club.appoint(bo, 1)
     expect club.listed(bo).is_empty() and club.listed(cy).has(id)
 
-    club.vacate(cy, 3)
-    club.appoint(cy, 5)
-    club.appoint(eve, 3)
+    club.vacate(cy, 2)
+    club.appoint(cy, 4)
+    club.appoint(eve, 2)
     for viewer in [ann, bo, cy, di, eve] { club.expect_hidden(viewer, id) }
   })
 }
 
 test "an offer stays open while other teams' desks change" with scenarios {
-  with_server(() => {
-    club = open_club()
+  with_club(club => {
     Club { path, ann, cy, di, .. } = club
-    id = club.offer(cy, relay([3, 4]))
-    expect ann.post("{path}/teams/5/invitation", "").status() == 201
-    for team in [2, 5] { club.vacate(ann, team) }
+    id = club.offer(cy, relay([2, 3]))
+    expect ann.post("{path}/teams/4/invitation", "").status() == 201
+    for team in [1, 4] { club.vacate(ann, team) }
     for party in [cy, di] { expect club.listed(party).get(id) == :open }
     expect club.answer(di, id, "accept").text_at("status") == "completed"
   })
 }
 
 test "a team's offers count against its next manager until the season is played" with scenarios {
-  with_server(() => {
-    club = open_club()
+  with_club(club => {
     Club { path, bo, eve, .. } = club
-    for _ in 0..100 { _ = club.offer(bo, relay([2, 3])) }
-    club.vacate(bo, 2)
-    club.appoint(eve, 2)
+    for _ in 0..100 { _ = club.offer(bo, relay([1, 2])) }
+    club.vacate(bo, 1)
+    club.appoint(eve, 1)
     expect club.listed(eve).is_empty()
-    refusal = eve.post("{path}/trades", relay([2, 3]))
+    refusal = eve.post("{path}/trades", relay([1, 2]))
     expect refusal.status() == 409 and refusal.text_at("error") == "too_many_offers"
 
     skip(week)
-    id = club.offer(eve, relay([2, 3]))
+    id = club.offer(eve, relay([1, 2]))
     expect club.listed(eve).keys() == [id]
   })
 }
 
 test "a manager who comes back can't read an offer by repeating their answer to it" with scenarios {
-  with_server(() => {
-    club = open_club()
-    (id, verb) = (club.offer(club.cy, relay([3, 2, 4])), each("accept", "call-off"))
+  with_club(club => {
+    (id, verb) = (club.offer(club.cy, relay([2, 1, 3])), each("accept", "call-off"))
     retrier = club.bo.with_header("idempotency-key", "bo-answers-cy")
     first = club.answer(retrier, id, verb)
     expect first.status() == 200 and club.answer(retrier, id, verb).body == first.body
 
-    club.vacate(club.bo, 2)
-    club.appoint(club.bo, 2)
+    club.vacate(club.bo, 1)
+    club.appoint(club.bo, 1)
     repeat = club.answer(retrier, id, verb)
     expect repeat.status() == 404 and repeat.body == club.answer(club.bo, "unknown", verb).body
   })
 }
 
-type ClubTeam = Int where 2 <= it <= 4
+type ClubTeam = Int where 1 <= it <= 3
 type Candidate = Int where 0 <= it <= 2  // Which of the three people who have no team.
 type Fate = left_open | called_off | completed
 type Exit = resigns | is_dismissed | deletes_account
@@ -860,16 +768,14 @@ test "however managers come and go, an offer is seen just by those who've stayed
   story: Story,
 ) with scenarios {
   set_time_limit(120s)
-  with_server(() => {
-    club = open_club()
-
-    // The first three manage teams 2, 3 and 4.
+  with_club(club => {
+    // The first three manage teams 1, 2 and 3.
     var people: List<TestClient> = [club.bo, club.cy, club.di, club.ann, club.eve]
     var audiences = Map<Text, Set<Text>>(), completed = Set<Text>()
     for at, episode in story {
-      seats = List.filled_by(2 + Int(episode.is_three_way), n => (episode.proposer - 2 + n) % 3)
+      seats = List.filled_by(2 + Int(episode.is_three_way), n => (episode.proposer - 1 + n) % 3)
       parties = seats.map(seat => people[seat])
-      id = club.offer(parties[0], relay(seats.map(seat => seat + 2), at + 1))
+      id = club.offer(parties[0], relay(seats.map(seat => seat + 1), at + 1))
       if episode.fate is :completed {
         for party in parties[1..] { expect club.answer(party, id, "accept").status() == 200 }
         completed.add(id)
@@ -881,7 +787,7 @@ test "however managers come and go, an offer is seen just by those who've stayed
         expect club.answer(parties[1], id, "call-off").status() == 200
       }
 
-      seat = episode.vacated - 2
+      seat = episode.vacated - 1
       leaver = people[seat]
 
       // Ann keeps her account, since she has to invite the successor.
@@ -964,7 +870,7 @@ fn main_with_known_leagues() -> u8 {
 fn with_known_club(scenario: fn(Club)) {
   scenarios.run(main_with_known_leagues, () => {
     ann = sign_up("ann")
-    scenario(staff_club(ann, ann.post("/known-leagues", "").body))
+    scenario(gather_club(ann, "/leagues/{ann.post("/known-leagues", "").body}"))
   })
 }
 
@@ -992,8 +898,6 @@ fn Club.play(self) -> Report {
 fn Club.set_caps(self, route: Str, hard: Int, soft: Int) -> Reply {
   @ann.put("{@path}/{route}", json.object().put("hard_cap", hard).put("soft_cap", soft).finish())
 }
-
-fn refusal_in(reply: Reply) -> Text { "{reply.status()} {reply.text_at("error")}" }
 
 fn player_gift(player: Int, from: Int, to: Int) -> Text {
   move = json.object().put("player", player).put("from", from).put("to", to).finish()
@@ -1483,17 +1387,6 @@ const rich = Rules {
   min_players: 8,
 }
 
-// Here the club's league has four teams and the `rich` rules. Bo, Cy and Di manage the first three.
-fn with_rich_club(scenario: fn(Club)) {
-  with_server(() => {
-    ann = sign_up("ann")
-    league = json.object().put("name", "Rich").put("teams", 4).put("rules", rich).finish()
-    scenario(staff_club(ann, ann.post("/leagues", league).text_at("id")))
-  })
-}
-
-fn Club.page(self) -> LeagueView { json.decode<LeagueView>(@ann.get(@path).body) }
-
 // Ann changes some rules. Returns the five in the reply.
 fn Club.amend(self, route: Str, changes: Str) -> Rules {
   reply = @ann.put("{@path}/{route}", changes)
@@ -1503,7 +1396,7 @@ fn Club.amend(self, route: Str, changes: Str) -> Rules {
 }
 
 test "a salary rule that's left out keeps its value, and a refusal changes none" with scenarios {
-  with_rich_club(club => {
+  with_club(rich, club => {
     Club { path, ann, bo, eve, .. } = club
     var rules = Rules { ..rich, max_players: 16 }
     expect club.amend("rules", `{"max_players":16}`) == rules and club.page().rules == rules
@@ -1532,7 +1425,7 @@ test "a salary rule that's left out keeps its value, and a refusal changes none"
 
 test "waiting salary rules build on each other, and those set now start from the ones in force"
     with scenarios {
-  with_rich_club(club => {
+  with_club(rich, club => {
     waiting = Rules { ..rich, hard_cap: 280_000_000, max_players: 16 }
     _ = club.amend("next-rules", `{"max_players":16}`)
     expect club.amend("next-rules", `{"hard_cap":280000000}`) == waiting
@@ -1569,7 +1462,7 @@ fn rules_on(page: Reply, field: Str) -> Map<Rule, Int>? {
 
 test "whichever salary rules are sent, just those change" (amendments: Amendments) with scenarios {
   set_time_limit(120s)
-  with_rich_club(club => {
+  with_club(rich, club => {
     Club { path, ann, bo, eve, .. } = club
     var in_force = rules_on(ann.get(path), "rules") else panic("a league has rules")
     var waiting: Map<Rule, Int>? = none
@@ -1600,39 +1493,39 @@ test "whichever salary rules are sent, just those change" (amendments: Amendment
   })
 }
 
-// Here the club's league has four teams and no managers. Everyone also has some older leagues,
-// which a deleted account's clean-up goes through first.
-fn with_slow_clean_up(scenario: fn(Club)) {
-  with_server(() => {
-    club = open_club()
-    league = `{"name":"L","teams":4}`
-    for member in [club.ann, club.bo, club.cy, club.di] {
-      for _ in 0..5 { expect member.post("/leagues", league).status() == 201 }
+// Everyone in this club has some older leagues, which a deleted account's clean-up goes through
+// first.
+fn with_slow_clean_up(scene: fn(Club)) {
+  with_club(older => {
+    for member in [older.ann, older.bo, older.cy, older.di] {
+      for _ in 0..5 { _ = found_league(member) }
     }
 
-    scenario(Club { ..club, path: "/leagues/{club.ann.post("/leagues", league).text_at("id")}" })
+    club = Club { ..older, path: found_league(older.ann) }
+    club.appoint_managers()
+    scene(club)
   })
 }
 
 test "a deleted commissioner's invitation and offer end at once" with scenarios {
   with_slow_clean_up(club => {
     Club { path, ann, cy, eve, .. } = club
-    club.appoint(ann, 2)
-    club.appoint(cy, 3)
-    invitation = ann.post("{path}/teams/1/invitation", "")
-    id = club.offer(ann, relay([2, 3], 1))
+    club.appoint(ann, 4)
+    club.vacate(ann, 1)
+    invitation = club.invite(ann, 1)  // If it worked, Eve would be the heir in Cy's place.
+    id = club.offer(ann, relay([4, 2], 1))
 
     expect ann.delete("/me").status() == 204
     match each(0..3) {
       0 => expect redeem(eve, invitation).status() == 404
       1 => expect refusal_in(club.answer(cy, id, "accept")) == "409 trade_closed"
-      else => expect refusal_in(cy.post("{path}/trades", relay([3, 2]))) == "409 no_manager"
+      else => expect refusal_in(cy.post("{path}/trades", relay([2, 4]))) == "409 no_manager"
     }
 
     wait(5s)
     page = json.decode<LeagueView>(cy.get(path).body)
     expect page.commissioner == "cy" and page.teams[0].manager is none
-    expect cy.get("{path}/teams/2").int_at("owes.size") == 0
+    expect cy.get("{path}/teams/4").int_at("owes.size") == 0
   })
 }
 
@@ -1640,7 +1533,6 @@ test "an offer that a deleted manager had accepted ends at once, and others stay
     with scenarios {
   with_slow_clean_up(club => {
     Club { bo, cy, di, .. } = club
-    for at, manager in [bo, cy, di] { club.appoint(manager, at + 1) }
     (three_way, other) = (club.offer(cy, relay([1, 2, 3])), club.offer(cy, relay([2, 3], 3)))
     expect club.answer(bo, three_way, "accept").status() == 200
     before = [1, 2, 3].map(team => club.team(team).body)
@@ -1654,19 +1546,18 @@ test "an offer that a deleted manager had accepted ends at once, and others stay
 
 test "a trade that's accepted just as a manager leaves is either made or called off"
     with scenarios {
-  with_server(() => {
-    club = open_club()
+  with_club(club => {
     Club { path, ann, bo, cy, .. } = club
-    id = club.offer(bo, relay([2, 3]))
+    id = club.offer(bo, relay([1, 2]))
     leaving = each(
       bo.new_request("DELETE", "/me", ""),
-      ann.new_request("DELETE", "{path}/teams/2/manager", ""),
+      ann.new_request("DELETE", "{path}/teams/1/manager", ""),
     )
 
     requests = [leaving, cy.new_request("POST", "{path}/trades/{id}/accept", "")]
     statuses = simulate(only: [], () => tasks.map_index(2, at => requests[at].send().status()))
     wait(5s)
-    is_made = club.team(2).int_at("owes.size") == 1
+    is_made = club.team(1).int_at("owes.size") == 1
     expect statuses == [204, if is_made { 200 } else { 409 }]
     expect club.listed(cy).get(id) == if is_made { Status.completed } else { Status.called_off }
   })

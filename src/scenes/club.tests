@@ -1,0 +1,121 @@
+// The cast and the helpers that this folder's scenes share. A scene runs the real server on a
+// simulated network, disk and clock.
+import json
+import server/scenarios { Reply, TestClient, anonymous, as_user, day, move_clock, wait }
+import ../league_routes { LeagueView }
+import ../main
+import ../salary { Rules }
+import ../trade_routes { Trades }
+import ../trades { Status }
+
+// A league of four teams. Ann is its commissioner, and has no team. Bo, Cy and Di manage teams 1, 2
+// and 3, team 4 has no manager, and Eve is a member outside it.
+pub data Club {
+  path: Text,
+  ann: TestClient,
+  bo: TestClient,
+  cy: TestClient,
+  di: TestClient,
+  eve: TestClient,
+}
+
+pub const high_caps = Rules { hard_cap: 400_000_000, soft_cap: 400_000_000 }
+
+pub fn with_server(scene: fn()) { scenarios.run(main.main, scene) }
+
+pub fn with_club(rules: Rules = high_caps, scene: fn(Club)) {
+  with_server(() => scene(open_club(rules: rules)))
+}
+
+// `prefix` begins everyone's name, so that a scene can have a second club.
+pub fn open_club(prefix: Str = "", rules: Rules = high_caps) -> Club {
+  ann = sign_up("{prefix}ann")
+  gather_club(ann, found_league(ann, rules), prefix)
+}
+
+// The rest of the cast sign up, and take their places in Ann's league.
+pub fn gather_club(ann: TestClient, path: Str, prefix: Str = "") -> Club {
+  club = Club {
+    path,
+    ann,
+    bo: sign_up("{prefix}bo"),
+    cy: sign_up("{prefix}cy"),
+    di: sign_up("{prefix}di"),
+    eve: sign_up("{prefix}eve"),
+  }
+
+  club.appoint_managers()
+  club
+}
+
+// Returns the path of a new league of four teams.
+pub fn found_league(founder: TestClient, rules: Rules = high_caps) -> Text {
+  league = json.object().put("name", "{founder.name} league").put("teams", 4).put("rules", rules)
+  "/leagues/{founder.post("/leagues", league.finish()).text_at("id")}"
+}
+
+pub fn sign_up(name: Str) -> TestClient {
+  as_user(name).with_login(anonymous().post("/join", "name={name}&password={name}+password", :form))
+}
+
+pub fn log_in(name: Str) -> TestClient {
+  as_user(name)
+    .with_login(anonymous().post("/login", "name={name}&password={name}+password", :form))
+}
+
+pub fn refusal_in(reply: Reply) -> Text { "{reply.status()} {reply.text_at("error")}" }
+
+pub const week = day * 7
+
+// Lets the date pass, and gives the server time to notice.
+pub fn skip(time: Duration) {
+  move_clock(time)
+  wait(5s)
+}
+
+pub fn Club.page(self) -> LeagueView { json.decode<LeagueView>(@ann.get(@path).body) }
+
+pub fn Club.invite(self, by: TestClient, team: Int) -> Reply {
+  by.post("{@path}/teams/{team}/invitation", "")
+}
+
+pub fn redeem(client: TestClient, invitation: Reply) -> Reply {
+  client.post("/invitations/accept", invitation.body)
+}
+
+pub fn Club.appoint(self, member: TestClient, team: Int) {
+  expect redeem(member, @invite(@ann, team)).status() == 200
+}
+
+pub fn Club.appoint_managers(self) {
+  for at, manager in [@bo, @cy, @di] { @appoint(manager, at + 1) }
+}
+
+pub fn Club.vacate(self, by: TestClient, team: Int) {
+  expect by.delete("{@path}/teams/{team}/manager").status() == 204
+}
+
+// Each of these teams but the last sends the next its first-round pick in that season.
+pub fn relay(teams: [Int], season: Int = 2) -> Text {
+  moves = List.filled_by(teams.size - 1, at => {
+    pick = json.object().put("team", teams[at]).put("season", season).put("round", 1)
+    json.object().object("pick", pick).put("from", teams[at]).put("to", teams[at + 1]).finish()
+  })
+
+  `{"picks":[` + moves.join(",") + "]}"
+}
+
+// Returns the trade's id.
+pub fn Club.offer(self, by: TestClient, deal: Str) -> Text {
+  by.post("{@path}/trades", deal).text_at("id")
+}
+
+pub fn Club.answer(self, by: TestClient, id: Str, verb: Str) -> Reply {
+  by.post("{@path}/trades/{id}/{verb}", "")
+}
+
+// The status of each trade on the viewer's list, by id.
+pub fn Club.listed(self, viewer: TestClient, query: Str = "") -> Map<Text, Status> {
+  page = json.decode<Trades>(viewer.get("{@path}/trades{query}").body)
+  Map.of(page.trades, it => (it.id, it.status))
+}
