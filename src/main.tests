@@ -15,12 +15,12 @@ import ./draft_routes { Prospects }
 import ./free_agent_routes { FreeAgent, FreeAgents }
 import ./games
 import ./league { League }
-import ./league_routes { LeagueView, TeamView }
+import ./league_routes { LeagueView }
 import ./players { Player }
 import ./salary { Rosters, Rules }
 import ./scenes/club {
-  Club, found_league, gather_club, log_in, redeem, refusal_in, relay, sign_up, skip, week,
-  with_club, with_server,
+  Club, found_league, gather_club, log_in, no_bids, player_gift, redeem, refusal_in, relay,
+  rolling_pick, sign_up, skip, week, with_club, with_server,
 }
 import ./season_routes { PastBids }
 import ./seasons { Report }
@@ -193,21 +193,6 @@ fn Office.benchwarmer(self, team: Int) -> Int {
   roster.int_at("players.{roster.int_at("players.size") - 1}.id")
 }
 
-// Teams 1, 2 and 3 each send a player to the next, and team 1 sends team 3 its first-round pick in
-// season 2, unless that lands first.
-fn Office.ring(self) -> Text {
-  players = [1, 2, 3].map(from => {
-    json.object()
-      .put("player", @benchwarmer(from))
-      .put("from", from)
-      .put("to", from % 3 + 1)
-      .finish()
-  })
-
-  pick = `{"pick":{"team":1,"season":2,"round":1},"from":1,"to":3,"when":[{"season":2,"first":2}]}`
-  `{"players":[` + players.join(",") + `],"picks":[` + pick + "]}"
-}
-
 // Team 1 gives away its first-round pick in season 2.
 fn gift(to: Int) -> Text {
   `{"picks":[{"pick":{"team":1,"season":2,"round":1},"from":1,"to":` + "{to}}]}"
@@ -216,69 +201,6 @@ fn gift(to: Int) -> Text {
 // Ann proposes the deal. Returns the trade's path.
 fn Office.offer(self, deal: Str) -> Text {
   "{@path}/trades/{@ann.post("{@path}/trades", deal).text_at("id")}"
-}
-
-// Every team's players and picks, as the commissioner sees them.
-fn Office.books(self) -> List<Text> {
-  [1, 2, 3, 4].map(team => @cam.get("{@path}/teams/{team}").body)
-}
-
-test "a three-team trade happens at the last acceptance, and shows in what each owns and owes"
-    with scenarios {
-  with_server(() => {
-    office = open_office()
-    Office { path, cam, ann, bo, di } = office
-    (before, player) = (office.books(), office.benchwarmer(1))
-    trade = office.offer(office.ring())
-    expect bo.post("{trade}/accept", "").json_at("waiting_for") == "[3]"
-    expect office.books() == before
-
-    expect di.post("{trade}/accept", "").text_at("status") == "completed"
-    expect bo.get("{path}/teams/2").contains(`"id":` + "{player},")
-    (giver, taker) = (ann.get("{path}/teams/1"), di.get("{path}/teams/3"))
-    expect giver.int_at("owes.size") == 1 and giver.int_at("owes.0.owner") == 3
-    expect giver.json_at("owes.0.when") == `[{"season":2,"first":2,"last":4}]`
-    expect giver.json_at("owns.2.when") == `[{"season":2,"first":1,"last":1}]`
-    expect taker.int_at("owns.size") == 11 and taker.json_at("owns.2") == giver.json_at("owes.0")
-
-    expect di.post("{trade}/accept", "").text_at("error") == "trade_closed"
-    expect ann.post("{path}/trades", gift(2)).text_at("message")
-      == "team 1 can't promise team 1's round 1 pick in season 2, since under those conditions it may be team 3's"
-    expect cam.get("{path}/trades?status=completed").int_at("trades.size") == 1
-  })
-}
-
-// Team 1 owes team 2 its first-round pick in season 1, or if that lands in the top two, in
-// season 2.
-const rolling_pick = `{"protected_picks":[{"from":1,"to":2,"terms":[{"season":1,"round":1,"keep_top":2},{"season":2,"round":1}]}]}`
-
-test "a protected pick is owed as one share for each of its terms" with scenarios {
-  with_server(() => {
-    office = open_office()
-    expect office.bo.post("{office.offer(rolling_pick)}/accept", "").int_at("picks.size") == 2
-    team = office.ann.get("{office.path}/teams/1")
-    name = team.text_at("name")
-    expect team.text_at("owes.0.in_words") == "if the {name} land 3 to 4 in season 1"
-    expect team.text_at("owes.1.in_words") == "if the {name} land 1 to 2 in season 1"
-    expect team.int_at("owes.1.pick.season") == 2
-  })
-}
-
-test "an offer is private to its teams, and any of them can call it off" with scenarios {
-  with_server(() => {
-    office = open_office()
-    Office { path, cam, ann, bo, di } = office
-    trade = office.offer(gift(2))
-    for other in [cam, di] {
-      expect other.get(trade).status() == 404 and other.post("{trade}/accept", "").status() == 404
-      expect other.get("{path}/trades").int_at("trades.size") == 0
-      expect other.post("{path}/trades", gift(2)).status() == 403
-    }
-
-    expect ann.post("{trade}/call-off", "").int_at("called_off_by") == 1
-    expect bo.post("{trade}/accept", "").text_at("error") == "trade_closed"
-    expect ann.post("{path}/trades", gift(4)).text_at("error") == "no_manager"
-  })
 }
 
 test "a hidden offer doesn't show in how a rival's trades are paged" with scenarios {
@@ -327,40 +249,6 @@ test "emptying a desk doesn't write other teams' offers to the disk again" with 
   })
 }
 
-// There may be thousands of trades, so a small request that saved them all would stall the server.
-test "a write saves no trade but those that it changes" with scenarios {
-  with_server(() => {
-    office = open_office()
-    Office { path, cam, ann, bo, di } = office
-    (open, called_off) = (office.offer(gift(2)), office.offer(gift(3)))
-    completed = office.offer(`{"picks":[{"pick":{"team":1,"season":1,"round":2},"from":1,"to":2}]}`)
-    expect di.post("{called_off}/call-off", "").status() == 200
-    expect bo.post("{completed}/accept", "").status() == 200
-    another = office.offer(gift(3))
-    request = each(
-      cam.new_request("POST", "{path}/teams/4/invitation", ""),
-      cam.new_request("DELETE", "{path}/teams/4/manager", ""),
-      cam.new_request("PUT", "{path}/rules", `{"hard_cap":400000000}`),
-      cam.new_request("PUT", "{path}/next-rules", `{"hard_cap":400000000}`),
-      cam.new_request("DELETE", "/me", ""),
-      di.new_request("PUT", "{path}/board", office.board([0])),
-      di.new_request("POST", "{path}/players/{office.benchwarmer(3)}/release", ""),
-      di.new_request("PUT", "{path}/bids", no_bids),
-      di.new_request("POST", "{path}/trades", gift(3)),
-      di.new_request("POST", "{another}/accept", ""),
-      di.new_request("POST", "{another}/call-off", ""),
-      di.new_request("DELETE", "{path}/teams/3/manager", ""),
-      di.new_request("DELETE", "/me", ""),
-    )
-
-    ids = [open, called_off, completed].map(trade => trade.trim_prefix("{path}/trades/"))
-    writes = ids.map(id => count_writes_containing(id))
-    expect 200 <= request.send().status() <= 204
-    wait(5s)  // for a deleted account's clean-up. After a minute the store rewrites its whole log.
-    expect ids.map(id => count_writes_containing(id)) == writes
-  })
-}
-
 test "neither a team's next manager nor its last one sees its offers" with scenarios {
   with_server(() => {
     (office, eve) = (open_office(), sign_up("eve"))
@@ -369,43 +257,6 @@ test "neither a team's next manager nor its last one sees its offers" with scena
     expect redeem(eve, office.invite(office.cam, 1)).status() == 200
     expect eve.get(trade).status() == 404
     expect office.ann.get(trade).status() == 404
-  })
-}
-
-test "a team makes at most 100 offers a season" with scenarios {
-  with_server(() => {
-    Office { path, ann, .. } = open_office()
-    for _ in 0..100 { expect ann.post("{path}/trades", gift(2)).status() == 201 }
-    expect ann.post("{path}/trades", gift(2)).text_at("error") == "too_many_offers"
-  })
-}
-
-test "when two teams accept the same pick at once, only one gets it" with scenarios {
-  with_server(() => {
-    office = open_office()
-    offers = [(office.bo, office.offer(gift(2))), (office.di, office.offer(gift(3)))]
-    statuses = simulate(only: [], () => {
-      tasks.map_index(2, at => offers[at].0.post("{offers[at].1}/accept", "").status())
-    })
-
-    expect statuses.sorted() == [200, 409]
-    winner = if statuses[0] == 200 { 2 } else { 3 }
-    expect office.ann.get("{office.path}/teams/1").int_at("owes.0.owner") == winner
-  })
-}
-
-test "whatever fails, a trade happens for all its teams or for none" with scenarios {
-  with_server(() => {
-    office = open_office()
-    before = office.books()
-    trade = office.offer(office.ring())
-    parties = [office.bo, office.di]
-    replies = simulate(() => tasks.map_index(2, at => parties[at].post("{trade}/accept", "")))
-
-    is_done = office.ann.get(trade).text_at("status") == "completed"
-    if replies.all(reply => reply.end is :status(200)) { expect is_done }
-    after = office.books()
-    for at in 0..3 { expect (after[at] != before[at]) == is_done }
   })
 }
 
@@ -533,17 +384,6 @@ test "the pool starts empty, and takes in those who are cut or undrafted" with s
     listed = free_agents(cam, path)
     expect listed.size == cut.size + 4 and Set.of(listed.map(it => it.id)).has_all(Set.of(cut))
     expect listed.map(it => (-it.rating, it.id)).is_sorted()
-  })
-}
-
-test "offers lapse when the season is played, and completed trades stay on record" with scenarios {
-  with_server(() => {
-    office = open_office()
-    (made, lapsed) = (office.offer(rolling_pick), office.offer(gift(3)))
-    expect office.bo.post("{made}/accept", "").status() == 200
-    skip(week)
-    expect office.di.post("{lapsed}/accept", "").status() == 404
-    expect office.di.get(made).text_at("status") == "completed"
   })
 }
 
@@ -716,22 +556,6 @@ test "an offer stays open while other teams' desks change" with scenarios {
   })
 }
 
-test "a team's offers count against its next manager until the season is played" with scenarios {
-  with_club(club => {
-    Club { path, bo, eve, .. } = club
-    for _ in 0..100 { _ = club.offer(bo, relay([1, 2])) }
-    club.vacate(bo, 1)
-    club.appoint(eve, 1)
-    expect club.listed(eve).is_empty()
-    refusal = eve.post("{path}/trades", relay([1, 2]))
-    expect refusal.status() == 409 and refusal.text_at("error") == "too_many_offers"
-
-    skip(week)
-    id = club.offer(eve, relay([1, 2]))
-    expect club.listed(eve).keys() == [id]
-  })
-}
-
 test "a manager who comes back can't read an offer by repeating their answer to it" with scenarios {
   with_club(club => {
     (id, verb) = (club.offer(club.cy, relay([2, 1, 3])), each("accept", "call-off"))
@@ -874,17 +698,9 @@ fn with_known_club(scenario: fn(Club)) {
   })
 }
 
-fn Club.release(self, by: TestClient, player: Int) -> Reply {
-  by.post("{@path}/players/{player}/release", "")
-}
-
 fn Club.bo_releases(self, players: [Int]) {
   for player in players { expect @release(@bo, player).status() == 200 }
 }
-
-fn Club.team(self, team: Int) -> Reply { @ann.get("{@path}/teams/{team}") }
-
-fn Club.roster(self, team: Int) -> List<Player> { json.decode<TeamView>(@team(team).body).players }
 
 fn Club.pool(self) -> List<Int> { free_agents(@ann, @path).map(it => it.id) }
 
@@ -897,11 +713,6 @@ fn Club.play(self) -> Report {
 
 fn Club.set_caps(self, route: Str, hard: Int, soft: Int) -> Reply {
   @ann.put("{@path}/{route}", json.object().put("hard_cap", hard).put("soft_cap", soft).finish())
-}
-
-fn player_gift(player: Int, from: Int, to: Int) -> Text {
-  move = json.object().put("player", player).put("from", from).put("to", to).finish()
-  `{"players":[` + move + "]}"
 }
 
 test "a released player is in the pool, and half his salary stays until his contract would end"
@@ -1010,8 +821,6 @@ test "a manager who has left can't read their team's page by repeating a release
     expect club.release(retrier, rated_75).status() == 404
   })
 }
-
-const no_bids = `{"bids":[]}`
 
 // Each is a player, a salary and a number of seasons.
 fn bid_list(bids: [(Int, Int, Int)]) -> Text {
@@ -1567,12 +1376,6 @@ fn keyed(client: TestClient, key: Str) -> TestClient {
   client.with_header("idempotency-key", "the-key-for-{key}")
 }
 
-// A board with just the prospect at this place in the public list.
-fn Club.board_of_one(self, place: Int) -> Text {
-  prospect = @ann.get("{@path}/prospects").int_at("prospects.{place}.id")
-  json.object().put("prospects", [prospect]).finish()
-}
-
 // A request under an idempotency key, and its first reply.
 data Sent { request: Call, first: Reply }
 
@@ -1596,7 +1399,7 @@ test "a manager who was dismissed isn't told by a repeat that what ended still s
     for team in [1, 3] { club.vacate(ann, team) }
     player = club.roster(2)[0].id
     expect club.release(cy, player).status() == 200
-    (bids, board) = (bid_list([(player, 20_000_000, 1)]), club.board_of_one(0))
+    (bids, board) = (bid_list([(player, 20_000_000, 1)]), club.board([0]))
     invitation = ann.post("{path}/teams/1/invitation", "").body
     sent = [
       Sent(keyed(bo, "joining").new_request("POST", "/invitations/accept", invitation)),
@@ -1712,7 +1515,7 @@ test "whatever has happened since, a repeat changes nothing and agrees with the 
           request = sender.new_request("PUT", "{path}/bids", bids)
         }
         (:ranks(choice), _) => {
-          board = if choice == 0 { `{"prospects":[]}` } else { club.board_of_one(choice) }
+          board = if choice == 0 { `{"prospects":[]}` } else { club.board([choice]) }
           request = sender.new_request("PUT", "{path}/board", board)
         }
       }
@@ -1738,7 +1541,7 @@ test "a request and its repeats that come at once all get the same reply" with s
       keyed(cy, "an-offer").new_request("POST", "{path}/trades", gift(2)),
       keyed(cy, "some-bids")
         .new_request("PUT", "{path}/bids", bid_list([(rated_60, 1_000_000, 1)])),
-      keyed(cy, "a-board").new_request("PUT", "{path}/board", club.board_of_one(0)),
+      keyed(cy, "a-board").new_request("PUT", "{path}/board", club.board([0])),
     )
 
     replies = simulate(only: [], () => tasks.map_index(3, _ => request.send()))

@@ -2,8 +2,9 @@
 // simulated network, disk and clock.
 import json
 import server/scenarios { Reply, TestClient, anonymous, as_user, day, move_clock, wait }
-import ../league_routes { LeagueView }
+import ../league_routes { LeagueView, TeamView }
 import ../main
+import ../players { Player }
 import ../salary { Rules }
 import ../trade_routes { Trades }
 import ../trades { Status }
@@ -95,20 +96,20 @@ pub fn Club.vacate(self, by: TestClient, team: Int) {
   expect by.delete("{@path}/teams/{team}/manager").status() == 204
 }
 
-// Each of these teams but the last sends the next its first-round pick in that season.
-pub fn relay(teams: [Int], season: Int = 2) -> Text {
+// Each of these teams but the last sends the next its own pick in that season and round.
+pub fn relay(teams: [Int], season: Int = 2, round: Int = 1) -> Text {
   moves = List.filled_by(teams.size - 1, at => {
-    pick = json.object().put("team", teams[at]).put("season", season).put("round", 1)
+    pick = json.object().put("team", teams[at]).put("season", season).put("round", round)
     json.object().object("pick", pick).put("from", teams[at]).put("to", teams[at + 1]).finish()
   })
 
   `{"picks":[` + moves.join(",") + "]}"
 }
 
-// Returns the trade's id.
-pub fn Club.offer(self, by: TestClient, deal: Str) -> Text {
-  by.post("{@path}/trades", deal).text_at("id")
-}
+pub fn Club.propose(self, by: TestClient, deal: Str) -> Reply { by.post("{@path}/trades", deal) }
+
+// Proposes a deal that has to be allowed, and returns the trade's id.
+pub fn Club.offer(self, by: TestClient, deal: Str) -> Text { @propose(by, deal).text_at("id") }
 
 pub fn Club.answer(self, by: TestClient, id: Str, verb: Str) -> Reply {
   by.post("{@path}/trades/{id}/{verb}", "")
@@ -119,3 +120,40 @@ pub fn Club.listed(self, viewer: TestClient, query: Str = "") -> Map<Text, Statu
   page = json.decode<Trades>(viewer.get("{@path}/trades{query}").body)
   Map.of(page.trades, it => (it.id, it.status))
 }
+
+pub fn Club.trade(self, viewer: TestClient, id: Str) -> Reply { viewer.get("{@path}/trades/{id}") }
+
+pub fn Club.team(self, team: Int) -> Reply { @ann.get("{@path}/teams/{team}") }
+
+pub fn Club.roster(self, team: Int) -> List<Player> {
+  json.decode<TeamView>(@team(team).body).players
+}
+
+// Every team's players and picks.
+pub fn Club.books(self) -> List<Text> { [1, 2, 3, 4].map(team => @team(team).body) }
+
+// The team's worst player, who is paid little.
+pub fn Club.benchwarmer(self, team: Int) -> Int {
+  @roster(team).last()?.id else panic("every team has players")
+}
+
+pub fn player_gift(player: Int, from: Int, to: Int) -> Text {
+  move = json.object().put("player", player).put("from", from).put("to", to).finish()
+  `{"players":[` + move + "]}"
+}
+
+pub fn Club.release(self, by: TestClient, player: Int) -> Reply {
+  by.post("{@path}/players/{player}/release", "")
+}
+
+// A board of the prospects at these places in the public list.
+pub fn Club.board(self, places: [Int]) -> Text {
+  listed = @ann.get("{@path}/prospects")
+  json.object().put("prospects", places.map(at => listed.int_at("prospects.{at}.id"))).finish()
+}
+
+pub const no_bids = `{"bids":[]}`
+
+// Team 1 owes team 2 its first-round pick in season 1, or if that lands in the top two, in
+// season 2.
+pub const rolling_pick = `{"protected_picks":[{"from":1,"to":2,"terms":[{"season":1,"round":1,"keep_top":2},{"season":2,"round":1}]}]}`
