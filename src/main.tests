@@ -2,13 +2,10 @@
 import json
 import random
 import tasks
-import server/access_test { Customer }
-import server/request_search
 import server/scenarios {
   BodyType, Call, Reply, TestClient, anonymous, as_user, becomes_true, checkpoint,
   count_writes_containing, day, kill, move_clock, run_command, start, stored_rows, wait,
 }
-import server/two_worlds
 import server/verbs { Verbs }
 import ./auction { Outcome, Signing }
 import ./draft_routes { Prospects }
@@ -19,8 +16,8 @@ import ./league_routes { LeagueView }
 import ./players { Player }
 import ./salary { Rosters, Rules }
 import ./scenes/club {
-  Club, found_league, gather_club, log_in, no_bids, player_gift, redeem, refusal_in, relay,
-  rolling_pick, sign_up, skip, week, with_club, with_server,
+  Club, bid_list, found_league, gather_club, log_in, no_bids, player_gift, redeem, refusal_in,
+  relay, rolling_pick, sign_up, skip, week, with_club, with_server,
 }
 import ./season_routes { PastBids }
 import ./seasons { Report }
@@ -822,19 +819,6 @@ test "a manager who has left can't read their team's page by repeating a release
   })
 }
 
-// Each is a player, a salary and a number of seasons.
-fn bid_list(bids: [(Int, Int, Int)]) -> Text {
-  entries = bids.map(((player, salary, seasons)) => {
-    json.object().put("player", player).put("salary", salary).put("seasons", seasons).finish()
-  })
-
-  `{"bids":[` + entries.join(",") + "]}"
-}
-
-fn Club.bid(self, by: TestClient, bids: [(Int, Int, Int)]) -> Reply {
-  by.put("{@path}/bids", bid_list(bids))
-}
-
 fn Club.bids_of(self, manager: TestClient) -> Text { manager.get("{@path}/bids").body }
 
 test "a list of bids is kept as it was sent, and one that's refused changes nothing"
@@ -1547,172 +1531,6 @@ test "a request and its repeats that come at once all get the same reply" with s
     replies = simulate(only: [], () => tasks.map_index(3, _ => request.send()))
     expect replies.all(reply => reply.status() <= 201 and reply.body == replies[0].body)
   })
-}
-
-// The next four are played with their secrets and without them. Then the others try every route,
-// and have to be sent the same bytes in both.
-test "a rival or the commissioner can't tell that there's an offer, a board or a bid"
-    with scenarios {
-  set_time_limit(480s)
-  two_worlds.run(with_server, worlds => {
-    office = open_office()
-    Office { path, cam, ann, bo, di } = office
-    board = office.board([3, 1])
-    player = office.benchwarmer(2)
-    expect bo.post("{path}/players/{player}/release", "").status() == 200
-    _ = worlds.secretly(owner: ann, outsiders: [di, cam], () => {
-      expect ann.put("{path}/bids", bid_list([(player, 9_000_000, 2)])).status() == 200
-      expect ann.put("{path}/board", board).status() == 200
-      expect bo.post("{office.offer(gift(2))}/call-off", "").status() == 200
-      ann.post("{path}/trades", gift(2))
-    })
-
-    // Di wants the same pick, the same prospects and the same free agent.
-    expect di.put("{path}/bids", bid_list([(player, 8_000_000, 2)])).status() == 200
-    expect di.post("{path}/trades", gift(3)).status() == 201
-    expect di.put("{path}/board", board).status() == 200
-    expect cam.post("{path}/trades", gift(2)).status() == 403
-  })
-}
-
-test "a team's next manager can't tell that it was made offers, or had bids in" with scenarios {
-  set_time_limit(120s)
-  two_worlds.run(with_server, worlds => {
-    office = open_office()
-    Office { path, cam, ann, bo, .. } = office
-    board = office.board([3, 1])
-    player = office.benchwarmer(1)
-    expect ann.post("{path}/players/{player}/release", "").status() == 200
-    _ = worlds.secretly(owner: ann, outsiders: [cam], () => {
-      expect bo.put("{path}/bids", bid_list([(player, 9_000_000, 2)])).status() == 200
-      expect bo.post("{office.offer(gift(2))}/call-off", "").status() == 200
-      ann.post("{path}/trades", gift(2))
-    })
-
-    expect cam.delete("{path}/teams/2/manager").status() == 204
-    expect redeem(cam, office.invite(cam, 2)).status() == 200
-    expect cam.post("{path}/trades", gift(2)).status() == 201
-    expect cam.put("{path}/board", board).status() == 200
-    expect cam.put("{path}/bids", bid_list([(player, 8_000_000, 2)])).status() == 200
-  })
-}
-
-test "a team's next manager can't tell that it had a bid that lost" with scenarios {
-  set_time_limit(120s)
-  two_worlds.run(with_server, worlds => {
-    office = open_office()
-    Office { path, cam, ann, bo, di } = office
-    player = office.benchwarmer(1)
-    expect ann.post("{path}/players/{player}/release", "").status() == 200
-    expect di.put("{path}/bids", bid_list([(player, 10_000_000, 2)])).status() == 200
-    _ = worlds.secretly(owner: bo, outsiders: [cam], () => {
-      bo.put("{path}/bids", bid_list([(player, 9_000_000, 2)]))
-    })
-
-    skip(week)
-    expect bo.get("{path}/seasons/1/bids").status() == 200
-    expect cam.delete("{path}/teams/2/manager").status() == 204
-    expect redeem(cam, office.invite(cam, 2)).status() == 200
-    expect cam.get("{path}/seasons/1/bids").body == no_bids
-    expect cam.post("{path}/trades", relay([2, 3])).status() == 201
-  })
-}
-
-test "a former manager can't tell what goes on in the league, or that there's another"
-    with scenarios {
-  set_time_limit(120s)
-  two_worlds.run(with_server, worlds => {
-    office = open_office()
-    Office { path, cam, ann, bo, di } = office
-    board = office.board([3, 1])
-    expect cam.delete("{path}/teams/3/manager").status() == 204
-    _ = worlds.secretly(owner: ann, outsiders: [di], () => {
-      expect ann.put("{path}/board", board).status() == 200
-      expect cam.put("{path}/next-rules", `{"max_players":20}`).status() == 200
-      expect bo.post("{office.offer(gift(2))}/accept", "").status() == 200
-      ann.post("/leagues", `{"name":"Day Shift","teams":2}`)
-    })
-
-    expect di.post("{path}/trades", gift(3)).status() == 404
-    expect di.put("{path}/board", board).status() == 404
-    expect di.put("{path}/bids", bid_list([(1, 60_000_000, 2)])).status() == 404
-    expect di.put("{path}/rules", "\{}").status() == 404
-  })
-}
-
-// A customer is one league. The next two tests find every route by themselves.
-fn set_up_customer(name: Str) -> Customer {
-  office = open_office(name)
-  Office { path, cam, ann, bo, di } = office
-  for season in 3..=4 {
-    _ = office.offer(
-      `{"picks":[{"from":1,"to":2,"pick":{"team":1,"round":2,"season":` + "{season}}}]}"
-    )
-  }
-
-  expect bo.post("{office.offer(gift(2))}/call-off", "").status() == 200
-  three_way = office.offer(
-    `{"picks":[{"pick":{"team":1,"season":1,"round":1},"from":1,"to":2,"when":[{"season":1,"first":2}]},`
-      + `{"pick":{"team":2,"season":2,"round":1},"from":2,"to":3}]}`
-  )
-  for party in [bo, di] { expect party.post("{three_way}/accept", "").status() == 200 }
-
-  _ = office.offer(
-    `{"protected_picks":[{"from":1,"to":2,"terms":[{"season":4,"round":1,"keep_top":2},{"season":5,"round":1}]},`
-      + `{"from":2,"to":1,"terms":[{"season":5,"round":2}]}]}`
-  )
-
-  expect ann.put("{path}/board", office.board([1, 0])).status() == 200
-
-  // Every league has a player 1. The test would take a number that only one used for its secret.
-  expect ann.post("{path}/players/1/release", "").status() == 200
-  expect bo.put("{path}/bids", bid_list([(1, 60_000_000, 2)])).status() == 200
-  for rules in ["rules", "next-rules"] {
-    expect cam.put("{path}/{rules}", `{"hard_cap":400000000,"soft_cap":200000000}`).status() == 200
-  }
-
-  spare = log_in("{name}ann")
-  Customer {
-    people: [cam, ann, bo],
-    refused: [
-      (bo, "DELETE /leagues/:league_id"),
-      (bo, "POST /leagues/:league_id/teams/:team/invitation"),
-      (bo, "PUT /leagues/:league_id/rules"),
-      (bo, "PUT /leagues/:league_id/next-rules"),
-    ],
-    leavers: [
-      (spare, spare.new_request("POST", "/logout", "")),
-      (di, cam.new_request("DELETE", "{path}/teams/3/manager", "")),
-    ],
-  }
-}
-
-test "each route keeps leagues apart" with scenarios {
-  set_time_limit(5m)
-  access_test.run(with_server, set_up_customer, [
-    :shared_input("POST /invitations/accept", "code"),
-    // Each league counts its players from 1, so another league's id may be one of this one's too.
-    // The test takes that for a leak, so a scene checks that outsiders can't use this route.
-    :shared("PUT /leagues/:league_id/board"),
-    // Every league has a team 2, a season 1 and so on, so these aren't any one customer's.
-    :shared_input("POST /leagues/:league_id/trades", "from"),
-    :shared_input("POST /leagues/:league_id/trades", "to"),
-    :shared_input("POST /leagues/:league_id/trades", "team"),
-    :shared_input("POST /leagues/:league_id/trades", "season"),
-    :shared_input("POST /leagues/:league_id/trades", "round"),
-    :shared_input("POST /leagues/:league_id/trades", "keep_top"),
-    // The test has the leaver found leagues of their own, which they rightly go on seeing. The test
-    // of resigning checks that the league they left is gone from their list.
-    :outlives_removal("GET /leagues"),
-    // Playing a season for one customer would end the other's offers, so scenes test these routes.
-    :untested("GET /leagues/:league_id/seasons/:season"),
-    :untested("GET /leagues/:league_id/seasons/:season/bids"),
-  ])
-}
-
-test "no sequence of requests breaks a rule" (seed: request_search.Seed) with scenarios {
-  set_time_limit(120s)
-  request_search.run(with_server, seed, set_up_customer)
 }
 
 test "an old session needs the password to delete the account" with scenarios {

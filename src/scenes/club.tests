@@ -154,6 +154,19 @@ pub fn Club.board(self, places: [Int]) -> Text {
 
 pub const no_bids = `{"bids":[]}`
 
+// Each is a player, a salary and a number of seasons.
+pub fn bid_list(bids: [(Int, Int, Int)]) -> Text {
+  entries = bids.map(((player, salary, seasons)) => {
+    json.object().put("player", player).put("salary", salary).put("seasons", seasons).finish()
+  })
+
+  `{"bids":[` + entries.join(",") + "]}"
+}
+
+pub fn Club.bid(self, by: TestClient, bids: [(Int, Int, Int)]) -> Reply {
+  by.put("{@path}/bids", bid_list(bids))
+}
+
 // Team 1 owes team 2 its first-round pick in season 1, or if that lands in the top two, in
 // season 2.
 pub const rolling_pick = `{"protected_picks":[{"from":1,"to":2,"terms":[{"season":1,"round":1,"keep_top":2},{"season":2,"round":1}]}]}`
