@@ -1189,7 +1189,7 @@ fn Club.amend(self, route: Str, changes: Str) -> Rules {
 }
 
 test "a salary rule that's left out keeps its value, and a refusal changes none" with scenarios {
-  with_club(rich, club => {
+  with_club(json.encode(rich), club => {
     Club { path, ann, bo, eve, .. } = club
     var rules = Rules { ..rich, max_players: 16 }
     expect club.amend("rules", `{"max_players":16}`) == rules and club.page().rules == rules
@@ -1218,7 +1218,7 @@ test "a salary rule that's left out keeps its value, and a refusal changes none"
 
 test "waiting salary rules build on each other, and those set now start from the ones in force"
     with scenarios {
-  with_club(rich, club => {
+  with_club(json.encode(rich), club => {
     waiting = Rules { ..rich, hard_cap: 280_000_000, max_players: 16 }
     _ = club.amend("next-rules", `{"max_players":16}`)
     expect club.amend("next-rules", `{"hard_cap":280000000}`) == waiting
@@ -1255,7 +1255,7 @@ fn rules_on(page: Reply, field: Str) -> Map<Rule, Int>? {
 
 test "whichever salary rules are sent, just those change" (amendments: Amendments) with scenarios {
   set_time_limit(120s)
-  with_club(rich, club => {
+  with_club(json.encode(rich), club => {
     Club { path, ann, bo, eve, .. } = club
     var in_force = rules_on(ann.get(path), "rules") else panic("a league has rules")
     var waiting: Map<Rule, Int>? = none

@@ -5,7 +5,6 @@ import server/scenarios { Reply, TestClient, anonymous, as_user, day, move_clock
 import ../league_routes { LeagueView, TeamView }
 import ../main
 import ../players { Player }
-import ../salary { Rules }
 import ../trade_routes { Trades }
 import ../trades { Status }
 
@@ -20,16 +19,16 @@ pub data Club {
   eve: TestClient,
 }
 
-pub const high_caps = Rules { hard_cap: 400_000_000, soft_cap: 400_000_000 }
+pub const high_caps = `{"hard_cap":400000000,"soft_cap":400000000}`
 
 pub fn with_server(scene: fn()) { scenarios.run(main.main, scene) }
 
-pub fn with_club(rules: Rules = high_caps, scene: fn(Club)) {
+pub fn with_club(rules: Str = high_caps, scene: fn(Club)) {
   with_server(() => scene(open_club(rules: rules)))
 }
 
 // `prefix` begins everyone's name, so that a scene can have a second club.
-pub fn open_club(prefix: Str = "", rules: Rules = high_caps) -> Club {
+pub fn open_club(prefix: Str = "", rules: Str = high_caps) -> Club {
   ann = sign_up("{prefix}ann")
   gather_club(ann, found_league(ann, rules), prefix)
 }
@@ -50,8 +49,8 @@ pub fn gather_club(ann: TestClient, path: Str, prefix: Str = "") -> Club {
 }
 
 // Returns the path of a new league of four teams.
-pub fn found_league(founder: TestClient, rules: Rules = high_caps) -> Text {
-  league = json.object().put("name", "{founder.name} league").put("teams", 4).put("rules", rules)
+pub fn found_league(founder: TestClient, rules: Str = high_caps) -> Text {
+  league = json.object().put("name", "{founder.name} league").put("teams", 4).raw("rules", rules)
   "/leagues/{founder.post("/leagues", league.finish()).text_at("id")}"
 }
 

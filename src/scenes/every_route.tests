@@ -1,7 +1,9 @@
 // These tests find every route by themselves.
+import json
 import server/access_test { Customer }
 import server/request_search
 import server/scenarios
+import ../salary { Rules }
 import ./club { Club, log_in, open_club, relay, with_server }
 
 // A customer is one league.
@@ -31,9 +33,10 @@ fn set_up_customer(name: Str) -> Customer {
   // Every league has a player 1. The test would take a number that only one used for its secret.
   expect club.release(bo, 1).status() == 200
   expect club.bid(cy, [(1, 60_000_000, 2)]).status() == 200
-  for rules in ["rules", "next-rules"] {
-    expect ann.put("{path}/{rules}", `{"hard_cap":400000000,"soft_cap":200000000}`).status() == 200
-  }
+
+  // This sends all five rules, or the test would make up values for the rest that may not fit.
+  rules = json.encode(Rules { hard_cap: 500_000_000, soft_cap: 200_000_000 })
+  for route in ["rules", "next-rules"] { expect ann.put("{path}/{route}", rules).status() == 200 }
 
   spare = log_in("{name}bo")
   Customer {

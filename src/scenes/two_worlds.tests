@@ -78,6 +78,7 @@ test "a former manager can't tell what goes on in the league, or that there's an
     club = open_club()
     Club { path, ann, bo, cy, di, .. } = club
     board = club.board([3, 1])
+    last_offer = club.offer(di, relay([3, 2]))
     club.vacate(ann, 3)
     _ = worlds.secretly(owner: bo, outsiders: [di], () => {
       expect bo.put("{path}/board", board).status() == 200
@@ -87,6 +88,7 @@ test "a former manager can't tell what goes on in the league, or that there's an
     })
 
     expect club.propose(di, relay([1, 3])).status() == 404
+    expect club.answer(di, last_offer, "call-off").status() == 404
     expect di.put("{path}/board", board).status() == 404
     expect club.bid(di, [(1, 60_000_000, 2)]).status() == 404
     expect di.put("{path}/rules", "\{}").status() == 404
