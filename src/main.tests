@@ -3,25 +3,21 @@ import json
 import random
 import tasks
 import server/scenarios {
-  BodyType, Call, Reply, TestClient, anonymous, as_user, becomes_true, checkpoint,
-  count_writes_containing, day, kill, move_clock, run_command, start, stored_rows, wait,
+  Call, Reply, TestClient, anonymous, becomes_true, day, kill, move_clock, start, stored_rows, wait,
 }
 import server/verbs { Verbs }
 import ./auction { Outcome, Signing }
 import ./draft_routes { Prospects }
-import ./free_agent_routes { FreeAgent, FreeAgents }
 import ./games
 import ./league { League }
-import ./league_routes { LeagueView }
 import ./players { Player }
 import ./salary { Rosters, Rules }
 import ./scenes/club {
-  Club, bid_list, found_league, gather_club, log_in, no_bids, player_gift, redeem, refusal_in,
+  Club, bid_list, crash_and_restart, gather_club, log_in, no_bids, player_gift, redeem, refusal_in,
   relay, rolling_pick, sign_up, skip, week, with_club, with_server,
 }
 import ./season_routes { PastBids }
 import ./seasons { Report }
-import ./trades { Status }
 
 // Cam runs a league of four teams, in which Ann, Bo and Di manage the first three.
 data Office { path: Text, cam: TestClient, ann: TestClient, bo: TestClient, di: TestClient }
@@ -51,89 +47,6 @@ fn Office.invite(self, by: TestClient, team: Int) -> Reply {
   by.post("{@path}/teams/{team}/invitation", "")
 }
 
-test "a league survives a crash, and outsiders can't see it" with scenarios {
-  with_server(() => {
-    (cam, eve) = (sign_up("cam"), sign_up("eve"))
-    id = cam.post("/leagues", `{"name":"Night Shift","teams":4}`).text_at("id")
-    kill()
-    start([])
-    expect cam.get("/leagues/{id}").text_at("name") == "Night Shift"
-    expect eve.get("/leagues/{id}").status() == 404
-  })
-}
-
-test "a new team has players, owns ten picks and owes none" with scenarios {
-  with_server(() => {
-    cam = sign_up("cam")
-    league = `{"name":"Night Shift","teams":4,"rules":{"hard_cap":300000000}}`
-    id = cam.post("/leagues", league).text_at("id")
-    team = cam.get("/leagues/{id}/teams/4")
-    expect team.int_at("players.size") == 13
-    expect team.int_at("payroll")
-      == List.filled_by(13, at => team.int_at("players.{at}.salary")).sum()
-    expect team.json_at("dead_money") == "[]"
-    expect team.int_at("owns.size") == 10 and team.int_at("owes.size") == 0
-    expect team.json_at("owns.0.pick") == `{"team":4,"season":1,"round":1}`
-    expect cam.get("/leagues/{id}/teams/5").status() == 404
-    expect cam.post("/leagues", `{"name":"Solo","teams":1}`).status() == 400
-  })
-}
-
-test "a member runs at most 20 leagues" with scenarios {
-  with_server(() => {
-    cam = sign_up("cam")
-    for _ in 0..20 {
-      expect cam.post("/leagues", `{"name":"L","teams":2}`).status() == 201
-    }
-
-    expect cam.post("/leagues", `{"name":"L","teams":2}`).text_at("error") == "too_many_leagues"
-  })
-}
-
-test "only the latest invitation works, once, for someone who has no team" with scenarios {
-  with_server(() => {
-    (office, eve, fay) = (open_office(), sign_up("eve"), sign_up("fay"))
-    expect office.invite(office.ann, 4).status() == 403
-    expect office.invite(office.cam, 1).text_at("error") == "team_taken"
-
-    (replaced, latest) = (office.invite(office.cam, 4), office.invite(office.cam, 4))
-    expect redeem(eve, replaced).status() == 404
-    expect redeem(office.ann, latest).text_at("error") == "already_managing"
-    expect redeem(eve, latest).int_at("team") == 4
-    expect redeem(fay, latest).status() == 404
-    expect eve.get("/leagues").int_at("leagues.0.your_team") == 4
-    expect office.ann.get(office.path).text_at("teams.3.manager") == "eve"
-  })
-}
-
-test "a manager who resigns or is dismissed is an outsider again" with scenarios {
-  with_server(() => {
-    Office { path, cam, ann, bo, .. } = open_office()
-    expect bo.delete("{path}/teams/1/manager").status() == 403
-    expect bo.delete("{path}/teams/2/manager").status() == 204
-    expect cam.delete("{path}/teams/1/manager").status() == 204
-    expect ann.get(path).status() == 404 and bo.get(path).status() == 404
-    expect [ann, bo].all(leaver => leaver.get("/leagues").int_at("leagues.size") == 0)
-  })
-}
-
-test "a league outlives its commissioner's account, until nobody is left" with scenarios {
-  with_server(() => {
-    Office { path, cam, ann, bo, di } = open_office()
-    invitation = cam.post("{path}/teams/4/invitation", "")
-    for leaver in [ann, cam] {
-      expect leaver.delete("/me").status() == 204
-      wait(1m)
-    }
-
-    expect di.get(path).text_at("commissioner") == "bo"
-    expect redeem(sign_up("eve"), invitation).status() == 404
-    for leaver in [bo, di] { expect leaver.delete("/me").status() == 204 }
-    wait(1m)
-    expect stored_rows("leagues").is_empty()
-  })
-}
-
 // The server, with other options for its store, and one more route that sets up a known league.
 fn serve_for_tests(options: saved_state.Options) {
   schedule = calendar.from_settings()
@@ -158,30 +71,9 @@ fn add_routes_for_tests(edit router: http.Router<Text>) {
 }
 
 // This has a limit on the size of a change that a few leagues can reach.
-fn small_main() -> u8 {
+pub fn small_main() -> u8 {
   serve_for_tests(saved_state.Options { max_change_bytes: 100_000 }) catch _ { return 1 }
   0
-}
-
-test "a member can leave more leagues than one change could save" with scenarios {
-  scenarios.run(small_main, () => {
-    (cam, ann) = (sign_up("cam"), sign_up("ann"))
-    paths = List.filled_by(10, _ => {
-      path = "/leagues/{cam.post("/leagues", `{"name":"L","teams":30}`).text_at("id")}"
-      for at, manager in [cam, ann] {
-        expect redeem(manager, cam.post("{path}/teams/{at + 1}/invitation", "")).status() == 200
-      }
-
-      path
-    })
-
-    expect cam.delete("/me").status() == 204
-    wait(1m)
-    for path in paths {
-      expect ann.post("{path}/teams/1/invitation", "").status() == 201
-      expect ann.get(path).text_at("commissioner") == "ann"
-    }
-  })
 }
 
 // The team's worst player, who is paid little.
@@ -223,26 +115,6 @@ test "a manager in another league can't reach a trade by either league's path" w
     expect other.bo.get(trade).status() == 404
     expect other.bo.get(trade.replace(office.path, other.path)).status() == 404
     expect other.bo.get("{other.path}/trades").int_at("trades.size") == 0
-  })
-}
-
-test "a team's open trades end when its manager leaves" with scenarios {
-  with_server(() => {
-    office = open_office()
-    trade = office.offer(gift(2))
-    expect office.cam.delete("{office.path}/teams/1/manager").status() == 204
-    expect office.bo.post("{trade}/accept", "").text_at("error") == "trade_closed"
-  })
-}
-
-test "emptying a desk doesn't write other teams' offers to the disk again" with scenarios {
-  with_server(() => {
-    Office { path, cam, ann, .. } = open_office()
-    id = ann.post("{path}/trades", gift(2)).text_at("id")
-    writes = count_writes_containing(id)
-    expect writes > 0
-    expect cam.delete("{path}/teams/4/manager").status() == 204
-    expect count_writes_containing(id) == writes
   })
 }
 
@@ -365,20 +237,16 @@ test "a season's report is only for those in the league" with scenarios {
   })
 }
 
-fn free_agents(viewer: TestClient, path: Str) -> List<FreeAgent> {
-  json.decode<FreeAgents>(viewer.get("{path}/free-agents").body).free_agents
-}
-
 test "the pool starts empty, and takes in those who are cut or undrafted" with scenarios {
-  with_server(() => {
-    Office { path, cam, ann, .. } = open_office()
-    expect ann.get("{path}/free-agents").body == `{"free_agents":[]}`
-    expect sign_up("eve").get("{path}/free-agents").status() == 404
+  with_club(club => {
+    Club { path, ann, bo, .. } = club
+    expect bo.get("{path}/free-agents").body == `{"free_agents":[]}`
+    expect club.eve.get("{path}/free-agents").status() == 404
 
     skip(week)
-    report = json.decode<Report>(ann.get("{path}/seasons/1").body)
+    report = json.decode<Report>(bo.get("{path}/seasons/1").body)
     cut = report.departures.filter(it => it.reason is :released).map(it => it.player.id)
-    listed = free_agents(cam, path)
+    listed = club.free_agents(ann)
     expect listed.size == cut.size + 4 and Set.of(listed.map(it => it.id)).has_all(Set.of(cut))
     expect listed.map(it => (-it.rating, it.id)).is_sorted()
   })
@@ -448,29 +316,6 @@ test "whatever fails, a season is played once, and a late trade is in it or laps
   })
 }
 
-test "the commissioner can close a league, and nothing of it is kept" with scenarios {
-  with_server(() => {
-    office = open_office()
-    Office { path, cam, ann, bo, .. } = office
-    expect bo.post("{office.offer(rolling_pick)}/accept", "").status() == 200
-    for _ in 0..2 {
-      skip(week)
-      expect ann.put("{path}/board", office.board([0])).status() == 200
-      expect ann.put("{path}/bids", bid_list([(free_agents(ann, path)[0].id, 60_000_000, 1)]))
-          .status()
-        == 200
-    }
-
-    expect stored_rows("past_bids").size == 1
-    expect ann.delete(path).status() == 403 and cam.delete(path).status() == 204
-    expect ann.get("{path}/seasons/1").status() == 404
-    wait(5s)
-    for table in ["leagues", "trades", "boards", "bids", "past_bids", "seasons", "closed"] {
-      expect stored_rows(table).is_empty()
-    }
-  })
-}
-
 // Reading the trade, accepting it and calling it off get the same 404 as for an unknown id.
 fn Club.expect_hidden(self, viewer: TestClient, id: Str) {
   for (method, suffix) in [("GET", ""), ("POST", "/accept"), ("POST", "/call-off")] {
@@ -490,10 +335,7 @@ test "a commissioner who takes a team over sees only its completed trades" with 
     expect club.answer(cy, d, "accept").status() == 200
     club.vacate(ann, 1)
     club.appoint(ann, 1)
-    if each(false, true) {
-      kill()
-      start([])
-    }
+    if each(false, true) { crash_and_restart() }
 
     expect club.listed(ann).keys() == [d] and club.listed(ann, "?status=called_off").is_empty()
     for id in [a, b, c] {
@@ -539,17 +381,6 @@ test "a manager who comes back, to any team, no longer sees their offers" with s
     club.appoint(cy, 4)
     club.appoint(eve, 2)
     for viewer in [ann, bo, cy, di, eve] { club.expect_hidden(viewer, id) }
-  })
-}
-
-test "an offer stays open while other teams' desks change" with scenarios {
-  with_club(club => {
-    Club { path, ann, cy, di, .. } = club
-    id = club.offer(cy, relay([2, 3]))
-    expect ann.post("{path}/teams/4/invitation", "").status() == 201
-    for team in [1, 4] { club.vacate(ann, team) }
-    for party in [cy, di] { expect club.listed(party).get(id) == :open }
-    expect club.answer(di, id, "accept").text_at("status") == "completed"
   })
 }
 
@@ -623,10 +454,7 @@ test "however managers come and go, an offer is seen just by those who've stayed
       for _, edit audience in audiences { audience.retain(name => name != leaver.name) }
       people.swap(seat, [seat, 3, 4][episode.successor])
       club.appoint(people[seat], episode.vacated)
-      if episode.restarts {
-        kill()
-        start([])
-      }
+      if episode.restarts { crash_and_restart() }
 
       for place, viewer in people {
         var visible = copy completed
@@ -699,7 +527,7 @@ fn Club.bo_releases(self, players: [Int]) {
   for player in players { expect @release(@bo, player).status() == 200 }
 }
 
-fn Club.pool(self) -> List<Int> { free_agents(@ann, @path).map(it => it.id) }
+fn Club.pool(self) -> List<Int> { @free_agents(@ann).map(it => it.id) }
 
 // Lets a week pass, and returns that season's report.
 fn Club.play(self) -> Report {
@@ -782,7 +610,7 @@ test "a free agent leaves the league after two auctions unsigned, and isn't a de
     undrafted = prospects.filter(id => not first.draft.any(it => it.player.id == id))
     cut = first.departures.filter(it => it.reason is :released).map(it => it.player.id)
     expect undrafted.size == 4 and club.pool().sorted() == (undrafted + cut + [rated_75]).sorted()
-    expect free_agents(club.bo, club.path).first_where(it => it.id == rated_75)?.age == 26
+    expect club.free_agents(club.bo).first_where(it => it.id == rated_75)?.age == 26
 
     second = club.play()
     expect not club.pool().has(rated_75) and undrafted.all(id => club.pool().has(id))
@@ -883,8 +711,7 @@ test "bids survive a restart, and the longer of two equal ones signs a player fo
     expect club.bid(cy, [(rated_75, 7_000_000, 1)]).status() == 200
     expect club.bid(di, [(rated_75, 7_000_000, 3)]).status() == 200
     roster = club.roster(3)
-    kill()
-    start([])
+    crash_and_restart()
 
     report = club.play()
     player = Player { ..known_roster(1)[1], salary: 7_000_000, seasons_left: 3 }
@@ -901,7 +728,7 @@ test "bids survive a restart, and the longer of two equal ones signs a player fo
 test "free agents come up in the pool's order, and each signing takes up a place" with scenarios {
   with_known_club(club => {
     club.bo_releases([rated_60, rated_80, rated_70])
-    expect free_agents(club.cy, club.path).map(it => it.asking) == [9_875_000, 3_875_000, 1_000_000]
+    expect club.free_agents(club.cy).map(it => it.asking) == [9_875_000, 3_875_000, 1_000_000]
     expect club.bid(club.cy, [rated_60, rated_70, rated_80].map(id => (id, 20_000_000, 1))).status()
       == 200
     expect club.bid(club.di, [(rated_60, 1_000_000, 1)]).status() == 200
@@ -1050,8 +877,7 @@ test "a bid that loses a tie is outbid, and outcomes survive a restart" with sce
     expect club.outcomes(cy) == [(rated_80, :outbid)] and club.outcomes(di) == [(rated_80, :signed)]
 
     replies = [cy, di].map(it => club.past_bids(it).body)
-    kill()
-    start([])
+    crash_and_restart()
     expect [cy, di].map(it => club.past_bids(it).body) == replies
   })
 }
@@ -1109,7 +935,7 @@ test "each season shows the list that stood at its auction, and goes on showing 
     first = club.past_bids(cy).body
 
     undrafted =
-      free_agents(cy, path).first_where(it => prospects.has(it.id)) else panic("four are left")
+      club.free_agents(cy).first_where(it => prospects.has(it.id)) else panic("four are left")
     expect club.bid(cy, [(undrafted.id, undrafted.asking, 2)]).status() == 200
     skip(week)
     expect club.outcomes(cy, 2) == [(undrafted.id, :signed)] and club.past_bids(cy).body == first
@@ -1283,76 +1109,6 @@ test "whichever salary rules are sent, just those change" (amendments: Amendment
       page = bo.get(path)
       expect rules_on(page, "rules") == in_force and rules_on(page, "next_rules") == waiting
     }
-  })
-}
-
-// Everyone in this club has some older leagues, which a deleted account's clean-up goes through
-// first.
-fn with_slow_clean_up(scene: fn(Club)) {
-  with_club(older => {
-    for member in [older.ann, older.bo, older.cy, older.di] {
-      for _ in 0..5 { _ = found_league(member) }
-    }
-
-    club = Club { ..older, path: found_league(older.ann) }
-    club.appoint_managers()
-    scene(club)
-  })
-}
-
-test "a deleted commissioner's invitation and offer end at once" with scenarios {
-  with_slow_clean_up(club => {
-    Club { path, ann, cy, eve, .. } = club
-    club.appoint(ann, 4)
-    club.vacate(ann, 1)
-    invitation = club.invite(ann, 1)  // If it worked, Eve would be the heir in Cy's place.
-    id = club.offer(ann, relay([4, 2], 1))
-
-    expect ann.delete("/me").status() == 204
-    match each(0..3) {
-      0 => expect redeem(eve, invitation).status() == 404
-      1 => expect refusal_in(club.answer(cy, id, "accept")) == "409 trade_closed"
-      else => expect refusal_in(cy.post("{path}/trades", relay([2, 4]))) == "409 no_manager"
-    }
-
-    wait(5s)
-    page = json.decode<LeagueView>(cy.get(path).body)
-    expect page.commissioner == "cy" and page.teams[0].manager is none
-    expect cy.get("{path}/teams/4").int_at("owes.size") == 0
-  })
-}
-
-test "an offer that a deleted manager had accepted ends at once, and others stay open"
-    with scenarios {
-  with_slow_clean_up(club => {
-    Club { bo, cy, di, .. } = club
-    (three_way, other) = (club.offer(cy, relay([1, 2, 3])), club.offer(cy, relay([2, 3], 3)))
-    expect club.answer(bo, three_way, "accept").status() == 200
-    before = [1, 2, 3].map(team => club.team(team).body)
-
-    expect bo.delete("/me").status() == 204
-    expect refusal_in(club.answer(di, three_way, "accept")) == "409 trade_closed"
-    expect [1, 2, 3].map(team => club.team(team).body) == before
-    expect club.answer(di, other, "accept").text_at("status") == "completed"
-  })
-}
-
-test "a trade that's accepted just as a manager leaves is either made or called off"
-    with scenarios {
-  with_club(club => {
-    Club { path, ann, bo, cy, .. } = club
-    id = club.offer(bo, relay([1, 2]))
-    leaving = each(
-      bo.new_request("DELETE", "/me", ""),
-      ann.new_request("DELETE", "{path}/teams/1/manager", ""),
-    )
-
-    requests = [leaving, cy.new_request("POST", "{path}/trades/{id}/accept", "")]
-    statuses = simulate(only: [], () => tasks.map_index(2, at => requests[at].send().status()))
-    wait(5s)
-    is_made = club.team(1).int_at("owes.size") == 1
-    expect statuses == [204, if is_made { 200 } else { 409 }]
-    expect club.listed(cy).get(id) == if is_made { Status.completed } else { Status.called_off }
   })
 }
 
@@ -1530,119 +1286,5 @@ test "a request and its repeats that come at once all get the same reply" with s
 
     replies = simulate(only: [], () => tasks.map_index(3, _ => request.send()))
     expect replies.all(reply => reply.status() <= 201 and reply.body == replies[0].body)
-  })
-}
-
-test "an old session needs the password to delete the account" with scenarios {
-  with_server(() => {
-    ann = sign_up("ann")
-    wait(day)
-    expect ann.delete("/me").status() == 403
-    expect ann.call("DELETE", "/me", `{"password":"ann password"}`).status() == 204
-  })
-}
-
-const the_code = "pick-and-roll-2027"
-
-fn with_closed_server(scenario: fn()) {
-  scenarios.run(main, settings: ["JOIN_CODE={the_code}"], scenario)
-}
-
-fn join(name: Str, code: Str?, body_type: BodyType = :json) -> Reply {
-  var fields = json.object().put("name", name).put("password", "{name} password")
-  var form = "name={name}&password={name}+password"
-  if code is some(text) {
-    fields = fields.put("join_code", text)
-    form.add("&join_code={text.percent_encode()}")
-  }
-
-  anonymous().post("/join", if body_type is :form { form } else { fields.finish() }, body_type)
-}
-
-fn has_token(reply: Reply) -> Bool {
-  as_user("newcomer").with_login(reply).get("/leagues").status() == 200
-}
-
-test "only the exact join code makes an account, and a refusal doesn't show a taken name"
-    with scenarios {
-  with_closed_server(() => {
-    body_type = each(BodyType.json, BodyType.form)
-    refusal = join("fay", none, body_type)
-    expect refusal.status() == 403 and refusal.text_at("error") == "bad_join_code"
-    near_misses: List<Text> = [
-      "",
-      "Pick-and-roll-2027",
-      "pick-and-roll-202",
-      "{the_code} ",
-      " {the_code}",
-      "{the_code}\0",
-    ]
-    for code in near_misses { expect join("fay", code, body_type).body == refusal.body }
-    expect anonymous().post("/login", "name=fay&password=fay+password", :form).status() == 401
-
-    expect has_token(join("fay", the_code)) and has_token(join("gus", the_code, :form))
-    again = join("fay", "Pick-and-roll-2027", body_type)
-    expect again.status() == 403 and again.body == refusal.body
-    expect join("fay", the_code, body_type).status() == 409
-  })
-}
-
-test "a join code that can't be read is refused, unless sign-up is open" with scenarios {
-  with_closed_server(() => {
-    code = each("null", "true", "7", `["pick-and-roll-2027"]`)
-    body = `{"name":"fay","password":"fay password","join_code":` + code + "}"
-    for sent in [body[..], body[1..], ""] {
-      expect anonymous().post("/join", sent).text_at("error") == "bad_join_code"
-    }
-
-    start(["JOIN_CODE="])  // In a scene, this unsets it.
-    expect has_token(anonymous().post("/join", body))
-  })
-}
-
-test "changing or removing the join code shuts no member out" with scenarios {
-  with_closed_server(() => {
-    expect has_token(join("fay", the_code))
-    start(["JOIN_CODE=give-and-go-for-2028"])
-    expect log_in("fay").get("/leagues").status() == 200
-    expect join("hal", the_code).status() == 403
-    expect has_token(join("hal", "give-and-go-for-2028"))
-
-    start(["JOIN_CODE="])
-    expect has_token(join("ida", none))
-  })
-}
-
-test "the join code is in no reply, log or file" with scenarios {
-  with_closed_server(() => {
-    since = checkpoint()
-    start([])
-    retrier = anonymous().with_header("idempotency-key", "gus-joins-the-league")
-    form = "name=gus&password=gus+password&join_code={the_code}"
-    replies = [
-      join("fay", the_code),
-      join("fay", the_code),
-      join("", the_code),
-      join("hal", "{the_code}!"),
-      retrier.post("/join", form, :form),
-      retrier.post("/join", form, :form),
-      anonymous().post("/login", form, :form),
-    ]
-
-    expect not replies.any(reply => reply.contains(the_code))
-    expect since.places_reached(the_code).is_empty() and count_writes_containing(the_code) == 0
-  })
-}
-
-test "the server doesn't start with a join code of under 16 characters" with scenarios {
-  scenarios.run(main, autostart: false, () => {
-    for code in ["hoops", "fifteen-letters", "fïftéén-léttérs"] {
-      ended = run_command("JOIN_CODE={code}")
-      expect ended.exit_code == 2 and ended.stderr.contains("JOIN_CODE")
-      expect not ended.stderr.contains(code)
-    }
-
-    start(["JOIN_CODE=sixteen-letters!"])
-    expect has_token(join("fay", "sixteen-letters!"))
   })
 }

@@ -1,7 +1,10 @@
 // The cast and the helpers that this folder's scenes share. A scene runs the real server on a
 // simulated network, disk and clock.
 import json
-import server/scenarios { Reply, TestClient, anonymous, as_user, day, move_clock, wait }
+import server/scenarios {
+  Reply, TestClient, anonymous, as_user, day, kill, move_clock, start, wait,
+}
+import ../free_agent_routes { FreeAgent, FreeAgents }
 import ../league_routes { LeagueView, TeamView }
 import ../main
 import ../players { Player }
@@ -71,6 +74,12 @@ pub const week = day * 7
 pub fn skip(time: Duration) {
   move_clock(time)
   wait(5s)
+}
+
+// Kills the server, and starts it again on the same disk.
+pub fn crash_and_restart() {
+  kill()
+  start([])
 }
 
 pub fn Club.page(self) -> LeagueView { json.decode<LeagueView>(@ann.get(@path).body) }
@@ -143,6 +152,10 @@ pub fn player_gift(player: Int, from: Int, to: Int) -> Text {
 
 pub fn Club.release(self, by: TestClient, player: Int) -> Reply {
   by.post("{@path}/players/{player}/release", "")
+}
+
+pub fn Club.free_agents(self, viewer: TestClient) -> List<FreeAgent> {
+  json.decode<FreeAgents>(viewer.get("{@path}/free-agents").body).free_agents
 }
 
 // A board of the prospects at these places in the public list.
