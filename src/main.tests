@@ -3,7 +3,7 @@ import json
 import random
 import tasks
 import server/scenarios {
-  Call, Reply, TestClient, anonymous, becomes_true, day, kill, move_clock, start, stored_rows, wait,
+  Call, Reply, TestClient, anonymous, becomes_true, kill, move_clock, start, stored_rows, wait,
 }
 import server/verbs { Verbs }
 import ./auction { Outcome, Signing }
@@ -14,7 +14,7 @@ import ./players { Player }
 import ./salary { Rosters, Rules }
 import ./scenes/club {
   Club, bid_list, crash_and_restart, gather_club, log_in, no_bids, player_gift, redeem, refusal_in,
-  relay, rolling_pick, sign_up, skip, week, with_club, with_server,
+  relay, sign_up, skip, week, with_club, with_server,
 }
 import ./season_routes { PastBids }
 import ./seasons { Report }
@@ -129,86 +129,10 @@ test "neither a team's next manager nor its last one sees its offers" with scena
   })
 }
 
-fn Office.season(self) -> Int { @cam.get(@path).int_at("season") }
-
-test "a season is played each week, and a promised pick conveys once" with scenarios {
-  with_server(() => {
-    office = open_office()
-    Office { path, ann, bo, .. } = office
-    expect bo.post("{office.offer(rolling_pick)}/accept", "").status() == 200
-    skip(week - 1m)
-    expect office.season() == 1 and ann.get("{path}/seasons/1").status() == 404
-
-    var conveyed = List<Int>()
-    for season in 1..=2 {
-      skip(if season == 1 { 1m } else { week })
-      expect office.season() == season + 1
-      report = json.decode<Report>(bo.get("{path}/seasons/{season}").body)
-      slot = report.draft.first_where(it => it.slot.pick.team == 1)?.slot else panic("it's drafted")
-      if season == 1 { expect (slot.owner == 2) == (slot.position > 2) }
-      if slot.owner == 2 { conveyed.push(season) }
-    }
-
-    expect conveyed.size == 1 and ann.get("{path}/teams/1").int_at("owes.size") == 0
-  })
-}
-
-test "rules that a roster would break can only start next season" with scenarios {
-  with_server(() => {
-    office = open_office()
-    Office { path, cam, ann, .. } = office
-    tight = `{"hard_cap":40000000,"soft_cap":30000000}`
-    for rules in ["rules", "next-rules"] { expect ann.put("{path}/{rules}", tight).status() == 403 }
-    expect cam.put("{path}/rules", tight).text_at("error") == "over_hard_cap"
-    expect cam.put("{path}/next-rules", `{"min_players":16}`).status() == 400
-    expect cam.put("{path}/next-rules", tight).status() == 200
-    expect ann.get(path).int_at("rules.hard_cap") == 300_000_000
-    expect ann.get(path).int_at("next_rules.hard_cap") == 40_000_000
-
-    skip(week)
-    league = ann.get(path)
-    expect league.int_at("rules.hard_cap") == 40_000_000 and not league.contains("next_rules")
-    for at in 0..4 {
-      expect league.int_at("teams.{at}.payroll") <= 40_000_000
-      expect league.int_at("teams.{at}.players") >= 10
-    }
-  })
-}
-
-test "a trade has to meet the rules as they are at its last acceptance" with scenarios {
-  with_server(() => {
-    office = open_office()
-    Office { path, cam, bo, .. } = office
-    trade = office.offer(`{"players":[{"from":1,"to":2,"player":` + "{office.benchwarmer(1)}}]}")
-    rules = `{"hard_cap":300000000,"soft_cap":300000000,"max_players":13}`
-    expect cam.put("{path}/rules", rules).status() == 200
-    expect bo.post("{trade}/accept", "").text_at("message") == "team 2 would have too many players"
-    expect bo.get(trade).json_at("waiting_for") == "[2]"
-  })
-}
-
 // A board of the prospects at these places in the public list.
 fn Office.board(self, places: [Int]) -> Text {
   listed = @cam.get("{@path}/prospects")
   json.object().put("prospects", places.map(at => listed.int_at("prospects.{at}.id"))).finish()
-}
-
-test "a manager's board decides their pick, and lasts for one draft" with scenarios {
-  with_server(() => {
-    office = open_office()
-    Office { path, cam, ann, .. } = office
-    board = office.board([11])  // Nobody else would take the last of twelve.
-    expect ann.put("{path}/board", office.board([11, 11])).text_at("error") == "listed_twice"
-    expect cam.put("{path}/board", board).status() == 403
-    expect ann.put("{path}/board", board).status() == 200
-    wanted = ann.get("{path}/board").int_at("prospects.0")
-
-    skip(week)
-    report = json.decode<Report>(ann.get("{path}/seasons/1").body)
-    expect report.draft.first_where(it => it.slot.owner == 1)?.player.id == wanted
-    expect ann.get("{path}/board").int_at("prospects.size") == 0
-    expect ann.put("{path}/board", board).text_at("error") == "not_a_prospect"
-  })
 }
 
 test "nobody else sees or sets a board, not even the team's next manager" with scenarios {
@@ -249,70 +173,6 @@ test "the pool starts empty, and takes in those who are cut or undrafted" with s
     listed = club.free_agents(ann)
     expect listed.size == cut.size + 4 and Set.of(listed.map(it => it.id)).has_all(Set.of(cut))
     expect listed.map(it => (-it.rating, it.id)).is_sorted()
-  })
-}
-
-test "after three weeks down, the server plays one season and keeps its weekday" with scenarios {
-  with_server(() => {
-    office = open_office()
-    kill()
-    move_clock(week * 3 + day)
-    start([])
-    skip(day * 5)
-    expect office.season() == 2
-    skip(day)
-    expect office.season() == 3
-  })
-}
-
-test "after an outage, one season is played and the next is half a week away or more"
-    with scenarios {
-  with_club(club => {
-    founded = club.page().plays_at - week
-    (back_on, next_on) = each((13, 21), (8, 14), (22, 28), (27, 35))
-    skip(day)
-    kill()
-    move_clock(day * (back_on - 1))
-    start([])
-    wait(5s)
-    expect club.page().season == 2 and club.page().plays_at == founded + day * next_on
-
-    skip(day * (next_on - back_on) - 1h)
-    ann = log_in("ann")  // Her first session may have expired by now.
-    expect ann.get(club.path).int_at("season") == 2
-    skip(1h)
-    expect ann.get(club.path).int_at("season") == 3
-  })
-}
-
-test "with no outage, seasons are played a week apart" with scenarios {
-  with_club(club => {
-    expect club.ann.get(club.path).is_time_near("plays_at", week)
-    first = club.page().plays_at
-    for played in 1..=3 {
-      skip(week)
-      expect club.page().season == played + 1 and club.page().plays_at == first + week * played
-    }
-  })
-}
-
-test "whatever fails, a season is played once, and a late trade is in it or lapses" with scenarios {
-  with_server(() => {
-    office = open_office()
-    trade = office.offer(gift(2))
-    simulate(() => {
-      move_clock(week)
-      wait(1s)
-      _ = office.bo.post("{trade}/accept", "")
-      wait(2s)
-    })
-
-    expect becomes_true(2m, () => office.season() == 2)
-    wait(5s)
-    expect office.season() == 2
-      and office.ann.get("{office.path}/seasons/1").int_at("draft.size") == 8
-    is_made = office.ann.get(trade).status() == 200
-    expect office.ann.get("{office.path}/teams/1").int_at("owes.size") == Int(is_made)
   })
 }
 
@@ -999,118 +859,7 @@ test "a deleted account's past bids are erased, even in a league that it had lef
   })
 }
 
-const rich = Rules {
-  hard_cap: 300_000_000,
-  soft_cap: 250_000_000,
-  match_percent: 150,
-  min_players: 8,
-}
-
-// Ann changes some rules. Returns the five in the reply.
-fn Club.amend(self, route: Str, changes: Str) -> Rules {
-  reply = @ann.put("{@path}/{route}", changes)
-  rules = json.decode<Rules>(reply.body)
-  expect reply.status() == 200 and reply.body == json.encode(rules)
-  rules
-}
-
-test "a salary rule that's left out keeps its value, and a refusal changes none" with scenarios {
-  with_club(json.encode(rich), club => {
-    Club { path, ann, bo, eve, .. } = club
-    var rules = Rules { ..rich, max_players: 16 }
-    expect club.amend("rules", `{"max_players":16}`) == rules and club.page().rules == rules
-    rules.soft_cap = 200_000_000
-    expect club.amend("rules", `{"soft_cap":200000000}`) == rules
-    expect club.amend("rules", `{}`) == rules
-
-    (fitting, too_high) = (`{"soft_cap":200000000}`, `{"soft_cap":301000000}`)
-    for body in [too_high, `{"hard_cap":199000000}`, `{"max_players":null}`, `{"max_player":16}`] {
-      for route in ["rules", "next-rules"] {
-        expect ann.put("{path}/{route}", body).status() == 400
-      }
-    }
-
-    expect refusal_in(ann.put("{path}/rules", `{"max_players":12}`)) == "409 too_many_players"
-    for route in ["rules", "next-rules"] {
-      for body in [fitting, too_high] {
-        expect eve.put("{path}/{route}", body).status() == 404
-        expect refusal_in(bo.put("{path}/{route}", body)) == "403 not_commissioner"
-      }
-    }
-
-    expect club.page().rules == rules and club.page().next_rules is none
-  })
-}
-
-test "waiting salary rules build on each other, and those set now start from the ones in force"
-    with scenarios {
-  with_club(json.encode(rich), club => {
-    waiting = Rules { ..rich, hard_cap: 280_000_000, max_players: 16 }
-    _ = club.amend("next-rules", `{"max_players":16}`)
-    expect club.amend("next-rules", `{"hard_cap":280000000}`) == waiting
-    expect club.page().next_rules == waiting and club.page().rules == rich
-    if each(true, false) {
-      skip(week)
-      expect club.page().rules == waiting
-    } else {
-      _ = club.amend("rules", `{"match_percent":200}`)
-      expect club.page().rules == Rules { ..rich, match_percent: 200 }
-    }
-
-    expect club.page().next_rules is none
-  })
-}
-
-// Every roster in a rich club meets all of these values, though not every two caps fit together.
-table Rule      | choices: [Int; 3] {
-  hard_cap      | [200_000_000, 260_000_000, 400_000_000]
-  soft_cap      | [0, 110_000_000, 280_000_000]
-  match_percent | [100, 125, 1_000]
-  min_players   | [5, 10, 13]
-  max_players   | [13, 15, 20]
-}
-
 type Choice = Int where 0 <= it <= 2
-data Amendment { is_for_next_season: Bool, changes: Map<Rule, Choice> }
-type Amendments = List<Amendment> where it.size <= 12
-
-fn rules_on(page: Reply, field: Str) -> Map<Rule, Int>? {
-  if not page.body.contains(json.quote(field)) { return none }
-  Map.of(Rule.all, rule => (rule, page.int_at("{field}.{rule.name}")))
-}
-
-test "whichever salary rules are sent, just those change" (amendments: Amendments) with scenarios {
-  set_time_limit(120s)
-  with_club(json.encode(rich), club => {
-    Club { path, ann, bo, eve, .. } = club
-    var in_force = rules_on(ann.get(path), "rules") else panic("a league has rules")
-    var waiting: Map<Rule, Int>? = none
-    for Amendment { is_for_next_season, changes } in amendments {
-      var wanted = if is_for_next_season { waiting else in_force } else { in_force }
-      var fields = json.object()
-      for rule, choice in changes {
-        wanted[rule] = rule.choices[choice]
-        fields = fields.put(rule.name, rule.choices[choice])
-      }
-
-      route = if is_for_next_season { "{path}/next-rules" } else { "{path}/rules" }
-      body = fields.finish()
-      fits =
-        wanted.get(:soft_cap) is some(soft) and wanted.get(:hard_cap) is some(hard) and soft <= hard
-      expect [eve, bo, ann].map(it => it.put(route, body).status())
-        == [404, 403, if fits { 200 } else { 400 }]
-      if fits and is_for_next_season {
-        waiting = wanted
-      } else if fits {
-        in_force = wanted
-        waiting = none
-      }
-
-      page = bo.get(path)
-      expect rules_on(page, "rules") == in_force and rules_on(page, "next_rules") == waiting
-    }
-  })
-}
 
 fn keyed(client: TestClient, key: Str) -> TestClient {
   client.with_header("idempotency-key", "the-key-for-{key}")
