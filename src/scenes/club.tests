@@ -6,8 +6,9 @@ import server/scenarios {
 }
 import ../free_agent_routes { FreeAgent, FreeAgents }
 import ../league_routes { LeagueView, TeamView }
-import ../main
+import ../main { main_with_known_leagues }
 import ../players { Player }
+import ../seasons { Report }
 import ../trade_routes { Trades }
 import ../trades { Status }
 
@@ -28,6 +29,29 @@ pub fn with_server(scene: fn()) { scenarios.run(main.main, scene) }
 
 pub fn with_club(rules: Str = high_caps, scene: fn(Club)) {
   with_server(() => scene(open_club(rules: rules)))
+}
+
+// In a known league, these are team 1's first four players. Each team's ids follow the last's.
+pub const rated_80 = 1
+pub const rated_75 = 2
+pub const rated_70 = 3
+pub const rated_60 = 4
+
+// Here each team has its `known_roster`, in place of a random one.
+pub fn with_known_club(scene: fn(Club)) {
+  scenarios.run(main_with_known_leagues, () => {
+    ann = sign_up("ann")
+    scene(gather_club(ann, "/leagues/{ann.post("/known-leagues", "").body}"))
+  })
+}
+
+// A known club in which Bo has released three players, who ask $9,875,000, $3,875,000 and
+// $1,000,000.
+pub fn with_free_agents(scene: fn(Club)) {
+  with_known_club(club => {
+    club.bo_releases([rated_80, rated_70, rated_60])
+    scene(club)
+  })
 }
 
 // `prefix` begins everyone's name, so that a scene can have a second club.
@@ -83,6 +107,17 @@ pub fn crash_and_restart() {
 }
 
 pub fn Club.page(self) -> LeagueView { json.decode<LeagueView>(@ann.get(@path).body) }
+
+// Lets a week pass, and returns that season's report.
+pub fn Club.play(self) -> Report {
+  season = @ann.get(@path).int_at("season")
+  skip(week)
+  json.decode<Report>(@ann.get("{@path}/seasons/{season}").body)
+}
+
+pub fn Club.set_caps(self, route: Str, hard: Int, soft: Int) -> Reply {
+  @ann.put("{@path}/{route}", json.object().put("hard_cap", hard).put("soft_cap", soft).finish())
+}
 
 pub fn Club.invite(self, by: TestClient, team: Int) -> Reply {
   by.post("{@path}/teams/{team}/invitation", "")
@@ -154,9 +189,15 @@ pub fn Club.release(self, by: TestClient, player: Int) -> Reply {
   by.post("{@path}/players/{player}/release", "")
 }
 
+pub fn Club.bo_releases(self, players: [Int]) {
+  for player in players { expect @release(@bo, player).status() == 200 }
+}
+
 pub fn Club.free_agents(self, viewer: TestClient) -> List<FreeAgent> {
   json.decode<FreeAgents>(viewer.get("{@path}/free-agents").body).free_agents
 }
+
+pub fn Club.pool(self) -> List<Int> { @free_agents(@ann).map(it => it.id) }
 
 // A board of the prospects at these places in the public list.
 pub fn Club.board(self, places: [Int]) -> Text {
