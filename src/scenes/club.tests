@@ -220,6 +220,19 @@ pub fn Club.bid(self, by: TestClient, bids: [(Int, Int, Int)]) -> Reply {
   by.put("{@path}/bids", bid_list(bids))
 }
 
+// Sends a list that has to be taken. Each is a player and a salary in millions.
+pub fn Club.place_bids(self, by: TestClient, bids: [(Int, Int)], seasons: Int = 2) {
+  expect @bid(by, bids.map(((player, millions)) => (player, millions * 1_000_000, seasons)))
+      .status()
+    == 200
+}
+
+pub fn Club.bids_of(self, manager: TestClient) -> Text { manager.get("{@path}/bids").body }
+
+pub fn Club.past_bids(self, by: TestClient, season: Int = 1) -> Reply {
+  by.get("{@path}/seasons/{season}/bids")
+}
+
 // Team 1 owes team 2 its first-round pick in season 1, or if that lands in the top two, in
 // season 2.
 pub const rolling_pick = `{"protected_picks":[{"from":1,"to":2,"terms":[{"season":1,"round":1,"keep_top":2},{"season":2,"round":1}]}]}`
