@@ -1,15 +1,11 @@
-// These tests run the real server on a simulated network, disk and clock.
+// Variants of the server, for the scenes in scenes/. They're here since they need main's own names.
 import random
-import tasks
-import server/scenarios { Call, Reply, TestClient, stored_rows }
+import server/scenarios
 import server/verbs { Verbs }
 import ./league { League }
 import ./players { Player }
 import ./salary { Rosters, Rules }
-import ./scenes/club {
-  Club, bid_list, no_bids, rated_60, rated_75, refusal_in, relay, skip, week, with_club,
-  with_free_agents, with_known_club,
-}
+import ./scenes/club { week }
 
 // The server, with other options for its store, and one more route that sets up a known league.
 fn serve_for_tests(options: saved_state.Options) {
@@ -38,20 +34,6 @@ fn add_routes_for_tests(edit router: http.Router<Text>) {
 pub fn small_main() -> u8 {
   serve_for_tests(saved_state.Options { max_change_bytes: 100_000 }) catch _ { return 1 }
   0
-}
-
-test "a manager who comes back can't read an offer by repeating their answer to it" with scenarios {
-  with_club(club => {
-    (id, verb) = (club.offer(club.cy, relay([2, 1, 3])), each("accept", "call-off"))
-    retrier = club.bo.with_header("idempotency-key", "bo-answers-cy")
-    first = club.answer(retrier, id, verb)
-    expect first.status() == 200 and club.answer(retrier, id, verb).body == first.body
-
-    club.vacate(club.bo, 1)
-    club.appoint(club.bo, 1)
-    repeat = club.answer(retrier, id, verb)
-    expect repeat.status() == 404 and repeat.body == club.answer(club.bo, "unknown", verb).body
-  })
 }
 
 // All 13 are 25, with three seasons left. The last earns $1,000,000, and team 3 is the cheapest.
@@ -85,204 +67,4 @@ fn found_known_league(caller: http.SignedIn<Text>, request: http.Request) -> htt
 pub fn main_with_known_leagues() -> u8 {
   serve_for_tests(saved_state.Options {}) catch _ { return 1 }
   0
-}
-
-test "a manager who has left can't read their team's page by repeating a release" with scenarios {
-  with_known_club(club => {
-    retrier = club.bo.with_header("idempotency-key", "bo-releases-a-player")
-    first = club.release(retrier, rated_75)
-    expect first.status() == 200 and club.release(retrier, rated_75).body == first.body
-    club.vacate(club.bo, 1)
-    expect club.release(retrier, rated_75).status() == 404
-  })
-}
-
-test "a manager who has left gets 404 for a list of bids that they repeat" with scenarios {
-  with_known_club(club => {
-    club.bo_releases([rated_75])
-    (retrier, bids) =
-      (club.cy.with_header("idempotency-key", "cy-bids-for-a-player"), [(rated_75, 7_000_000, 1)])
-    for _ in 0..2 { expect club.bid(retrier, bids).body == bid_list(bids) }
-    club.vacate(club.cy, 2)
-    expect club.bid(retrier, bids).status() == 404
-  })
-}
-
-type Choice = Int where 0 <= it <= 2
-
-fn keyed(client: TestClient, key: Str) -> TestClient {
-  client.with_header("idempotency-key", "the-key-for-{key}")
-}
-
-// A request under an idempotency key, and its first reply.
-data Sent { request: Call, first: Reply }
-
-fn Sent.new(request: Call) -> Sent {
-  first = request.send()
-  expect 200 <= first.status() <= 201
-  Sent { request, first }
-}
-
-// Returns "same" if it gets its first reply, and otherwise the refusal.
-fn Sent.repeat(self) -> Text {
-  reply = @request.send()
-  if reply.status() == @first.status() and reply.body == @first.body { return "same" }
-  refusal_in(reply)
-}
-
-test "a manager who was dismissed isn't told by a repeat that what ended still stands"
-    with scenarios {
-  with_known_club(club => {
-    Club { path, ann, bo, cy, .. } = club
-    for team in [1, 3] { club.vacate(ann, team) }
-    player = club.roster(2)[0].id
-    expect club.release(cy, player).status() == 200
-    (bids, board) = (bid_list([(player, 20_000_000, 1)]), club.board([0]))
-    invitation = ann.post("{path}/teams/1/invitation", "").body
-    sent = [
-      Sent(keyed(bo, "joining").new_request("POST", "/invitations/accept", invitation)),
-      Sent(keyed(bo, "an-offer").new_request("POST", "{path}/trades", relay([1, 2]))),
-      Sent(keyed(bo, "some-bids").new_request("PUT", "{path}/bids", bids)),
-      Sent(keyed(bo, "a-board").new_request("PUT", "{path}/board", board)),
-    ]
-
-    expect sent.all(it => it.repeat() == "same") and club.listed(cy).size == 1
-
-    (gone, stale) = ("404 not_found", "409 stale_repeat")
-    club.vacate(ann, 1)
-    expect sent.map(it => it.repeat()) == [gone, gone, gone, gone]
-    club.appoint(bo, 1)
-    expect sent.map(it => it.repeat()) == ["same", gone, stale, stale]
-    club.vacate(bo, 1)
-    club.appoint(bo, 3)
-    expect sent.map(it => it.repeat()) == [gone, gone, stale, stale]
-
-    expect club.bids_of(bo) == no_bids and bo.get("{path}/board").int_at("prospects.size") == 0
-    expect club.listed(cy).values() == [:called_off]
-    for (route, list) in [("bids", bids), ("board", board)] {
-      expect keyed(bo, "new-{route}").put("{path}/{route}", list).status() == 200
-      expect bo.get("{path}/{route}").body == list
-    }
-  })
-}
-
-test "a repeat of bids that were replaced or opened is stale" with scenarios {
-  with_known_club(club => {
-    Club { path, bo, cy, .. } = club
-    skip(week - 1h)  // Keys are remembered for a day.
-    player = club.roster(2)[0].id
-    expect club.release(cy, player).status() == 200
-    [first, second] = [1, 2].map(seasons => {
-      bids = bid_list([(player, 20_000_000, seasons)])
-      Sent(keyed(bo, "list-{seasons}").new_request("PUT", "{path}/bids", bids))
-    }) else panic("there are two")
-
-    expect first.repeat() == "409 stale_repeat" and second.repeat() == "same"
-    expect club.bids_of(bo) == bid_list([(player, 20_000_000, 2)])
-    skip(1h)
-    expect second.repeat() == "409 stale_repeat" and club.bids_of(bo) == no_bids
-  })
-}
-
-// A list's choice of 0 is the empty one.
-type Step =
-  | changes_seat(Bool)
-  | offers
-  | is_turned_down
-  | bids(Choice)
-  | ranks(Choice)
-  | waits_an_hour
-
-type Steps = List<Step> where it.size <= 10
-
-// What the pages say that a repeat should get.
-fn Club.due_to_repeat(self, member: TestClient, step: Step, first: Reply) -> Text {
-  if step is :bids(_) | :ranks(_) {
-    page = member.get(if step is :bids(_) { "{@path}/bids" } else { "{@path}/board" })
-    if page.status() != 200 { return refusal_in(page) }
-    return if page.body == first.body { "same" } else { "409 stale_repeat" }
-  }
-
-  is_still_so = if step is :offers {
-    member.get("{@path}/trades/{first.text_at("id")}").status() == 200
-  } else {
-    @page().teams[first.int_at("team") - 1].manager == member.name
-  }
-
-  if is_still_so { "same" } else { "404 not_found" }
-}
-
-test "whatever has happened since, a repeat changes nothing and agrees with the pages" (
-  steps: Steps,
-  is_commissioner: Bool,
-) with scenarios {
-  set_time_limit(120s)
-  with_known_club(club => {
-    Club { path, ann, cy, eve, .. } = club
-    member = if is_commissioner { ann } else { eve }
-    club.bo_releases([rated_75])
-    club.vacate(ann, 3)
-    skip(week - 1h)  // The season is played in the first hour that passes.
-
-    var team: Int? = none, sent = List<(Step, Sent)>()
-    opening: List<Step> = [:changes_seat(true), :offers, :bids(1), :ranks(1)]
-    for at, step in opening + steps {
-      sender = keyed(member, "step-{at}")
-      var request: Call? = none
-      match (step, team) {
-        (:waits_an_hour, _) => skip(1h)
-        (:is_turned_down, _) => for id, _ in club.listed(cy, "?status=open") {
-          expect club.answer(cy, id, "call-off").status() == 200
-        }
-        (:changes_seat(_), some(own)) => {
-          club.vacate(ann, own)
-          team = none
-        }
-        (:changes_seat(is_third), none) => {
-          own = if is_third { 3 } else { 4 }
-          code = ann.post("{path}/teams/{own}/invitation", "").body
-          request = sender.new_request("POST", "/invitations/accept", code)
-          team = own
-        }
-        (_, none) => {}
-        (:offers, some(own)) =>
-          request = sender.new_request("POST", "{path}/trades", relay([own, 2]))
-        (:bids(choice), _) => {
-          player = club.pool()[0]
-          bids = if choice == 0 { no_bids } else { bid_list([(player, 60_000_000, choice)]) }
-          request = sender.new_request("PUT", "{path}/bids", bids)
-        }
-        (:ranks(choice), _) => {
-          board = if choice == 0 { `{"prospects":[]}` } else { club.board([choice]) }
-          request = sender.new_request("PUT", "{path}/board", board)
-        }
-      }
-
-      if request is some(call) { sent.push((step, Sent(call))) }
-      tables = ["leagues", "trades", "bids", "boards"]
-      rows = tables.map(table => stored_rows(table))
-      for (earlier, it) in sent {
-        expect it.repeat() == club.due_to_repeat(member, earlier, it.first)
-      }
-
-      expect tables.map(table => stored_rows(table)) == rows
-    }
-  })
-}
-
-test "a request and its repeats that come at once all get the same reply" with scenarios {
-  with_free_agents(club => {
-    Club { path, ann, cy, eve, .. } = club
-    invitation = ann.post("{path}/teams/4/invitation", "").body
-    request = each(
-      keyed(eve, "joining").new_request("POST", "/invitations/accept", invitation),
-      keyed(cy, "an-offer").new_request("POST", "{path}/trades", relay([1, 2])),
-      keyed(cy, "some-bids")
-        .new_request("PUT", "{path}/bids", bid_list([(rated_60, 1_000_000, 1)])),
-      keyed(cy, "a-board").new_request("PUT", "{path}/board", club.board([0])),
-    )
-
-    replies = simulate(only: [], () => tasks.map_index(3, _ => request.send()))
-    expect replies.all(reply => reply.status() <= 201 and reply.body == replies[0].body)
-  })
 }

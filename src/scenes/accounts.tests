@@ -5,7 +5,7 @@ import server/scenarios {
   wait,
 }
 import ../main
-import ./club { log_in, sign_up, with_server }
+import ./club { keyed, log_in, sign_up, with_server }
 
 test "an old session needs the password to delete the account" with scenarios {
   with_server(() => {
@@ -91,7 +91,7 @@ test "the join code is in no reply, log or file" with scenarios {
   with_closed_server(() => {
     since = checkpoint()
     start([])
-    retrier = anonymous().with_header("idempotency-key", "gus-joins-the-league")
+    retrier = keyed(anonymous(), "gus-joins-the-league")
     form = "name=gus&password=gus+password&join_code={the_code}"
     replies = [
       join("fay", the_code),

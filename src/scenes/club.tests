@@ -90,6 +90,11 @@ pub fn log_in(name: Str) -> TestClient {
     .with_login(anonymous().post("/login", "name={name}&password={name}+password", :form))
 }
 
+// The client sends this idempotency key with each request.
+pub fn keyed(client: TestClient, key: Str) -> TestClient {
+  client.with_header("idempotency-key", "the-key-for-{key}")
+}
+
 pub fn refusal_in(reply: Reply) -> Text { "{reply.status()} {reply.text_at("error")}" }
 
 pub const week = day * 7
@@ -149,6 +154,15 @@ pub fn relay(teams: [Int], season: Int = 2, round: Int = 1) -> Text {
   `{"picks":[` + moves.join(",") + "]}"
 }
 
+pub fn player_gift(player: Int, from: Int, to: Int) -> Text {
+  move = json.object().put("player", player).put("from", from).put("to", to).finish()
+  `{"players":[` + move + "]}"
+}
+
+// Team 1 owes team 2 its first-round pick in season 1, or if that lands in the top two, in
+// season 2.
+pub const rolling_pick = `{"protected_picks":[{"from":1,"to":2,"terms":[{"season":1,"round":1,"keep_top":2},{"season":2,"round":1}]}]}`
+
 pub fn Club.propose(self, by: TestClient, deal: Str) -> Reply { by.post("{@path}/trades", deal) }
 
 // Proposes a deal that has to be allowed, and returns the trade's id.
@@ -178,11 +192,6 @@ pub fn Club.books(self) -> List<Text> { [1, 2, 3, 4].map(team => @team(team).bod
 // The team's worst player, who is paid little.
 pub fn Club.benchwarmer(self, team: Int) -> Int {
   @roster(team).last()?.id else panic("every team has players")
-}
-
-pub fn player_gift(player: Int, from: Int, to: Int) -> Text {
-  move = json.object().put("player", player).put("from", from).put("to", to).finish()
-  `{"players":[` + move + "]}"
 }
 
 pub fn Club.release(self, by: TestClient, player: Int) -> Reply {
@@ -232,7 +241,3 @@ pub fn Club.bids_of(self, manager: TestClient) -> Text { manager.get("{@path}/bi
 pub fn Club.past_bids(self, by: TestClient, season: Int = 1) -> Reply {
   by.get("{@path}/seasons/{season}/bids")
 }
-
-// Team 1 owes team 2 its first-round pick in season 1, or if that lands in the top two, in
-// season 2.
-pub const rolling_pick = `{"protected_picks":[{"from":1,"to":2,"terms":[{"season":1,"round":1,"keep_top":2},{"season":2,"round":1}]}]}`
