@@ -23,7 +23,7 @@ pub data Club {
   eve: TestClient,
 }
 
-pub const high_caps = `{"hard_cap":400000000,"soft_cap":400000000}`
+const high_caps = `{"hard_cap":400000000,"soft_cap":400000000}`
 
 pub fn with_server(scene: fn()) { scenarios.run(main.main, scene) }
 
@@ -61,7 +61,7 @@ pub fn open_club(prefix: Str = "", rules: Str = high_caps) -> Club {
 }
 
 // The rest of the cast sign up, and take their places in Ann's league.
-pub fn gather_club(ann: TestClient, path: Str, prefix: Str = "") -> Club {
+fn gather_club(ann: TestClient, path: Str, prefix: Str = "") -> Club {
   club = Club {
     path,
     ann,
@@ -144,19 +144,37 @@ pub fn Club.vacate(self, by: TestClient, team: Int) {
   expect by.delete("{@path}/teams/{team}/manager").status() == 204
 }
 
-// Each of these teams but the last sends the next its own pick in that season and round.
-pub fn relay(teams: [Int], season: Int = 2, round: Int = 1) -> Text {
-  moves = List.filled_by(teams.size - 1, at => {
-    pick = json.object().put("team", teams[at]).put("season", season).put("round", round)
-    json.object().object("pick", pick).put("from", teams[at]).put("to", teams[at + 1]).finish()
-  })
-
-  `{"picks":[` + moves.join(",") + "]}"
+// An entry for a deal's `picks`. By default, it moves team 1's first-round pick in season 2.
+pub fn pick_move(
+  from: Int,
+  to: Int,
+  team: Int = 1,
+  season: Int = 2,
+  round: Int = 1,
+  when: Str? = none,
+) -> Text {
+  pick = json.object().put("team", team).put("season", season).put("round", round)
+  move = json.object().object("pick", pick).put("from", from).put("to", to)
+  if when is some(clauses) { move.raw("when", clauses).finish() } else { move.finish() }
 }
 
+// A deal in which each of these teams but the last sends the next a pick of its own.
+pub fn relay(teams: [Int], season: Int = 2, round: Int = 1) -> Text {
+  moves = List.filled_by(teams.size - 1, at => {
+    pick_move(teams[at], teams[at + 1], teams[at], season, round)
+  })
+
+  json.object().raw_list("picks", moves).finish()
+}
+
+// An entry for a deal's `players`.
+pub fn player_move(player: Int, from: Int, to: Int) -> Text {
+  json.object().put("player", player).put("from", from).put("to", to).finish()
+}
+
+// A deal in which just one player moves.
 pub fn player_gift(player: Int, from: Int, to: Int) -> Text {
-  move = json.object().put("player", player).put("from", from).put("to", to).finish()
-  `{"players":[` + move + "]}"
+  json.object().raw_list("players", [player_move(player, from, to)]).finish()
 }
 
 // Team 1 owes team 2 its first-round pick in season 1, or if that lands in the top two, in

@@ -1,7 +1,8 @@
 // Founding a league, inviting its managers and closing it.
 import server/scenarios { stored_rows, wait }
 import ./club {
-  Club, crash_and_restart, redeem, rolling_pick, sign_up, skip, week, with_club, with_server,
+  Club, crash_and_restart, found_league, redeem, refusal_in, rolling_pick, sign_up, skip, week,
+  with_club, with_server,
 }
 
 test "a league survives a crash, and outsiders can't see it" with scenarios {
@@ -42,6 +43,25 @@ test "a member runs at most 20 leagues" with scenarios {
   })
 }
 
+test "a member's leagues are listed 50 to a page" with scenarios {
+  with_club(club => {
+    Club { bo, cy, di, eve, .. } = club
+    paths = [bo, cy, di].flat_map(founder => List.filled_by(17, _ => {
+      path = found_league(founder)
+      expect redeem(eve, founder.post("{path}/teams/1/invitation", "")).status() == 200
+      path
+    }))
+
+    first = eve.get("/leagues")
+    second = eve.get("/leagues?from={first.text_at("next")}")
+    expect first.int_at("leagues.size") == 50 and second.int_at("leagues.size") == 1
+    for path in paths {
+      id = path.trim_prefix("/leagues/")
+      expect [first, second].count(page => page.json_at("leagues").contains(id)) == 1
+    }
+  })
+}
+
 test "only the latest invitation works, once, for someone who has no team" with scenarios {
   with_club(club => {
     Club { path, ann, bo, eve, .. } = club
@@ -56,6 +76,17 @@ test "only the latest invitation works, once, for someone who has no team" with 
     expect redeem(fay, latest).status() == 404
     expect eve.get("/leagues").int_at("leagues.0.your_team") == 4
     expect bo.get(path).text_at("teams.3.manager") == "eve"
+  })
+}
+
+test "only the commissioner can withdraw an invitation" with scenarios {
+  with_club(club => {
+    Club { path, ann, bo, eve, .. } = club
+    invitation = club.invite(ann, 4)
+    expect refusal_in(bo.delete("{path}/teams/4/manager")) == "403 not_commissioner"
+    club.vacate(ann, 4)
+    expect redeem(eve, invitation).status() == 404
+    expect ann.delete("{path}/teams/5/manager").status() == 404
   })
 }
 

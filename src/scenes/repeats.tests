@@ -2,8 +2,8 @@
 import tasks
 import server/scenarios { Call, Reply, TestClient, stored_rows }
 import ./club {
-  Club, bid_list, keyed, no_bids, rated_60, rated_75, refusal_in, relay, skip, week, with_club,
-  with_free_agents, with_known_club,
+  Club, bid_list, keyed, no_bids, rated_60, rated_75, redeem, refusal_in, relay, sign_up, skip,
+  week, with_club, with_free_agents, with_known_club, with_server,
 }
 
 test "a manager who comes back can't read an offer by repeating their answer to it" with scenarios {
@@ -54,6 +54,22 @@ fn Sent.repeat(self) -> Text {
   reply = @request.send()
   if reply.status() == @first.status() and reply.body == @first.body { return "same" }
   refusal_in(reply)
+}
+
+test "a repeat founds no second league, and neither shows nor replaces an invitation"
+    with scenarios {
+  with_server(() => {
+    (ann, eve) = (sign_up("ann"), sign_up("eve"))
+    league = `{"name":"Night Shift","teams":4}`
+    founding = Sent(keyed(ann, "founding").new_request("POST", "/leagues", league))
+    expect founding.first.status() == 201 and founding.repeat() == "same"
+    expect ann.get("/leagues").int_at("leagues.size") == 1
+
+    path = "/leagues/{founding.first.text_at("id")}"
+    inviting = Sent(keyed(ann, "inviting").new_request("POST", "{path}/teams/1/invitation", ""))
+    expect inviting.repeat() == "409 already_done"
+    expect redeem(eve, inviting.first).status() == 200
+  })
 }
 
 test "a manager who was dismissed isn't told by a repeat that what ended still stands"

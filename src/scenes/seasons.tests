@@ -1,6 +1,7 @@
 // When a season is played, and who gets what in its draft.
 import json
-import server/scenarios { becomes_true, day, kill, move_clock, start, wait }
+import server/scenarios { anonymous, becomes_true, day, kill, move_clock, run_command, start, wait }
+import ../main
 import ../seasons { Report }
 import ./club { Club, log_in, relay, rolling_pick, skip, week, with_club }
 
@@ -101,5 +102,19 @@ test "whatever fails, a season is played once, and a late trade is in it or laps
       and club.bo.get("{club.path}/seasons/1").int_at("draft.size") == 8
     is_made = club.trade(club.bo, trade).status() == 200
     expect club.bo.get("{club.path}/teams/1").int_at("owes.size") == Int(is_made)
+  })
+}
+
+test "the server starts only with a season of one second to 52 weeks" with scenarios {
+  scenarios.run(main.main, autostart: false, () => {
+    for length in ["999ms", "365d", "soon"] {
+      ended = run_command("SEASON_LENGTH={length}")
+      expect ended.exit_code == 2 and ended.stderr.contains("SEASON_LENGTH")
+    }
+
+    for length in ["1s", "364d"] {
+      start(["SEASON_LENGTH={length}"])
+      expect anonymous().get("/healthz").status() == 200
+    }
   })
 }

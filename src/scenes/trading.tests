@@ -2,21 +2,18 @@
 import json
 import tasks
 import server/scenarios { count_writes_containing, wait }
-import ./club { Club, no_bids, relay, rolling_pick, skip, week, with_club }
+import ../clauses { Clause }
+import ../league_routes { TeamView }
+import ./club {
+  Club, no_bids, pick_move, player_move, refusal_in, relay, rolling_pick, skip, week, with_club,
+}
 
 // Teams 1, 2 and 3 each send a player to the next, and team 1 sends team 3 its first-round pick in
 // season 2, unless that lands first.
 fn Club.ring(self) -> Text {
-  players = [1, 2, 3].map(from => {
-    json.object()
-      .put("player", @benchwarmer(from))
-      .put("from", from)
-      .put("to", from % 3 + 1)
-      .finish()
-  })
-
-  pick = `{"pick":{"team":1,"season":2,"round":1},"from":1,"to":3,"when":[{"season":2,"first":2}]}`
-  `{"players":[` + players.join(",") + `],"picks":[` + pick + "]}"
+  players = [1, 2, 3].map(from => player_move(@benchwarmer(from), from, from % 3 + 1))
+  pick = pick_move(1, 3, when: `[{"season":2,"first":2}]`)
+  json.object().raw_list("players", players).raw_list("picks", [pick]).finish()
 }
 
 test "a three-team trade happens at the last acceptance, and shows in what each owns and owes"
@@ -52,6 +49,88 @@ test "a protected pick is owed as one share for each of its terms" with scenario
     expect team.text_at("owes.0.in_words") == "if the {name} land 3 to 4 in season 1"
     expect team.text_at("owes.1.in_words") == "if the {name} land 1 to 2 in season 1"
     expect team.int_at("owes.1.pick.season") == 2
+  })
+}
+
+test "a team can protect a pick that was first another's" with scenarios {
+  with_club(club => {
+    Club { bo, cy, di, .. } = club
+    for season in 1..=2 {
+      expect club.answer(cy, club.offer(bo, relay([1, 2], season)), "accept").status() == 200
+    }
+
+    deal = `{"protected_picks":[{"from":2,"to":3,"team":1,`
+      + `"terms":[{"season":1,"round":1,"keep_top":2},{"season":2,"round":1}]}]}`
+    expect club.answer(di, club.offer(cy, deal), "accept").status() == 200
+    expect club.team(2).json_at("owes") == "[]"
+    owes = json.decode<TeamView>(club.team(1).body).owes
+    expect owes.map(it => (it.pick.season, Int(it.owner), it.when)) == [
+      (1, 2, [Clause { season: 1, first: 1, last: 2 }]),
+      (1, 3, [Clause { season: 1, first: 3, last: 4 }]),
+      (2, 2, [Clause { season: 1, first: 3, last: 4 }]),
+      (2, 3, [Clause { season: 1, first: 1, last: 2 }]),
+    ]
+  })
+}
+
+// Why Bo's proposal, with these entries in its three lists, is refused.
+fn Club.refusal_of(self, picks: [Text] = [], players: [Text] = [], protected: [Text] = []) -> Text {
+  deal = json.object()
+    .raw_list("picks", picks)
+    .raw_list("players", players)
+    .raw_list("protected_picks", protected)
+  refusal_in(@propose(@bo, deal.finish()))
+}
+
+test "a proposal is refused unless it moves something, once, among teams that include its sender's"
+    with scenarios {
+  with_club(club => {
+    expect refusal_in(club.propose(club.bo, `{}`)) == "400 nothing_moves"
+    expect club.refusal_of([pick_move(1, 5)]) == "400 no_such_team"
+    expect club.refusal_of([pick_move(1, 1)]) == "400 to_itself"
+    twice = [2, 3].map(to => player_move(club.benchwarmer(1), 1, to))
+    expect club.refusal_of(players: twice) == "400 moved_twice"
+    expect club.refusal_of([pick_move(2, 3, team: 2)]) == "403 not_a_party"
+    expect club.listed(club.bo).is_empty()
+  })
+}
+
+test "a proposal says why a pick can't be promised" with scenarios {
+  with_club(club => {
+    expect club.refusal_of([pick_move(1, 2, season: 6)]) == "409 no_such_pick"
+    expect club.refusal_of([pick_move(1, 2, when: `[{"season":3,"last":2}]`)])
+      == "400 season_out_of_reach"
+    expect club.refusal_of([pick_move(1, 2, when: `[{"season":2,"first":5}]`)]) == "400 never_true"
+    expect club.refusal_of([pick_move(1, 2, team: 3)]) == "409 not_theirs"
+
+    if_early = pick_move(1, 2, when: `[{"season":2,"first":1,"last":2}]`)
+    if_late = pick_move(1, 3, when: `[{"season":2,"first":2}]`)
+    expect club.refusal_of([if_early, if_late]) == "400 promised_twice"
+
+    one_more = `{"from":1,"to":2,"terms":[{"season":3,"round":1}]}`
+    expect club.refusal_of(List.filled(100, pick_move(1, 2)), protected: [one_more])
+      == "400 too_many_picks"
+  })
+}
+
+test "a request's body has at most 65,536 bytes" with scenarios {
+  with_club(club => {
+    deal = relay([1, 2])
+    expect club.propose(club.bo, deal.pad_end(65_536)).status() == 201
+    expect refusal_in(club.propose(club.bo, deal.pad_end(65_537))) == "413 too_large"
+    expect club.listed(club.bo).size == 1
+  })
+}
+
+test "trades are listed 50 to a page, newest first" with scenarios {
+  with_club(club => {
+    Club { path, bo, cy, .. } = club
+    newest_first = List.filled_by(60, _ => club.offer(bo, relay([1, 2]))).reversed()
+    next = cy.get("{path}/trades").text_at("next")
+    expect club.listed(cy).keys() == newest_first[..50]
+    expect club.listed(cy, "?from={next}").keys() == newest_first[50..]
+    expect not cy.get("{path}/trades?from={next}").contains(`"next"`)
+    expect cy.get("{path}/trades?status=done").status() == 400
   })
 }
 
