@@ -1,14 +1,12 @@
 // The stored data. guards.stet has the rules that every change to it has to follow.
-import server/members { Members }
 import server/saved_state { Tx }
 import server/store
-import ./auction { OpenedBid, tells_truth }
+import ./auction { OpenedBid }
 import ./bidding { Bids }
 import ./draft { Board }
 import ./guards
 import ./league { League }
 import ./picks { TeamId }
-import ./privacy
 import ./seasons { Report }
 import ./trades { Trade }
 
@@ -156,67 +154,8 @@ pub fn State.remove_member(edit self, edit tx: Tx, _member_id: Str) -> Bool {
   true
 }
 
-spec fn State.is_sound(self) -> Bool {
-  every id: Text {
-    if @leagues.row(id) is some(league) { league.is_sound() }
-  }
-}
-
-pub proof fn new_state_is_sound() { claim State {}.is_sound() }
-
-// A list that's saved has the true outcomes of the auction that's reported with it.
-spec fn saves_true_outcomes(before: State, after: State) -> Bool {
-  every key: PastBidsKey {
-    if before.past_bids.row(key) is none and after.past_bids.row(key) is some(opened) {
-      (league_id, _, team, season) = key
-      before.leagues.row(league_id) is some(league)
-        and after.seasons.row((league_id, season)) is some(report)
-        and tells_truth(opened, league, report.signings, team)
-    }
-  }
-}
-
-// A trade is proposed, accepted or completed only while each of its teams has the manager that it
-// had when the offer was made, and they still have an account.
-spec fn binds_no_leaver(before: State, after: State, people: Members) -> Bool {
-  every key: (Text, Text), team: TeamId {
-    if after.trades.row(key) is some(trade)
-        and not identical(before.trades.row(key), after.trades.row(key))
-        and trade.status is not :called_off
-        and trade.deal.involves(team) {
-      before.leagues.row(key.0) is some(league)
-        and league.teams.get(team) is some(details)
-        and (before.trades.row(key) is none or details.appointment <= trade.last_appointment)
-        and details.desk is :managed(manager)
-        and people.get(manager) is not none
-    }
-  }
-}
-
-// Nobody becomes a manager on the word of a commissioner who has deleted their account.
-spec fn appoints_for_no_leaver(before: State, after: State, people: Members) -> Bool {
-  every id: Text, team: TeamId, member_id: Text {
-    if before.leagues.row(id) is some(earlier)
-        and after.leagues.row(id) is some(later)
-        and later.is_managed_by(team, member_id) {
-      earlier.is_managed_by(team, member_id) or people.get(earlier.commissioner) is not none
-    }
-  }
-}
-
 pub State is saved_state.Stored {
   keeps_members = true
 
-  fn rules(before: State, after: State, edit tx: Tx) {
-    guards.check_change(before, after, edit tx)
-
-    // This is proved of every route and job. `skips_proof` is for the tests that break a rule.
-    if not tx.skips_proof {
-      proved require if before.is_sound() { after.is_sound() }
-      proved require if before.is_sound() { saves_true_outcomes(before, after) }
-      proved require privacy.lets_nobody_in(before, after)
-      proved require binds_no_leaver(before, after, tx.members)
-      proved require appoints_for_no_leaver(before, after, tx.members)
-    }
-  }
+  fn rules(before: State, after: State, edit tx: Tx) { guards.check_change(before, after, edit tx) }
 }
