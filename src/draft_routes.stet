@@ -72,9 +72,7 @@ fn set_board(
     http.json_of(200, ranking)
   })
 
-  if response.is_repeat {
-    repeats.require_current(response, board_for(database.state(), caller.id, league_id))
-  }
-
-  response
+  repeats.checked(response, (state, stored) => {
+    repeats.require_current(stored, board_for(state, caller.id, league_id))
+  })
 }

@@ -52,13 +52,7 @@ fn release(caller: SignedIn<Text>, request: Request, league_id: Str, player: Pla
     http.json_of(200, league_routes.team_view(league, team))
   })
 
-  if response.is_repeat { require_manager(caller.id, league_id) }
-  response
-}
-
-// A request that repeats an idempotency key skips its change, and so the test of its caller there.
-fn require_manager(member_id: Str, league_id: Str) {
-  _ = access.seat(database.state(), member_id, league_id).own_team()
+  repeats.checked(response, (state, _) => _ = access.seat(state, caller.id, league_id).own_team())
 }
 
 pub data BidList is Json { bids: Bids }
@@ -90,10 +84,8 @@ fn set_bids(
     http.json_of(200, sent)
   })
 
-  if response.is_repeat {
+  repeats.checked(response, (state, stored) => {
     // allow(mass-assignment): the stored list is only compared.
-    repeats.require_current(response, bids_for(database.state(), caller.id, league_id))
-  }
-
-  response
+    repeats.require_current(stored, bids_for(state, caller.id, league_id))
+  })
 }

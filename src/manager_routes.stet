@@ -58,12 +58,10 @@ fn accept(caller: SignedIn<Text>, request: Request, invitation: Invitation) -> R
     http.json_of(200, Joined { league_id, team })
   })
 
-  if response.is_repeat {
-    joined = repeats.first_reply<Joined>(response)
-    access.seat(database.state(), caller.id, joined.league_id).require_manages(joined.team)
-  }
-
-  response
+  repeats.checked(response, (state, stored) => {
+    joined = repeats.first_reply<Joined>(stored)
+    access.seat(state, caller.id, joined.league_id).require_manages(joined.team)
+  })
 }
 
 // This also withdraws an invitation.

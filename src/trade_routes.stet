@@ -90,11 +90,9 @@ fn propose(
     Created(view(id, trade)).respond()
   })
 
-  if response.is_repeat {
-    require_visible(caller.id, league_id, repeats.first_reply<TradeView>(response).id)
-  }
-
-  response
+  repeats.checked(response, (state, stored) => {
+    _ = trade_for(state, caller.id, league_id, repeats.first_reply<TradeView>(stored).id)
+  })
 }
 
 pub data Wanted is http.Query { status: Status? = none, from: Text = "" }
@@ -156,8 +154,7 @@ fn accept(caller: SignedIn<Text>, request: Request, league_id: Str, trade_id: St
     http.json_of(200, view(trade_id, trade))
   })
 
-  if response.is_repeat { require_visible(caller.id, league_id, trade_id) }
-  response
+  repeats.checked(response, (state, _) => _ = trade_for(state, caller.id, league_id, trade_id))
 }
 
 fn call_off(caller: SignedIn<Text>, request: Request, league_id: Str, trade_id: Str) -> Response {
@@ -170,12 +167,5 @@ fn call_off(caller: SignedIn<Text>, request: Request, league_id: Str, trade_id: 
     http.json_of(200, view(trade_id, trade))
   })
 
-  if response.is_repeat { require_visible(caller.id, league_id, trade_id) }
-  response
-}
-
-// A request that repeats an idempotency key skips its change, and gets the stored response. That
-// has the trade's terms, which the caller may have lost the right to see.
-fn require_visible(viewer_id: Str, league_id: Str, trade_id: Str) {
-  _ = trade_for(database.state(), viewer_id, league_id, trade_id)
+  repeats.checked(response, (state, _) => _ = trade_for(state, caller.id, league_id, trade_id))
 }
