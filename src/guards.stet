@@ -22,7 +22,7 @@ import ./players { PlayerId }
 import ./privacy
 import ./releases
 import ./seasons { Report }
-import ./state { PastBidsKey, State }
+import ./state { PastBidsKey, State, TradeKey }
 import ./trades { Deal, Trade }
 
 pub fn check_change(before: State, after: State, edit tx: Tx) {

@@ -12,7 +12,7 @@ import ./league_routes { LeagueView, TeamView }
 import ./picks { TeamId }
 import ./season_routes { PastBids }
 import ./seasons { Report }
-import ./state { PastBidsKey, State }
+import ./state { PastBidsKey, State, TradeKey }
 import ./trade_routes { TradeView, Trades, Wanted }
 import ./trades { Trade }
 
@@ -169,7 +169,7 @@ spec fn is_shut_out(league: League, member_id: Str, offer: Trade) -> Bool {
 // A new offer shuts out all who don't manage one of its teams, and whoever is shut out stays so.
 // guards.stet proves this of every change.
 pub spec fn lets_nobody_in(before: State, after: State) -> Bool {
-  every key: (Text, Text), member_id: Text {
+  every key: TradeKey, member_id: Text {
     if after.trades.row(key) is some(offer)
         and before.leagues.row(key.0) is some(earlier)
         and after.leagues.row(key.0) is some(later) {

@@ -34,13 +34,15 @@ pub LeagueIndexes is store.Indexes<Text, League> {
   }
 }
 
+pub type TradeKey = (Text, Text)  // a league's id and a trade's
+
 pub data TradeIndexes {
   proposer: store.Index<(Text, Int, Int)>,  // by league, season and team
   unfinished: store.Index<Text>,            // Those that are open or were called off, by league.
 }
 
-pub TradeIndexes is store.Indexes<(Text, Text), Trade> {
-  fn add_keys(edit self, key: (Text, Text), trade: Trade) {
+pub TradeIndexes is store.Indexes<TradeKey, Trade> {
+  fn add_keys(edit self, key: TradeKey, trade: Trade) {
     @proposer.add((key.0, trade.season, trade.proposed_by))
     if trade.status is not :completed { @unfinished.add(key.0) }
   }
@@ -65,12 +67,12 @@ pub PastBidsIndexes is store.Indexes<PastBidsKey, List<OpenedBid>> {
 // Every key begins with a league's id.
 pub type State {
   pub leagues: store.Table<Text, League, store.InMemory, LeagueIndexes> = store.Table(),
-  pub trades: store.Table<(Text, Text), Trade, store.InMemory, TradeIndexes> = store.Table(),
+  pub trades: store.Table<TradeKey, Trade, store.InMemory, TradeIndexes> = store.Table(),
   pub boards: store.Table<(Text, TeamId), Board> = store.Table(),  // for the coming draft
   pub bids: store.Table<(Text, TeamId), Bids> = store.Table(),     // for the coming auction
   pub past_bids: store.Table<PastBidsKey, List<OpenedBid>, store.InMemory, PastBidsIndexes> =
     store.Table(),
-  pub seasons: store.Table<(Text, Int), Report> = store.Table(),
+  pub seasons: store.Table<(Text, Int), Report> = store.Table(),  // by season
   pub closed: store.Table<Text, Moment, store.InMemory, ClosedIndexes> = store.Table(),
 }
 
@@ -90,7 +92,7 @@ pub fn State.vacate(edit self, league_id: Str, team: TeamId) {
   @bids.remove((league_id, team))
   spec earlier = @trades
   for key in @trades.all_with_key(it => it.unfinished, league_id).keys() {
-    invariant every other: (Text, Text) {
+    invariant every other: TradeKey {
       other.0 == league_id or identical(@trades.row(other), earlier.row(other))
     }
 

@@ -2,8 +2,10 @@
 import error
 import json { Json }
 import server/http { Created, Reply, Request, Response, SignedIn }
+import server/members { Members }
 import server/verbs { Verbs }
 import ./access { Seat }
+import ./league { League }
 import ./picks { TeamId }
 import ./privacy
 import ./protections { ProtectedPick }
@@ -141,20 +143,22 @@ fn accept(caller: SignedIn<Text>, request: Request, league_id: Str, trade_id: St
     seat = access.seat(state, tx.user_id, league_id)
     var trade = seat.trade(state, trade_id), league = seat.league
     team = seat.own_team()
-    explained(() => {
-      if trade.status is :open and not access.have_all_stayed(league, trade, tx.members) {
-        fail BadAnswer.closed(:called_off)
-      }
-
-      trade.accept(team, edit league)
-    })
-
+    explained(() => check_not_abandoned(trade, league, tx.members))
+    explained(() => trade.accept(team, edit league))
     if trade.status is :completed { state.leagues.put(league_id, league) }
     state.trades.put((league_id, trade_id), trade)
     http.json_of(200, view(trade_id, trade))
   })
 
   repeats.checked(response, (state, _) => _ = trade_for(state, caller.id, league_id, trade_id))
+}
+
+// An offer ends as soon as one of its managers deletes their account, but it's saved as open until
+// their clean-up calls it off. Meanwhile it gets the same refusal as it will afterward.
+fn check_not_abandoned(trade: Trade, league: League, people: Members) {
+  if trade.status is :open and not access.have_all_stayed(league, trade, people) {
+    fail BadAnswer.closed(:called_off)
+  }
 }
 
 fn call_off(caller: SignedIn<Text>, request: Request, league_id: Str, trade_id: Str) -> Response {

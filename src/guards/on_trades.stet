@@ -103,7 +103,7 @@ fn follows_deal(was: League, now: League, deal: Deal) -> Bool {
 }
 
 // Two offers may have the same terms, and one set of moves can't count for both.
-fn completes_no_other(before: State, after: State, key: (Text, Text)) -> Bool {
+fn completes_no_other(before: State, after: State, key: TradeKey) -> Bool {
   after.trades.all_changes(before.trades, (other, _, now) => {
     other == key or other.0 != key.0 or now?.status != :completed
   })
@@ -112,7 +112,7 @@ fn completes_no_other(before: State, after: State, key: (Text, Text)) -> Bool {
 // A trade is proposed, accepted or completed only while each of its teams has the manager that it
 // had when the offer was made, and they still have an account.
 spec fn binds_no_leaver(before: State, after: State, people: Members) -> Bool {
-  every key: (Text, Text), team: TeamId {
+  every key: TradeKey, team: TeamId {
     if after.trades.row(key) is some(trade)
         and not identical(before.trades.row(key), after.trades.row(key))
         and trade.status is not :called_off
