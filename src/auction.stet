@@ -248,7 +248,7 @@ proof fn is_noted_truly(
   require every team, sent in bids, bid in sent {
     if bid.player == agent.id {
       outcomes.get((team, bid)) == outcome_of(now, team, bid, best?.team)
-        and (if has_room(now, team, bid) {
+        and (if can_honor(now, team, bid) {
           best is some(it) and not it.is_beaten_by(now, team, bid)
         })
     }
@@ -373,7 +373,7 @@ fn sign(edit league: League, team: TeamId, player: Player) {
 
 // The team would stay within `max_players` and the hard cap, and pays the minimum if it would be
 // over the soft cap.
-spec fn has_room(rosters: Rosters, team: TeamId, bid: Bid) -> Bool {
+spec fn can_honor(rosters: Rosters, team: TeamId, bid: Bid) -> Bool {
   after = cost(rosters.on(team), rosters.dead_on(team)) + bid.salary
   rosters.on(team).size + 1 <= rosters.rules.max_players
     and after <= rosters.rules.hard_cap
@@ -390,7 +390,7 @@ spec fn Contender.is_in_running(
     and rosters.by_team.has(@team)
     and bids.get(@team) is some(listed)
     and listed.has(@bid)
-    and has_room(rosters, @team, @bid)
+    and can_honor(rosters, @team, @bid)
     and @payroll == cost(rosters.on(@team), rosters.dead_on(@team))
 }
 
@@ -404,7 +404,7 @@ spec fn Contender.is_beaten_by(self, rosters: Rosters, team: TeamId, bid: Bid) -
 fn best_bid(rosters: Rosters, bids: Map<TeamId, Bids>, id: PlayerId) -> Contender? {
   claim if result is some(best) { best.is_in_running(rosters, bids, id) }
   claim every team, listed in bids, bid in listed {
-    if bid.player == id and has_room(rosters, team, bid) {
+    if bid.player == id and can_honor(rosters, team, bid) {
       result is some(best) and not best.is_beaten_by(rosters, team, bid)
     }
   }
@@ -415,7 +415,7 @@ fn best_bid(rosters: Rosters, bids: Map<TeamId, Bids>, id: PlayerId) -> Contende
     invariant every other, its in bids, bid in its {
       _rest.has(other)
         or bid.player != id
-        or not has_room(rosters, other, bid)
+        or not can_honor(rosters, other, bid)
         or contenders.any(it => it.team == other and it.bid == bid)
     }
 
@@ -428,7 +428,7 @@ fn best_bid(rosters: Rosters, bids: Map<TeamId, Bids>, id: PlayerId) -> Contende
 
 // The first thing that keeps a team from honoring a bid, or none if it can.
 fn obstacle(rosters: Rosters, team: TeamId, bid: Bid) -> Outcome? {
-  claim (result is none) == has_room(rosters, team, bid)
+  claim (result is none) == can_honor(rosters, team, bid)
   claim (result else :outbid) == reason(rosters.rules, rosters.on(team), rosters.dead_on(team), bid)
 
   payroll = rosters.payroll_of(team) + bid.salary

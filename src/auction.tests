@@ -30,9 +30,9 @@ fn reason_to_lose(wish: Wish, size: Int, payroll: Int, soft_cap: Int, hard_cap: 
   }
 }
 
-// The ticket's auction, as an auctioneer would call it: down from the best terms, until a team that
-// offered them can pay. Returns each signing's player, team, millions and seasons, and each
-// bid's outcome, by team and player.
+// The auction, as an auctioneer would call it: down from the best terms, until a team that offered
+// them can pay. Returns each signing's player, team, millions and seasons, and each bid's outcome,
+// by team and player.
 fn model(
   sides: [Side],
   ratings: [Few],

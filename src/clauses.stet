@@ -1,14 +1,14 @@
 // Conditions as managers read and write them, with seasons by number.
 import json { Json }
-import ./conditions { Condition, Lead, Outcome, Position, Span, horizon, max_teams, unconditional }
+import ./conditions { Condition, Lead, Landings, Position, Span, horizon, max_teams, unconditional }
 
 // The pick's original team lands from `first` to `last` in this season's draft.
 pub data Clause is Json { season: Int, first: Position = 1, last: Position = max_teams }
 
-pub spec fn all_hold(clauses: [Clause], pick_season: Int, outcome: Outcome) -> Bool {
+pub spec fn all_hold(clauses: [Clause], pick_season: Int, landings: Landings) -> Bool {
   every clause in clauses {
     0 <= pick_season - clause.season < horizon
-      and clause.first <= outcome[pick_season - clause.season] <= clause.last
+      and clause.first <= landings[pick_season - clause.season] <= clause.last
   }
 }
 
@@ -20,17 +20,17 @@ pub fn to_condition(clauses: [Clause], pick_season: Int, team_count: Position) -
     }
   }
 
-  claim every outcome: Outcome {
-    (result is some(when) and when.holds(outcome))
-      == (unconditional(team_count).holds(outcome) and all_hold(clauses, pick_season, outcome))
+  claim every landings: Landings {
+    (result is some(when) and when.holds(landings))
+      == (unconditional(team_count).holds(landings) and all_hold(clauses, pick_season, landings))
   }
 
   var when = unconditional(team_count)
   for at, clause in clauses {
-    invariant every outcome: Outcome {
-      when.holds(outcome)
-        == (unconditional(team_count).holds(outcome)
-          and all_hold(clauses[..at], pick_season, outcome))
+    invariant every landings: Landings {
+      when.holds(landings)
+        == (unconditional(team_count).holds(landings)
+          and all_hold(clauses[..at], pick_season, landings))
     }
 
     lead = try Lead.of(pick_season - clause.season)
@@ -45,9 +45,9 @@ pub fn to_condition(clauses: [Clause], pick_season: Int, team_count: Position) -
 
 // The clauses of a condition on a pick in `pick_season`, earliest first. All have to come true.
 pub fn of_condition(when: Condition, pick_season: Int, team_count: Position) -> List<Clause> {
-  claim every outcome: Outcome {
-    if unconditional(team_count).holds(outcome) {
-      all_hold(result, pick_season, outcome) == when.holds(outcome)
+  claim every landings: Landings {
+    if unconditional(team_count).holds(landings) {
+      all_hold(result, pick_season, landings) == when.holds(landings)
     }
   }
 

@@ -16,7 +16,7 @@ pub type Position = Int where 1 <= it <= max_teams
 pub type Lead = Int where 0 <= it < horizon
 
 // One way that things can turn out: where the team lands in each draft, by Lead.
-pub type Outcome = [Position; horizon]
+pub type Landings = [Position; horizon]
 
 pub data Span { first: Position, last: Position } where first <= last
 
@@ -25,8 +25,8 @@ pub fn Span.has(self, position: Position) -> Bool { @first <= position <= @last 
 pub data Condition { spans: [Span; horizon] }  // by Lead
 
 // What a condition means. The claims here and in picks.stet are all in these terms.
-pub spec fn Condition.holds(self, outcome: Outcome) -> Bool {
-  every lead in 0..horizon { @spans[lead].first <= outcome[lead] <= @spans[lead].last }
+pub spec fn Condition.holds(self, landings: Landings) -> Bool {
+  every lead in 0..horizon { @spans[lead].first <= landings[lead] <= @spans[lead].last }
 }
 
 // It doesn't matter where the team lands in that draft.
@@ -37,8 +37,8 @@ pub spec fn Condition.ignores(self, lead: Lead, team_count: Position) -> Bool {
 // No condition at all, in a league of this many teams.
 pub fn unconditional(team_count: Position) -> Condition {
   claim every lead: Lead { result.ignores(lead, team_count) }
-  claim every outcome: Outcome {
-    result.holds(outcome) == every lead in 0..horizon { outcome[lead] <= team_count }
+  claim every landings: Landings {
+    result.holds(landings) == every lead in 0..horizon { landings[lead] <= team_count }
   }
 
   Condition { spans: [Span { first: 1, last: team_count }; horizon] }
@@ -55,7 +55,7 @@ pub fn Condition.overlaps(self, other: Condition) -> Bool {
   claim if result {
     @holds(@first_shared(other)) and other.holds(@first_shared(other))
   } else {
-    every outcome: Outcome { not (@holds(outcome) and other.holds(outcome)) }
+    every landings: Landings { not (@holds(landings) and other.holds(landings)) }
   }
 
   for lead in 0..horizon {
@@ -66,14 +66,14 @@ pub fn Condition.overlaps(self, other: Condition) -> Bool {
   true
 }
 
-// If two conditions overlap, this is an outcome in which both come true.
-pub spec fn Condition.first_shared(self, other: Condition) -> Outcome {
-  var outcome: Outcome = [1; horizon]
+// If two conditions overlap, both come true with these landings.
+pub spec fn Condition.first_shared(self, other: Condition) -> Landings {
+  var landings: Landings = [1; horizon]
   for lead in 0..horizon {
-    outcome[lead] = max(@spans[lead].first, other.spans[lead].first)
+    landings[lead] = max(@spans[lead].first, other.spans[lead].first)
   }
 
-  outcome
+  landings
 }
 
 // "This, unless that", as conditions of which at most one comes true.
@@ -83,8 +83,9 @@ pub fn Condition.without(self, other: Condition) -> List<Condition> {
     if @spans[lead] == other.spans[lead] { piece.spans[lead] == @spans[lead] }
   }
 
-  claim every outcome: Outcome {
-    result.count(piece => piece.holds(outcome)) == Int(@holds(outcome) and not other.holds(outcome))
+  claim every landings: Landings {
+    result.count(piece => piece.holds(landings))
+      == Int(@holds(landings) and not other.holds(landings))
   }
 
   if not @overlaps(other) { return [self] }
@@ -108,14 +109,15 @@ pub fn Condition.without(self, other: Condition) -> List<Condition> {
       }
     }
 
-    invariant every outcome: Outcome {
-      pieces.count(piece => piece.holds(outcome)) + Int(rest.holds(outcome)) == Int(@holds(outcome))
+    invariant every landings: Landings {
+      pieces.count(piece => piece.holds(landings)) + Int(rest.holds(landings))
+        == Int(@holds(landings))
     }
 
     // Nothing that's inside `other` is sliced off, so the `rest` that's dropped is just the
     // overlap.
-    invariant every outcome: Outcome {
-      if @holds(outcome) and other.holds(outcome) { rest.holds(outcome) }
+    invariant every landings: Landings {
+      if @holds(landings) and other.holds(landings) { rest.holds(landings) }
     }
 
     (span, hole) = (rest.spans[lead], other.spans[lead])
@@ -143,8 +145,8 @@ pub fn Condition.joined(self, other: Condition) -> Condition? {
   }
 
   claim if result is some(both) {
-    every outcome: Outcome {
-      Int(both.holds(outcome)) == Int(@holds(outcome)) + Int(other.holds(outcome))
+    every landings: Landings {
+      Int(both.holds(landings)) == Int(@holds(landings)) + Int(other.holds(landings))
     }
   }
 

@@ -1,7 +1,7 @@
 // Draws the draft order, and has each slot's owner choose a newcomer.
 import json { Json }
 import random { Rng }
-import ./conditions { Lead, Outcome, Position, horizon, max_teams }
+import ./conditions { Lead, Landings, Position, horizon, max_teams }
 import ./league { PickId, Round, all_settled, all_whole, rounds }
 import ./picks { Pick, TeamId }
 import ./players { Player, PlayerId, by_worth, copies, min_salary }
@@ -35,9 +35,9 @@ pub data Slot is Json { pick: PickId, position: Position, owner: TeamId }
 // earlier drafts.
 pub spec fn Slot.has_one_owner(self, picks: Map<PickId, Pick>) -> Bool {
   picks.get(@pick) is some(pick)
-    and (every outcome: Outcome, team: TeamId {
-      if pick.can_happen(outcome) and outcome[0] == @position {
-        pick.goes_to(team, outcome) == (team == @owner)
+    and (every landings: Landings, team: TeamId {
+      if pick.can_happen(landings) and landings[0] == @position {
+        pick.goes_to(team, landings) == (team == @owner)
       }
     })
 }

@@ -1,7 +1,7 @@
 // What a team owns and owes in picks.
 import json { Json }
 import ./clauses { Clause }
-import ./conditions { Outcome }
+import ./conditions { Landings }
 import ./league { League, PickId }
 import ./picks { Share, TeamId }
 
@@ -9,17 +9,17 @@ import ./picks { Share, TeamId }
 pub data Holding is Json { pick: PickId, owner: TeamId, when: List<Clause>, in_words: Text }
 
 // How many of the entries say that this pick goes to this team, if the drafts turn out so.
-pub spec fn times_listed(entries: [Holding], id: PickId, team: TeamId, outcome: Outcome) -> Int {
+pub spec fn times_listed(entries: [Holding], id: PickId, team: TeamId, landings: Landings) -> Int {
   entries.count(entry => {
-    entry.pick == id and entry.owner == team and clauses.all_hold(entry.when, id.season, outcome)
+    entry.pick == id and entry.owner == team and clauses.all_hold(entry.when, id.season, landings)
   })
 }
 
 pub fn holding(league: League, pick: PickId, share: Share) -> Holding {
   claim result.pick == pick and result.owner == share.owner
-  claim every outcome: Outcome {
-    if league.can_happen(outcome) {
-      clauses.all_hold(result.when, pick.season, outcome) == share.when.holds(outcome)
+  claim every landings: Landings {
+    if league.can_happen(landings) {
+      clauses.all_hold(result.when, pick.season, landings) == share.when.holds(landings)
     }
   }
 
@@ -34,9 +34,9 @@ pub fn owned_by(league: League, team: TeamId) -> List<Holding> {
 
   // However the drafts turn out, a pick that the team gets is listed once, and no other is.
   claim if league.has_whole_picks() {
-    every id, pick in league.picks, outcome: Outcome {
-      if league.can_happen(outcome) {
-        times_listed(result, id, team, outcome) == Int(pick.goes_to(team, outcome))
+    every id, pick in league.picks, landings: Landings {
+      if league.can_happen(landings) {
+        times_listed(result, id, team, landings) == Int(pick.goes_to(team, landings))
       }
     }
   }
@@ -52,9 +52,9 @@ pub fn owed_by(league: League, team: TeamId) -> List<Holding> {
 
   // However the drafts turn out, a pick that the team loses is listed once, with who gets it.
   claim if league.has_whole_picks() {
-    every id, pick in league.picks, other: TeamId, outcome: Outcome {
-      if id.team == team and other != team and league.can_happen(outcome) {
-        times_listed(result, id, other, outcome) == Int(pick.goes_to(other, outcome))
+    every id, pick in league.picks, other: TeamId, landings: Landings {
+      if id.team == team and other != team and league.can_happen(landings) {
+        times_listed(result, id, other, landings) == Int(pick.goes_to(other, landings))
       }
     }
   }
@@ -62,8 +62,8 @@ pub fn owed_by(league: League, team: TeamId) -> List<Holding> {
   select(league, (pick, owner) => pick.team == team and owner != team)
 }
 
-spec fn times_due(shares: [Share], team: TeamId, outcome: Outcome) -> Int {
-  shares.count(share => share.owner == team and share.when.holds(outcome))
+spec fn times_due(shares: [Share], team: TeamId, landings: Landings) -> Int {
+  shares.count(share => share.owner == team and share.when.holds(landings))
 }
 
 fn select(league: League, is_wanted: fn(PickId, TeamId) -> Bool) -> List<Holding> {
@@ -71,28 +71,28 @@ fn select(league: League, is_wanted: fn(PickId, TeamId) -> Bool) -> List<Holding
     is_wanted(entry.pick, entry.owner) and league.picks.has(entry.pick)
   }
 
-  claim every id, pick in league.picks, team: TeamId, outcome: Outcome {
-    if is_wanted(id, team) and league.can_happen(outcome) {
-      times_listed(result, id, team, outcome) == times_due(pick.shares, team, outcome)
+  claim every id, pick in league.picks, team: TeamId, landings: Landings {
+    if is_wanted(id, team) and league.can_happen(landings) {
+      times_listed(result, id, team, landings) == times_due(pick.shares, team, landings)
     }
   }
 
   var found = List<Holding>()
   for id, pick in league.picks {
-    invariant every other, its in league.picks, team: TeamId, outcome: Outcome {
-      if is_wanted(other, team) and league.can_happen(outcome) {
-        times_listed(found, other, team, outcome)
-          == if _rest.has(other) { 0 } else { times_due(its.shares, team, outcome) }
+    invariant every other, its in league.picks, team: TeamId, landings: Landings {
+      if is_wanted(other, team) and league.can_happen(landings) {
+        times_listed(found, other, team, landings)
+          == if _rest.has(other) { 0 } else { times_due(its.shares, team, landings) }
       }
     }
 
     spec earlier = found
     for at, share in pick.shares {
-      invariant every other: PickId, team: TeamId, outcome: Outcome {
-        if is_wanted(other, team) and league.can_happen(outcome) {
-          times_listed(found, other, team, outcome)
-            == times_listed(earlier, other, team, outcome)
-              + if other == id { times_due(pick.shares[..at], team, outcome) } else { 0 }
+      invariant every other: PickId, team: TeamId, landings: Landings {
+        if is_wanted(other, team) and league.can_happen(landings) {
+          times_listed(found, other, team, landings)
+            == times_listed(earlier, other, team, landings)
+              + if other == id { times_due(pick.shares[..at], team, landings) } else { 0 }
         }
       }
 

@@ -1,7 +1,7 @@
 // A league as it stands between two seasons. It's saved as one row, so it changes all at once.
 import json { Json }
 import random { Rng }
-import ./conditions { Lead, Outcome, Position, horizon, max_teams }
+import ./conditions { Lead, Landings, Position, horizon, max_teams }
 import ./names
 import ./picks { Pick, TeamId }
 import ./players { Newcomers, Player, PlayerId, copies }
@@ -86,10 +86,10 @@ pub fn League.new(
 fn starting_roster(rules: Rules, edit newcomers: Newcomers, edit rng: Rng) -> List<Player> {
   claim rules.allow(result, []) and newcomers.gave_all(old newcomers, result)
 
-  var invited = List<Player>()
-  for rating in starting_ratings { invited.push(newcomers.veteran(edit rng, rating)) }
+  var hopefuls = List<Player>()
+  for rating in starting_ratings { hopefuls.push(newcomers.veteran(edit rng, rating)) }
 
-  rules.hold_camp(players.by_worth(invited), [], edit newcomers, edit rng)
+  rules.hold_camp(players.by_worth(hopefuls), [], edit newcomers, edit rng)
 }
 
 // There are a few to spare, so that even the last slot has a choice.
@@ -110,8 +110,8 @@ pub spec fn all_whole(picks: Map<PickId, Pick>, team_count: Int) -> Bool {
   every _, pick in picks { pick.is_whole() and pick.team_count == team_count }
 }
 
-pub spec fn League.can_happen(self, outcome: Outcome) -> Bool {
-  every lead in 0..horizon { outcome[lead] <= @teams.size }
+pub spec fn League.can_happen(self, landings: Landings) -> Bool {
+  every lead in 0..horizon { landings[lead] <= @teams.size }
 }
 
 // Wherever each team lands, each of the league's picks has exactly one owner.
@@ -191,7 +191,9 @@ pub spec fn is_new(pick: Pick, team: TeamId, team_count: Position) -> Bool {
   pick.is_whole()
     and pick.team_count == team_count
     and (every lead: Lead { pick.ignores(lead) })
-    and (every outcome: Outcome { not pick.can_happen(outcome) or pick.goes_to(team, outcome) })
+    and (every landings: Landings {
+      not pick.can_happen(landings) or pick.goes_to(team, landings)
+    })
 }
 
 // Gives each team its own picks in one season's draft.

@@ -1,7 +1,7 @@
 // The picks' half of a trade.
 import json { Json }
 import ./clauses { Clause }
-import ./conditions { Condition, Lead, Outcome, horizon }
+import ./conditions { Condition, Lead, Landings, horizon }
 import ./league { PickId }
 import ./picks { Pick, TeamId }
 
@@ -11,6 +11,10 @@ pub const max_shares = 100
 // A trade's later moves may join what its earlier ones cut, so there's more room partway through.
 // It needs a limit too, since each move can multiply the shares, and other writers wait.
 const max_shares_partway = 2 * max_shares
+
+// A promise cuts each share into ten at most, and adds one. So one promise leaves a pick that had
+// this many shares with at most 91, which is within `max_shares`. With one more, it could be 101.
+pub const few_shares = 9
 
 pub type Clauses = List<Clause> where it.size <= horizon
 
@@ -28,15 +32,15 @@ pub type BadPickMove =
   | promised_twice(PickId)
   | too_many_shares(PickId)
 
-pub spec fn PickMove.applies(self, outcome: Outcome) -> Bool {
-  clauses.all_hold(@when, @pick.season, outcome)
+pub spec fn PickMove.applies(self, landings: Landings) -> Bool {
+  clauses.all_hold(@when, @pick.season, landings)
 }
 
 // The pick can be traded, and the clauses are about drafts to come and could all come true.
 pub spec fn PickMove.makes_sense(self, picks: Map<PickId, Pick>, season: Int) -> Bool {
   picks.get(@pick) is some(pick)
     and (every clause in @when { season <= clause.season <= @pick.season })
-    and (any outcome: Outcome { pick.can_happen(outcome) and @applies(outcome) })
+    and (any landings: Landings { pick.can_happen(landings) and @applies(landings) })
 }
 
 pub fn PickMove.as_promise(self, picks: Map<PickId, Pick>, season: Int) -> Promise {
@@ -47,9 +51,9 @@ pub fn PickMove.as_promise(self, picks: Map<PickId, Pick>, season: Int) -> Promi
 
   claim if succeeds {
     picks.get(@pick) is some(pick)
-      and (every outcome: Outcome {
-        result.when.holds(outcome)
-          == (pick.can_happen(outcome) and clauses.all_hold(@when, @pick.season, outcome))
+      and (every landings: Landings {
+        result.when.holds(landings)
+          == (pick.can_happen(landings) and clauses.all_hold(@when, @pick.season, landings))
       })
   }
 
@@ -77,25 +81,25 @@ pub spec fn is_backed(promise: Promise, picks: Map<PickId, Pick>) -> Bool {
   picks.get(promise.pick) is some(pick) and pick.is_only_for(promise.from, promise.when)
 }
 
-pub spec fn applies(promise: Promise, id: PickId, outcome: Outcome) -> Bool {
-  promise.pick == id and promise.when.holds(outcome)
+pub spec fn applies(promise: Promise, id: PickId, landings: Landings) -> Bool {
+  promise.pick == id and promise.when.holds(landings)
 }
 
 pub spec fn are_exclusive(promises: [Promise]) -> Bool {
-  every later in 0..promises.size, earlier in 0..later, outcome: Outcome {
-    not (promises[later].when.holds(outcome)
-      and applies(promises[earlier], promises[later].pick, outcome))
+  every later in 0..promises.size, earlier in 0..later, landings: Landings {
+    not (promises[later].when.holds(landings)
+      and applies(promises[earlier], promises[later].pick, landings))
   }
 }
 
 // `after` goes where one of the promises says, or if none applies, where `before` did.
 pub spec fn are_kept(promises: [Promise], id: PickId, before: Pick, after: Pick) -> Bool {
-  every outcome: Outcome, team: TeamId {
-    after.goes_to(team, outcome)
-      == if promises.any(promise => applies(promise, id, outcome)) {
-        promises.any(promise => applies(promise, id, outcome) and promise.to == team)
+  every landings: Landings, team: TeamId {
+    after.goes_to(team, landings)
+      == if promises.any(promise => applies(promise, id, landings)) {
+        promises.any(promise => applies(promise, id, landings) and promise.to == team)
       } else {
-        before.goes_to(team, outcome)
+        before.goes_to(team, landings)
       }
   }
 }
@@ -110,12 +114,11 @@ pub spec fn adds_no_draft(promises: [Promise], id: PickId, before: Pick, after: 
   }
 }
 
-// A promise cuts each share into ten at most, and adds one. So a pick that's in nine shares or
-// fewer has room for any one promise.
-pub spec fn has_room(promises: [Promise], id: PickId, pick: Pick) -> Bool {
+// The promises can't take this pick over `max_shares`.
+pub spec fn is_clear_of_share_limit(promises: [Promise], id: PickId, pick: Pick) -> Bool {
   every at, promise in promises {
     if promise.pick == id {
-      pick.shares.size <= 9 and (every earlier in 0..at { promises[earlier].pick != id })
+      pick.shares.size <= few_shares and (every earlier in 0..at { promises[earlier].pick != id })
     }
   }
 }
@@ -125,7 +128,7 @@ pub fn picks_after(before: Map<PickId, Pick>, promises: [Promise]) -> Map<PickId
   claim if are_exclusive(promises) and promises.all(promise => is_backed(promise, before)) {
     succeeds
       or (fails BadPickMove.too_many_shares(_)
-        and (any id, pick in before { not has_room(promises, id, pick) }))
+        and (any id, pick in before { not is_clear_of_share_limit(promises, id, pick) }))
   }
 
   claim if succeeds {
@@ -181,7 +184,8 @@ fn pick_after(id: PickId, before: Pick, promises: [Promise]) -> Pick {
     if promise.pick == id { before.is_only_for(promise.from, promise.when) }
   }
 
-  claim succeeds or (fails BadPickMove.too_many_shares(_) and not has_room(promises, id, before))
+  claim succeeds
+    or (fails BadPickMove.too_many_shares(_) and not is_clear_of_share_limit(promises, id, before))
   claim if succeeds { are_kept(promises, id, before, result) }
   claim if succeeds { adds_no_draft(promises, id, before, result) }
   claim if succeeds { result.team_count == before.team_count }

@@ -1,9 +1,9 @@
 // Who owns a draft pick, in each way that the drafts can turn out.
 //
-// A pick is cut into shares, each with a condition and an owner. In any outcome exactly one share
-// comes true, so a pick can't be promised twice and can't end up with nobody.
+// A pick is cut into shares, each with a condition and an owner. Wherever its team lands, exactly
+// one share comes true, so a pick can't be promised twice and can't end up with nobody.
 import server/store
-import ./conditions { Condition, Lead, Outcome, Position, Span, horizon, max_teams, unconditional }
+import ./conditions { Condition, Lead, Landings, Position, Span, horizon, max_teams, unconditional }
 
 pub type TeamId = Int where 1 <= it <= max_teams
 
@@ -17,33 +17,33 @@ pub type Pick { pub readonly team_count: Position, pub readonly shares: List<Sha
 pub Pick is store.Row
 pub Pick is Equal
 
-spec fn come_true(shares: [Share], outcome: Outcome) -> Int {
-  shares.count(share => share.when.holds(outcome))
+spec fn come_true(shares: [Share], landings: Landings) -> Int {
+  shares.count(share => share.when.holds(landings))
 }
 
-spec fn has_share(shares: [Share], team: TeamId, outcome: Outcome) -> Bool {
-  any share in shares { share.owner == team and share.when.holds(outcome) }
+spec fn has_share(shares: [Share], team: TeamId, landings: Landings) -> Bool {
+  any share in shares { share.owner == team and share.when.holds(landings) }
 }
 
-pub spec fn Pick.can_happen(self, outcome: Outcome) -> Bool {
-  every lead in 0..horizon { outcome[lead] <= @team_count }
+pub spec fn Pick.can_happen(self, landings: Landings) -> Bool {
+  every lead in 0..horizon { landings[lead] <= @team_count }
 }
 
 // Whatever happens, the pick has exactly one owner.
 pub spec fn Pick.is_whole(self) -> Bool {
-  every outcome: Outcome {
-    if @can_happen(outcome) { come_true(@shares, outcome) == 1 }
+  every landings: Landings {
+    if @can_happen(landings) { come_true(@shares, landings) == 1 }
   }
 }
 
-pub spec fn Pick.goes_to(self, team: TeamId, outcome: Outcome) -> Bool {
-  has_share(@shares, team, outcome)
+pub spec fn Pick.goes_to(self, team: TeamId, landings: Landings) -> Bool {
+  has_share(@shares, team, landings)
 }
 
 // Wherever `when` comes true, no other team has a right to the pick.
 pub spec fn Pick.is_only_for(self, team: TeamId, when: Condition) -> Bool {
-  every outcome: Outcome, other: TeamId {
-    if when.holds(outcome) and @goes_to(other, outcome) { other == team }
+  every landings: Landings, other: TeamId {
+    if when.holds(landings) and @goes_to(other, landings) { other == team }
   }
 }
 
@@ -57,8 +57,8 @@ pub spec fn Pick.ignores(self, lead: Lead) -> Bool { all_ignore(@shares, lead, @
 pub fn Pick.new(owner: TeamId, team_count: Position) -> Pick {
   claim every lead: Lead { result.ignores(lead) }
   claim result.is_whole() and result.team_count == team_count
-  claim every outcome: Outcome {
-    if result.can_happen(outcome) { result.goes_to(owner, outcome) }
+  claim every landings: Landings {
+    if result.can_happen(landings) { result.goes_to(owner, landings) }
   }
 
   Pick { team_count, shares: [Share { owner, when: unconditional(team_count) }] }
@@ -90,9 +90,9 @@ pub fn Pick.promise(edit self, from: TeamId, to: TeamId, when: Condition) {
   }
 
   claim @team_count == old @team_count
-  claim every outcome: Outcome, team: TeamId {
-    @goes_to(team, outcome)
-      == if when.holds(outcome) { team == to } else { (old self).goes_to(team, outcome) }
+  claim every landings: Landings, team: TeamId {
+    @goes_to(team, landings)
+      == if when.holds(landings) { team == to } else { (old self).goes_to(team, landings) }
   }
 
   var shares = List<Share>()
@@ -105,14 +105,14 @@ pub fn Pick.promise(edit self, from: TeamId, to: TeamId, when: Condition) {
       }
     }
 
-    invariant every outcome: Outcome {
-      come_true(shares, outcome)
-        == if when.holds(outcome) { 0 } else { come_true(@shares[..at], outcome) }
+    invariant every landings: Landings {
+      come_true(shares, landings)
+        == if when.holds(landings) { 0 } else { come_true(@shares[..at], landings) }
     }
 
-    invariant every outcome: Outcome, team: TeamId {
-      has_share(shares, team, outcome)
-        == (not when.holds(outcome) and has_share(@shares[..at], team, outcome))
+    invariant every landings: Landings, team: TeamId {
+      has_share(shares, team, landings)
+        == (not when.holds(landings) and has_share(@shares[..at], team, landings))
     }
 
     add_pieces(edit shares, share.owner, share.when.without(when))
@@ -131,25 +131,25 @@ pub fn Pick.settle(edit self, lead: Lead, position: Position) {
   }
 
   claim @team_count == old @team_count
-  claim every outcome: Outcome, team: TeamId {
-    if @can_happen(outcome) {
-      @goes_to(team, outcome) == (old self).goes_to(team, given(outcome, lead, position))
+  claim every landings: Landings, team: TeamId {
+    if @can_happen(landings) {
+      @goes_to(team, landings) == (old self).goes_to(team, given(landings, lead, position))
     }
   }
 
   anywhere = Span { first: 1, last: @team_count }
   var shares = List<Share>()
   for at, share in @shares {
-    invariant every outcome: Outcome {
-      if @can_happen(outcome) {
-        come_true(shares, outcome) == come_true(@shares[..at], given(outcome, lead, position))
+    invariant every landings: Landings {
+      if @can_happen(landings) {
+        come_true(shares, landings) == come_true(@shares[..at], given(landings, lead, position))
       }
     }
 
-    invariant every outcome: Outcome, team: TeamId {
-      if @can_happen(outcome) {
-        has_share(shares, team, outcome)
-          == has_share(@shares[..at], team, given(outcome, lead, position))
+    invariant every landings: Landings, team: TeamId {
+      if @can_happen(landings) {
+        has_share(shares, team, landings)
+          == has_share(@shares[..at], team, given(landings, lead, position))
       }
     }
 
@@ -161,8 +161,8 @@ pub fn Pick.settle(edit self, lead: Lead, position: Position) {
   @shares = shares
 }
 
-pub spec fn given(outcome: Outcome, lead: Lead, position: Position) -> Outcome {
-  var known = outcome
+pub spec fn given(landings: Landings, lead: Lead, position: Position) -> Landings {
+  var known = landings
   known[lead] = position
   known
 }
@@ -176,11 +176,11 @@ pub fn Pick.owner_at(self, position: Position) -> TeamId {
     }
   }
 
-  // With nothing left to settle, the outcome that it's read at is as good as any other.
+  // With nothing left to settle, the landings that it's read at are as good as any others.
   claim if @is_whole() and (every lead in 1..horizon { @ignores(lead) }) {
-    every outcome: Outcome, team: TeamId {
-      if @can_happen(outcome) and outcome[0] == position {
-        @goes_to(team, outcome) == (team == result)
+    every landings: Landings, team: TeamId {
+      if @can_happen(landings) and landings[0] == position {
+        @goes_to(team, landings) == (team == result)
       }
     }
   }
@@ -199,15 +199,15 @@ fn add_pieces(edit shares: List<Share>, owner: TeamId, pieces: [Condition]) {
     }
   }
 
-  claim every outcome: Outcome {
-    come_true(shares, outcome)
-      == come_true(old shares, outcome) + pieces.count(piece => piece.holds(outcome))
+  claim every landings: Landings {
+    come_true(shares, landings)
+      == come_true(old shares, landings) + pieces.count(piece => piece.holds(landings))
   }
 
-  claim every outcome: Outcome, team: TeamId {
-    has_share(shares, team, outcome)
-      == (has_share(old shares, team, outcome)
-        or (team == owner and pieces.count(piece => piece.holds(outcome)) > 0))
+  claim every landings: Landings, team: TeamId {
+    has_share(shares, team, landings)
+      == (has_share(old shares, team, landings)
+        or (team == owner and pieces.count(piece => piece.holds(landings)) > 0))
   }
 
   for piece in pieces { add_share(edit shares, Share { owner, when: piece }) }
@@ -222,13 +222,13 @@ fn add_share(edit shares: List<Share>, new: Share) {
     }
   }
 
-  claim every outcome: Outcome {
-    come_true(shares, outcome) == come_true(old shares, outcome) + Int(new.when.holds(outcome))
+  claim every landings: Landings {
+    come_true(shares, landings) == come_true(old shares, landings) + Int(new.when.holds(landings))
   }
 
-  claim every outcome: Outcome, team: TeamId {
-    has_share(shares, team, outcome)
-      == (has_share(old shares, team, outcome) or (team == new.owner and new.when.holds(outcome)))
+  claim every landings: Landings, team: TeamId {
+    has_share(shares, team, landings)
+      == (has_share(old shares, team, landings) or (team == new.owner and new.when.holds(landings)))
   }
 
   var when = new.when, at = 0

@@ -63,13 +63,13 @@ test "promises and settling match a table of every outcome" (
     var when = unconditional(3), covered = owners.keys()
     for lead, range in attempt.ranges {
       when = when.with_span(lead, Span { first: range.from, last: range.to })
-      covered.retain(outcome => range.from <= outcome[lead] <= range.to)
+      covered.retain(landings => range.from <= landings[lead] <= range.to)
     }
 
-    is_theirs = covered.all(outcome => owners.get(outcome) == attempt.from)
+    is_theirs = covered.all(landings => owners.get(landings) == attempt.from)
     expect pick.try_promise(attempt.from, attempt.to, when) == is_theirs
     if is_theirs {
-      for outcome in covered { owners[outcome] = attempt.to }
+      for landings in covered { owners[landings] = attempt.to }
     }
   }
 

@@ -2,7 +2,7 @@
 // case next year's". It stands for one plain move for each term.
 import json { Json }
 import ./clauses { Clause }
-import ./conditions { Outcome, Position, horizon, max_teams }
+import ./conditions { Landings, Position, horizon, max_teams }
 import ./league { PickId, Round }
 import ./pick_moves { BadPickMove, PickMove }
 import ./picks { TeamId }
@@ -18,11 +18,11 @@ pub type Terms = List<Term> where 1 <= it.size <= horizon
 // that's left out, the giver's own.
 pub data ProtectedPick is Json { from: TeamId, to: TeamId, team: TeamId? = none, terms: Terms }
 
-// In these, `outcome` is where the team lands in the draft of `season` and in those before it.
+// In these, `landings` is where the team lands in the draft of `season` and in those before it.
 spec fn Term.is_covered(self, season: Int) -> Bool { 0 <= season - @season < horizon }
 
-spec fn Term.is_kept(self, season: Int, outcome: Outcome) -> Bool {
-  @is_covered(season) and outcome[season - @season] <= @keep_top
+spec fn Term.is_kept(self, season: Int, landings: Landings) -> Bool {
+  @is_covered(season) and landings[season - @season] <= @keep_top
 }
 
 pub fn ProtectedPick.moves(self) -> List<PickMove> {
@@ -39,11 +39,11 @@ pub fn ProtectedPick.moves(self) -> List<PickMove> {
 
   // A term's move applies just if every term before it is kept, and it isn't.
   claim if succeeds {
-    every at, move in result, season: Int, outcome: Outcome {
+    every at, move in result, season: Int, landings: Landings {
       if @terms[..=at].all(term => term.is_covered(season)) {
-        clauses.all_hold(move.when, season, outcome)
-          == (@terms[..at].all(term => term.is_kept(season, outcome))
-            and not @terms[at].is_kept(season, outcome))
+        clauses.all_hold(move.when, season, landings)
+          == (@terms[..at].all(term => term.is_kept(season, landings))
+            and not @terms[at].is_kept(season, landings))
       }
     }
   }
@@ -77,10 +77,10 @@ pub fn ProtectedPick.moves(self) -> List<PickMove> {
 }
 
 // The giver never loses two picks, and the receiver goes without only if every one was kept.
-pub proof fn conveys_once(protected: ProtectedPick, season: Int, outcome: Outcome) {
+pub proof fn conveys_once(protected: ProtectedPick, season: Int, landings: Landings) {
   require protected.terms.all(term => term.is_covered(season))
   claim if protected.moves() returns moves {
-    moves.count(move => clauses.all_hold(move.when, season, outcome))
-      == Int(not protected.terms.all(term => term.is_kept(season, outcome)))
+    moves.count(move => clauses.all_hold(move.when, season, landings))
+      == Int(not protected.terms.all(term => term.is_kept(season, landings)))
   }
 }

@@ -157,11 +157,11 @@ pub fn Rules.carry_over(self, dead: [DeadMoney]) -> List<DeadMoney> {
 // Camp leaves this many places open, so that a team can take back more players than it sends.
 const open_places = 2
 
-// Makes a roster from everyone that a team has before a season. It keeps each of `invited` in turn,
-// if the rules leave room, and signs journeymen if that leaves too few.
+// Makes a roster from everyone that a team has before a season. It keeps each of `hopefuls` in
+// turn, if the rules leave room, and signs journeymen if that leaves too few.
 pub fn Rules.hold_camp(
   self,
-  invited: [Player],
+  hopefuls: [Player],
   dead: [DeadMoney],
   edit newcomers: Newcomers,
   edit rng: Rng,
@@ -170,13 +170,13 @@ pub fn Rules.hold_camp(
   claim @allow(result, dead)
   claim newcomers.next_id >= old newcomers.next_id
   claim every id: PlayerId {
-    copies(result, id) <= copies(invited, id) + Int(newcomers.gave(old newcomers, id))
+    copies(result, id) <= copies(hopefuls, id) + Int(newcomers.gave(old newcomers, id))
   }
 
   places = max(@min_players, @max_players - open_places)
   var roster = List<Player>()
-  for at, player in invited {
-    invariant every id: PlayerId { copies(roster, id) <= copies(invited[..at], id) }
+  for at, player in hopefuls {
+    invariant every id: PlayerId { copies(roster, id) <= copies(hopefuls[..at], id) }
     invariant roster.size <= places and @leaves_room_to_fill(roster, dead)
 
     still_needed = max(@min_players - roster.size - 1, 0)

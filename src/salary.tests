@@ -32,9 +32,9 @@ test "rules that no roster could meet can't be read" {
   expect json.try_decode<Rules>(`{"soft_cap":140000001}`) is none
 }
 
-fn ids_after_camp(invited: [Player], dead: [DeadMoney] = []) -> List<Int> {
+fn ids_after_camp(hopefuls: [Player], dead: [DeadMoney] = []) -> List<Int> {
   var rng = random.new(1), newcomers = Newcomers {}
-  tight.hold_camp(invited, dead, edit newcomers, edit rng).map(player => player.id)
+  tight.hold_camp(hopefuls, dead, edit newcomers, edit rng).map(player => player.id)
 }
 
 test "camp keeps the first players, and leaves two places open" {

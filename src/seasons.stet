@@ -1,9 +1,10 @@
 // Takes a league through one season: auction, games, lottery, draft, conditions, aging and camp.
 import json { Json }
 import random { Rng }
+import server/store
 import ./auction { OpenedBids, Signing, are_as_sent, tells_truth }
 import ./bidding { Bids }
-import ./conditions { Outcome, Position, horizon, max_teams }
+import ./conditions { Landings, Position, horizon, max_teams }
 import ./draft { Board, Selection, Slot, times_chosen }
 import ./games { Series, Standing }
 import ./holdings { Holding }
@@ -18,7 +19,12 @@ import ./salary { DeadMoneyByTeam, Rosters, are_distinct }
 // A promise that depended on this season's draft, as it stood before.
 pub data Settlement is Json { promise: Holding, was_met: Bool }
 
-pub type Reason = retired | released
+// Why a player left a roster at camp. Replies and saved data have their own word for a cut, though
+// it has nothing to do with a manager's release.
+pub type Reason = retired | cut
+pub Reason is Json { cut as "released" }
+pub Reason is store.Row { cut as "released" }
+
 pub data Departure is Json { team: TeamId, reason: Reason, player: Player }
 
 pub data Report is Json {
@@ -196,9 +202,9 @@ fn picks_left(picks: Map<PickId, Pick>, season: Int, order: [TeamId]) -> Map<Pic
 // Whatever happens later, the pick goes where it would have gone with the team at `position`.
 spec fn is_settled(before: Pick, after: Pick, lead: Int, position: Position) -> Bool {
   0 <= lead < horizon
-    and (every outcome: Outcome, team: TeamId {
-      if before.can_happen(outcome) {
-        after.goes_to(team, outcome) == before.goes_to(team, given(outcome, lead, position))
+    and (every landings: Landings, team: TeamId {
+      if before.can_happen(landings) {
+        after.goes_to(team, landings) == before.goes_to(team, given(landings, lead, position))
       }
     })
 }
@@ -288,11 +294,11 @@ fn renew_rosters(
         and (every _, kept in by_team, id: PlayerId { copies(kept, id) + copies(cut, id) <= 1 })
     }
 
-    invited = invitations(team, roster, selections, edit departures, edit rng)
+    hopefuls = gather_for_camp(team, roster, selections, edit departures, edit rng)
     dead = rules.carry_over(league.rosters.dead_money_of(team))
-    kept = rules.hold_camp(invited, dead, edit league.newcomers, edit rng)
-    left_out = players.without(invited, kept)
-    departures += left_out.map(player => Departure { team, reason: :released, player })
+    kept = rules.hold_camp(hopefuls, dead, edit league.newcomers, edit rng)
+    left_out = players.without(hopefuls, kept)
+    departures += left_out.map(player => Departure { team, reason: :cut, player })
     cut += left_out
     by_team[team] = kept
     dead_money[team] = dead
@@ -325,7 +331,7 @@ proof fn drafted_by_one(selections: [Selection], team: TeamId, other: TeamId, id
 
 // Who comes to a team's camp, in the order that they're kept: its rookies, and those of its players
 // who don't retire, a year older.
-fn invitations(
+fn gather_for_camp(
   team: TeamId,
   roster: [Player],
   selections: [Selection],

@@ -29,7 +29,7 @@ test "a season accounts for every player and every slot" (
   expect (everyone(before) + rookies + signed).sorted() == (everyone(league) + gone).sorted()
   expect Set.of(everyone(league) + gone).size == everyone(league).size + gone.size
 
-  cut = report.departures.filter(it => it.reason is :released).map(it => it.player)
+  cut = report.departures.filter(it => it.reason is :cut).map(it => it.player)
   undrafted = before.prospects.filter(player => not rookies.has(player.id))
   expect league.pool.in_order() == (cut + undrafted).sorted_by(it => (-it.rating, it.id))
 
@@ -75,7 +75,7 @@ test "through releases, auctions and changes of rules, nobody is in two places o
         stays =
           league.rosters.of(signing.team).any(it => it.id == player.id and it.age == player.age + 1)
         expect stays != (departure?.team == signing.team)
-        expect in_pool.has(player.id) == (departure?.reason == :released)
+        expect in_pool.has(player.id) == (departure?.reason == :cut)
         continue
       }
 

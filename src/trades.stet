@@ -1,8 +1,8 @@
 // A trade among two or more teams: its terms, who has agreed to them, and carrying them out.
 import json { Json }
-import ./conditions { Outcome, max_teams }
+import ./conditions { Landings, max_teams }
 import ./league { League, PickId, all_settled }
-import ./pick_moves { BadPickMove, PickMove, Promise }
+import ./pick_moves { BadPickMove, PickMove, Promise, few_shares }
 import ./picks { Pick, TeamId }
 import ./player_moves { PlayerMove }
 
@@ -77,22 +77,22 @@ pub spec fn Deal.has_picks_to_give(self, league: League) -> Bool {
   every at, move in @picks {
     move.makes_sense(league.picks, league.season)
       and league.picks.get(move.pick) is some(pick)
-      and (every outcome: Outcome {
-        if pick.can_happen(outcome) and move.applies(outcome) {
-          (every team: TeamId { team == move.from or not pick.goes_to(team, outcome) })
+      and (every landings: Landings {
+        if pick.can_happen(landings) and move.applies(landings) {
+          (every team: TeamId { team == move.from or not pick.goes_to(team, landings) })
             and (every other in 0..at {
-              @picks[other].pick != move.pick or not @picks[other].applies(outcome)
+              @picks[other].pick != move.pick or not @picks[other].applies(landings)
             })
         }
       })
   }
 }
 
-// No pick is near the limit on its shares.
-pub spec fn Deal.has_room(self, league: League) -> Bool {
+// Each pick is in few shares and is named once, so the deal can't take any over `max_shares`.
+pub spec fn Deal.is_clear_of_share_limit(self, league: League) -> Bool {
   every at, move in @picks {
     league.picks.get(move.pick) is some(pick)
-      and pick.shares.size <= 9
+      and pick.shares.size <= few_shares
       and (every other in 0..at { @picks[other].pick != move.pick })
   }
 }
@@ -101,7 +101,7 @@ pub spec fn Deal.has_room(self, league: League) -> Bool {
 pub fn Deal.applied_to(self, league: League) -> League {
   claim if succeeds { @is_fair(league) }
   claim if @is_fair(league) {
-    succeeds or (fails BadPickMove.too_many_shares(_) and not @has_room(league))
+    succeeds or (fails BadPickMove.too_many_shares(_) and not @is_clear_of_share_limit(league))
   }
 
   claim if succeeds and league.has_whole_picks() { result.has_whole_picks() }
@@ -140,7 +140,7 @@ fn Deal.check_routes(self, league: League) {
 fn Deal.picks_after(self, league: League) -> Map<PickId, Pick> {
   claim if succeeds { @has_picks_to_give(league) }
   claim if @has_picks_to_give(league) {
-    succeeds or (fails BadPickMove.too_many_shares(_) and not @has_room(league))
+    succeeds or (fails BadPickMove.too_many_shares(_) and not @is_clear_of_share_limit(league))
   }
 
   claim if succeeds and all_settled(league.picks, league.season) {
@@ -152,8 +152,8 @@ fn Deal.picks_after(self, league: League) -> Map<PickId, Pick> {
     promises[at].pick == move.pick
       and promises[at].from == move.from
       and league.picks.get(move.pick) is some(pick)
-      and (every outcome: Outcome {
-        promises[at].when.holds(outcome) == (pick.can_happen(outcome) and move.applies(outcome))
+      and (every landings: Landings {
+        promises[at].when.holds(landings) == (pick.can_happen(landings) and move.applies(landings))
       })
   }
 

@@ -16,10 +16,17 @@ test "the pool starts empty, and takes in those who are cut or undrafted" with s
 
     skip(week)
     report = json.decode<Report>(bo.get("{path}/seasons/1").body)
-    cut = report.departures.filter(it => it.reason is :released).map(it => it.player.id)
+    cut = report.departures.filter(it => it.reason is :cut).map(it => it.player.id)
     listed = club.free_agents(ann)
     expect listed.size == cut.size + 4 and Set.of(listed.map(it => it.id)).has_all(Set.of(cut))
     expect listed.map(it => (-it.rating, it.id)).is_sorted()
+  })
+}
+
+test "a player who's cut at camp is reported as `released`" with scenarios {
+  with_club(club => {
+    at = club.play().departures.find_where(it => it.reason is :cut) else panic("rosters were full")
+    expect club.ann.get("{club.path}/seasons/1").text_at("departures.{at}.reason") == "released"
   })
 }
 
@@ -31,7 +38,7 @@ test "a free agent leaves the league after two auctions unsigned, and isn't a de
     prospects = List.filled_by(12, at => listed.int_at("prospects.{at}.id"))
     first = club.play()
     undrafted = prospects.filter(id => not first.draft.any(it => it.player.id == id))
-    cut = first.departures.filter(it => it.reason is :released).map(it => it.player.id)
+    cut = first.departures.filter(it => it.reason is :cut).map(it => it.player.id)
     expect undrafted.size == 4 and club.pool().sorted() == (undrafted + cut + [rated_75]).sorted()
     expect club.free_agents(club.bo).first_where(it => it.id == rated_75)?.age == 26
 
