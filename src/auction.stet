@@ -5,7 +5,7 @@ import ./league { League, stays_distinct }
 import ./picks { TeamId }
 import ./players { Player, PlayerId, Salary, copies, min_salary }
 import ./pool { Pool }
-import ./salary { DeadMoney, Rosters, Rules, cost }
+import ./salary { DeadMoney, Rosters, Rules, spec_payroll }
 
 pub data Signing is Json { team: TeamId, player: Player }
 
@@ -45,7 +45,7 @@ pub spec fn are_as_sent(opened: OpenedBids, bids: Map<TeamId, Bids>) -> Bool {
 
 // Why a bid loses, if it does, when its team has this roster.
 spec fn reason(rules: Rules, roster: [Player], dead: [DeadMoney], bid: Bid) -> Outcome {
-  after = cost(roster, dead) + bid.salary
+  after = spec_payroll(roster, dead) + bid.salary
   if roster.size + 1 > rules.max_players { return :too_many_players }
   if after > rules.hard_cap { return :over_hard_cap }
   if after > rules.soft_cap and bid.salary != 1_000_000 { :over_soft_cap } else { :outbid }
@@ -71,8 +71,8 @@ spec fn is_true_outcome(
   earlier = signings.filter(it => comes_before(it.player, agent))
   outcome == reason(
     rosters.rules,
-    rosters.on(team) + signed_by(earlier, team),
-    rosters.dead_on(team),
+    rosters.spec_of(team) + signed_by(earlier, team),
+    rosters.spec_dead_money_of(team),
     bid,
   )
     and (if outcome is :outbid {
@@ -109,7 +109,8 @@ pub fn hold(edit league: League, bids: Map<TeamId, Bids>) -> (List<Signing>, Ope
   // A team gains its signings, and nothing else happens to its roster.
   claim every team: TeamId {
     league.rosters.by_team.has(team) == (old league).rosters.by_team.has(team)
-      and league.rosters.on(team) == (old league).rosters.on(team) + signed_by(result.0, team)
+      and league.rosters.spec_of(team)
+        == (old league).rosters.spec_of(team) + signed_by(result.0, team)
   }
 
   // Each list is opened as it was sent, and each bid's outcome is true.
@@ -129,7 +130,7 @@ pub fn hold(edit league: League, bids: Map<TeamId, Bids>) -> (List<Signing>, Ope
     invariant every signing in signings { signing.is_as_bid(bids) }
     invariant every team: TeamId {
       league.rosters.by_team.has(team) == start.rosters.by_team.has(team)
-        and league.rosters.on(team) == start.rosters.on(team) + signed_by(signings, team)
+        and league.rosters.spec_of(team) == start.rosters.spec_of(team) + signed_by(signings, team)
     }
 
     invariant if start.has_distinct_players() {
@@ -232,7 +233,10 @@ proof fn is_noted_truly(
 ) {
   require every signing in earlier { comes_before(signing.player, agent) }
   require now.rules == start.rules and identical(now.dead_money, start.dead_money)
-  require every team: TeamId { now.on(team) == start.on(team) + signed_by(earlier, team) }
+  require every team: TeamId {
+    now.spec_of(team) == start.spec_of(team) + signed_by(earlier, team)
+  }
+
   require if best is some(it) {
     signings
       == earlier + [
@@ -287,7 +291,7 @@ spec fn outcome_of(rosters: Rosters, team: TeamId, bid: Bid, winner: TeamId?) ->
   if winner == team {
     :signed
   } else {
-    reason(rosters.rules, rosters.on(team), rosters.dead_on(team), bid)
+    reason(rosters.rules, rosters.spec_of(team), rosters.spec_dead_money_of(team), bid)
   }
 }
 
@@ -357,8 +361,8 @@ fn with_outcomes(bids: Map<TeamId, Bids>, outcomes: Outcomes) -> OpenedBids {
 
 fn sign(edit league: League, team: TeamId, player: Player) {
   proved require league.rosters.rules.allow(
-    league.rosters.on(team) + [player],
-    league.rosters.dead_on(team),
+    league.rosters.spec_of(team) + [player],
+    league.rosters.spec_dead_money_of(team),
   )
   claim if (old league).has_distinct_players() and (old league).pool.times(player.id) > 0 {
     league.has_distinct_players()
@@ -374,8 +378,8 @@ fn sign(edit league: League, team: TeamId, player: Player) {
 // The team would stay within `max_players` and the hard cap, and pays the minimum if it would be
 // over the soft cap.
 spec fn can_honor(rosters: Rosters, team: TeamId, bid: Bid) -> Bool {
-  after = cost(rosters.on(team), rosters.dead_on(team)) + bid.salary
-  rosters.on(team).size + 1 <= rosters.rules.max_players
+  after = spec_payroll(rosters.spec_of(team), rosters.spec_dead_money_of(team)) + bid.salary
+  rosters.spec_of(team).size + 1 <= rosters.rules.max_players
     and after <= rosters.rules.hard_cap
     and (if after > rosters.rules.soft_cap { bid.salary == 1_000_000 })
 }
@@ -391,11 +395,11 @@ spec fn Contender.is_in_running(
     and bids.get(@team) is some(listed)
     and listed.has(@bid)
     and can_honor(rosters, @team, @bid)
-    and @payroll == cost(rosters.on(@team), rosters.dead_on(@team))
+    and @payroll == spec_payroll(rosters.spec_of(@team), rosters.spec_dead_money_of(@team))
 }
 
 spec fn Contender.is_beaten_by(self, rosters: Rosters, team: TeamId, bid: Bid) -> Bool {
-  payroll = cost(rosters.on(team), rosters.dead_on(team))
+  payroll = spec_payroll(rosters.spec_of(team), rosters.spec_dead_money_of(team))
   if bid.salary != @bid.salary { return bid.salary > @bid.salary }
   if bid.seasons != @bid.seasons { return bid.seasons > @bid.seasons }
   if payroll != @payroll { payroll < @payroll } else { team < @team }
@@ -429,7 +433,8 @@ fn best_bid(rosters: Rosters, bids: Map<TeamId, Bids>, id: PlayerId) -> Contende
 // The first thing that keeps a team from honoring a bid, or none if it can.
 fn obstacle(rosters: Rosters, team: TeamId, bid: Bid) -> Outcome? {
   claim (result is none) == can_honor(rosters, team, bid)
-  claim (result else :outbid) == reason(rosters.rules, rosters.on(team), rosters.dead_on(team), bid)
+  claim (result else :outbid)
+    == reason(rosters.rules, rosters.spec_of(team), rosters.spec_dead_money_of(team), bid)
 
   payroll = rosters.payroll_of(team) + bid.salary
   if rosters.of(team).size >= rosters.rules.max_players { return :too_many_players }

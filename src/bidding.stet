@@ -26,7 +26,9 @@ pub fn check_bids(league: League, team: TeamId, bids: Bids) {
       and (every bid in bids {
         league.pool.find(bid.player) is some(player)
           and bid.salary >= market_salary(player.rating) / 2
-          and (every entry in league.rosters.dead_on(team) { entry.player != bid.player })
+          and (every entry in league.rosters.spec_dead_money_of(team) {
+            entry.player != bid.player
+          })
       }))
 
   for at, bid in bids {

@@ -163,11 +163,11 @@ pub spec fn League.moves_by_pool(self, before: League, team: TeamId) -> Bool {
     and before.rosters.by_team.has(team)
     and (every other: TeamId {
       @rosters.by_team.has(other) == before.rosters.by_team.has(other)
-        and (other == team or @rosters.on(other) == before.rosters.on(other))
+        and (other == team or @rosters.spec_of(other) == before.rosters.spec_of(other))
     })
     and (every id: PlayerId {
-      copies(@rosters.on(team), id) + @pool.times(id)
-        == copies(before.rosters.on(team), id) + before.pool.times(id)
+      copies(@rosters.spec_of(team), id) + @pool.times(id)
+        == copies(before.rosters.spec_of(team), id) + before.pool.times(id)
     })
 }
 

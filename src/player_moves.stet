@@ -2,7 +2,7 @@
 import json { Json }
 import ./picks { TeamId }
 import ./players { Player, PlayerId, copies }
-import ./salary { Rosters, Rules, RulesBroken, are_distinct, cost, payroll, salaries }
+import ./salary { Rosters, Rules, RulesBroken, are_distinct, payroll, salaries, spec_payroll }
 
 pub data PlayerMove is Json { player: PlayerId, from: TeamId, to: TeamId }
 
@@ -11,17 +11,17 @@ pub type BadPlayerMove = not_on_roster(PlayerMove) | moved_twice(PlayerId)
 // Each move names one of its sender's players, and no two name the same one.
 pub spec fn are_available(before: Rosters, moves: [PlayerMove]) -> Bool {
   every at, move in moves {
-    before.on(move.from).any(player => player.id == move.player)
+    before.spec_of(move.from).any(player => player.id == move.player)
       and moves[..at].all(earlier => earlier.player != move.player)
   }
 }
 
 // Where a player is once the moves are made.
 pub spec fn ends_on(before: Rosters, moves: [PlayerMove], player: Player, team: TeamId) -> Bool {
-  stays = before.on(team).has(player)
+  stays = before.spec_of(team).has(player)
     and not moves.any(move => move.player == player.id and move.from == team)
   arrives = moves.any(move => {
-    move.player == player.id and move.to == team and before.on(move.from).has(player)
+    move.player == player.id and move.to == team and before.spec_of(move.from).has(player)
   })
 
   stays or arrives
@@ -42,7 +42,7 @@ pub spec fn are_counted(
 ) -> Bool {
   (every move in moves { copies(after, move.player) == Int(move.to == team) })
     and (every id: PlayerId {
-      moves.any(move => move.player == id) or copies(after, id) == copies(before.on(team), id)
+      moves.any(move => move.player == id) or copies(after, id) == copies(before.spec_of(team), id)
     })
 }
 
@@ -53,9 +53,9 @@ pub spec fn salaries_match(
   team: TeamId,
   after: [Player],
 ) -> Bool {
-  was = cost(before.on(team), before.dead_on(team))
-  now = cost(after, before.dead_on(team))
-  sent = before.on(team)
+  was = spec_payroll(before.spec_of(team), before.spec_dead_money_of(team))
+  now = spec_payroll(after, before.spec_dead_money_of(team))
+  sent = before.spec_of(team)
     .sum(player => if moves.any(move => move.player == player.id and move.from == team) {
       player.salary
     } else {
@@ -67,14 +67,14 @@ pub spec fn salaries_match(
 
 // The players that a team keeps, and then those that it's sent.
 pub spec fn would_have(before: Rosters, moves: [PlayerMove], team: TeamId) -> [Player] {
-  before.on(team)
+  before.spec_of(team)
       .filter(player => not moves.any(move => move.player == player.id and move.from == team))
     + sent_to(before, moves, team)
 }
 
 pub spec fn sent_to(before: Rosters, moves: [PlayerMove], team: TeamId) -> [Player] {
   moves.flat_map(move => if move.to == team {
-    before.on(move.from).filter(player => player.id == move.player)
+    before.spec_of(move.from).filter(player => player.id == move.player)
   } else {
     []
   })
@@ -84,7 +84,7 @@ pub spec fn sent_to(before: Rosters, moves: [PlayerMove], team: TeamId) -> [Play
 pub spec fn are_fair(before: Rosters, moves: [PlayerMove]) -> Bool {
   are_available(before, moves)
     and (every team, _ in before.by_team {
-      before.rules.allow(would_have(before, moves, team), before.dead_on(team))
+      before.rules.allow(would_have(before, moves, team), before.spec_dead_money_of(team))
         and salaries_match(before, moves, team, would_have(before, moves, team))
     })
 }
@@ -182,14 +182,14 @@ fn roster_after(before: Rosters, moves: [PlayerMove], team: TeamId) -> List<Play
       == if moves.any(move => move.player == id and move.from == team) {
         0
       } else {
-        copies(before.on(team), id)
+        copies(before.spec_of(team), id)
       }
   }
 
   prove if are_distinct(before.by_team) and are_available(before, moves) {
     moves.all_distinct(move => move.player)
       and (every move in moves {
-        copies(before.on(move.from), move.player) == 1
+        copies(before.spec_of(move.from), move.player) == 1
           and copies(kept, move.player) == 0
           and copies(arriving, move.player) == Int(move.to == team)
       })
@@ -202,7 +202,7 @@ fn arrivals(before: Rosters, moves: [PlayerMove], team: TeamId) -> List<Player> 
   claim result == sent_to(before, moves, team)
   claim every player: Player {
     result.has(player) == any move in moves {
-      move.player == player.id and move.to == team and before.on(move.from).has(player)
+      move.player == player.id and move.to == team and before.spec_of(move.from).has(player)
     }
   }
 
@@ -212,7 +212,8 @@ fn arrivals(before: Rosters, moves: [PlayerMove], team: TeamId) -> List<Player> 
 
   claim if moves.all_distinct(move => move.player) {
     every move in moves {
-      move.to != team or copies(result, move.player) == copies(before.on(move.from), move.player)
+      move.to != team
+        or copies(result, move.player) == copies(before.spec_of(move.from), move.player)
     }
   }
 
@@ -225,7 +226,7 @@ fn arrivals(before: Rosters, moves: [PlayerMove], team: TeamId) -> List<Player> 
     invariant if moves.all_distinct(move => move.player) {
       every made in moves[..at] {
         made.to != team
-          or copies(arriving, made.player) == copies(before.on(made.from), made.player)
+          or copies(arriving, made.player) == copies(before.spec_of(made.from), made.player)
       }
     }
 

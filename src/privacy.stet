@@ -148,7 +148,7 @@ pub fn past_bids_change_no_reply(
 // The member has managed one of the offer's teams since before it was made.
 spec fn is_party(league: League, member_id: Str, offer: Trade) -> Bool {
   any team: TeamId {
-    offer.deal.involves(team)
+    offer.deal.spec_has_team(team)
       and league.is_managed_by(team, member_id)
       and league.teams.get(team) is some(details)
       and details.appointment <= offer.last_appointment
@@ -177,7 +177,7 @@ pub spec fn lets_nobody_in(before: State, after: State) -> Bool {
         is_shut_out(earlier, member_id, was)
       } else {
         every team: TeamId {
-          not (offer.deal.involves(team) and earlier.is_managed_by(team, member_id))
+          not (offer.deal.spec_has_team(team) and earlier.is_managed_by(team, member_id))
         }
       }
 

@@ -3,21 +3,21 @@ import ./league { League, stays_distinct }
 import ./picks { TeamId }
 import ./players { PlayerId }
 import ./pool { Pool }
-import ./salary { DeadMoney, Rosters, cost }
+import ./salary { DeadMoney, Rosters, spec_payroll }
 
 pub data NotOnRoster { player: PlayerId, team: TeamId }
 
 // The league once the team has released the player.
 pub fn release(league: League, team: TeamId, id: PlayerId) -> League {
   claim succeeds
-    == (league.rosters.on(team).any(player => player.id == id)
-      and league.rosters.on(team).size > league.rosters.rules.min_players)
+    == (league.rosters.spec_of(team).any(player => player.id == id)
+      and league.rosters.spec_of(team).size > league.rosters.rules.min_players)
   claim if succeeds and league.is_sound() { result.is_sound() }
 
   // Letting a player go always saves the team money.
   claim if succeeds {
-    cost(result.rosters.on(team), result.rosters.dead_on(team))
-      < cost(league.rosters.on(team), league.rosters.dead_on(team))
+    spec_payroll(result.rosters.spec_of(team), result.rosters.spec_dead_money_of(team))
+      < spec_payroll(league.rosters.spec_of(team), league.rosters.spec_dead_money_of(team))
   }
 
   claim if succeeds {
@@ -35,13 +35,13 @@ pub fn release(league: League, team: TeamId, id: PlayerId) -> League {
   }
 
   claim if succeeds {
-    roster = league.rosters.on(team)
+    roster = league.rosters.spec_of(team)
     any at, player in roster {
       player.id == id
-        and result.rosters.on(team) == roster[..at] + roster[at + 1..]
+        and result.rosters.spec_of(team) == roster[..at] + roster[at + 1..]
         and result.pool.fresh == league.pool.fresh + [player]
-        and result.rosters.dead_on(team)
-          == league.rosters.dead_on(team) + [
+        and result.rosters.spec_dead_money_of(team)
+          == league.rosters.spec_dead_money_of(team) + [
             DeadMoney { player: id, amount: player.salary / 2, seasons_left: player.seasons_left },
           ]
     }

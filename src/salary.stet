@@ -37,18 +37,18 @@ pub data DeadMoney is Json {
 pub fn salaries(players: [Player]) -> Int { players.sum(player => player.salary) }
 
 pub fn payroll(roster: [Player], dead: [DeadMoney]) -> Int {
-  claim result == cost(roster, dead)
+  claim result == spec_payroll(roster, dead)
 
   salaries(roster) + dead.sum(entry => entry.amount)
 }
 
-// A payroll, for claims.
-pub spec fn cost(roster: [Player], dead: [DeadMoney]) -> Int {
+// What `payroll` gives, for claims.
+pub spec fn spec_payroll(roster: [Player], dead: [DeadMoney]) -> Int {
   roster.sum(player => player.salary) + dead.sum(entry => entry.amount)
 }
 
 pub spec fn Rules.allow(self, roster: [Player], dead: [DeadMoney]) -> Bool {
-  @min_players <= roster.size <= @max_players and cost(roster, dead) <= @hard_cap
+  @min_players <= roster.size <= @max_players and spec_payroll(roster, dead) <= @hard_cap
 }
 
 fn Rules.breach_by(self, roster: [Player], dead: [DeadMoney]) -> Breach? {
@@ -112,28 +112,34 @@ pub fn Rosters.new(
 }
 
 // What `of` gives, for claims, which can't use code that may panic.
-pub spec fn Rosters.on(self, team: TeamId) -> [Player] { @by_team.get(team) else [] }
+pub spec fn Rosters.spec_of(self, team: TeamId) -> [Player] { @by_team.get(team) else [] }
 
 pub fn Rosters.of(self, team: TeamId) -> [Player] {
-  claim @by_team.has(team) and result == @on(team)
+  claim @by_team.has(team) and result == @spec_of(team)
 
   @by_team.get(team) else panic("every team has a roster")
 }
 
 // What `dead_money_of` gives, for claims.
-pub spec fn Rosters.dead_on(self, team: TeamId) -> [DeadMoney] { @dead_money.get(team) else [] }
+pub spec fn Rosters.spec_dead_money_of(self, team: TeamId) -> [DeadMoney] {
+  @dead_money.get(team) else []
+}
 
 pub fn Rosters.dead_money_of(self, team: TeamId) -> [DeadMoney] { @dead_money.get(team) else [] }
 
 pub fn Rosters.payroll_of(self, team: TeamId) -> Int { payroll(@of(team), @dead_money_of(team)) }
 
 pub fn Rosters.sign(edit self, team: TeamId, take player: Player) {
-  proved require @rules.allow(@on(team) + [player], @dead_on(team))
+  proved require @rules.allow(@spec_of(team) + [player], @spec_dead_money_of(team))
   claim @rules == old @rules and identical(@dead_money, old @dead_money)
   claim every other: TeamId {
     @by_team.has(other) == (old @by_team).has(other)
-      and @on(other)
-        == if other == team { (old self).on(team) + [old player] } else { (old self).on(other) }
+      and @spec_of(other)
+        == if other == team {
+          (old self).spec_of(team) + [old player]
+        } else {
+          (old self).spec_of(other)
+        }
   }
 
   edit roster = @by_team.get(team) else panic("every team has a roster")
@@ -146,7 +152,7 @@ pub fn Rules.carry_over(self, dead: [DeadMoney]) -> List<DeadMoney> {
   claim @leaves_room_to_fill([], result)
 
   // Camp never adds to what a team owes.
-  claim cost([], result) <= cost([], dead)
+  claim spec_payroll([], result) <= spec_payroll([], dead)
 
   left = dead
     .filter(entry => entry.seasons_left > 1)
@@ -194,5 +200,5 @@ pub fn Rules.hold_camp(
 }
 
 pub spec fn Rules.leaves_room_to_fill(self, roster: [Player], dead: [DeadMoney]) -> Bool {
-  cost(roster, dead) + max(@min_players - roster.size, 0) * min_salary <= @hard_cap
+  spec_payroll(roster, dead) + max(@min_players - roster.size, 0) * min_salary <= @hard_cap
 }

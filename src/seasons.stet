@@ -285,7 +285,7 @@ fn renew_rosters(
     invariant every id: PlayerId {
       copies(cut, id) == 0
         or (any other, _ in by_team {
-          copies(league.rosters.on(other), id) + times_drafted(selections, other, id) > 0
+          copies(league.rosters.spec_of(other), id) + times_drafted(selections, other, id) > 0
         })
     }
 

@@ -15,25 +15,26 @@ pub data Deal is Json { players: PlayerMoves = [], picks: PickMoves = [] }
 
 pub type BadDeal = nothing_moves | no_such_team(TeamId) | to_itself(TeamId)
 
-pub spec fn Deal.involves(self, team: TeamId) -> Bool {
-  @players.any(move => move.from == team or move.to == team)
-    or @picks.any(move => move.from == team or move.to == team)
-}
-
 fn Deal.routes(self) -> List<(TeamId, TeamId)> {
   @players.map(move => (move.from, move.to)) + @picks.map(move => (move.from, move.to))
 }
 
 // Whether the team sends or receives anything.
 pub fn Deal.has_team(self, team: TeamId) -> Bool {
-  claim result == @involves(team)
+  claim result == @spec_has_team(team)
 
   @players.any(move => move.from == team or move.to == team)
     or @picks.any(move => move.from == team or move.to == team)
 }
 
+// What `has_team` gives, for claims.
+pub spec fn Deal.spec_has_team(self, team: TeamId) -> Bool {
+  @players.any(move => move.from == team or move.to == team)
+    or @picks.any(move => move.from == team or move.to == team)
+}
+
 pub fn Deal.teams(self) -> List<TeamId> {
-  claim every team: TeamId { result.has(team) == @involves(team) }
+  claim every team: TeamId { result.has(team) == @spec_has_team(team) }
 
   var teams = List<TeamId>()
   for team in 1..=max_teams {
@@ -177,7 +178,7 @@ pub type BadAnswer = not_a_party | closed(Status)
 
 // Proposing a trade is accepting it.
 pub fn propose(league: League, deal: Deal, by: TeamId) -> Trade {
-  claim succeeds == (deal.involves(by) and (deal.applied_to(league) succeeds))
+  claim succeeds == (deal.spec_has_team(by) and (deal.applied_to(league) succeeds))
   claim if succeeds {
     result.deal == deal and result.accepted_by == [by] and result.status == :open
   }
@@ -196,7 +197,9 @@ pub fn propose(league: League, deal: Deal, by: TeamId) -> Trade {
 // The last team's acceptance makes the trade.
 pub fn Trade.accept(edit self, team: TeamId, edit league: League) {
   claim succeeds
-    == (old @status == :open and @deal.involves(team) and (@deal.applied_to(old league) succeeds))
+    == (old @status == :open
+      and @deal.spec_has_team(team)
+      and (@deal.applied_to(old league) succeeds))
   claim if fails { identical(self, old self) and identical(league, old league) }
   claim if succeeds { old @status == :open and @deal == old @deal }
   claim if succeeds {
@@ -207,7 +210,7 @@ pub fn Trade.accept(edit self, team: TeamId, edit league: League) {
 
   claim if succeeds {
     (@status == :completed)
-      == every party: TeamId { not @deal.involves(party) or @accepted_by.has(party) }
+      == every party: TeamId { not @deal.spec_has_team(party) or @accepted_by.has(party) }
   }
 
   claim if succeeds {

@@ -116,7 +116,7 @@ spec fn binds_no_leaver(before: State, after: State, people: Members) -> Bool {
     if after.trades.row(key) is some(trade)
         and not identical(before.trades.row(key), after.trades.row(key))
         and trade.status is not :called_off
-        and trade.deal.involves(team) {
+        and trade.deal.spec_has_team(team) {
       before.leagues.row(key.0) is some(league)
         and league.teams.get(team) is some(details)
         and (before.trades.row(key) is none or details.appointment <= trade.last_appointment)
