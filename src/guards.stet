@@ -1,7 +1,8 @@
 // The rules that every change has to follow, whichever route or job made it. The routes refuse all
 // of these themselves, so this is for the day one has a bug.
 //
-// Each subject has a file in guards/, which begins by listing its rules. They're of three kinds:
+// Each subject has a file in guards/. Its first function lists its rules, and `State.rules` calls
+// that. A rule is of one of three kinds:
 // - `keeps_rule`, followed by `proved require`: it's proved that no route or job breaks the rule,
 //   and it's checked on every change too. A change that fails a check saves nothing.
 // - `proved require` alone: it's proved in the same way, but never runs. `skips_proof` lets off
@@ -24,14 +25,3 @@ import ./releases
 import ./seasons { Report }
 import ./state { PastBidsKey, State, TradeKey }
 import ./trades { Deal, Trade }
-
-pub fn check_change(before: State, after: State, edit tx: Tx) {
-  // A new table won't compile until it's listed here.
-  State { leagues: _, trades: _, boards: _, bids: _, past_bids: _, seasons: _, closed: _ } = after
-
-  check_leagues(before, after, edit tx)
-  check_trades(before, after, edit tx)
-  check_seasons(before, after, edit tx)
-  check_bids(before, after, edit tx)
-  check_past_bids(before, after, edit tx)
-}

@@ -177,7 +177,7 @@ pub proof fn stays_distinct(before: League, after: League, team: TeamId) {
   }
 }
 
-// This is true of a new league, and guards.stet proves that every change keeps it so.
+// This is true of a new league, and state.stet proves that every change keeps it so.
 pub spec fn League.is_sound(self) -> Bool {
   @has_all_teams()
     and @has_distinct_players()

@@ -167,7 +167,7 @@ spec fn is_shut_out(league: League, member_id: Str, offer: Trade) -> Bool {
 }
 
 // A new offer shuts out all who don't manage one of its teams, and whoever is shut out stays so.
-// guards.stet proves this of every change.
+// guards/on_trades.stet proves this of every change.
 pub spec fn lets_nobody_in(before: State, after: State) -> Bool {
   every key: TradeKey, member_id: Text {
     if after.trades.row(key) is some(offer)

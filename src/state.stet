@@ -1,4 +1,5 @@
-// The stored data. guards.stet has the rules that every change to it has to follow.
+// The stored data, and what it means for that to be sound. guards.stet has the rules on how it may
+// change.
 import server/saved_state { Tx }
 import server/store
 import ./auction { OpenedBid }
@@ -156,8 +157,32 @@ pub fn State.remove_member(edit self, edit tx: Tx, _member_id: Str) -> Bool {
   true
 }
 
+// In every league, each player is in one place at most, and each pick has exactly one owner.
+pub spec fn State.is_sound(self) -> Bool {
+  every id: Text {
+    if @leagues.row(id) is some(league) { league.is_sound() }
+  }
+}
+
+pub proof fn new_state_is_sound() { claim State {}.is_sound() }
+
 pub State is saved_state.Stored {
   keeps_members = true
 
-  fn rules(before: State, after: State, edit tx: Tx) { guards.check_change(before, after, edit tx) }
+  fn rules(before: State, after: State, edit tx: Tx) {
+    // A new table won't compile until it's listed here.
+    State { leagues: _, trades: _, boards: _, bids: _, past_bids: _, seasons: _, closed: _ } = after
+
+    // Call these directly. A function in between would have to prove their rules by itself, unless
+    // it had a `proved require` of its own, as this one does.
+    guards.check_leagues(before, after, edit tx)
+    guards.check_trades(before, after, edit tx)
+    guards.check_seasons(before, after, edit tx)
+    guards.check_bids(before, after, edit tx)
+    guards.check_past_bids(before, after, edit tx)
+
+    if not tx.skips_proof {
+      proved require if before.is_sound() { after.is_sound() }
+    }
+  }
 }

@@ -1,7 +1,7 @@
 // The rules on bids for the coming auction, and on its signings.
 part of guards
 
-fn check_bids(before: State, after: State, edit tx: Tx) {
+pub fn check_bids(before: State, after: State, edit tx: Tx) {
   kept_own_bid =
     tx.keeps_rule("only a team's manager bids for it", is_own_bid(before, after, tx.user_id))
   proved require kept_own_bid

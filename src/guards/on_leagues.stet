@@ -1,7 +1,7 @@
 // The rules on a league as a whole, its commissioner and its managers.
 part of guards
 
-fn check_leagues(before: State, after: State, edit tx: Tx) {
+pub fn check_leagues(before: State, after: State, edit tx: Tx) {
   kept_in_one_league =
     tx.keeps_rule("a change to a league edits no other", is_in_one_league(before, after))
   proved require kept_in_one_league
@@ -10,7 +10,6 @@ fn check_leagues(before: State, after: State, edit tx: Tx) {
   proved require kept_numbered
 
   if not tx.skips_proof {
-    proved require if is_sound(before) { is_sound(after) }
     proved require appoints_for_no_leaver(before, after, tx.members)
   }
 
@@ -59,15 +58,6 @@ fn numbers_appointments(was: League, now: League) -> Bool {
     }
   })
 }
-
-// In every league, each player is in one place at most, and each pick has exactly one owner.
-spec fn is_sound(state: State) -> Bool {
-  every id: Text {
-    if state.leagues.row(id) is some(league) { league.is_sound() }
-  }
-}
-
-pub proof fn new_state_is_sound() { claim is_sound(State {}) }
 
 // Nobody becomes a manager on the word of a commissioner who has deleted their account.
 spec fn appoints_for_no_leaver(before: State, after: State, people: Members) -> Bool {

@@ -1,7 +1,7 @@
 // The rules on the bids of played seasons, and on their outcomes.
 part of guards
 
-fn check_past_bids(before: State, after: State, edit tx: Tx) {
+pub fn check_past_bids(before: State, after: State, edit tx: Tx) {
   kept_past_bids = tx.keeps_rule(
     "past bids never change, and go only with their league or their sender",
     keeps_past_bids(before, after, tx.user_id),
@@ -19,7 +19,7 @@ fn check_past_bids(before: State, after: State, edit tx: Tx) {
   proved require kept_signings_shown
 
   if not tx.skips_proof {
-    proved require if is_sound(before) { saves_true_outcomes(before, after) }
+    proved require if before.is_sound() { saves_true_outcomes(before, after) }
   }
 
   // That proof assumes sound data, and nothing tests data as it's loaded, so this is checked too.

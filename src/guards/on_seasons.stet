@@ -1,7 +1,7 @@
 // The rules on playing a season, on its report, and on the draft and its boards.
 part of guards
 
-fn check_seasons(before: State, after: State, edit tx: Tx) {
+pub fn check_seasons(before: State, after: State, edit tx: Tx) {
   kept_results = tx.keeps_rule("a season's results never change", keeps_results(before, after))
   proved require kept_results
 

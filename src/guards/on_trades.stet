@@ -1,7 +1,7 @@
 // The rules on offers and trades, and on any other move of players or picks between seasons.
 part of guards
 
-fn check_trades(before: State, after: State, edit tx: Tx) {
+pub fn check_trades(before: State, after: State, edit tx: Tx) {
   kept_agreed = tx.keeps_rule(
     "only a team's manager agrees to its trades, whose terms are fixed",
     is_agreed(before, after, tx.user_id),
