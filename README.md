@@ -125,7 +125,7 @@ earlier signings:
 | `too_many_players` | The team already had `max_players` |
 | `over_hard_cap` | The bid would have left it over the hard cap |
 | `over_soft_cap` | The bid would have left it over the soft cap, and wasn't for exactly $1,000,000 |
-| `outbid` | The team could honor the bid, but another was better or won the tie |
+| `outbid` | None of those kept the team from honoring the bid, but another was better or won the tie |
 
 ## Routes
 
